@@ -1,0 +1,55 @@
+# Notes
+
+## Open questions
+The brief is silent on these, so each has an answer that the owner may want to change.
+
+- **Do caps look ahead?** No. Every coming shift has the cap of the stage that was last recorded. Nobody is stood down on a guess at when the eggs will hatch.
+- **Does a lower cap reach a shift that's under way?** Yes. The birds come first, so someone can be told to leave early.
+- **Does a recorder alone guard a nest?** Yes. An hour is unguarded when nobody is confirmed at any of the nest's watch points. The chart marks hours without a warden separately.
+- **What if a learner's warden withdraws, and another is there?** The learner stays confirmed beside the other warden, including one who comes off the waiting list at that moment.
+- **Who reads the last watcher's note?** Anyone confirmed for a coming shift at that watch point, even before their directions open. The form asks watchers to keep directions out of it, and the coordinator can remove a note.
+
+## Rules that always hold
+Who may see and do what:
+
+- A visitor sees nothing, and can't join without the coordinator's invitation.
+- A member sees the roster, with the names on it, and their own shifts and changes. They never see an email address or someone else's changes.
+- Only you can put your name down, and only you or the coordinator can take it off. The sample season's invented members are the one exception.
+- Only the coordinator changes a nest, records its stage, writes its directions, approves wardens or sees the season chart.
+- Directions to a nest reach only the coordinator and people who are confirmed there, from the start of the day before their shift until it ends. They're never mailed.
+- Only someone who was confirmed on a shift can leave a note about it, once it has begun.
+
+The roster:
+
+- A watch point never has more people than its cap, counting both shifts at a handover, even when two people claim a place together.
+- A learner is only confirmed alongside an approved warden. If that warden withdraws, the learner goes to the head of the waiting list.
+- Only an approved warden holds a warden's place.
+- Nobody is down for two places at once.
+- Nobody is stood down by a change to a nest unless the coordinator saw their name before she confirmed it.
+- Whenever someone else's action changes your place, you're told.
+- A shift that has ended is never changed, short of removing its nest.
+
+## Other rules
+Shifts:
+
+- All times are the club's, which is UK time. Hours are counted by the clock, even on the night that it changes.
+- Shifts start every three hours from midnight, within a nest's watch hours. Each lasts 15 minutes into the next, which is the handover.
+- Someone who stays on for the next shift at the same watch point counts once. Back-to-back shifts at different watch points overlap, so they're refused, even on a waiting list.
+- Once a shift has begun, nobody joins it or comes off its waiting list. You can withdraw until it ends.
+- If the place that you asked for has just gone, you're told, and aren't put on the waiting list unless you ask.
+- A cap of 0 closes a watch point for that stage.
+
+Waiting and standing down:
+
+- A free place goes at once to the first person waiting who can use it. Neighbouring shifts compete for room at their handover, so a watch point has one queue, and each shift shows its part of that.
+- Learners are stood down first, then recorders, then wardens, and within each, whoever asked last. But the last person on a shift goes after all of those, so that it stays guarded.
+- People who are stood down go to the head of the waiting list.
+- Shifts that fall outside a shortened season or shortened hours are cancelled. That's also how to end the watch on a nest that has failed.
+- A warden who loses approval keeps their coming places as a recorder. A member who is disabled loses theirs.
+
+Nests:
+
+- Laying, hatching and fledging are recorded in that order, each with a date that isn't in the future. The latest can be taken back.
+- A season lasts at most a year. The chart draws all of it with the watch hours as they are now.
+- A nest can be removed, with its history, once nobody has a coming shift there.
+- A note can be left until the end of the day after the shift.
