@@ -1,0 +1,29 @@
+// How days and shifts are written. The page and the mail both use these, so that everyone reads
+// the club's time in the same form, wherever their device thinks it is.
+import time { Date }
+import ./slots { Slot }
+
+const weekdays: [Str; 7] = ["Mon", "Tue", "Wed", "Thu", "Fri", "Sat", "Sun"]
+
+pub fn weekday(date: Date) -> Text { weekdays[date.weekday() - 1] }
+pub fn month(date: Date) -> Text { time.month_names[date.month - 1].first_bytes(3) }
+
+pub fn short_day(date: Date) -> Text { "{date.day} {month(date)}" }
+pub fn day(date: Date) -> Text { "{weekday(date)} {short_day(date)}" }
+
+pub fn hour(of_day: Int) -> Text { "{of_day.zero_pad(2)}:00" }
+
+pub fn hours(slot: Slot) -> Text {
+  first = slots.hour_of(slot)
+  last = (first + slots.hours_per_slot) % 24
+  "{hour(first)}–{last.zero_pad(2)}:{slots.handover_minutes}"
+}
+
+pub fn shift(slot: Slot) -> Text { "{day(slots.day_of(slot))}, {hours(slot)}" }
+
+test "a shift is written with its day, and runs to the end of its handover" {
+  sunday = Date.of(2027, 3, 7) else never
+  expect shift(slots.at(sunday, 6)) == "Sun 7 Mar, 06:00–09:15"
+  expect shift(slots.at(sunday, 21)) == "Sun 7 Mar, 21:00–00:15"
+  expect shift(slots.at(sunday, 21) + 1) == "Mon 8 Mar, 00:00–03:15"
+}
