@@ -1,0 +1,104 @@
+// Decides who is confirmed at one watch point, and who waits. Every change to the roster, from one
+// person's request to a new stage, ends with a call to `settle`.
+import ../share/duty { Duty }
+import ../share/nest { Cap }
+import ../share/slots { Slot }
+
+// Someone's place on a shift. A `ticket` sorts after those of all earlier requests.
+pub data Place { member_id: Text, slot: Slot, duty: Duty, ticket: Text }
+
+pub type Rota {
+  pub readonly cap: Cap,
+  pub readonly confirmed: List<Place> = [],
+  pub readonly waiting: List<Place> = [],  // with the head first
+}
+  // No handover has more people than the cap, and nor has any shift.
+  claim every slot: Int { at_handover(@confirmed, slot) <= @cap }
+  claim every slot: Int { crew(@confirmed, slot).size <= @cap }
+  // No learner is confirmed without a warden on the same shift.
+  claim every place in @confirmed {
+    place.duty != :learner
+      or any other in @confirmed { other.slot == place.slot and other.duty == :warden }
+  }
+
+fn crew(places: [Place], slot: Int) -> List<Place> { places.filter(place => place.slot == slot) }
+
+fn crew_before(places: [Place], slot: Int) -> List<Place> {
+  places.filter(place => place.slot + 1 == slot)
+}
+
+// How many people are there as `slot` begins. Someone who stays on counts once.
+pub fn at_handover(confirmed: [Place], slot: Int) -> Int {
+  headcount(crew_before(confirmed, slot), crew(confirmed, slot))
+}
+
+fn headcount(outgoing: [Place], incoming: [Place]) -> Int {
+  incoming.size + outgoing.count(place => not incoming.any(it => it.member_id == place.member_id))
+}
+
+// Why a place can't be confirmed.
+pub type Obstacle = full | full_at_start | full_at_end | no_warden
+
+pub fn obstacle(confirmed: [Place], cap: Cap, place: Place) -> Obstacle? {
+  var proposed: List<Place> = confirmed
+  proposed.push(place)
+  has_warden = confirmed.any(other => other.slot == place.slot and other.duty == :warden)
+
+  if crew(proposed, place.slot).size > cap { return :full }
+  if at_handover(proposed, place.slot) > cap { return :full_at_start }
+  if at_handover(proposed, place.slot + 1) > cap { return :full_at_end }
+  if place.duty == :learner and not has_warden { return :no_warden }
+  none
+}
+
+// Keeps those who were confirmed for as long as they fit, puts the others at the head of the
+// waiting list, and then fills whatever room is left from that list.
+pub fn settle(cap: Cap, confirmed: [Place], waiting: [Place]) -> Rota {
+  claim result.cap == cap
+
+  // Nobody is lost, added or listed twice.
+  claim is_permutation(result.confirmed + result.waiting, confirmed + waiting)
+
+  // Nobody is left waiting who could be confirmed.
+  claim every place in result.waiting { obstacle(result.confirmed, cap, place) is not none }
+
+  in_order = confirmed.sorted_by(place => order_of_keeping(confirmed, place))
+  var rota = Rota { cap }
+  for done, place in in_order {
+    invariant is_permutation(rota.confirmed + rota.waiting, in_order[..done])
+
+    rota.add(place)
+  }
+
+  // This starts again from the head each time, since a warden makes way for a learner ahead of
+  // them.
+  rota.waiting.extend(waiting)
+  while rota.confirm_next() {
+    invariant is_permutation(rota.confirmed + rota.waiting, confirmed + waiting)
+  }
+
+  rota
+}
+
+fn Rota.fits(self, place: Place) -> Bool { obstacle(@confirmed, @cap, place) is none }
+
+fn Rota.add(edit self, place: Place) {
+  if @fits(place) { @confirmed.push(place) } else { @waiting.push(place) }
+}
+
+// Confirms the first person waiting who fits. Returns false if nobody does.
+fn Rota.confirm_next(edit self) -> Bool {
+  next = @waiting.find_where(place => @fits(place)) else return false
+  @confirmed.push(@waiting.remove(next))
+  true
+}
+
+// People are stood down in the reverse of this order. The most senior person on each shift comes
+// before anyone else, so that a lower cap thins every shift before it empties one.
+fn order_of_keeping(confirmed: [Place], place: Place) -> (Bool, (Int, Text)) {
+  has_senior =
+    confirmed.any(other => other.slot == place.slot and seniority(other) < seniority(place))
+  (has_senior, seniority(place))
+}
+
+fn seniority(place: Place) -> (Int, Text) { (Int(place.duty), place.ticket) }

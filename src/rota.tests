@@ -1,0 +1,91 @@
+// In these tests people asked in the order of their names, so Ann has the earliest ticket.
+fn warden(name: Str, slot: Slot = 1) -> Place {
+  Place { member_id: name, slot, duty: :warden, ticket: name }
+}
+
+fn recorder(name: Str, slot: Slot = 1) -> Place { Place { ..warden(name, slot), duty: :recorder } }
+fn learner(name: Str, slot: Slot = 1) -> Place { Place { ..warden(name, slot), duty: :learner } }
+
+// Lists who is confirmed, by name, and then the waiting list in its order.
+fn outcome(cap: Cap, confirmed: [Place], waiting: [Place]) -> Text {
+  rota = settle(cap, confirmed, waiting)
+  names = rota.confirmed.map(it => it.member_id).sorted()
+  "{names.join(" ")} | {rota.waiting.map(it => it.member_id).join(" ")}".trim()
+}
+
+test "the shifts on both sides count against the cap, but not against each other" {
+  expect outcome(2, [warden("ann", each(0, 2)), warden("bo")], [recorder("cy")]) == "ann bo | cy"
+  expect outcome(2, [warden("ann", 0), warden("bo", 2)], [recorder("cy")]) == "ann bo cy |"
+}
+
+test "someone who stays on counts once at the handover" {
+  expect outcome(1, [warden("ann", 0)], [warden("bo"), warden("ann")]) == "ann ann | bo"
+}
+
+test "a learner needs a warden on their own shift" {
+  expect outcome(9, [warden("ann", 0), recorder("bo")], [learner("cy")]) == "ann bo | cy"
+  expect outcome(9, [warden("ann")], [learner("cy")]) == "ann cy |"
+}
+
+test "a learner who has lost their warden goes to the head of the waiting list" {
+  expect outcome(2, [learner("di")], [learner("bo"), learner("cy")]) == "| di bo cy"
+}
+
+test "a learner at the head comes back with the next warden, before those behind them" {
+  expect outcome(2, [], [learner("di"), warden("bo"), recorder("cy")]) == "bo di | cy"
+}
+
+test "nobody waiting displaces someone who is confirmed" {
+  expect outcome(2, [warden("cy"), learner("di")], [warden("ann")]) == "cy di | ann"
+}
+
+test "learners are stood down first, then recorders, then wardens, and the latest of each first" {
+  full = [learner("ann"), recorder("cy"), recorder("bo"), warden("ed"), warden("di")]
+  expect outcome(4, full, [warden("flo")]) == "bo cy di ed | ann flo"
+  expect outcome(3, full, []) == "bo di ed | cy ann"
+  expect outcome(1, full, []) == "di | ed bo cy ann"
+  expect outcome(0, full, []) == "| di ed bo cy ann"
+}
+
+test "a shift's only recorder is kept before the next shift's second warden" {
+  expect outcome(2, [warden("ann"), warden("bo"), recorder("cy", 0)], []) == "ann cy | bo"
+}
+
+type Few = Int where 0 <= it <= 4
+
+// Counts heads by the clock, without the rota's idea of a handover.
+fn most_at_once(confirmed: [Place]) -> Int {
+  var most = 0
+  for minute in 0..1000 by 5 {
+    there = confirmed.filter(it => it.slot * 180 <= minute < it.slot * 180 + 195)
+    most = max(most, Set.of(there.map(it => it.member_id)).size)
+  }
+
+  most
+}
+
+test "a new cap is kept, and stands down no more people than it has to" (
+  requests: List<(Few, Few, Duty)>,
+  old_cap: Few,
+  new_cap: Few,
+) {
+  var asked = List<Place>()
+  for i, (member, slot, duty) in requests {
+    if asked.any(it => it.member_id == "{member}" and it.slot == slot) { continue }
+    asked.push(Place { member_id: "{member}", slot, duty, ticket: i.zero_pad(4) })
+  }
+
+  before = settle(old_cap, [], asked)
+  after = settle(new_cap, before.confirmed, before.waiting)
+  expect most_at_once(before.confirmed) <= old_cap and most_at_once(after.confirmed) <= new_cap
+  for place in after.waiting.filter(it => it.duty != :learner) {
+    expect most_at_once(after.confirmed + [place]) > new_cap
+  }
+
+  if new_cap >= old_cap { expect before.confirmed.all(it => after.confirmed.has(it)) }
+
+  // With room for a handover, every shift that was guarded still is.
+  if new_cap >= 2 {
+    expect before.confirmed.all(it => not crew(after.confirmed, it.slot).is_empty())
+  }
+}
