@@ -3,8 +3,10 @@
 import server/members
 import server/saved_state
 import server/store
-import ../share/nest { Breeding, Details, WatchPoint }
+import ../share/nest { Breeding, Cap, Details, WatchPoint }
+import ./bookings { Booking }
 import ./roles { Role }
+import ./roster_rules
 
 // A form shows the message that follows each `where`.
 pub type UserName = Text
@@ -19,10 +21,18 @@ pub data Nest {
   version: Int = 1,
 }
 
+// The cap on a watch point's coming shifts. Nobody may be at one that doesn't exist.
+pub fn Nest.cap(self, point: Int) -> Cap {
+  @points.get(point)?.caps.during(@breeding.stage()) else 0
+}
+
 pub type State {
   // By member id. These are what other members see, and not email addresses.
   pub names: store.Table<Text, UserName> = store.Table(),
-  pub nests: store.Table<Text, Nest> = store.Table(),  // by id
+  pub nests: store.Table<Text, Nest> = store.Table(),      // by id
+  pub wardens: store.Table<Text, Moment> = store.Table(),  // when each was approved, by member id
+  pub bookings: store.Table<bookings.Key, Booking, store.InMemory, bookings.Indexes> =
+    store.Table(),
 }
 
 pub State is store.Tables
@@ -47,7 +57,7 @@ pub State is saved_state.Stored {
   // This runs after every change, whichever mutation or job made it. If a rule is broken, nothing
   // is saved. A rule with `proved require` is also proved never to be broken.
   fn rules(before: State, after: State, edit tx: saved_state.Tx) {
-    State { names, nests } = after
+    State { names, nests, wardens, bookings: _ } = after
     by_coordinator = tx.role >= Role.coordinator.rank
 
     only_own_name = names.all_changes(before.names, (member_id, _, _) => member_id == tx.user_id)
@@ -56,5 +66,13 @@ pub State is saved_state.Stored {
     same_nests = nests.all_changes(before.nests, (_, _, _) => false)
     kept_nests = tx.keeps_rule("only the coordinator changes a nest", by_coordinator or same_nests)
     proved require kept_nests
+
+    same_wardens = wardens.all_changes(before.wardens, (_, _, _) => false)
+    kept_wardens =
+      tx.keeps_rule("only the coordinator approves wardens", by_coordinator or same_wardens)
+    proved require kept_wardens
+
+    roster_rules.guard_changes(before, after, edit tx)
+    roster_rules.guard_coming_shifts(before, after, edit tx)
   }
 }

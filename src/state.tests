@@ -1,10 +1,26 @@
 // These tests break each rule in `State.rules` on purpose. The mutations never do, so nothing else
 // would notice if a rule were weakened or removed.
+import ../share/duty { Duty }
+import ../share/shift { Shift }
+import ../share/slots
 import ./nests { alder, hide, march }
 
+fn booking(member_id: Str, duty: Duty, hour: Int = 9, point: Int = 0) -> Booking {
+  shift = Shift { nest_id: "alder", point, slot: slots.at(march(2), hour) }
+  Booking { shift, member_id, duty, ticket: member_id, standing: :confirmed }
+}
+
+fn force(edit db: State, added: Booking) { db.bookings.put(added.key(), added) }
+
+// The cap is 3, and the 09:00 shift is full.
 fn sample_state() -> State {
   var db = State {}
   db.nests.insert("alder", Nest { details: alder, points: [hide, hide] })
+  db.wardens.insert("ann", Moment.epoch())
+  for added in [booking("ann", :warden), booking("bo", :recorder), booking("cy", :learner)] {
+    force(edit db, added)
+  }
+
   db
 }
 
@@ -29,4 +45,46 @@ test "only the coordinator changes a nest" {
   added = Nest { details: alder, points: [hide] }
   expect broken_by("cora", db => db.nests.put("birch", added)) == ""
   expect broken_by("ann", db => db.nests.put("birch", added)).contains("changes a nest")
+}
+
+test "only the coordinator approves wardens, and only those hold a warden's place" {
+  expect broken_by("cora", db => db.wardens.put("bo", Moment.epoch())) == ""
+  expect broken_by("bo", db => db.wardens.put("bo", Moment.epoch())).contains("approves wardens")
+  expect broken_by("bo", db => force(edit db, booking("bo", :warden))).contains("approved warden")
+  expect broken_by("cora", db => db.wardens.remove("ann")).contains("approved warden")
+}
+
+test "the cap holds on a shift, at both of its handovers, and when the stage changes" {
+  extra = booking("di", :recorder, hour: each(6, 9, 12))
+  expect broken_by("di", db => force(edit db, extra)).contains("its cap")
+  expect broken_by("di", db => force(edit db, booking("di", :recorder, hour: 15))) == ""
+  expect broken_by("di", db => force(edit db, booking("di", :recorder, point: 1))) == ""
+  expect broken_by("bo", db => force(edit db, booking("bo", :recorder, hour: 12))) == ""
+
+  on_eggs = Nest { details: alder, points: [hide], breeding: Breeding { days: [march(2)] } }
+  expect broken_by("cora", db => db.nests.put("alder", on_eggs)).contains("its cap")
+}
+
+test "a learner is only confirmed alongside a warden" {
+  expect broken_by("di", db => force(edit db, booking("di", :learner, hour: 15)))
+    .contains("learner")
+  expect broken_by("ann", db => db.bookings.remove(booking("ann", :warden).key()))
+    .contains("learner")
+}
+
+test "nobody is down for two places at once" {
+  elsewhere = booking("bo", :recorder, hour: each(6, 9, 12), point: 1)
+  expect broken_by("bo", db => force(edit db, elsewhere)).contains("two places")
+}
+
+test "only you put your name down, and only you or the coordinator take it off" {
+  (bos, dis) = (booking("bo", :recorder), booking("di", :recorder, hour: 15))
+  expect broken_by(each("ann", "cora"), db => force(edit db, dis)).contains("your name")
+  expect broken_by("ann", db => db.bookings.remove(bos.key())).contains("your name")
+  expect broken_by(each("bo", "cora"), db => db.bookings.remove(bos.key())) == ""
+  expect broken_by("bo", db => db.bookings.put(bos.key(), dis)).contains("its own shift")
+}
+
+test "a shift that has ended isn't changed" {
+  expect broken_by("di", db => force(edit db, booking("di", :recorder, hour: 3))).contains("ended")
 }

@@ -1,0 +1,65 @@
+// A booking is one member's name on one shift, whether they're confirmed or waiting.
+import server/store
+import ../share/duty { Duty }
+import ../share/shift { Shift }
+import ../share/slots { Minute, Slot }
+import ./rota { Place }
+import ./state { State }
+
+// `turn` orders the whole watch point's queue, lowest first.
+pub type Standing = confirmed | waiting(turn: Int)
+
+pub data Booking { shift: Shift, member_id: Text, duty: Duty, ticket: Text, standing: Standing }
+
+// The nest, the slot, the watch point and the member, so a nest's bookings are in order of time.
+pub type Key = (Text, Int, Int, Text)
+
+pub fn key_of(shift: Shift, member_id: Str) -> Key {
+  (shift.nest_id, shift.slot, shift.point, member_id)
+}
+
+pub fn Booking.key(self) -> Key { key_of(@shift, @member_id) }
+pub fn Booking.is_confirmed(self) -> Bool { @standing is :confirmed }
+
+pub fn Booking.turn(self) -> Int {
+  if @standing is :waiting(turn) { turn } else { -1 }
+}
+
+pub fn Booking.place(self) -> Place {
+  Place { member_id: @member_id, slot: @shift.slot, duty: @duty, ticket: @ticket }
+}
+
+pub data Indexes { member: store.Index<(Text, Int)> }
+
+pub Indexes is store.Indexes<Key, Booking> {
+  fn add_keys(edit self, _key: Key, booking: Booking) {
+    @member.add((booking.member_id, booking.shift.slot))
+  }
+}
+
+// A nest's bookings in the slots from `first` through `last`.
+pub fn between(db: State, nest_id: Str, first: Int, last: Int) -> List<Booking> {
+  db.bookings.all().from((nest_id, first)).through((nest_id, last)).values()
+}
+
+// A nest's bookings for the shifts that haven't ended.
+pub fn coming(db: State, nest_id: Str, now: Minute) -> List<Booking> {
+  db.bookings.all().under(nest_id).from((nest_id, slots.first_coming(now))).values()
+}
+
+// Everyone on a shift, with the most senior first and then its waiting list in order.
+pub fn on_shift(db: State, shift: Shift) -> List<Booking> {
+  found = db.bookings.all().under((shift.nest_id, shift.slot, shift.point)).values()
+  found.sorted_by(it => (it.turn(), Int(it.duty), copy it.ticket))
+}
+
+// Those who are confirmed on a shift, or on the one before or after it.
+pub fn confirmed_around(db: State, shift: Shift) -> List<Place> {
+  nearby = between(db, shift.nest_id, shift.slot - 1, shift.slot + 1)
+  nearby.filter(it => it.shift.point == shift.point and it.is_confirmed()).map(it => it.place())
+}
+
+// A member's bookings at every nest from the slot `first` on, in order of time.
+pub fn of_member(db: State, member_id: Str, first: Int) -> List<Booking> {
+  db.bookings.all_by(it => it.member).under(member_id).from((member_id, first)).values()
+}

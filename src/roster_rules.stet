@@ -1,0 +1,84 @@
+// The roster's part of `State.rules`, which runs after every change. It does its own counting, and
+// doesn't ask rota.stet, so that one slip can't get past both.
+import server/saved_state { Tx }
+import ../share/slots { Minute }
+import ./bookings { Booking }
+import ./club_clock
+import ./roles { Role }
+import ./state { State }
+
+// Who may add or remove a booking, and when.
+pub fn guard_changes(before: State, after: State, edit tx: Tx) {
+  now = club_clock.at(tx.now)
+  by_coordinator = tx.role >= Role.coordinator.rank
+
+  is_filed =
+    after.bookings.all_changes(before.bookings, (key, _, row) => row is none or row?.key() == key)
+  tx.guard_rule("a booking is saved under its own shift and member", is_filed)
+
+  // A nest that is added may bring bookings with it, as a sample does.
+  only_own = after.bookings.all_changes(
+    before.bookings,
+    ((nest_id, _, _, member_id), old_row, new_row) => {
+      if member_id == tx.user_id { return true }
+      if old_row is none {
+        not before.nests.has(nest_id) and by_coordinator
+      } else {
+        new_row is not none or by_coordinator
+      }
+    },
+  )
+  tx.guard_rule(
+    "only you put your name down, and only you or the coordinator take it off",
+    only_own,
+  )
+
+  past_is_fixed = after.bookings.all_changes(before.bookings, ((nest_id, slot, _, _), _, _) => {
+    slot >= slots.first_coming(now) or before.nests.has(nest_id) != after.nests.has(nest_id)
+  })
+
+  tx.guard_rule("a shift that has ended isn't changed", past_is_fixed)
+}
+
+// What has to be true of every coming shift. A club has few enough of those to look at them all
+// whenever a booking, a nest or an approval changes.
+pub fn guard_coming_shifts(before: State, after: State, edit tx: Tx) {
+  is_unchanged = after.bookings.all_changes(before.bookings, (_, _, _) => false)
+    and after.nests.all_changes(before.nests, (_, _, _) => false)
+    and after.wardens.all_changes(before.wardens, (_, _, _) => false)
+  if is_unchanged { return }
+
+  now = club_clock.at(tx.now)
+  for nest_id in Set.of(before.nests.all().keys() + after.nests.all().keys()) {
+    for booking in bookings.coming(after, nest_id, now) { guard_booking(after, booking, edit tx) }
+  }
+}
+
+fn guard_booking(db: State, booking: Booking, edit tx: Tx) {
+  is_approved = booking.duty != :warden or db.wardens.has(booking.member_id)
+  tx.guard_rule("only an approved warden holds a warden's place", is_approved)
+  tx.guard_rule("nobody is down for two places at once", not has_clash(db, booking))
+  if not booking.is_confirmed() { return }
+
+  tx.guard_rule("a watch point never has more people than its cap", is_within_cap(db, booking))
+  is_accompanied = booking.duty != :learner
+    or bookings.on_shift(db, booking.shift).any(it => it.is_confirmed() and it.duty == :warden)
+  tx.guard_rule("a learner is only confirmed alongside a warden", is_accompanied)
+}
+
+// This and `has_clash` look only forward, since the shift before has its own turn.
+fn is_within_cap(db: State, booking: Booking) -> Bool {
+  shift = booking.shift
+  nest = db.nests.get(shift.nest_id) else return false
+  there = bookings.confirmed_around(db, shift).filter(it => it.slot >= shift.slot)
+  Set.of(there.map(it => it.member_id)).size <= nest.cap(shift.point)
+}
+
+fn has_clash(db: State, booking: Booking) -> Bool {
+  Booking { member_id, shift, .. } = booking
+  nearby = db.bookings
+    .all_by(it => it.member)
+    .from((member_id, shift.slot))
+    .through((member_id, shift.slot + 1))
+  nearby.values().any(it => it.shift.clashes_with(shift))
+}
