@@ -1,5 +1,6 @@
 // What every member may know about a nest. Its directions are kept apart from all of this.
 import time { Date }
+import ./slots { Slot }
 
 // `event` is what the coordinator records to begin the stage.
 pub table Stage | label: Str  | event: Str {
@@ -43,7 +44,13 @@ pub data Details {
     time.days_between(first_day, last_day) <= 365, "A season lasts at most a year.",
     from_hour < until_hour, "The day's watch has to end after it begins."
 
+pub fn Details.is_watched(self, slot: Slot) -> Bool {
+  @first_day <= slots.day_of(slot) <= @last_day and @from_hour <= slots.hour_of(slot) < @until_hour
+}
+
 // The days of laying, hatching and fledging, as far as those have been recorded.
 pub data Breeding { days: List<SeasonDay> = [] } where days.size <= 3
 
 pub fn Breeding.stage(self) -> Stage { Stage.all[@days.size] }
+
+pub fn Breeding.stage_on(self, day: Date) -> Stage { Stage.all[@days.count(it => it <= day)] }

@@ -4,7 +4,7 @@ import server/two_worlds
 import ./account { joined, signed_in }
 import ./main { play }
 import ./people { invited }
-import ./nests { add_nest }
+import ./shifts { book, leave, new_club }
 
 // This fails if a member can see or change what's another's, or use what's only for the
 // coordinator. It finds each export by itself.
@@ -15,6 +15,8 @@ test "each route keeps users apart" with scenarios {
     :shared("/_calls/reset/*"),
     :shared("/_calls/nests/list"),
     :shared("/_calls/nests/one"),
+    :shared("/_calls/shifts/sheet"),
+    :shared("/_calls/shifts/ask"),
   ])
 }
 
@@ -39,7 +41,10 @@ fn set_up_users(name: Str) -> Customer {
   (user, signed_out, admin) = (joined(name), joined("old-{name}"), signed_in("admin"))
   expect signed_out.post("/_calls/sign_out", "").status() == 204
   (leaver, leaver_id) = invited("left-{name}", :coordinator)
-  _ = add_nest(admin)
+  club = new_club()
+  for hour in [6, 12] { book(user, club.shift(2, hour)) }
+  leave(user, club.shift(2, 6))
+  book(leaver, club.shift(2, 12))
   Customer {
     people: [user],
     staff: [copy admin],  // They may see every user's data.

@@ -9,6 +9,8 @@ import ./state { State }
 // `turn` orders the whole watch point's queue, lowest first.
 pub type Standing = confirmed | waiting(turn: Int)
 
+pub const last_in_line = Standing.waiting(Int.max_value())
+
 pub data Booking { shift: Shift, member_id: Text, duty: Duty, ticket: Text, standing: Standing }
 
 // The nest, the slot, the watch point and the member, so a nest's bookings are in order of time.

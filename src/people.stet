@@ -3,12 +3,14 @@
 //
 // Nothing here sets a password or an address, since whoever can do that can sign in as anyone, and
 // read what's private to them. People choose their own passwords, by a link that's mailed to them.
+import calls
 import server/backend { After, Staff, Tx }
 import server/members
 import server/password_reset
 import ./account
 import ./account { UserName }
 import ./account_mail
+import ./planning
 import ./roles
 import ./roles { Role }
 import ./state { database, State }
@@ -30,6 +32,7 @@ pub data Person {
   name: Text,
   email: Text,
   role: Role,
+  is_warden: Bool,
   is_invited: Bool,
   is_disabled: Bool,
   may_change: Bool,
@@ -41,6 +44,7 @@ export query list(staff: Staff) -> List<Person> {
     name: account.name_of(database.state(), member.id),
     email: member.name,
     role: roles.with_rank(member.role),
+    is_warden: database.state().wardens.has(member.id),
     is_invited: member.invited,
     is_disabled: member.disabled,
     may_change: member.id != staff.id,
@@ -68,6 +72,8 @@ Invitation is backend.Change {
 // Removes someone who hasn't accepted, which ends their link and frees their address.
 export mutation withdraw(staff: Staff, edit db: State, edit tx: Tx, id: Text) {
   members.withdraw_invitation(edit tx, id, members.as_staff(staff), database)
+  release_places(edit db, edit tx, id)
+  db.wardens.remove(id)
   db.names.remove(id)
 }
 
@@ -75,17 +81,44 @@ export mutation set_role(staff: Staff, edit _db: State, edit tx: Tx, id: Text, r
   members.set_role(edit tx, id, role.rank, members.as_staff(staff), database)
 }
 
-// For someone who has left. They're signed out and can't sign in, and their rows stay.
+export mutation set_warden(_: Staff, edit db: State, edit tx: Tx, id: Text, is_approved: Bool) {
+  if not db.names.has(id) { fail calls.not_found("That person is no longer a member.") }
+  if is_approved == db.wardens.has(id) { return }
+  if is_approved { return db.wardens.insert(id, tx.now) }
+
+  db.wardens.remove(id)
+  for nest_id in db.nests.all().keys() {
+    planning.replan(edit db, edit tx, nest_id, coming => {
+      for edit booking in coming {
+        if booking.member_id == id and booking.duty == :warden { booking.duty = :recorder }
+      }
+    })
+  }
+}
+
+// For someone who has left. They're signed out and can't sign in, and their past shifts stay.
 export mutation set_disabled(
   staff: Staff,
-  edit _db: State,
+  edit db: State,
   edit tx: Tx,
   id: Text,
   is_disabled: Bool,
 ) {
   if is_disabled {
     members.disable(edit tx, id, members.as_staff(staff), database)
+    release_places(edit db, edit tx, id)
   } else {
     members.enable(edit tx, id, members.as_staff(staff), database)
+  }
+}
+
+fn release_places(edit db: State, edit tx: Tx, member_id: Str) {
+  for nest_id in db.nests.all().keys() {
+    planning.replan(
+      edit db,
+      edit tx,
+      nest_id,
+      coming => coming.retain(it => it.member_id != member_id),
+    )
   }
 }

@@ -1,9 +1,11 @@
 // What the server saves, and the rules that it follows. Rows are held in memory, and each change is
 // synced to a log on disk before the reply is sent.
+import time { Date }
 import server/members
 import server/saved_state
 import server/store
 import ../share/nest { Breeding, Cap, Details, WatchPoint }
+import ../share/shift { Shift }
 import ./bookings { Booking }
 import ./roles { Role }
 import ./roster_rules
@@ -26,6 +28,10 @@ pub fn Nest.cap(self, point: Int) -> Cap {
   @points.get(point)?.caps.during(@breeding.stage()) else 0
 }
 
+pub fn Nest.cap_on(self, point: Int, day: Date) -> Cap {
+  @points[point].caps.during(@breeding.stage_on(day))
+}
+
 pub type State {
   // By member id. These are what other members see, and not email addresses.
   pub names: store.Table<Text, UserName> = store.Table(),
@@ -36,6 +42,11 @@ pub type State {
 }
 
 pub State is store.Tables
+
+pub fn State.place_name(self, shift: Shift) -> Text {
+  nest = @nests.get(shift.nest_id) else panic("a shift's nest is found before it's named")
+  "{nest.details.name}, {nest.points[shift.point].name}"
+}
 
 pub const database = saved_state.Database<State>.new()
 

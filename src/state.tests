@@ -1,7 +1,6 @@
 // These tests break each rule in `State.rules` on purpose. The mutations never do, so nothing else
 // would notice if a rule were weakened or removed.
 import ../share/duty { Duty }
-import ../share/shift { Shift }
 import ../share/slots
 import ./nests { alder, hide, march }
 

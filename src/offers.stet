@@ -1,0 +1,51 @@
+// What would come of a request for a shift. The page is told this beforehand, and the request
+// itself asks again, so the page only offers what the server would accept.
+import server/backend { User }
+import ../share/duty { Duty }
+import ../share/shift { Shift }
+import ../share/slots { Minute }
+import ../share/wording
+import ./access
+import ./bookings
+import ./rota { Obstacle, Place }
+import ./state { Nest, State }
+
+pub type Offer = place | waiting_list(reason: Text) | refused(reason: Text)
+
+pub fn offer(db: State, user: User, nest: Nest, shift: Shift, duty: Duty, now: Minute) -> Offer {
+  if refusal(db, user, nest, shift, now) is some(reason) { return :refused(reason) }
+  if not access.may_serve_as(db, user, duty) {
+    return :refused("The coordinator hasn't approved you as a warden.")
+  }
+
+  wanted = Place { member_id: user.id, slot: shift.slot, duty, ticket: "" }
+  match rota.obstacle(bookings.confirmed_around(db, shift), nest.cap(shift.point), wanted) {
+    some(obstacle) => :waiting_list(explain(obstacle))
+    none => :place
+  }
+}
+
+// Says why the member can't put their name down for any duty, or gives none if they can.
+pub fn refusal(db: State, user: User, nest: Nest, shift: Shift, now: Minute) -> Text? {
+  if slots.has_ended(shift.slot, now) { return "This shift has ended." }
+  if slots.has_begun(shift.slot, now) { return "This shift has already begun." }
+  if not nest.details.is_watched(shift.slot) { return "The nest isn't watched at that time." }
+  if nest.cap(shift.point) == 0 {
+    return "This watch point is closed at the nest's present stage."
+  }
+
+  if db.bookings.has(bookings.key_of(shift, user.id)) {
+    return "Your name is already down for this shift."
+  }
+
+  others = access.own_bookings(db, user, shift.slot - 1)
+  clash = (try others.first_where(it => it.shift.clashes_with(shift))).shift
+  "This overlaps your {wording.hours(clash.slot)} shift at {db.place_name(clash)}."
+}
+
+table explain(obstacle: Obstacle) -> Str {
+  :full          => "This shift is full."
+  :full_at_start => "There's no room at the handover from the shift before."
+  :full_at_end   => "There's no room at the handover to the next shift."
+  :no_warden     => "A learner needs a warden, and this shift has none."
+}

@@ -1,0 +1,119 @@
+// Taking a shift, joining its waiting list, and withdrawing.
+import calls { Seen }
+import server/backend { Now, Tx, User }
+import ../share/duty { Duty }
+import ../share/shift { Shift }
+import ../share/slots
+import ./access
+import ./account
+import ./bookings { Booking }
+import ./club_clock
+import ./offers { Offer }
+import ./planning
+import ./rota
+import ./state { State }
+
+// A name on the roster. A withdrawal passes this back, so that someone who means to leave a waiting
+// list doesn't give up a place that they've just been given.
+pub data Entry { shift: Shift, key member_id: Text, name: Text, duty: Duty, is_confirmed: Bool }
+
+pub fn entry(db: State, booking: Booking) -> Entry {
+  Booking { shift, member_id, duty, .. } = booking
+  Entry {
+    shift,
+    member_id,
+    name: account.name_of(db, member_id),
+    duty,
+    is_confirmed: booking.is_confirmed(),
+  }
+}
+
+pub fn entries(db: State, shift: Shift) -> List<Entry> {
+  bookings.on_shift(db, shift).map(it => entry(db, it))
+}
+
+pub data Choice { key duty: Duty, offer: Offer }
+
+// What the user can do about their own place on a shift.
+pub type Options = choose(List<Choice>) | withdraw(Entry) | nothing(reason: Text)
+
+pub data Sheet {
+  place_name: Text,
+  cap: Int,
+  at_start: Int,  // how many people are there at the handover
+  at_end: Int,
+  entries: List<Entry>,
+  options: Options,
+  may_remove_others: Bool,
+}
+
+export query sheet(user: User, db: State, now: Now, shift: Shift) -> Sheet {
+  (nest, minute) = (access.nest_of(db, shift), club_clock.at(now))
+  is_coming = not slots.has_ended(shift.slot, minute)
+  options: Options = if is_coming
+      and db.bookings.get(bookings.key_of(shift, user.id)) is some(own) {
+    :withdraw(entry(db, own))
+  } else if offers.refusal(db, user, nest, shift, minute) is some(reason) {
+    :nothing(reason)
+  } else {
+    :choose(Duty.all.map(duty => Choice {
+      duty,
+      offer: offers.offer(db, user, nest, shift, duty, minute),
+    }))
+  }
+
+  nearby = bookings.confirmed_around(db, shift)
+  Sheet {
+    place_name: db.place_name(shift),
+    cap: nest.cap_on(shift.point, slots.day_of(shift.slot)),
+    at_start: rota.at_handover(nearby, shift.slot),
+    at_end: rota.at_handover(nearby, shift.slot + 1),
+    entries: entries(db, shift),
+    options,
+    may_remove_others: is_coming and access.is_coordinator(user),
+  }
+}
+
+// Returns whether the place is confirmed. Without `may_wait`, it's either confirmed or refused.
+export mutation ask(
+  user: User,
+  edit db: State,
+  edit tx: Tx,
+  shift: Shift,
+  duty: Duty,
+  may_wait: Bool,
+) -> Bool {
+  nest = access.nest_of(db, shift)
+  match offers.offer(db, user, nest, shift, duty, club_clock.at(tx.now)) {
+    :refused(reason) => fail calls.invalid(reason)
+    :waiting_list(reason) if not may_wait =>
+      fail calls.invalid("{reason} You can join the waiting list instead.")
+    else => {}
+  }
+
+  request = Booking {
+    shift,
+    member_id: user.id,
+    duty,
+    ticket: tx.new_id(),
+    standing: bookings.last_in_line,
+  }
+
+  planning.replan(edit db, edit tx, shift.nest_id, coming => coming.push(request))
+  db.bookings.get(request.key())?.is_confirmed() == true
+}
+
+export mutation withdraw(user: User, edit db: State, edit tx: Tx, seen: Seen<Entry>) {
+  booking = access.booking_to_remove(db, user, seen.value.shift, seen.value.member_id)
+  if slots.has_ended(booking.shift.slot, club_clock.at(tx.now)) {
+    fail calls.invalid("This shift has ended, so it stays on the record.")
+  }
+
+  seen.check_unchanged(entry(db, booking))
+  planning.replan(
+    edit db,
+    edit tx,
+    booking.shift.nest_id,
+    coming => coming.retain(it => it != booking),
+  )
+}

@@ -1,0 +1,188 @@
+import tasks
+import server/scenarios { TestClient, kill, start, wait }
+import ./account { signed_in }
+import ./main { play }
+import ./nests { add_nest, march }
+import ./people { invited }
+
+// A club with one nest, whose hide has room for 3 now, 2 on eggs and 4 with chicks.
+pub data Club { coordinator: TestClient, nest_id: Text }
+
+pub fn new_club() -> Club {
+  coordinator = signed_in("admin")
+  Club { nest_id: add_nest(coordinator), coordinator }
+}
+
+pub fn member(name: Str) -> TestClient { invited(name).0 }
+
+pub fn Club.warden(self, name: Str) -> TestClient {
+  (client, id) = invited(name)
+  @coordinator.send(Server.people.set_warden(id, true))
+  client
+}
+
+pub fn Club.shift(self, day: Int, hour: Int, point: Int = 0) -> Shift {
+  Shift { nest_id: @nest_id, point, slot: slots.at(march(day), hour) }
+}
+
+pub fn book(client: TestClient, shift: Shift, duty: Duty = :recorder) {
+  _ = client.send(Server.shifts.ask(shift, duty, true))
+}
+
+pub fn own_entry(client: TestClient, shift: Shift) -> Entry {
+  :withdraw(own) = client.send(Server.shifts.sheet(shift)).options else panic("not on that shift")
+  own
+}
+
+pub fn leave(client: TestClient, shift: Shift) {
+  client.send(Server.shifts.withdraw(Seen.of(own_entry(client, shift))))
+}
+
+// The names on a shift, with those who are waiting in brackets.
+pub fn Club.names(self, shift: Shift) -> Text {
+  listed = @coordinator.send(Server.shifts.sheet(shift)).entries
+  listed.map(it => if it.is_confirmed { it.name } else { "({it.name})" }).join(" ")
+}
+
+// The message that a request for a confirmed place is refused with.
+fn refusal(client: TestClient, shift: Shift, duty: Duty = :recorder) -> Text {
+  _ = client.send(Server.shifts.ask(shift, duty, false)) catch e { return e.message }
+  "accepted"
+}
+
+test "five people claim both sides of a handover at once, and three get a place" with scenarios {
+  play(() => {
+    club = new_club()
+    rivals = ["ann", "bo", "cy", "di", "ed"].map(name => member(name))
+    simulate(only: [], () => {
+      replies = tasks.map_index(rivals.size, i => {
+        rivals[i].post_call(Server.shifts.ask(club.shift(3, 6 + i % 2 * 3), :recorder, false))
+      })
+
+      expect replies.count(it => it.status() == 200) == 3
+      expect replies.count(it => it.contains("join the waiting list instead")) == 2
+    })
+
+    expect club.coordinator.send(Server.shifts.sheet(club.shift(3, 9))).at_start == 3
+  })
+}
+
+test "a place that's given up goes to whoever has waited longest, even on the next shift"
+    with scenarios {
+  play(() => {
+    (club, ann) = (new_club(), member("ann"))
+    (early, late) = (club.shift(3, 6), club.shift(3, 9))
+    for client in [copy ann, member("bo"), member("cy")] { book(client, early) }
+    book(member("ed"), late)
+    book(member("di"), early)
+    expect club.names(early) == "ann bo cy (di)" and club.names(late) == "(ed)"
+    leave(ann, early)
+    expect club.names(early) == "bo cy (di)" and club.names(late) == "ed"
+  })
+}
+
+test "a learner waits for a warden, and returns to the head of the list without one"
+    with scenarios {
+  play(() => {
+    club = new_club()
+    (wen, lea, shift) = (club.warden("wen"), member("lea"), club.shift(3, 6))
+    expect refusal(lea, shift, :learner).starts_with("A learner needs a warden")
+    book(lea, shift, :learner)
+    book(member("ann"), shift)
+    expect club.names(shift) == "ann (lea)"
+    book(wen, shift, :warden)
+    for name in ["bo", "cy", "di"] { book(member(name), shift) }
+    expect club.names(shift) == "wen ann lea (bo) (cy) (di)"
+    leave(wen, shift)
+    expect club.names(shift) == "ann bo cy (lea) (di)"
+  })
+}
+
+test "each request that can't be met is told why" with scenarios {
+  play(() => {
+    (club, ann) = (new_club(), member("ann"))
+    expect refusal(ann, club.shift(1, 3)) == "This shift has ended."
+    expect refusal(ann, club.shift(1, 9)) == "This shift has already begun."
+    for unwatched in [club.shift(2, 3), club.shift(2, 18), club.shift(31, 24 + 6)] {
+      expect refusal(ann, unwatched) == "The nest isn't watched at that time."
+    }
+
+    expect refusal(ann, club.shift(2, 6, point: 1)) == "That watch point isn't on the roster."
+    expect refusal(ann, club.shift(2, 6), :warden).contains("hasn't approved you")
+    expect refusal(ann, club.shift(31, 15)) == "accepted"
+    expect refusal(ann, club.shift(31, 15)) == "Your name is already down for this shift."
+    expect refusal(ann, new_club().shift(31, 12))
+      == "This overlaps your 15:00–18:15 shift at Alder, Hide."
+  })
+}
+
+test "only its holder or the coordinator takes a name off, and not once the shift has ended"
+    with scenarios {
+  play(() => {
+    (club, ann, bo) = (new_club(), member("ann"), member("bo"))
+    shift = club.shift(1, 12)
+    for client in [copy ann, copy bo] { book(client, shift) }
+    (anns, bos) = (Seen.of(own_entry(ann, shift)), Seen.of(own_entry(bo, shift)))
+    expect bo.send(Server.shifts.withdraw(anns)) fails e and e.kind is :forbidden
+    club.coordinator.send(Server.shifts.withdraw(anns))
+    wait(6h + 15m)
+    expect bo.send(Server.shifts.withdraw(bos)) fails e and e.message.contains("has ended")
+    expect club.names(shift) == "bo"
+  })
+}
+
+test "leaving a waiting list doesn't give up a place that has just been confirmed" with scenarios {
+  play(() => {
+    (club, lea) = (new_club(), member("lea"))
+    shift = club.shift(3, 6)
+    book(lea, shift, :learner)
+    as_waiting = Seen.of(own_entry(lea, shift))
+    book(club.warden("wen"), shift, :warden)
+    expect lea.send(Server.shifts.withdraw(as_waiting)) fails e and e.code == "changed_elsewhere"
+  })
+}
+
+test "once a shift has begun its learner can lose their warden, but nobody is called up"
+    with scenarios {
+  play(() => {
+    club = new_club()
+    (wen, shift) = (club.warden("wen"), club.shift(1, 12))
+    book(wen, shift, :warden)
+    book(member("lea"), shift, :learner)
+    for name in ["ann", "bo"] { book(member(name), shift) }
+    wait(3h)
+    leave(wen, shift)
+    expect club.names(shift) == "ann (lea) (bo)"
+  })
+}
+
+test "a learner loses their place when their warden loses approval or is disabled" with scenarios {
+  play(() => {
+    (club, (wen, id)) = (new_club(), invited("wen"))
+    shift = club.shift(3, 6)
+    club.coordinator.send(Server.people.set_warden(id, true))
+    book(wen, shift, :warden)
+    book(member("lea"), shift, :learner)
+    if each(true, false) {
+      club.coordinator.send(Server.people.set_warden(id, false))
+      expect club.names(shift) == "wen (lea)" and own_entry(wen, shift).duty == :recorder
+    } else {
+      club.coordinator.send(Server.people.set_disabled(id, true))
+      expect club.names(shift) == "(lea)"
+    }
+  })
+}
+
+test "a request that's sent again after a crash is saved once, and survives a restart"
+    with scenarios {
+  play(() => {
+    club = new_club()
+    same_call = member("ann").with_header("idempotency-key", "first")
+    asking = Server.shifts.ask(club.shift(3, 6), :recorder, false)
+    _ = simulate(() => same_call.post_call(asking))
+    expect same_call.send(asking)
+    kill()
+    start([])
+    expect club.names(club.shift(3, 6)) == "ann"
+  })
+}
