@@ -48,6 +48,12 @@ pub fn Details.is_watched(self, slot: Slot) -> Bool {
   @first_day <= slots.day_of(slot) <= @last_day and @from_hour <= slots.hour_of(slot) < @until_hour
 }
 
+pub fn Details.slots_on(self, day: Date) -> List<Slot> {
+  var found = List<Slot>()
+  for slot in slots.at(day, @from_hour)..slots.at(day, @until_hour) { found.push(slot) }
+  found
+}
+
 // The days of laying, hatching and fledging, as far as those have been recorded.
 pub data Breeding { days: List<SeasonDay> = [] } where days.size <= 3
 

@@ -24,6 +24,8 @@ pub fn at(day: Date, hour: Int) -> Slot { day.day_number() * slots_per_day + hou
 pub fn current(now: Minute) -> Slot { now / (hours_per_slot * 60) }
 pub fn today(now: Minute) -> Date { day_of(current(now)) }
 
+pub fn days_after(day: Date, count: Int) -> Date { Date.from_day_number(day.day_number() + count) }
+
 pub fn day_of(slot: Slot) -> Date { Date.from_day_number(slot / slots_per_day) }
 pub fn hour_of(slot: Slot) -> Int { slot % slots_per_day * hours_per_slot }
 

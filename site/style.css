@@ -5,6 +5,10 @@
 :root {
   --radius: 5px;
   --font-heading: "Iowan Old Style", Charter, "Palatino Linotype", Georgia, serif;
+  --warden: light-dark(#24543c, #7cc59d);
+  --recorder: light-dark(#a9cdb6, #35604a);
+  --mine: light-dark(#e3f1e7, #1c3227);
+  --vacant: light-dark(#fdf4de, #342b15);
 }
 
 .sign-in hgroup svg { width: 2.5rem; height: 2.5rem; color: var(--primary-text) }
@@ -15,3 +19,31 @@
 .sign-in-again > .row { order: -1 }
 .sign-in-again::backdrop { background: var(--background) }
 fieldset[name=code] { display: contents }
+
+.duty {
+  display: inline-grid;
+  flex: none;
+  place-items: center;
+  width: 1.1rem;
+  height: 1.1rem;
+  border-radius: 3px;
+  font: 700 .66rem/1 var(--font-sans);
+}
+.duty-warden { background: var(--warden); color: var(--background) }
+.duty-recorder { background: var(--recorder); color: var(--foreground) }
+.duty-learner { border: 1px solid var(--muted-foreground); color: var(--foreground) }
+.duty-warden::before { content: "W" }
+.duty-recorder::before { content: "R" }
+.duty-learner::before { content: "L" }
+
+.stage { background: var(--stage); color: var(--foreground) }
+.stage-courtship { --stage: light-dark(#e8e1f1, #43385a) }
+.stage-eggs { --stage: light-dark(#d5e9f0, #25485a) }
+.stage-chicks { --stage: light-dark(#f8e7b4, #594716) }
+.stage-fledged { --stage: light-dark(#dcebd3, #314e2a) }
+
+.key { display: flex; flex-wrap: wrap; gap: .4rem 1.25rem; padding: 0; font-size: .8125rem; color: var(--muted-foreground) }
+.key li { display: flex; align-items: center; gap: .4rem; margin: 0 }
+.swatch { width: 1.1rem; height: 1.1rem; border: 1px solid var(--border); border-radius: 3px }
+.swatch-mine { background: var(--mine) }
+.swatch-vacant { background: var(--vacant) }

@@ -17,6 +17,7 @@ test "each route keeps users apart" with scenarios {
     :shared("/_calls/nests/one"),
     :shared("/_calls/shifts/sheet"),
     :shared("/_calls/shifts/ask"),
+    :shared("/_calls/roster/week"),
   ])
 }
 

@@ -32,6 +32,7 @@ pub view Shell(children: view()) in Layout {
       <a class="brand" href="/"><Icon name={icons.bird}/>"Nest Watch"</a>
       <nav>
         <NavLink section=""><Icon name={icons.egg}/>"Nests"</NavLink>
+        <NavLink section="roster"><Icon name={icons.calendar_days}/>"Roster"</NavLink>
         if @is_coordinator {
           <NavLink section="people"><Icon name={icons.users}/>"Members"</NavLink>
         }

@@ -1,0 +1,60 @@
+// A week of shifts, with a column for each day. On a phone the days come one below another.
+import ../../share/slots
+import ../../share/wording
+import ../../src/roster { Cell, Status, Week }
+import ./labels { DutyMark }
+
+pub view WeekGrid(week: Week) {
+  <div class="week">
+    <div class="times" aria-hidden="true">
+      <span></span>
+      for cell in week.days[0].cells key cell.shift.slot {
+        <span>{wording.hour(slots.hour_of(cell.shift.slot))}</span>
+      }
+    </div>
+    for day in week.days {
+      <div class="day" class.today={day.date == week.today}>
+        <h3>{wording.day(day.date)}</h3>
+        for cell in day.cells key cell.shift.slot { <ShiftCell cell={cell}/> }
+      </div>
+    }
+  </div>
+}
+
+view ShiftCell(cell: Cell, ...button) {
+  <button
+    class="plain cell"
+    class.over={cell.status is :ended | :unwatched | :closed}
+    class.vacant={cell.status is :open(_) and cell.confirmed.is_empty()}
+    class.mine={cell.own?.is_confirmed == true}
+    aria-label={wording.shift(cell.shift.slot)}
+    aria-describedby="slot-{cell.shift.slot}"
+    ...
+  >
+    <span class="time">{wording.hour(slots.hour_of(cell.shift.slot))}</span>
+    <span class="names" id="slot-{cell.shift.slot}">
+      for entry in cell.confirmed {
+        <span class="name"><DutyMark duty={entry.duty}/><span>{entry.name}</span></span>
+      }
+      <small class.room={cell.status is :open(_)}>{summary(cell)}</small>
+    </span>
+  </button>
+}
+
+fn summary(cell: Cell) -> Text {
+  status = describe(cell.status, is_empty: cell.confirmed.is_empty())
+  if cell.own?.is_confirmed == false { return "{status} · you're waiting" }
+  if cell.waiting > 0 { "{status} · {cell.waiting} waiting" } else { status }
+}
+
+fn describe(status: Status, is_empty: Bool) -> Text {
+  match status {
+    :unwatched => "Out of season"
+    :ended => if is_empty { "Nobody" } else { "" }
+    :under_way => if is_empty { "Nobody on watch" } else { "On watch now" }
+    :closed => "Closed"
+    :full => "Full"
+    :full_at_handover => "Full at handover"
+    :open(places) => places.with_noun("place free", "places free")
+  }
+}

@@ -1,0 +1,106 @@
+// One watch point's week, as every member sees it.
+import time { Date }
+import server/backend { Now, User }
+import ../share/shift { Shift }
+import ../share/slots { Minute }
+import ./access
+import ./bookings
+import ./club_clock
+import ./nests { ShownNest }
+import ./rota
+import ./shifts { Entry }
+import ./state { Nest, State }
+
+pub type Status =
+  | unwatched
+  | ended
+  | under_way
+  | closed
+  | full
+  | full_at_handover
+  | open(places: Int)
+
+pub data Cell { shift: Shift, status: Status, confirmed: List<Entry>, waiting: Int, own: Entry? }
+pub data Day { key date: Date, cells: List<Cell> }
+
+// `earlier` and `later` are the neighbouring weeks' Mondays, if the season has those weeks.
+pub data Week {
+  nest: ShownNest,
+  point: Int,
+  cap: Int,
+  today: Date,
+  days: List<Day>,
+  earlier: Date?,
+  later: Date?,
+}
+
+// Gives the season's nearest week to `day`, which is today by default, or none if there are no
+// nests.
+export query week(
+  user: User,
+  db: State,
+  now: Now,
+  nest_id: Text?,
+  point: Int,
+  day: Date?,
+) -> Week? {
+  minute = club_clock.at(now)
+  today = slots.today(minute)
+  id = nest_id else try default_nest(db, today)
+  nest = access.nest_of(db, Shift { nest_id: id, point, slot: slots.current(minute) })
+  details = nest.details
+  monday = min(max(day else today, details.first_day), details.last_day).monday()
+  sunday = slots.days_after(monday, 6)
+
+  days = monday.through(sunday).map(date => Day {
+    date,
+    cells: details.slots_on(date)
+      .map(slot => cell(db, user, nest, Shift { nest_id: id, point, slot }, minute)),
+  })
+
+  Week {
+    nest: nests.shown(id, nest),
+    point,
+    cap: nest.cap(point),
+    today,
+    days,
+    earlier: if monday > details.first_day { slots.days_after(monday, -7) } else { none },
+    later: if sunday < details.last_day { slots.days_after(monday, 7) } else { none },
+  }
+}
+
+// The first nest whose season isn't over, or else the newest.
+fn default_nest(db: State, today: Date) -> Text? {
+  for row in db.nests.all() {
+    if row.value().details.last_day >= today { return row.key() }
+  }
+
+  db.nests.all().keys().last()
+}
+
+fn cell(db: State, user: User, nest: Nest, shift: Shift, now: Minute) -> Cell {
+  listed = shifts.entries(db, shift)
+  is_waiting_over = slots.has_begun(shift.slot, now)
+  Cell {
+    shift,
+    status: status(db, nest, shift, now),
+    confirmed: listed.filter(it => it.is_confirmed),
+    waiting: if is_waiting_over { 0 } else { listed.count(it => not it.is_confirmed) },
+    own: listed.first_where(
+      it => it.member_id == user.id and (it.is_confirmed or not is_waiting_over)
+    ),
+  }
+}
+
+// The places are those for a newcomer. Someone who stays on may fit where they wouldn't.
+pub fn status(db: State, nest: Nest, shift: Shift, now: Minute) -> Status {
+  if not nest.details.is_watched(shift.slot) { return :unwatched }
+  if slots.has_ended(shift.slot, now) { return :ended }
+  if slots.has_begun(shift.slot, now) { return :under_way }
+
+  (cap, nearby) = (nest.cap(shift.point), bookings.confirmed_around(db, shift))
+  busiest = max(rota.at_handover(nearby, shift.slot), rota.at_handover(nearby, shift.slot + 1))
+  if cap == 0 { return :closed }
+  if busiest < cap { return :open(cap - busiest) }
+  if nearby.count(it => it.slot == shift.slot) < cap { :full_at_handover } else { :full }
+}
