@@ -1,5 +1,5 @@
 import test_tabs { BrowserTab, css }
-import server/scenarios
+import server/scenarios { becomes_true, wait }
 import ./main { play }
 import ./shifts { book, member, new_club }
 
@@ -45,5 +45,82 @@ test "the weeks run from the start of the season to its end" with scenarios, tes
     tab.visit("/roster?day=9999-12-31")
     expect tab.is_visible("29 Mar – 4 Apr") and tab.is_disabled("Later week")
     expect summaries(tab, 3)[3] == "3 places free" and summaries(tab, 4)[0] == "Out of season"
+  })
+}
+
+const tuesday_early = "Tue 2 Mar, 06:00–09:15"
+
+test "a member takes a shift, another waits for it, and gets it when the first withdraws"
+    with scenarios, test_tabs {
+  play(() => {
+    club = new_club()
+    for name in ["cy", "di"] { book(member(name), club.shift(2, 9)) }
+    (ann, bo) = (member("ann").open_tab("/roster"), member("bo").open_tab("/roster"))
+    ann.click(tuesday_early)
+    expect ann.is_visible("The coordinator hasn't approved you as a warden.")
+    ann.click("Take shift as recorder")
+    expect ann.is_visible("You're confirmed as recorder on {tuesday_early}.")
+      and ann.count(css("dialog")) == 0
+
+    wait(3s)
+    bo.click(tuesday_early)
+    expect bo.texts(css("dialog dd")) == ["1 of 3", "1 of 3", "3 of 3"]
+    expect bo.is_visible("There's no room at the handover to the next shift.")
+      and not bo.is_visible("Remove ann")
+    bo.click("Join waiting list as recorder")
+
+    wait(3s)
+    ann.click(tuesday_early)
+    ann.click("Withdraw")
+    ann.click("Take name off")
+    expect becomes_true(5s, () => bo.texts(css(".mine .name")) == ["bo"])
+  })
+}
+
+test "of two people who both see the last place, the slower is told, and isn't put on the list"
+    with scenarios, test_tabs {
+  play(() => {
+    club = new_club()
+    for name in ["cy", "di"] { book(member(name), club.shift(2, 6)) }
+    (ann, bo) = (member("ann").open_tab("/roster"), member("bo").open_tab("/roster"))
+    ann.click(tuesday_early)
+    bo.click(tuesday_early)
+    bo.set_network(:late_request(5s))
+    bo.click("Take shift as recorder")
+    ann.click("Take shift as recorder")
+    expect becomes_true(
+      15s,
+      () => bo.is_visible("This shift is full. You can join the waiting list instead."),
+    )
+    wait(30s)  // Every late copy of the request has arrived by then.
+    expect club.names(club.shift(2, 6)) == "cy di ann"
+  })
+}
+
+test "a shift is taken once, whatever the network does" with scenarios, test_tabs {
+  play(() => {
+    club = new_club()
+    tab = member("ann").open_tab("/roster")
+    tab.click(tuesday_early)
+    tab.set_network(each(:lost_request(1), :lost_reply(1), :repeat(5s)))
+    tab.click("Take shift as recorder")
+    expect becomes_true(
+      45s,
+      () => tab.is_visible("You're confirmed as recorder on {tuesday_early}."),
+    )
+    wait(30s)  // Every late copy of the request has arrived by then.
+    expect club.names(club.shift(2, 6)) == "ann"
+  })
+}
+
+test "the coordinator takes someone off a shift" with scenarios, test_tabs {
+  play(() => {
+    club = new_club()
+    for name in ["ann", "bo"] { book(member(name), club.shift(2, 6)) }
+    tab = club.coordinator.open_tab("/roster")
+    tab.click(tuesday_early)
+    tab.click("Remove ann")
+    tab.click("Take name off")
+    expect tab.texts(css("dialog li p")) == ["bo, recorder"]
   })
 }

@@ -1,10 +1,15 @@
 // A week of shifts, with a column for each day. On a phone the days come one below another.
+import ../../share/shift { Shift }
 import ../../share/slots
 import ../../share/wording
 import ../../src/roster { Cell, Status, Week }
 import ./labels { DutyMark }
+import ./shift_dialog { ShiftDialog }
 
 pub view WeekGrid(week: Week) {
+  var chosen: Shift? = none
+
+  if @chosen is some(shift) { <ShiftDialog shift={shift} on.close={@chosen = none}/> }
   <div class="week">
     <div class="times" aria-hidden="true">
       <span></span>
@@ -15,7 +20,9 @@ pub view WeekGrid(week: Week) {
     for day in week.days {
       <div class="day" class.today={day.date == week.today}>
         <h3>{wording.day(day.date)}</h3>
-        for cell in day.cells key cell.shift.slot { <ShiftCell cell={cell}/> }
+        for cell in day.cells key cell.shift.slot {
+          <ShiftCell cell={cell} on.click={@chosen = cell.shift}/>
+        }
       </div>
     }
   </div>

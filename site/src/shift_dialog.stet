@@ -1,0 +1,119 @@
+// One shift, where a member sees who is on it and puts their name down.
+import icons { Icon }
+import widgets/dialog
+import widgets/toasts
+import ../../share/duty { Duty }
+import ../../share/shift { Shift }
+import ../../share/wording
+import ../../src/shifts { Choice, Entry, Sheet }
+import ./labels { DutyMark }
+import ./withdrawing { RemoveButton, WithdrawButton }
+
+pub view ShiftDialog(shift: Shift, on.close) {
+  live sheet = Server.shifts.sheet(shift)
+
+  <dialog.Dialog class="roomy" aria-label="Shift" on.close={on.close()}>
+    <div class="stack">
+      <header class="row">
+        <hgroup>
+          <h2>{wording.shift(shift.slot)}</h2>
+          <p>{@sheet?.place_name else ""}</p>
+        </hgroup>
+        <button class="icon ghost end" aria-label="Close" on.click={on.close()}>
+          <Icon name={icons.x}/>
+        </button>
+      </header>
+      if @sheet is some(sheet) {
+        <dl class="figures">
+          <div><dt>"At first handover"</dt><dd>"{sheet.at_start} of {sheet.cap}"</dd></div>
+          <div>
+            <dt>"On the shift"</dt>
+            <dd>"{sheet.entries.count(it => it.is_confirmed)} of {sheet.cap}"</dd>
+          </div>
+          <div><dt>"At last handover"</dt><dd>"{sheet.at_end} of {sheet.cap}"</dd></div>
+        </dl>
+        <Names
+          title="Confirmed"
+          sheet={sheet}
+          entries={sheet.entries.filter(it => it.is_confirmed)}
+        />
+        <Names
+          title="Waiting list"
+          sheet={sheet}
+          entries={sheet.entries.filter(it => not it.is_confirmed)}
+        />
+        match sheet.options {
+          :choose(choices) => <Choices shift={shift} choices={choices} on.done={on.close()}/>
+          :withdraw(own) => <div><WithdrawButton entry={own}/></div>
+          :nothing(reason) => <p class="alert">{reason}</p>
+        }
+      }
+    </div>
+  </dialog.Dialog>
+}
+
+view Names(title: Str, sheet: Sheet, entries: [Entry]) {
+  if not entries.is_empty() {
+    <div>
+      <h3>{title}</h3>
+      <ul class="list">
+        for i, entry in entries {
+          <li>
+            if not entry.is_confirmed { <span class="muted">"{i + 1}."</span> }
+            <DutyMark duty={entry.duty}/>
+            <p>{entry.name} <span class="muted">", {entry.duty.name}"</span></p>
+            if sheet.may_remove_others and sheet.options != :withdraw(entry) {
+              <RemoveButton entry={entry}/>
+            }
+          </li>
+        }
+      </ul>
+    </div>
+  }
+}
+
+view Choices(shift: Shift, choices: [Choice], on.done) {
+  fn ask(duty: Duty, may_wait: Bool) {
+    if await Server.shifts.ask(shift, duty, may_wait) {
+      toasts.show("You're confirmed as {duty.name} on {wording.shift(shift.slot)}.", kind: :success)
+    } else {
+      toasts.show("You're on the waiting list. We'll tell you if you get a place.")
+    }
+
+    await on.done()
+  }
+
+  <div>
+    <h3>"Put your name down"</h3>
+    <ul class="list">
+      for choice in choices {
+        duty = choice.duty
+        <li>
+          <DutyMark duty={duty}/>
+          match choice.offer {
+            :place => {
+              <div>{duty.label} <small>{duty.description}</small></div>
+              <button
+                class="primary"
+                aria-label="Take shift as {duty.name}"
+                on.click={await ask(duty, may_wait: false)}
+              >
+                "Take shift"
+              </button>
+            }
+            :waiting_list(reason) => {
+              <div>{duty.label} <small>{reason}</small></div>
+              <button
+                aria-label="Join waiting list as {duty.name}"
+                on.click={await ask(duty, may_wait: true)}
+              >
+                "Join waiting list"
+              </button>
+            }
+            :refused(reason) => <div class="muted">{duty.label} <small>{reason}</small></div>
+          }
+        </li>
+      }
+    </ul>
+  </div>
+}
