@@ -54,6 +54,10 @@ pub fn Details.slots_on(self, day: Date) -> List<Slot> {
   found
 }
 
+pub fn Details.all_slots(self) -> List<Slot> {
+  @first_day.through(@last_day).flat_map(day => @slots_on(day))
+}
+
 // The days of laying, hatching and fledging, as far as those have been recorded.
 pub data Breeding { days: List<SeasonDay> = [] } where days.size <= 3
 

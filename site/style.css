@@ -47,3 +47,10 @@ fieldset[name=code] { display: contents }
 .swatch { width: 1.1rem; height: 1.1rem; border: 1px solid var(--border); border-radius: 3px }
 .swatch-mine { background: var(--mine) }
 .swatch-vacant { background: var(--vacant) }
+
+dialog.roomy { width: min(40rem, 100vw - 1.5rem); max-width: none }
+
+.figures { display: grid; grid-auto-flow: column; grid-auto-columns: 1fr; gap: .75rem; padding: .75rem 1rem; border-radius: var(--radius); background: var(--muted) }
+.figures > div { display: grid; align-content: space-between }
+.figures dt { font-size: .8125rem; color: var(--muted-foreground) }
+.figures dd { margin: 0; font-size: 1.25rem; font-weight: 600 }

@@ -49,7 +49,10 @@ fn set_up_users(name: Str) -> Customer {
   Customer {
     people: [user],
     staff: [copy admin],  // They may see every user's data.
-    staff_only: ["/_calls/people/*", "/_calls/nests/* except /_calls/nests/list /_calls/nests/one"],
+    staff_only: [
+      "/_calls/people/* /_calls/sample/*",
+      "/_calls/nests/* except /_calls/nests/list /_calls/nests/one",
+    ],
     refused: [(signed_out, "/_calls/account/my_name")],
     leavers: [(leaver, admin.new_call(Server.people.set_disabled(leaver_id, true)))],
   }

@@ -7,6 +7,7 @@ import ./nests
 import ./people
 import ./reset
 import ./roster
+import ./sample
 import ./shifts
 import ./state { database }
 
@@ -24,6 +25,7 @@ pub fn add(edit router: backend.Router) {
   people.add_routes(edit router)
   reset.add_routes(edit router)
   roster.add_routes(edit router)
+  sample.add_routes(edit router)
   shifts.add_routes(edit router)
   backend.add_sign_out(edit router, database)
   router.background(() => account_mail.send_codes(database))

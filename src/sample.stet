@@ -1,0 +1,112 @@
+// Loads a sample season around today, whatever the time of year.
+import calls
+import random
+import time { Date }
+import server/backend { Staff, Tx }
+import server/members
+import ../share/duty { Duty }
+import ../share/nest { Breeding, Details }
+import ../share/shift { Shift }
+import ../share/slots { Minute }
+import ./bookings { Booking }
+import ./club_clock
+import ./planning
+import ./rota
+import ./sample_data { SampleNest }
+import ./state { database, Nest, State }
+
+data Volunteer { id: Text, duty: Duty }
+
+export mutation load(_: Staff, edit db: State, edit tx: Tx) {
+  if db.nests.size() > 0 {
+    fail calls.invalid("The sample can only be loaded into a roster that has no nests.")
+  }
+
+  now = club_clock.at(tx.now)
+  volunteers = add_volunteers(edit db, edit tx)
+  for sample in sample_data.nests {
+    (id, nest) = (tx.new_id(), nest_from(sample, slots.today(now)))
+    db.nests.insert(id, nest)
+    for request in requests(id, nest, sample.popularity, volunteers, now) {
+      add_request(edit db, nest, Booking { ..request, ticket: tx.new_id() }, now)
+    }
+
+    planning.replan(edit db, edit tx, id, _ => {})
+  }
+}
+
+// Their accounts have no password, and their addresses are in a domain that can't receive mail.
+fn add_volunteers(edit db: State, edit tx: Tx) -> List<Volunteer> {
+  var volunteers = List<Volunteer>()
+  for (duty, names) in sample_data.people {
+    for name in names {
+      email: Text = "{name.lower_ascii().replace(" ", ".")}@club.example"
+      id = tx.members.any_by_name(email)?.id
+        else members.add_account(edit tx, email, members.no_password(), database).id
+      db.names.put(id, name)
+      if duty is :warden { db.wardens.put(id, tx.now) }
+      volunteers.push(Volunteer { id, duty })
+    }
+  }
+
+  volunteers
+}
+
+fn nest_from(sample: SampleNest, today: Date) -> Nest {
+  details = Details {
+    name: sample.name,
+    species: sample.species,
+    first_day: slots.days_after(today, sample.season.0),
+    last_day: slots.days_after(today, sample.season.1),
+    from_hour: sample.hours.0,
+    until_hour: sample.hours.1,
+  }
+
+  breeding = Breeding { days: sample.breeding.map(offset => slots.days_after(today, offset)) }
+  Nest { details, points: sample.points, breeding }
+}
+
+fn requests(
+  nest_id: Str,
+  nest: Nest,
+  popularity: Int,
+  volunteers: [Volunteer],
+  now: Minute,
+) -> List<Booking> {
+  var rng = random.new(popularity), made = List<Booking>()
+  for slot in nest.details.all_slots() {
+    for point in 0..nest.points.size {
+      // Fewer people have put their names down for later days, and for a second watch point.
+      days_ahead = max(0, slot - slots.current(now)) / slots.slots_per_day
+      chance = (popularity - 4 * days_ahead) / (1 + 2 * point)
+      for attempt in 1..=4 {
+        if rng.below(100) * attempt >= chance { continue }
+        Volunteer { id, duty } = volunteers[rng.below(volunteers.size)]
+        shift = Shift { nest_id, point, slot }
+        made.push(Booking {
+          shift,
+          member_id: id,
+          duty,
+          ticket: "",
+          standing: bookings.last_in_line,
+        })
+      }
+    }
+  }
+
+  made
+}
+
+// A request for a coming shift joins its queue. Planning leaves the other shifts alone, so one for
+// those is confirmed here if it would have fitted on the day.
+fn add_request(edit db: State, nest: Nest, request: Booking, now: Minute) {
+  shift = request.shift
+  others = bookings.of_member(db, request.member_id, shift.slot - 1)
+  if others.any(it => it.shift == shift or it.shift.clashes_with(shift)) { return }
+  if not slots.has_begun(shift.slot, now) { return db.bookings.insert(request.key(), request) }
+
+  cap = nest.cap_on(shift.point, slots.day_of(shift.slot))
+  if rota.obstacle(bookings.confirmed_around(db, shift), cap, request.place()) is none {
+    db.bookings.insert(request.key(), Booking { ..request, standing: :confirmed })
+  }
+}

@@ -1,0 +1,76 @@
+// The invented club that the coordinator can load to try the roster.
+import ../share/duty { Duty }
+import ../share/nest { Caps, Name, ShiftHour, WatchPoint }
+import ./state { UserName }
+
+pub const people: List<(Duty, List<UserName>)> = [
+  (
+    :warden,
+    [
+      "Morag Innes", "Tom Okafor", "Helen Pryce", "Iain Baird", "Priya Nair", "Colin Frost",
+      "Ruth Adler", "Dai Morgan", "Fiona Lowe", "Sam Whitlock",
+    ],
+  ),
+  (
+    :recorder,
+    [
+      "Alice Chen", "Ben Harker", "Nadia Aziz", "Owen Teague", "Grace Mbeki", "Peter Voss",
+      "Una Doyle", "Hugh Sayer",
+    ],
+  ),
+  (:learner, ["Ellie Marsh", "Josh Kerr", "Mina Sato", "Leo Duarte"]),
+]
+
+// Its days are counted from the day that it's loaded. `popularity` is out of 100.
+pub data SampleNest {
+  name: Name,
+  species: Name,
+  season: (Int, Int),
+  hours: (ShiftHour, ShiftHour),
+  breeding: List<Int>,
+  points: List<WatchPoint>,
+  popularity: Int,
+}
+
+pub const nests: List<SampleNest> = [
+  SampleNest {
+    name: "Site Alder",
+    species: "Osprey",
+    season: (-42, 70),
+    hours: (0, 24),
+    breeding: [-34],
+    points: [
+      WatchPoint {
+        name: "Forward hide",
+        caps: Caps { courtship: 4, eggs: 3, chicks: 2, fledged: 5 },
+      },
+      WatchPoint {
+        name: "Outer post",
+        caps: Caps { courtship: 2, eggs: 2, chicks: 4, fledged: 0 },
+      },
+    ],
+    popularity: 85,
+  },
+  SampleNest {
+    name: "Site Bracken",
+    species: "Hen harrier",
+    season: (-14, 90),
+    hours: (6, 21),
+    breeding: [],
+    points: [
+      WatchPoint { name: "Caravan", caps: Caps { courtship: 5, eggs: 2, chicks: 3, fledged: 6 } },
+    ],
+    popularity: 80,
+  },
+  SampleNest {
+    name: "Site Campion",
+    species: "Peregrine",
+    season: (-63, 42),
+    hours: (6, 18),
+    breeding: [-45, -13],
+    points: [
+      WatchPoint { name: "Viewpoint", caps: Caps { courtship: 3, eggs: 2, chicks: 4, fledged: 2 } },
+    ],
+    popularity: 70,
+  },
+]
