@@ -6,6 +6,7 @@ The brief is silent on these, so each has an answer that the owner may want to c
 - **Do caps look ahead?** No. Every coming shift has the cap of the stage that was last recorded. Nobody is stood down on a guess at when the eggs will hatch.
 - **Does a lower cap reach a shift that's under way?** Yes. The birds come first, so someone can be told to leave early.
 - **Does a recorder alone guard a nest?** Yes. An hour is unguarded when nobody is confirmed at any of the nest's watch points. The chart marks hours without a warden separately.
+- **May a full shift crowd out its neighbours?** Yes. A shift at its cap leaves no room for a handover, so only someone who stays on can take the shift before or after. The season screen points out those gaps, and the coordinator can take someone off.
 - **What if a learner's warden withdraws, and another is there?** The learner stays confirmed beside the other warden, including one who comes off the waiting list at that moment.
 - **Who reads the last watcher's note?** Anyone confirmed for a coming shift at that watch point, even before their directions open. The form asks watchers to keep directions out of it, and the coordinator can remove a note.
 

@@ -1,6 +1,7 @@
 // One watch point's week, as every member sees it.
 import time { Date }
 import server/backend { Now, User }
+import ../share/duty { Duty }
 import ../share/shift { Shift }
 import ../share/slots { Minute }
 import ./access
@@ -20,7 +21,14 @@ pub type Status =
   | full_at_handover
   | open(places: Int)
 
-pub data Cell { shift: Shift, status: Status, confirmed: List<Entry>, waiting: Int, own: Entry? }
+pub data Cell {
+  shift: Shift,
+  status: Status,
+  confirmed: List<Entry>,
+  waiting: List<Duty>,
+  own: Entry?,
+}
+
 pub data Day { key date: Date, cells: List<Cell> }
 
 // `earlier` and `later` are the neighbouring weeks' Mondays, if the season has those weeks.
@@ -85,7 +93,11 @@ fn cell(db: State, user: User, nest: Nest, shift: Shift, now: Minute) -> Cell {
     shift,
     status: status(db, nest, shift, now),
     confirmed: listed.filter(it => it.is_confirmed),
-    waiting: if is_waiting_over { 0 } else { listed.count(it => not it.is_confirmed) },
+    waiting: if is_waiting_over {
+      []
+    } else {
+      listed.filter(it => not it.is_confirmed).map(it => it.duty)
+    },
     own: listed.first_where(
       it => it.member_id == user.id and (it.is_confirmed or not is_waiting_over)
     ),

@@ -5,7 +5,7 @@ import ./shifts { book, member, new_club }
 
 // The line under each of a day's shifts, where Monday is 1.
 fn summaries(tab: BrowserTab, weekday: Int) -> List<Text> {
-  tab.texts(css(".day:nth-child({weekday + 1}) small"))
+  tab.texts(css(".day:nth-child({weekday + 1}) .verdict"))
 }
 
 test "the roster shows who is on each shift, and how much room the handovers leave"
@@ -20,16 +20,18 @@ test "the roster shows who is on each shift, and how much room the handovers lea
       book(client, club.shift(3, 6))
     }
 
+    book(member("lea"), club.shift(4, 6), :learner)
+
     tab = ann.open_tab("/roster")
+    expect tab.texts(css(".queue")) == ["1 waiting", "You're waiting", "1 learner waiting"]
     expect tab.texts(css(".cap")) == ["At most 3 people at once, handovers included"]
     expect tab.texts(css(".mine .name")) == ["wen", "ann"]
     expect tab.texts(css(".name")) == ["wen", "ann", "bo", "di", "ed", "flo"]
     expect summaries(tab, 1)
       == ["Nobody on watch", "Nobody on watch", "3 places free", "3 places free"]
     expect summaries(tab, 2)
-      == ["1 place free", "Full at handover", "Full at handover · 1 waiting", "2 places free"]
-    expect summaries(tab, 3)
-      == ["Full · you're waiting", "Full at handover", "3 places free", "3 places free"]
+      == ["1 place free", "Full at handover", "Full at handover", "2 places free"]
+    expect summaries(tab, 3) == ["Full", "Full at handover", "3 places free", "3 places free"]
   })
 }
 

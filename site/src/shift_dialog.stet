@@ -25,12 +25,12 @@ pub view ShiftDialog(shift: Shift, on.close) {
       </header>
       if @sheet is some(sheet) {
         <dl class="figures">
-          <div><dt>"At first handover"</dt><dd>"{sheet.at_start} of {sheet.cap}"</dd></div>
+          <div><dt>"Handover in"</dt><dd>"{sheet.at_start} of {sheet.cap}"</dd></div>
           <div>
             <dt>"On the shift"</dt>
             <dd>"{sheet.entries.count(it => it.is_confirmed)} of {sheet.cap}"</dd>
           </div>
-          <div><dt>"At last handover"</dt><dd>"{sheet.at_end} of {sheet.cap}"</dd></div>
+          <div><dt>"Handover out"</dt><dd>"{sheet.at_end} of {sheet.cap}"</dd></div>
         </dl>
         <Names
           title="Confirmed"

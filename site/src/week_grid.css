@@ -11,7 +11,7 @@
 /* A day has a heading and up to eight shifts, which line up across the week. */
 .times, .day { display: grid; grid-row: span 9; grid-template: subgrid / minmax(0, 1fr) }
 .day { border-inline-start: 1px solid var(--border) }
-.day h3 { padding: .55rem .6rem; font: 600 .8125rem var(--font-sans) }
+.day h3 { margin: 0; padding: .55rem .6rem; font: 600 .8125rem var(--font-sans) }
 .today h3 { background: var(--primary); color: var(--primary-foreground) }
 
 .times span, .time { color: var(--muted-foreground); font-variant-numeric: tabular-nums }
@@ -38,7 +38,8 @@
 .names { display: flex; flex: 1; flex-direction: column; gap: .2rem; min-width: 0 }
 .name { display: flex; align-items: center; gap: .35rem }
 .name span { overflow: hidden; text-overflow: ellipsis; white-space: nowrap }
-.names small { margin-top: auto; font-size: .75rem; color: var(--muted-foreground) }
+.verdict { margin-top: auto }
+.names small { font-size: .75rem; color: var(--muted-foreground) }
 .names .room { color: var(--primary-text); font-weight: 600 }
 
 @media screen and (max-width: 52rem) {

@@ -1,4 +1,5 @@
 // A week of shifts, with a column for each day. On a phone the days come one below another.
+import ../../share/duty { Duty }
 import ../../share/shift { Shift }
 import ../../share/slots
 import ../../share/wording
@@ -32,7 +33,7 @@ view ShiftCell(cell: Cell, ...button) {
   <button
     class="plain cell"
     class.over={cell.status is :ended | :unwatched | :closed}
-    class.vacant={cell.status is :open(_) and cell.confirmed.is_empty()}
+    class.vacant={cell.status is :open(_) | :full_at_handover and cell.confirmed.is_empty()}
     class.mine={cell.own?.is_confirmed == true}
     aria-label={wording.shift(cell.shift.slot)}
     aria-describedby="slot-{cell.shift.slot}"
@@ -43,15 +44,19 @@ view ShiftCell(cell: Cell, ...button) {
       for entry in cell.confirmed {
         <span class="name"><DutyMark duty={entry.duty}/><span>{entry.name}</span></span>
       }
-      <small class.room={cell.status is :open(_)}>{summary(cell)}</small>
+      <small class="verdict" class.room={cell.status is :open(_)}>{describe(cell.status, is_empty: cell.confirmed.is_empty())}</small>
+      if cell.own?.is_confirmed == false {
+        <small class="queue"><strong>"You're waiting"</strong></small>
+      } else if not cell.waiting.is_empty() {
+        <small class="queue">"{describe_queue(cell.waiting)} waiting"</small>
+      }
     </span>
   </button>
 }
 
-fn summary(cell: Cell) -> Text {
-  status = describe(cell.status, is_empty: cell.confirmed.is_empty())
-  if cell.own?.is_confirmed == false { return "{status} · you're waiting" }
-  if cell.waiting > 0 { "{status} · {cell.waiting} waiting" } else { status }
+// Naming learners explains why people can be waiting for a shift that has places free.
+fn describe_queue(duties: [Duty]) -> Text {
+  if duties.all(it => it == :learner) { duties.size.with_noun("learner", "learners") } else { "{duties.size}" }
 }
 
 fn describe(status: Status, is_empty: Bool) -> Text {
