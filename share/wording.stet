@@ -1,7 +1,7 @@
 // How days and shifts are written. The page and the mail both use these, so that everyone reads
 // the club's time in the same form, wherever their device thinks it is.
 import time { Date }
-import ./slots { Slot }
+import ./slots { Minute, Slot }
 
 const weekdays: [Str; 7] = ["Mon", "Tue", "Wed", "Thu", "Fri", "Sat", "Sun"]
 
@@ -21,9 +21,14 @@ pub fn hours(slot: Slot) -> Text {
 
 pub fn shift(slot: Slot) -> Text { "{day(slots.day_of(slot))}, {hours(slot)}" }
 
+pub fn minute(at: Minute) -> Text {
+  "{day(slots.today(at))} at {(at / 60 % 24).zero_pad(2)}:{(at % 60).zero_pad(2)}"
+}
+
 test "a shift is written with its day, and runs to the end of its handover" {
   sunday = Date.of(2027, 3, 7) else never
   expect shift(slots.at(sunday, 6)) == "Sun 7 Mar, 06:00–09:15"
   expect shift(slots.at(sunday, 21)) == "Sun 7 Mar, 21:00–00:15"
   expect shift(slots.at(sunday, 21) + 1) == "Mon 8 Mar, 00:00–03:15"
+  expect minute(slots.minute_at(sunday, 23, 5)) == "Sun 7 Mar at 23:05"
 }

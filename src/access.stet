@@ -6,7 +6,7 @@ import ../share/duty { Duty }
 import ../share/shift { Shift }
 import ./bookings { Booking }
 import ./roles
-import ./state { Nest, State }
+import ./state { Nest, Notice, State }
 
 pub fn is_coordinator(user: User) -> Bool { roles.with_rank(user.role) is :coordinator }
 
@@ -39,4 +39,9 @@ pub fn booking_to_remove(db: State, user: User, shift: Shift, member_id: Str) ->
 
   db.bookings.get(bookings.key_of(shift, member_id))
     else fail calls.not_found("That name is no longer on this shift.")
+}
+
+// The user's notices with their ids, oldest first.
+pub fn own_notices(db: State, user: User) -> List<(Text, Notice)> {
+  db.notices.all().under(user.id).map(row => (row.key().1, row.value()))
 }

@@ -87,8 +87,9 @@ export mutation set_warden(_: Staff, edit db: State, edit tx: Tx, id: Text, is_a
   if is_approved { return db.wardens.insert(id, tx.now) }
 
   db.wardens.remove(id)
+  cause: Text = "{account.name_of(db, id)} is no longer a warden."
   for nest_id in db.nests.all().keys() {
-    planning.replan(edit db, edit tx, nest_id, coming => {
+    planning.replan(edit db, edit tx, nest_id, cause, coming => {
       for edit booking in coming {
         if booking.member_id == id and booking.duty == :warden { booking.duty = :recorder }
       }
@@ -112,13 +113,15 @@ export mutation set_disabled(
   }
 }
 
-fn release_places(edit db: State, edit tx: Tx, member_id: Str) {
+fn release_places(edit db: State, edit tx: Tx, id: Str) {
+  cause: Text = "{account.name_of(db, id)} has left the roster."
   for nest_id in db.nests.all().keys() {
     planning.replan(
       edit db,
       edit tx,
       nest_id,
-      coming => coming.retain(it => it.member_id != member_id),
+      cause,
+      coming => coming.retain(it => it.member_id != id),
     )
   }
 }

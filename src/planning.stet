@@ -1,12 +1,14 @@
 // Works out a nest's coming shifts after something has changed, and saves the difference. A preview
 // and the change that follows it both use `plan`, so they can't disagree.
 import server/backend { Tx }
+import ../share/news { News }
 import ../share/shift { Shift }
 import ../share/slots { Minute }
 import ./bookings { Booking, Standing }
 import ./club_clock
+import ./notices
 import ./rota { Place }
-import ./state { Nest, State }
+import ./state { Nest, Notice, State }
 
 // Returns all of the nest's coming bookings as they should now be.
 pub fn plan(nest_id: Str, nest: Nest, wanted: [Booking], now: Minute) -> List<Booking> {
@@ -36,18 +38,38 @@ fn booking_for(nest_id: Str, point: Int, place: Place, standing: Standing) -> Bo
   Booking { shift: Shift { nest_id, point, slot }, member_id, duty, ticket, standing }
 }
 
-// What a plan does to one booking that was already there. `after` is none if it's removed.
-pub data Move { before: Booking, after: Booking? }
+// What a plan does to a booking that was already there.
+pub data Move { booking: Booking, news: News }
 
+// Moving up or down a waiting list isn't news, so it's left out.
 pub fn moves(current: [Booking], planned: [Booking]) -> List<Move> {
   by_key = Map.of(planned, it => (it.key(), copy it))
-  current
-    .map(it => Move { before: it, after: by_key.get(it.key()) })
-    .filter(it => it.after != it.before)
+  current.filter_map(booking => {
+    after = by_key.get(booking.key()) else return some(Move { booking, news: :cancelled })
+    Move { booking, news: try news_of(booking, after, planned) }
+  })
+}
+
+fn news_of(before: Booking, after: Booking, planned: [Booking]) -> News? {
+  if before.is_confirmed() == after.is_confirmed() {
+    return if before.duty == after.duty { none } else { :made_recorder }
+  }
+
+  if after.is_confirmed() { return :confirmed }
+  has_warden =
+    planned.any(it => it.shift == after.shift and it.duty == :warden and it.is_confirmed())
+  if after.duty == :learner and not has_warden { :lost_warden } else { :stood_down }
 }
 
 // Lets `change` edit the nest's coming bookings, and saves them with all that follows from that.
-pub fn replan(edit db: State, edit tx: Tx, nest_id: Str, change: fn(edit List<Booking>)) {
+// `cause` is a sentence for those who are affected.
+pub fn replan(
+  edit db: State,
+  edit tx: Tx,
+  nest_id: Str,
+  cause: Str,
+  change: fn(edit List<Booking>),
+) {
   now = club_clock.at(tx.now)
   nest = db.nests.get(nest_id) else panic("the caller has found this nest")
   current = bookings.coming(db, nest_id, now)
@@ -56,10 +78,25 @@ pub fn replan(edit db: State, edit tx: Tx, nest_id: Str, change: fn(edit List<Bo
   planned = plan(nest_id, nest, wanted, now)
 
   for move in moves(current, planned) {
-    if move.after is none { db.bookings.remove(move.before.key()) }
+    if move.news is :cancelled { db.bookings.remove(move.booking.key()) }
+    tell(edit db, edit tx, move, cause)
   }
 
   for booking in planned {
     if db.bookings.get(booking.key()) != booking { db.bookings.put(booking.key(), booking) }
   }
+}
+
+fn tell(edit db: State, edit tx: Tx, move: Move, cause: Str) {
+  Booking { shift, member_id, .. } = move.booking
+  if move.news is :cancelled and member_id == tx.user_id { return }
+  notice = Notice {
+    at: tx.now,
+    slot: shift.slot,
+    place_name: db.place_name(shift),
+    news: move.news,
+    cause,
+  }
+
+  notices.add(edit db, edit tx, member_id, notice)
 }

@@ -40,6 +40,18 @@ pub fn guard_changes(before: State, after: State, edit tx: Tx) {
   tx.guard_rule("a shift that has ended isn't changed", past_is_fixed)
 }
 
+pub fn guard_notices(before: State, after: State, edit tx: Tx) {
+  is_told = after.bookings.all_changes(before.bookings, (_, old_row, new_row) => {
+    was = old_row else return true
+    is_same = new_row?.duty == was.duty and new_row?.is_confirmed() == was.is_confirmed()
+    has_notice =
+      after.notices.count_under(was.member_id) > before.notices.count_under(was.member_id)
+    is_same or has_notice or was.member_id == tx.user_id
+  })
+
+  tx.guard_rule("you're told when someone else changes your place", is_told)
+}
+
 // What has to be true of every coming shift. A club has few enough of those to look at them all
 // whenever a booking, a nest or an approval changes.
 pub fn guard_coming_shifts(before: State, after: State, edit tx: Tx) {

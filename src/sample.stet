@@ -31,7 +31,9 @@ export mutation load(_: Staff, edit db: State, edit tx: Tx) {
       add_request(edit db, nest, Booking { ..request, ticket: tx.new_id() }, now)
     }
 
-    planning.replan(edit db, edit tx, id, _ => {})
+    for booking in planning.plan(id, nest, bookings.coming(db, id, now), now) {
+      db.bookings.put(booking.key(), booking)
+    }
   }
 }
 

@@ -9,7 +9,7 @@ test "the coordinator loads the sample once, at any time of day" with scenarios,
   play(() => {
     wait(each(0h, 15h, 17h))
     coordinator = signed_in("admin")
-    tab = coordinator.open_tab("/")
+    tab = coordinator.open_tab("/nests")
     tab.click("Load a sample season")
     expect tab.texts(css(".stage")) == ["On eggs", "Courtship", "Chicks"]
     expect coordinator.send(Server.people.list()).count(it => it.is_warden) == 10

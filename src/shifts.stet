@@ -99,7 +99,8 @@ export mutation ask(
     standing: bookings.last_in_line,
   }
 
-  planning.replan(edit db, edit tx, shift.nest_id, coming => coming.push(request))
+  cause: Text = "{account.name_of(db, user.id)} joined as {duty.name}."
+  planning.replan(edit db, edit tx, shift.nest_id, cause, coming => coming.push(request))
   db.bookings.get(request.key())?.is_confirmed() == true
 }
 
@@ -110,10 +111,18 @@ export mutation withdraw(user: User, edit db: State, edit tx: Tx, seen: Seen<Ent
   }
 
   seen.check_unchanged(entry(db, booking))
+  name = account.name_of(db, booking.member_id)
+  cause: Text = if booking.member_id == user.id {
+    "{name} withdrew."
+  } else {
+    "The coordinator took {name} off."
+  }
+
   planning.replan(
     edit db,
     edit tx,
     booking.shift.nest_id,
+    cause,
     coming => coming.retain(it => it != booking),
   )
 }

@@ -5,7 +5,9 @@ import server/members
 import server/saved_state
 import server/store
 import ../share/nest { Breeding, Cap, Details, WatchPoint }
+import ../share/news { News }
 import ../share/shift { Shift }
+import ../share/slots { Slot }
 import ./bookings { Booking }
 import ./roles { Role }
 import ./roster_rules
@@ -32,6 +34,16 @@ pub fn Nest.cap_on(self, point: Int, day: Date) -> Cap {
   @points[point].caps.during(@breeding.stage_on(day))
 }
 
+// A notice keeps the name of its place, so that it still makes sense if the nest is removed.
+pub data Notice {
+  at: Moment,
+  slot: Slot,
+  place_name: Text,
+  news: News,
+  cause: Text,
+  is_read: Bool = false,
+}
+
 pub type State {
   // By member id. These are what other members see, and not email addresses.
   pub names: store.Table<Text, UserName> = store.Table(),
@@ -39,6 +51,7 @@ pub type State {
   pub wardens: store.Table<Text, Moment> = store.Table(),  // when each was approved, by member id
   pub bookings: store.Table<bookings.Key, Booking, store.InMemory, bookings.Indexes> =
     store.Table(),
+  pub notices: store.Table<(Text, Text), Notice> = store.Table(),  // by member and id
 }
 
 pub State is store.Tables
@@ -68,7 +81,7 @@ pub State is saved_state.Stored {
   // This runs after every change, whichever mutation or job made it. If a rule is broken, nothing
   // is saved. A rule with `proved require` is also proved never to be broken.
   fn rules(before: State, after: State, edit tx: saved_state.Tx) {
-    State { names, nests, wardens, bookings: _ } = after
+    State { names, nests, wardens, bookings: _, notices } = after
     by_coordinator = tx.role >= Role.coordinator.rank
 
     only_own_name = names.all_changes(before.names, (member_id, _, _) => member_id == tx.user_id)
@@ -83,7 +96,14 @@ pub State is saved_state.Stored {
       tx.keeps_rule("only the coordinator approves wardens", by_coordinator or same_wardens)
     proved require kept_wardens
 
+    only_own_notices = notices.all_changes(
+      before.notices,
+      ((member_id, _), old_notice, _) => old_notice is none or member_id == tx.user_id,
+    )
+    tx.guard_rule("only you dismiss your notices", only_own_notices)
+
     roster_rules.guard_changes(before, after, edit tx)
     roster_rules.guard_coming_shifts(before, after, edit tx)
+    roster_rules.guard_notices(before, after, edit tx)
   }
 }

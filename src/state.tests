@@ -1,7 +1,6 @@
 // These tests break each rule in `State.rules` on purpose. The mutations never do, so nothing else
 // would notice if a rule were weakened or removed.
 import ../share/duty { Duty }
-import ../share/slots
 import ./nests { alder, hide, march }
 
 fn booking(member_id: Str, duty: Duty, hour: Int = 9, point: Int = 0) -> Booking {
@@ -11,10 +10,19 @@ fn booking(member_id: Str, duty: Duty, hour: Int = 9, point: Int = 0) -> Booking
 
 fn force(edit db: State, added: Booking) { db.bookings.put(added.key(), added) }
 
+const cancellation = Notice {
+  at: Moment.epoch(),
+  slot: 0,
+  place_name: "",
+  news: :cancelled,
+  cause: "",
+}
+
 // The cap is 3, and the 09:00 shift is full.
 fn sample_state() -> State {
   var db = State {}
   db.nests.insert("alder", Nest { details: alder, points: [hide, hide] })
+  db.notices.insert(("bo", "1"), cancellation)
   db.wardens.insert("ann", Moment.epoch())
   for added in [booking("ann", :warden), booking("bo", :recorder), booking("cy", :learner)] {
     force(edit db, added)
@@ -80,10 +88,22 @@ test "only you put your name down, and only you or the coordinator take it off" 
   (bos, dis) = (booking("bo", :recorder), booking("di", :recorder, hour: 15))
   expect broken_by(each("ann", "cora"), db => force(edit db, dis)).contains("your name")
   expect broken_by("ann", db => db.bookings.remove(bos.key())).contains("your name")
-  expect broken_by(each("bo", "cora"), db => db.bookings.remove(bos.key())) == ""
+  expect broken_by(each("bo", "cora"), db => {
+    db.bookings.remove(bos.key())
+    db.notices.insert(("bo", "2"), cancellation)
+  }) == ""
+
   expect broken_by("bo", db => db.bookings.put(bos.key(), dis)).contains("its own shift")
 }
 
 test "a shift that has ended isn't changed" {
   expect broken_by("di", db => force(edit db, booking("di", :recorder, hour: 3))).contains("ended")
+}
+
+test "you're told when someone else changes your place, and only you dismiss that" {
+  expect broken_by("cora", db => db.bookings.remove(booking("bo", :recorder).key()))
+    .contains("told")
+  stood_down = Booking { ..booking("bo", :recorder), standing: :waiting(0) }
+  expect broken_by("cora", db => force(edit db, stood_down)).contains("told")
+  expect broken_by("cora", db => db.notices.remove(("bo", "1"))).contains("dismiss")
 }

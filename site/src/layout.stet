@@ -5,6 +5,7 @@ import router
 import widgets/dialog
 import widgets/toasts
 import ../../src/account
+import ../../src/notices
 import ./sign_in { SignInAgain }
 
 // Goes around every screen.
@@ -26,6 +27,8 @@ pub view Porch(children: view()) in Layout { <main class="flow narrow">children(
 pub view Shell(children: view()) in Layout {
   live name = await Server.account.my_name()
   live is_coordinator = await Server.account.is_coordinator()
+  live changes = await Server.notices.mine()
+  live unread = @changes.count(it => not it.is_read)
 
   task live { await Server.follow_changes() }
 
@@ -33,9 +36,16 @@ pub view Shell(children: view()) in Layout {
     <header>
       <a class="brand" href="/"><Icon name={icons.bird}/>"Nest Watch"</a>
       <nav>
-        <NavLink section=""><Icon name={icons.egg}/>"Nests"</NavLink>
+        <NavLink section="">
+          <Icon name={icons.binoculars}/>
+          "My shifts"
+          if @unread > 0 {
+            <span class="badge warning" title="Unread changes">{@unread}</span>
+          }
+        </NavLink>
         <NavLink section="roster"><Icon name={icons.calendar_days}/>"Roster"</NavLink>
         if @is_coordinator {
+          <NavLink section="nests"><Icon name={icons.egg}/>"Nests"</NavLink>
           <NavLink section="people"><Icon name={icons.users}/>"Members"</NavLink>
         }
       </nav>

@@ -4,7 +4,7 @@ import ../../src/sample
 import ./labels { StageBadge }
 import ./layout { Shell }
 
-view NestsScreen() at "/" in Shell {
+view NestsScreen() at "/nests" in Shell {
   live all_nests = await Server.nests.list()
 
   <title>"Nests"</title>

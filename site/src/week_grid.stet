@@ -44,7 +44,9 @@ view ShiftCell(cell: Cell, ...button) {
       for entry in cell.confirmed {
         <span class="name"><DutyMark duty={entry.duty}/><span>{entry.name}</span></span>
       }
-      <small class="verdict" class.room={cell.status is :open(_)}>{describe(cell.status, is_empty: cell.confirmed.is_empty())}</small>
+      <small class="verdict" class.room={cell.status is :open(_)}>
+        {describe(cell.status, is_empty: cell.confirmed.is_empty())}
+      </small>
       if cell.own?.is_confirmed == false {
         <small class="queue"><strong>"You're waiting"</strong></small>
       } else if not cell.waiting.is_empty() {
@@ -56,7 +58,11 @@ view ShiftCell(cell: Cell, ...button) {
 
 // Naming learners explains why people can be waiting for a shift that has places free.
 fn describe_queue(duties: [Duty]) -> Text {
-  if duties.all(it => it == :learner) { duties.size.with_noun("learner", "learners") } else { "{duties.size}" }
+  if duties.all(it => it == :learner) {
+    duties.size.with_noun("learner", "learners")
+  } else {
+    "{duties.size}"
+  }
 }
 
 fn describe(status: Status, is_empty: Bool) -> Text {

@@ -1,0 +1,1 @@
+.news { border-inline-start: 4px solid var(--warning) }

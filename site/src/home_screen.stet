@@ -1,0 +1,67 @@
+// A member's first screen has their shifts, and any changes to them.
+import ../../share/slots
+import ../../share/wording
+import ../../src/my_shifts { MyShift }
+import ./changes { EarlierChanges, NewChanges }
+import ./labels { DutyMark }
+import ./layout { Shell }
+import ./roster_screen
+import ./withdrawing { WithdrawButton }
+import ../../src/notices
+
+view HomeScreen() at "/" in Shell {
+  live mine = await Server.my_shifts.list()
+  live changes = await Server.notices.mine()
+  live confirmed = @mine.filter(it => it.entry.is_confirmed)
+  live waiting = @mine.filter(it => not it.entry.is_confirmed)
+
+  <title>"My shifts"</title>
+  <header>
+    <h1>"My shifts"</h1>
+    <a class="button primary" href="/roster">"Find a shift"</a>
+  </header>
+  <NewChanges unread={@changes.filter(it => not it.is_read)}/>
+  <section>
+    <h2>"Confirmed"</h2>
+    if @confirmed.is_empty() {
+      <p class="empty">"You have no shifts coming up. The roster shows where there's room."</p>
+    }
+    <ShiftList id="confirmed" shifts={@confirmed}/>
+  </section>
+  if not @waiting.is_empty() {
+    <section>
+      <h2>"On a waiting list"</h2>
+      <ShiftList id="waiting" shifts={@waiting}/>
+    </section>
+  }
+  <EarlierChanges earlier={@changes.filter(it => it.is_read)}/>
+}
+
+view ShiftList(shifts: [MyShift], ...ul) {
+  <ul class="list" ...>
+    for mine in shifts key mine.entry.shift.slot { <ShiftRow mine={mine}/> }
+  </ul>
+}
+
+view ShiftRow(mine: MyShift) {
+  live shift = mine.entry.shift
+
+  <li>
+    <DutyMark duty={mine.entry.duty}/>
+    <div>
+      <a href={roster_screen.address(@shift.nest_id, @shift.point, slots.day_of(@shift.slot))}>
+        <strong>{wording.shift(@shift.slot)}</strong>
+      </a>
+      <p>{mine.place_name}</p>
+      <small>"{mine.entry.duty.label}, {company(mine)}"</small>
+    </div>
+    if mine.is_under_way { <span class="badge success">"Now"</span> }
+    <WithdrawButton entry={mine.entry}/>
+  </li>
+}
+
+fn company(mine: MyShift) -> Text {
+  if not mine.entry.is_confirmed { return "number {mine.waiting_ahead + 1} on the list" }
+  if mine.companions.is_empty() { return "on your own" }
+  "with {mine.companions.map(it => "{it.name} ({it.duty.name})").join(", ")}"
+}

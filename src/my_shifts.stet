@@ -1,0 +1,35 @@
+// A member's own coming shifts.
+import server/backend { Now, User }
+import ../share/slots { Minute }
+import ./access
+import ./bookings { Booking }
+import ./club_clock
+import ./shifts { Entry }
+import ./state { State }
+
+pub data MyShift {
+  entry: Entry,
+  place_name: Text,
+  is_under_way: Bool,
+  companions: List<Entry>,
+  waiting_ahead: Int,
+}
+
+// Leaves out the waiting lists of shifts that have begun, since nobody is called from those.
+export query list(user: User, db: State, now: Now) -> List<MyShift> {
+  minute = club_clock.at(now)
+  access.own_bookings(db, user, slots.first_coming(minute))
+    .filter(it => it.is_confirmed() or not slots.has_begun(it.shift.slot, minute))
+    .map(it => describe(db, it, minute))
+}
+
+fn describe(db: State, own: Booking, now: Minute) -> MyShift {
+  others = bookings.on_shift(db, own.shift).filter(it => it != own)
+  MyShift {
+    entry: shifts.entry(db, own),
+    place_name: db.place_name(own.shift),
+    is_under_way: slots.has_begun(own.shift.slot, now),
+    companions: others.filter(it => it.is_confirmed()).map(it => shifts.entry(db, it)),
+    waiting_ahead: others.count(it => not it.is_confirmed() and it.turn() < own.turn()),
+  }
+}

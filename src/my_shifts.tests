@@ -1,0 +1,70 @@
+import test_tabs { css }
+import server/scenarios { becomes_true, wait }
+import ./main { play }
+import ./notices
+import ./shifts { book, leave, member, new_club }
+
+test "a member sees their own shifts in order, with who else is there, until each ends"
+    with scenarios, test_tabs {
+  play(() => {
+    (club, ann) = (new_club(), member("ann"))
+    book(club.warden("wen"), club.shift(4, 6), :warden)
+    book(ann, club.shift(4, 6), :learner)
+    book(ann, club.shift(1, 12))
+    book(member("bo"), club.shift(1, 15))
+    for learner in [member("lea"), copy ann, member("cy")] {
+      book(learner, club.shift(1, 15), :learner)
+    }
+
+    tab = ann.open_tab("/")
+    expect tab.texts(css("#confirmed strong"))
+      == ["Mon 1 Mar, 12:00–15:15", "Thu 4 Mar, 06:00–09:15"]
+    expect tab.texts(css("#confirmed small"))
+      == ["Recorder, on your own", "Learner, with wen (warden)"]
+    expect tab.texts(css("#waiting small")) == ["Learner, number 2 on the list"]
+    tab.close()
+
+    wait(6h)
+    expect ann.send(Server.my_shifts.list()).map(it => it.is_under_way) == [true, false]
+    wait(15m)
+    expect ann.send(Server.my_shifts.list()).size == 1
+  })
+}
+
+test "those whose places change are told why, and nobody else is" with scenarios, test_tabs {
+  play(() => {
+    club = new_club()
+    (wen, lea, ann, bo) = (club.warden("wen"), member("lea"), member("ann"), member("bo"))
+    shift = club.shift(4, 6)
+    book(wen, shift, :warden)
+    book(lea, shift, :learner)
+    for recorder in [copy ann, copy bo] { book(recorder, shift) }
+
+    tab = lea.open_tab("/")
+    leave(wen, shift)
+    expect becomes_true(5s, () => tab.is_visible("1 change to your shifts"))
+    expect tab.is_visible("You're back on the waiting list until the shift has a warden")
+    expect tab.is_visible("Thu 4 Mar, 06:00–09:15 at Alder, Hide. wen withdrew.")
+    expect tab.texts(css("nav .badge")) == ["1"]
+    expect bo.send(Server.notices.mine()).map(it => it.news) == [:confirmed]
+    expect [wen, ann].all(it => it.send(Server.notices.mine()).is_empty())
+
+    wait(1s)
+    tab.click("Mark as read")
+    expect tab.count(css("#new-changes")) == 0 and tab.is_visible("Earlier changes")
+  })
+}
+
+test "a change that comes after the screen was drawn isn't marked as read" with scenarios {
+  play(() => {
+    (club, lea) = (new_club(), member("lea"))
+    (wen, shift) = (club.warden("wen"), club.shift(4, 6))
+    book(lea, shift, :learner)
+    book(wen, shift, :warden)
+    shown = lea.send(Server.notices.mine())
+    leave(wen, shift)
+    lea.send(Server.notices.mark_read(shown[0].id))
+    expect lea.send(Server.notices.mine()).map(it => (it.news, it.is_read))
+      == [(:lost_warden, false), (:confirmed, true)]
+  })
+}

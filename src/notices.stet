@@ -1,0 +1,45 @@
+// What a member is told when their place changes. Only planning.stet adds a notice.
+import server/backend { Tx, User }
+import ../share/news { News }
+import ../share/slots { Minute, Slot }
+import ./access
+import ./club_clock
+import ./state { Notice, State }
+
+pub fn add(edit db: State, edit tx: Tx, member_id: Str, notice: Notice) {
+  db.notices.insert((member_id, tx.new_id()), notice)
+}
+
+pub data Change {
+  key id: Text,
+  at: Minute,
+  slot: Slot,
+  place_name: Text,
+  news: News,
+  cause: Text,
+  is_read: Bool,
+}
+
+const read_notices_shown = 20
+
+// Gives every unread notice and the latest of the others, newest first.
+export query mine(user: User, db: State) -> List<Change> {
+  var changes = List<Change>(), read_count = 0
+  for (id, notice) in access.own_notices(db, user).reversed() {
+    Notice { at, slot, place_name, news, cause, is_read } = notice
+    if is_read { read_count += 1 }
+    if read_count > read_notices_shown { break }
+    changes.push(Change { id, at: club_clock.at(at), slot, place_name, news, cause, is_read })
+  }
+
+  changes
+}
+
+// `newest_id` is the newest that the member was shown, so one that has come since stays unread.
+export mutation mark_read(user: User, edit db: State, newest_id: Text) {
+  for (id, notice) in access.own_notices(db, user) {
+    if id <= newest_id and not notice.is_read {
+      db.notices.put((user.id, id), Notice { ..notice, is_read: true })
+    }
+  }
+}
