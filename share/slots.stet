@@ -27,6 +27,7 @@ pub fn today(now: Minute) -> Date { day_of(current(now)) }
 pub fn days_after(day: Date, count: Int) -> Date { Date.from_day_number(day.day_number() + count) }
 
 pub fn day_of(slot: Slot) -> Date { Date.from_day_number(slot / slots_per_day) }
+pub fn eve_of(slot: Slot) -> Date { days_after(day_of(slot), -1) }
 pub fn hour_of(slot: Slot) -> Int { slot % slots_per_day * hours_per_slot }
 
 pub fn start(slot: Slot) -> Minute { slot * hours_per_slot * 60 }

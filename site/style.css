@@ -54,3 +54,6 @@ dialog.roomy { width: min(40rem, 100vw - 1.5rem); max-width: none }
 .figures > div { display: grid; align-content: space-between }
 .figures dt { font-size: .8125rem; color: var(--muted-foreground) }
 .figures dd { margin: 0; font-size: 1.25rem; font-weight: 600 }
+
+/* Text that someone has typed keeps its line breaks. */
+.written { white-space: pre-line; overflow-wrap: anywhere }

@@ -2,11 +2,13 @@
 // test the user themselves. The coordinator's own exports take `Staff`, which refuses anyone else.
 import calls
 import server/backend { User }
+import server/private_rows
 import ../share/duty { Duty }
 import ../share/shift { Shift }
+import ../share/slots { Minute }
 import ./bookings { Booking }
-import ./roles
-import ./state { Nest, Notice, State }
+import ./roles { Role }
+import ./state { DirectionsText, Nest, Notice, State }
 
 pub fn is_coordinator(user: User) -> Bool { roles.with_rank(user.role) is :coordinator }
 
@@ -44,4 +46,48 @@ pub fn booking_to_remove(db: State, user: User, shift: Shift, member_id: Str) ->
 // The user's notices with their ids, oldest first.
 pub fn own_notices(db: State, user: User) -> List<(Text, Notice)> {
   db.notices.all().under(user.id).map(row => (row.key().1, row.value()))
+}
+
+// ## Directions
+
+// Whether a booking lets its holder read the directions to its nest.
+pub fn opens_directions(booking: Booking, now: Minute) -> Bool {
+  // It has to be confirmed, for a shift that begins no later than tomorrow and began less than
+  // three and a quarter hours ago.
+  spec begins = booking.shift.slot * 180
+  claim result
+    == (booking.standing == :confirmed
+      and begins / 1440 <= now.floor_div(1440) + 1
+      and now < begins + 195)
+
+  slot = booking.shift.slot
+  booking.is_confirmed() and slots.minute_at(slots.eve_of(slot), 0) <= now < slots.end(slot)
+}
+
+// Gives none if the user may not read them now. main.stet claims that there's no other way in.
+pub fn directions(db: State, user: User, nest_id: Str, now: Minute) -> DirectionsText? {
+  claim if result is not none and user.role < Role.coordinator.rank {
+    any key: bookings.Key {
+      db.bookings.row(key) is some(held)
+        and held.member_id == user.id
+        and held.shift.nest_id == nest_id
+        and opens_directions(held, now)
+    }
+  }
+
+  is_due = bookings.coming(db, nest_id, now).any(
+    it => it.member_id == user.id and it.shift.nest_id == nest_id and opens_directions(it, now)
+  )
+  if not is_due and not is_coordinator(user) { return none }
+  stored = db.directions.get(nest_id) else return ""
+  stored.read(private_rows.read_as(nest_id))?.text
+}
+
+pub fn directions_to_edit(db: State, user: User, nest_id: Str, now: Minute) -> DirectionsText {
+  if not is_coordinator(user) {
+    fail calls.forbidden("Only the coordinator keeps the directions.")
+  }
+
+  _ = nest(db, nest_id)
+  directions(db, user, nest_id, now) else panic("the coordinator may always read them")
 }

@@ -1,7 +1,9 @@
+import calls { Edit }
 import server/access_test { Customer }
 import server/scenarios { anonymous }
 import server/two_worlds
 import ./account { joined, signed_in }
+import ./directions { write_directions }
 import ./main { play }
 import ./people { invited }
 import ./shifts { book, leave, new_club }
@@ -36,6 +38,25 @@ test "only the coordinator can tell what a member's email address is" with scena
   })
 }
 
+// Taking a shift for tomorrow is meant to open them, so the outsiders don't try that.
+test "nothing that others can ask depends on a nest's directions" with scenarios {
+  set_time_limit(5m)
+  two_worlds.run(play, except: ["POST /_calls/shifts/ask"], worlds => {
+    (club, early, waiting, elsewhere) = (new_club(), joined("ann"), joined("bo"), joined("cy"))
+    book(early, club.shift(9, 6))
+    book(waiting, club.shift(2, 6), :learner)
+    book(elsewhere, new_club().shift(2, 6))
+    _ = worlds.secretly_either(
+      owner: club.coordinator,
+      outsiders: [early, waiting, elsewhere, anonymous()],
+      () => club.coordinator.post_call(Server.directions.write(club.nest_id, Edit.of("", "North"))),
+      () => club.coordinator.post_call(
+        Server.directions.write(club.nest_id, Edit.of("", "Far south"))
+      ),
+    )
+  })
+}
+
 // This is called for each of two users, on one server. If the test can't make an export work, it
 // prints a line to add here, and a release waits for that.
 fn set_up_users(name: Str) -> Customer {
@@ -43,14 +64,16 @@ fn set_up_users(name: Str) -> Customer {
   expect signed_out.post("/_calls/sign_out", "").status() == 204
   (leaver, leaver_id) = invited("left-{name}", :coordinator)
   club = new_club()
-  for hour in [6, 12] { book(user, club.shift(2, hour)) }
+  write_directions(club, "Past the mill")
+  for hour in [6, 12] { book(user, club.shift(2, hour), :learner) }
   leave(user, club.shift(2, 6))
+  book(club.warden("warden-{name}"), club.shift(2, 12), :warden)
   book(leaver, club.shift(2, 12))
   Customer {
     people: [user],
     staff: [copy admin],  // They may see every user's data.
     staff_only: [
-      "/_calls/people/* /_calls/sample/*",
+      "/_calls/people/* /_calls/sample/* /_calls/directions/*",
       "/_calls/nests/* except /_calls/nests/list /_calls/nests/one",
     ],
     refused: [(signed_out, "/_calls/account/my_name")],

@@ -3,6 +3,8 @@ import server/backend
 import server/http
 import ./account
 import ./account_mail
+import ./briefings
+import ./directions
 import ./my_shifts
 import ./nests
 import ./notices
@@ -23,6 +25,8 @@ pub fn config() -> http.Config {
 // A file's add_routes serves its queries and mutations.
 pub fn add(edit router: backend.Router) {
   account.add_routes(edit router)
+  briefings.add_routes(edit router)
+  directions.add_routes(edit router)
   my_shifts.add_routes(edit router)
   nests.add_routes(edit router)
   notices.add_routes(edit router)

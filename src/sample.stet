@@ -4,6 +4,7 @@ import random
 import time { Date }
 import server/backend { Staff, Tx }
 import server/members
+import server/private_rows { Private }
 import ../share/duty { Duty }
 import ../share/nest { Breeding, Details }
 import ../share/shift { Shift }
@@ -13,7 +14,7 @@ import ./club_clock
 import ./planning
 import ./rota
 import ./sample_data { SampleNest }
-import ./state { database, Nest, State }
+import ./state { database, Directions, Nest, State }
 
 data Volunteer { id: Text, duty: Duty }
 
@@ -27,6 +28,7 @@ export mutation load(_: Staff, edit db: State, edit tx: Tx) {
   for sample in sample_data.nests {
     (id, nest) = (tx.new_id(), nest_from(sample, slots.today(now)))
     db.nests.insert(id, nest)
+    db.directions.insert(id, Private(id, Directions { text: sample.directions }))
     for request in requests(id, nest, sample.popularity, volunteers, now) {
       add_request(edit db, nest, Booking { ..request, ticket: tx.new_id() }, now)
     }

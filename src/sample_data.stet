@@ -1,7 +1,7 @@
 // The invented club that the coordinator can load to try the roster.
 import ../share/duty { Duty }
 import ../share/nest { Caps, Name, ShiftHour, WatchPoint }
-import ./state { UserName }
+import ./state { DirectionsText, UserName }
 
 pub const people: List<(Duty, List<UserName>)> = [
   (
@@ -30,6 +30,7 @@ pub data SampleNest {
   breeding: List<Int>,
   points: List<WatchPoint>,
   popularity: Int,
+  directions: DirectionsText,
 }
 
 pub const nests: List<SampleNest> = [
@@ -50,6 +51,11 @@ pub const nests: List<SampleNest> = [
       },
     ],
     popularity: 85,
+    directions: """
+      Park behind the old sawmill at Invercraig, out of sight of the road.
+      The forestry gate's padlock is 4172. The outer post is just inside it.
+      For the forward hide, follow the deer fence for 600 m to the split pine.
+      """,
   },
   SampleNest {
     name: "Site Bracken",
@@ -61,6 +67,11 @@ pub const nests: List<SampleNest> = [
       WatchPoint { name: "Caravan", caps: Caps { courtship: 5, eggs: 2, chicks: 3, fledged: 6 } },
     ],
     popularity: 80,
+    directions: """
+      Leave the moor road at the second cattle grid above Harthope.
+      Walk up the keeper's track for 20 minutes, and stay below the skyline.
+      The caravan is in the sheepfold, and its key is under the gas bottle.
+      """,
   },
   SampleNest {
     name: "Site Campion",
@@ -72,5 +83,9 @@ pub const nests: List<SampleNest> = [
       WatchPoint { name: "Viewpoint", caps: Caps { courtship: 3, eggs: 2, chicks: 4, fledged: 2 } },
     ],
     popularity: 70,
+    directions: """
+      Take the lane behind St Wenna's church to Polgarth quarry.
+      Go left at the weighbridge, and up the steps to the green screen.
+      """,
   },
 ]

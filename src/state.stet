@@ -2,6 +2,7 @@
 // synced to a log on disk before the reply is sent.
 import time { Date }
 import server/members
+import server/private_rows { Private }
 import server/saved_state
 import server/store
 import ../share/nest { Breeding, Cap, Details, WatchPoint }
@@ -34,6 +35,11 @@ pub fn Nest.cap_on(self, point: Int, day: Date) -> Cap {
   @points[point].caps.during(@breeding.stage_on(day))
 }
 
+pub type DirectionsText = Text
+  where it.char_count() <= 4_000, "Keep the directions to 4,000 characters."
+
+pub data Directions { text: DirectionsText }
+
 // A notice keeps the name of its place, so that it still makes sense if the nest is removed.
 pub data Notice {
   at: Moment,
@@ -52,6 +58,9 @@ pub type State {
   pub bookings: store.Table<bookings.Key, Booking, store.InMemory, bookings.Indexes> =
     store.Table(),
   pub notices: store.Table<(Text, Text), Notice> = store.Table(),  // by member and id
+
+  // By nest id, which is also each row's owner. Only `access.directions` can look inside one.
+  pub directions: store.Table<Text, Private<Directions>> = store.Table(),
 }
 
 pub State is store.Tables
@@ -81,7 +90,7 @@ pub State is saved_state.Stored {
   // This runs after every change, whichever mutation or job made it. If a rule is broken, nothing
   // is saved. A rule with `proved require` is also proved never to be broken.
   fn rules(before: State, after: State, edit tx: saved_state.Tx) {
-    State { names, nests, wardens, bookings: _, notices } = after
+    State { names, nests, wardens, bookings: _, notices, directions } = after
     by_coordinator = tx.role >= Role.coordinator.rank
 
     only_own_name = names.all_changes(before.names, (member_id, _, _) => member_id == tx.user_id)
@@ -95,6 +104,11 @@ pub State is saved_state.Stored {
     kept_wardens =
       tx.keeps_rule("only the coordinator approves wardens", by_coordinator or same_wardens)
     proved require kept_wardens
+
+    same_directions = directions.all_changes(before.directions, (_, _, _) => false)
+    kept_directions =
+      tx.keeps_rule("only the coordinator writes directions", by_coordinator or same_directions)
+    proved require kept_directions
 
     only_own_notices = notices.all_changes(
       before.notices,

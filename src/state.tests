@@ -107,3 +107,9 @@ test "you're told when someone else changes your place, and only you dismiss tha
   expect broken_by("cora", db => force(edit db, stood_down)).contains("told")
   expect broken_by("cora", db => db.notices.remove(("bo", "1"))).contains("dismiss")
 }
+
+test "only the coordinator writes directions" {
+  written = Private("alder", Directions { text: "Past the mill" })
+  expect broken_by("cora", db => db.directions.put("alder", written)) == ""
+  expect broken_by("ann", db => db.directions.put("alder", written)).contains("directions")
+}

@@ -1,7 +1,9 @@
 // A member's first screen has their shifts, and any changes to them.
 import ../../share/slots
 import ../../share/wording
+import ../../src/briefings
 import ../../src/my_shifts { MyShift }
+import ./briefing_card { BriefingCard }
 import ./changes { EarlierChanges, NewChanges }
 import ./labels { DutyMark }
 import ./layout { Shell }
@@ -12,6 +14,7 @@ import ../../src/notices
 view HomeScreen() at "/" in Shell {
   live mine = await Server.my_shifts.list()
   live changes = await Server.notices.mine()
+  live to_read = await Server.briefings.mine()
   live confirmed = @mine.filter(it => it.entry.is_confirmed)
   live waiting = @mine.filter(it => not it.entry.is_confirmed)
 
@@ -21,19 +24,29 @@ view HomeScreen() at "/" in Shell {
     <a class="button primary" href="/roster">"Find a shift"</a>
   </header>
   <NewChanges unread={@changes.filter(it => not it.is_read)}/>
-  <section>
-    <h2>"Confirmed"</h2>
-    if @confirmed.is_empty() {
-      <p class="empty">"You have no shifts coming up. The roster shows where there's room."</p>
+  <div class="columns">
+    <div class="wide stack">
+      <section>
+        <h2>"Confirmed"</h2>
+        if @confirmed.is_empty() {
+          <p class="empty">"You have no shifts coming up. The roster shows where there's room."</p>
+        }
+        <ShiftList id="confirmed" shifts={@confirmed}/>
+      </section>
+      if not @waiting.is_empty() {
+        <section>
+          <h2>"On a waiting list"</h2>
+          <ShiftList id="waiting" shifts={@waiting}/>
+        </section>
+      }
+    </div>
+    if not @to_read.is_empty() {
+      <section class="stack">
+        <h2>"Before you set out"</h2>
+        for briefing in @to_read key briefing.shift.slot { <BriefingCard briefing={briefing}/> }
+      </section>
     }
-    <ShiftList id="confirmed" shifts={@confirmed}/>
-  </section>
-  if not @waiting.is_empty() {
-    <section>
-      <h2>"On a waiting list"</h2>
-      <ShiftList id="waiting" shifts={@waiting}/>
-    </section>
-  }
+  </div>
   <EarlierChanges earlier={@changes.filter(it => it.is_read)}/>
 }
 

@@ -1,0 +1,84 @@
+import test_tabs { css }
+import server/scenarios { TestClient, anonymous, becomes_true, wait }
+import ./briefings
+import ./main { play }
+import ./nests { march }
+import ./shifts { Club, book, leave, member, new_club }
+
+pub fn write_directions(club: Club, text: DirectionsText) {
+  _ = club.coordinator.send(Server.directions.write(club.nest_id, Edit.of("", text)))
+}
+
+fn readable(client: TestClient) -> List<Text> {
+  client.send(Server.briefings.mine())
+    .filter_map(it => if it.way is :open(text) { some(copy text) } else { none })
+}
+
+// Waits until this long after midnight in UTC.
+fn wait_until(day: Int, time: Duration) { wait(march(day).start_of_day() + time - Clock.now()) }
+
+test "directions show from the start of the day before a shift until it ends"
+    with scenarios, test_tabs {
+  play(() => {
+    (club, ann) = (new_club(), member("ann"))
+    write_directions(club, "Past the mill")
+    book(ann, club.shift(4, 15))
+
+    wait_until(2, 23h + 59m)
+    before = ann.open_tab("/")
+    expect before.texts(css(".way"))
+      == ["They'll be here from Wed 3 Mar, the day before your shift."]
+    expect becomes_true(70s, () => before.is_visible("Past the mill"))
+    before.close()
+
+    wait_until(4, 18h + 14m)
+    during = ann.open_tab("/")
+    expect during.is_visible("Past the mill")
+    expect becomes_true(70s, () => not during.screen().contains("mill"))
+  })
+}
+
+test "in summer, the day before begins at midnight by the club's clock" with scenarios {
+  play(() => {
+    (club, ann) = (new_club(), member("ann"))
+    write_directions(club, "Past the mill")
+    book(ann, club.shift(30, 6))
+    wait_until(28, 22h + 59m)
+    expect readable(ann).is_empty()
+    wait(1m)
+    expect readable(ann) == ["Past the mill"]
+  })
+}
+
+test "directions don't reach someone who is waiting, elsewhere, withdrawn or stood down"
+    with scenarios {
+  play(() => {
+    (club, other) = (new_club(), new_club())
+    write_directions(club, "Past the mill")
+    write_directions(other, "Over the ford")
+    (wen, lea, ann, bo) = (club.warden("wen"), member("lea"), member("ann"), member("bo"))
+    for hour in [6, 9] { book(wen, club.shift(2, hour), :warden) }
+    book(lea, club.shift(2, 6), :learner)
+    book(ann, club.shift(2, 15), :learner)
+    book(ann, club.shift(3, 6))
+    book(bo, other.shift(2, 6))
+    expect readable(wen) == ["Past the mill"] and readable(lea) == ["Past the mill"]
+    expect readable(ann).is_empty() and readable(bo) == ["Over the ford"]
+    expect club.coordinator.send(Server.directions.current(club.nest_id)).readers == ["lea", "wen"]
+
+    for hour in [6, 9] { leave(wen, club.shift(2, hour)) }
+    expect readable(wen).is_empty() and readable(lea).is_empty()
+  })
+}
+
+test "even a confirmed watcher can't use the coordinator's calls" with scenarios {
+  play(() => {
+    (club, ann) = (new_club(), member("ann"))
+    book(ann, club.shift(2, 6))
+    reading = Server.directions.current(club.nest_id)
+    expect anonymous().send(reading) fails e and e.kind is :signed_out
+    expect ann.send(reading) fails e and e.kind is :forbidden
+    expect ann.send(Server.directions.write(club.nest_id, Edit.of("", "Lost"))) fails e
+      and e.kind is :forbidden
+  })
+}
