@@ -8,9 +8,14 @@ import ../share/shift { Shift }
 import ../share/slots { Minute }
 import ./bookings { Booking }
 import ./roles { Role }
-import ./state { DirectionsText, Nest, Notice, State }
+import ./state { DirectionsText, Nest, NoteText, Notice, State }
 
 pub fn is_coordinator(user: User) -> Bool { roles.with_rank(user.role) is :coordinator }
+
+// This is for an export that can't take `Staff`, since it needs the `User` to read private rows.
+pub fn check_coordinator(user: User) {
+  if not is_coordinator(user) { fail calls.forbidden("Only the coordinator can do that.") }
+}
 
 pub fn may_serve_as(db: State, user: User, duty: Duty) -> Bool {
   duty != :warden or db.wardens.has(user.id)
@@ -84,10 +89,33 @@ pub fn directions(db: State, user: User, nest_id: Str, now: Minute) -> Direction
 }
 
 pub fn directions_to_edit(db: State, user: User, nest_id: Str, now: Minute) -> DirectionsText {
-  if not is_coordinator(user) {
-    fail calls.forbidden("Only the coordinator keeps the directions.")
-  }
-
+  check_coordinator(user)
   _ = nest(db, nest_id)
   directions(db, user, nest_id, now) else panic("the coordinator may always read them")
+}
+
+// ## Notes
+
+// A note is for its author, the coordinator, and those confirmed for a coming shift at its watch
+// point. Anyone else gets none.
+pub fn note(db: State, user: User, key: bookings.Key, now: Minute) -> NoteText? {
+  (nest_id, _, point, author_id) = key
+  is_due_there = own_bookings(db, user, slots.first_coming(now))
+    .any(it => it.is_confirmed() and it.shift.nest_id == nest_id and it.shift.point == point)
+  if not (is_due_there or author_id == user.id or is_coordinator(user)) { return none }
+  stored = try db.notes.get(key)
+  stored.read(private_rows.read_as(author_id))?.text
+}
+
+pub fn may_write_note(own: Booking, now: Minute) -> Bool {
+  last_day = slots.days_after(slots.day_of(own.shift.slot), 1)
+  own.is_confirmed() and slots.has_begun(own.shift.slot, now) and slots.today(now) <= last_day
+}
+
+pub fn note_to_write(db: State, user: User, shift: Shift, now: Minute) -> bookings.Key {
+  key = bookings.key_of(shift, user.id)
+  if db.bookings.get(key) is some(own) and may_write_note(own, now) { return key }
+  fail calls.forbidden(
+    "You can leave a note about your own shift, from its start until the end of the next day."
+  )
 }

@@ -1,10 +1,11 @@
 import calls { Edit }
 import server/access_test { Customer }
-import server/scenarios { anonymous }
+import server/scenarios { anonymous, wait }
 import server/two_worlds
 import ./account { joined, signed_in }
 import ./directions { write_directions }
 import ./main { play }
+import ./notes { leave_note }
 import ./people { invited }
 import ./shifts { book, leave, new_club }
 
@@ -69,11 +70,16 @@ fn set_up_users(name: Str) -> Customer {
   leave(user, club.shift(2, 6))
   book(club.warden("warden-{name}"), club.shift(2, 12), :warden)
   book(leaver, club.shift(2, 12))
+  begun = club.shift(1, if name == access_test.names[0] { 12 } else { 15 })
+  book(user, begun)
+  wait(3h)
+  leave_note(user, begun, "Seen by {name}")
   Customer {
     people: [user],
     staff: [copy admin],  // They may see every user's data.
     staff_only: [
       "/_calls/people/* /_calls/sample/* /_calls/directions/*",
+      "/_calls/notes/* except /_calls/notes/write /_calls/notes/to_write",
       "/_calls/nests/* except /_calls/nests/list /_calls/nests/one",
     ],
     refused: [(signed_out, "/_calls/account/my_name")],

@@ -5,12 +5,13 @@ import ../share/shift { Shift }
 import ../share/slots
 import ./access
 import ./club_clock
+import ./notes { ShownNote }
 import ./state { State }
 
 pub type Way = open(directions: Text) | opens_on(Date)
 
 // `shift` is the member's next one there.
-pub data Briefing { shift: Shift, place_name: Text, way: Way }
+pub data Briefing { shift: Shift, place_name: Text, way: Way, notes: List<ShownNote> }
 
 export query mine(user: User, db: State, now: Now) -> List<Briefing> {
   minute = club_clock.at(now)
@@ -26,7 +27,12 @@ export query mine(user: User, db: State, now: Now) -> List<Briefing> {
       none => :opens_on(slots.eve_of(shift.slot))
     }
 
-    briefings.push(Briefing { shift, place_name: db.place_name(shift), way })
+    briefings.push(Briefing {
+      shift,
+      place_name: db.place_name(shift),
+      way,
+      notes: notes.latest(db, user, shift.nest_id, shift.point, minute),
+    })
   }
 
   briefings

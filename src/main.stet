@@ -17,8 +17,8 @@ import ./people
 import ./routes
 import ./state { database }
 
-// No other code can look inside a nest's saved directions.
-claim never uses private_rows.read_as except [access.directions]
+// No other code can look inside a nest's saved directions, or a watcher's note.
+claim never uses private_rows.read_as except [access.directions, access.note]
 
 fn main() {
   system.private_file_modes()  // so that this machine's other users can't read what it saves

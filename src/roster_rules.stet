@@ -10,21 +10,19 @@ import ./state { State }
 // Who may add or remove a booking, and when.
 pub fn guard_changes(before: State, after: State, edit tx: Tx) {
   now = club_clock.at(tx.now)
-  by_coordinator = tx.role >= Role.coordinator.rank
 
   is_filed =
     after.bookings.all_changes(before.bookings, (key, _, row) => row is none or row?.key() == key)
   tx.guard_rule("a booking is saved under its own shift and member", is_filed)
 
-  // A nest that is added may bring bookings with it, as a sample does.
   only_own = after.bookings.all_changes(
     before.bookings,
     ((nest_id, _, _, member_id), old_row, new_row) => {
       if member_id == tx.user_id { return true }
       if old_row is none {
-        not before.nests.has(nest_id) and by_coordinator
+        is_being_loaded(before, nest_id, tx)
       } else {
-        new_row is not none or by_coordinator
+        new_row is not none or is_coordinator(tx)
       }
     },
   )
@@ -38,6 +36,25 @@ pub fn guard_changes(before: State, after: State, edit tx: Tx) {
   })
 
   tx.guard_rule("a shift that has ended isn't changed", past_is_fixed)
+}
+
+// A nest that the coordinator adds may bring bookings and notes with it, as a sample does.
+fn is_being_loaded(before: State, nest_id: Str, tx: Tx) -> Bool {
+  is_coordinator(tx) and not before.nests.has(nest_id)
+}
+
+fn is_coordinator(tx: Tx) -> Bool { tx.role >= Role.coordinator.rank }
+
+pub fn guard_notes(before: State, after: State, edit tx: Tx) {
+  only_watchers = after.notes.all_changes(before.notes, (key, _, new_note) => {
+    (nest_id, slot, _, author_id) = key
+    if new_note is none { return author_id == tx.user_id or is_coordinator(tx) }
+    was_there = after.bookings.get(key)?.is_confirmed() == true
+      and slot <= slots.current(club_clock.at(tx.now))
+    was_there and (author_id == tx.user_id or is_being_loaded(before, nest_id, tx))
+  })
+
+  tx.guard_rule("only someone who was on a shift leaves a note about it", only_watchers)
 }
 
 pub fn guard_notices(before: State, after: State, edit tx: Tx) {

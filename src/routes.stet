@@ -7,6 +7,7 @@ import ./briefings
 import ./directions
 import ./my_shifts
 import ./nests
+import ./notes
 import ./notices
 import ./people
 import ./reset
@@ -29,6 +30,7 @@ pub fn add(edit router: backend.Router) {
   directions.add_routes(edit router)
   my_shifts.add_routes(edit router)
   nests.add_routes(edit router)
+  notes.add_routes(edit router)
   notices.add_routes(edit router)
   people.add_routes(edit router)
   reset.add_routes(edit router)

@@ -14,7 +14,7 @@ import ./club_clock
 import ./planning
 import ./rota
 import ./sample_data { SampleNest }
-import ./state { database, Directions, Nest, State }
+import ./state { database, Directions, Nest, Note, State }
 
 data Volunteer { id: Text, duty: Duty }
 
@@ -25,16 +25,32 @@ export mutation load(_: Staff, edit db: State, edit tx: Tx) {
 
   now = club_clock.at(tx.now)
   volunteers = add_volunteers(edit db, edit tx)
-  for sample in sample_data.nests {
-    (id, nest) = (tx.new_id(), nest_from(sample, slots.today(now)))
-    db.nests.insert(id, nest)
-    db.directions.insert(id, Private(id, Directions { text: sample.directions }))
-    for request in requests(id, nest, sample.popularity, volunteers, now) {
-      add_request(edit db, nest, Booking { ..request, ticket: tx.new_id() }, now)
-    }
+  for sample in sample_data.nests { add_nest(edit db, edit tx, sample, volunteers, now) }
+}
 
-    for booking in planning.plan(id, nest, bookings.coming(db, id, now), now) {
-      db.bookings.put(booking.key(), booking)
+fn add_nest(edit db: State, edit tx: Tx, sample: SampleNest, volunteers: [Volunteer], now: Minute) {
+  (id, nest) = (tx.new_id(), nest_from(sample, slots.today(now)))
+  db.nests.insert(id, nest)
+  db.directions.insert(id, Private(id, Directions { text: sample.directions }))
+  for request in requests(id, nest, sample.popularity, volunteers, now) {
+    add_request(edit db, nest, Booking { ..request, ticket: tx.new_id() }, now)
+  }
+
+  for booking in planning.plan(id, nest, bookings.coming(db, id, now), now) {
+    db.bookings.put(booking.key(), booking)
+  }
+
+  add_notes(edit db, id, now)
+}
+
+// Every second watcher of the last day has left a note.
+fn add_notes(edit db: State, nest_id: Str, now: Minute) {
+  last_slot = slots.first_coming(now) - 1
+  recent = bookings.between(db, nest_id, last_slot - slots.slots_per_day, last_slot)
+  for i, booking in recent.filter(it => it.is_confirmed()) {
+    text = sample_data.notes[i % sample_data.notes.size]
+    if i % 2 == 0 {
+      db.notes.insert(booking.key(), Private(booking.member_id, Note { text }))
     }
   }
 }

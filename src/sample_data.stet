@@ -1,7 +1,7 @@
 // The invented club that the coordinator can load to try the roster.
 import ../share/duty { Duty }
 import ../share/nest { Caps, Name, ShiftHour, WatchPoint }
-import ./state { DirectionsText, UserName }
+import ./state { DirectionsText, NoteText, UserName }
 
 pub const people: List<(Duty, List<UserName>)> = [
   (
@@ -88,4 +88,12 @@ pub const nests: List<SampleNest> = [
       Go left at the weighbridge, and up the steps to the green screen.
       """,
   },
+]
+
+pub const notes: List<NoteText> = [
+  "Both birds in view for most of the watch. The male brought food twice.",
+  "Two walkers with a loose dog turned back when I asked. The birds didn't leave.",
+  "Crows were mobbing for ten minutes, and the female saw them off. Otherwise quiet.",
+  "The radio battery is low, and the spare is charging. Please swap them when you arrive.",
+  "A grey van stopped twice and drove on. I've put its number in the log book.",
 ]

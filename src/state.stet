@@ -40,6 +40,10 @@ pub type DirectionsText = Text
 
 pub data Directions { text: DirectionsText }
 
+pub type NoteText = Text where it.char_count() <= 1_000, "Keep the note to 1,000 characters."
+
+pub data Note { text: NoteText }
+
 // A notice keeps the name of its place, so that it still makes sense if the nest is removed.
 pub data Notice {
   at: Moment,
@@ -61,6 +65,9 @@ pub type State {
 
   // By nest id, which is also each row's owner. Only `access.directions` can look inside one.
   pub directions: store.Table<Text, Private<Directions>> = store.Table(),
+
+  // A note has the key of its author's booking. Only `access.note` can look inside one.
+  pub notes: store.Table<bookings.Key, Private<Note>> = store.Table(),
 }
 
 pub State is store.Tables
@@ -90,7 +97,7 @@ pub State is saved_state.Stored {
   // This runs after every change, whichever mutation or job made it. If a rule is broken, nothing
   // is saved. A rule with `proved require` is also proved never to be broken.
   fn rules(before: State, after: State, edit tx: saved_state.Tx) {
-    State { names, nests, wardens, bookings: _, notices, directions } = after
+    State { names, nests, wardens, bookings: _, notices, directions, notes: _ } = after
     by_coordinator = tx.role >= Role.coordinator.rank
 
     only_own_name = names.all_changes(before.names, (member_id, _, _) => member_id == tx.user_id)
@@ -118,6 +125,7 @@ pub State is saved_state.Stored {
 
     roster_rules.guard_changes(before, after, edit tx)
     roster_rules.guard_coming_shifts(before, after, edit tx)
+    roster_rules.guard_notes(before, after, edit tx)
     roster_rules.guard_notices(before, after, edit tx)
   }
 }

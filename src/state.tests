@@ -28,6 +28,7 @@ fn sample_state() -> State {
     force(edit db, added)
   }
 
+  force(edit db, booking("ed", :recorder, hour: 6, point: 1))
   db
 }
 
@@ -68,7 +69,7 @@ test "the cap holds on a shift, at both of its handovers, and when the stage cha
   expect broken_by("di", db => force(edit db, booking("di", :recorder, point: 1))) == ""
   expect broken_by("bo", db => force(edit db, booking("bo", :recorder, hour: 12))) == ""
 
-  on_eggs = Nest { details: alder, points: [hide], breeding: Breeding { days: [march(2)] } }
+  on_eggs = Nest { details: alder, points: [hide, hide], breeding: Breeding { days: [march(2)] } }
   expect broken_by("cora", db => db.nests.put("alder", on_eggs)).contains("its cap")
 }
 
@@ -112,4 +113,13 @@ test "only the coordinator writes directions" {
   written = Private("alder", Directions { text: "Past the mill" })
   expect broken_by("cora", db => db.directions.put("alder", written)) == ""
   expect broken_by("ann", db => db.directions.put("alder", written)).contains("directions")
+}
+
+test "only someone who was on a shift leaves a note about it" {
+  note = Private("ed", Note { text: "All quiet" })
+  begun = booking("ed", :recorder, hour: 6, point: 1).key()
+  expect broken_by("ed", db => db.notes.put(begun, note)) == ""
+  expect broken_by(each("bo", "cora"), db => db.notes.put(begun, note)).contains("a note")
+  not_yet_or_never = booking("bo", :recorder, hour: each(9, 6)).key()
+  expect broken_by("bo", db => db.notes.put(not_yet_or_never, note)).contains("a note")
 }

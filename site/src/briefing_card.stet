@@ -2,6 +2,7 @@
 import icons { Icon }
 import ../../share/wording
 import ../../src/briefings { Briefing }
+import ./note_views { Quote }
 
 pub view BriefingCard(briefing: Briefing) {
   <article class="card briefing">
@@ -29,6 +30,11 @@ pub view BriefingCard(briefing: Briefing) {
           </p>
         }
       }
+    </div>
+    <div>
+      <h4><Icon name={icons.notebook_pen}/>"The last watcher's note"</h4>
+      if briefing.notes.is_empty() { <p class="muted">"Nobody has left one yet."</p> }
+      for note in briefing.notes key note.author_id { <Quote note={note}/> }
     </div>
   </article>
 }

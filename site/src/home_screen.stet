@@ -3,10 +3,12 @@ import ../../share/slots
 import ../../share/wording
 import ../../src/briefings
 import ../../src/my_shifts { MyShift }
+import ../../src/notes
 import ./briefing_card { BriefingCard }
 import ./changes { EarlierChanges, NewChanges }
 import ./labels { DutyMark }
 import ./layout { Shell }
+import ./note_views { NoteForm }
 import ./roster_screen
 import ./withdrawing { WithdrawButton }
 import ../../src/notices
@@ -15,6 +17,7 @@ view HomeScreen() at "/" in Shell {
   live mine = await Server.my_shifts.list()
   live changes = await Server.notices.mine()
   live to_read = await Server.briefings.mine()
+  live to_write = await Server.notes.to_write()
   live confirmed = @mine.filter(it => it.entry.is_confirmed)
   live waiting = @mine.filter(it => not it.entry.is_confirmed)
 
@@ -26,6 +29,7 @@ view HomeScreen() at "/" in Shell {
   <NewChanges unread={@changes.filter(it => not it.is_read)}/>
   <div class="columns">
     <div class="wide stack">
+      for own in @to_write key own.shift.slot { <NoteForm own={own}/> }
       <section>
         <h2>"Confirmed"</h2>
         if @confirmed.is_empty() {

@@ -1,0 +1,73 @@
+import test_tabs { css }
+import server/scenarios { TestClient, wait }
+import ./briefings
+import ./main { play }
+import ./shifts { book, member, new_club }
+
+pub fn leave_note(client: TestClient, shift: Shift, text: NoteText) {
+  _ = client.send(Server.notes.write(shift, Edit.of("", text)))
+}
+
+test "the next watcher reads the note from the last shift, even if an older one was written later"
+    with scenarios, test_tabs {
+  play(() => {
+    (club, ann, bo, cy, lea) =
+      (new_club(), member("ann"), member("bo"), member("cy"), member("lea"))
+    book(ann, club.shift(1, 12))
+    book(bo, club.shift(1, 15))
+    book(cy, club.shift(9, 6))
+    book(lea, club.shift(2, 6), :learner)
+    wait(7h)
+
+    bos = bo.open_tab("/")
+    bos.type("Note for the next watcher", "Two fish brought in")
+    bos.click("Save note")
+    leave_note(ann, club.shift(1, 12), "All quiet")
+    cys = cy.open_tab("/")
+    expect cys.texts(css(".note p")) == ["Two fish brought in"]
+    expect cys.texts(css(".note small")) == ["bo, Mon 1 Mar, 15:00–18:15"]
+    expect not cys.is_visible("Save note")
+    expect lea.send(Server.briefings.mine()).is_empty()
+
+    bos.type("Note for the next watcher", " ")
+    bos.click("Save note")
+    cys.reload()
+    expect cys.texts(css(".note p")) == ["All quiet"]
+  })
+}
+
+test "only a confirmed watcher leaves a note, from their shift's start until the next day ends"
+    with scenarios {
+  play(() => {
+    (club, ann, bo, lea) = (new_club(), member("ann"), member("bo"), member("lea"))
+    shift = club.shift(1, 12)
+    for client in [copy ann, copy bo] { book(client, shift) }
+    book(lea, shift, :learner)
+    expect leave_note(ann, shift, "Too soon") fails e and e.kind is :forbidden
+    wait(38h)
+    leave_note(ann, shift, "Just in time")
+    for other in [lea, member("cy")] {
+      expect leave_note(other, shift, "Not there") fails e and e.kind is :forbidden
+    }
+
+    wait(1h)
+    expect leave_note(bo, shift, "Too late") fails e and e.kind is :forbidden
+    expect bo.send(Server.notes.to_write()).is_empty()
+  })
+}
+
+test "only the coordinator reads the log, or removes someone's note" with scenarios {
+  play(() => {
+    (club, ann, bo) = (new_club(), member("ann"), member("bo"))
+    book(ann, club.shift(1, 12))
+    book(bo, club.shift(2, 12))
+    wait(3h)
+    leave_note(ann, club.shift(1, 12), "Park at the mill")
+    reading = Server.notes.log(club.nest_id)
+    removing = Server.notes.remove(Seen.of(club.coordinator.send(reading)[0]))
+    expect bo.send(reading) fails e and e.kind is :forbidden
+    expect bo.send(removing) fails e and e.kind is :forbidden
+    club.coordinator.send(removing)
+    expect bo.send(Server.briefings.mine())[0].notes.is_empty()
+  })
+}
