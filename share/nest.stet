@@ -63,4 +63,6 @@ pub data Breeding { days: List<SeasonDay> = [] } where days.size <= 3
 
 pub fn Breeding.stage(self) -> Stage { Stage.all[@days.size] }
 
+pub fn Breeding.next_stage(self) -> Stage? { Stage.all.get(@days.size + 1) }
+
 pub fn Breeding.stage_on(self, day: Date) -> Stage { Stage.all[@days.count(it => it <= day)] }

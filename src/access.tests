@@ -5,8 +5,10 @@ import server/two_worlds
 import ./account { joined, signed_in }
 import ./directions { write_directions }
 import ./main { play }
+import ./nests { hide }
 import ./notes { leave_note }
 import ./people { invited }
+import ./revisions { revise }
 import ./shifts { book, leave, new_club }
 
 // This fails if a member can see or change what's another's, or use what's only for the
@@ -66,6 +68,7 @@ fn set_up_users(name: Str) -> Customer {
   (leaver, leaver_id) = invited("left-{name}", :coordinator)
   club = new_club()
   write_directions(club, "Past the mill")
+  _ = revise(club, :point(1, hide))
   for hour in [6, 12] { book(user, club.shift(2, hour), :learner) }
   leave(user, club.shift(2, 6))
   book(club.warden("warden-{name}"), club.shift(2, 12), :warden)
@@ -78,7 +81,7 @@ fn set_up_users(name: Str) -> Customer {
     people: [user],
     staff: [copy admin],  // They may see every user's data.
     staff_only: [
-      "/_calls/people/* /_calls/sample/* /_calls/directions/*",
+      "/_calls/people/* /_calls/sample/* /_calls/directions/* /_calls/revisions/*",
       "/_calls/notes/* except /_calls/notes/write /_calls/notes/to_write",
       "/_calls/nests/* except /_calls/nests/list /_calls/nests/one",
     ],

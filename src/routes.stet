@@ -11,6 +11,7 @@ import ./notes
 import ./notices
 import ./people
 import ./reset
+import ./revisions
 import ./roster
 import ./sample
 import ./shifts
@@ -34,6 +35,7 @@ pub fn add(edit router: backend.Router) {
   notices.add_routes(edit router)
   people.add_routes(edit router)
   reset.add_routes(edit router)
+  revisions.add_routes(edit router)
   roster.add_routes(edit router)
   sample.add_routes(edit router)
   shifts.add_routes(edit router)

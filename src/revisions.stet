@@ -1,0 +1,137 @@
+// Changes to a nest. Any of them can cost someone their place, so the coordinator previews each
+// one, and it's only saved if it still does just what she was shown.
+import calls { Seen }
+import time { Date }
+import server/backend { Now, Staff, Tx }
+import ../share/duty { Duty }
+import ../share/nest { Breeding, Details, SeasonDay, Stage, WatchPoint }
+import ../share/news { News }
+import ../share/slots { Minute, Slot }
+import ../share/wording
+import ./access
+import ./account
+import ./bookings { Booking }
+import ./club_clock
+import ./coverage
+import ./planning { Move }
+import ./state { Nest, State }
+
+// A `point` just past the last one is added.
+pub type Revision =
+  | next_stage(SeasonDay)
+  | previous_stage
+  | details(Details)
+  | point(Int, WatchPoint)
+
+// `version` is that of the nest which the coordinator was looking at.
+pub data Proposal { nest_id: Text, version: Int, revision: Revision }
+
+pub data Affected { ticket: Text, name: Text, duty: Duty, slot: Slot, point_name: Text, news: News }
+pub data NewCap { point_name: Text, before: Int, after: Int }
+
+// The hours are those from now to the end of the season.
+pub data Impact {
+  caps: List<NewCap>,
+  affected: List<Affected>,
+  unguarded_before: Int,
+  unguarded_after: Int,
+}
+
+pub type Preview = possible(Impact) | refused(reason: Text)
+
+export query preview(_: Staff, db: State, now: Now, proposal: Proposal) -> Preview {
+  :possible(impact(db, proposal, club_clock.at(now)) catch refusal {
+    return :refused(refusal.message)
+  })
+}
+
+export mutation confirm(
+  _: Staff,
+  edit db: State,
+  edit tx: Tx,
+  proposal: Proposal,
+  seen: Seen<List<Affected>>,
+) {
+  now = club_clock.at(tx.now)
+  seen.check_unchanged(
+    impact(db, proposal, now).affected,
+    message: "The roster has changed since this preview. Check the list, and confirm again.",
+  )
+
+  saved = access.nest(db, proposal.nest_id)
+  db.nests.put(proposal.nest_id, revised(saved, proposal, slots.today(now)))
+  planning.replan(edit db, edit tx, proposal.nest_id, cause(saved, proposal.revision), _ => {})
+}
+
+fn revised(saved: Nest, proposal: Proposal, today: Date) -> Nest {
+  if proposal.version != saved.version {
+    fail calls.invalid("This nest has changed since you began. Please look at it and start again.")
+  }
+
+  var nest = Nest { ..saved, version: saved.version + 1 }
+  match proposal.revision {
+    :next_stage(day) => nest.breeding = advanced(saved.breeding, day, today)
+    :previous_stage =>
+      _ = nest.breeding.days.pop() else fail calls.invalid("Nothing has been recorded yet.")
+    :details(details) => nest.details = details
+    :point(i, point) if i == saved.points.size => nest.points.push(point)
+    :point(i, point) if 0 <= i < saved.points.size => nest.points[i] = point
+    :point(_, _) => fail calls.not_found("That watch point isn't on the roster.")
+  }
+
+  nest
+}
+
+fn advanced(breeding: Breeding, day: SeasonDay, today: Date) -> Breeding {
+  next = breeding.next_stage() else fail calls.invalid("These birds have already fledged.")
+  if day > today {
+    fail calls.invalid("You can't record {next.event} for a day that hasn't come.")
+  }
+
+  if breeding.days.last() is some(last) and day < last {
+    fail calls.invalid("That's before {breeding.stage().event}, which was on {wording.day(last)}.")
+  }
+
+  Breeding { days: breeding.days + [day] }
+}
+
+fn cause(saved: Nest, revision: Revision) -> Text {
+  match (revision, saved.breeding.next_stage()) {
+    (:next_stage(_), some(next)) => "The coordinator recorded {next.event}, so the cap has changed."
+    (:previous_stage, _) =>
+      "The coordinator took back the record of {saved.breeding.stage().event}."
+    (:details(_), _) => "The coordinator changed the days or hours of the watch."
+    else => "The coordinator changed the cap."
+  }
+}
+
+fn impact(db: State, proposal: Proposal, now: Minute) -> Impact {
+  saved = access.nest(db, proposal.nest_id)
+  nest = revised(saved, proposal, slots.today(now))
+  current = bookings.coming(db, proposal.nest_id, now)
+  planned = planning.plan(proposal.nest_id, nest, current, now)
+
+  var caps = List<NewCap>()
+  for i, point in nest.points {
+    caps.push(NewCap { point_name: point.name, before: saved.cap(i), after: nest.cap(i) })
+  }
+
+  Impact {
+    caps,
+    affected: planning.moves(current, planned).map(move => affected_by(db, nest, move)),
+    unguarded_before: unguarded_from(now, saved, current),
+    unguarded_after: unguarded_from(now, nest, planned),
+  }
+}
+
+fn affected_by(db: State, nest: Nest, move: Move) -> Affected {
+  Booking { shift, member_id, duty, ticket, .. } = move.booking
+  (name, point_name) = (account.name_of(db, member_id), nest.points[shift.point].name)
+  Affected { ticket, name, duty, slot: shift.slot, point_name, news: move.news }
+}
+
+fn unguarded_from(now: Minute, nest: Nest, listed: [Booking]) -> Int {
+  coverage.unguarded_hours(
+    coverage.periods(nest.details, listed).filter(it => it.slot >= slots.current(now))
+  )
+}

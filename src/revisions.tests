@@ -1,0 +1,117 @@
+import server/scenarios { wait }
+import ../share/nest { Caps }
+import ./main { play }
+import ./nests { alder, hide, march }
+import ./notices
+import ./shifts { Club, book, member, new_club }
+
+fn proposing(club: Club, revision: Revision) -> Proposal {
+  version = club.coordinator.send(Server.nests.one(club.nest_id)).version
+  Proposal { nest_id: club.nest_id, version, revision }
+}
+
+fn previewed(club: Club, proposal: Proposal) -> List<Affected> {
+  match club.coordinator.send(Server.revisions.preview(proposal)) {
+    :possible(found) => found.affected
+    :refused(reason) => fail calls.invalid(reason)
+  }
+}
+
+// Previews a revision and confirms it. Returns what the preview listed.
+pub fn revise(club: Club, revision: Revision) -> List<Text> {
+  proposal = proposing(club, revision)
+  affected = previewed(club, proposal)
+  club.coordinator.send(Server.revisions.confirm(proposal, Seen.of(affected)))
+  affected.map(it => "{it.name} {it.news.name}")
+}
+
+test "each stage does to the coming shifts just what its preview said" with scenarios {
+  play(() => {
+    (club, lea) = (new_club(), member("lea"))
+    shift = club.shift(20, 6)
+    book(club.warden("wen"), shift, :warden)
+    book(lea, shift, :learner)
+    for name in ["ann", "bo", "cy"] { book(member(name), shift) }
+
+    expect previewed(club, proposing(club, :next_stage(march(1)))).size == 1
+    expect club.names(shift) == "wen ann lea (bo) (cy)"
+    expect revise(club, :next_stage(march(1))) == ["lea stood_down"]
+    expect club.names(shift) == "wen ann (lea) (bo) (cy)"
+    expect lea.send(Server.notices.mine())[0].cause.contains("recorded laying")
+
+    expect revise(club, :next_stage(march(1))) == ["lea confirmed", "bo confirmed"]
+    expect club.names(shift) == "wen ann bo lea (cy)"
+
+    expect revise(club, :next_stage(march(1))).size == 4
+    expect book(lea, club.shift(9, 6)) fails e and e.message.contains("closed")
+    expect revise(club, :next_stage(march(1))) fails e and e.message.contains("already fledged")
+    _ = revise(club, :previous_stage)
+    expect club.names(shift) == "wen ann bo lea (cy)"
+  })
+}
+
+test "a lower cap reaches a shift that's under way, but not one that has ended" with scenarios {
+  play(() => {
+    club = new_club()
+    for client in ["ann", "bo", "cy"].map(name => member(name)) {
+      for hour in [12, 15] { book(client, club.shift(1, hour)) }
+    }
+
+    wait(7h)
+    expect revise(club, :next_stage(march(1))) == ["cy stood_down"]
+    expect club.names(club.shift(1, 12)) == "ann bo cy"
+      and club.names(club.shift(1, 15)) == "ann bo (cy)"
+  })
+}
+
+test "nobody is stood down who wasn't in the preview, and nothing is confirmed twice"
+    with scenarios {
+  play(() => {
+    (club, cy) = (new_club(), member("cy"))
+    for name in ["ann", "bo"] { book(member(name), club.shift(2, 6)) }
+    proposal = proposing(club, :next_stage(march(1)))
+    stale = Server.revisions.confirm(proposal, Seen.of(previewed(club, proposal)))
+    book(cy, club.shift(2, 6))
+    expect club.coordinator.send(stale) fails e and e.message.contains("since this preview")
+    expect club.names(club.shift(2, 6)) == "ann bo cy"
+
+    fresh = Server.revisions.confirm(proposal, Seen.of(previewed(club, proposal)))
+    expect cy.send(fresh) fails e and e.kind is :forbidden
+    expect cy.send(Server.revisions.preview(proposal)) fails e and e.kind is :forbidden
+    club.coordinator.send(fresh)
+    expect club.coordinator.send(fresh) fails e and e.message.contains("nest has changed")
+  })
+}
+
+test "stages are recorded in order, and not ahead of time" with scenarios {
+  play(() => {
+    club = new_club()
+    expect revise(club, :previous_stage) fails e and e.message == "Nothing has been recorded yet."
+    expect revise(club, :next_stage(march(2))) fails e and e.message.contains("hasn't come")
+    wait(24h)
+    _ = revise(club, :next_stage(march(2)))
+    expect revise(club, :next_stage(march(1))) fails e
+      and e.message == "That's before laying, which was on Tue 2 Mar."
+  })
+}
+
+test "shorter hours or a shorter season cancel the shifts that fall outside" with scenarios {
+  play(() => {
+    (club, ann) = (new_club(), member("ann"))
+    for (day, hour) in [(2, 6), (10, 9), (11, 9)] { book(ann, club.shift(day, hour)) }
+    shorter = Details { ..alder, from_hour: 9, last_day: march(10) }
+    expect revise(club, :details(shorter)) == ["ann cancelled", "ann cancelled"]
+    expect club.names(club.shift(10, 9)) == "ann" and club.names(club.shift(11, 9)) == ""
+  })
+}
+
+test "each watch point has its own cap" with scenarios {
+  play(() => {
+    club = new_club()
+    expect revise(club, :point(each(-1, 2), hide)) fails e and e.message.contains("isn't on")
+    _ = revise(club, :point(1, hide))
+    for i, name in ["ann", "bo", "cy", "di"] { book(member(name), club.shift(2, 6, point: i % 2)) }
+    gate = WatchPoint { name: "Gate", caps: Caps { ..hide.caps, courtship: 1 } }
+    expect revise(club, :point(1, gate)) == ["di stood_down"]
+  })
+}
