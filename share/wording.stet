@@ -1,6 +1,7 @@
 // How days and shifts are written. The page and the mail both use these, so that everyone reads
 // the club's time in the same form, wherever their device thinks it is.
 import time { Date }
+import ./nest { Details }
 import ./slots { Minute, Slot }
 
 const weekdays: [Str; 7] = ["Mon", "Tue", "Wed", "Thu", "Fri", "Sat", "Sun"]
@@ -23,6 +24,17 @@ pub fn shift(slot: Slot) -> Text { "{day(slots.day_of(slot))}, {hours(slot)}" }
 
 pub fn minute(at: Minute) -> Text {
   "{day(slots.today(at))} at {(at / 60 % 24).zero_pad(2)}:{(at % 60).zero_pad(2)}"
+}
+
+pub fn watch(details: Details) -> Text {
+  Details { species, first_day, last_day, from_hour, until_hour, .. } = details
+  daily: Text = if until_hour - from_hour == 24 {
+    "day and night"
+  } else {
+    "{hour(from_hour)}–{hour(until_hour)}"
+  }
+
+  "{species}, watched {daily} from {short_day(first_day)} to {short_day(last_day)} {last_day.year}"
 }
 
 test "a shift is written with its day, and runs to the end of its handover" {

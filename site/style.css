@@ -48,6 +48,7 @@ fieldset[name=code] { display: contents }
 .swatch-mine { background: var(--mine) }
 .swatch-vacant { background: var(--vacant) }
 
+dialog.review { width: min(54rem, 100vw - 1.5rem); max-width: none }
 dialog.roomy { width: min(40rem, 100vw - 1.5rem); max-width: none }
 
 .figures { display: grid; grid-auto-flow: column; grid-auto-columns: 1fr; gap: .75rem; padding: .75rem 1rem; border-radius: var(--radius); background: var(--muted) }

@@ -1,7 +1,10 @@
 // The club's nests.
-import server/backend { Staff, Tx, User }
+import time { Date }
+import server/backend { Now, Staff, Tx, User }
 import ../share/nest { Breeding, Details, WatchPoint }
+import ../share/slots
 import ./access
+import ./club_clock
 import ./state { Nest, State }
 
 pub data ShownNest {
@@ -22,6 +25,9 @@ export query list(_user: User, db: State) -> List<ShownNest> {
 }
 
 export query one(_user: User, db: State, id: Text) -> ShownNest { shown(id, access.nest(db, id)) }
+
+// The club's date, which may not be the one on the coordinator's device.
+export query today(_: Staff, now: Now) -> Date { slots.today(club_clock.at(now)) }
 
 export mutation add(
   _: Staff,

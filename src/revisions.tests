@@ -1,4 +1,5 @@
-import server/scenarios { wait }
+import test_tabs { css }
+import server/scenarios { becomes_true, wait }
 import ../share/nest { Caps }
 import ./main { play }
 import ./nests { alder, hide, march }
@@ -113,5 +114,59 @@ test "each watch point has its own cap" with scenarios {
     for i, name in ["ann", "bo", "cy", "di"] { book(member(name), club.shift(2, 6, point: i % 2)) }
     gate = WatchPoint { name: "Gate", caps: Caps { ..hide.caps, courtship: 1 } }
     expect revise(club, :point(1, gate)) == ["di stood_down"]
+  })
+}
+
+// ## Through the page
+
+test "the coordinator sees who laying would stand down, and then confirms it"
+    with scenarios, test_tabs {
+  play(() => {
+    (club, ann) = (new_club(), member("ann"))
+    for client in [member("bo"), member("cy"), copy ann] { book(client, club.shift(2, 6)) }
+    tab = club.coordinator.open_tab("/nests")
+    tab.click("Alder")
+    tab.click("Record laying…")
+
+    // March has 124 shifts. One is over and one is guarded, which leaves 366 hours.
+    expect tab.texts(css("dialog dd")) == ["1", "0", "366"]
+    expect tab.is_visible("Hide: cap 3 → 2")
+    expect tab.texts(css("dialog td[data-label]"))
+      == ["ann", "Recorder", "Tue 2 Mar, 06:00–09:15", "Hide", "Stood down"]
+    tab.click("Go back")
+    expect club.names(club.shift(2, 6)) == "bo cy ann"
+
+    tab.click("Record laying…")
+    tab.click("Confirm")
+    expect tab.texts(css("[aria-current=step] > *")) == ["On eggs", "From Mon 1 Mar"]
+    expect tab.count(css("dialog")) == 0
+    expect ann.open_tab("/").is_visible("You've been stood down to the waiting list")
+
+    tab.click("Record hatching…")
+    expect tab.texts(css("dialog dd")) == ["0", "1", "366"]
+    tab.click("Confirm")
+    tab.click("Record fledging…")
+    expect tab.texts(css("dialog dd")) == ["3", "0", "366 → 369"]
+  })
+}
+
+test "a preview follows the roster, and Confirm is stopped once if the list has grown"
+    with scenarios, test_tabs {
+  play(() => {
+    (club, cy) = (new_club(), member("cy"))
+    for name in ["ann", "bo"] { book(member(name), club.shift(2, 6)) }
+    tab = club.coordinator.open_tab("/nests/{club.nest_id}")
+    tab.click("Record laying…")
+    expect tab.is_visible("Nobody's place would change.")
+    book(cy, club.shift(2, 6))
+    expect becomes_true(5s, () => tab.is_visible("Stood down"))
+    wait(1s)
+    tab.click("Confirm")
+    expect club.names(club.shift(2, 6)) == "ann bo cy"
+    tab.set_network(:lost_reply(1))
+    tab.click("Confirm")
+    wait(45s)
+    expect club.names(club.shift(2, 6)) == "ann bo (cy)"
+    expect tab.count(css("dialog")) == 0 and tab.is_visible("Record hatching…")
   })
 }

@@ -63,6 +63,13 @@ pub view Shell(children: view()) in Layout {
   <toasts.ToastList/>
 }
 
+// Goes around the coordinator's screens. The server refuses their calls to anyone else too.
+pub view Office(children: view()) in Shell {
+  live is_coordinator = await Server.account.is_coordinator()
+
+  if @is_coordinator { children() } else { <h1>"This screen is for the coordinator."</h1> }
+}
+
 view NavLink(section: Str, children: view()) {
   live is_current = (router.segments().first() else "") == section
 

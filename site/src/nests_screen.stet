@@ -1,10 +1,11 @@
 // The list of nests.
+import ../../share/wording
 import ../../src/nests
 import ../../src/sample
 import ./labels { StageBadge }
-import ./layout { Shell }
+import ./layout { Office }
 
-view NestsScreen() at "/nests" in Shell {
+view NestsScreen() at "/nests" in Office {
   live all_nests = await Server.nests.list()
 
   <title>"Nests"</title>
@@ -20,7 +21,10 @@ view NestsScreen() at "/nests" in Shell {
   <ul class="list">
     for nest in @all_nests {
       <li>
-        <div>{nest.details.name} <small>{nest.details.species}</small></div>
+        <div>
+          <a href="/nests/{nest.id}"><strong>{nest.details.name}</strong></a>
+          <small>{wording.watch(nest.details)}</small>
+        </div>
         <StageBadge stage={nest.breeding.stage()}/>
       </li>
     }

@@ -1,0 +1,132 @@
+// Shows the coordinator what a change to a nest would do, before she confirms it.
+import calls
+import fields
+import extra/data_table
+import widgets/dialog
+import widgets/toasts
+import ../../share/slots { Slot }
+import ../../share/wording
+import ../../src/revisions { Affected, Impact, Proposal }
+
+pub data Review { title: Text, proposal: Proposal }
+
+pub view ReviewDialog(review: Review, on.close, on.confirm) {
+  live preview = Server.revisions.preview(review.proposal)
+
+  <dialog.AlertDialog class="review" aria-label="Review" on.close={on.close()}>
+    <div class="stack">
+      <hgroup><h2>{review.title}</h2><p>"Nothing changes until you confirm."</p></hgroup>
+      match @preview {
+        some(:possible(impact)) => <Decision
+          proposal={review.proposal}
+          impact={impact}
+          on.close={on.close()}
+          on.confirm={on.confirm()}
+        />
+        else => {
+          if @preview is some(:refused(reason)) { <p class="alert danger">{reason}</p> }
+          <div><button on.click={on.close()}>"Go back"</button></div>
+        }
+      }
+    </div>
+  </dialog.AlertDialog>
+}
+
+view Decision(proposal: Proposal, impact: Impact, on.close, on.confirm) {
+  live decision = calls.deciding_on(impact.affected)
+  live gained = impact.affected.count(it => it.news == :confirmed)
+  live lost = impact.affected.size - @gained
+
+  <dl class="figures">
+    <div><dt>"Places lost"</dt><dd class.danger={@lost > 0}>{@lost}</dd></div>
+    <div><dt>"Places confirmed"</dt><dd>{@gained}</dd></div>
+    <div>
+      <dt>"Unguarded hours to come"</dt>
+      <dd>{change(impact.unguarded_before, impact.unguarded_after)}</dd>
+    </div>
+  </dl>
+  <p class="row caps">
+    for i, cap in impact.caps key i {
+      <span class="badge">"{cap.point_name}: cap {change(cap.before, cap.after)}"</span>
+    }
+  </p>
+  if impact.affected.is_empty() {
+    <p>"Nobody's place would change."</p>
+  } else {
+    <AffectedTable affected={impact.affected}/>
+    <small class="muted">
+      "Learners are stood down first, then recorders, then wardens, and the latest to ask before the others. They go to the head of the waiting list. Everyone here will be told."
+    </small>
+  }
+  <div class="row">
+    <button autofocus on.click={on.close()}>"Go back"</button>
+    <button
+      class="primary end"
+      on.click={
+        await Server.revisions.confirm(proposal, @decision.seen)
+        toasts.show("The roster has been updated.", kind: :success)
+        await on.confirm()
+      }
+    >
+      "Confirm"
+    </button>
+  </div>
+}
+
+fn change(before: Int, after: Int) -> Text {
+  if before == after {
+    after.with_commas()
+  } else {
+    "{before.with_commas()} → {after.with_commas()}"
+  }
+}
+
+data Line {
+  ticket: Text,
+  name: Text,
+  duty: Text,
+  slot: Slot,
+  point: Text,
+  outcome: Text,
+  is_gain: Bool,
+}
+
+Line is fields.Fields
+
+view AffectedTable(affected: [Affected]) {
+  live lines = affected.map(it => Line {
+    ticket: it.ticket,
+    name: it.name,
+    duty: it.duty.label,
+    slot: it.slot,
+    point: it.point_name,
+    outcome: it.news.label,
+    is_gain: it.news == :confirmed,
+  })
+
+  live columns = [
+    data_table.column("name", "Member"),
+    data_table.column("duty", "Duty"),
+    data_table.Column { field: "slot", label: "Shift" },
+    data_table.column("point", "Watch point"),
+    data_table.column("outcome", "Would be"),
+  ]
+  live table =
+    data_table.table(@lines.sorted_by(it => it.is_gain), it => it.ticket, @columns, is_paged: false)
+
+  <data_table.Table table={@table} label="Who would be affected" style.max-height="40vh">
+    view cell(line, field) {
+      match field {
+        "slot" => "{wording.shift(line.slot)}"
+        "outcome" => <span
+          class="status"
+          class.success={line.is_gain}
+          class.danger={not line.is_gain}
+        >
+          {line.outcome}
+        </span>
+        else => "{@table.cell_text(line, field)}"
+      }
+    }
+  </data_table.Table>
+}
