@@ -1,4 +1,4 @@
-import time { Date }
+import test_tabs { css }
 import server/scenarios { TestClient, anonymous }
 import ../share/nest { Caps }
 import ./account { joined, signed_in }
@@ -29,5 +29,50 @@ test "only the coordinator adds a nest, and only members see it" with scenarios 
     expect ann.send(Server.nests.add(alder, hide)) fails e and e.kind is :forbidden
     expect ann.send(Server.nests.list()).map(it => it.id) == [id]
     expect anonymous().send(Server.nests.list()) fails e and e.kind is :signed_out
+  })
+}
+
+test "the coordinator adds a nest, after being told of a season that runs backward"
+    with scenarios, test_tabs {
+  play(() => {
+    tab = signed_in("admin").open_tab("/nests")
+    tab.click("Add a nest")
+    tab.type("Site name", "Birch")
+    tab.type("Species", "Chough")
+    tab.type("First day", "2027-04-01")
+    tab.type("Last day", "2027-03-31")
+    tab.type("Watch point's name", "Cliff")
+    tab.type("On eggs cap", "2")
+    tab.click("Add nest")
+    expect tab.is_visible("The season can't end before it begins.")
+
+    tab.type("Last day", "2027-06-30")
+    tab.click("Add nest")
+    expect tab.is_visible("Chough, watched 06:00–21:00 from 1 Apr to 30 Jun 2027")
+    tab.click("Add a watch point")
+    tab.type("Watch point's name", "Gate")
+    tab.type("Fledged cap", "0")
+    tab.click("Review…")
+    tab.click("Confirm")
+    expect tab.texts(css("td[data-label]")).join(", ")
+      == "Cliff, 3 now, 2, 3, 3, Edit, Gate, 3 now, 3, 3, 0, Edit"
+  })
+}
+
+test "an edit that began before another was saved doesn't undo it" with scenarios, test_tabs {
+  play(() => {
+    coordinator = signed_in("admin")
+    address = "/nests/{add_nest(coordinator)}"
+    (laptop, phone) =
+      (coordinator.open_tab(address), coordinator.open_tab(address, browser: "phone"))
+    phone.click("Edit details")
+    laptop.click("Edit details")
+    laptop.type("Until", "21:00")
+    laptop.click("Review…")
+    laptop.click("Confirm")
+    expect laptop.is_visible("Osprey, watched 06:00–21:00 from 1 Mar to 31 Mar 2027")
+    phone.click("Review…")
+    expect phone.screen().contains("This nest has changed since you began.")
+      and not phone.is_visible("Confirm")
   })
 }

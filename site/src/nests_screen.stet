@@ -4,12 +4,18 @@ import ../../src/nests
 import ../../src/sample
 import ./labels { StageBadge }
 import ./layout { Office }
+import ./nest_forms { NewNestDialog }
 
 view NestsScreen() at "/nests" in Office {
   live all_nests = await Server.nests.list()
+  var is_adding = false
 
   <title>"Nests"</title>
-  <h1>"Nests"</h1>
+  <header>
+    <h1>"Nests"</h1>
+    <button class="primary" on.click={@is_adding = true}>"Add a nest"</button>
+  </header>
+  if @is_adding { <NewNestDialog on.close={@is_adding = false}/> }
   if @all_nests.is_empty() {
     <div class="empty">
       <p>

@@ -6,9 +6,14 @@ import widgets/dialog
 import widgets/toasts
 import ../../share/slots { Slot }
 import ../../share/wording
-import ../../src/revisions { Affected, Impact, Proposal }
+import ../../src/nests { ShownNest }
+import ../../src/revisions { Affected, Impact, Proposal, Revision }
 
 pub data Review { title: Text, proposal: Proposal }
+
+pub fn Review.new(title: Str, nest: ShownNest, revision: Revision) -> Review {
+  Review { title, proposal: Proposal { nest_id: nest.id, version: nest.version, revision } }
+}
 
 pub view ReviewDialog(review: Review, on.close, on.confirm) {
   live preview = Server.revisions.preview(review.proposal)

@@ -3,22 +3,15 @@ import time { Date }
 import ../../share/nest { SeasonDay, Stage }
 import ../../share/wording
 import ../../src/nests { ShownNest }
-import ../../src/revisions { Proposal, Revision }
 import ./layout { Field }
 import ./review_dialog { Review, ReviewDialog }
 
 pub view Stages(nest: ShownNest, today: Date) {
   var review: Review? = none
 
-  fn propose(title: Text, revision: Revision) {
-    @review = Review {
-      title,
-      proposal: Proposal { nest_id: nest.id, version: nest.version, revision },
-    }
-  }
-
   fn record(next: Stage, day: SeasonDay) {
-    propose("Record {next.event} at {nest.details.name} on {wording.day(day)}", :next_stage(day))
+    title: Text = "Record {next.event} at {nest.details.name} on {wording.day(day)}"
+    @review = Review(title, nest, :next_stage(day))
   }
 
   <section>
@@ -42,7 +35,7 @@ pub view Stages(nest: ShownNest, today: Date) {
       }
       if nest.breeding.stage() is not :courtship {
         label: Text = "Take back {nest.breeding.stage().event}"
-        <button class="ghost" on.click={propose(label, :previous_stage)}>"{label}…"</button>
+        <button class="ghost" on.click={@review = Review(label, nest, :previous_stage)}>"{label}…"</button>
       }
     </div>
   </section>
