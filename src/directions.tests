@@ -82,3 +82,16 @@ test "even a confirmed watcher can't use the coordinator's calls" with scenarios
       and e.kind is :forbidden
   })
 }
+
+test "the coordinator's directions reach a watcher's open screen" with scenarios, test_tabs {
+  play(() => {
+    (club, ann) = (new_club(), member("ann"))
+    book(ann, club.shift(2, 6))
+    (anns, office) = (ann.open_tab("/"), club.coordinator.open_tab("/nests/{club.nest_id}"))
+    expect anns.is_visible("None have been written yet. Please ask the coordinator.")
+    office.type("How to reach the watch points", "Past the mill")
+    office.click("Save directions")
+    expect office.texts(css("#readers")) == ["ann."]
+    expect becomes_true(5s, () => anns.is_visible("Past the mill"))
+  })
+}

@@ -1,9 +1,11 @@
 // The club's nests.
+import calls { Seen }
 import time { Date }
 import server/backend { Now, Staff, Tx, User }
 import ../share/nest { Breeding, Details, WatchPoint }
 import ../share/slots
 import ./access
+import ./bookings
 import ./club_clock
 import ./state { Nest, State }
 
@@ -39,4 +41,17 @@ export mutation add(
   id = tx.new_id()
   db.nests.insert(id, Nest { details, points: [point] })
   id
+}
+
+export mutation remove(_: Staff, edit db: State, now: Now, seen: Seen<ShownNest>) {
+  id = seen.value.id
+  seen.check_unchanged(shown(id, access.nest(db, id)))
+  if not bookings.coming(db, id, club_clock.at(now)).is_empty() {
+    fail calls.invalid("People still have shifts here. End its season first, so that they're told.")
+  }
+
+  _ = db.bookings.remove_range(:under(id))
+  _ = db.notes.remove_range(:under(id))
+  db.directions.remove(id)
+  db.nests.remove(id)
 }

@@ -1,8 +1,9 @@
 import test_tabs { css }
-import server/scenarios { TestClient, anonymous }
+import server/scenarios { TestClient, anonymous, wait }
 import ../share/nest { Caps }
 import ./account { joined, signed_in }
 import ./main { play }
+import ./shifts { book, new_club }
 
 // Scenes start on Monday 1 March 2027, just after 09:00.
 pub fn march(day: Int) -> Date { Date.of(2027, 3, day) else panic("March has 31 days") }
@@ -74,5 +75,22 @@ test "an edit that began before another was saved doesn't undo it" with scenario
     phone.click("Review…")
     expect phone.screen().contains("This nest has changed since you began.")
       and not phone.is_visible("Confirm")
+  })
+}
+
+test "a nest is only removed once nobody has a coming shift there" with scenarios, test_tabs {
+  play(() => {
+    (club, ann) = (new_club(), joined("ann"))
+    book(ann, club.shift(1, 12))
+    removing = Server.nests.remove(Seen.of(ann.send(Server.nests.one(club.nest_id))))
+    expect ann.send(removing) fails e and e.kind is :forbidden
+    expect club.coordinator.send(removing) fails e and e.message.contains("still have shifts")
+
+    wait(7h)
+    tab = club.coordinator.open_tab("/nests/{club.nest_id}")
+    tab.click("Remove this nest…")
+    tab.click("Remove nest")
+    expect tab.address() == "/nests" and tab.is_visible("Load a sample season")
+    expect ann.open_tab("/").screen().contains("You have no shifts coming up.")
   })
 }

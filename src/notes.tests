@@ -56,7 +56,7 @@ test "only a confirmed watcher leaves a note, from their shift's start until the
   })
 }
 
-test "only the coordinator reads the log, or removes someone's note" with scenarios {
+test "only the coordinator reads the log, or removes someone's note" with scenarios, test_tabs {
   play(() => {
     (club, ann, bo) = (new_club(), member("ann"), member("bo"))
     book(ann, club.shift(1, 12))
@@ -67,7 +67,11 @@ test "only the coordinator reads the log, or removes someone's note" with scenar
     removing = Server.notes.remove(Seen.of(club.coordinator.send(reading)[0]))
     expect bo.send(reading) fails e and e.kind is :forbidden
     expect bo.send(removing) fails e and e.kind is :forbidden
-    club.coordinator.send(removing)
+
+    tab = club.coordinator.open_tab("/nests/{club.nest_id}")
+    expect tab.texts(css(".note p")) == ["Park at the mill"]
+    tab.click("Remove ann's note")
+    tab.click("Remove note")
     expect bo.send(Server.briefings.mine())[0].notes.is_empty()
   })
 }

@@ -60,6 +60,7 @@ pub fn guard_notes(before: State, after: State, edit tx: Tx) {
 pub fn guard_notices(before: State, after: State, edit tx: Tx) {
   is_told = after.bookings.all_changes(before.bookings, (_, old_row, new_row) => {
     was = old_row else return true
+    if slots.has_ended(was.shift.slot, club_clock.at(tx.now)) { return true }
     is_same = new_row?.duty == was.duty and new_row?.is_confirmed() == was.is_confirmed()
     has_notice =
       after.notices.count_under(was.member_id) > before.notices.count_under(was.member_id)
