@@ -39,7 +39,7 @@ fieldset[name=code] { display: contents }
 .stage { background: var(--stage); color: var(--foreground) }
 .stage-courtship { --stage: light-dark(#e8e1f1, #43385a) }
 .stage-eggs { --stage: light-dark(#d5e9f0, #25485a) }
-.stage-chicks { --stage: light-dark(#f8e7b4, #594716) }
+.stage-chicks { --stage: light-dark(#f6dede, #5c3434) }
 .stage-fledged { --stage: light-dark(#dcebd3, #314e2a) }
 
 .key { display: flex; flex-wrap: wrap; gap: .4rem 1.25rem; padding: 0; font-size: .8125rem; color: var(--muted-foreground) }
@@ -51,7 +51,7 @@ fieldset[name=code] { display: contents }
 dialog.review { width: min(54rem, 100vw - 1.5rem); max-width: none }
 dialog.roomy { width: min(40rem, 100vw - 1.5rem); max-width: none }
 
-.figures { display: grid; grid-auto-flow: column; grid-auto-columns: 1fr; gap: .75rem; padding: .75rem 1rem; border-radius: var(--radius); background: var(--muted) }
+.figures { display: grid; grid-auto-flow: column; grid-auto-columns: 1fr; gap: 1.25rem; padding: .75rem 1rem; border-radius: var(--radius); background: var(--muted) }
 .figures > div { display: grid; align-content: space-between }
 .figures dt { font-size: .8125rem; color: var(--muted-foreground) }
 .figures dd { margin: 0; font-size: 1.25rem; font-weight: 600 }

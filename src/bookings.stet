@@ -39,6 +39,8 @@ pub Indexes is store.Indexes<Key, Booking> {
   }
 }
 
+pub fn at_nest(db: State, nest_id: Str) -> List<Booking> { db.bookings.all().under(nest_id).values() }
+
 // A nest's bookings in the slots from `first` through `last`.
 pub fn between(db: State, nest_id: Str, first: Int, last: Int) -> List<Booking> {
   db.bookings.all().from((nest_id, first)).through((nest_id, last)).values()

@@ -14,6 +14,7 @@ import ./reset
 import ./revisions
 import ./roster
 import ./sample
+import ./season
 import ./shifts
 import ./state { database }
 
@@ -38,6 +39,7 @@ pub fn add(edit router: backend.Router) {
   revisions.add_routes(edit router)
   roster.add_routes(edit router)
   sample.add_routes(edit router)
+  season.add_routes(edit router)
   shifts.add_routes(edit router)
   backend.add_sign_out(edit router, database)
   router.background(() => account_mail.send_codes(database))

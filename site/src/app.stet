@@ -10,6 +10,7 @@ import ./nests_screen
 import ./people_screen
 import ./reset_screens
 import ./roster_screen
+import ./season_screen
 import ./sign_in { SignInForm }
 
 // The page's settings, which an ordinary app leaves as they are.

@@ -45,6 +45,7 @@ pub view Shell(children: view()) in Layout {
         </NavLink>
         <NavLink section="roster"><Icon name={icons.calendar_days}/>"Roster"</NavLink>
         if @is_coordinator {
+          <NavLink section="season"><Icon name={icons.chart_gantt}/>"Season"</NavLink>
           <NavLink section="nests"><Icon name={icons.egg}/>"Nests"</NavLink>
           <NavLink section="people"><Icon name={icons.users}/>"Members"</NavLink>
         }

@@ -1,0 +1,61 @@
+// One nest's season, with a column for each day and a row for each shift.
+import time { Date }
+import ../../share/nest { Stage }
+import ../../share/slots
+import ../../share/wording
+import ../../src/coverage { Period }
+import ../../src/nests { ShownNest }
+import ./roster_screen
+
+pub view SeasonChart(nest: ShownNest, periods: [Period], today: Date) {
+  live days = nest.details.first_day.through(nest.details.last_day)
+  live rows = nest.details.slots_on(nest.details.first_day)
+
+  <div class="chart">
+    <div class="hours" aria-hidden="true">
+      for slot in @rows { <span>{wording.hour(slots.hour_of(slot))}</span> }
+    </div>
+    <div class="scroller">
+      <div style.min-width="{@days.size * 7}px">
+        <StageBand nest={nest} days={@days}/>
+        <div class="days">
+          for i, day in @days key day {
+            <DayColumn nest_id={nest.id} day={day} today={today} periods={periods[i * @rows.size..(i + 1) * @rows.size]}/>
+          }
+        </div>
+      </div>
+    </div>
+  </div>
+}
+
+view StageBand(nest: ShownNest, days: [Date]) {
+  <div class="band">
+    for stage in Stage.all {
+      length = days.count(day => nest.breeding.stage_on(day) == stage)
+      if length > 0 { <span class="stage stage-{stage.name}" style.flex-grow="{length}">{stage.label}</span> }
+    }
+  </div>
+}
+
+// A season has too many days to tab through. The table of gaps has links for the keyboard.
+view DayColumn(nest_id: Str, day: Date, today: Date, periods: [Period]) {
+  live hours = periods.count(it => it.cover == :unguarded) * slots.hours_per_slot
+  live summary: Text = "{wording.day(day)}: {@hours} hours unguarded"
+
+  <a class="day" class.today={day == today} href={roster_screen.address(nest_id, 0, day)} tabindex="-1" aria-label={@summary} data-tip={@summary}>
+    for period in periods { <span class="period cover-{period.cover.name}"></span> }
+    if day == today {
+      <small>"Today"</small>
+    } else if day.weekday() == 1 and time.days_between(today, day).abs() > 5 {
+      <small>{wording.short_day(day)}</small>
+    }
+  </a>
+}
+
+pub view ChartKey() {
+  <ul class="key">
+    <li><span class="swatch cover-warden"></span>"Warden on watch"</li>
+    <li><span class="swatch cover-no_warden"></span>"Recorders only"</li>
+    <li><span class="swatch cover-unguarded"></span>"Unguarded"</li>
+  </ul>
+}

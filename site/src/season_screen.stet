@@ -1,0 +1,92 @@
+// The coordinator's season chart, and the gaps in the coming week.
+import extra/data_table { DataTable }
+import fields
+import widgets/tooltips
+import ../../share/slots { Slot }
+import ../../share/wording
+import ../../src/season { Gap, NestChart, Reason }
+import ./layout { Office }
+import ./roster_screen
+import ./season_chart { ChartKey, SeasonChart }
+
+view SeasonScreen() at "/season" in Office {
+  live overview = await Server.season.overview()
+
+  <title>"Season"</title>
+  <header>
+    <hgroup>
+      <h1>"Season"</h1>
+      <p>"An hour is unguarded when nobody is confirmed at any of the nest's watch points."</p>
+    </hgroup>
+    <ChartKey/>
+  </header>
+  if @overview.charts.is_empty() {
+    <p class="empty"><a href="/nests">"Add a nest, and its season will be charted here."</a></p>
+    return
+  }
+  for chart in @overview.charts key chart.nest.id {
+    <div class="card stack">
+      <ChartHeading chart={chart}/>
+      <SeasonChart nest={chart.nest} periods={chart.periods} today={@overview.today}/>
+    </div>
+  }
+  <section>
+    <h2>"Gaps in the next seven days"</h2>
+    <GapTable gaps={@overview.gaps}/>
+  </section>
+  <tooltips.Tooltips/>
+}
+
+view ChartHeading(chart: NestChart) {
+  live hours = chart.unguarded
+
+  <header class="row">
+    <hgroup>
+      <h2><a href="/nests/{chart.nest.id}">{chart.nest.details.name}</a></h2>
+      <p>{wording.watch(chart.nest.details)}</p>
+    </hgroup>
+    <dl class="figures end">
+      <div><dt>"Unguarded so far"</dt><dd>"{@hours.so_far.with_commas()} h"</dd></div>
+      <div><dt>"In the next 7 days"</dt><dd class.danger={@hours.next_week > 0}>"{@hours.next_week} h"</dd></div>
+      <div><dt>"After that"</dt><dd>"{@hours.later.with_commas()} h"</dd></div>
+    </dl>
+  </header>
+}
+
+data Line { first: Slot, hours: Int, nest_id: Text, nest: Text, why: Text }
+
+Line is fields.Fields
+
+view GapTable(gaps: [Gap]) {
+  live lines = gaps.map(gap => Line {
+    first: gap.first,
+    hours: (gap.last - gap.first + 1) * slots.hours_per_slot,
+    nest_id: gap.nest_id,
+    nest: gap.nest_name,
+    why: explain(gap.reason),
+  })
+  live columns = [
+    data_table.column("from", "From", has_data: false),
+    data_table.column("nest", "Nest", filter: true),
+    data_table.column("why", "Why", filter: true),
+    data_table.column("hours", "Hours"),
+  ]
+  live table = data_table.table(@lines, it => "{it.nest_id} {it.first}", @columns)
+
+  <DataTable table={@table} label="Gaps" empty="Every hour of the next seven days is guarded.">
+    view cell(line, field) {
+      if field == "from" {
+        <a href={roster_screen.address(line.nest_id, 0, slots.day_of(line.first))}>{wording.minute(slots.start(line.first))}</a>
+      } else {
+        "{@table.cell_text(line, field)}"
+      }
+    }
+  </DataTable>
+}
+
+table explain(reason: Reason) -> Str {
+  :under_way => "Nobody is there now"
+  :needs_watcher => "Needs a watcher"
+  :crowded_out => "No room at the handover"
+  :closed => "Every watch point is closed"
+}

@@ -1,0 +1,71 @@
+// The coordinator's view of the whole season, and of the gaps that she has to fill soon.
+import time { Date }
+import server/backend { Now, Staff }
+import ../share/shift { Shift }
+import ../share/slots { Minute, Slot }
+import ./bookings
+import ./club_clock
+import ./coverage { Period }
+import ./nests { ShownNest }
+import ./roster
+import ./state { Nest, State }
+
+// Hours that are unguarded. The slot that's under way counts with the next seven days.
+pub data Unguarded { so_far: Int, next_week: Int, later: Int }
+
+pub data NestChart { nest: ShownNest, periods: List<Period>, unguarded: Unguarded }
+
+pub type Reason = under_way | needs_watcher | crowded_out | closed
+
+// A run of unguarded slots that have the same reason.
+pub data Gap { nest_id: Text, nest_name: Text, first: Slot, last: Slot, reason: Reason }
+
+pub data Season { today: Date, charts: List<NestChart>, gaps: List<Gap> }
+
+const slots_per_week = 7 * slots.slots_per_day
+
+export query overview(_: Staff, db: State, now: Now) -> Season {
+  minute = club_clock.at(now)
+  this_slot = slots.current(minute)
+  var season = Season { today: slots.today(minute), charts: [], gaps: [] }
+  for (id, nest) in db.nests.all().to_list() {
+    periods = coverage.periods(nest.details, bookings.at_nest(db, id))
+    soon = periods.filter(it => this_slot <= it.slot < this_slot + slots_per_week)
+    unguarded = Unguarded {
+      so_far: coverage.unguarded_hours(periods.filter(it => it.slot < this_slot)),
+      next_week: coverage.unguarded_hours(soon),
+      later: coverage.unguarded_hours(periods.filter(it => it.slot >= this_slot + slots_per_week)),
+    }
+
+    season.charts.push(NestChart { nest: nests.shown(id, nest), periods, unguarded })
+    season.gaps.extend(gaps_in(db, id, nest, soon, minute))
+  }
+
+  season.gaps.sort_by(gap => gap.first)
+  season
+}
+
+fn gaps_in(db: State, nest_id: Str, nest: Nest, periods: [Period], now: Minute) -> List<Gap> {
+  var gaps = List<Gap>()
+  for Period { slot, cover } in periods {
+    if cover != :unguarded { continue }
+    reason = reason_for(db, nest_id, nest, slot, now)
+    if gaps.last() is some(gap) and gap.last + 1 == slot and gap.reason == reason {
+      gaps[gaps.size - 1].last = slot
+    } else {
+      gaps.push(Gap { nest_id, nest_name: nest.details.name, first: slot, last: slot, reason })
+    }
+  }
+
+  gaps
+}
+
+fn reason_for(db: State, nest_id: Str, nest: Nest, slot: Slot, now: Minute) -> Reason {
+  statuses = List.filled_by(
+    nest.points.size,
+    point => roster.status(db, nest, Shift { nest_id, point, slot }, now),
+  )
+  if statuses.has(:under_way) { return :under_way }
+  if statuses.any(it => it is :open(_)) { return :needs_watcher }
+  if statuses.has(:full_at_handover) { :crowded_out } else { :closed }
+}
