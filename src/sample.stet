@@ -98,7 +98,7 @@ fn requests(
     for point in 0..nest.points.size {
       // Fewer people have put their names down for later days, and for a second watch point.
       days_ahead = max(0, slot - slots.current(now)) / slots.slots_per_day
-      chance = (popularity - 4 * days_ahead) / (1 + 2 * point)
+      chance = (popularity - 2 * days_ahead) / (1 + 2 * point)
       for attempt in 1..=4 {
         if rng.below(100) * attempt >= chance { continue }
         Volunteer { id, duty } = volunteers[rng.below(volunteers.size)]

@@ -37,7 +37,7 @@ pub const nests: List<SampleNest> = [
   SampleNest {
     name: "Site Alder",
     species: "Osprey",
-    season: (-42, 70),
+    season: (-42, 63),
     hours: (0, 24),
     breeding: [-34],
     points: [
@@ -50,7 +50,7 @@ pub const nests: List<SampleNest> = [
         caps: Caps { courtship: 2, eggs: 2, chicks: 4, fledged: 0 },
       },
     ],
-    popularity: 85,
+    popularity: 96,
     directions: """
       Park behind the old sawmill at Invercraig, out of sight of the road.
       The forestry gate's padlock is 4172. The outer post is just inside it.
@@ -60,13 +60,13 @@ pub const nests: List<SampleNest> = [
   SampleNest {
     name: "Site Bracken",
     species: "Hen harrier",
-    season: (-14, 90),
+    season: (-14, 77),
     hours: (6, 21),
     breeding: [],
     points: [
       WatchPoint { name: "Caravan", caps: Caps { courtship: 5, eggs: 2, chicks: 3, fledged: 6 } },
     ],
-    popularity: 80,
+    popularity: 98,
     directions: """
       Leave the moor road at the second cattle grid above Harthope.
       Walk up the keeper's track for 20 minutes, and stay below the skyline.
@@ -82,7 +82,7 @@ pub const nests: List<SampleNest> = [
     points: [
       WatchPoint { name: "Viewpoint", caps: Caps { courtship: 3, eggs: 2, chicks: 4, fledged: 2 } },
     ],
-    popularity: 70,
+    popularity: 90,
     directions: """
       Take the lane behind St Wenna's church to Polgarth quarry.
       Go left at the weighbridge, and up the steps to the green screen.

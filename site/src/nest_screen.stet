@@ -50,5 +50,5 @@ view RemoveButton(nest: ShownNest) {
     }
   }
 
-  <button class="link danger" on.click={await remove()}>"Remove this nest…"</button>
+  <button class="ghost" on.click={await remove()}>"Remove this nest…"</button>
 }

@@ -4,7 +4,6 @@ import fields
 import extra/data_table
 import widgets/dialog
 import widgets/toasts
-import ../../share/slots { Slot }
 import ../../share/wording
 import ../../src/nests { ShownNest }
 import ../../src/revisions { Affected, Impact, Proposal, Revision }
@@ -60,11 +59,11 @@ view Decision(proposal: Proposal, impact: Impact, on.close, on.confirm) {
   } else {
     <AffectedTable affected={impact.affected}/>
     <small class="muted">
-      "Learners are stood down first, then recorders, then wardens, and the latest to ask before the others. They go to the head of the waiting list. Everyone here will be told."
+      "Learners are stood down first, then recorders, then wardens, latest to ask first, but the last person on a shift is kept if at all possible. Those stood down go to the head of the waiting list. Everyone here will be told."
     </small>
   }
   <div class="row">
-    <button autofocus on.click={on.close()}>"Go back"</button>
+    <button on.click={on.close()}>"Go back"</button>
     <button
       class="primary end"
       on.click={
@@ -90,7 +89,7 @@ data Line {
   ticket: Text,
   name: Text,
   duty: Text,
-  slot: Slot,
+  shift: Text,
   point: Text,
   outcome: Text,
   is_gain: Bool,
@@ -103,7 +102,7 @@ view AffectedTable(affected: [Affected]) {
     ticket: it.ticket,
     name: it.name,
     duty: it.duty.label,
-    slot: it.slot,
+    shift: wording.shift(it.slot),
     point: it.point_name,
     outcome: it.news.label,
     is_gain: it.news == :confirmed,
@@ -112,25 +111,19 @@ view AffectedTable(affected: [Affected]) {
   live columns = [
     data_table.column("name", "Member"),
     data_table.column("duty", "Duty"),
-    data_table.Column { field: "slot", label: "Shift" },
+    data_table.column("shift", "Shift", sortable: false),
     data_table.column("point", "Watch point"),
     data_table.column("outcome", "Would be"),
   ]
   live table =
     data_table.table(@lines.sorted_by(it => it.is_gain), it => it.ticket, @columns, is_paged: false)
 
-  <data_table.Table table={@table} label="Who would be affected" style.max-height="40vh">
+  <data_table.Table table={@table} label="Who would be affected">
     view cell(line, field) {
-      match field {
-        "slot" => "{wording.shift(line.slot)}"
-        "outcome" => <span
-          class="status"
-          class.success={line.is_gain}
-          class.danger={not line.is_gain}
-        >
-          {line.outcome}
-        </span>
-        else => "{@table.cell_text(line, field)}"
+      if field == "outcome" {
+        <span class="status" class.success={line.is_gain} class.danger={not line.is_gain}>{line.outcome}</span>
+      } else {
+        "{@table.cell_text(line, field)}"
       }
     }
   </data_table.Table>

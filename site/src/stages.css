@@ -5,3 +5,4 @@
 .steps small { color: inherit }
 
 .actions { display: flex; flex-flow: row wrap; align-items: end; gap: .5rem }
+.actions button { align-self: end }
