@@ -4,14 +4,15 @@
 // Nothing here sets a password or an address, since whoever can do that can sign in as anyone, and
 // read what's private to them. People choose their own passwords, by a link that's mailed to them.
 import calls
-import server/backend { After, Staff, Tx }
+import server/backend { After, Now, Staff, Tx }
 import server/members
 import server/password_reset
-import ./account
+import ../share/slots { Minute }
 import ./account { UserName }
 import ./account_mail
+import ./bookings
+import ./club_clock
 import ./planning
-import ./roles
 import ./roles { Role }
 import ./state { database, State }
 
@@ -36,19 +37,30 @@ pub data Person {
   is_invited: Bool,
   is_disabled: Bool,
   may_change: Bool,
+  past_shifts: Int,
+  coming_shifts: Int,
 }
 
-export query list(staff: Staff) -> List<Person> {
-  database.members().list().items.map(member => Person {
+export query list(staff: Staff, now: Now) -> List<Person> {
+  minute = club_clock.at(now)
+  database.members().list().items.map(member => describe(database.state(), staff, member, minute))
+}
+
+fn describe(db: State, staff: Staff, member: members.Member, now: Minute) -> Person {
+  confirmed = bookings.of_member(db, member.id, 0).filter(it => it.is_confirmed())
+  past_shifts = confirmed.count(it => slots.has_ended(it.shift.slot, now))
+  Person {
     id: member.id,
-    name: account.name_of(database.state(), member.id),
+    name: account.name_of(db, member.id),
     email: member.name,
     role: roles.with_rank(member.role),
-    is_warden: database.state().wardens.has(member.id),
+    is_warden: db.wardens.has(member.id),
     is_invited: member.invited,
     is_disabled: member.disabled,
     may_change: member.id != staff.id,
-  })
+    past_shifts,
+    coming_shifts: confirmed.size - past_shifts,
+  }
 }
 
 // Adds a member, and mails them a link. Until they've used it, inviting them again sends a new one.

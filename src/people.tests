@@ -1,10 +1,11 @@
-import test_tabs { open_tab }
-import server/scenarios { TestClient, anonymous, checkpoint }
+import test_tabs { css }
+import server/scenarios { TestClient, anonymous, checkpoint, wait }
 import ./account { mailed_code, signed_in }
 import ./main { play }
 import ./people
 import ./reset
 import ./roles { Role }
+import ./shifts { book, new_club }
 
 // Returns someone whom the admin has invited, and their account's id.
 pub fn invited(name: Str, role: Role = :member) -> (TestClient, Text) {
@@ -23,6 +24,7 @@ test "a coordinator invites another, demotes them, and disables them" with scena
   play(() => {
     (office, since) = (signed_in("admin").open_tab("/account"), checkpoint())
     office.click("Members")
+    office.click("Invite someone")
     office.type("Their name", "ann")
     office.type("Their email", "ann@example.com")
     office.type("Their role", "coordinator")
@@ -31,9 +33,12 @@ test "a coordinator invites another, demotes them, and disables them" with scena
 
     ann = signed_in("ann")
     expect ann.send(Server.people.list()).size == 2
-    office.click("Make ann@example.com member")
+    office.click("Change ann")
+    office.click("Make ordinary member")
     expect ann.send(Server.people.list()) fails e and e.kind is :forbidden
-    office.click("Disable ann@example.com")
+    office.click("Change ann")
+    office.click("Disable account")
+    office.click("Go ahead")
     expect ann.send(Server.people.list()) fails e and e.kind is :signed_out
   })
 }
@@ -55,5 +60,23 @@ test "a coordinator can disable another, even the first, but not themselves" wit
     ann.send(Server.people.set_disabled(id_of(ann, "admin"), true))
     expect first.send(Server.people.list()) fails e and e.kind is :signed_out
     expect ann.send(Server.people.set_disabled(ann_id, true)) fails e and e.kind is :forbidden
+  })
+}
+
+test "only the coordinator approves a warden, and she sees each member's confirmed shifts"
+    with scenarios, test_tabs {
+  play(() => {
+    (club, (ann, id)) = (new_club(), invited("ann"))
+    expect ann.send(Server.people.set_warden(id, true)) fails e and e.kind is :forbidden
+    for day in 1..=3 { book(ann, club.shift(day, 12)) }
+    book(ann, club.shift(4, 12), :learner)
+    wait(7h)
+
+    tab = club.coordinator.open_tab("/people")
+    tab.click("Change ann")
+    tab.click("Approve as warden")
+    expect tab.texts(css("td[data-label]"))[..6]
+      == ["ann", "ann@example.com", "Approved warden", "Active", "1", "2"]
+    expect ann.send(Server.shifts.ask(club.shift(5, 6), :warden, false))
   })
 }

@@ -1,73 +1,94 @@
-// The coordinator's list of accounts. For anyone else the query is refused, and they get the error
-// page.
+// The coordinator's list of members.
+import extra/data_table { DataTable }
+import fields
+import widgets/dialog
+import widgets/toasts
 import ../../src/people { Person }
 import ../../src/roles { Role }
-import ./layout { Field, Shell }
+import ./layout { Field, Office }
+import ./person_menu { PersonMenu }
 
-view PeopleScreen() at "/people" in Shell {
-  live everyone = await Server.people.list()
+data Line { id: Text, name: Text, email: Text, role: Text, account: Text, past: Int, coming: Int }
 
-  <title>"Members"</title>
-  <h1>"Members"</h1>
-  <ul class="list">
-    for person in @everyone { <PersonRow person={person}/> }
-  </ul>
-  <h2>"Invite someone"</h2>
-  <form
-    class="card"
-    on.submit={
-      await Server.people.invite(form)
-      form.reset()
-    }
-  >
-    <Field label="Their name" name="name" required autocomplete="off"/>
-    <Field label="Their email" name="email" type="email" required autocomplete="off"/>
-    <label>
-      "Their role"
-      <select name="role">
-        for role in Role.all key role {
-          <option value={role}>{role.name}</option>
-        }
-      </select>
-    </label>
-    <p class="muted">"A coordinator can demote or disable any other, including you."</p>
-    <button class="primary">"Invite"</button>
-  </form>
+Line is fields.Fields
+
+fn Line.new(person: Person) -> Line {
+  Line {
+    id: person.id,
+    name: person.name,
+    email: person.email,
+    role: title(person.role, person.is_warden),
+    account: if person.is_disabled { "Disabled" } else if person.is_invited { "Invited" } else { "Active" },
+    past: person.past_shifts,
+    coming: person.coming_shifts,
+  }
 }
 
-view PersonRow(person: Person) {
-  <li tabindex="-1">
-    <div>
-      "{person.name} ({person.email})"
-      <small>
-        {person.role.name}
-        if person.is_invited { ", invited" }
-      </small>
-    </div>
-    if person.may_change {
-      for role in Role.all.filter(it => it != person.role) key role {
-        <button
-          aria-label="Make {person.email} {role.name}"
-          on.click={await Server.people.set_role(person.id, role)}
-        >
-          "Make {role.name}"
-        </button>
-      }
-      verb = if person.is_disabled { "Enable" } else { "Disable" }
-      <button
-        aria-label="{verb} {person.email}"
-        on.click={await Server.people.set_disabled(person.id, not person.is_disabled)}
-      >
-        {verb}
-      </button>
-      if person.is_invited {
-        <button
-          aria-label="Delete {person.email}"
-          on.click={await Server.people.withdraw(person.id)}
-        >
-          "Delete"
-        </button>
+table title(role: Role, is_warden: Bool) -> Str {
+  :coordinator | true => "Coordinator and warden"
+  :coordinator | false => "Coordinator"
+  :member | true => "Approved warden"
+  :member | false => "Member"
+}
+
+view PeopleScreen() at "/people" in Office {
+  live everyone = await Server.people.list()
+  live lines = @everyone.map(person => Line(person))
+  live columns = [
+    data_table.column("name", "Name"),
+    data_table.column("email", "Email"),
+    data_table.column("role", "Role", filter: true),
+    data_table.column("account", "Account", filter: true),
+    data_table.column("past", "Shifts done"),
+    data_table.column("coming", "To come"),
+    data_table.actions_column("Actions"),
+  ]
+  live table = data_table.table(@lines, it => it.id, @columns, default_sort: "name")
+  var is_inviting = false
+
+  <title>"Members"</title>
+  <header>
+    <hgroup>
+      <h1>"Members"</h1>
+      <p>"Any member can take a shift, and so learn the way to a nest. Invite only people you trust."</p>
+    </hgroup>
+    <button class="primary" on.click={@is_inviting = true}>"Invite someone"</button>
+  </header>
+  <DataTable table={@table} label="All members">
+    view cell(line, field) {
+      if field != "actions" {
+        "{@table.cell_text(line, field)}"
+      } else if @everyone.first_where(it => it.id == line.id) is some(person) {
+        <PersonMenu person={person}/>
       }
     }
-  </li>
+  </DataTable>
+  if @is_inviting { <InviteDialog on.close={@is_inviting = false}/> }
+}
+
+view InviteDialog(on.close) {
+  <dialog.Dialog aria-label="Invitation" on.close={on.close()}>
+    <form
+      on.submit={
+        await Server.people.invite(form)
+        toasts.show("The invitation is on its way.", kind: :success)
+        await on.close()
+      }
+    >
+      <h2>"Invite someone"</h2>
+      <Field label="Their name" name="name" required autocomplete="off"/>
+      <Field label="Their email" name="email" type="email" required autocomplete="off"/>
+      <label>
+        "Their role"
+        <select name="role">
+          for role in Role.all { <option value={role}>{role.name}</option> }
+        </select>
+      </label>
+      <small class="muted">"A coordinator sees all directions, and can demote or disable you."</small>
+      <footer>
+        <button type="button" on.click={on.close()}>"Cancel"</button>
+        <button class="primary">"Invite"</button>
+      </footer>
+    </form>
+  </dialog.Dialog>
 }
