@@ -40,14 +40,11 @@ fn headcount(outgoing: [Place], incoming: [Place]) -> Int {
 pub type Obstacle = full | full_at_start | full_at_end | no_warden
 
 pub fn obstacle(confirmed: [Place], cap: Cap, place: Place) -> Obstacle? {
-  var proposed: List<Place> = confirmed
-  proposed.push(place)
-  has_warden = confirmed.any(other => other.slot == place.slot and other.duty == :warden)
-
-  if crew(proposed, place.slot).size > cap { return :full }
-  if at_handover(proposed, place.slot) > cap { return :full_at_start }
-  if at_handover(proposed, place.slot + 1) > cap { return :full_at_end }
-  if place.duty == :learner and not has_warden { return :no_warden }
+  joined = crew(confirmed, place.slot) + [place]
+  if joined.size > cap { return :full }
+  if headcount(crew_before(confirmed, place.slot), joined) > cap { return :full_at_start }
+  if headcount(joined, crew(confirmed, place.slot + 1)) > cap { return :full_at_end }
+  if place.duty == :learner and not joined.any(it => it.duty == :warden) { return :no_warden }
   none
 }
 
