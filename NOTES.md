@@ -47,6 +47,7 @@ Waiting and standing down:
 - People who are stood down go to the head of the waiting list.
 - Shifts that fall outside a shortened season or shortened hours are cancelled. That's also how to end the watch on a nest that has failed.
 - A warden who loses approval keeps their coming places as a recorder. A member who is disabled loses theirs.
+- Each change to your place is also mailed to you, in one mail for each cause.
 
 Nests:
 

@@ -3,11 +3,14 @@ import server/backend { Tx, User }
 import ../share/news { News }
 import ../share/slots { Minute, Slot }
 import ./access
+import ./change_mail
 import ./club_clock
 import ./state { Notice, State }
 
-pub fn add(edit db: State, edit tx: Tx, member_id: Str, notice: Notice) {
-  db.notices.insert((member_id, tx.new_id()), notice)
+// The mail is queued in the same change, so it's sent if, and only if, that is saved.
+pub fn deliver(edit db: State, edit tx: Tx, member_id: Str, notices: [Notice]) {
+  for notice in notices { db.notices.insert((member_id, tx.new_id()), notice) }
+  change_mail.queue(edit tx, member_id, notices)
 }
 
 pub data Change {

@@ -77,9 +77,10 @@ pub fn replan(
   change(edit wanted)
   planned = plan(nest_id, nest, wanted, now)
 
-  for move in moves(current, planned) {
+  made = moves(current, planned)
+  tell_members(edit db, edit tx, made, cause)
+  for move in made {
     if move.news is :cancelled { db.bookings.remove(move.booking.key()) }
-    tell(edit db, edit tx, move, cause)
   }
 
   for booking in planned {
@@ -87,16 +88,15 @@ pub fn replan(
   }
 }
 
-fn tell(edit db: State, edit tx: Tx, move: Move, cause: Str) {
-  Booking { shift, member_id, .. } = move.booking
-  if move.news is :cancelled and member_id == tx.user_id { return }
-  notice = Notice {
-    at: tx.now,
-    slot: shift.slot,
-    place_name: db.place_name(shift),
-    news: move.news,
-    cause,
+// Someone who takes their own name off needn't be told so.
+fn tell_members(edit db: State, edit tx: Tx, made: [Move], cause: Str) {
+  var by_member = Map<Text, List<Notice>>()
+  for Move { booking, news } in made {
+    Booking { shift, member_id, .. } = booking
+    if news is :cancelled and member_id == tx.user_id { continue }
+    notice = Notice { at: tx.now, slot: shift.slot, place_name: db.place_name(shift), news, cause }
+    by_member.get_or_insert(member_id, []).push(notice)
   }
 
-  notices.add(edit db, edit tx, member_id, notice)
+  for member_id, theirs in by_member { notices.deliver(edit db, edit tx, member_id, theirs) }
 }

@@ -1,0 +1,61 @@
+// Mails each member the changes to their places, since someone who has been stood down may not look
+// at the roster before setting out. A mail is made only from notices, so it never has directions.
+import error
+import json { Json }
+import smtp
+import server/backend { Tx }
+import server/jobs
+import server/mail
+import ../share/wording
+import ./account_mail
+import ./club_clock
+import ./mail_settings { Mailer }
+import ./state { database, Notice }
+
+data Letter { member_id: Text, text: Text }
+
+Letter is Json { is_saved = true }
+
+data Mails {}
+
+Mails is jobs.Queue {
+  name = "change_mails"
+  Value = Letter
+}
+
+pub fn queue(edit tx: Tx, member_id: Str, notices: [Notice]) {
+  // Mail can arrive out of order, so each says when the change was made.
+  heading: Text = "The roster changed on {wording.minute(club_clock.at(tx.now))}."
+  text = ([heading] + notices.map(paragraph)).join("\n\n")
+  Mails {}.add(edit tx, member_id, Letter { member_id, text })
+}
+
+fn paragraph(notice: Notice) -> Text {
+  "{wording.shift(notice.slot)} at {notice.place_name}\n{notice.news.headline}. {notice.cause}"
+}
+
+// Sends them until the server stops. account_mail.stet logs what's wrong with the settings.
+pub fn send_all() {
+  (mailer, site_url) = account_mail.read_settings() catch _ { return }
+  Mails {}.run_calls(database, :one_peer, job => send(mailer, site_url, job))
+}
+
+fn send(mailer: Mailer, site_url: Href, job: jobs.Job<Letter>) {
+  member = database.members().get(job.value.member_id) else return
+
+  // Only the sample's members have shifts without having accepted an invitation.
+  if member.invited { return }
+
+  address =
+    smtp.Address.parse_international(member.name) else fail jobs.give_up(error.other("bad address"))
+  message = smtp.Mail {
+    sender: smtp.Mailbox { name: "Nest Watch Roster", address: mailer.sender },
+    to: [smtp.Mailbox { name: "", address }],
+    subject: "A change to your nest watch shifts",
+    text: "{job.value.text}\n\nYour shifts as they stand now: {site_url}\n",
+  }
+
+  with mail.Transport = mailer.relay {
+    jobs.require_sent(mail.try_send(job.idempotency_key, message))
+  }
+}

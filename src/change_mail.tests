@@ -1,0 +1,25 @@
+import server/scenarios { checkpoint, last_as_reply, wait }
+import ./directions { write_directions }
+import ./main { play }
+import ./nests { march }
+import ./revisions { revise }
+import ./shifts { book, member, new_club }
+
+test "someone stood down twice by one change gets one mail, without the directions" with scenarios {
+  play(() => {
+    club = new_club()
+    write_directions(club, "Past the mill")
+    for client in ["ann", "bo", "cy"].map(name => member(name)) {
+      for day in [2, 9] { book(client, club.shift(day, 6)) }
+    }
+
+    since = checkpoint()
+    _ = revise(club, :next_stage(march(1)))
+    wait(1m)
+    mails = since.outgoing_calls("MAIL cy@example.com")
+    expect mails.size == 1 and since.outgoing_calls("MAIL bo@example.com").is_empty()
+    text = last_as_reply(mails).body
+    expect ["Tue 2 Mar", "Tue 9 Mar", "stood down", "recorded laying"].all(it => text.contains(it))
+    expect not text.contains("mill")
+  })
+}
