@@ -13,6 +13,7 @@
 
 .sign-in hgroup svg { width: 2.5rem; height: 2.5rem; color: var(--primary-text) }
 .sign-in { width: 100%; max-width: 24rem; margin-inline: auto }
+main > .sign-in { margin-top: 10vh }
 .signed-out { visibility: hidden }
 .sign-in-again { width: 26rem; border: 0; background: none; box-shadow: none }
 .sign-in-again[open] { display: grid; gap: 1rem }
@@ -54,7 +55,10 @@ dialog.roomy { width: min(40rem, 100vw - 1.5rem); max-width: none }
 .figures { display: grid; grid-auto-flow: column; grid-auto-columns: 1fr; gap: 1.25rem; padding: .75rem 1rem; border-radius: var(--radius); background: var(--muted) }
 .figures > div { display: grid; align-content: space-between }
 .figures dt { font-size: .8125rem; color: var(--muted-foreground) }
-.figures dd { margin: 0; font-size: 1.25rem; font-weight: 600 }
+.figures dd { margin: 0; font-size: 1.25rem; font-weight: 600; white-space: nowrap }
+
+/* On a phone, toasts keep clear of the nav along the bottom. */
+@media (max-width: 48rem) { .toasts { --toasts-inset: auto 1rem 4.5rem auto } }
 
 /* Text that someone has typed keeps its line breaks. */
 .written { white-space: pre-line; overflow-wrap: anywhere }

@@ -117,16 +117,17 @@ fn requests(
   made
 }
 
-// A request for a coming shift joins its queue. Planning leaves the other shifts alone, so one for
-// those is confirmed here if it would have fitted on the day.
+// A request is confirmed if it fits the cap on its day. Otherwise the volunteer only waits for a
+// shift in the next four days.
 fn add_request(edit db: State, nest: Nest, request: Booking, now: Minute) {
   shift = request.shift
   others = bookings.of_member(db, request.member_id, shift.slot - 1)
   if others.any(it => it.shift == shift or it.shift.clashes_with(shift)) { return }
-  if not slots.has_begun(shift.slot, now) { return db.bookings.insert(request.key(), request) }
 
   cap = nest.cap_on(shift.point, slots.day_of(shift.slot))
   if rota.obstacle(bookings.confirmed_around(db, shift), cap, request.place()) is none {
     db.bookings.insert(request.key(), Booking { ..request, standing: :confirmed })
+  } else if 0 < shift.slot - slots.current(now) <= 4 * slots.slots_per_day {
+    db.bookings.insert(request.key(), request)
   }
 }

@@ -27,27 +27,29 @@ view HomeScreen() at "/" in Shell {
     <a class="button primary" href="/roster">"Find a shift"</a>
   </header>
   <NewChanges unread={@changes.filter(it => not it.is_read)}/>
-  <div class="columns">
-    <div class="wide stack">
+  if not @to_write.is_empty() {
+    <div class="columns">
       for own in @to_write key own.shift.slot { <NoteForm own={own}/> }
-      <section>
-        <h2>"Confirmed"</h2>
-        if @confirmed.is_empty() {
-          <p class="empty">"You have no shifts coming up. The roster shows where there's room."</p>
-        }
-        <ShiftList id="confirmed" shifts={@confirmed}/>
-      </section>
-      if not @waiting.is_empty() {
-        <section>
-          <h2>"On a waiting list"</h2>
-          <ShiftList id="waiting" shifts={@waiting}/>
-        </section>
-      }
     </div>
+  }
+  <div class="columns home">
+    <section>
+      <h2>"Confirmed"</h2>
+      if @confirmed.is_empty() {
+        <p class="empty">"You have no shifts coming up. The roster shows where there's room."</p>
+      }
+      <ShiftList id="confirmed" shifts={@confirmed}/>
+      if not @waiting.is_empty() {
+        <h2>"On a waiting list"</h2>
+        <ShiftList id="waiting" shifts={@waiting}/>
+      }
+    </section>
     if not @to_read.is_empty() {
-      <section class="stack">
+      <section>
         <h2>"Before you set out"</h2>
-        for briefing in @to_read key briefing.shift.slot { <BriefingCard briefing={briefing}/> }
+        <div class="briefings">
+          for briefing in @to_read key briefing.shift.slot { <BriefingCard briefing={briefing}/> }
+        </div>
       </section>
     }
   </div>

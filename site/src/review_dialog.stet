@@ -62,7 +62,7 @@ view Decision(proposal: Proposal, impact: Impact, on.close, on.confirm) {
       "Learners are stood down first, then recorders, then wardens, latest to ask first, but the last person on a shift is kept if at all possible. Those stood down go to the head of the waiting list. Everyone here will be told."
     </small>
   }
-  <div class="row">
+  <div class="row answers">
     <button on.click={on.close()}>"Go back"</button>
     <button
       class="primary end"
@@ -110,10 +110,10 @@ view AffectedTable(affected: [Affected]) {
 
   live columns = [
     data_table.column("name", "Member"),
-    data_table.column("duty", "Duty"),
-    data_table.column("shift", "Shift", sortable: false),
+    data_table.column("duty", "Duty", width: 100),
+    data_table.column("shift", "Shift", sortable: false, width: 205),
     data_table.column("point", "Watch point"),
-    data_table.column("outcome", "Would be"),
+    data_table.column("outcome", "Would be", width: 195),
   ]
   live table =
     data_table.table(@lines.sorted_by(it => it.is_gain), it => it.ticket, @columns, is_paged: false)

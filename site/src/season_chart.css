@@ -8,11 +8,10 @@
 }
 
 .hours { display: grid; grid-auto-rows: var(--row); gap: 1px; padding-top: calc(var(--band) + 4px); color: var(--muted-foreground); line-height: 1 }
-.scroller { overflow-x: auto }
-.scroller > div { padding: 0 2px 1.5rem; overflow: hidden }
+.plot { padding: 0 2px 1.5rem; overflow: hidden }
 
 .band { display: flex; margin-bottom: 4px; line-height: var(--band) }
-.band span { flex-basis: 0; overflow: hidden; text-indent: .4rem; white-space: nowrap; font-weight: 600 }
+.band span { flex-basis: 0; overflow: hidden; text-indent: .4rem; text-overflow: ellipsis; white-space: nowrap; font-weight: 600 }
 
 .days { display: flex; gap: 1px }
 .day { position: relative; display: grid; flex: 1; grid-auto-rows: var(--row); gap: 1px; color: var(--muted-foreground); text-decoration: none }
@@ -21,6 +20,13 @@
 .day:nth-last-child(-n + 4) small { inset-inline-end: 100%; padding-inline: 0 .2rem; border-inline: 0; border-inline-end: 1px solid var(--input) }
 .day:not(.today):nth-last-child(-n + 4) small { display: none }
 .today small { border-color: var(--foreground); color: var(--foreground); font-weight: 700 }
+
+/* Where the days are narrow, only a date in each month is labelled. */
+.long .minor { display: none }
+@media (max-width: 60rem) {
+  .days { gap: 0 }
+  .minor, .day:not(.today):nth-last-child(-n + 15) small { display: none }
+}
 
 .period, .swatch { print-color-adjust: exact }
 .cover-warden { background: var(--warden) }

@@ -15,14 +15,12 @@ pub view SeasonChart(nest: ShownNest, periods: [Period], today: Date) {
     <div class="hours" aria-hidden="true">
       for slot in @rows { <span>{wording.hour(slots.hour_of(slot))}</span> }
     </div>
-    <div class="scroller">
-      <div style.min-width="{@days.size * 7}px">
-        <StageBand nest={nest} days={@days}/>
-        <div class="days">
-          for i, day in @days key day {
-            <DayColumn nest_id={nest.id} day={day} today={today} periods={periods[i * @rows.size..(i + 1) * @rows.size]}/>
-          }
-        </div>
+    <div class="plot">
+      <StageBand nest={nest} days={@days}/>
+      <div class="days" class.long={@days.size > 140}>
+        for i, day in @days key day {
+          <DayColumn nest_id={nest.id} day={day} today={today} periods={periods[i * @rows.size..(i + 1) * @rows.size]}/>
+        }
       </div>
     </div>
   </div>
@@ -40,14 +38,15 @@ view StageBand(nest: ShownNest, days: [Date]) {
 // A season has too many days to tab through. The table of gaps has links for the keyboard.
 view DayColumn(nest_id: Str, day: Date, today: Date, periods: [Period]) {
   live hours = periods.count(it => it.cover == :unguarded) * slots.hours_per_slot
+  live distance = time.days_between(today, day).abs()
   live summary: Text = "{wording.day(day)}: {@hours} hours unguarded"
 
   <a class="day" class.today={day == today} href={roster_screen.address(nest_id, 0, day)} tabindex="-1" aria-label={@summary} data-tip={@summary}>
     for period in periods { <span class="period cover-{period.cover.name}"></span> }
     if day == today {
       <small>"Today"</small>
-    } else if day.weekday() == 1 and time.days_between(today, day).abs() > 5 {
-      <small>{wording.short_day(day)}</small>
+    } else if day.weekday() == 1 and @distance > 5 {
+      <small class.minor={day.day > 7 or @distance < 18}>{wording.short_day(day)}</small>
     }
   </a>
 }

@@ -49,4 +49,7 @@
   .day + .day { border-top: 1px solid var(--border) }
   .time { display: block }
   .cell { width: 100%; min-height: 2.75rem; align-items: baseline }
+
+  /* This week starts at today, to save scrolling past shifts that are over. */
+  .day:has(~ .today) { display: none }
 }
