@@ -10,8 +10,9 @@ import ./state { State }
 
 pub type DirectionsText = state.DirectionsText
 
-// `readers` are the members who can read the text at the moment.
-pub data Current { text: DirectionsText, readers: List<Text> }
+// `readers` can read the text at the moment, and `dropouts` could for a shift that they didn't
+// keep.
+pub data Current { text: DirectionsText, readers: List<Text>, dropouts: List<Text> }
 
 export query current(user: User, db: State, now: Now, nest_id: Text) -> Current {
   minute = club_clock.at(now)
@@ -20,7 +21,8 @@ export query current(user: User, db: State, now: Now, nest_id: Text) -> Current 
   ids = Set.of(due.map(it => it.member_id))
   var readers = List<Text>()
   for id in ids { readers.push(account.name_of(db, id)) }
-  Current { text, readers: readers.sorted() }
+  dropouts = db.dropouts.all().under(nest_id).map(row => account.name_of(db, row.key().1))
+  Current { text, readers: readers.sorted(), dropouts: dropouts.sorted() }
 }
 
 export mutation write(

@@ -95,3 +95,17 @@ test "the coordinator's directions reach a watcher's open screen" with scenarios
     expect becomes_true(5s, () => anns.is_visible("Past the mill"))
   })
 }
+
+test "the coordinator sees who withdrew after the directions had opened to them"
+    with scenarios, test_tabs {
+  play(() => {
+    club = new_club()
+    for (client, day) in [(member("ann"), 2), (member("bo"), 3)] {
+      book(client, club.shift(day, 6))
+      leave(client, club.shift(day, 6))
+    }
+
+    office = club.coordinator.open_tab("/nests/{club.nest_id}")
+    expect office.texts(css("#readers, #dropouts")) == ["Only the coordinator.", "ann."]
+  })
+}

@@ -52,6 +52,7 @@ export mutation remove(_: Staff, edit db: State, now: Now, seen: Seen<ShownNest>
 
   _ = db.bookings.remove_range(:under(id))
   _ = db.notes.remove_range(:under(id))
+  _ = db.dropouts.remove_range(:under(id))
   db.directions.remove(id)
   db.nests.remove(id)
 }

@@ -4,6 +4,7 @@ import server/backend { Tx }
 import ../share/news { News }
 import ../share/shift { Shift }
 import ../share/slots { Minute }
+import ./access
 import ./bookings { Booking, Standing }
 import ./club_clock
 import ./notices
@@ -79,8 +80,11 @@ pub fn replan(
 
   made = moves(current, planned)
   tell_members(edit db, edit tx, made, cause)
-  for move in made {
-    if move.news is :cancelled { db.bookings.remove(move.booking.key()) }
+  for Move { booking, news } in made {
+    if news is :cancelled { db.bookings.remove(booking.key()) }
+    if news is not :made_recorder and access.opens_directions(booking, now) {
+      db.dropouts.put((nest_id, booking.member_id), tx.now)
+    }
   }
 
   for booking in planned {

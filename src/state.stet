@@ -66,6 +66,10 @@ pub type State {
   // By nest id, which is also each row's owner. Only `access.directions` can look inside one.
   pub directions: store.Table<Text, Private<Directions>> = store.Table(),
 
+  // Who has lost or given up a place after its directions opened, and when, by nest and member.
+  // Without this, someone could take a shift, read the way and withdraw, and leave no trace.
+  pub dropouts: store.Table<(Text, Text), Moment> = store.Table(),
+
   // A note has the key of its author's booking. Only `access.note` can look inside one.
   pub notes: store.Table<bookings.Key, Private<Note>> = store.Table(),
 }
@@ -97,7 +101,7 @@ pub State is saved_state.Stored {
   // This runs after every change, whichever mutation or job made it. If a rule is broken, nothing
   // is saved. A rule with `proved require` is also proved never to be broken.
   fn rules(before: State, after: State, edit tx: saved_state.Tx) {
-    State { names, nests, wardens, bookings: _, notices, directions, notes: _ } = after
+    State { names, nests, wardens, bookings: _, notices, directions, dropouts, notes: _ } = after
     by_coordinator = tx.role >= Role.coordinator.rank
 
     only_own_name = names.all_changes(before.names, (member_id, _, _) => member_id == tx.user_id)
@@ -116,6 +120,12 @@ pub State is saved_state.Stored {
     kept_directions =
       tx.keeps_rule("only the coordinator writes directions", by_coordinator or same_directions)
     proved require kept_directions
+
+    dropouts_stay = dropouts.all_changes(
+      before.dropouts,
+      ((nest_id, _), _, new_row) => new_row is not none or not nests.has(nest_id),
+    )
+    tx.guard_rule("the record of who has had directions lasts as long as the nest", dropouts_stay)
 
     only_own_notices = notices.all_changes(
       before.notices,

@@ -23,6 +23,7 @@ fn sample_state() -> State {
   var db = State {}
   db.nests.insert("alder", Nest { details: alder, points: [hide, hide] })
   db.notices.insert(("bo", "1"), cancellation)
+  db.dropouts.insert(("alder", "di"), Moment.epoch())
   db.wardens.insert("ann", Moment.epoch())
   for added in [booking("ann", :warden), booking("bo", :recorder), booking("cy", :learner)] {
     force(edit db, added)
@@ -122,4 +123,8 @@ test "only someone who was on a shift leaves a note about it" {
   expect broken_by(each("bo", "cora"), db => db.notes.put(begun, note)).contains("a note")
   not_yet_or_never = booking("bo", :recorder, hour: each(9, 6)).key()
   expect broken_by("bo", db => db.notes.put(not_yet_or_never, note)).contains("a note")
+}
+
+test "the record of who has had directions lasts as long as the nest" {
+  expect broken_by(each("di", "cora"), db => db.dropouts.remove(("alder", "di"))).contains("record")
 }

@@ -37,6 +37,10 @@ pub view DirectionsEditor(nest_id: Str, current: Current) {
     <p id="readers">
       if current.readers.is_empty() { "Only the coordinator." } else { "{current.readers.join(", ")}." }
     </p>
+    if not current.dropouts.is_empty() {
+      <h3>"Who had them, and then withdrew or was stood down"</h3>
+      <p id="dropouts">"{current.dropouts.join(", ")}."</p>
+    }
   </section>
 }
 
