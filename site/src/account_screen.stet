@@ -1,12 +1,28 @@
 // A user's own account.
+import editing { Draft }
+import widgets/toasts
 import ../../src/account
 import ./layout { Field, Shell }
 
 view AccountScreen() at "/account" in Shell {
+  live name = await Server.account.my_name()
+  var draft = Draft.of(@name)
   var is_changed = false
 
   <title>"Your account"</title>
   <h1>"Your account"</h1>
+  <form
+    class="card"
+    edits={edit @draft}
+    key={1}
+    on.submit={
+      await Server.account.rename(form)
+      toasts.show("Your name is saved.", kind: :success)
+    }
+  >
+    <Field label="Your name on the roster" value={edit @draft} required autocomplete="name"/>
+    <button>"Save name"</button>
+  </form>
   <form
     class="card"
     on.submit={
