@@ -13,13 +13,20 @@ pub type Rota {
   pub readonly waiting: List<Place> = [],  // with the head first
 }
   // No handover has more people than the cap, and nor has any shift.
-  claim every slot: Int { at_handover(@confirmed, slot) <= @cap }
+  claim every slot: Int { people_at_handover(@confirmed, slot) <= @cap }
   claim every slot: Int { crew(@confirmed, slot).size <= @cap }
   // No learner is confirmed without a warden on the same shift.
   claim every place in @confirmed {
     place.duty != :learner
       or any other in @confirmed { other.slot == place.slot and other.duty == :warden }
   }
+
+// The claims' own count of who is there as `slot` begins: its shift, and those who are leaving.
+spec fn people_at_handover(places: [Place], slot: Int) -> Int {
+  incoming = places.filter(place => place.slot == slot)
+  outgoing = places.filter(place => place.slot + 1 == slot)
+  incoming.size + outgoing.count(place => not incoming.any(it => it.member_id == place.member_id))
+}
 
 fn crew(places: [Place], slot: Int) -> List<Place> { places.filter(place => place.slot == slot) }
 
@@ -40,11 +47,32 @@ fn headcount(outgoing: [Place], incoming: [Place]) -> Int {
 pub type Obstacle = full | full_at_start | full_at_end | no_warden
 
 pub fn obstacle(confirmed: [Place], cap: Cap, place: Place) -> Obstacle? {
+  spec has_warden = any other in confirmed { other.slot == place.slot and other.duty == :warden }
+  claim (result is none)
+    == (has_room(confirmed, cap, place) and (place.duty != :learner or has_warden))
+
+  if crowding(confirmed, cap, place) is some(found) { return found }
+  is_accompanied = confirmed.any(it => it.slot == place.slot and it.duty == :warden)
+  if place.duty == :learner and not is_accompanied { :no_warden } else { none }
+}
+
+spec fn has_room(confirmed: [Place], cap: Cap, place: Place) -> Bool {
+  people_at_handover(confirmed + [place], place.slot) <= cap
+    and people_at_handover(confirmed + [place], place.slot + 1) <= cap
+}
+
+fn crowding(confirmed: [Place], cap: Cap, place: Place) -> Obstacle? {
+  claim (result is none) == has_room(confirmed, cap, place)
+
   joined = crew(confirmed, place.slot) + [place]
+  prove people_at_handover(confirmed + [place], place.slot)
+    == headcount(crew_before(confirmed, place.slot), joined)
+  prove people_at_handover(confirmed + [place], place.slot + 1)
+    == headcount(joined, crew(confirmed, place.slot + 1))
+
   if joined.size > cap { return :full }
   if headcount(crew_before(confirmed, place.slot), joined) > cap { return :full_at_start }
   if headcount(joined, crew(confirmed, place.slot + 1)) > cap { return :full_at_end }
-  if place.duty == :learner and not joined.any(it => it.duty == :warden) { return :no_warden }
   none
 }
 
@@ -80,11 +108,15 @@ pub fn settle(cap: Cap, confirmed: [Place], waiting: [Place]) -> Rota {
 fn Rota.fits(self, place: Place) -> Bool { obstacle(@confirmed, @cap, place) is none }
 
 fn Rota.add(edit self, place: Place) {
+  claim is_permutation(@confirmed + @waiting, old @confirmed + old @waiting + [place])
+
   if @fits(place) { @confirmed.push(place) } else { @waiting.push(place) }
 }
 
 // Confirms the first person waiting who fits. Returns false if nobody does.
 fn Rota.confirm_next(edit self) -> Bool {
+  claim is_permutation(@confirmed + @waiting, old @confirmed + old @waiting)
+
   next = @waiting.find_where(place => @fits(place)) else return false
   @confirmed.push(@waiting.remove(next))
   true
