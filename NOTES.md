@@ -37,7 +37,7 @@ Shifts:
 - All times are the club's, which is UK time. Hours are counted by the clock, even on the night that it changes.
 - Shifts start every three hours from midnight, within a nest's watch hours. Each lasts 15 minutes into the next, which is the handover.
 - Someone who stays on for the next shift at the same watch point counts once. Back-to-back shifts at different watch points overlap, so they're refused, even on a waiting list.
-- Once a shift has begun, nobody joins it or comes off its waiting list. You can withdraw until it ends.
+- Once a shift has begun, nobody joins it or comes off its waiting list, which lapses. You can withdraw until it ends, and then none of it counts as yours.
 - If the place that you asked for has just gone, you're told, and aren't put on the waiting list unless you ask.
 - A cap of 0 closes a watch point for that stage.
 

@@ -27,6 +27,9 @@ pub fn Booking.turn(self) -> Int {
   if @standing is :waiting(turn) { turn } else { -1 }
 }
 
+// Nobody is called from the waiting list of a shift that has begun.
+pub fn Booking.has_lapsed(self, now: Minute) -> Bool { not @is_confirmed() and slots.has_begun(@shift.slot, now) }
+
 pub fn Booking.place(self) -> Place {
   Place { member_id: @member_id, slot: @shift.slot, duty: @duty, ticket: @ticket }
 }

@@ -15,11 +15,10 @@ pub data MyShift {
   waiting_ahead: Int,
 }
 
-// Leaves out the waiting lists of shifts that have begun, since nobody is called from those.
 export query list(user: User, db: State, now: Now) -> List<MyShift> {
   minute = club_clock.at(now)
   access.own_bookings(db, user, slots.first_coming(minute))
-    .filter(it => it.is_confirmed() or not slots.has_begun(it.shift.slot, minute))
+    .filter(it => not it.has_lapsed(minute))
     .map(it => describe(db, it, minute))
 }
 

@@ -38,7 +38,7 @@ pub fn refusal(db: State, user: User, nest: Nest, shift: Shift, now: Minute) -> 
     return "Your name is already down for this shift."
   }
 
-  others = access.own_bookings(db, user, shift.slot - 1)
+  others = access.own_bookings(db, user, shift.slot - 1).filter(it => not it.has_lapsed(now))
   clash = (try others.first_where(it => it.shift.clashes_with(shift))).shift
   "This overlaps your {wording.hours(clash.slot)} shift at {db.place_name(clash)}."
 }

@@ -80,7 +80,9 @@ pub fn guard_coming_shifts(before: State, after: State, edit tx: Tx) {
 
   now = club_clock.at(tx.now)
   for nest_id in Set.of(before.nests.all().keys() + after.nests.all().keys()) {
-    for booking in bookings.coming(after, nest_id, now) { guard_booking(after, booking, edit tx) }
+    for booking in bookings.coming(after, nest_id, now) {
+      if not booking.has_lapsed(now) { guard_booking(after, booking, edit tx) }
+    }
   }
 }
 

@@ -186,3 +186,15 @@ test "a request that's sent again after a crash is saved once, and survives a re
     expect club.names(club.shift(3, 6)) == "ann"
   })
 }
+
+test "a wait that came to nothing doesn't keep someone from the next shift elsewhere"
+    with scenarios {
+  play(() => {
+    (club, lea) = (new_club(), member("lea"))
+    next_elsewhere = new_club().shift(1, 15)
+    book(lea, club.shift(1, 12), :learner)
+    expect refusal(lea, next_elsewhere).contains("overlaps")
+    wait(3h)
+    expect refusal(lea, next_elsewhere) == "accepted"
+  })
+}
