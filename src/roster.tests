@@ -126,3 +126,16 @@ test "the coordinator takes someone off a shift" with scenarios, test_tabs {
     expect tab.texts(css("dialog li p")) == ["bo, recorder"]
   })
 }
+
+test "a shift that has ended shows who was there, and isn't measured against today's cap"
+    with scenarios, test_tabs {
+  play(() => {
+    club = new_club()
+    book(member("ann"), club.shift(2, 6))
+    wait(25h)
+    tab = club.coordinator.open_tab("/roster")
+    tab.click(tuesday_early)
+    expect tab.texts(css("dialog dd")) == ["1", "1", "1"]
+    expect tab.is_visible("This shift has ended.") and not tab.is_visible("Remove ann")
+  })
+}

@@ -124,7 +124,7 @@ fn add_request(edit db: State, nest: Nest, request: Booking, now: Minute) {
   others = bookings.of_member(db, request.member_id, shift.slot - 1)
   if others.any(it => it.shift == shift or it.shift.clashes_with(shift)) { return }
 
-  cap = nest.cap_on(shift.point, slots.day_of(shift.slot))
+  cap = nest.points[shift.point].caps.during(nest.breeding.stage_on(slots.day_of(shift.slot)))
   if rota.obstacle(bookings.confirmed_around(db, shift), cap, request.place()) is none {
     db.bookings.insert(request.key(), Booking { ..request, standing: :confirmed })
   } else if 0 < shift.slot - slots.current(now) <= 4 * slots.slots_per_day {

@@ -39,7 +39,7 @@ pub type Options = choose(List<Choice>) | withdraw(Entry) | nothing(reason: Text
 
 pub data Sheet {
   place_name: Text,
-  cap: Int,
+  cap: Int?,  // none once the shift has ended, since the cap may have changed since
   at_start: Int,  // how many people are there at the handover
   at_end: Int,
   entries: List<Entry>,
@@ -65,7 +65,7 @@ export query sheet(user: User, db: State, now: Now, shift: Shift) -> Sheet {
   nearby = bookings.confirmed_around(db, shift)
   Sheet {
     place_name: db.place_name(shift),
-    cap: nest.cap_on(shift.point, slots.day_of(shift.slot)),
+    cap: if is_coming { nest.cap(shift.point) } else { none },
     at_start: rota.at_handover(nearby, shift.slot),
     at_end: rota.at_handover(nearby, shift.slot + 1),
     entries: entries(db, shift),

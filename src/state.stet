@@ -1,6 +1,5 @@
 // What the server saves, and the rules that it follows. Rows are held in memory, and each change is
 // synced to a log on disk before the reply is sent.
-import time { Date }
 import server/members
 import server/private_rows { Private }
 import server/saved_state
@@ -29,10 +28,6 @@ pub data Nest {
 // The cap on a watch point's coming shifts. Nobody may be at one that doesn't exist.
 pub fn Nest.cap(self, point: Int) -> Cap {
   @points.get(point)?.caps.during(@breeding.stage()) else 0
-}
-
-pub fn Nest.cap_on(self, point: Int, day: Date) -> Cap {
-  @points[point].caps.during(@breeding.stage_on(day))
 }
 
 pub type DirectionsText = Text

@@ -25,12 +25,9 @@ pub view ShiftDialog(shift: Shift, on.close) {
       </header>
       if @sheet is some(sheet) {
         <dl class="figures">
-          <div><dt>"Handover in"</dt><dd>"{sheet.at_start} of {sheet.cap}"</dd></div>
-          <div>
-            <dt>"On the shift"</dt>
-            <dd>"{sheet.entries.count(it => it.is_confirmed)} of {sheet.cap}"</dd>
-          </div>
-          <div><dt>"Handover out"</dt><dd>"{sheet.at_end} of {sheet.cap}"</dd></div>
+          <Headcount label="Handover in" people={sheet.at_start} cap={sheet.cap}/>
+          <Headcount label="On the shift" people={sheet.entries.count(it => it.is_confirmed)} cap={sheet.cap}/>
+          <Headcount label="Handover out" people={sheet.at_end} cap={sheet.cap}/>
         </dl>
         <Names
           title="Confirmed"
@@ -50,6 +47,13 @@ pub view ShiftDialog(shift: Shift, on.close) {
       }
     </div>
   </dialog.Dialog>
+}
+
+view Headcount(label: Str, people: Int, cap: Int?) {
+  <div>
+    <dt>{label}</dt>
+    <dd>if cap is some(limit) { "{people} of {limit}" } else { "{people}" }</dd>
+  </div>
 }
 
 view Names(title: Str, sheet: Sheet, entries: [Entry]) {
