@@ -2,6 +2,8 @@ import test_tabs { css }
 import server/scenarios { TestClient, wait }
 import ./briefings
 import ./main { play }
+import ./nests { hide }
+import ./revisions { revise }
 import ./shifts { book, member, new_club }
 
 pub fn leave_note(client: TestClient, shift: Shift, text: NoteText) {
@@ -73,5 +75,20 @@ test "only the coordinator reads the log, or removes someone's note" with scenar
     tab.click("Remove ann's note")
     tab.click("Remove note")
     expect bo.send(Server.briefings.mine())[0].notes.is_empty()
+  })
+}
+
+test "each watch point has its own last note" with scenarios {
+  play(() => {
+    (club, ann, bo, cy) = (new_club(), member("ann"), member("bo"), member("cy"))
+    _ = revise(club, :point(1, hide))
+    book(ann, club.shift(1, 12))
+    book(bo, club.shift(1, 15, point: 1))
+    for point in 0..2 { book(cy, club.shift(8 + point, 6, point)) }
+    wait(7h)
+    leave_note(ann, club.shift(1, 12), "First hide")
+    leave_note(bo, club.shift(1, 15, point: 1), "Second hide")
+    expect cy.send(Server.briefings.mine()).map(it => it.notes[0].text)
+      == ["First hide", "Second hide"]
   })
 }

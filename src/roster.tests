@@ -1,6 +1,9 @@
 import test_tabs { BrowserTab, css }
 import server/scenarios { becomes_true, wait }
+import ../share/nest { Caps, Details, WatchPoint }
 import ./main { play }
+import ./nests { alder, hide, march }
+import ./revisions { revise }
 import ./shifts { book, member, new_club }
 
 // The line under each of a day's shifts, where Monday is 1.
@@ -137,5 +140,28 @@ test "a shift that has ended shows who was there, and isn't measured against tod
     tab.click(tuesday_early)
     expect tab.texts(css("dialog dd")) == ["1", "1", "1"]
     expect tab.is_visible("This shift has ended.") and not tab.is_visible("Remove ann")
+  })
+}
+
+test "the roster opens at a nest that's still watched, and moves between nests and watch points"
+    with scenarios, test_tabs {
+  play(() => {
+    _ = revise(new_club(), :details(Details { ..alder, name: "Birch", last_day: march(1) }))
+    (club, ann) = (new_club(), member("ann"))
+    _ = revise(club, :point(1, WatchPoint {
+      name: "Gate",
+      caps: Caps { ..hide.caps, courtship: 1 },
+    }))
+
+    book(ann, club.shift(3, 6, point: 1))
+    wait(24h)
+
+    tab = ann.open_tab("/roster")
+    expect tab.texts(css("[aria-selected=true]")) == ["Alder"] and tab.count(css(".name")) == 0
+    tab.click("Gate")
+    expect tab.texts(css(".name")) == ["ann"]
+    expect tab.texts(css(".cap")) == ["At most 1 person at once, handovers included"]
+    tab.click("Birch")
+    expect summaries(tab, 1)[0] == "Nobody" and summaries(tab, 2)[0] == "Out of season"
   })
 }
