@@ -28,7 +28,9 @@ pub fn Booking.turn(self) -> Int {
 }
 
 // Nobody is called from the waiting list of a shift that has begun.
-pub fn Booking.has_lapsed(self, now: Minute) -> Bool { not @is_confirmed() and slots.has_begun(@shift.slot, now) }
+pub fn Booking.has_lapsed(self, now: Minute) -> Bool {
+  not @is_confirmed() and slots.has_begun(@shift.slot, now)
+}
 
 pub fn Booking.place(self) -> Place {
   Place { member_id: @member_id, slot: @shift.slot, duty: @duty, ticket: @ticket }
@@ -42,7 +44,9 @@ pub Indexes is store.Indexes<Key, Booking> {
   }
 }
 
-pub fn at_nest(db: State, nest_id: Str) -> List<Booking> { db.bookings.all().under(nest_id).values() }
+pub fn at_nest(db: State, nest_id: Str) -> List<Booking> {
+  db.bookings.all().under(nest_id).values()
+}
 
 // A nest's bookings in the slots from `first` through `last`.
 pub fn between(db: State, nest_id: Str, first: Int, last: Int) -> List<Booking> {

@@ -39,7 +39,7 @@ pub type Options = choose(List<Choice>) | withdraw(Entry) | nothing(reason: Text
 
 pub data Sheet {
   place_name: Text,
-  cap: Int?,  // none once the shift has ended, since the cap may have changed since
+  cap: Int?,      // none once the shift has ended, since the cap may have changed since
   at_start: Int,  // how many people are there at the handover
   at_end: Int,
   entries: List<Entry>,

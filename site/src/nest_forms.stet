@@ -27,7 +27,9 @@ pub view NewNestDialog(on.close) {
 pub view DetailsDialog(nest: ShownNest, on.close) {
   var review: Review? = none
 
-  fn propose(details: Details) { @review = Review("Change the watch at {nest.details.name}", nest, :details(details)) }
+  fn propose(details: Details) {
+    @review = Review("Change the watch at {nest.details.name}", nest, :details(details))
+  }
 
   <dialog.AlertDialog class="roomy" aria-label="Details" on.close={on.close()}>
     <form on.submit={propose(form)} data-never-store="">
@@ -39,7 +41,9 @@ pub view DetailsDialog(nest: ShownNest, on.close) {
       <Buttons label="Review…" on.cancel={on.close()}/>
     </form>
   </dialog.AlertDialog>
-  if @review is some(review) { <ReviewDialog review={review} on.close={@review = none} on.confirm={on.close()}/> }
+  if @review is some(review) {
+    <ReviewDialog review={review} on.close={@review = none} on.confirm={on.close()}/>
+  }
 }
 
 // A `position` just past the nest's last watch point adds one.
@@ -47,7 +51,9 @@ pub view PointDialog(nest: ShownNest, position: Int, on.close) {
   var review: Review? = none
   live saved = nest.points.get(position)
 
-  fn propose(point: WatchPoint) { @review = Review("Set the caps for {point.name}", nest, :point(position, point)) }
+  fn propose(point: WatchPoint) {
+    @review = Review("Set the caps for {point.name}", nest, :point(position, point))
+  }
 
   <dialog.AlertDialog class="roomy" aria-label="Caps" on.close={on.close()}>
     <form on.submit={propose(form)} data-never-store="">
@@ -56,7 +62,9 @@ pub view PointDialog(nest: ShownNest, position: Int, on.close) {
       <Buttons label="Review…" on.cancel={on.close()}/>
     </form>
   </dialog.AlertDialog>
-  if @review is some(review) { <ReviewDialog review={review} on.close={@review = none} on.confirm={on.close()}/> }
+  if @review is some(review) {
+    <ReviewDialog review={review} on.close={@review = none} on.confirm={on.close()}/>
+  }
 }
 
 view Buttons(label: Str, on.cancel) {

@@ -30,12 +30,18 @@ pub view DirectionsEditor(nest_id: Str, current: Current) {
           <textarea rows="5" value={edit @draft}></textarea>
         </label>
       </div>
-      <small class="muted">"A confirmed watcher sees these from the day before their shift until it ends."</small>
+      <small class="muted">
+        "A confirmed watcher sees these from the day before their shift until it ends."
+      </small>
       <div><button>"Save directions"</button></div>
     </form>
     <h3>"Who can read them now"</h3>
     <p id="readers">
-      if current.readers.is_empty() { "Only the coordinator." } else { "{current.readers.join(", ")}." }
+      if current.readers.is_empty() {
+        "Only the coordinator."
+      } else {
+        "{current.readers.join(", ")}."
+      }
     </p>
     if not current.dropouts.is_empty() {
       <h3>"Who had them, and then withdrew or was stood down"</h3>
@@ -65,7 +71,11 @@ view LoggedNote(note: ShownNote, point_name: Str) {
       class="small ghost"
       aria-label="Remove {note.author}'s note"
       on.click={
-        if await dialog.confirm("Remove {note.author}'s note?", accept: "Remove note", is_destructive: true) {
+        if await dialog.confirm(
+          "Remove {note.author}'s note?",
+          accept: "Remove note",
+          is_destructive: true,
+        ) {
           await Server.notes.remove(@decision.seen)
         }
       }

@@ -36,7 +36,9 @@ view NestScreen(id: Text) at "/nests/{id}" in Office {
     <NoteLog nest={@nest} log={@log}/>
   </div>
   <div><RemoveButton nest={@nest}/></div>
-  if @editing is some(as_it_was) { <DetailsDialog nest={as_it_was} on.close={@editing = none}/> }
+  if @editing is some(as_it_was) {
+    <DetailsDialog nest={as_it_was} on.close={@editing = none}/>
+  }
 }
 
 view RemoveButton(nest: ShownNest) {
@@ -44,7 +46,12 @@ view RemoveButton(nest: ShownNest) {
 
   fn remove() {
     detail = "Its directions, notes and past shifts go with it, and can't be brought back."
-    if await dialog.confirm("Remove {nest.details.name}?", detail: detail, accept: "Remove nest", is_destructive: true) {
+    if await dialog.confirm(
+      "Remove {nest.details.name}?",
+      detail: detail,
+      accept: "Remove nest",
+      is_destructive: true,
+    ) {
       await Server.nests.remove(@decision.seen)
       router.replace("/nests")
     }

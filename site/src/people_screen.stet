@@ -1,6 +1,6 @@
 // The coordinator's list of members.
-import extra/data_table { DataTable }
 import fields
+import extra/data_table { DataTable }
 import widgets/dialog
 import widgets/toasts
 import ../../src/people { Person }
@@ -18,17 +18,23 @@ fn Line.new(person: Person) -> Line {
     name: person.name,
     email: person.email,
     role: title(person.role, person.is_warden),
-    account: if person.is_disabled { "Disabled" } else if person.is_invited { "Invited" } else { "Active" },
+    account: if person.is_disabled {
+      "Disabled"
+    } else if person.is_invited {
+      "Invited"
+    } else {
+      "Active"
+    },
     past: person.past_shifts,
     coming: person.coming_shifts,
   }
 }
 
 table title(role: Role, is_warden: Bool) -> Str {
-  :coordinator | true => "Coordinator and warden"
+  :coordinator | true  => "Coordinator and warden"
   :coordinator | false => "Coordinator"
-  :member | true => "Approved warden"
-  :member | false => "Member"
+  :member      | true  => "Approved warden"
+  :member      | false => "Member"
 }
 
 view PeopleScreen() at "/people" in Office {
@@ -50,7 +56,9 @@ view PeopleScreen() at "/people" in Office {
   <header>
     <hgroup>
       <h1>"Members"</h1>
-      <p>"Any member can take a shift, and so learn the way to a nest. Invite only people you trust."</p>
+      <p>
+        "Any member can take a shift, and so learn the way to a nest. Invite only people you trust."
+      </p>
     </hgroup>
     <button class="primary" on.click={@is_inviting = true}>"Invite someone"</button>
   </header>
@@ -84,7 +92,9 @@ view InviteDialog(on.close) {
           for role in Role.all { <option value={role}>{role.name}</option> }
         </select>
       </label>
-      <small class="muted">"A coordinator sees all directions, and can demote or disable you."</small>
+      <small class="muted">
+        "A coordinator sees all directions, and can demote or disable you."
+      </small>
       <footer>
         <button type="button" on.click={on.close()}>"Cancel"</button>
         <button class="primary">"Invite"</button>

@@ -35,7 +35,8 @@ fn is_sure(question: Str, detail: Str) -> Bool {
 action toggle_warden(person: Person) {
   queue if running
 
-  detail = "They keep their coming shifts as a recorder. A learner left without a warden is stood down."
+  detail =
+    "They keep their coming shifts as a recorder. A learner left without a warden is stood down."
   if person.is_warden and not await is_sure("End {person.name}'s approval?", detail) { return }
   await Server.people.set_warden(person.id, not person.is_warden)
 }
@@ -68,5 +69,7 @@ action invite_again(person: Person) {
 action withdraw(person: Person) {
   queue if running
 
-  if await is_sure("Withdraw {person.name}'s invitation?", loses_places) { await Server.people.withdraw(person.id) }
+  if await is_sure("Withdraw {person.name}'s invitation?", loses_places) {
+    await Server.people.withdraw(person.id)
+  }
 }

@@ -121,7 +121,9 @@ view AffectedTable(affected: [Affected]) {
   <data_table.Table table={@table} label="Who would be affected">
     view cell(line, field) {
       if field == "outcome" {
-        <span class="status" class.success={line.is_gain} class.danger={not line.is_gain}>{line.outcome}</span>
+        <span class="status" class.success={line.is_gain} class.danger={not line.is_gain}>
+          {line.outcome}
+        </span>
       } else {
         "{@table.cell_text(line, field)}"
       }

@@ -19,7 +19,12 @@ pub view SeasonChart(nest: ShownNest, periods: [Period], today: Date) {
       <StageBand nest={nest} days={@days}/>
       <div class="days" class.long={@days.size > 140}>
         for i, day in @days key day {
-          <DayColumn nest_id={nest.id} day={day} today={today} periods={periods[i * @rows.size..(i + 1) * @rows.size]}/>
+          <DayColumn
+            nest_id={nest.id}
+            day={day}
+            today={today}
+            periods={periods[i * @rows.size..(i + 1) * @rows.size]}
+          />
         }
       </div>
     </div>
@@ -30,7 +35,9 @@ view StageBand(nest: ShownNest, days: [Date]) {
   <div class="band">
     for stage in Stage.all {
       length = days.count(day => nest.breeding.stage_on(day) == stage)
-      if length > 0 { <span class="stage stage-{stage.name}" style.flex-grow="{length}">{stage.label}</span> }
+      if length > 0 {
+        <span class="stage stage-{stage.name}" style.flex-grow="{length}">{stage.label}</span>
+      }
     }
   </div>
 }
@@ -41,7 +48,14 @@ view DayColumn(nest_id: Str, day: Date, today: Date, periods: [Period]) {
   live distance = time.days_between(today, day).abs()
   live summary: Text = "{wording.day(day)}: {@hours} hours unguarded"
 
-  <a class="day" class.today={day == today} href={roster_screen.address(nest_id, 0, day)} tabindex="-1" aria-label={@summary} data-tip={@summary}>
+  <a
+    class="day"
+    class.today={day == today}
+    href={roster_screen.address(nest_id, 0, day)}
+    tabindex="-1"
+    aria-label={@summary}
+    data-tip={@summary}
+  >
     for period in periods { <span class="period cover-{period.cover.name}"></span> }
     if day == today {
       <small>"Today"</small>

@@ -1,6 +1,6 @@
 // The coordinator's season chart, and the gaps in the coming week.
-import extra/data_table { DataTable }
 import fields
+import extra/data_table { DataTable }
 import widgets/tooltips
 import ../../share/slots { Slot }
 import ../../share/wording
@@ -47,7 +47,10 @@ view ChartHeading(chart: NestChart) {
     </hgroup>
     <dl class="figures end">
       <div><dt>"Unguarded so far"</dt><dd>"{@hours.so_far.with_commas()} h"</dd></div>
-      <div><dt>"In the next 7 days"</dt><dd class.danger={@hours.next_week > 0}>"{@hours.next_week} h"</dd></div>
+      <div>
+        <dt>"In the next 7 days"</dt>
+        <dd class.danger={@hours.next_week > 0}>"{@hours.next_week} h"</dd>
+      </div>
       <div><dt>"After that"</dt><dd>"{@hours.later.with_commas()} h"</dd></div>
     </dl>
   </header>
@@ -65,6 +68,7 @@ view GapTable(gaps: [Gap]) {
     nest: gap.nest_name,
     why: explain(gap.reason),
   })
+
   live columns = [
     data_table.column("from", "From", has_data: false),
     data_table.column("nest", "Nest", filter: true),
@@ -76,7 +80,9 @@ view GapTable(gaps: [Gap]) {
   <DataTable table={@table} label="Gaps" empty="Every hour of the next seven days is guarded.">
     view cell(line, field) {
       if field == "from" {
-        <a href={roster_screen.address(line.nest_id, 0, slots.day_of(line.first))}>{wording.minute(slots.start(line.first))}</a>
+        <a href={roster_screen.address(line.nest_id, 0, slots.day_of(line.first))}>
+          {wording.minute(slots.start(line.first))}
+        </a>
       } else {
         "{@table.cell_text(line, field)}"
       }
@@ -85,8 +91,8 @@ view GapTable(gaps: [Gap]) {
 }
 
 table explain(reason: Reason) -> Str {
-  :under_way => "Nobody is there now"
+  :under_way     => "Nobody is there now"
   :needs_watcher => "Needs a watcher"
-  :crowded_out => "No room at the handover"
-  :closed => "Every watch point is closed"
+  :crowded_out   => "No room at the handover"
+  :closed        => "Every watch point is closed"
 }

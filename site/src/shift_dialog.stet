@@ -26,7 +26,11 @@ pub view ShiftDialog(shift: Shift, on.close) {
       if @sheet is some(sheet) {
         <dl class="figures">
           <Headcount label="Handover in" people={sheet.at_start} cap={sheet.cap}/>
-          <Headcount label="On the shift" people={sheet.entries.count(it => it.is_confirmed)} cap={sheet.cap}/>
+          <Headcount
+            label="On the shift"
+            people={sheet.entries.count(it => it.is_confirmed)}
+            cap={sheet.cap}
+          />
           <Headcount label="Handover out" people={sheet.at_end} cap={sheet.cap}/>
         </dl>
         <Names
@@ -52,7 +56,9 @@ pub view ShiftDialog(shift: Shift, on.close) {
 view Headcount(label: Str, people: Int, cap: Int?) {
   <div>
     <dt>{label}</dt>
-    <dd>if cap is some(limit) { "{people} of {limit}" } else { "{people}" }</dd>
+    <dd>
+      if cap is some(limit) { "{people} of {limit}" } else { "{people}" }
+    </dd>
   </div>
 }
 

@@ -35,7 +35,9 @@ pub view Stages(nest: ShownNest, today: Date) {
       }
       if nest.breeding.stage() is not :courtship {
         label: Text = "Take back {nest.breeding.stage().event}"
-        <button class="ghost" on.click={@review = Review(label, nest, :previous_stage)}>"{label}…"</button>
+        <button class="ghost" on.click={@review = Review(label, nest, :previous_stage)}>
+          "{label}…"
+        </button>
       }
     </div>
   </section>
