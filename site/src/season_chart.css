@@ -29,6 +29,6 @@
 }
 
 .period, .swatch { print-color-adjust: exact }
-.cover-warden { background: var(--warden) }
-.cover-no_warden { background: light-dark(#6fa784, #3f7558) }
-.cover-unguarded { background: light-dark(#f7cf8f, #6b4410) }
+.cover-warden { background: light-dark(#24543c, #25573f) }
+.cover-no_warden { background: light-dark(#6fa784, #4c8a67) }
+.cover-unguarded { background: light-dark(#f7cf8f, #dfae62) }
