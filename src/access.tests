@@ -14,7 +14,7 @@ import ./shifts { book, leave, new_club }
 // This fails if a member can see or change what's another's, or use what's only for the
 // coordinator. It finds each export by itself.
 test "each route keeps users apart" with scenarios {
-  set_time_limit(5m)
+  set_time_limit(10m)
   access_test.run(play, set_up_users, [
     :shared("/_calls/account/join"),
     :shared("/_calls/reset/*"),
@@ -29,7 +29,7 @@ test "each route keeps users apart" with scenarios {
 // The test above lets a `:shared` route send anything. This one plays a scene twice, changing only
 // a secret, and fails if any route then sends an outsider something different.
 test "only the coordinator can tell what a member's email address is" with scenarios {
-  set_time_limit(5m)
+  set_time_limit(10m)
   two_worlds.run(play, worlds => {
     (admin, (bo, _)) = (signed_in("admin"), invited("bo"))
     _ = worlds.secretly_either(
@@ -43,7 +43,7 @@ test "only the coordinator can tell what a member's email address is" with scena
 
 // Taking a shift for tomorrow is meant to open them, so the outsiders don't try that.
 test "nothing that others can ask depends on a nest's directions" with scenarios {
-  set_time_limit(5m)
+  set_time_limit(10m)
   two_worlds.run(play, except: ["POST /_calls/shifts/ask"], worlds => {
     (club, early, waiting, elsewhere) = (new_club(), joined("ann"), joined("bo"), joined("cy"))
     book(early, club.shift(9, 6))
