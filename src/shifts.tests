@@ -3,7 +3,9 @@ import server/scenarios { TestClient, kill, start, wait }
 import ./account { signed_in }
 import ./main { play }
 import ./nests { add_nest, march }
+import ./notices
 import ./people { invited }
+import ./revisions { revise }
 
 // A club with one nest, whose hide has room for 3 now, 2 on eggs and 4 with chicks.
 pub data Club { coordinator: TestClient, nest_id: Text }
@@ -95,6 +97,33 @@ test "a learner waits for a warden, and returns to the head of the list without 
     expect club.names(shift) == "wen ann lea (bo) (cy) (di)"
     leave(wen, shift)
     expect club.names(shift) == "ann bo cy (lea) (di)"
+  })
+}
+
+test "a learner keeps their place beside a waiting warden only if there's still room by then"
+    with scenarios {
+  play(() => {
+    club = new_club()
+    _ = revise(club, :next_stage(march(1)))  // The cap is now 2.
+    (wen, wil, lea, rae) = (club.warden("wen"), club.warden("wil"), member("lea"), member("rae"))
+    shift = club.shift(3, 6)
+    book(wen, shift, :warden)
+    book(lea, shift, :learner)
+    is_recorder_first = each(true, false)
+    if is_recorder_first { book(rae, shift) }
+    book(wil, shift, :warden)
+    if not is_recorder_first { book(rae, shift) }
+    book(member("sam"), shift)
+
+    leave(wen, shift)
+    told = lea.send(Server.notices.mine()).map(it => it.news)
+    if is_recorder_first {
+      expect club.names(shift) == "wil rae (lea) (sam)" and told == [:stood_down]
+      leave(rae, shift)
+      expect club.names(shift) == "wil lea (sam)"
+    } else {
+      expect club.names(shift) == "wil lea (rae) (sam)" and told.is_empty()
+    }
   })
 }
 
