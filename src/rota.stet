@@ -1,5 +1,7 @@
 // Decides who is confirmed at one watch point, and who waits. Every change to the roster, from one
 // person's request to a new stage, ends with a call to `settle`.
+part rota_proofs
+
 import ../share/duty { Duty }
 import ../share/nest { Cap }
 import ../share/slots { Slot }
@@ -47,13 +49,21 @@ fn headcount(outgoing: [Place], incoming: [Place]) -> Int {
 pub type Obstacle = full | full_at_start | full_at_end | no_warden
 
 pub fn obstacle(confirmed: [Place], cap: Cap, place: Place) -> Obstacle? {
-  spec has_warden = any other in confirmed { other.slot == place.slot and other.duty == :warden }
-  claim (result is none)
-    == (has_room(confirmed, cap, place) and (place.duty != :learner or has_warden))
+  claim (result is none) == can_join(confirmed, cap, place)
 
   if crowding(confirmed, cap, place) is some(found) { return found }
   is_accompanied = confirmed.any(it => it.slot == place.slot and it.duty == :warden)
   if place.duty == :learner and not is_accompanied { :no_warden } else { none }
+}
+
+spec fn can_join(confirmed: [Place], cap: Cap, place: Place) -> Bool {
+  opaque
+
+  has_room(confirmed, cap, place) and (place.duty != :learner or has_warden(confirmed, place.slot))
+}
+
+spec fn has_warden(places: [Place], slot: Int) -> Bool {
+  any place in places { place.slot == slot and place.duty == :warden }
 }
 
 spec fn has_room(confirmed: [Place], cap: Cap, place: Place) -> Bool {
@@ -87,6 +97,12 @@ pub fn settle(cap: Cap, confirmed: [Place], waiting: [Place]) -> Rota {
   // Nobody is left waiting who could be confirmed.
   claim every place in result.waiting { obstacle(result.confirmed, cap, place) is not none }
 
+  // Those who lose a place go to the head of the list, and the others keep their order.
+  claim is_in_turn(result.waiting, confirmed, waiting)
+
+  // Nobody is confirmed while someone ahead of them could have been.
+  claim were_called_in_turn(result.confirmed, result.waiting, cap, confirmed, waiting)
+
   in_order = confirmed.sorted_by(place => order_of_keeping(confirmed, place))
   var rota = Rota { cap }
   for done, place in in_order {
@@ -95,14 +111,47 @@ pub fn settle(cap: Cap, confirmed: [Place], waiting: [Place]) -> Rota {
     rota.add(place)
   }
 
+  prove every place in rota.confirmed { confirmed.has(place) }
+  prove every place in rota.waiting { confirmed.has(place) }
+
   // This starts again from the head each time, since a warden makes way for a learner ahead of
   // them.
   rota.waiting.extend(waiting)
   while rota.confirm_next() {
     invariant is_permutation(rota.confirmed + rota.waiting, confirmed + waiting)
+    invariant is_in_turn(rota.waiting, confirmed, waiting)
+    invariant were_called_in_turn(rota.confirmed, rota.waiting, cap, confirmed, waiting)
   }
 
   rota
+}
+
+// Whether `first` may go before `second`, as they were already confirmed or had waited longer.
+spec fn has_priority(first: Place, second: Place, confirmed: [Place], waiting: [Place]) -> Bool {
+  confirmed.has(first) or any j in 0..waiting.size {
+    waiting[j] == second and any i in 0..j { waiting[i] == first }
+  }
+}
+
+spec fn is_in_turn(queue: [Place], confirmed: [Place], waiting: [Place]) -> Bool {
+  every j in 0..queue.size {
+    every i in 0..j { has_priority(queue[i], queue[j], confirmed, waiting) }
+  }
+}
+
+// `called` is in the order in which they were given their places.
+spec fn were_called_in_turn(
+  called: [Place],
+  left: [Place],
+  cap: Cap,
+  confirmed: [Place],
+  waiting: [Place],
+) -> Bool {
+  every k in 0..called.size {
+    every passed in called[k + 1..] + left {
+      if can_join(called[..k], cap, passed) { has_priority(called[k], passed, confirmed, waiting) }
+    }
+  }
 }
 
 fn Rota.fits(self, place: Place) -> Bool { obstacle(@confirmed, @cap, place) is none }

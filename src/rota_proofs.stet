@@ -1,0 +1,99 @@
+// What follows from `settle`'s claims for the people on the roster. None of this is ever run.
+part of rota
+
+pub spec fn are_listed_once(places: [Place]) -> Bool {
+  places.all_distinct(place => (place.member_id, place.slot))
+}
+
+// A learner with no confirmed warden ends up ahead of everyone who was already waiting, unless a
+// warden comes off the list while there's still room for both of them.
+pub proof fn learner_returns_to_the_head(
+  cap: Cap,
+  confirmed: [Place],
+  waiting: [Place],
+  learner: Place,
+) {
+  require are_listed_once(confirmed + waiting)
+  require confirmed.has(learner)
+    and learner.duty == :learner
+    and not has_warden(confirmed, learner.slot)
+  claim if settle(cap, confirmed, waiting) returns rota {
+    if rota.confirmed.has(learner) {
+      any other in waiting {
+        other.slot == learner.slot and other.duty == :warden and rota.confirmed.has(other)
+      }
+    } else {
+      any turn in 0..rota.waiting.size {
+        rota.waiting[turn] == learner
+          and every ahead in rota.waiting[..turn] { not waiting.has(ahead) }
+      }
+    }
+  }
+}
+
+// While the cap has room for all who are confirmed, nobody loses a place, whoever is waiting. The
+// one exception is a learner with no warden.
+pub proof fn nobody_is_displaced(cap: Cap, confirmed: [Place], waiting: [Place]) {
+  require are_listed_once(confirmed + waiting)
+  require every slot: Int { people_at_handover(confirmed, slot) <= cap }
+  claim if settle(cap, confirmed, waiting) returns rota {
+    every place in confirmed {
+      rota.confirmed.has(place)
+        or (place.duty == :learner and not has_warden(confirmed, place.slot))
+    }
+  }
+
+  if settle(cap, confirmed, waiting) returns rota {
+    // Look at the moment before the first newcomer was called.
+    first_new =
+      rota.confirmed.find_where(place => not confirmed.has(place)) else rota.confirmed.size
+    kept = rota.confirmed[..first_new]
+    prove are_listed_once(rota.confirmed + rota.waiting)
+    prove every place in confirmed { kept.has(place) or not can_join(kept, cap, place) }
+    prove every place in confirmed {
+      if not kept.has(place) { has_room(kept, cap, place) }
+    } by {
+      fewer_places_are_fewer_people(kept + [place], confirmed, place.slot)
+      fewer_places_are_fewer_people(kept + [place], confirmed, place.slot + 1)
+    }
+  }
+}
+
+// Those who are there as `slot` begins.
+spec fn names_at_handover(places: [Place], slot: Int) -> [Text] {
+  claim result.size == people_at_handover(places, slot)
+  claim every place in places {
+    if slot - 1 <= place.slot <= slot { result.has(place.member_id) }
+  }
+
+  claim every name in result {
+    any place in places { place.member_id == name and slot - 1 <= place.slot <= slot }
+  }
+
+  claim if are_listed_once(places) { result.all_distinct(name => name) }
+
+  incoming = places.filter(place => place.slot == slot)
+  outgoing = places.filter(place => place.slot + 1 == slot)
+  leaving = outgoing.filter(place => not incoming.any(it => it.member_id == place.member_id))
+  there = incoming + leaving
+  prove every place in outgoing {
+    any it in there { it.member_id == place.member_id }
+  }
+
+  prove every place in incoming {
+    any it in there { it.member_id == place.member_id }
+  }
+
+  prove every place in there { there.map(it => it.member_id).has(place.member_id) }
+  prove if are_listed_once(places) { incoming.all_distinct(place => place.member_id) }
+  prove if are_listed_once(places) { leaving.all_distinct(place => place.member_id) }
+  prove if are_listed_once(places) { there.all_distinct(place => place.member_id) }
+  there.map(place => place.member_id)
+}
+
+proof fn fewer_places_are_fewer_people(few: [Place], all: [Place], slot: Int) {
+  require are_listed_once(few) and every place in few { all.has(place) }
+  claim people_at_handover(few, slot) <= people_at_handover(all, slot)
+
+  pigeonhole(names_at_handover(few, slot), name => name, names_at_handover(all, slot))
+}
