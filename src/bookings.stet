@@ -4,6 +4,7 @@ import ../share/duty { Duty }
 import ../share/shift { Shift }
 import ../share/slots { Minute, Slot }
 import ./rota { Place }
+import ./safety
 import ./state { State }
 
 // `turn` orders the whole watch point's queue, lowest first.
@@ -36,6 +37,8 @@ pub fn Booking.place(self) -> Place {
   Place { member_id: @member_id, slot: @shift.slot, duty: @duty, ticket: @ticket }
 }
 
+pub type Bookings = store.Table<Key, Booking, store.InMemory, Indexes>
+
 pub data Indexes { member: store.Index<(Text, Int)> }
 
 pub Indexes is store.Indexes<Key, Booking> {
@@ -55,7 +58,38 @@ pub fn between(db: State, nest_id: Str, first: Int, last: Int) -> List<Booking> 
 
 // A nest's bookings for the shifts that haven't ended.
 pub fn coming(db: State, nest_id: Str, now: Minute) -> List<Booking> {
-  db.bookings.all().under(nest_id).from((nest_id, slots.first_coming(now))).values()
+  claim if safety.are_filed(db.bookings) {
+    safety.are_all_coming(result, db.bookings, nest_id, now) and result.all_distinct(it => it.key())
+  }
+
+  first = slots.first_coming(now)
+  prove every key: Key {
+    if key.0 == nest_id { first_key(nest_id, first).follows(key) == (key.1 < first) }
+  } by {
+    keys_go_by_slot(nest_id, first, key)
+  }
+
+  prove every slot: Slot { (slot >= first) == (now < slot * 180 + 195) }
+
+  rows = db.bookings.all().under(nest_id).from(first_key(nest_id, first)).to_list()
+  prove every (key, it) in rows {
+    key.0 == nest_id and key.1 >= first and db.bookings.row(key) == it
+  }
+
+  prove every key: Key {
+    if key.0 == nest_id and key.1 >= first and db.bookings.row(key) is some(it) {
+      rows.has((key, it))
+    }
+  }
+
+  prove rows.all_distinct(row => row.0)
+  rows.map(((_, booking)) => copy booking)
+}
+
+fn first_key(nest_id: Str, slot: Int) -> store.Prefix<Key> { (nest_id, slot) }
+
+proof fn keys_go_by_slot(nest_id: Str, slot: Int, key: Key) {
+  claim if key.0 == nest_id { first_key(nest_id, slot).follows(key) == (key.1 < slot) }
 }
 
 // Everyone on a shift, with the most senior first and then its waiting list in order.

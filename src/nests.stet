@@ -7,6 +7,7 @@ import ../share/slots
 import ./access
 import ./bookings
 import ./club_clock
+import ./safety
 import ./state { Nest, State }
 
 pub data ShownNest {
@@ -44,13 +45,15 @@ export mutation add(
 }
 
 export mutation remove(_: Staff, edit db: State, now: Now, seen: Seen<ShownNest>) {
-  id = seen.value.id
+  (id, minute) = (seen.value.id, club_clock.at(now))
   seen.check_unchanged(shown(id, access.nest(db, id)))
-  if not bookings.coming(db, id, club_clock.at(now)).is_empty() {
+  if not bookings.coming(db, id, minute).is_empty() {
     fail calls.invalid("People still have shifts here. End its season first, so that they're told.")
   }
 
   _ = db.bookings.remove_range(:under(id))
+  proof safety.emptied_nest_is_safe(db.bookings, old db.bookings, id, minute)
+
   _ = db.notes.remove_range(:under(id))
   _ = db.dropouts.remove_range(:under(id))
   db.directions.remove(id)

@@ -1,37 +1,95 @@
 // Works out a nest's coming shifts after something has changed, and saves the difference. A preview
 // and the change that follows it both use `plan`, so they can't disagree.
+part planning_proofs
+
 import server/backend { Tx }
 import ../share/news { News }
 import ../share/shift { Shift }
 import ../share/slots { Minute }
 import ./access
-import ./bookings { Booking, Standing }
+import ./bookings { Booking, Bookings, Standing }
 import ./club_clock
 import ./notices
-import ./rota { Place }
+import ./rota { Place, Rota }
+import ./safety
 import ./state { Nest, Notice, State }
 
 // Returns all of the nest's coming bookings as they should now be.
 pub fn plan(nest_id: Str, nest: Nest, wanted: [Booking], now: Minute) -> List<Booking> {
+  claim safety.is_plan_safe(result, nest)
+  claim are_from(result, wanted, nest_id)
+  claim if are_listed_once(wanted) { are_listed_once(result) }
+
   var planned = List<Booking>()
   for point in 0..nest.points.size {
-    here = wanted.filter(it => it.shift.point == point and nest.details.is_watched(it.shift.slot))
-    confirmed = here.filter(it => it.is_confirmed()).map(it => it.place())
-    queue =
-      here.filter(it => not it.is_confirmed()).sorted_by(it => it.turn()).map(it => it.place())
+    invariant every it in planned { it.shift.point < point }
+    invariant safety.is_plan_safe(planned, nest)
+    invariant are_from(planned, wanted, nest_id)
+    invariant if are_listed_once(wanted) { are_listed_once(planned) }
 
-    // It's too late to call anyone to a shift that has begun.
-    too_late = queue.filter(it => slots.has_begun(it.slot, now))
-    in_time = queue.filter(it => not slots.has_begun(it.slot, now))
-
-    settled = rota.settle(nest.cap(point), confirmed, in_time)
-    for place in settled.confirmed { planned.push(booking_for(nest_id, point, place, :confirmed)) }
-    for turn, place in settled.waiting + too_late {
-      planned.push(booking_for(nest_id, point, place, :waiting(turn)))
-    }
+    planned.append(plan_point(nest_id, nest, point, wanted, now))
   }
 
   planned
+}
+
+fn plan_point(
+  nest_id: Str,
+  nest: Nest,
+  point: Int,
+  wanted: [Booking],
+  now: Minute,
+) -> List<Booking> {
+  claim every it in result { it.shift.point == point }
+  claim safety.is_plan_safe(result, nest)
+  claim are_from(result, wanted, nest_id)
+  claim if are_listed_once(wanted) { are_listed_once(result) }
+
+  here = wanted.filter(it => it.shift.point == point and nest.details.is_watched(it.shift.slot))
+  (confirmed, queue) = confirmed_and_queue(here)
+
+  // It's too late to call anyone to a shift that has begun.
+  too_late = queue.filter(it => slots.has_begun(it.slot, now))
+  in_time = queue.filter(it => not slots.has_begun(it.slot, now))
+  prove is_permutation(in_time + too_late, queue)
+
+  settled = rota.settle(nest.cap(point), confirmed, in_time)
+  planned = bookings_for(nest_id, point, settled, too_late)
+  prove is_permutation(planned.map(it => it.place()), here.map(it => it.place()))
+  proof same_places_are_same_people(planned, here, wanted, nest_id, point)
+  proof safety.rota_is_safe(settled, planned, nest_id, nest, point)
+  planned
+}
+
+fn confirmed_and_queue(here: [Booking]) -> (List<Place>, List<Place>) {
+  claim is_permutation(result.0 + result.1, here.map(it => it.place()))
+
+  confirmed = here.filter(it => it.is_confirmed())
+  queue = here.filter(it => not it.is_confirmed()).sorted_by(it => it.turn())
+  prove is_permutation(confirmed + queue, here)
+  proof permutation_map(confirmed + queue, here, it => it.place())
+  (confirmed.map(it => it.place()), queue.map(it => it.place()))
+}
+
+fn bookings_for(nest_id: Str, point: Int, settled: Rota, too_late: [Place]) -> List<Booking> {
+  claim result.map(it => it.place()) == settled.confirmed + settled.waiting + too_late
+  claim every i, it in result {
+    it.shift.nest_id == nest_id
+      and it.shift.point == point
+      and it.is_confirmed() == (i < settled.confirmed.size)
+  }
+
+  claim every it in result {
+    if it.is_confirmed() { settled.confirmed.has(it.place()) }
+  }
+
+  claim every place in settled.confirmed {
+    any it in result { it.is_confirmed() and it.place() == place }
+  }
+
+  queue = settled.waiting + too_late
+  settled.confirmed.map(place => booking_for(nest_id, point, place, :confirmed))
+    + List.filled_by(queue.size, turn => booking_for(nest_id, point, queue[turn], :waiting(turn)))
 }
 
 fn booking_for(nest_id: Str, point: Int, place: Place, standing: Standing) -> Booking {
@@ -44,6 +102,12 @@ pub data Move { booking: Booking, news: News }
 
 // Moving up or down a waiting list isn't news, so it's left out.
 pub fn moves(current: [Booking], planned: [Booking]) -> List<Move> {
+  claim every move in result { current.has(move.booking) }
+  claim every booking in current {
+    (any it in planned { it.key() == booking.key() })
+      or result.has(Move { booking, news: :cancelled })
+  }
+
   by_key = Map.of(planned, it => (it.key(), copy it))
   current.filter_map(booking => {
     after = by_key.get(booking.key()) else return some(Move { booking, news: :cancelled })
@@ -76,19 +140,67 @@ pub fn replan(
   current = bookings.coming(db, nest_id, now)
   var wanted = copy current
   change(edit wanted)
-  planned = plan(nest_id, nest, wanted, now)
 
-  made = moves(current, planned)
+  made = carry_out(edit db.bookings, nest_id, nest, current, wanted, now)
   tell_members(edit db, edit tx, made, cause)
   for Move { booking, news } in made {
-    if news is :cancelled { db.bookings.remove(booking.key()) }
     if news is not :made_recorder and access.opens_directions(booking, now) {
       db.dropouts.put((nest_id, booking.member_id), tx.now)
     }
   }
+}
+
+// Replaces the nest's `current` bookings with the plan for those that are `wanted`.
+pub fn carry_out(
+  edit saved: Bookings,
+  nest_id: Str,
+  nest: Nest,
+  current: [Booking],
+  wanted: [Booking],
+  now: Minute,
+) -> List<Move> {
+  claim if may_replace(old saved, nest_id, current, wanted, now) {
+    safety.are_filed(saved)
+      and safety.is_nest_safe(saved, nest_id, nest, now)
+      and safety.differ_only_at_nest(saved, old saved, nest_id)
+  }
+
+  planned = plan(nest_id, nest, wanted, now)
+  made = moves(current, planned)
+  save(edit saved, made, planned)
+  prove if may_replace(old saved, nest_id, current, wanted, now) {
+    safety.is_nest_safe(saved, nest_id, nest, now)
+  } by {
+    prove are_listed_once(wanted)
+    prove every it in planned { safety.is_coming(it, nest_id, now) }
+    prove safety.are_all_coming(planned, saved, nest_id, now)
+    safety.saved_plan_is_safe(planned, saved, nest_id, nest, now)
+  }
+
+  made
+}
+
+fn save(edit saved: Bookings, made: [Move], planned: [Booking]) {
+  claim if are_listed_once(planned) {
+    every it in planned { safety.is_saved(saved, it) }
+  }
+
+  claim every key: bookings.Key {
+    (any it in planned { it.key() == key and saved.row(key) == it })
+      or saved.row(key)
+        == if any it in made { it.news is :cancelled and it.booking.key() == key } {
+          none
+        } else {
+          (old saved).row(key)
+        }
+  }
+
+  for Move { booking, news } in made {
+    if news is :cancelled { saved.remove(booking.key()) }
+  }
 
   for booking in planned {
-    if db.bookings.get(booking.key()) != booking { db.bookings.put(booking.key(), booking) }
+    if saved.get(booking.key()) != booking { saved.put(booking.key(), booking) }
   }
 }
 

@@ -3,14 +3,11 @@
 import server/saved_state { Tx }
 import ../share/slots { Minute }
 import ./bookings { Booking }
-import ./club_clock
 import ./roles { Role }
 import ./state { State }
 
 // Who may add or remove a booking, and when.
-pub fn guard_changes(before: State, after: State, edit tx: Tx) {
-  now = club_clock.at(tx.now)
-
+pub fn guard_changes(before: State, after: State, edit tx: Tx, now: Minute) {
   is_filed =
     after.bookings.all_changes(before.bookings, (key, _, row) => row is none or row?.key() == key)
   tx.guard_rule("a booking is saved under its own shift and member", is_filed)
@@ -45,22 +42,21 @@ fn is_being_loaded(before: State, nest_id: Str, tx: Tx) -> Bool {
 
 fn is_coordinator(tx: Tx) -> Bool { tx.role >= Role.coordinator.rank }
 
-pub fn guard_notes(before: State, after: State, edit tx: Tx) {
+pub fn guard_notes(before: State, after: State, edit tx: Tx, now: Minute) {
   only_watchers = after.notes.all_changes(before.notes, (key, _, new_note) => {
     (nest_id, slot, _, author_id) = key
     if new_note is none { return author_id == tx.user_id or is_coordinator(tx) }
-    was_there = after.bookings.get(key)?.is_confirmed() == true
-      and slot <= slots.current(club_clock.at(tx.now))
+    was_there = after.bookings.get(key)?.is_confirmed() == true and slot <= slots.current(now)
     was_there and (author_id == tx.user_id or is_being_loaded(before, nest_id, tx))
   })
 
   tx.guard_rule("only someone who was on a shift leaves a note about it", only_watchers)
 }
 
-pub fn guard_notices(before: State, after: State, edit tx: Tx) {
+pub fn guard_notices(before: State, after: State, edit tx: Tx, now: Minute) {
   is_told = after.bookings.all_changes(before.bookings, (_, old_row, new_row) => {
     was = old_row else return true
-    if slots.has_ended(was.shift.slot, club_clock.at(tx.now)) { return true }
+    if slots.has_ended(was.shift.slot, now) { return true }
     is_same = new_row?.duty == was.duty and new_row?.is_confirmed() == was.is_confirmed()
     has_notice =
       after.notices.count_under(was.member_id) > before.notices.count_under(was.member_id)
@@ -72,13 +68,12 @@ pub fn guard_notices(before: State, after: State, edit tx: Tx) {
 
 // What has to be true of every coming shift. A club has few enough of those to look at them all
 // whenever a booking, a nest or an approval changes.
-pub fn guard_coming_shifts(before: State, after: State, edit tx: Tx) {
+pub fn guard_coming_shifts(before: State, after: State, edit tx: Tx, now: Minute) {
   is_unchanged = after.bookings.all_changes(before.bookings, (_, _, _) => false)
     and after.nests.all_changes(before.nests, (_, _, _) => false)
     and after.wardens.all_changes(before.wardens, (_, _, _) => false)
   if is_unchanged { return }
 
-  now = club_clock.at(tx.now)
   for nest_id in Set.of(before.nests.all().keys() + after.nests.all().keys()) {
     for booking in bookings.coming(after, nest_id, now) {
       if not booking.has_lapsed(now) { guard_booking(after, booking, edit tx) }

@@ -97,3 +97,11 @@ proof fn fewer_places_are_fewer_people(few: [Place], all: [Place], slot: Int) {
 
   pigeonhole(names_at_handover(few, slot), name => name, names_at_handover(all, slot))
 }
+
+pub proof fn crowd_is_counted(crowd: [Place], places: [Place], slot: Int) {
+  require crowd.all_distinct(it => it.member_id)
+  require every it in crowd { places.has(it) and slot - 1 <= it.slot <= slot }
+  claim crowd.size <= people_at_handover(places, slot)
+
+  pigeonhole(crowd, it => it.member_id, names_at_handover(places, slot))
+}

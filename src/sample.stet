@@ -13,6 +13,7 @@ import ./bookings { Booking }
 import ./club_clock
 import ./planning
 import ./rota
+import ./safety
 import ./sample_data { SampleNest }
 import ./state { database, Directions, Nest, Note, State }
 
@@ -29,17 +30,21 @@ export mutation load(_: Staff, edit db: State, edit tx: Tx) {
 }
 
 fn add_nest(edit db: State, edit tx: Tx, sample: SampleNest, volunteers: [Volunteer], now: Minute) {
+  claim if safety.is_safe(old db, now) { safety.is_safe(db, now) }
+
   (id, nest) = (tx.new_id(), nest_from(sample, slots.today(now)))
   db.nests.insert(id, nest)
   db.directions.insert(id, Private(id, Directions { text: sample.directions }))
   for request in requests(id, nest, sample.popularity, volunteers, now) {
+    invariant if safety.are_filed(old db.bookings) { safety.are_filed(db.bookings) }
+    invariant safety.differ_only_at_nest(db.bookings, old db.bookings, id)
+
     add_request(edit db, nest, Booking { ..request, ticket: tx.new_id() }, now)
   }
 
-  for booking in planning.plan(id, nest, bookings.coming(db, id, now), now) {
-    db.bookings.put(booking.key(), booking)
-  }
-
+  // Nobody is told of this first plan, since it changes no place that they knew of.
+  asked = bookings.coming(db, id, now)
+  _ = planning.carry_out(edit db.bookings, id, nest, asked, asked, now)
   add_notes(edit db, id, now)
 }
 
@@ -93,6 +98,8 @@ fn requests(
   volunteers: [Volunteer],
   now: Minute,
 ) -> List<Booking> {
+  claim every request in result { request.shift.nest_id == nest_id }
+
   var rng = random.new(popularity), made = List<Booking>()
   for slot in nest.details.all_slots() {
     for point in 0..nest.points.size {

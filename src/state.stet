@@ -9,8 +9,10 @@ import ../share/news { News }
 import ../share/shift { Shift }
 import ../share/slots { Slot }
 import ./bookings { Booking }
+import ./club_clock
 import ./roles { Role }
 import ./roster_rules
+import ./safety
 
 // A form shows the message that follows each `where`.
 pub type UserName = Text
@@ -27,6 +29,14 @@ pub data Nest {
 
 // The cap on a watch point's coming shifts. Nobody may be at one that doesn't exist.
 pub fn Nest.cap(self, point: Int) -> Cap {
+  // The code and the roster's rules all ask this, so only this claim would notice a mistake in it.
+  claim result
+    == if @points.get(point) is some(WatchPoint { caps, .. }) {
+      [caps.courtship, caps.eggs, caps.chicks, caps.fledged][@breeding.days.size]
+    } else {
+      0
+    }
+
   @points.get(point)?.caps.during(@breeding.stage()) else 0
 }
 
@@ -128,9 +138,15 @@ pub State is saved_state.Stored {
     )
     tx.guard_rule("only you dismiss your notices", only_own_notices)
 
-    roster_rules.guard_changes(before, after, edit tx)
-    roster_rules.guard_coming_shifts(before, after, edit tx)
-    roster_rules.guard_notes(before, after, edit tx)
-    roster_rules.guard_notices(before, after, edit tx)
+    // No change can break the cap, or leave a learner without a warden. Only tests skip this proof.
+    now = club_clock.at(tx.now)
+    if not tx.skips_proof {
+      proved require if safety.is_safe(before, now) { safety.is_safe(after, now) }
+    }
+
+    roster_rules.guard_changes(before, after, edit tx, now)
+    roster_rules.guard_coming_shifts(before, after, edit tx, now)
+    roster_rules.guard_notes(before, after, edit tx, now)
+    roster_rules.guard_notices(before, after, edit tx, now)
   }
 }
