@@ -16,9 +16,15 @@ import ./state { Nest, Notice, State }
 
 // Returns all of the nest's coming bookings as they should now be.
 pub fn plan(nest_id: Str, nest: Nest, wanted: [Booking], now: Minute) -> List<Booking> {
+  // It keeps the caps, and gives each confirmed learner a warden.
   claim safety.is_plan_safe(result, nest)
+
+  // Nobody is added or listed twice.
   claim are_from(result, wanted, nest_id)
   claim if are_listed_once(wanted) { are_listed_once(result) }
+
+  // Those who lose a place go to the head of the waiting list, and the others keep their order.
+  claim if are_listed_once(wanted) { keeps_turns(result, wanted, now) }
 
   var planned = List<Booking>()
   for point in 0..nest.points.size {
@@ -26,6 +32,7 @@ pub fn plan(nest_id: Str, nest: Nest, wanted: [Booking], now: Minute) -> List<Bo
     invariant safety.is_plan_safe(planned, nest)
     invariant are_from(planned, wanted, nest_id)
     invariant if are_listed_once(wanted) { are_listed_once(planned) }
+    invariant if are_listed_once(wanted) { keeps_turns(planned, wanted, now) }
 
     planned.append(plan_point(nest_id, nest, point, wanted, now))
   }
@@ -44,6 +51,7 @@ fn plan_point(
   claim safety.is_plan_safe(result, nest)
   claim are_from(result, wanted, nest_id)
   claim if are_listed_once(wanted) { are_listed_once(result) }
+  claim if are_listed_once(wanted) { keeps_turns(result, wanted, now) }
 
   here = wanted.filter(it => it.shift.point == point and nest.details.is_watched(it.shift.slot))
   (confirmed, queue) = confirmed_and_queue(here)
@@ -58,11 +66,23 @@ fn plan_point(
   prove is_permutation(planned.map(it => it.place()), here.map(it => it.place()))
   proof same_places_are_same_people(planned, here, wanted, nest_id, point)
   proof safety.rota_is_safe(settled, planned, nest_id, nest, point)
+  prove if are_listed_once(wanted) { keeps_turns(planned, wanted, now) } by {
+    prove here.all_distinct(it => it.place())
+    prove is_by_turn(in_time, here)
+    settled_queue_is_fair(settled.waiting, confirmed, in_time, too_late, here, now)
+    fair_queue_keeps_turns(settled.waiting + too_late, planned, here, wanted, point, now)
+  }
+
   planned
 }
 
 fn confirmed_and_queue(here: [Booking]) -> (List<Place>, List<Place>) {
   claim is_permutation(result.0 + result.1, here.map(it => it.place()))
+  claim every place in result.0 {
+    any it in here { it.place() == place and it.is_confirmed() }
+  }
+
+  claim if here.all_distinct(it => it.place()) { is_by_turn(result.1, here) }
 
   confirmed = here.filter(it => it.is_confirmed())
   queue = here.filter(it => not it.is_confirmed()).sorted_by(it => it.turn())
@@ -85,6 +105,10 @@ fn bookings_for(nest_id: Str, point: Int, settled: Rota, too_late: [Place]) -> L
 
   claim every place in settled.confirmed {
     any it in result { it.is_confirmed() and it.place() == place }
+  }
+
+  claim every it in result {
+    if it.standing is :waiting(turn) { (settled.waiting + too_late).get(turn) == it.place() }
   }
 
   queue = settled.waiting + too_late
@@ -165,11 +189,17 @@ pub fn carry_out(
       and safety.differ_only_at_nest(saved, old saved, nest_id)
   }
 
+  claim if may_replace(old saved, nest_id, current, wanted, now)
+      and plan(nest_id, nest, wanted, now) returns planned {
+    safety.are_all_coming(planned, saved, nest_id, now)
+  }
+
   planned = plan(nest_id, nest, wanted, now)
   made = moves(current, planned)
   save(edit saved, made, planned)
   prove if may_replace(old saved, nest_id, current, wanted, now) {
-    safety.is_nest_safe(saved, nest_id, nest, now)
+    safety.are_all_coming(planned, saved, nest_id, now)
+      and safety.is_nest_safe(saved, nest_id, nest, now)
   } by {
     prove are_listed_once(wanted)
     prove every it in planned { safety.is_coming(it, nest_id, now) }

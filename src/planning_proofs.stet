@@ -47,3 +47,107 @@ pub spec fn may_replace(
     and wanted.all_distinct(it => it.key())
     and every it in wanted { safety.is_coming(it, nest_id, now) }
 }
+
+// ## The waiting list
+
+// Of any two who now wait at a watch point, the one who was ahead still is.
+pub spec fn keeps_turns(planned: [Booking], wanted: [Booking], now: Minute) -> Bool {
+  every first in planned {
+    every second in planned {
+      if first.standing is :waiting(first_turn)
+          and second.standing is :waiting(second_turn)
+          and first.shift.point == second.shift.point
+          and was_ahead(
+            first.place(),
+            second.place(),
+            wanted.filter(it => it.shift.point == first.shift.point),
+            now,
+          ) {
+        first_turn < second_turn
+      }
+    }
+  }
+}
+
+// Someone confirmed is ahead of everyone waiting. A wait for a shift that has begun has lapsed.
+spec fn was_ahead(first: Place, second: Place, listed: [Booking], now: Minute) -> Bool {
+  any one in listed {
+    any other in listed {
+      one.place() == first and other.place() == second and match (one.standing, other.standing) {
+        (_, :confirmed) => false
+        (:confirmed, :waiting(_)) => true
+        (:waiting(turn), :waiting(other_turn)) => turn < other_turn and now < first.slot * 180
+      }
+    }
+  }
+}
+
+// Whether these were all waiting, in this order.
+spec fn is_by_turn(queue: [Place], here: [Booking]) -> Bool {
+  (every it in here { not (it.is_confirmed() and queue.has(it.place())) })
+    and every j in 0..queue.size {
+      every i in 0..j + 1 { is_no_later(queue[i], queue[j], here) }
+    }
+}
+
+spec fn is_no_later(first: Place, second: Place, here: [Booking]) -> Bool {
+  every one in here {
+    every other in here {
+      if one.place() == first and other.place() == second { one.turn() <= other.turn() }
+    }
+  }
+}
+
+spec fn is_fair(queue: [Place], here: [Booking], now: Minute) -> Bool {
+  every j in 0..queue.size {
+    every i in 0..j + 1 { not was_ahead(queue[j], queue[i], here, now) }
+  }
+}
+
+proof fn settled_queue_is_fair(
+  left: [Place],
+  confirmed: [Place],
+  in_time: [Place],
+  too_late: [Place],
+  here: [Booking],
+  now: Minute,
+) {
+  require here.all_distinct(it => it.place())
+  require rota.is_in_turn(left, confirmed, in_time) and is_by_turn(in_time, here)
+  require every place in confirmed {
+    any it in here { it.place() == place and it.is_confirmed() }
+  }
+
+  require every it in here {
+    if too_late.has(it.place()) { not it.is_confirmed() and now >= it.shift.slot * 180 }
+  }
+
+  claim is_fair(left + too_late, here, now)
+
+  prove every one in here {
+    every other in here { one.place() != other.place() or one == other }
+  }
+
+  prove is_fair(left, here, now)
+}
+
+proof fn fair_queue_keeps_turns(
+  queue: [Place],
+  planned: [Booking],
+  here: [Booking],
+  wanted: [Booking],
+  point: Int,
+  now: Minute,
+) {
+  require is_fair(queue, here, now)
+  require every it in planned { it.shift.point == point }
+  require every it in planned {
+    if it.standing is :waiting(turn) { queue.get(turn) == it.place() }
+  }
+
+  require every it in wanted {
+    if it.shift.point == point and queue.has(it.place()) { here.has(it) }
+  }
+
+  claim keeps_turns(planned, wanted, now)
+}

@@ -133,7 +133,7 @@ spec fn has_priority(first: Place, second: Place, confirmed: [Place], waiting: [
   }
 }
 
-spec fn is_in_turn(queue: [Place], confirmed: [Place], waiting: [Place]) -> Bool {
+pub spec fn is_in_turn(queue: [Place], confirmed: [Place], waiting: [Place]) -> Bool {
   every j in 0..queue.size {
     every i in 0..j { has_priority(queue[i], queue[j], confirmed, waiting) }
   }
