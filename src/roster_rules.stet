@@ -1,6 +1,7 @@
 // The roster's part of `State.rules`, which runs after every change. It does its own counting, and
 // doesn't ask rota.stet, so that one slip can't get past both.
 import server/saved_state { Tx }
+import ../share/news { News }
 import ../share/slots { Minute }
 import ./bookings { Booking }
 import ./roles { Role }
@@ -53,17 +54,40 @@ pub fn guard_notes(before: State, after: State, edit tx: Tx, now: Minute) {
   tx.guard_rule("only someone who was on a shift leaves a note about it", only_watchers)
 }
 
+// Each change to a place needs its own new notice, which names that shift and says what happened.
 pub fn guard_notices(before: State, after: State, edit tx: Tx, now: Minute) {
+  var told = Set<(Text, Int, Text, News)>()
+  _ = after.notices.all_changes(before.notices, ((member_id, _), old_notice, new_notice) => {
+    if old_notice is none and new_notice is some(notice) and not notice.is_read {
+      _ = told.add((member_id, notice.slot, notice.place_name, notice.news))
+    }
+
+    true
+  })
+
   is_told = after.bookings.all_changes(before.bookings, (_, old_row, new_row) => {
     was = old_row else return true
-    if slots.has_ended(was.shift.slot, now) { return true }
-    is_same = new_row?.duty == was.duty and new_row?.is_confirmed() == was.is_confirmed()
-    has_notice =
-      after.notices.count_under(was.member_id) > before.notices.count_under(was.member_id)
-    is_same or has_notice or was.member_id == tx.user_id
+    Booking { shift, member_id, .. } = was
+    if member_id == tx.user_id or slots.has_ended(shift.slot, now) { return true }
+    news_owed(after, was, new_row).all(news => {
+      place_name = if after.nests.has(shift.nest_id) { after.place_name(shift) } else { before.place_name(shift) }
+      told.has((member_id, shift.slot, place_name, news))
+    })
   })
 
   tx.guard_rule("you're told when someone else changes your place", is_told)
+}
+
+fn news_owed(after: State, was: Booking, new_row: Booking?) -> List<News> {
+  booking = new_row else return [:cancelled]
+  var owed = List<News>()
+  if booking.duty != was.duty { owed.push(:made_recorder) }
+  if booking.is_confirmed() and not was.is_confirmed() { owed.push(:confirmed) }
+  if was.is_confirmed() and not booking.is_confirmed() {
+    owed.push(if is_accompanied(after, booking) { :stood_down } else { :lost_warden })
+  }
+
+  owed
 }
 
 // What has to be true of every coming shift. A club has few enough of those to look at them all
@@ -88,9 +112,12 @@ fn guard_booking(db: State, booking: Booking, edit tx: Tx) {
   if not booking.is_confirmed() { return }
 
   tx.guard_rule("a watch point never has more people than its cap", is_within_cap(db, booking))
-  is_accompanied = booking.duty != :learner
+  tx.guard_rule("a learner is only confirmed alongside a warden", is_accompanied(db, booking))
+}
+
+fn is_accompanied(db: State, booking: Booking) -> Bool {
+  booking.duty != :learner
     or bookings.on_shift(db, booking.shift).any(it => it.is_confirmed() and it.duty == :warden)
-  tx.guard_rule("a learner is only confirmed alongside a warden", is_accompanied)
 }
 
 // This and `has_clash` look only forward, since the shift before has its own turn.

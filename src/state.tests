@@ -10,13 +10,17 @@ fn booking(member_id: Str, duty: Duty, hour: Int = 9, point: Int = 0) -> Booking
 
 fn force(edit db: State, added: Booking) { db.bookings.put(added.key(), added) }
 
-const cancellation = Notice {
-  at: Moment.epoch(),
-  slot: 0,
-  place_name: "",
-  news: :cancelled,
-  cause: "",
+fn notice_of(news: News, hour: Int = 9) -> Notice {
+  Notice {
+    at: Moment.epoch(),
+    slot: slots.at(march(2), hour),
+    place_name: "Alder, Hide",
+    news,
+    cause: "",
+  }
 }
+
+const cancellation = notice_of(:cancelled)
 
 // The cap is 3, and the 09:00 shift is full.
 fn sample_state() -> State {
@@ -29,7 +33,9 @@ fn sample_state() -> State {
     force(edit db, added)
   }
 
-  force(edit db, booking("ed", :recorder, hour: 6, point: 1))
+  for hour in [6, 15] { force(edit db, booking("ed", :recorder, hour, point: 1)) }
+  force(edit db, Booking { ..booking("flo", :recorder, hour: 15), standing: :waiting(0) })
+  force(edit db, Booking { ..booking("ann", :warden, hour: 15), standing: :waiting(1) })
   db
 }
 
@@ -108,6 +114,70 @@ test "you're told when someone else changes your place, and only you dismiss tha
   stood_down = Booking { ..booking("bo", :recorder), standing: :waiting(0) }
   expect broken_by("cora", db => force(edit db, stood_down)).contains("told")
   expect broken_by("cora", db => db.notices.remove(("bo", "1"))).contains("dismiss")
+}
+
+test "a notice only counts if it's new, unread and yours, and has the right shift and news" {
+  (key, notice): ((Text, Text), Notice) = each(
+    (("bo", "1"), Notice { ..cancellation, cause: "An old one, edited" }),
+    (("bo", "2"), Notice { ..cancellation, is_read: true }),
+    (("cy", "2"), cancellation),
+    (("bo", "2"), notice_of(:cancelled, hour: 12)),
+    (("bo", "2"), Notice { ..cancellation, place_name: "Alder, Gate" }),
+    (("bo", "2"), notice_of(:stood_down)),
+  )
+
+  expect broken_by("cora", db => {
+    db.bookings.remove(booking("bo", :recorder).key())
+    db.notices.put(key, notice)
+  }).contains(if key.1 == "1" { "dismiss" } else { "told" })
+}
+
+test "each of your places that changes needs a notice of its own" {
+  told_hours: List<Int> = each([6], [15], [6, 6], [6, 15])
+  broken = broken_by("cora", db => {
+    for hour in [6, 15] {
+      db.bookings.remove(booking("ed", :recorder, hour, point: 1).key())
+    }
+
+    for i, hour in told_hours {
+      db.notices.insert(("ed", "{i}"), notice_of(:cancelled, hour))
+    }
+  })
+
+  expect if told_hours == [6, 15] { broken == "" } else { broken.contains("told") }
+}
+
+test "each kind of change has its own news" {
+  (changed, owed): (Booking, News) = each(
+    (Booking { ..booking("bo", :recorder), standing: :waiting(0) }, :stood_down),
+    (Booking { ..booking("cy", :learner), standing: :waiting(0) }, :stood_down),
+    (booking("flo", :recorder, hour: 15), :confirmed),
+    (Booking { ..booking("ann", :recorder, hour: 15), standing: :waiting(1) }, :made_recorder),
+  )
+
+  accepted = News.all.filter(
+    news => broken_by("cora", db => {
+      force(edit db, changed)
+      db.notices.insert(
+        (changed.member_id, "2"),
+        notice_of(news, slots.hour_of(changed.shift.slot)),
+      )
+    }) == ""
+  )
+
+  expect accepted == [owed]
+}
+
+test "a learner is told that it's their warden who has gone" {
+  accepted = News.all.filter(
+    news => broken_by("ann", db => {
+      db.bookings.remove(booking("ann", :warden).key())
+      force(edit db, Booking { ..booking("cy", :learner), standing: :waiting(0) })
+      db.notices.insert(("cy", "2"), notice_of(news))
+    }) == ""
+  )
+
+  expect accepted == [:lost_warden]
 }
 
 test "only the coordinator writes directions" {
