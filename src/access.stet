@@ -8,6 +8,7 @@ import ../share/shift { Shift }
 import ../share/slots { Minute }
 import ./bookings { Booking }
 import ./roles { Role }
+import ./safety
 import ./state { DirectionsText, Nest, NoteText, Notice, State }
 
 pub fn is_coordinator(user: User) -> Bool { roles.with_rank(user.role) is :coordinator }
@@ -57,27 +58,28 @@ pub fn own_notices(db: State, user: User) -> List<(Text, Notice)> {
 
 // Whether a booking lets its holder read the directions to its nest.
 pub fn opens_directions(booking: Booking, now: Minute) -> Bool {
-  // It has to be confirmed, for a shift that begins no later than tomorrow and began less than
-  // three and a quarter hours ago.
-  spec begins = booking.shift.slot * 180
-  claim result
-    == (booking.standing == :confirmed
-      and begins / 1440 <= now.floor_div(1440) + 1
-      and now < begins + 195)
+  claim result == is_confirmed_by_tomorrow(booking, now)
 
   slot = booking.shift.slot
   booking.is_confirmed() and slots.minute_at(slots.eve_of(slot), 0) <= now < slots.end(slot)
 }
 
+// It's for a shift that begins no later than tomorrow, and began less than three and a quarter
+// hours ago.
+spec fn is_confirmed_by_tomorrow(booking: Booking, now: Minute) -> Bool {
+  begins = booking.shift.slot * 180
+  booking.standing == :confirmed and begins / 1440 <= now.floor_div(1440) + 1 and now < begins + 195
+}
+
 // Gives none if the user may not read them now. main.stet claims that there's no other way in.
 pub fn directions(db: State, user: User, nest_id: Str, now: Minute) -> DirectionsText? {
-  claim if result is not none and user.role < Role.coordinator.rank {
-    any key: bookings.Key {
-      db.bookings.row(key) is some(held)
-        and held.member_id == user.id
-        and held.shift.nest_id == nest_id
-        and opens_directions(held, now)
-    }
+  claim if result is not none { may_read_directions(db, user, nest_id, now) }
+
+  // Those who may read them aren't refused, provided that the rows are under their own keys.
+  claim if may_read_directions(db, user, nest_id, now)
+      and safety.are_filed(db.bookings)
+      and (db.directions.row(nest_id)?.owner else nest_id) == nest_id {
+    result is not none
   }
 
   is_due = bookings.coming(db, nest_id, now).any(
@@ -88,7 +90,18 @@ pub fn directions(db: State, user: User, nest_id: Str, now: Minute) -> Direction
   stored.read(private_rows.read_as(nest_id))?.text
 }
 
+pub spec fn may_read_directions(db: State, user: User, nest_id: Str, now: Minute) -> Bool {
+  user.role >= Role.coordinator.rank or any key: bookings.Key {
+    db.bookings.row(key) is some(held)
+      and held.member_id == user.id
+      and held.shift.nest_id == nest_id
+      and is_confirmed_by_tomorrow(held, now)
+  }
+}
+
 pub fn directions_to_edit(db: State, user: User, nest_id: Str, now: Minute) -> DirectionsText {
+  claim if user.role < Role.coordinator.rank { fails and directions never called }
+
   check_coordinator(user)
   _ = nest(db, nest_id)
   directions(db, user, nest_id, now) else panic("the coordinator may always read them")
@@ -99,12 +112,25 @@ pub fn directions_to_edit(db: State, user: User, nest_id: Str, now: Minute) -> D
 // A note is for its author, the coordinator, and those confirmed for a coming shift at its watch
 // point. Anyone else gets none.
 pub fn note(db: State, user: User, key: bookings.Key, now: Minute) -> NoteText? {
+  claim if result is not none { may_read_note(db, user, key, now) }
+
   (nest_id, _, point, author_id) = key
   is_due_there = own_bookings(db, user, slots.first_coming(now))
     .any(it => it.is_confirmed() and it.shift.nest_id == nest_id and it.shift.point == point)
   if not (is_due_there or author_id == user.id or is_coordinator(user)) { return none }
   stored = try db.notes.get(key)
   stored.read(private_rows.read_as(author_id))?.text
+}
+
+pub spec fn may_read_note(db: State, user: User, note_key: bookings.Key, now: Minute) -> Bool {
+  (nest_id, _, point, author_id) = note_key
+  user.id == author_id or user.role >= Role.coordinator.rank or any key: bookings.Key {
+    db.bookings.row(key) is some(held)
+      and held.member_id == user.id
+      and held.standing == :confirmed
+      and held.shift.point == point
+      and safety.is_coming(held, nest_id, now)
+  }
 }
 
 pub fn may_write_note(own: Booking, now: Minute) -> Bool {

@@ -2,8 +2,9 @@
 import time { Date }
 import server/backend { Now, User }
 import ../share/shift { Shift }
-import ../share/slots
+import ../share/slots { Minute }
 import ./access
+import ./bookings
 import ./club_clock
 import ./notes { ShownNote }
 import ./state { State }
@@ -14,6 +15,10 @@ pub type Way = open(directions: Text) | opens_on(Date)
 pub data Briefing { shift: Shift, place_name: Text, way: Way, notes: List<ShownNote> }
 
 export query mine(user: User, db: State, now: Now) -> List<Briefing> {
+  claim if succeeds and club_clock.at(now) returns minute {
+    every briefing in result { is_for(briefing, db, user, minute) }
+  }
+
   minute = club_clock.at(now)
   var briefings = List<Briefing>()
   for booking in access.own_bookings(db, user, slots.first_coming(minute)) {
@@ -36,4 +41,13 @@ export query mine(user: User, db: State, now: Now) -> List<Briefing> {
   }
 
   briefings
+}
+
+// Whether it has only directions and notes that this user may read now.
+spec fn is_for(briefing: Briefing, db: State, user: User, now: Minute) -> Bool {
+  (briefing.way is :opens_on(_)
+      or access.may_read_directions(db, user, briefing.shift.nest_id, now))
+    and every note in briefing.notes {
+      access.may_read_note(db, user, bookings.key_of(note.shift, note.author_id), now)
+    }
 }

@@ -13,12 +13,18 @@ import server/http
 import server/private_rows
 import server/saved_state
 import ./access
+import ./briefings
+import ./directions
 import ./people
 import ./routes
 import ./state { database }
 
 // No other code can look inside a nest's saved directions, or a watcher's note.
 claim never uses private_rows.read_as except [access.directions, access.note]
+
+// Only a member's briefings and the coordinator's editor ask for directions, so no other reply,
+// refusal, notice or mail can quote them.
+claim never uses access.directions except [briefings.mine, directions.current, directions.write]
 
 fn main() {
   system.private_file_modes()  // so that this machine's other users can't read what it saves

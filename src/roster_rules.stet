@@ -70,7 +70,12 @@ pub fn guard_notices(before: State, after: State, edit tx: Tx, now: Minute) {
     Booking { shift, member_id, .. } = was
     if member_id == tx.user_id or slots.has_ended(shift.slot, now) { return true }
     news_owed(after, was, new_row).all(news => {
-      place_name = if after.nests.has(shift.nest_id) { after.place_name(shift) } else { before.place_name(shift) }
+      place_name = if after.nests.has(shift.nest_id) {
+        after.place_name(shift)
+      } else {
+        before.place_name(shift)
+      }
+
       told.has((member_id, shift.slot, place_name, news))
     })
   })
