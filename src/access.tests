@@ -1,15 +1,18 @@
 import calls { Edit }
 import server/access_test { Customer }
-import server/scenarios { anonymous, wait }
+import server/scenarios { TestClient, anonymous, wait }
 import server/two_worlds
+import ../share/duty { Duty }
+import ../share/nest { Cap, Caps, Details, WatchPoint }
+import ../share/shift { Shift }
 import ./account { joined, signed_in }
 import ./directions { write_directions }
 import ./main { play }
-import ./nests { hide }
+import ./nests { alder, hide, march }
 import ./notes { leave_note }
 import ./people { invited }
 import ./revisions { revise }
-import ./shifts { book, leave, new_club }
+import ./shifts { Club, book, leave, new_club }
 
 // This fails if a member can see or change what's another's, or use what's only for the
 // coordinator. It finds each export by itself.
@@ -41,22 +44,139 @@ test "only the coordinator can tell what a member's email address is" with scena
   })
 }
 
-// Taking a shift for tomorrow is meant to open them, so the outsiders don't try that.
+// A nest with one shift a day, at noon. Wen has tomorrow's, and the cap is 3.
+fn club_with_one_shift() -> Club {
+  club = new_club()
+  _ = revise(club, :details(Details { ..alder, from_hour: 12, until_hour: 15 }))
+  book(club.warden("wen"), club.shift(2, 12), :warden)
+  club
+}
+
+fn set_cap(club: Club, point: Int, cap: Cap) -> List<Text> {
+  revise(club, :point(point, WatchPoint { ..hide, caps: Caps { ..hide.caps, courtship: cap } }))
+}
+
+fn write_either_way(edit worlds: two_worlds.Worlds, club: Club, outsiders: [TestClient]) {
+  _ = worlds.secretly_either(
+    owner: club.coordinator,
+    outsiders: outsiders,
+    () => club.coordinator.post_call(Server.directions.write(club.nest_id, Edit.of("", "North"))),
+    () => club.coordinator.post_call(
+      Server.directions.write(club.nest_id, Edit.of("", "Far south"))
+    ),
+  )
+}
+
+// Gets each answer that shifts/ask has, short of a place for tomorrow. It's after today's shift,
+// the first watch point has a cap of 1, and the second is closed.
+fn ask_in_every_way(club: Club, outsider: TestClient, free_day: Int) {
+  refusals: List<(Shift, Duty, Text)> = [
+    (club.shift(1, 12), :recorder, "has ended"),
+    (club.shift(1, 15), :recorder, "already begun"),
+    (club.shift(2, 6), :recorder, "isn't watched"),
+    (club.shift(2, 12, point: 1), :recorder, "is closed"),
+    (club.shift(2, 12, point: 2), :recorder, "isn't on the roster"),
+    (club.shift(free_day, 12), :warden, "hasn't approved"),
+    (club.shift(free_day, 12), :learner, "needs a warden"),
+  ]
+
+  for (shift, duty, reason) in refusals {
+    expect outsider.send(Server.shifts.ask(shift, duty, false)) fails e
+      and e.message.contains(reason)
+  }
+
+  // Tomorrow's is full, or they're on its list already, or it overlaps their shift elsewhere.
+  expect outsider.send(Server.shifts.ask(club.shift(2, 12), :recorder, false)) fails e
+    and e.kind is :invalid
+  _ = outsider.post_call(Server.shifts.ask(club.shift(2, 12), :recorder, true))
+  expect outsider.send(Server.shifts.ask(club.shift(free_day, 12), :recorder, false))
+  for day in [1, 2, free_day] { _ = outsider.send(Server.shifts.sheet(club.shift(day, 12))) }
+}
+
+// Taking a shift for tomorrow is meant to open the directions, so in these two scenes it's full.
 test "nothing that others can ask depends on a nest's directions" with scenarios {
-  set_time_limit(10m)
-  two_worlds.run(play, except: ["POST /_calls/shifts/ask"], worlds => {
-    (club, early, waiting, elsewhere) = (new_club(), joined("ann"), joined("bo"), joined("cy"))
-    book(early, club.shift(9, 6))
-    book(waiting, club.shift(2, 6), :learner)
-    book(elsewhere, new_club().shift(2, 6))
+  set_time_limit(15m)
+  two_worlds.run(play, worlds => {
+    (club, early, waiting, elsewhere) =
+      (club_with_one_shift(), joined("ann"), joined("bo"), joined("cy"))
+    _ = (set_cap(club, 0, 1), set_cap(club, 1, 0))
+    book(early, club.shift(3, 12))
+    book(waiting, club.shift(2, 12), :learner)
+    book(elsewhere, new_club().shift(2, 12))
+    write_either_way(edit worlds, club, [copy early, copy waiting, copy elsewhere, anonymous()])
+    wait(6h + 15m)
+    for i, outsider in [early, waiting, elsewhere] { ask_in_every_way(club, outsider, 9 + i) }
+  })
+}
+
+test "nor does anything for someone who has withdrawn, been stood down or finished their shift"
+    with scenarios {
+  set_time_limit(15m)
+  two_worlds.run(play, worlds => {
+    (club, withdrawn, stood_down, finished) =
+      (club_with_one_shift(), joined("ann"), joined("bo"), joined("cy"))
+    book(withdrawn, club.shift(2, 12))
+    book(stood_down, club.shift(2, 12), :learner)
+    book(finished, club.shift(1, 12))
+
+    // These are written while all three may read them, so a copy that was kept would show.
+    write_either_way(edit worlds, club, [copy withdrawn, copy stood_down, copy finished])
+    leave(withdrawn, club.shift(2, 12))
+    expect set_cap(club, 0, 1) == ["bo stood_down"]
+    _ = set_cap(club, 1, 0)
+    wait(6h + 15m)
+    for i, outsider in [withdrawn, stood_down, finished] { ask_in_every_way(club, outsider, 9 + i) }
+  })
+}
+
+// A place at its watch point is meant to open a note, so the season ends with tomorrow's full
+// shift.
+test "nothing that others can ask depends on a watcher's note" with scenarios {
+  set_time_limit(15m)
+  had_places_there = each(false, true)
+  two_worlds.run(play, worlds => {
+    (club, author) = (club_with_one_shift(), joined("di"))
+    (ann, bo, cy) = (joined("ann"), joined("bo"), joined("cy"))
+    _ = revise(club, :details(Details {
+      ..alder,
+      from_hour: 12,
+      until_hour: 15,
+      last_day: march(2),
+    }))
+
+    _ = set_cap(club, 1, 3)
+    (today, tomorrow) = (club.shift(1, 12), club.shift(2, 12))
+    book(author, today)
+    if had_places_there {
+      book(ann, tomorrow)
+      book(bo, tomorrow, :learner)
+      book(cy, today)
+    } else {
+      _ = set_cap(club, 0, 1)
+      book(ann, tomorrow)
+      book(bo, club.shift(2, 12, point: 1))
+      book(cy, new_club().shift(2, 12))
+    }
+
+    wait(3h)
     _ = worlds.secretly_either(
-      owner: club.coordinator,
-      outsiders: [early, waiting, elsewhere, anonymous()],
-      () => club.coordinator.post_call(Server.directions.write(club.nest_id, Edit.of("", "North"))),
-      () => club.coordinator.post_call(
-        Server.directions.write(club.nest_id, Edit.of("", "Far south"))
-      ),
+      owner: author,
+      outsiders: [copy ann, copy bo, copy cy, anonymous()],
+      () => author.post_call(Server.notes.write(today, Edit.of("", "All quiet"))),
+      () => author.post_call(Server.notes.write(today, Edit.of("", "Park at the mill"))),
     )
+
+    if had_places_there {
+      leave(ann, tomorrow)
+      wait(3h + 15m)
+      expect set_cap(club, 0, 1) == ["bo stood_down"]
+    }
+
+    for outsider in [ann, bo, cy] {
+      expect outsider.send(Server.shifts.ask(tomorrow, :recorder, false)) fails e
+        and e.kind is :invalid
+      for shift in [today, tomorrow] { _ = outsider.send(Server.shifts.sheet(shift)) }
+    }
   })
 }
 
