@@ -1,67 +1,330 @@
-// Plays random histories against the real server. `State.rules` turns any broken rule into a 500,
-// so these look for a way of reaching one, and for a promise that the server then doesn't keep.
+// Plays random histories against the real server, and compares it with a plain model after each
+// step: who is confirmed, who waits in what order, who is told what, and who can read directions
+// and notes. `State.rules` turns any broken rule into a 500, which fails a history too.
+import calls { Edit, Seen }
 import server/scenarios { TestClient, wait }
 import ../share/duty { Duty }
+import ../share/nest { Caps, Details, WatchPoint }
+import ./account { signed_in }
+import ./briefings
+import ./directions { write_directions }
 import ./main { play }
-import ./nests { march }
+import ./nests { alder, march }
+import ./notes
 import ./people { invited }
-import ./revisions { revise }
-import ./shifts { Club, leave, new_club }
+import ./plain_club { PlainClub, PlainNest }
+import ./revisions { Revision, revise }
+import ./shifts { Club, new_club }
+
+const names: List<Text> = ["ann", "bo", "cy", "di", "ed"]
 
 type Who = Int where 0 <= it <= 4
-type Which = Int where 0 <= it <= 2
+type WhichNest = Int where 0 <= it <= 1
+type SmallCap = Int where 0 <= it <= 4
+
+// The nest, the watch point, the day in March and the hour. A history begins at 16:00 on the 2nd.
+// The first three run through midnight, when the directions for the 4th open.
+const timetable: List<(Int, Int, Int, Int)> = [
+  (0, 0, 2, 18),
+  (0, 0, 2, 21),
+  (0, 0, 3, 0),
+  (0, 1, 2, 18),
+  (0, 1, 3, 3),
+  (1, 0, 2, 21),
+  (1, 0, 4, 0),
+  (0, 0, 5, 6),
+]
+
+type Which = Int where 0 <= it <= 7
+
+table Watch       | from_hour: Int | until_hour: Int | last_day: Int {
+  always          | 0              | 24              | 31
+  from_three      | 3              | 24              | 31
+  until_nine      | 0              | 21              | 31
+  until_the_third | 0              | 24              | 3
+}
 
 type Step =
-  | ask(Who, Which, Duty)
+  | ask(Who, Which, Duty, may_wait: Bool)
   | ask_as_crowd(Which, Duty)
-  | withdraw(Who, Which)
+  | withdraw(Which, position: Who, is_by_coordinator: Bool)
+  | leave_notes(Who)
   | approve(Who, Bool)
-  | next_stage
-  | previous_stage
-  | two_hours_pass
+  | disable(Who, Bool)
+  | next_stage(WhichNest)
+  | previous_stage(WhichNest)
+  | set_cap(Which, SmallCap)
+  | set_watch(WhichNest, Watch)
+  | next_shift_begins
+  | next_shift_ends
 
-// Asks for a place, and expects just what the shift's sheet had offered.
-fn ask(client: TestClient, shift: Shift, duty: Duty) {
-  asking = Server.shifts.ask(shift, duty, true)
+data Member { client: TestClient, id: Text, is_disabled: Bool = false }
+
+// The server's people and nests, and the model that it has to agree with.
+data History {
+  clubs: List<Club>,
+  members: List<Member>,
+  shifts: List<Shift>,
+  model: PlainClub = PlainClub {},
+}
+
+fn begin_history() -> History {
+  clubs: List<Club> = [new_club(), new_club()]
+  var history = History {
+    members: names.map(name => {
+      (client, id) = invited(name)
+      Member { client, id }
+    }),
+    shifts: timetable.map(((nest, point, day, hour)) => clubs[nest].shift(day, hour, point)),
+    clubs: copy clubs,
+  }
+
+  history.wait_until(slots.minute_at(march(2), 16))
+  for which, club in clubs {
+    write_directions(club, "The way to {club.nest_id}")
+    history.model.nests[club.nest_id] = PlainNest {
+      caps: [[3, 2, 4, 0], [2, 1, 3, 2]],
+      from_hour: 0,
+      until_hour: 0,
+      last_day: 0,
+    }
+
+    history.set_watch(which, :always)
+    for point in 0..2 { history.send_caps(club.nest_id, point) }
+  }
+
+  for who in 0..3 { history.approve(who, true) }
+  history
+}
+
+fn History.take_step(edit self, step: Step) {
+  match step {
+    :ask(who, which, duty, may_wait) => @ask(who, which, duty, may_wait)
+    :ask_as_crowd(which, duty) => for who in 2..5 { @ask(who, which, duty, true) }
+    :withdraw(which, position, is_by_coordinator) => @withdraw(which, position, is_by_coordinator)
+    :leave_notes(who) => @leave_notes(who)
+    :approve(who, is_approved) => @approve(who, is_approved)
+    :disable(who, is_disabled) => @disable(who, is_disabled)
+    :next_stage(which) => @move_stage(which, :next_stage(march(1)), 1)
+    :previous_stage(which) => @move_stage(which, :previous_stage, -1)
+    :set_cap(which, cap) => {
+      shift = @shift(which)
+      edit nest = @model.nests[shift.nest_id]
+      nest.caps[shift.point][nest.stage] = cap
+      @send_caps(shift.nest_id, shift.point)
+    }
+    :set_watch(which, watch) => @set_watch(which, watch)
+    :next_shift_begins => @wait_until((@model.now / 180 + 1) * 180)
+    :next_shift_ends => @wait_until(((@model.now - 15) / 180 + 1) * 180 + 15)
+  }
+}
+
+fn History.coordinator(self) -> TestClient { @clubs[0].coordinator }
+fn History.shift(self, which: Int) -> Shift { @shifts[which % @shifts.size] }
+
+// The club's clock shows UTC until the end of March.
+fn History.wait_until(edit self, minute: Minute) {
+  wait(Moment.epoch() + 1m * minute - Clock.now())
+  @model.now = minute
+}
+
+// Asks for a place, and expects just what the shift's sheet had offered, and what the model gives.
+fn History.ask(edit self, who: Int, which: Int, duty: Duty, may_wait: Bool) {
+  if @members[who].is_disabled { return }
+  (client, shift) = (@members[who].client, @shift(which))
   offer = match client.send(Server.shifts.sheet(shift)).options {
     :choose(choices) => copy choices[Int(duty)].offer
     else => :refused("")
   }
 
+  asking = Server.shifts.ask(shift, duty, may_wait)
+  expected = @model.ask(names[who], shift, duty, may_wait)
   match offer {
-    :place => expect client.send(asking)
-    :waiting_list(_) => expect not client.send(asking)
-    :refused(_) => expect client.send(asking) fails e and e.kind is :invalid
+    :place => expect client.send(asking) and expected == true
+    :waiting_list(_) if may_wait => expect not client.send(asking) and expected == false
+    else => expect client.send(asking) fails e and e.kind is :invalid and expected is none
   }
 }
 
-fn take_step(club: Club, everyone: [(TestClient, Text)], shifts_used: [Shift], step: Step) {
-  match step {
-    :ask(who, which, duty) => ask(everyone[who].0, shifts_used[which], duty)
-    :ask_as_crowd(which, duty) => for (client, _) in everyone[2..] {
-      ask(client, shifts_used[which], duty)
+fn History.withdraw(edit self, which: Int, position: Int, is_by_coordinator: Bool) {
+  entries = @coordinator().send(Server.shifts.sheet(@shift(which))).entries
+  if entries.is_empty() { return }
+  entry = entries[position % entries.size]
+  holder = @members[names.find(entry.name) else never]
+  (actor, client): (Text, TestClient) = if is_by_coordinator or holder.is_disabled {
+    ("", @coordinator())
+  } else {
+    (entry.name, holder.client)
+  }
+
+  withdrawing = Server.shifts.withdraw(Seen.of(entry))
+  if not @model.may_withdraw(entry.name, entry.shift) {
+    expect client.send(withdrawing) fails e and e.kind is :invalid
+    return
+  }
+
+  client.send(withdrawing)
+  @model.change(
+    actor,
+    lines => lines.retain(it => it.name != entry.name or it.shift != entry.shift),
+  )
+}
+
+fn History.leave_notes(edit self, who: Int) {
+  if @members[who].is_disabled { return }
+  for shift in @shifts.filter(it => not @model.notes.has((names[who], it))) {
+    writing = Server.notes.write(shift, Edit.of("", names[who]))
+    if @model.may_write_note(names[who], shift) {
+      _ = @members[who].client.send(writing)
+      @model.notes.push((names[who], shift))
+    } else {
+      expect @members[who].client.send(writing) fails e and e.kind is :forbidden
     }
-    :withdraw(who, which) => {
-      (client, shift) = (everyone[who].0, shifts_used[which])
-      if client.send(Server.shifts.sheet(shift)).options is :withdraw(_) { leave(client, shift) }
-    }
-    :approve(who, is_approved) =>
-      club.coordinator.send(Server.people.set_warden(everyone[who].1, is_approved))
-    :next_stage => _ = revise(club, :next_stage(march(1))) catch e { expect e.kind is :invalid }
-    :previous_stage => _ = revise(club, :previous_stage) catch e { expect e.kind is :invalid }
-    :two_hours_pass => wait(2h)
   }
 }
 
-test "no history breaks a rule, or gives anyone other than they were offered" (steps: [Step; 24])
-    with scenarios {
-  set_time_limit(5m)
+fn History.approve(edit self, who: Int, is_approved: Bool) {
+  @coordinator().send(Server.people.set_warden(@members[who].id, is_approved))
+  if is_approved {
+    _ = @model.wardens.add(names[who])
+    return
+  }
+
+  _ = @model.wardens.swap_remove(names[who])
+  @model.change(
+    "",
+    lines => for edit line in lines {
+      if line.name == names[who] and line.duty == :warden { line.duty = :recorder }
+    },
+  )
+}
+
+fn History.disable(edit self, who: Int, is_disabled: Bool) {
+  @coordinator().send(Server.people.set_disabled(@members[who].id, is_disabled))
+  if is_disabled {
+    @model.change("", lines => lines.retain(it => it.name != names[who]))
+  } else if @members[who].is_disabled {
+    @members[who].client = signed_in(names[who])
+  }
+
+  @members[who].is_disabled = is_disabled
+}
+
+fn History.move_stage(edit self, which: Int, revision: Revision, by_stages: Int) {
+  nest_id = copy @clubs[which].nest_id
+  if 0 <= @model.nests[nest_id].stage + by_stages <= 3 {
+    @model.nests[nest_id].stage += by_stages
+    @confirm(nest_id, revision)
+  } else {
+    expect revise(@clubs[which], revision) fails e and e.kind is :invalid
+  }
+}
+
+// A nest is named by its id and a watch point by its number, so that a notice shows which it means.
+fn History.set_watch(edit self, which: Int, watch: Watch) {
+  nest_id = copy @clubs[which].nest_id
+  (from_hour, until_hour, last_day) = (watch.from_hour, watch.until_hour, march(watch.last_day))
+  @model.nests[nest_id] = PlainNest {
+    ..@model.nests[nest_id],
+    from_hour,
+    until_hour,
+    last_day: last_day.day_number(),
+  }
+
+  @confirm(nest_id, :details(Details { ..alder, name: nest_id, from_hour, until_hour, last_day }))
+}
+
+fn History.send_caps(edit self, nest_id: Str, point: Int) {
+  [courtship, eggs, chicks, fledged] = copy @model.nests[nest_id].caps[point]
+  @confirm(nest_id, :point(point, WatchPoint {
+    name: "{point}",
+    caps: Caps { courtship, eggs, chicks, fledged },
+  }))
+}
+
+// Makes a change that the model's nest already has, and expects its preview to list what follows.
+fn History.confirm(edit self, nest_id: Str, revision: Revision) {
+  previewed = revise(Club { coordinator: @coordinator(), nest_id }, revision)
+  told_before = @model.notices.size
+  @model.change("", _ => {})
+  expect previewed.sorted()
+    == @model.notices[told_before..].map(((name, _, news)) => "{name} {news.name}").sorted()
+}
+
+// ## Comparing
+
+fn History.compare(self) {
+  for shift in @shifts {
+    entries = @coordinator().send(Server.shifts.sheet(shift)).entries
+    expect entries.map(it => (it.name, it.duty, it.is_confirmed)) == @model.sheet(shift)
+  }
+
+  for Club { coordinator, nest_id } in @clubs {
+    shown = coordinator.send(Server.directions.current(nest_id))
+    expect shown.readers == names.filter(name => @model.has_directions(name, nest_id))
+    expect shown.dropouts == names.filter(name => @model.dropouts.has((nest_id, name)))
+  }
+
+  for who, member in @members {
+    if member.is_disabled {
+      expect member.client.send(Server.briefings.mine()) fails e and e.kind is :signed_out
+    } else {
+      compare_briefings(member.client, names[who], @model)
+      compare_notices(member.client, names[who], @model)
+    }
+  }
+}
+
+fn compare_briefings(client: TestClient, name: Str, model: PlainClub) {
+  shown = client.send(Server.briefings.mine())
+  expect shown.map(it => it.shift) == model.next_shifts(name)
+  for briefing in shown {
+    nest_id = briefing.shift.nest_id
+    if model.has_directions(name, nest_id) {
+      expect briefing.way == :open("The way to {nest_id}")
+    } else {
+      expect briefing.way is :opens_on(_)
+    }
+
+    expect briefing.notes.map(it => (Text(it.text), it.shift)).sorted_by(it => copy it.0)
+      == model.last_notes(briefing.shift)
+  }
+}
+
+fn compare_notices(client: TestClient, name: Str, model: PlainClub) {
+  shown = client.send(Server.notices.mine()).map(it => "{it.place_name} {it.slot} {it.news.name}")
+  owed = model.notices
+    .filter(it => it.0 == name)
+    .map(((_, shift, news)) => "{shift.nest_id}, {shift.point} {shift.slot} {news.name}")
+  expect shown.sorted() == owed.sorted()
+}
+
+// The `requests` fill the roster first, so that the steps have something to disturb.
+fn play_history(shift_count: Int, requests: [(Who, Which, Duty)], steps: [Step]) {
   play(() => {
-    club = new_club()
-    everyone = ["ann", "bo", "cy", "di", "ed"].map(name => invited(name))
-    for (_, id) in everyone[..3] { club.coordinator.send(Server.people.set_warden(id, true)) }
-    wait(17h)
-    shifts_used = [6, 9, 12].map(hour => club.shift(2, hour))
-    for step in steps { take_step(club, everyone, shifts_used, step) }
+    var history = begin_history()
+    history.shifts.truncate(shift_count)
+    for (who, which, duty) in requests { history.ask(who, which, duty, true) }
+    history.compare()
+    for step in steps {
+      history.take_step(step)
+      history.compare()
+    }
   })
+}
+
+test "no history at one crowded watch point breaks a rule, or differs from the model" (
+  requests: [(Who, Which, Duty); 16],
+  steps: [Step; 24],
+) with scenarios {
+  set_time_limit(10m)
+  play_history(3, requests, steps)
+}
+
+test "nor does any history across nests and watch points" (
+  requests: [(Who, Which, Duty); 32],
+  steps: [Step; 24],
+) with scenarios {
+  set_time_limit(10m)
+  play_history(timetable.size, requests, steps)
 }

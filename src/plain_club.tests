@@ -1,0 +1,181 @@
+// A slow, plain model of the club, written from SPEC.md and NOTES.md. planning.tests compares the
+// server with it. It counts by the clock and calls none of the server's code, so keep it that way.
+import ../share/duty { Duty }
+import ../share/news { News }
+import ../share/shift { Shift }
+
+// Someone's name on a shift. `asked` counts the requests before theirs.
+pub data Line { name: Text, shift: Shift, duty: Duty, asked: Int, is_confirmed: Bool = false }
+
+// `caps` has a row for each watch point, and a column for each stage. Days count from 1970.
+pub data PlainNest {
+  caps: List<[Int; 4]>,
+  stage: Int = 0,
+  from_hour: Int,
+  until_hour: Int,
+  last_day: Int,
+}
+
+pub data PlainClub {
+  now: Int = 0,  // in minutes from 1970
+  nests: Map<Text, PlainNest> = Map(),
+  wardens: Set<Text> = Set(),
+  lines: List<Line> = [],  // Those who are waiting are in their order.
+  requests: Int = 0,
+  notices: List<(Text, Shift, News)> = [],
+  notes: List<(Text, Shift)> = [],
+  dropouts: Set<(Text, Text)> = Set(),  // by nest and name
+}
+
+fn begins(shift: Shift) -> Int { shift.slot * 180 }
+fn ends(shift: Shift) -> Int { begins(shift) + 195 }
+fn day(minute: Int) -> Int { minute / 1440 }
+fn site(shift: Shift) -> (Text, Int) { (shift.nest_id, shift.point) }
+
+fn rank(line: Line) -> (Int, Int) {
+  ([Duty.warden, :recorder, :learner].find(line.duty) else never, line.asked)
+}
+
+fn PlainClub.cap(self, shift: Shift) -> Int {
+  nest = @nests[shift.nest_id]
+  nest.caps[shift.point][nest.stage]
+}
+
+fn PlainClub.is_watched(self, shift: Shift) -> Bool {
+  nest = @nests[shift.nest_id]
+  nest.from_hour <= begins(shift) / 60 % 24 < nest.until_hour
+    and day(begins(shift)) <= nest.last_day
+}
+
+fn PlainClub.is_coming(self, line: Line) -> Bool { @now < ends(line.shift) }
+
+fn lacks_warden(line: Line, lines: [Line]) -> Bool {
+  line.duty == :learner
+    and not lines.any(it => it.is_confirmed and it.shift == line.shift and it.duty == :warden)
+}
+
+fn PlainClub.fits(self, line: Line, confirmed: [Line]) -> Bool {
+  for minute in begins(line.shift)..ends(line.shift) by 15 {
+    others = confirmed.filter(
+      it => site(it.shift) == site(line.shift)
+        and it.name != line.name
+        and begins(it.shift) <= minute < ends(it.shift)
+    )
+    if Set.of(others.map(it => it.name)).size >= @cap(line.shift) { return false }
+  }
+
+  not lacks_warden(line, confirmed)
+}
+
+// Stands down those who no longer fit, and then works the waiting list.
+fn PlainClub.settled(self, lines: [Line]) -> List<Line> {
+  holders = lines.filter(it => it.is_confirmed).sorted_by(rank)
+  leaders = holders.filter(line => holders.first_where(it => it.shift == line.shift) == line)
+  var confirmed = List<Line>(), queue = List<Line>()
+  for line in leaders + holders.filter(it => not leaders.has(it)) {
+    if @fits(line, confirmed) {
+      confirmed.push(line)
+    } else {
+      queue.push(Line { ..line, is_confirmed: false })
+    }
+  }
+
+  queue.extend(lines.filter(it => not it.is_confirmed))
+  loop {
+    next = queue.find_where(it => @now < begins(it.shift) and @fits(it, confirmed))
+      else return confirmed + queue
+    confirmed.push(Line { ..queue.remove(next), is_confirmed: true })
+  }
+}
+
+// Makes a change to the coming shifts on behalf of `actor`, with all that follows from it.
+pub fn PlainClub.change(edit self, actor: Str, make_change: fn(edit List<Line>)) {
+  before = @lines.filter(it => @is_coming(it))
+  var wanted = before.filter(it => @is_watched(it.shift))
+  make_change(edit wanted)
+  after = @settled(wanted)
+  for was in before {
+    line = after.first_where(it => it.asked == was.asked)
+    if @opens_directions(was) and line?.is_confirmed != true {
+      _ = @dropouts.add((was.shift.nest_id, was.name))
+    }
+
+    for news in News.all {
+      is_so = match news {
+        :cancelled => line is none and was.name != actor
+        :made_recorder => was.duty == :warden and line?.duty == :recorder
+        :confirmed => not was.is_confirmed and line?.is_confirmed == true
+        :stood_down | :lost_warden => was.is_confirmed
+          and line?.is_confirmed == false
+          and lacks_warden(was, after) == (news == :lost_warden)
+      }
+
+      if is_so { @notices.push((was.name, was.shift, news)) }
+    }
+  }
+
+  @lines = @lines.filter(it => not @is_coming(it)) + after
+}
+
+// Gives whether the place is confirmed, or none if the request is refused.
+pub fn PlainClub.ask(edit self, name: Str, shift: Shift, duty: Duty, may_wait: Bool) -> Bool? {
+  own = @lines.filter(it => it.name == name and (it.is_confirmed or @now < begins(it.shift)))
+  is_busy = own.any(
+    it => it.shift == shift
+      or (site(it.shift) != site(shift)
+        and begins(it.shift) < ends(shift)
+        and begins(shift) < ends(it.shift))
+  )
+  is_open = @now < begins(shift) and @is_watched(shift) and @cap(shift) > 0
+  if is_busy or not is_open or (duty == :warden and not @wardens.has(name)) { return none }
+
+  line = Line { name, shift, duty, asked: @requests }
+  has_room = @fits(line, @lines.filter(it => it.is_confirmed))
+  if not has_room and not may_wait { return none }
+  @requests += 1
+  @change(name, lines => lines.push(line))
+  has_room
+}
+
+pub fn PlainClub.may_withdraw(self, name: Str, shift: Shift) -> Bool {
+  @lines.any(it => it.name == name and it.shift == shift and @is_coming(it))
+}
+
+pub fn PlainClub.may_write_note(self, name: Str, shift: Shift) -> Bool {
+  begins(shift) <= @now
+    and day(@now) <= day(begins(shift)) + 1
+    and @lines.any(it => it.name == name and it.shift == shift and it.is_confirmed)
+}
+
+// ## What people should see
+
+pub fn PlainClub.sheet(self, shift: Shift) -> List<(Text, Duty, Bool)> {
+  lines = @lines.filter(it => it.shift == shift)
+  in_order =
+    lines.filter(it => it.is_confirmed).sorted_by(rank) + lines.filter(it => not it.is_confirmed)
+  in_order.map(it => (it.name, it.duty, it.is_confirmed))
+}
+
+fn PlainClub.opens_directions(self, line: Line) -> Bool {
+  line.is_confirmed and day(@now) >= day(begins(line.shift)) - 1 and @is_coming(line)
+}
+
+pub fn PlainClub.has_directions(self, name: Str, nest_id: Str) -> Bool {
+  @lines.any(it => it.name == name and it.shift.nest_id == nest_id and @opens_directions(it))
+}
+
+// Someone's next confirmed shift at each watch point, soonest first.
+pub fn PlainClub.next_shifts(self, name: Str) -> List<Shift> {
+  own = @lines
+    .filter(it => it.name == name and it.is_confirmed and @is_coming(it))
+    .map(it => it.shift)
+  own
+    .filter(shift => not own.any(it => site(it) == site(shift) and it.slot < shift.slot))
+    .sorted_by(begins)
+}
+
+// The notes from the latest shift at this one's watch point that has any, by their authors' names.
+pub fn PlainClub.last_notes(self, shift: Shift) -> List<(Text, Shift)> {
+  there = @notes.filter(it => site(it.1) == site(shift))
+  there.filter(note => there.all(it => it.1.slot <= note.1.slot)).sorted_by(it => copy it.0)
+}
