@@ -1,3 +1,4 @@
+import tasks
 import test_tabs { css }
 import server/scenarios { becomes_true, wait }
 import ../share/nest { Caps }
@@ -81,6 +82,30 @@ test "nobody is stood down who wasn't in the preview, and nothing is confirmed t
     expect cy.send(Server.revisions.preview(proposal)) fails e and e.kind is :forbidden
     club.coordinator.send(fresh)
     expect club.coordinator.send(fresh) fails e and e.message.contains("nest has changed")
+  })
+}
+
+test "of a request and a lower cap that arrive together, only the first succeeds" with scenarios {
+  play(() => {
+    (club, cy) = (new_club(), member("cy"))
+    shift = club.shift(2, 6)
+    for name in ["ann", "bo"] { book(member(name), shift) }
+    proposal = proposing(club, :next_stage(march(1)))
+    laying = Server.revisions.confirm(proposal, Seen.of(previewed(club, proposal)))
+    simulate(only: [], () => {
+      replies = tasks.map_index(2, i => if i == 0 {
+        cy.post_call(Server.shifts.ask(shift, :recorder, false))
+      } else {
+        club.coordinator.post_call(laying)
+      })
+
+      if replies[0].status() == 200 {
+        expect replies[1].contains("since this preview") and club.names(shift) == "ann bo cy"
+      } else {
+        expect replies[0].contains("is full") and replies[1].status() == 200
+        expect club.names(shift) == "ann bo"
+      }
+    })
   })
 }
 

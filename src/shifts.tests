@@ -69,6 +69,26 @@ test "five people claim both sides of a handover at once, and three get a place"
   })
 }
 
+test "a learner who asks just as their warden withdraws isn't left confirmed" with scenarios {
+  play(() => {
+    club = new_club()
+    (wen, lea, shift) = (club.warden("wen"), member("lea"), club.shift(3, 6))
+    book(wen, shift, :warden)
+    wens = Seen.of(own_entry(wen, shift))
+    simulate(only: [], () => {
+      replies = tasks.map_index(2, i => if i == 0 {
+        lea.post_call(Server.shifts.ask(shift, :learner, true))
+      } else {
+        wen.post_call(Server.shifts.withdraw(wens))
+      })
+
+      expect replies.all(it => it.status() == 200) and club.names(shift) == "(lea)"
+      told = lea.send(Server.notices.mine()).map(it => it.news)
+      expect if replies[0].contains("true") { told == [:lost_warden] } else { told.is_empty() }
+    })
+  })
+}
+
 test "a place that's given up goes to whoever has waited longest, even on the next shift"
     with scenarios {
   play(() => {

@@ -29,6 +29,7 @@ fn sample_state() -> State {
   db.notices.insert(("bo", "1"), cancellation)
   db.dropouts.insert(("alder", "di"), Moment.epoch())
   db.wardens.insert("ann", Moment.epoch())
+  db.notes.insert(booking("ed", :recorder, hour: 0).key(), Private("ed", Note { text: "A fox" }))
   for added in [booking("ann", :warden), booking("bo", :recorder), booking("cy", :learner)] {
     force(edit db, added)
   }
@@ -193,6 +194,12 @@ test "only someone who was on a shift leaves a note about it" {
   expect broken_by(each("bo", "cora"), db => db.notes.put(begun, note)).contains("a note")
   not_yet_or_never = booking("bo", :recorder, hour: each(9, 6)).key()
   expect broken_by("bo", db => db.notes.put(not_yet_or_never, note)).contains("a note")
+}
+
+test "only its author or the coordinator removes a note" {
+  key = booking("ed", :recorder, hour: 0).key()
+  expect broken_by(each("ed", "cora"), db => db.notes.remove(key)) == ""
+  expect broken_by("bo", db => db.notes.remove(key)).contains("a note")
 }
 
 test "the record of who has had directions lasts as long as the nest" {
