@@ -69,8 +69,6 @@ pub fn coming(db: State, nest_id: Str, now: Minute) -> List<Booking> {
     keys_go_by_slot(nest_id, first, key)
   }
 
-  prove every slot: Slot { (slot >= first) == (now < slot * 180 + 195) }
-
   rows = db.bookings.all().under(nest_id).from(first_key(nest_id, first)).to_list()
   prove every (key, it) in rows {
     key.0 == nest_id and key.1 >= first and db.bookings.row(key) == it

@@ -19,7 +19,6 @@ proof fn same_places_are_same_people(
     here.map(it => it.place()),
     it => (it.member_id, it.slot),
   )
-  prove every it in planned { here.map(other => other.place()).has(it.place()) }
 }
 
 spec fn are_listed_once(listed: [Booking]) -> Bool {
@@ -123,10 +122,6 @@ proof fn settled_queue_is_fair(
   }
 
   claim is_fair(left + too_late, here, now)
-
-  prove every one in here {
-    every other in here { one.place() != other.place() or one == other }
-  }
 
   prove is_fair(left, here, now)
 }

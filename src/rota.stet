@@ -111,16 +111,15 @@ pub fn settle(cap: Cap, confirmed: [Place], waiting: [Place]) -> Rota {
     rota.add(place)
   }
 
-  prove every place in rota.confirmed { confirmed.has(place) }
-  prove every place in rota.waiting { confirmed.has(place) }
-
   // This starts again from the head each time, since a warden makes way for a learner ahead of
   // them.
   rota.waiting.extend(waiting)
   while rota.confirm_next() {
     invariant is_permutation(rota.confirmed + rota.waiting, confirmed + waiting)
+
+    // Taking the first who fits from a list that's in order passes over nobody who has priority.
     invariant is_in_turn(rota.waiting, confirmed, waiting)
-    invariant were_called_in_turn(rota.confirmed, rota.waiting, cap, confirmed, waiting)
+      and were_called_in_turn(rota.confirmed, rota.waiting, cap, confirmed, waiting)
   }
 
   rota

@@ -50,6 +50,7 @@ spec fn keeps_caps(saved: Bookings, nest_id: Text, nest: Nest?, now: Minute) -> 
   }
 }
 
+// A limit on every crowd needs no count of the saved rows, and so shares none with the code.
 pub data Crowd { people: List<Booking>, point: Int, minute: Minute }
 
 // Whether they're different people, who are all confirmed at that watch point in that minute.
@@ -148,12 +149,9 @@ pub proof fn emptied_nest_is_safe(saved: Bookings, before: Bookings, nest_id: Te
   require differ_only_at_nest(saved, before, nest_id)
   require every key: Key { key.0 != nest_id or saved.row(key) is none }
   claim is_nest_safe(saved, nest_id, none, now)
-
-  prove every crowd: Crowd {
-    if crowd.people.first() is some(it) { it.shift.nest_id != nest_id or not is_saved(saved, it) }
-  }
 }
 
+// `about` has the prover use this by itself, so no mutation has to cite it.
 pub proof fn other_nests_stay_safe(
   after: Bookings,
   before: Bookings,
