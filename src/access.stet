@@ -74,6 +74,9 @@ spec fn is_confirmed_by_tomorrow(booking: Booking, now: Minute) -> Bool {
 // Gives none if the user may not read them now. main.stet claims that there's no other way in.
 pub fn directions(db: State, user: User, nest_id: Str, now: Minute) -> DirectionsText? {
   claim if result is not none { may_read_directions(db, user, nest_id, now) }
+  claim if result is some(text) {
+    text == (db.directions.row(nest_id)?.read(private_rows.read_as(nest_id))?.text else "")
+  }
 
   // Those who may read them aren't refused, provided that the rows are under their own keys.
   claim if may_read_directions(db, user, nest_id, now)
@@ -113,6 +116,7 @@ pub fn directions_to_edit(db: State, user: User, nest_id: Str, now: Minute) -> D
 // point. Anyone else gets none.
 pub fn note(db: State, user: User, key: bookings.Key, now: Minute) -> NoteText? {
   claim if result is not none { may_read_note(db, user, key, now) }
+  claim result is none or result == db.notes.row(key)?.read(private_rows.read_as(key.3))?.text
 
   (nest_id, _, point, author_id) = key
   is_due_there = own_bookings(db, user, slots.first_coming(now))

@@ -22,8 +22,8 @@ import ./state { database }
 // No other code can look inside a nest's saved directions, or a watcher's note.
 claim never uses private_rows.read_as except [access.directions, access.note]
 
-// Only a member's briefings and the coordinator's editor ask for directions, so no other reply,
-// refusal, notice or mail can quote them.
+// Only a member's briefings and the coordinator's editor ask for directions, so no other call can
+// look them up for a reply, a refusal or a notice.
 claim never uses access.directions except [briefings.mine, directions.current, directions.write]
 
 fn main() {
