@@ -19,16 +19,18 @@ Who may see and do what:
 - Only you can put your name down, and only you or the coordinator can take it off. The sample season's invented members are the one exception.
 - Only the coordinator changes a nest, records its stage, writes its directions, approves wardens or sees the season chart.
 - Directions to a nest reach only the coordinator and people who are confirmed there, from the start of the day before their shift until it ends. They're never mailed.
+- A watcher's note reaches only its author, the coordinator and people who are confirmed for a coming shift at that watch point.
 - Only someone who was confirmed on a shift can leave a note about it, once it has begun.
 
 The roster:
 
 - A watch point never has more people than its cap, counting both shifts at a handover, even when two people claim a place together.
 - A learner is only confirmed alongside an approved warden. If that warden withdraws, the learner goes to the head of the waiting list.
+- Nobody waiting displaces someone confirmed who still fits, or is confirmed while someone ahead of them could be.
 - Only an approved warden holds a warden's place.
 - Nobody is down for two places at once.
 - Nobody is stood down by a change to a nest unless the coordinator saw their name before she confirmed it.
-- Whenever someone else's action changes your place, you're told.
+- Whenever someone else's action changes your place, you're told. Each place gets its own notice, which names the shift and says what happened.
 - A shift that has ended is never changed, short of removing its nest.
 
 ## Other rules

@@ -15,18 +15,39 @@ The server also starts with no settings, but nobody can sign in until those two 
 To check a change, run `stet prove --thorough` and `stet test --thorough --scripts`. The tests need Node 22.15 or later, and Chromium.
 
 ## What's proved, and what isn't
-**Proved:**
-- The code that decides who is confirmed at a watch point never goes over the cap that it's given, on a shift or at a handover, and never confirms a learner without a warden. It loses nobody, and leaves someone waiting only if there's no room, or they're a learner with no warden. Giving it the right cap and bookings, and saving its answer, are only tested.
-- The function that hands out directions gives them only to a coordinator, or to someone confirmed at that nest, from the day before their shift until it ends. Only it and the notes' reader can open a private row. That it's given the right user and time, and that a watcher does get the directions, are only tested.
+The proofs take the store and sign-in on trust. They also trust the club's clock: that it shows UK time is only tested, and they don't cover a server whose clock is set back into a shift that had ended.
+
+**Proved of the saved roster,** for every change, including the sample's and any that's added later:
+- On shifts that haven't ended, a watch point never has more people confirmed than the cap for its nest's stage, counting both shifts at a handover.
+- A learner who is confirmed for such a shift has a confirmed warden on it. That the warden is approved is checked on every change.
 - No call lets anyone but a coordinator change a nest, write its directions or approve a warden.
 
-**Checked on every change,** which is refused if it breaks one: the cap, a learner's warden, wardens' approval, nobody in two places, who may add or remove a name or a note, that ended shifts stay as they were, and that members are told of changes. A test breaks each of these on purpose.
+The first two are true of an empty roster, and neither a change nor the passing of time makes them false. Rows that another release saved aren't covered, so both are still checked on every change too. A server that refused everyone would keep them, and that a fair request is accepted is only tested.
 
-**Only tested:** the order of standing down and of the waiting list, including a learner's return to its head; that a preview matches what's then done; people claiming a place together; who reads a note; mail; the chart's figures; and every screen.
+**Proved of the code that decides who is confirmed** at a watch point, which isn't given the waiting lists of shifts that have begun:
+- A learner who has no confirmed warden goes ahead of everyone who was waiting, unless they're confirmed again beside a warden from the list. Anyone else who loses a place goes ahead of those too, and the rest keep their order.
+- Nobody is confirmed from the list while someone ahead of them could have been.
+- While those who are confirmed fit the cap, none of them loses a place, apart from a learner with no warden.
+- Nobody is lost, and someone is left waiting only if there's no room, or they're a learner with no warden.
+
+The order of waiting is also proved of the turns that one replanning of a nest saves, for shifts that haven't begun. That the rest reaches the saved roster, that each call replans as it should, and the order on the screen, are only tested.
+
+**Proved of who reads what:**
+- Directions are given to a coordinator, and to someone confirmed at that nest from the day before their shift until it ends, and to nobody else. Only a member's briefings and the coordinator's editor can ask for saved directions, so no other call can look them up, even for a refusal. Saving them, keeping no copy, and putting them in the right briefing are only tested.
+- A note is given only to its author, a coordinator, or someone confirmed for a coming shift at its watch point. That those people do get it is only tested.
+- A member's briefings apply both rules to that member, at the time of the call. No other code can open a saved note or directions.
+
+**Checked on every change,** which is refused if it breaks one: wardens' approval, nobody in two places, who may add or remove a name or a note, and that ended shifts stay as they were. So is that each place which someone else changes gets a new notice of its own, naming the shift and what happened. A test breaks each of these on purpose.
+
+**Only tested:**
+- Random histories of requests, withdrawals, approvals, disabled members, stages, caps, hours and passing time, at two nests, are compared with a plain model after each step. That covers the order of standing down, who is told what, who has directions and notes, and that a preview names the people who are then affected.
+- No reply to an outsider depends on the text of directions or of a note, even if they withdrew, were stood down or have finished their shift. These tests try every call that a member may make, but not every input, and don't compare timing or mail.
+- People acting at the same moment, the cause that a notice gives, mail, the chart's figures, and every screen.
 
 ## The code
 - src/rota.stet decides who is confirmed, and src/planning.stet applies that to a nest. Start there.
 - src/state.stet and src/roster_rules.stet have the saved data and its rules, and src/access.stet says who may see what. Most other files in src/ export what the page calls.
+- src/safety.stet states the cap and the learner's rule as they're proved, and the two files that end in _proofs have lemmas. src/plain_club.tests is the model that src/planning.tests compares the server with.
 - site/src/ is the page, which starts in app.stet. share/ has the types and wording that both sides use.
 
 The page uses Stet's look, data tables, dialogs, toasts, tabs, menus and tooltips. The week's roster and the season chart don't use the data table, since they're calendars with nothing to sort or filter, and the roster has to fold by day on a phone. The short lists of hours and roles are plain selects, and not the combobox, which is for lists too long to scroll.
