@@ -10,6 +10,13 @@ pub fn leave_note(client: TestClient, shift: Shift, text: NoteText) {
   _ = client.send(Server.notes.write(shift, Edit.of("", text)))
 }
 
+// Takes a shift, and leaves a note as it begins. The club's clock shows UTC until 28 March.
+fn watch_and_write(client: TestClient, shift: Shift, text: NoteText) {
+  book(client, shift)
+  wait(Moment.epoch() + 1m * slots.start(shift.slot) - Clock.now())
+  leave_note(client, shift, text)
+}
+
 test "the next watcher reads the note from the last shift, even if an older one was written later"
     with scenarios, test_tabs {
   play(() => {
@@ -90,5 +97,24 @@ test "each watch point has its own last note" with scenarios {
     leave_note(bo, club.shift(1, 15, point: 1), "Second hide")
     expect cy.send(Server.briefings.mine()).map(it => it.notes[0].text)
       == ["First hide", "Second hide"]
+  })
+}
+
+test "the coordinator can remove a quiet watch point's note, however busy another has been"
+    with scenarios, test_tabs {
+  play(() => {
+    (club, ann, bo, cy) = (new_club(), member("ann"), member("bo"), member("cy"))
+    _ = revise(club, :point(1, hide))
+    book(cy, club.shift(31, 6, point: 1))
+    watch_and_write(ann, club.shift(1, 12, point: 1), "Park at the mill")
+    for day in 2..=6 {
+      for hour in 6..18 by 3 { watch_and_write(bo, club.shift(day, hour), "All quiet") }
+    }
+
+    expect cy.send(Server.briefings.mine())[0].notes.map(it => it.text) == ["Park at the mill"]
+    tab = club.coordinator.open_tab("/nests/{club.nest_id}")
+    tab.click("Remove ann's note")
+    tab.click("Remove note")
+    expect cy.send(Server.briefings.mine())[0].notes.is_empty()
   })
 }
