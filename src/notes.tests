@@ -118,3 +118,44 @@ test "the coordinator can remove a quiet watch point's note, however busy anothe
     expect cy.send(Server.briefings.mine())[0].notes.is_empty()
   })
 }
+
+type Point = Int where 0 <= it <= 2
+type ShiftCount = Int where 1 <= it <= 8
+
+// Each of three watch points has a crew of two, who write about their first few shifts. The `busy`
+// one's crew go on for all sixteen.
+test "every note that a watcher is shown is in the coordinator's log" (
+  watched: [ShiftCount; 3],
+  busy: Point,
+) with scenarios {
+  set_time_limit(5m)
+  play(() => {
+    club = new_club()
+    for point in 1..3 { _ = revise(club, :point(point, hide)) }
+    watchers = List.filled_by(6, i => (member("watcher{i}"), i / 2))
+    for n in 0..16 {
+      for (client, point) in watchers {
+        if point == busy or n < watched[point] {
+          book(client, club.shift(2 + n / 4, 6 + n % 4 * 3, point))
+        }
+      }
+    }
+
+    for (client, point) in watchers { book(client, club.shift(31, 6, point)) }
+    wait(12h)
+    for _ in 2..=5 {
+      wait(24h)
+      for (client, _) in watchers {
+        for own in client.send(Server.notes.to_write()) {
+          if own.text.is_empty() { leave_note(client, own.shift, "All quiet") }
+        }
+      }
+
+      logged = club.coordinator.send(Server.notes.log(club.nest_id))
+      for (client, point) in watchers {
+        briefing = client.send(Server.briefings.mine())[0]
+        expect briefing.notes.size == 2 and briefing.notes.all(note => logged.has(note))
+      }
+    }
+  })
+}
