@@ -58,3 +58,4 @@ Nests:
 - A season lasts at most a year. The chart draws all of it with the watch hours as they are now.
 - A nest can be removed, with its history, once nobody has a coming shift there.
 - A note can be left until the end of the day after the shift.
+- The nest's screen shows its latest 20 notes, and any older one that watchers are still being shown.

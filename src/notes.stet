@@ -27,9 +27,13 @@ fn shown(db: State, user: User, key: bookings.Key, now: Minute) -> ShownNote? {
 
 // Gives the notes from the latest shift at a watch point that has any.
 pub fn latest(db: State, user: User, nest_id: Str, point: Int, now: Minute) -> List<ShownNote> {
+  latest_keys(db, nest_id, point).filter_map(key => shown(db, user, key, now))
+}
+
+fn latest_keys(db: State, nest_id: Str, point: Int) -> List<bookings.Key> {
   keys = db.notes.all().under(nest_id).keys().filter(((_, _, at_point, _)) => at_point == point)
   (_, last_slot, _, _) = keys.last() else return []
-  keys.filter(((_, slot, _, _)) => slot == last_slot).filter_map(key => shown(db, user, key, now))
+  keys.filter(((_, slot, _, _)) => slot == last_slot)
 }
 
 // A shift that the user can write about, with what they've written so far.
@@ -67,11 +71,16 @@ export mutation write(
 
 const notes_in_log = 20
 
-// Gives the coordinator a nest's latest notes, newest first.
+// Gives the coordinator a nest's latest notes, newest first. It has all that watchers are being
+// shown, however old, so that she can remove any of those.
 export query log(user: User, db: State, now: Now, nest_id: Text) -> List<ShownNote> {
   access.check_coordinator(user)
-  keys = db.notes.all().under(nest_id).reversed().limit(notes_in_log).keys()
-  keys.filter_map(key => shown(db, user, key, club_clock.at(now)))
+  var keys = db.notes.all().under(nest_id).reversed().limit(notes_in_log).keys()
+  for point in 0..access.nest(db, nest_id).points.size {
+    keys.append(latest_keys(db, nest_id, point).filter(key => not keys.has(key)))
+  }
+
+  keys.sorted().reversed().filter_map(key => shown(db, user, key, club_clock.at(now)))
 }
 
 // This is for a note that gives too much away.
