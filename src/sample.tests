@@ -1,8 +1,12 @@
+import calls { Seen }
 import test_tabs { css }
-import server/scenarios { anonymous, wait }
+import server/scenarios { TestClient, anonymous, wait }
 import ./account { signed_in }
 import ./main { play }
+import ./nests
 import ./people
+import ./revisions { revise }
+import ./shifts { Club }
 
 test "the coordinator loads the sample once, at any time of day" with scenarios, test_tabs {
   set_time_limit(2m)
@@ -31,5 +35,33 @@ test "withdrawing a sample warden's invitation takes them off the coming shifts"
     coordinator.send(Server.people.withdraw(warden.id))
     tab.reload()
     expect not tab.texts(css(".name")).any(it => it == warden.name or it == "A former member")
+  })
+}
+
+// Ends each nest's season, and removes it.
+fn clear_away(coordinator: TestClient) {
+  for nest in coordinator.send(Server.nests.list()) {
+    ended = Details { ..nest.details, last_day: nest.details.first_day }
+    _ = revise(Club { coordinator, nest_id: nest.id }, :details(ended))
+    coordinator.send(Server.nests.remove(Seen.of(coordinator.send(Server.nests.one(nest.id)))))
+  }
+}
+
+test "loading the sample again gives no shifts to its members who were disabled" with scenarios {
+  set_time_limit(2m)
+  play(() => {
+    coordinator = signed_in("admin")
+    coordinator.send(Server.sample.load())
+    clear_away(coordinator)
+    invented = coordinator.send(Server.people.list()).filter(it => it.is_invited)
+    disabled = invented[..each(1, 22)]
+    for person in disabled {
+      coordinator.send(Server.people.set_disabled(person.id, true))
+    }
+
+    coordinator.send(Server.sample.load())
+    for person in coordinator.send(Server.people.list()).filter(it => it.is_invited) {
+      expect (person.coming_shifts == 0) == person.is_disabled
+    }
   })
 }
