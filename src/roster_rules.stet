@@ -29,6 +29,12 @@ pub fn guard_changes(before: State, after: State, edit tx: Tx, now: Minute) {
     only_own,
   )
 
+  only_enabled = after.bookings.all_changes(before.bookings, ((_, _, _, member_id), old_row, _) => {
+    old_row is not none or tx.members.get(member_id)?.disabled != true
+  })
+
+  tx.guard_rule("a disabled member's name isn't put down", only_enabled)
+
   past_is_fixed = after.bookings.all_changes(before.bookings, ((nest_id, slot, _, _), _, _) => {
     slot >= slots.first_coming(now) or before.nests.has(nest_id) != after.nests.has(nest_id)
   })

@@ -105,6 +105,22 @@ test "only you put your name down, and only you or the coordinator take it off" 
   expect broken_by("bo", db => db.bookings.put(bos.key(), dis)).contains("its own shift")
 }
 
+test "a disabled member's name isn't put down, even for a new nest" {
+  var tx = saved_state.fake_tx("cora", march(2).start_of_day(), Role.coordinator.rank)
+  id = members.add_account(edit tx, "di@example.com", members.no_password(), database).id
+  is_disabled = each(false, true)
+  if is_disabled {
+    members.disable(edit tx, id, members.allowed_by_app(), database)
+  }
+
+  var after = State {}
+  after.nests.insert("alder", Nest { details: alder, points: [hide] })
+  force(edit after, booking(id, :recorder))
+  saved_state.run_rules(State {}, after, edit tx)
+  expect tx.broken_rule.map(it => "{it.text()}".contains("disabled"))
+    == if is_disabled { some(true) } else { none }
+}
+
 test "a shift that has ended isn't changed" {
   expect broken_by("di", db => force(edit db, booking("di", :recorder, hour: 3))).contains("ended")
 }
