@@ -29,6 +29,7 @@ The roster:
 - Nobody waiting displaces someone confirmed who still fits, or is confirmed while someone ahead of them could be.
 - Only an approved warden holds a warden's place.
 - Nobody is down for two places at once.
+- A disabled member's name is never put down, even by the sample season.
 - Nobody is stood down by a change to a nest unless the coordinator saw their name before she confirmed it.
 - Whenever someone else's action changes your place, you're told. Each place gets its own notice, which names the shift and says what happened.
 - A shift that has ended is never changed, short of removing its nest.

@@ -61,13 +61,15 @@ fn add_notes(edit db: State, nest_id: Str, now: Minute) {
 }
 
 // Their accounts have no password, and their addresses are in a domain that can't receive mail.
+// Any who were disabled after an earlier load are left out.
 fn add_volunteers(edit db: State, edit tx: Tx) -> List<Volunteer> {
   var volunteers = List<Volunteer>()
   for (duty, names) in sample_data.people {
     for name in names {
       email: Text = "{name.lower_ascii().replace(" ", ".")}@club.example"
-      id = tx.members.any_by_name(email)?.id
-        else members.add_account(edit tx, email, members.no_password(), database).id
+      earlier = tx.members.any_by_name(email)
+      if earlier?.disabled == true { continue }
+      id = earlier?.id else members.add_account(edit tx, email, members.no_password(), database).id
       db.names.put(id, name)
       if duty is :warden { db.wardens.put(id, tx.now) }
       volunteers.push(Volunteer { id, duty })
@@ -100,6 +102,7 @@ fn requests(
 ) -> List<Booking> {
   claim every request in result { request.shift.nest_id == nest_id }
 
+  if volunteers.is_empty() { return [] }
   var rng = random.new(popularity), made = List<Booking>()
   for slot in nest.details.all_slots() {
     for point in 0..nest.points.size {
