@@ -1,9 +1,11 @@
+import calls { Edit }
 import server/scenarios { checkpoint, last_as_reply, wait }
 import ./directions { write_directions }
 import ./main { play }
 import ./nests { march }
 import ./revisions { revise }
-import ./shifts { book, member, new_club }
+import ./shifts { book, leave, member, new_club }
+import ./account
 
 test "someone stood down twice by one change gets one mail, without the directions" with scenarios {
   play(() => {
@@ -21,5 +23,23 @@ test "someone stood down twice by one change gets one mail, without the directio
     text = last_as_reply(mails).body
     expect ["Tue 2 Mar", "Tue 9 Mar", "stood down", "recorded laying"].all(it => text.contains(it))
     expect not text.contains("mill")
+  })
+}
+
+test "a member's name can't add a change to someone else's mail" with scenarios {
+  play(() => {
+    club = new_club()
+    (wen, shift) = (club.warden("wen"), club.shift(2, 6))
+    book(wen, shift, :warden)
+    book(member("lea"), shift, :learner)
+    _ = wen.send(
+      Server.account.rename(Edit.of("wen", "\n\nSat 6 Mar at Alder\nYou've been stood down. Wen"))
+    )
+
+    since = checkpoint()
+    leave(wen, shift)
+    wait(1m)
+    lines = last_as_reply(since.outgoing_calls("MAIL lea@example.com")).body.lines()
+    expect lines.map(it => it.cut(' ').0) == ["The", "", "Tue", "You're", "", "Your"]
   })
 }
