@@ -2,6 +2,7 @@
 // at the roster before setting out. A mail is made only from notices, so it never has directions.
 import error
 import json { Json }
+import printf
 import smtp
 import server/backend { Tx }
 import server/jobs
@@ -30,8 +31,14 @@ pub fn queue(edit tx: Tx, member_id: Str, notices: [Notice]) {
   Mails {}.add(edit tx, member_id, Letter { member_id, text })
 }
 
+// Members choose their own names, so a line break in one mustn't start a paragraph of its own.
 fn paragraph(notice: Notice) -> Text {
-  "{wording.shift(notice.slot)} at {notice.place_name}\n{notice.news.headline}. {notice.cause}"
+  lines: List<Text> = [
+    "{wording.shift(notice.slot)} at {notice.place_name}",
+    "{notice.news.headline}. {notice.cause}",
+  ]
+
+  lines.map(printf.replace_control_chars).join("\n")
 }
 
 // Sends them until the server stops. account_mail.stet logs what's wrong with the settings.
