@@ -1,5 +1,6 @@
 import test_tabs { css }
 import server/scenarios { TestClient, anonymous, becomes_true, wait }
+import ./account
 import ./briefings
 import ./main { play }
 import ./nests { march }
@@ -107,5 +108,17 @@ test "the coordinator sees who withdrew after the directions had opened to them"
 
     office = club.coordinator.open_tab("/nests/{club.nest_id}")
     expect office.texts(css("#readers, #dropouts")) == ["Only the coordinator.", "ann."]
+  })
+}
+
+test "someone who reads the directions and withdraws can't hide behind another's name"
+    with scenarios, test_tabs {
+  play(() => {
+    (club, ann, _) = (new_club(), member("ann"), member("bo"))
+    book(ann, club.shift(2, 6))
+    leave(ann, club.shift(2, 6))
+    _ = ann.send(Server.account.rename(Edit.of("ann", "bo")))
+    office = club.coordinator.open_tab("/nests/{club.nest_id}")
+    expect office.texts(css("#dropouts"))[0].contains("ann@example.com")
   })
 }
