@@ -1,6 +1,6 @@
 import test_tabs { css }
 import server/scenarios { TestClient, anonymous, becomes_true, wait }
-import ./account
+import ./account { UserName }
 import ./briefings
 import ./main { play }
 import ./nests { march }
@@ -120,5 +120,24 @@ test "someone who reads the directions and withdraws can't hide behind another's
     _ = ann.send(Server.account.rename(Edit.of("ann", "bo")))
     office = club.coordinator.open_tab("/nests/{club.nest_id}")
     expect office.texts(css("#dropouts"))[0].contains("ann@example.com")
+  })
+}
+
+test "whatever they call themselves, those who have had directions are listed by their addresses" (
+  alias: UserName,
+) with scenarios, test_tabs {
+  set_time_limit(5m)
+  play(() => {
+    club = new_club()
+    for name in ["ann", "bo", "cy", "di"] {
+      client = member(name)
+      book(client, club.shift(2, 6))
+      if name is "ann" | "bo" { leave(client, club.shift(2, 6)) }
+      _ = client.send(Server.account.rename(Edit.of(name, alias)))
+    }
+
+    office = club.coordinator.open_tab("/nests/{club.nest_id}")
+    expect office.texts(css("#dropouts small")) == ["ann@example.com", "bo@example.com"]
+    expect office.texts(css("#readers small")) == ["cy@example.com", "di@example.com"]
   })
 }
