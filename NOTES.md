@@ -8,7 +8,7 @@ The brief is silent on these, so each has an answer that the owner may want to c
 - **Does a recorder alone guard a nest?** Yes. An hour is unguarded when nobody is confirmed at any of the nest's watch points. The chart marks hours without a warden separately.
 - **May a full shift crowd out its neighbours?** Yes. A shift at its cap leaves no room for a handover, so only someone who stays on can take the shift before or after. The season screen points out those gaps, and the coordinator can take someone off.
 - **What if a learner's warden withdraws, and another is there?** The learner stays confirmed beside another confirmed warden. If the other warden is only waiting, the learner goes to the head of the list, and the free places go in turn to those who can use them. So the learner keeps their place only if there's still room once that warden is confirmed. With a cap of 2, a recorder who waits ahead of the warden gets the other place.
-- **Should a place need the coordinator's approval?** It doesn't, so any invited member can take tomorrow's shift, read the directions and withdraw. The nest's screen lists everyone who has done that, or was stood down after their directions opened.
+- **Should a place need the coordinator's approval?** It doesn't, so any invited member can take tomorrow's shift, read the directions and withdraw. The nest's screen lists everyone who has done that, or was stood down after their directions opened, with their email address.
 - **Who reads the last watcher's note?** Anyone confirmed for a coming shift at that watch point, even before their directions open. The form asks watchers to keep directions out of it, and the coordinator can remove a note.
 
 ## Rules that always hold

@@ -6,23 +6,37 @@ import ./access
 import ./account
 import ./bookings
 import ./club_clock
-import ./state { State }
+import ./state { database, State }
 
 pub type DirectionsText = state.DirectionsText
 
+// Members can take any name, so only the address shows who someone is.
+pub data Reader { key id: Text, name: Text, email: Text }
+
 // `readers` can read the text at the moment, and `dropouts` could for a shift that they didn't
 // keep.
-pub data Current { text: DirectionsText, readers: List<Text>, dropouts: List<Text> }
+pub data Current { text: DirectionsText, readers: List<Reader>, dropouts: List<Reader> }
 
-export query current(user: User, db: State, now: Now, nest_id: Text) -> Current {
-  minute = club_clock.at(now)
+export query current(user: User, now: Now, nest_id: Text) -> Current {
+  (db, minute) = (database.state(), club_clock.at(now))
   text = access.directions_to_edit(db, user, nest_id, minute)
   due = bookings.coming(db, nest_id, minute).filter(it => access.opens_directions(it, minute))
-  ids = Set.of(due.map(it => it.member_id))
-  var readers = List<Text>()
-  for id in ids { readers.push(account.name_of(db, id)) }
-  dropouts = db.dropouts.all().under(nest_id).map(row => account.name_of(db, row.key().1))
-  Current { text, readers: readers.sorted(), dropouts: dropouts.sorted() }
+  Current {
+    text,
+    readers: identify(db, due.map(it => it.member_id)),
+    dropouts: identify(db, db.dropouts.all().under(nest_id).map(row => row.key().1)),
+  }
+}
+
+// Someone whose invitation was withdrawn has no address.
+fn identify(db: State, member_ids: [Text]) -> List<Reader> {
+  var readers = List<Reader>()
+  for id in Set.of(member_ids) {
+    email = database.members().get(id)?.name else ""
+    readers.push(Reader { id, name: account.name_of(db, id), email })
+  }
+
+  readers.sorted_by(it => (copy it.name, copy it.email))
 }
 
 export mutation write(

@@ -65,7 +65,8 @@ test "directions don't reach someone who is waiting, elsewhere, withdrawn or sto
     book(bo, other.shift(2, 6))
     expect readable(wen) == ["Past the mill"] and readable(lea) == ["Past the mill"]
     expect readable(ann).is_empty() and readable(bo) == ["Over the ford"]
-    expect club.coordinator.send(Server.directions.current(club.nest_id)).readers == ["lea", "wen"]
+    readers = club.coordinator.send(Server.directions.current(club.nest_id)).readers
+    expect readers.map(it => it.name) == ["lea", "wen"]
 
     for hour in [6, 9] { leave(wen, club.shift(2, hour)) }
     expect readable(wen).is_empty() and readable(lea).is_empty()
@@ -92,7 +93,7 @@ test "the coordinator's directions reach a watcher's open screen" with scenarios
     expect anns.is_visible("None have been written yet. Please ask the coordinator.")
     office.type("How to reach the watch points", "Past the mill")
     office.click("Save directions")
-    expect office.texts(css("#readers")) == ["ann."]
+    expect office.texts(css("#readers span")) == ["ann"]
     expect becomes_true(5s, () => anns.is_visible("Past the mill"))
   })
 }
@@ -107,7 +108,7 @@ test "the coordinator sees who withdrew after the directions had opened to them"
     }
 
     office = club.coordinator.open_tab("/nests/{club.nest_id}")
-    expect office.texts(css("#readers, #dropouts")) == ["Only the coordinator.", "ann."]
+    expect office.texts(css("#readers, #dropouts span")) == ["Only the coordinator.", "ann"]
   })
 }
 

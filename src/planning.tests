@@ -261,8 +261,10 @@ fn History.compare(self) {
 
   for Club { coordinator, nest_id } in @clubs {
     shown = coordinator.send(Server.directions.current(nest_id))
-    expect shown.readers == names.filter(name => @model.has_directions(name, nest_id))
-    expect shown.dropouts == names.filter(name => @model.dropouts.has((nest_id, name)))
+    expect shown.readers.map(it => it.name)
+      == names.filter(name => @model.has_directions(name, nest_id))
+    expect shown.dropouts.map(it => it.name)
+      == names.filter(name => @model.dropouts.has((nest_id, name)))
   }
 
   for who, member in @members {

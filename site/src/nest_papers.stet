@@ -3,7 +3,7 @@ import calls
 import editing { Draft }
 import widgets/dialog
 import widgets/toasts
-import ../../src/directions { Current }
+import ../../src/directions { Current, Reader }
 import ../../src/nests { ShownNest }
 import ../../src/notes { ShownNote }
 import ./note_views { Quote }
@@ -36,18 +36,24 @@ pub view DirectionsEditor(nest_id: Str, current: Current) {
       <div><button>"Save directions"</button></div>
     </form>
     <h3>"Who can read them now"</h3>
-    <p id="readers">
-      if current.readers.is_empty() {
-        "Only the coordinator."
-      } else {
-        "{current.readers.join(", ")}."
-      }
-    </p>
+    if current.readers.is_empty() {
+      <p id="readers">"Only the coordinator."</p>
+    } else {
+      <ReaderList id="readers" readers={current.readers}/>
+    }
     if not current.dropouts.is_empty() {
       <h3>"Who had them, and then withdrew or was stood down"</h3>
-      <p id="dropouts">"{current.dropouts.join(", ")}."</p>
+      <ReaderList id="dropouts" readers={current.dropouts}/>
     }
   </section>
+}
+
+view ReaderList(readers: [Reader], ...ul) {
+  <ul class="list" ...>
+    for reader in readers {
+      <li><div><span>{reader.name}</span><small>{reader.email}</small></div></li>
+    }
+  </ul>
 }
 
 pub view NoteLog(nest: ShownNest, log: [ShownNote]) {
