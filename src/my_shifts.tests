@@ -68,3 +68,17 @@ test "a change that comes after the screen was drawn isn't marked as read" with 
       == [(:lost_warden, false), (:confirmed, true)]
   })
 }
+
+test "a learner whose warden leaves during the shift isn't told to wait for another"
+    with scenarios, test_tabs {
+  play(() => {
+    club = new_club()
+    (wen, lea, shift) = (club.warden("wen"), member("lea"), club.shift(1, 12))
+    book(wen, shift, :warden)
+    book(lea, shift, :learner)
+    wait(4h)
+    leave(wen, shift)
+    expect lea.open_tab("/").texts(css("#new-changes strong"))
+      == ["You've been stood down for the rest of the shift, as it has no warden"]
+  })
+}
