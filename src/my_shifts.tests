@@ -1,7 +1,9 @@
 import test_tabs { css }
-import server/scenarios { becomes_true, wait }
+import server/scenarios { becomes_true, checkpoint, last_as_reply, wait }
 import ./main { play }
+import ./nests { march }
 import ./notices
+import ./revisions { revise }
 import ./shifts { book, leave, member, new_club }
 
 test "a member sees their own shifts in order, with who else is there, until each ends"
@@ -80,5 +82,27 @@ test "a learner whose warden leaves during the shift isn't told to wait for anot
     leave(wen, shift)
     expect lea.open_tab("/").texts(css("#new-changes strong"))
       == ["You've been stood down for the rest of the shift, as it has no warden"]
+  })
+}
+
+test "a notice and its mail speak of the waiting list just when its reader is on one"
+    with scenarios, test_tabs {
+  play(() => {
+    club = new_club()
+    (wen, lea, shift) = (club.warden("wen"), member("lea"), club.shift(1, 12))
+    book(wen, shift, :warden)
+    book(lea, shift, :learner)
+    book(member("ann"), shift)
+    wait(march(1).start_of_day() + 12h + 1m * each(-1, 0, 190) - Clock.now())
+
+    since = checkpoint()
+    if each(true, false) { leave(wen, shift) } else { _ = revise(club, :next_stage(march(1))) }
+    is_waiting = not lea.send(Server.my_shifts.list()).is_empty()
+
+    // By now the shift has begun, which mustn't change what they were told.
+    wait(2m)
+    mail = last_as_reply(since.outgoing_calls("MAIL lea@example.com")).body
+    expect mail.contains("waiting list") == is_waiting
+    expect lea.open_tab("/").texts(css("#new-changes"))[0].contains("waiting list") == is_waiting
   })
 }
