@@ -7,6 +7,8 @@ import smtp
 import server/backend { Tx }
 import server/jobs
 import server/mail
+import ../share/news { headline }
+import ../share/slots
 import ../share/wording
 import ./account_mail
 import ./club_clock
@@ -33,9 +35,10 @@ pub fn queue(edit tx: Tx, member_id: Str, notices: [Notice]) {
 
 // Members choose their own names, so a line break in one mustn't start a paragraph of its own.
 fn paragraph(notice: Notice) -> Text {
+  had_begun = slots.has_begun(notice.slot, club_clock.at(notice.at))
   lines: List<Text> = [
     "{wording.shift(notice.slot)} at {notice.place_name}",
-    "{notice.news.headline}. {notice.cause}",
+    "{headline(notice.news, had_begun)}. {notice.cause}",
   ]
 
   lines.map(printf.replace_control_chars).join("\n")

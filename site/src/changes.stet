@@ -1,4 +1,6 @@
 // The changes that others have made to a member's places.
+import ../../share/news { headline }
+import ../../share/slots
 import ../../share/wording
 import ../../src/notices { Change }
 
@@ -31,7 +33,7 @@ view ChangeList(changes: [Change]) {
       <li>
         <div>
           <strong class={if change.news is :confirmed { "success" } else { "danger" }}>
-            {change.news.headline}
+            {headline(change.news, slots.has_begun(change.slot, change.at))}
           </strong>
           <p>"{wording.shift(change.slot)} at {change.place_name}. {change.cause}"</p>
           <small>"Changed on {wording.minute(change.at)}"</small>
