@@ -1,3 +1,5 @@
+import tasks
+
 // In these tests people asked in the order of their names, so Ann has the earliest ticket.
 fn warden(name: Str, slot: Slot = 1) -> Place {
   Place { member_id: name, slot, duty: :warden, ticket: name }
@@ -88,4 +90,24 @@ test "a new cap is kept, and stands down no more people than it has to" (
   if new_cap >= 2 {
     expect before.confirmed.all(it => not crew(after.confirmed, it.slot).is_empty())
   }
+}
+
+// ## The longest season
+
+fn all_year(crew: [Place]) -> List<Place> {
+  crew.flat_map(place => List.filled_by(366 * 8, slot => Place { ..place, slot }))
+}
+
+// Gives how many are confirmed. It fails if that takes more CPU time than the server gives a call.
+fn confirmed_in_time(cap: Cap, confirmed: [Place], waiting: [Place]) -> Int {
+  tasks.isolated(
+    limits: tasks.Limits { cpu: :total(10s) },
+    () => settle(cap, confirmed, waiting).confirmed.size,
+  )
+}
+
+test "a higher cap calls up one of three who wait for each shift of a year, within a call's time" {
+  set_time_limit(2m)
+  waiting = all_year([recorder("bo"), recorder("cy"), learner("di")]).sorted_by(it => it.slot)
+  expect confirmed_in_time(2, all_year([warden("ann")]), waiting) == 2 * 366 * 8
 }
