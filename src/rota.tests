@@ -111,3 +111,20 @@ test "a higher cap calls up one of three who wait for each shift of a year, with
   waiting = all_year([recorder("bo"), recorder("cy"), learner("di")]).sorted_by(it => it.slot)
   expect confirmed_in_time(2, all_year([warden("ann")]), waiting) == 2 * 366 * 8
 }
+
+// The same four ask for every shift, one whole season at a time or else shift by shift.
+test "any change of cap to a year's roster is settled within a call's time" (
+  duties: [Duty; 4],
+  is_by_shift: Bool,
+  old_cap: Few,
+) {
+  set_time_limit(10m)
+  crew = List.filled_by(4, i => Place { ..warden("{i}"), duty: duties[i] })
+  one_shift = settle(old_cap, [], crew)
+  var waiting = all_year(one_shift.waiting)
+  if is_by_shift { waiting.sort_by(it => it.slot) }
+  for new_cap in 0..=4 {
+    expect confirmed_in_time(new_cap, all_year(one_shift.confirmed), waiting)
+      == 366 * 8 * settle(new_cap, one_shift.confirmed, one_shift.waiting).confirmed.size
+  }
+}
