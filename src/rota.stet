@@ -95,7 +95,7 @@ pub fn settle(cap: Cap, confirmed: [Place], waiting: [Place]) -> Rota {
   claim is_permutation(result.confirmed + result.waiting, confirmed + waiting)
 
   // Nobody is left waiting who could be confirmed.
-  claim every place in result.waiting { obstacle(result.confirmed, cap, place) is not none }
+  claim every place in result.waiting { not can_join(result.confirmed, cap, place) }
 
   // Those who lose a place go to the head of the list, and the others keep their order.
   claim is_in_turn(result.waiting, confirmed, waiting)
@@ -114,7 +114,9 @@ pub fn settle(cap: Cap, confirmed: [Place], waiting: [Place]) -> Rota {
   // This starts again from the head each time, since a warden makes way for a learner ahead of
   // them.
   rota.waiting.extend(waiting)
-  while rota.confirm_next() {
+  var is_blocked = List.filled(rota.waiting.size, false)
+  while rota.confirm_next(edit is_blocked) {
+    invariant rota.are_truly_blocked(is_blocked)
     invariant is_permutation(rota.confirmed + rota.waiting, confirmed + waiting)
 
     // Taking the first who fits from a list that's in order passes over nobody who has priority.
@@ -162,12 +164,40 @@ fn Rota.add(edit self, place: Place) {
 }
 
 // Confirms the first person waiting who fits. Returns false if nobody does.
-fn Rota.confirm_next(edit self) -> Bool {
+//
+// `is_blocked` marks those who are known not to fit, since trying them all again for each place
+// would take too long on a full season. A newcomer only changes that on their shift or next to it.
+fn Rota.confirm_next(edit self, edit is_blocked: List<Bool>) -> Bool {
+  proved require @are_truly_blocked(is_blocked)
+  claim @are_truly_blocked(is_blocked)
   claim is_permutation(@confirmed + @waiting, old @confirmed + old @waiting)
 
-  next = @waiting.find_where(place => @fits(place)) else return false
-  @confirmed.push(@waiting.remove(next))
+  next = @first_to_fit(is_blocked) else return false
+  called = @waiting.remove(next)
+  proof distant_shifts_are_unaffected(@confirmed, @cap, called)
+  @confirmed.push(called)
+  is_blocked = List.filled_by(@waiting.size, turn => {
+    (turn < next or is_blocked[turn + 1]) and (@waiting[turn].slot - called.slot).abs() > 1
+  })
+
   true
+}
+
+fn Rota.first_to_fit(self, is_blocked: [Bool]) -> Int? {
+  proved require @are_truly_blocked(is_blocked)
+  claim result == @waiting.find_where(place => can_join(@confirmed, @cap, place))
+
+  for turn, place in @waiting {
+    if not is_blocked[turn] and @fits(place) { return turn }
+  }
+
+  none
+}
+
+spec fn Rota.are_truly_blocked(self, is_blocked: [Bool]) -> Bool {
+  is_blocked.size == @waiting.size and every turn, place in @waiting {
+    if is_blocked[turn] { not can_join(@confirmed, @cap, place) }
+  }
 }
 
 // People are stood down in the reverse of this order. The most senior person on each shift comes

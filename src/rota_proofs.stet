@@ -105,3 +105,26 @@ pub proof fn crowd_is_counted(crowd: [Place], places: [Place], slot: Int) {
 
   pigeonhole(crowd, it => it.member_id, names_at_handover(places, slot))
 }
+
+proof fn distant_shifts_are_unaffected(confirmed: [Place], cap: Cap, added: Place) {
+  claim every place: Place {
+    if (place.slot - added.slot).abs() > 1 {
+      can_join(confirmed + [added], cap, place) == can_join(confirmed, cap, place)
+    }
+  }
+
+  prove every place: Place {
+    if (place.slot - added.slot).abs() > 1 {
+      has_room(confirmed + [added], cap, place) == has_room(confirmed, cap, place)
+    }
+  } by {
+    distant_handover_is_unaffected(confirmed, added, place, place.slot)
+    distant_handover_is_unaffected(confirmed, added, place, place.slot + 1)
+  }
+}
+
+proof fn distant_handover_is_unaffected(confirmed: [Place], added: Place, place: Place, slot: Int) {
+  require added.slot != slot and added.slot + 1 != slot
+  claim people_at_handover(confirmed + [added] + [place], slot)
+    == people_at_handover(confirmed + [place], slot)
+}
