@@ -2,6 +2,7 @@ import tasks
 import test_tabs { css }
 import server/scenarios { becomes_true, wait }
 import ../share/nest { Caps }
+import ./account { UserName }
 import ./main { play }
 import ./nests { alder, hide, march }
 import ./notices
@@ -17,6 +18,11 @@ fn previewed(club: Club, proposal: Proposal) -> List<Affected> {
     :possible(found) => found.affected
     :refused(reason) => fail calls.invalid(reason)
   }
+}
+
+// The call that confirms a proposal, as its preview now stands.
+fn confirming(club: Club, proposal: Proposal) -> calls.ExportCall<()> {
+  Server.revisions.confirm(proposal, Seen.of(previewed(club, proposal)))
 }
 
 // Previews a revision and confirms it. Returns what the preview listed.
@@ -72,16 +78,32 @@ test "nobody is stood down who wasn't in the preview, and nothing is confirmed t
     (club, cy) = (new_club(), member("cy"))
     for name in ["ann", "bo"] { book(member(name), club.shift(2, 6)) }
     proposal = proposing(club, :next_stage(march(1)))
-    stale = Server.revisions.confirm(proposal, Seen.of(previewed(club, proposal)))
+    stale = confirming(club, proposal)
     book(cy, club.shift(2, 6))
     expect club.coordinator.send(stale) fails e and e.message.contains("since this preview")
     expect club.names(club.shift(2, 6)) == "ann bo cy"
 
-    fresh = Server.revisions.confirm(proposal, Seen.of(previewed(club, proposal)))
+    fresh = confirming(club, proposal)
     expect cy.send(fresh) fails e and e.kind is :forbidden
     expect cy.send(Server.revisions.preview(proposal)) fails e and e.kind is :forbidden
     club.coordinator.send(fresh)
     expect club.coordinator.send(fresh) fails e and e.message.contains("nest has changed")
+  })
+}
+
+type DayCount = Int where 1 <= it <= 30
+
+// The server refuses a large request, so members mustn't be able to add to this one.
+test "a confirmation is the same size, whoever it stands down" (name: UserName, days: DayCount)
+    with scenarios {
+  play(() => {
+    (club, ann) = (new_club(), member("ann"))
+    closing =
+      proposing(club, :point(0, WatchPoint { ..hide, caps: Caps { ..hide.caps, courtship: 0 } }))
+    for_nobody = confirming(club, closing)
+    _ = ann.send(Server.account.rename(calls.Edit.of("ann", name)))
+    for day in 1..=days { book(ann, club.shift(day, 12)) }
+    expect confirming(club, closing).body.size == for_nobody.body.size
   })
 }
 
@@ -91,7 +113,7 @@ test "of a request and a lower cap that arrive together, only the first succeeds
     shift = club.shift(2, 6)
     for name in ["ann", "bo"] { book(member(name), shift) }
     proposal = proposing(club, :next_stage(march(1)))
-    laying = Server.revisions.confirm(proposal, Seen.of(previewed(club, proposal)))
+    laying = confirming(club, proposal)
     simulate(only: [], () => {
       replies = tasks.map_index(2, i => if i == 0 {
         cy.post_call(Server.shifts.ask(shift, :recorder, false))
