@@ -1,6 +1,8 @@
 // Changes to a nest. Any of them can cost someone their place, so the coordinator previews each
 // one, and it's only saved if it still does just what she was shown.
 import calls { Seen }
+import codec
+import sha256
 import time { Date }
 import server/backend { Now, Staff, Tx }
 import ../share/duty { Duty }
@@ -29,10 +31,12 @@ pub data Proposal { nest_id: Text, version: Int, revision: Revision }
 pub data Affected { ticket: Text, name: Text, duty: Duty, slot: Slot, point_name: Text, news: News }
 pub data NewCap { point_name: Text, before: Int, after: Int }
 
-// The hours are those from now to the end of the season.
+// The hours are those from now to the end of the season. A confirmation passes back `fingerprint`,
+// since `affected` can be too long for a request.
 pub data Impact {
   caps: List<NewCap>,
   affected: List<Affected>,
+  fingerprint: Text,
   unguarded_before: Int,
   unguarded_after: Int,
 }
@@ -50,11 +54,11 @@ export mutation confirm(
   edit db: State,
   edit tx: Tx,
   proposal: Proposal,
-  seen: Seen<List<Affected>>,
+  seen: Seen<Text>,
 ) {
   now = club_clock.at(tx.now)
   seen.check_unchanged(
-    impact(db, proposal, now).affected,
+    impact(db, proposal, now).fingerprint,
     message: "The roster has changed since this preview. Check the list, and confirm again.",
   )
 
@@ -110,6 +114,7 @@ fn impact(db: State, proposal: Proposal, now: Minute) -> Impact {
   nest = revised(saved, proposal, slots.today(now))
   current = bookings.coming(db, proposal.nest_id, now)
   planned = planning.plan(proposal.nest_id, nest, current, now)
+  moves = planning.moves(current, planned)
 
   var caps = List<NewCap>()
   for i, point in nest.points {
@@ -118,10 +123,17 @@ fn impact(db: State, proposal: Proposal, now: Minute) -> Impact {
 
   Impact {
     caps,
-    affected: planning.moves(current, planned).map(move => affected_by(db, nest, move)),
+    affected: moves.map(move => affected_by(db, nest, move)),
+    fingerprint: fingerprint(moves),
     unguarded_before: unguarded_from(now, saved, current),
     unguarded_after: unguarded_from(now, nest, planned),
   }
+}
+
+// A ticket stands for one member's place on one shift.
+fn fingerprint(moves: [Move]) -> Text {
+  lines = moves.map(it => "{it.booking.ticket} {it.booking.duty.name} {it.news.name}")
+  codec.hex(sha256.sha256(lines.join("\n")))
 }
 
 fn affected_by(db: State, nest: Nest, move: Move) -> Affected {

@@ -6,31 +6,31 @@ import ./account { UserName }
 import ./main { play }
 import ./nests { alder, hide, march }
 import ./notices
-import ./shifts { Club, book, member, new_club }
+import ./shifts { Club, book, leave, member, new_club }
 
 fn proposing(club: Club, revision: Revision) -> Proposal {
   version = club.coordinator.send(Server.nests.one(club.nest_id)).version
   Proposal { nest_id: club.nest_id, version, revision }
 }
 
-fn previewed(club: Club, proposal: Proposal) -> List<Affected> {
+fn previewed(club: Club, proposal: Proposal) -> Impact {
   match club.coordinator.send(Server.revisions.preview(proposal)) {
-    :possible(found) => found.affected
+    :possible(found) => found
     :refused(reason) => fail calls.invalid(reason)
   }
 }
 
 // The call that confirms a proposal, as its preview now stands.
 fn confirming(club: Club, proposal: Proposal) -> calls.ExportCall<()> {
-  Server.revisions.confirm(proposal, Seen.of(previewed(club, proposal)))
+  Server.revisions.confirm(proposal, Seen.of(previewed(club, proposal).fingerprint))
 }
 
 // Previews a revision and confirms it. Returns what the preview listed.
 pub fn revise(club: Club, revision: Revision) -> List<Text> {
   proposal = proposing(club, revision)
-  affected = previewed(club, proposal)
-  club.coordinator.send(Server.revisions.confirm(proposal, Seen.of(affected)))
-  affected.map(it => "{it.name} {it.news.name}")
+  shown = previewed(club, proposal)
+  club.coordinator.send(Server.revisions.confirm(proposal, Seen.of(shown.fingerprint)))
+  shown.affected.map(it => "{it.name} {it.news.name}")
 }
 
 test "each stage does to the coming shifts just what its preview said" with scenarios {
@@ -41,7 +41,7 @@ test "each stage does to the coming shifts just what its preview said" with scen
     book(lea, shift, :learner)
     for name in ["ann", "bo", "cy"] { book(member(name), shift) }
 
-    expect previewed(club, proposing(club, :next_stage(march(1)))).size == 1
+    expect previewed(club, proposing(club, :next_stage(march(1)))).affected.size == 1
     expect club.names(shift) == "wen ann lea (bo) (cy)"
     expect revise(club, :next_stage(march(1))) == ["lea stood_down"]
     expect club.names(shift) == "wen ann (lea) (bo) (cy)"
@@ -88,6 +88,18 @@ test "nobody is stood down who wasn't in the preview, and nothing is confirmed t
     expect cy.send(Server.revisions.preview(proposal)) fails e and e.kind is :forbidden
     club.coordinator.send(fresh)
     expect club.coordinator.send(fresh) fails e and e.message.contains("nest has changed")
+  })
+}
+
+test "nor is someone who has taken the place of the person in the preview" with scenarios {
+  play(() => {
+    (club, cy) = (new_club(), member("cy"))
+    shift = club.shift(2, 6)
+    for client in [member("ann"), member("bo"), copy cy, member("di")] { book(client, shift) }
+    stale = confirming(club, proposing(club, :next_stage(march(1))))
+    leave(cy, shift)
+    expect club.coordinator.send(stale) fails e and e.message.contains("since this preview")
+    expect club.names(shift) == "ann bo di"
   })
 }
 

@@ -72,7 +72,7 @@ try {
     const proposal = { nest_id, version, revision: { next_stage: date(today) } };
     const impact = (await call("revisions/preview", { proposal })).possible;
     assert.equal(impact.affected.length, shiftCount);
-    await call("revisions/confirm", { proposal, seen: impact.affected });
+    await call("revisions/confirm", { proposal, seen: impact.fingerprint });
     const mine = await call("my_shifts/list", {});
     assert.equal(mine.filter(it => it.entry.is_confirmed === isConfirmed).length, shiftCount);
   }

@@ -37,7 +37,7 @@ pub view ReviewDialog(review: Review, on.close, on.confirm) {
 }
 
 view Decision(proposal: Proposal, impact: Impact, on.close, on.confirm) {
-  live decision = calls.deciding_on(impact.affected)
+  live decision = calls.deciding_on(impact.fingerprint)
   live gained = impact.affected.count(it => it.news == :confirmed)
   live lost = impact.affected.size - @gained
 
