@@ -16,7 +16,9 @@ pub data Briefing { shift: Shift, place_name: Text, way: Way, notes: List<ShownN
 
 export query mine(user: User, db: State, now: Now) -> List<Briefing> {
   claim if succeeds and club_clock.at(now) returns minute {
-    every briefing in result { is_for(briefing, db, user, minute) }
+    every briefing in result {
+      is_for(briefing, db, user, minute) and has_own_way(briefing, db, user, minute)
+    }
   }
 
   minute = club_clock.at(now)
@@ -50,4 +52,14 @@ spec fn is_for(briefing: Briefing, db: State, user: User, now: Minute) -> Bool {
     and every note in briefing.notes {
       access.may_read_note(db, user, bookings.key_of(note.shift, note.author_id), now)
     }
+}
+
+// Whether it has its own nest's directions whenever the user may read them, and no other text.
+spec fn has_own_way(briefing: Briefing, db: State, user: User, now: Minute) -> Bool {
+  if access.directions(db, user, briefing.shift.nest_id, now) returns readable {
+    match briefing.way {
+      :open(text) => readable == text
+      :opens_on(_) => readable is none
+    }
+  }
 }

@@ -26,6 +26,9 @@ claim never uses private_rows.read_as except [access.directions, access.note]
 // look them up for a reply, a refusal or a notice.
 claim never uses access.directions except [briefings.mine, directions.current, directions.write]
 
+// The editor can't go round its test for a coordinator.
+claim never uses access.directions except [briefings.mine, access.directions_to_edit]
+
 fn main() {
   system.private_file_modes()  // so that this machine's other users can't read what it saves
   host = settings.host("HOST") else "127.0.0.1"
