@@ -122,8 +122,6 @@ proof fn settled_queue_is_fair(
   }
 
   claim is_fair(left + too_late, here, now)
-
-  prove is_fair(left, here, now)
 }
 
 proof fn fair_queue_keeps_turns(

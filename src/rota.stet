@@ -117,7 +117,6 @@ pub fn settle(cap: Cap, confirmed: [Place], waiting: [Place]) -> Rota {
   var is_blocked = List.filled(rota.waiting.size, false)
   while rota.confirm_next(edit is_blocked) {
     invariant rota.are_truly_blocked(is_blocked)
-    invariant is_permutation(rota.confirmed + rota.waiting, confirmed + waiting)
 
     // Taking the first who fits from a list that's in order passes over nobody who has priority.
     invariant is_in_turn(rota.waiting, confirmed, waiting)

@@ -118,6 +118,7 @@ proof fn distant_shifts_are_unaffected(confirmed: [Place], cap: Cap, added: Plac
       has_room(confirmed + [added], cap, place) == has_room(confirmed, cap, place)
     }
   } by {
+    // Room for a place depends only on the handovers at its start and its end.
     distant_handover_is_unaffected(confirmed, added, place, place.slot)
     distant_handover_is_unaffected(confirmed, added, place, place.slot + 1)
   }
