@@ -33,15 +33,17 @@ The first two are true of an empty roster, and neither a change nor the passing 
 The order of waiting is also proved of the turns that one replanning of a nest saves, for shifts that haven't begun. That the rest reaches the saved roster, that each call replans as it should, and the order on the screen, are only tested.
 
 **Proved of who reads what:**
-- Directions are given to a coordinator, and to someone confirmed at that nest from the day before their shift until it ends, and to nobody else. Only a member's briefings and the coordinator's editor can ask for saved directions, so no other call can look them up, even for a refusal. Saving them, keeping no copy, and putting them in the right briefing are only tested.
-- A note is given only to its author, a coordinator, or someone confirmed for a coming shift at its watch point. That those people do get it is only tested.
-- A member's briefings apply both rules to that member, at the time of the call. No other code can open a saved note or directions.
+- Directions are given to a coordinator, and to someone confirmed at that nest from the day before their shift until it ends, and to nobody else. Only a member's briefings and the coordinator's editor can ask for saved directions, so no other call can look them up, even for a refusal. Saving them and keeping no copy are only tested.
+- A note is given only to its author, a coordinator, or someone confirmed for a coming shift at its watch point. That those people do get it is only tested, and so is that calls other than the briefings ask with the right time.
+- A member's briefings apply both rules to that member, at the time of the call, and each has only its own nest's directions. That a member gets a briefing at all is only tested. No other code can open a saved note or directions.
 
-**Checked on every change,** which is refused if it breaks one: wardens' approval, nobody in two places, who may add or remove a name or a note, and that ended shifts stay as they were. So is that each place which someone else changes gets a new notice of its own, naming the shift and what happened. A test breaks each of these on purpose.
+**Checked on every change,** which is refused if it breaks one: wardens' approval, nobody in two places, no new place for a disabled member, who may add or remove a name or a note, and that ended shifts stay as they were. So is that each place which someone else changes gets a new notice of its own, naming the shift and what happened. A test breaks each of these on purpose.
 
 **Only tested:**
 - Random histories of requests, withdrawals, approvals, disabled members, stages, caps, hours and passing time, at two nests, are compared with a plain model after each step. That covers the order of standing down, who is told what, who has directions and notes, and that a preview names the people who are then affected.
 - No reply to an outsider depends on the text of directions or of a note, even if they withdrew, were stood down or have finished their shift. These tests try every call that a member may make, but not every input, and don't compare timing or mail.
+- A stage can be recorded on a year's roster within the server's limits on a call's time and size.
+- The coordinator's log has every note that a watcher is shown.
 - People acting at the same moment, the cause that a notice gives, mail, the chart's figures, and every screen.
 
 ## The code
@@ -50,7 +52,7 @@ The order of waiting is also proved of the turns that one replanning of a nest s
 - src/safety.stet states the cap and the learner's rule as they're proved, and the two files that end in _proofs have lemmas. src/plain_club.tests is the model that src/planning.tests compares the server with.
 - site/src/ is the page, which starts in app.stet. share/ has the types and wording that both sides use.
 
-The page uses Stet's look, data tables, dialogs, toasts, tabs, menus and tooltips. The week's roster and the season chart don't use the data table, since they're calendars with nothing to sort or filter, and the roster has to fold by day on a phone. The short lists of hours and roles are plain selects, and not the combobox, which is for lists too long to scroll.
+The page uses Stet's look, data tables, dialogs, toasts, tabs, menus and tooltips. The week's roster and the season chart don't use the data table, since they're calendars with nothing to sort or filter, and the roster has to fold by day on a phone. The lists of who has had directions are plain lists of names, as on a shift's sheet. The short lists of hours and roles are plain selects, and not the combobox, which is for lists too long to scroll.
 
 ## Putting it online
 Stet's pages are experimental, and `stet doc KNOWN.pages` lists their known bugs.
