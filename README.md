@@ -42,7 +42,7 @@ The order of waiting is also proved of the turns that one replanning of a nest s
 **Only tested:**
 - Random histories of requests, withdrawals, approvals, disabled members, stages, caps, hours and passing time, at two nests, are compared with a plain model after each step. That covers the order of standing down, who is told what, who has directions and notes, and that a preview names the people who are then affected.
 - No reply to an outsider depends on the text of directions or of a note, even if they withdrew, were stood down or have finished their shift. These tests try every call that a member may make, but not every input, and don't compare timing or mail.
-- A stage can be recorded on a year's roster within the server's limits on a call's time and size.
+- A year's roster with four names on each shift is settled within a call's CPU time, and the size of a confirmation doesn't grow with the roster.
 - The coordinator's log has every note that a watcher is shown.
 - People acting at the same moment, the cause that a notice gives, mail, the chart's figures, and every screen.
 
