@@ -1,20 +1,10 @@
 # Notes
 
 ## Open questions
-The brief is silent on these, so each has an answer that the owner may want to change. The first four can do harm, and should be settled before a release.
+The brief is silent on these, so each has an answer that the owner may want to change.
 
-- **Should a place need the coordinator's approval?** It doesn't, so any invited member can take tomorrow's shift, read the directions and withdraw. The nest's screen lists everyone who has done that, or was stood down after their directions opened, with their email address. Someone who keeps the shift and doesn't turn up is shown only on that day's roster.
-- **Who reads the last watcher's note?** Anyone confirmed for a coming shift at that watch point, even before their directions open. So any member can take a distant shift, read the note and withdraw, and that isn't recorded. The form asks watchers to keep directions out of it, and the coordinator can remove a note. The alternative is to open notes with the directions.
 - **Should part of a watch count?** It doesn't. Someone who withdraws or is stood down during their shift, even in its closing handover, counts as never having been there. If they were alone, the chart shows all three hours as unguarded. They can't leave a note, or take back one that they've left. The alternative is to save when they left.
 - **Should a shift that has begun be refilled?** It isn't, so a watcher who drops out leaves the nest unguarded until the next shift. A cap that's lowered during a handover may also keep someone who has minutes left, and stand down their relief. Taking the change back doesn't restore that place. The alternative is to let people join late, and to stand the outgoing shift down first.
-- **Do caps look ahead?** No. Every coming shift has the cap of the stage that was last recorded. Nobody is stood down on a guess at when the eggs will hatch.
-- **Does a lower cap reach a shift that's under way?** Yes. The birds come first, so someone can be told to leave early.
-- **Does a recorder alone guard a nest?** Yes. An hour is unguarded when nobody is confirmed at any of the nest's watch points. The chart marks hours without a warden separately.
-- **May a full shift crowd out its neighbours?** Yes. A shift at its cap leaves no room for a handover, so only someone who stays on can take the shift before or after. The season screen points out those gaps, and the coordinator can take someone off.
-- **What if a learner's warden withdraws, and another is there?** The learner stays confirmed beside another confirmed warden. If the other warden is only waiting, the learner goes to the head of the list, and the free places go in turn to those who can use them. So the learner keeps their place only if there's still room once that warden is confirmed. With a cap of 2, a recorder who waits ahead of the warden gets the other place.
-- **May a member take any name?** Yes, even another member's, or "Coordinator". Only the coordinator sees the addresses that tell them apart. The alternative is that she sets the names.
-- **Is there a limit on changes?** No. A warden who joins and leaves a shift fifty times sends its waiting learner a hundred mails, and notices are kept for good. The coordinator can disable them.
-- **What if the server's clock is set back?** The roster follows it, so a shift that had ended can be under way again. If that's now over its cap, the next change at its nest stands someone down with no preview. Until then, or until it ends again, changes to the roster at other nests fail. The alternative is a clock that never goes back, which a wrong date would leave stuck in the future.
 
 ## Rules that always hold
 Who may see and do what:
@@ -24,7 +14,9 @@ Who may see and do what:
 - Only you can put your name down, and only you or the coordinator can take it off. The sample season's invented members are the one exception.
 - Only the coordinator changes a nest, records its stage, writes its directions, approves wardens or sees the season chart.
 - Directions to a nest reach only the coordinator and people who are confirmed there, from the start of the day before their shift until it ends. They're never mailed.
-- A watcher's note reaches only its author, the coordinator and people who are confirmed for a coming shift at that watch point.
+- Everyone to whom a shift has opened a nest's directions is on the coordinator's lists, with their address, for as long as the nest exists. Only she sees those.
+- A watcher's note reaches only its author, the coordinator and people who are confirmed at that watch point, from the start of the day before their shift there until it ends.
+- Nobody reads another watcher's note at a time when they couldn't read that nest's directions.
 - Only someone who was confirmed on a shift can leave a note about it, once it has begun.
 
 The roster:
@@ -43,25 +35,39 @@ The roster:
 Shifts:
 
 - All times are the club's, which is UK time. Hours are counted by the clock, even on the night that it changes.
+- If the server's clock is set back, the roster follows it, so a shift that had ended can be under way again. If that's now over its cap, the next change at its nest stands someone down with no preview. Until then, or until it ends again, changes to the roster at other nests fail.
+- A place needs no approval, so any member can take tomorrow's shift and read the directions.
 - Shifts start every three hours from midnight, within a nest's watch hours. Each lasts 15 minutes into the next, which is the handover.
 - Someone who stays on for the next shift at the same watch point counts once. Back-to-back shifts at different watch points overlap, so they're refused, even on a waiting list.
 - Once a shift has begun, nobody joins it or comes off its waiting list, which lapses. You can withdraw until it ends. Someone who loses their place during it is told that it's for the rest of the shift.
 - If the place that you asked for has just gone, you're told, and aren't put on the waiting list unless you ask.
+- Caps don't look ahead. Every coming shift has the cap of the stage that was last recorded, and so does one that's under way.
 - A cap of 0 closes a watch point for that stage.
+- A shift at its cap leaves no room for a handover, so only someone who stays on can take the shift before or after. The season screen points out those gaps, and the coordinator can take someone off.
 
 Waiting and standing down:
 
 - A free place goes at once to the first person waiting who can use it. Neighbouring shifts compete for room at their handover, so a watch point has one queue, and each shift shows its part of that.
 - Learners are stood down first, then recorders, then wardens, and within each, whoever asked last. But the most senior person on each shift goes after all of those, so with a cap of 2 or more it stays guarded.
 - People who are stood down go to the head of the waiting list.
+- A learner whose warden withdraws stays confirmed beside another confirmed warden. If the other warden is only waiting, the learner goes to the head of the list, and keeps their place only if there's still room once that warden is confirmed. With a cap of 2, a recorder who waits ahead of the warden gets the other place.
 - Shifts that fall outside a shortened season or shortened hours are cancelled. That's also how to end the watch on a nest that has failed.
 - A warden who loses approval keeps their coming places as a recorder. A member who is disabled loses theirs.
-- Each change to your place is also mailed to you, in one mail for each cause.
+- Each change to your place is also mailed to you, in one mail for each cause. There's no limit on changes or their mail, and notices are kept for good.
 
 Nests:
 
 - Laying, hatching and fledging are recorded in that order, each with a date that isn't in the future. The latest can be taken back.
 - A season lasts at most a year. The chart draws all of it with the watch hours as they are now.
+- A recorder alone guards a nest. The chart marks shifts without a warden separately.
 - A nest can be removed, with its history, once no shift there that hasn't ended has a name on it, even on a waiting list that has lapsed.
+- The nest's screen has three lists of who has had its directions: those who can read them now, those who kept a shift, and those who withdrew or were stood down. Someone is on each list that applies to them, once. A sample member whose invitation was withdrawn never signed in, and has no address.
 - A note can be left until the end of the day after the shift.
+- Until a watch point's note opens to you, you're told the day on which it will, whether or not there is one.
 - The nest's screen shows its latest 20 notes, and any older one that watchers are still being shown.
+
+Names:
+
+- You can't change your name to one that someone else has, ignoring case and extra spaces. That includes members who are disabled or only invited.
+- Only a coordinator may change their name to "Coordinator", and only if nobody else has it.
+- Invitations, the sample and names that are already saved aren't checked, so two people can share a name. Either can save it again as it is, but can't respell it while the other has it.
