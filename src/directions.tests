@@ -3,8 +3,7 @@ import server/scenarios { TestClient, anonymous, becomes_true, wait }
 import ./account { UserName }
 import ./briefings
 import ./main { play }
-import ./nests { march }
-import ./shifts { Club, book, leave, member, new_club }
+import ./shifts { Club, book, leave, member, new_club, wait_until }
 
 pub fn write_directions(club: Club, text: DirectionsText) {
   _ = club.coordinator.send(Server.directions.write(club.nest_id, Edit.of("", text)))
@@ -14,9 +13,6 @@ fn readable(client: TestClient) -> List<Text> {
   client.send(Server.briefings.mine())
     .filter_map(it => if it.way is :open(text) { some(copy text) } else { none })
 }
-
-// Waits until this long after midnight in UTC.
-fn wait_until(day: Int, time: Duration) { wait(march(day).start_of_day() + time - Clock.now()) }
 
 test "directions show from the start of the day before a shift until it ends"
     with scenarios, test_tabs {

@@ -3,8 +3,9 @@ import server/scenarios { wait }
 import ../share/nest { Details }
 import ./main { play }
 import ./nests { alder, hide, march }
+import ./notes { leave_note }
 import ./revisions { revise }
-import ./shifts { book, member, new_club }
+import ./shifts { Club, book, leave, member, new_club, wait_until }
 
 test "the chart, its totals and the gaps agree with the roster" with scenarios, test_tabs {
   play(() => {
@@ -57,5 +58,27 @@ test "a member is neither offered the season chart nor given it" with scenarios,
     expect ann.open_tab("/").texts(css("nav a")) == ["My shifts", "Roster"]
     expect ann.open_tab("/nests").is_visible("This screen is for the coordinator.")
     expect ann.send(Server.season.overview()) fails e and e.kind is :forbidden
+  })
+}
+
+// ## Leaving during a shift
+
+pub fn hours_unguarded(club: Club) -> Int {
+  hours = club.coordinator.send(Server.season.overview()).charts[0].unguarded
+  hours.so_far + hours.next_week + hours.later
+}
+
+test "a watch that was kept still counts when its watcher leaves in the handover" with scenarios {
+  play(() => {
+    (club, ann) = (new_club(), member("ann"))
+    shift = club.shift(1, 12)
+    book(ann, shift)
+    wait_until(1, 15h + 5m)
+
+    // March has 124 shifts of three hours.
+    expect hours_unguarded(club) == 369
+    leave(ann, shift)
+    expect hours_unguarded(club) == 369
+    leave_note(ann, shift, "All quiet")
   })
 }

@@ -27,6 +27,9 @@ pub fn Club.shift(self, day: Int, hour: Int, point: Int = 0) -> Shift {
   Shift { nest_id: @nest_id, point, slot: slots.at(march(day), hour) }
 }
 
+// Waits until this long after midnight in UTC, which the club's clock shows until 28 March.
+pub fn wait_until(day: Int, time: Duration) { wait(march(day).start_of_day() + time - Clock.now()) }
+
 pub fn book(client: TestClient, shift: Shift, duty: Duty = :recorder) {
   _ = client.send(Server.shifts.ask(shift, duty, true))
 }
