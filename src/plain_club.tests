@@ -13,6 +13,7 @@ pub data PlainNest {
   stage: Int = 0,
   from_hour: Int,
   until_hour: Int,
+  first_day: Int,
   last_day: Int,
 }
 
@@ -21,6 +22,7 @@ pub data PlainClub {
   nests: Map<Text, PlainNest> = Map(),
   wardens: Set<Text> = Set(),
   lines: List<Line> = [],  // Those who are waiting are in their order.
+  departures: List<(Line, Int)> = [],  // who left during their shift, and at what minute
   requests: Int = 0,
   notices: List<(Text, Shift, News)> = [],
   notes: List<(Text, Shift)> = [],
@@ -100,6 +102,10 @@ pub fn PlainClub.change(edit self, actor: Str, make_change: fn(edit List<Line>))
       _ = @dropouts.add((was.shift.nest_id, was.name))
     }
 
+    if was.is_confirmed and @now >= begins(was.shift) and line?.is_confirmed != true {
+      @departures.push((was, @now))
+    }
+
     for news in News.all {
       is_so = match news {
         :cancelled => line is none and was.name != actor
@@ -114,7 +120,8 @@ pub fn PlainClub.change(edit self, actor: Str, make_change: fn(edit List<Line>))
     }
   }
 
-  @lines = @lines.filter(it => not @is_coming(it)) + after
+  staying = after.filter(line => not @departures.any(it => it.0.asked == line.asked))
+  @lines = @lines.filter(it => not @is_coming(it)) + staying
 }
 
 // Gives whether the place is confirmed, or none if the request is refused.
@@ -141,10 +148,15 @@ pub fn PlainClub.may_withdraw(self, name: Str, shift: Shift) -> Bool {
   @lines.any(it => it.name == name and it.shift == shift and @is_coming(it))
 }
 
+// Each place that is or was held, with the minute at which that ends.
+fn PlainClub.watches(self) -> List<(Line, Int)> {
+  @lines.filter(it => it.is_confirmed).map(it => (copy it, ends(it.shift))) + @departures
+}
+
 pub fn PlainClub.may_write_note(self, name: Str, shift: Shift) -> Bool {
   begins(shift) <= @now
     and day(@now) <= day(begins(shift)) + 1
-    and @lines.any(it => it.name == name and it.shift == shift and it.is_confirmed)
+    and @watches().any(((line, _)) => line.name == name and line.shift == shift)
 }
 
 // ## What people should see
@@ -154,6 +166,19 @@ pub fn PlainClub.sheet(self, shift: Shift) -> List<(Text, Duty, Bool)> {
   in_order =
     lines.filter(it => it.is_confirmed).sorted_by(rank) + lines.filter(it => not it.is_confirmed)
   in_order.map(it => (it.name, it.duty, it.is_confirmed))
+}
+
+pub fn PlainClub.unguarded_hours(self, nest_id: Str) -> Int {
+  nest = @nests[nest_id]
+  watches = @watches().filter(it => it.0.shift.nest_id == nest_id)
+  var total = 0
+  for hour in nest.first_day * 24..(nest.last_day + 1) * 24 {
+    is_guarded =
+      watches.any(((line, until)) => begins(line.shift) <= hour * 60 and hour * 60 + 60 <= until)
+    if nest.from_hour <= hour % 24 < nest.until_hour and not is_guarded { total += 1 }
+  }
+
+  total
 }
 
 fn PlainClub.opens_directions(self, line: Line) -> Bool {

@@ -1,6 +1,7 @@
 // Plays random histories against the real server, and compares it with a plain model after each
-// step: who is confirmed, who waits in what order, who is told what, and who can read directions
-// and notes. `State.rules` turns any broken rule into a 500, which fails a history too.
+// step: who is confirmed, who waits in what order, who is told what, who can read directions and
+// notes, and how many hours are unguarded. `State.rules` turns any broken rule into a 500, which
+// fails a history too.
 import calls { Edit, Seen }
 import server/scenarios { TestClient, wait }
 import ../share/duty { Duty }
@@ -14,6 +15,7 @@ import ./notes
 import ./people { invited }
 import ./plain_club { PlainClub, PlainNest }
 import ./revisions { Revision, revise }
+import ./season
 import ./shifts { Club, new_club }
 
 const names: List<Text> = ["ann", "bo", "cy", "di", "ed"]
@@ -21,6 +23,7 @@ const names: List<Text> = ["ann", "bo", "cy", "di", "ed"]
 type Who = Int where 0 <= it <= 4
 type WhichNest = Int where 0 <= it <= 1
 type SmallCap = Int where 0 <= it <= 4
+type Minutes = Int where 1 <= it <= 180
 
 // The nest, the watch point, the day in March and the hour. A history begins at 16:00 on the 2nd.
 // The first three run through midnight, when the directions for the 4th open.
@@ -57,6 +60,7 @@ type Step =
   | set_watch(WhichNest, Watch)
   | next_shift_begins
   | next_shift_ends
+  | time_passes(Minutes)
 
 data Member { client: TestClient, id: Text, is_disabled: Bool = false }
 
@@ -86,6 +90,7 @@ fn begin_history() -> History {
       caps: [[3, 2, 4, 0], [2, 1, 3, 2]],
       from_hour: 0,
       until_hour: 0,
+      first_day: march(1).day_number(),
       last_day: 0,
     }
 
@@ -116,6 +121,7 @@ fn History.take_step(edit self, step: Step) {
     :set_watch(which, watch) => @set_watch(which, watch)
     :next_shift_begins => @wait_until((@model.now / 180 + 1) * 180)
     :next_shift_ends => @wait_until(((@model.now - 15) / 180 + 1) * 180 + 15)
+    :time_passes(minutes) => @wait_until(@model.now + minutes)
   }
 }
 
@@ -257,6 +263,11 @@ fn History.compare(self) {
   for shift in @shifts {
     entries = @coordinator().send(Server.shifts.sheet(shift)).entries
     expect entries.map(it => (it.name, it.duty, it.is_confirmed)) == @model.sheet(shift)
+  }
+
+  for chart in @coordinator().send(Server.season.overview()).charts {
+    hours = chart.unguarded
+    expect hours.so_far + hours.next_week + hours.later == @model.unguarded_hours(chart.nest.id)
   }
 
   for Club { coordinator, nest_id } in @clubs {

@@ -1,11 +1,13 @@
+import calls { Seen }
 import test_tabs { css }
 import server/scenarios { wait }
-import ../share/nest { Details }
+import ../share/nest { Caps, Details, WatchPoint }
 import ./main { play }
 import ./nests { alder, hide, march }
 import ./notes { leave_note }
+import ./people { invited }
 import ./revisions { revise }
-import ./shifts { Club, book, leave, member, new_club, wait_until }
+import ./shifts { Club, book, leave, member, new_club, own_entry, wait_until }
 
 test "the chart, its totals and the gaps agree with the roster" with scenarios, test_tabs {
   play(() => {
@@ -80,5 +82,35 @@ test "a watch that was kept still counts when its watcher leaves in the handover
     leave(ann, shift)
     expect hours_unguarded(club) == 369
     leave_note(ann, shift, "All quiet")
+  })
+}
+
+type Cause = withdraws | is_taken_off | is_disabled | cap_falls | hours_shorten
+type MinuteOfShift = Int where 0 <= it < 195
+
+test "however and whenever a place is lost, each hour that it has guarded stays guarded" (
+  cause: Cause,
+  minute: MinuteOfShift,
+) with scenarios {
+  set_time_limit(5m)
+  play(() => {
+    (club, (ann, id)) = (new_club(), invited("ann"))
+    (coordinator, shift) = (club.coordinator, club.shift(1, 12))
+    book(ann, shift)
+    wait_until(1, 12h + 1m * minute)
+    match cause {
+      :withdraws => leave(ann, shift)
+      :is_taken_off => coordinator.send(Server.shifts.withdraw(Seen.of(own_entry(ann, shift))))
+      :is_disabled => coordinator.send(Server.people.set_disabled(id, true))
+      :cap_falls =>
+        _ = revise(club, :point(0, WatchPoint { ..hide, caps: Caps { ..hide.caps, courtship: 0 } }))
+      :hours_shorten => {
+        _ = revise(club, :details(Details { ..alder, until_hour: 12 }))
+        _ = revise(club, :details(alder))  // so that the chart has the shift again
+      }
+    }
+
+    wait(4h)
+    expect hours_unguarded(club) == 372 - minute / 60
   })
 }
