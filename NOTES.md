@@ -3,7 +3,6 @@
 ## Open questions
 The brief is silent on these, so each has an answer that the owner may want to change.
 
-- **Should part of a watch count?** It doesn't. Someone who withdraws or is stood down during their shift, even in its closing handover, counts as never having been there. If they were alone, the chart shows all three hours as unguarded. They can't leave a note, or take back one that they've left. The alternative is to save when they left.
 - **Should a shift that has begun be refilled?** It isn't, so a watcher who drops out leaves the nest unguarded until the next shift. A cap that's lowered during a handover may also keep someone who has minutes left, and stand down their relief. Taking the change back doesn't restore that place. The alternative is to let people join late, and to stand the outgoing shift down first.
 
 ## Rules that always hold
@@ -17,18 +16,19 @@ Who may see and do what:
 - Everyone to whom a shift has opened a nest's directions is on the coordinator's lists, with their address, for as long as the nest exists. Only she sees those.
 - A watcher's note reaches only its author, the coordinator and people who are confirmed at that watch point, from the start of the day before their shift there until it ends.
 - Nobody reads another watcher's note at a time when they couldn't read that nest's directions.
-- Only someone who was confirmed on a shift can leave a note about it, once it has begun.
+- Only someone who was confirmed on a shift as it began can leave a note about it.
 
 The roster:
 
 - A watch point never has more people than its cap, counting both shifts at a handover, even when two people claim a place together.
-- A learner is only confirmed alongside an approved warden. If that warden withdraws, the learner goes to the head of the waiting list.
+- A learner is only confirmed alongside an approved warden. If that warden withdraws, the learner goes to the head of the waiting list, or leaves too if the shift has begun.
 - Nobody waiting displaces someone confirmed who still fits, or is confirmed while someone ahead of them could be.
 - Only an approved warden holds a warden's place.
 - Nobody is down for two places at once.
 - A disabled member's name is never put down, even by the sample season.
 - Nobody is stood down by a change to a nest unless the coordinator saw their name before she confirmed it.
 - Whenever someone else's action changes your place, you're told. Each place gets its own notice, which names the shift and says what happened.
+- Anyone who gives up or loses a confirmed place once its shift has begun, for whatever cause, stays on its record as having left at that time. That record is never changed, short of removing its nest.
 - A shift that has ended is never changed, short of removing its nest.
 
 ## Other rules
@@ -40,6 +40,7 @@ Shifts:
 - Shifts start every three hours from midnight, within a nest's watch hours. Each lasts 15 minutes into the next, which is the handover.
 - Someone who stays on for the next shift at the same watch point counts once. Back-to-back shifts at different watch points overlap, so they're refused, even on a waiting list.
 - Once a shift has begun, nobody joins it or comes off its waiting list, which lapses. You can withdraw until it ends. Someone who loses their place during it is told that it's for the rest of the shift.
+- A place that has been left takes no room, accompanies no learner, clashes with no other, and opens neither directions nor other people's notes.
 - If the place that you asked for has just gone, you're told, and aren't put on the waiting list unless you ask.
 - Caps don't look ahead. Every coming shift has the cap of the stage that was last recorded, and so does one that's under way.
 - A cap of 0 closes a watch point for that stage.
@@ -49,7 +50,7 @@ Waiting and standing down:
 
 - A free place goes at once to the first person waiting who can use it. Neighbouring shifts compete for room at their handover, so a watch point has one queue, and each shift shows its part of that.
 - Learners are stood down first, then recorders, then wardens, and within each, whoever asked last. But the most senior person on each shift goes after all of those, so with a cap of 2 or more it stays guarded.
-- People who are stood down go to the head of the waiting list.
+- People who are stood down go to the head of the waiting list, unless their shift has begun.
 - A learner whose warden withdraws stays confirmed beside another confirmed warden. If the other warden is only waiting, the learner goes to the head of the list, and keeps their place only if there's still room once that warden is confirmed. With a cap of 2, a recorder who waits ahead of the warden gets the other place.
 - Shifts that fall outside a shortened season or shortened hours are cancelled. That's also how to end the watch on a nest that has failed.
 - A warden who loses approval keeps their coming places as a recorder. A member who is disabled loses theirs.
@@ -60,9 +61,9 @@ Nests:
 - Laying, hatching and fledging are recorded in that order, each with a date that isn't in the future. The latest can be taken back.
 - A season lasts at most a year. The chart draws all of it with the watch hours as they are now.
 - A recorder alone guards a nest. The chart marks shifts without a warden separately.
-- A nest can be removed, with its history, once no shift there that hasn't ended has a name on it, even on a waiting list that has lapsed.
+- A nest can be removed, with its history, once no shift there that hasn't ended has a name on it, even on a waiting list that has lapsed. Those who have left don't count.
 - The nest's screen has three lists of who has had its directions: those who can read them now, those who kept a shift, and those who withdrew or were stood down. Someone is on each list that applies to them, once. A sample member whose invitation was withdrawn never signed in, and has no address.
-- A note can be left until the end of the day after the shift.
+- A note can be written or taken back until the end of the day after the shift, even by someone who left it early.
 - Until a watch point's note opens to you, you're told the day on which it will, whether or not there is one.
 - The nest's screen shows its latest 20 notes, and any older one that watchers are still being shown.
 

@@ -22,9 +22,8 @@ pub fn hours(slot: Slot) -> Text {
 
 pub fn shift(slot: Slot) -> Text { "{day(slots.day_of(slot))}, {hours(slot)}" }
 
-pub fn minute(at: Minute) -> Text {
-  "{day(slots.today(at))} at {(at / 60 % 24).zero_pad(2)}:{(at % 60).zero_pad(2)}"
-}
+pub fn clock(at: Minute) -> Text { "{(at / 60 % 24).zero_pad(2)}:{(at % 60).zero_pad(2)}" }
+pub fn minute(at: Minute) -> Text { "{day(slots.today(at))} at {clock(at)}" }
 
 pub fn watch(details: Details) -> Text {
   Details { species, first_day, last_day, from_hour, until_hour, .. } = details

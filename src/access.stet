@@ -139,7 +139,8 @@ pub spec fn may_read_note(db: State, user: User, note_key: bookings.Key, now: Mi
 
 pub fn may_write_note(own: Booking, now: Minute) -> Bool {
   last_day = slots.days_after(slots.day_of(own.shift.slot), 1)
-  own.is_confirmed() and slots.has_begun(own.shift.slot, now) and slots.today(now) <= last_day
+  had_place = own.is_confirmed() or own.has_left()
+  had_place and slots.has_begun(own.shift.slot, now) and slots.today(now) <= last_day
 }
 
 pub fn note_to_write(db: State, user: User, shift: Shift, now: Minute) -> bookings.Key {

@@ -1,4 +1,4 @@
-// A booking is one member's name on one shift, whether they're confirmed or waiting.
+// A booking is one member's name on one shift, whether they're confirmed, waiting or have left.
 import server/store
 import ../share/duty { Duty }
 import ../share/shift { Shift }
@@ -7,8 +7,10 @@ import ./rota { Place }
 import ./safety
 import ./state { State }
 
-// `turn` orders the whole watch point's queue, lowest first.
-pub type Standing = confirmed | waiting(turn: Int)
+// `turn` orders the whole watch point's queue, lowest first. Someone has `left` if they gave up or
+// lost a confirmed place once its shift had begun. That booking is only a record, and never
+// changes.
+pub type Standing = confirmed | waiting(turn: Int) | left(at: Minute)
 
 pub const last_in_line = Standing.waiting(Int.max_value())
 
@@ -23,14 +25,15 @@ pub fn key_of(shift: Shift, member_id: Str) -> Key {
 
 pub fn Booking.key(self) -> Key { key_of(@shift, @member_id) }
 pub fn Booking.is_confirmed(self) -> Bool { @standing is :confirmed }
+pub fn Booking.has_left(self) -> Bool { @standing is :left(_) }
 
 pub fn Booking.turn(self) -> Int {
   if @standing is :waiting(turn) { turn } else { -1 }
 }
 
-// Nobody is called from the waiting list of a shift that has begun.
+// Nobody is called to a shift that has begun, whether they've left it or are on its waiting list.
 pub fn Booking.has_lapsed(self, now: Minute) -> Bool {
-  not @is_confirmed() and slots.has_begun(@shift.slot, now)
+  @has_left() or (not @is_confirmed() and slots.has_begun(@shift.slot, now))
 }
 
 pub fn Booking.place(self) -> Place {
@@ -56,7 +59,7 @@ pub fn between(db: State, nest_id: Str, first: Int, last: Int) -> List<Booking> 
   db.bookings.all().from((nest_id, first)).through((nest_id, last)).values()
 }
 
-// A nest's bookings for the shifts that haven't ended.
+// Those who are confirmed or waiting at a nest, for the shifts that haven't ended.
 pub fn coming(db: State, nest_id: Str, now: Minute) -> List<Booking> {
   claim if safety.are_filed(db.bookings) {
     safety.are_all_coming(result, db.bookings, nest_id, now) and result.all_distinct(it => it.key())
@@ -81,7 +84,7 @@ pub fn coming(db: State, nest_id: Str, now: Minute) -> List<Booking> {
   }
 
   prove rows.all_distinct(row => row.0)
-  rows.map(((_, booking)) => copy booking)
+  rows.map(((_, booking)) => copy booking).filter(it => not it.has_left())
 }
 
 fn first_key(nest_id: Str, slot: Int) -> store.Prefix<Key> { (nest_id, slot) }
@@ -90,9 +93,13 @@ proof fn keys_go_by_slot(nest_id: Str, slot: Int, key: Key) {
   claim if key.0 == nest_id { first_key(nest_id, slot).follows(key) == (key.1 < slot) }
 }
 
-// Everyone on a shift, with the most senior first and then its waiting list in order.
+pub fn record_of(db: State, shift: Shift) -> List<Booking> {
+  db.bookings.all().under((shift.nest_id, shift.slot, shift.point)).values()
+}
+
+// Everyone who is still on a shift, with the most senior first and then its waiting list in order.
 pub fn on_shift(db: State, shift: Shift) -> List<Booking> {
-  found = db.bookings.all().under((shift.nest_id, shift.slot, shift.point)).values()
+  found = record_of(db, shift).filter(it => not it.has_left())
   found.sorted_by(it => (it.turn(), Int(it.duty), copy it.ticket))
 }
 

@@ -3,7 +3,8 @@ import server/scenarios { TestClient, anonymous, wait }
 import ../share/nest { Caps }
 import ./account { joined, signed_in }
 import ./main { play }
-import ./shifts { book, new_club }
+import ./shifts { book, leave, new_club }
+import ./notes
 
 // Scenes start on Monday 1 March 2027, just after 09:00.
 pub fn march(day: Int) -> Date { Date.of(2027, 3, day) else panic("March has 31 days") }
@@ -92,5 +93,17 @@ test "a nest is only removed once nobody has a coming shift there" with scenario
     tab.click("Remove nest")
     expect tab.address() == "/nests" and tab.is_visible("Load a sample season")
     expect ann.open_tab("/").screen().contains("You have no shifts coming up.")
+  })
+}
+
+test "someone who has left a shift that's under way doesn't keep its nest from being removed"
+    with scenarios {
+  play(() => {
+    (club, ann) = (new_club(), joined("ann"))
+    book(ann, club.shift(1, 12))
+    wait(4h)
+    leave(ann, club.shift(1, 12))
+    club.coordinator.send(Server.nests.remove(Seen.of(ann.send(Server.nests.one(club.nest_id)))))
+    expect ann.send(Server.nests.list()).is_empty() and ann.send(Server.notes.to_write()).is_empty()
   })
 }

@@ -4,7 +4,7 @@ import ./briefings
 import ./main { play }
 import ./nests { hide }
 import ./revisions { revise }
-import ./shifts { book, member, new_club }
+import ./shifts { book, leave, member, new_club, wait_until }
 
 pub fn leave_note(client: TestClient, shift: Shift, text: NoteText) {
   _ = client.send(Server.notes.write(shift, Edit.of("", text)))
@@ -62,6 +62,27 @@ test "only a confirmed watcher leaves a note, from their shift's start until the
     wait(1h)
     expect leave_note(bo, shift, "Too late") fails e and e.kind is :forbidden
     expect bo.send(Server.notes.to_write()).is_empty()
+  })
+}
+
+test "someone who has left is given no briefing, but can write their note or take it back"
+    with scenarios {
+  play(() => {
+    (club, ann) = (new_club(), member("ann"))
+    shift = club.shift(1, 12)
+    book(ann, shift)
+    wait_until(1, 15h + 5m)
+    expect ann.send(Server.briefings.mine())[0].way is :open(_)
+    leave(ann, shift)
+    expect ann.send(Server.briefings.mine()).is_empty()
+
+    wait_until(2, 23h + 59m)
+    leave_note(ann, shift, "All quiet")
+    expect ann.send(Server.notes.to_write()).map(it => it.text) == ["All quiet"]
+    _ = ann.send(Server.notes.write(shift, Edit.of("All quiet", "")))
+    expect club.coordinator.send(Server.notes.log(club.nest_id)).is_empty()
+    wait(1m)
+    expect leave_note(ann, shift, "Too late") fails e and e.kind is :forbidden
   })
 }
 

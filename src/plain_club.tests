@@ -21,7 +21,7 @@ pub data PlainClub {
   now: Int = 0,  // in minutes from 1970
   nests: Map<Text, PlainNest> = Map(),
   wardens: Set<Text> = Set(),
-  lines: List<Line> = [],  // Those who are waiting are in their order.
+  lines: List<Line> = [],              // Those who are waiting are in their order.
   departures: List<(Line, Int)> = [],  // who left during their shift, and at what minute
   requests: Int = 0,
   notices: List<(Text, Shift, News)> = [],
@@ -166,6 +166,13 @@ pub fn PlainClub.sheet(self, shift: Shift) -> List<(Text, Duty, Bool)> {
   in_order =
     lines.filter(it => it.is_confirmed).sorted_by(rank) + lines.filter(it => not it.is_confirmed)
   in_order.map(it => (it.name, it.duty, it.is_confirmed))
+}
+
+pub fn PlainClub.leavers(self, shift: Shift) -> List<Text> {
+  @departures
+    .filter(it => it.0.shift == shift)
+    .map(((line, at)) => "{line.name} {line.duty.name} {at}")
+    .sorted()
 }
 
 pub fn PlainClub.unguarded_hours(self, nest_id: Str) -> Int {

@@ -146,6 +146,17 @@ fn news_of(before: Booking, after: Booking, planned: [Booking]) -> News? {
   if after.duty == :learner and not has_warden { :lost_warden } else { :stood_down }
 }
 
+// The records of those who, by these moves, lose a confirmed place on a shift that has begun.
+pub fn departures(made: [Move], now: Minute) -> List<Booking> {
+  made
+    .filter(
+      it => it.booking.is_confirmed()
+        and it.news is not :made_recorder
+        and slots.has_begun(it.booking.shift.slot, now)
+    )
+    .map(it => Booking { ..it.booking, standing: :left(now) })
+}
+
 // Lets `change` edit the nest's coming bookings, and saves them with all that follows from that.
 // `cause` is a sentence for those who are affected.
 pub fn replan(
@@ -201,6 +212,7 @@ pub fn carry_out(
     safety.saved_plan_is_safe(planned, saved, nest_id, nest, now)
   }
 
+  for record in departures(made, now) { saved.put(record.key(), record) }
   made
 }
 

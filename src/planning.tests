@@ -261,8 +261,10 @@ fn History.confirm(edit self, nest_id: Str, revision: Revision) {
 
 fn History.compare(self) {
   for shift in @shifts {
-    entries = @coordinator().send(Server.shifts.sheet(shift)).entries
-    expect entries.map(it => (it.name, it.duty, it.is_confirmed)) == @model.sheet(shift)
+    sheet = @coordinator().send(Server.shifts.sheet(shift))
+    expect sheet.entries.map(it => (it.name, it.duty, it.is_confirmed)) == @model.sheet(shift)
+    expect sheet.leavers.map(it => "{it.name} {it.duty.name} {it.at}").sorted()
+      == @model.leavers(shift)
   }
 
   for chart in @coordinator().send(Server.season.overview()).charts {

@@ -73,7 +73,7 @@ spec fn was_ahead(first: Place, second: Place, listed: [Booking], now: Minute) -
   any one in listed {
     any other in listed {
       one.place() == first and other.place() == second and match (one.standing, other.standing) {
-        (_, :confirmed) => false
+        (_, :confirmed | :left(_)) | (:left(_), _) => false
         (:confirmed, :waiting(_)) => true
         (:waiting(turn), :waiting(other_turn)) => turn < other_turn and now < first.slot * 180
       }

@@ -68,7 +68,7 @@ test "a lower cap reaches a shift that's under way, but not one that has ended" 
     wait(7h)
     expect revise(club, :next_stage(march(1))) == ["cy stood_down"]
     expect club.names(club.shift(1, 12)) == "ann bo cy"
-      and club.names(club.shift(1, 15)) == "ann bo (cy)"
+      and club.names(club.shift(1, 15)) == "ann bo [cy left 16:00]"
   })
 }
 

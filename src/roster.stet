@@ -9,7 +9,7 @@ import ./bookings
 import ./club_clock
 import ./nests { ShownNest }
 import ./rota
-import ./shifts { Entry }
+import ./shifts { Entry, Leaver }
 import ./state { Nest, State }
 
 pub type Status =
@@ -25,6 +25,7 @@ pub data Cell {
   shift: Shift,
   status: Status,
   confirmed: List<Entry>,
+  leavers: List<Leaver>,
   waiting: List<Duty>,
   own: Entry?,
 }
@@ -93,6 +94,7 @@ fn cell(db: State, user: User, nest: Nest, shift: Shift, now: Minute) -> Cell {
     shift,
     status: status(db, nest, shift, now),
     confirmed: listed.filter(it => it.is_confirmed),
+    leavers: shifts.leavers(db, shift),
     waiting: if is_waiting_over {
       []
     } else {

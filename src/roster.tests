@@ -1,10 +1,10 @@
 import test_tabs { BrowserTab, css }
-import server/scenarios { becomes_true, wait }
+import server/scenarios { becomes_true, kill, start, wait }
 import ../share/nest { Caps, Details, WatchPoint }
 import ./main { play }
 import ./nests { alder, hide, march }
 import ./revisions { revise }
-import ./shifts { book, member, new_club }
+import ./shifts { book, leave, member, new_club, wait_until }
 
 // The line under each of a day's shifts, where Monday is 1.
 fn summaries(tab: BrowserTab, weekday: Int) -> List<Text> {
@@ -163,5 +163,27 @@ test "the roster opens at a nest that's still watched, and moves between nests a
     expect tab.texts(css(".cap")) == ["At most 1 person at once, handovers included"]
     tab.click("Birch")
     expect summaries(tab, 1)[0] == "Nobody" and summaries(tab, 2)[0] == "Out of season"
+  })
+}
+
+test "a shift shows who left it and when, also after a restart" with scenarios, test_tabs {
+  play(() => {
+    (club, ann) = (new_club(), member("ann"))
+    book(ann, club.shift(1, 12))
+    wait_until(1, 15h + 5m)
+    leave(ann, club.shift(1, 12))
+    kill()
+    start([])
+    has_ended = each(false, true)
+    if has_ended { wait(10m) }
+
+    tab = club.coordinator.open_tab("/roster")
+    expect tab.texts(css(".name, .left-at")) == ["ann", "left at 15:05"]
+    expect tab.texts(css(".cell:has(.name)"))[0].contains("Nobody") != has_ended
+    expect tab.count(css(".queue")) == 0
+    tab.click("Mon 1 Mar, 12:00–15:15")
+    expect tab.texts(css("dialog h3, dialog li p"))
+      == ["Left during the shift", "ann, recorder, left at 15:05"]
+    expect not tab.is_visible("Remove ann")
   })
 }

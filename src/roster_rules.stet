@@ -40,6 +40,21 @@ pub fn guard_changes(before: State, after: State, edit tx: Tx, now: Minute) {
   })
 
   tx.guard_rule("a shift that has ended isn't changed", past_is_fixed)
+
+  watch_is_kept = after.bookings.all_changes(before.bookings, (key, old_row, new_row) => {
+    not after.nests.has(key.0) or keeps_the_watch(old_row, new_row, now)
+  })
+
+  tx.guard_rule("whoever leaves during a shift stays on its record, with the time", watch_is_kept)
+}
+
+// Such a record is made in no other way, and is never changed.
+fn keeps_the_watch(old_row: Booking?, new_row: Booking?, now: Minute) -> Bool {
+  if old_row is some(was) and was.is_confirmed() and was.shift.slot <= slots.current(now) {
+    new_row?.is_confirmed() == true or new_row == Booking { ..was, standing: :left(now) }
+  } else {
+    old_row?.has_left() != true and new_row?.has_left() != true
+  }
 }
 
 // A nest that the coordinator adds may bring bookings and notes with it, as a sample does.
@@ -53,7 +68,8 @@ pub fn guard_notes(before: State, after: State, edit tx: Tx, now: Minute) {
   only_watchers = after.notes.all_changes(before.notes, (key, _, new_note) => {
     (nest_id, slot, _, author_id) = key
     if new_note is none { return author_id == tx.user_id or is_coordinator(tx) }
-    was_there = after.bookings.get(key)?.is_confirmed() == true and slot <= slots.current(now)
+    was_there = after.bookings.get(key)?.standing is some(:confirmed | :left(_))
+      and slot <= slots.current(now)
     was_there and (author_id == tx.user_id or is_being_loaded(before, nest_id, tx))
   })
 
@@ -74,16 +90,20 @@ pub fn guard_notices(before: State, after: State, edit tx: Tx, now: Minute) {
   is_told = after.bookings.all_changes(before.bookings, (_, old_row, new_row) => {
     was = old_row else return true
     Booking { shift, member_id, .. } = was
-    if member_id == tx.user_id or slots.has_ended(shift.slot, now) { return true }
-    news_owed(after, was, new_row).all(news => {
-      place_name = if after.nests.has(shift.nest_id) {
-        after.place_name(shift)
-      } else {
-        before.place_name(shift)
-      }
+    if member_id == tx.user_id or slots.has_ended(shift.slot, now) or was.has_left() { return true }
+    place_name = if after.nests.has(shift.nest_id) {
+      after.place_name(shift)
+    } else {
+      before.place_name(shift)
+    }
 
-      told.has((member_id, shift.slot, place_name, news))
-    })
+    // During a shift, being taken off by the coordinator leaves the same row as being stood down.
+    was_taken_off = new_row?.has_left() == true
+      and is_coordinator(tx)
+      and told.has((member_id, shift.slot, place_name, :cancelled))
+    was_taken_off
+      or news_owed(after, was, new_row)
+        .all(news => told.has((member_id, shift.slot, place_name, news)))
   })
 
   tx.guard_rule("you're told when someone else changes your place", is_told)

@@ -73,7 +73,9 @@ spec fn learners_have_wardens(saved: Bookings, nest_id: Text, now: Minute) -> Bo
 }
 
 pub spec fn is_coming(booking: Booking, nest_id: Str, now: Minute) -> Bool {
-  booking.shift.nest_id == nest_id and now < booking.shift.slot * 180 + 195
+  booking.shift.nest_id == nest_id
+    and now < booking.shift.slot * 180 + 195
+    and booking.standing is not :left(_)
 }
 
 spec fn needs_warden(booking: Booking) -> Bool {

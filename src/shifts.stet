@@ -3,7 +3,7 @@ import calls { Seen }
 import server/backend { Now, Tx, User }
 import ../share/duty { Duty }
 import ../share/shift { Shift }
-import ../share/slots
+import ../share/slots { Minute }
 import ./access
 import ./account
 import ./bookings { Booking }
@@ -32,6 +32,21 @@ pub fn entries(db: State, shift: Shift) -> List<Entry> {
   bookings.on_shift(db, shift).map(it => entry(db, it))
 }
 
+// Someone who left a shift after it had begun.
+pub data Leaver { key member_id: Text, name: Text, duty: Duty, at: Minute }
+
+// They're in the order in which they left.
+pub fn leavers(db: State, shift: Shift) -> List<Leaver> {
+  var found = List<Leaver>()
+  for Booking { member_id, duty, standing, .. } in bookings.record_of(db, shift) {
+    if standing is :left(at) {
+      found.push(Leaver { member_id, name: account.name_of(db, member_id), duty, at })
+    }
+  }
+
+  found.sorted_by(it => it.at)
+}
+
 pub data Choice { key duty: Duty, offer: Offer }
 
 // What the user can do about their own place on a shift.
@@ -43,6 +58,7 @@ pub data Sheet {
   at_start: Int,  // how many people are there at the handover
   at_end: Int,
   entries: List<Entry>,
+  leavers: List<Leaver>,
   options: Options,
   may_remove_others: Bool,
 }
@@ -69,6 +85,7 @@ export query sheet(user: User, db: State, now: Now, shift: Shift) -> Sheet {
     at_start: rota.at_handover(nearby, shift.slot),
     at_end: rota.at_handover(nearby, shift.slot + 1),
     entries: entries(db, shift),
+    leavers: leavers(db, shift),
     options,
     may_remove_others: is_coming and access.is_coordinator(user),
   }
@@ -108,6 +125,10 @@ export mutation withdraw(user: User, edit db: State, edit tx: Tx, seen: Seen<Ent
   booking = access.booking_to_remove(db, user, seen.value.shift, seen.value.member_id)
   if slots.has_ended(booking.shift.slot, club_clock.at(tx.now)) {
     fail calls.invalid("This shift has ended, so it stays on the record.")
+  }
+
+  if booking.has_left() {
+    fail calls.not_found("That watcher has already left this shift, and stays on its record.")
   }
 
   seen.check_unchanged(entry(db, booking))

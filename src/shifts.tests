@@ -1,11 +1,13 @@
 import tasks
 import server/scenarios { TestClient, kill, start, wait }
+import ../share/wording
 import ./account { signed_in }
 import ./main { play }
 import ./nests { add_nest, march }
 import ./notices
 import ./people { invited }
 import ./revisions { revise }
+import ./my_shifts
 
 // A club with one nest, whose hide has room for 3 now, 2 on eggs and 4 with chicks.
 pub data Club { coordinator: TestClient, nest_id: Text }
@@ -43,10 +45,11 @@ pub fn leave(client: TestClient, shift: Shift) {
   client.send(Server.shifts.withdraw(Seen.of(own_entry(client, shift))))
 }
 
-// The names on a shift, with those who are waiting in brackets.
+// The names on a shift, with those who are waiting in brackets, and then those who have left.
 pub fn Club.names(self, shift: Shift) -> Text {
-  listed = @coordinator.send(Server.shifts.sheet(shift)).entries
-  listed.map(it => if it.is_confirmed { it.name } else { "({it.name})" }).join(" ")
+  sheet = @coordinator.send(Server.shifts.sheet(shift))
+  listed = sheet.entries.map(it => if it.is_confirmed { it.name } else { "({it.name})" })
+  (listed + sheet.leavers.map(it => "[{it.name} left {wording.clock(it.at)}]")).join(" ")
 }
 
 // The message that a request for a confirmed place is refused with.
@@ -204,7 +207,7 @@ test "once a shift has begun its learner can lose their warden, but nobody is ca
     for name in ["ann", "bo"] { book(member(name), shift) }
     wait(3h)
     leave(wen, shift)
-    expect club.names(shift) == "ann (lea) (bo)"
+    expect club.names(shift) == "ann (bo) [wen left 12:00] [lea left 12:00]"
   })
 }
 
@@ -248,5 +251,32 @@ test "a wait that came to nothing doesn't keep someone from the next shift elsew
     expect refusal(lea, next_elsewhere).contains("overlaps")
     wait(3h)
     expect refusal(lea, next_elsewhere) == "accepted"
+  })
+}
+
+test "a place that was left clashes with no other, and its record can't be changed" with scenarios {
+  play(() => {
+    (club, (wen, id)) = (new_club(), invited("wen"))
+    (shift, next_elsewhere) = (club.shift(1, 12), new_club().shift(1, 15))
+    club.coordinator.send(Server.people.set_warden(id, true))
+    book(wen, shift, :warden)
+    wait_until(1, 13h + 30m)
+    expect refusal(wen, next_elsewhere).contains("overlaps")
+    held = own_entry(wen, shift)
+    leave(wen, shift)
+    expect wen.send(Server.my_shifts.list()).is_empty()
+    expect refusal(wen, next_elsewhere) == "accepted"
+    expect refusal(wen, shift) == "This shift has already begun."
+
+    wait(10m)
+    for entry in [Entry { ..held, is_confirmed: false }, copy held] {
+      expect wen.send(Server.shifts.withdraw(Seen.of(entry))) fails e
+        and e.message.contains("already left")
+    }
+
+    club.coordinator.send(Server.people.set_warden(id, false))
+    club.coordinator.send(Server.people.set_disabled(id, true))
+    expect club.names(shift) == "[wen left 13:30]"
+    expect club.coordinator.send(Server.shifts.sheet(shift)).leavers[0].duty == :warden
   })
 }

@@ -1,5 +1,6 @@
 // These tests break each rule in `State.rules` on purpose. The mutations never do, so nothing else
 // would notice if a rule were weakened or removed.
+import time
 import ../share/duty { Duty }
 import ./nests { alder, hide, march }
 
@@ -20,6 +21,11 @@ fn notice_of(news: News, hour: Int = 9) -> Notice {
   }
 }
 
+// The record of leaving a place at this hour on 2 March. The edits below are made at 07:00.
+fn left(held: Booking, hour: time.Hour = 7) -> Booking {
+  Booking { ..held, standing: :left(slots.minute_at(march(2), hour)) }
+}
+
 const cancellation = notice_of(:cancelled)
 
 // The cap is 3, and the 09:00 shift is full.
@@ -37,6 +43,7 @@ fn sample_state() -> State {
   for hour in [6, 15] { force(edit db, booking("ed", :recorder, hour, point: 1)) }
   force(edit db, Booking { ..booking("flo", :recorder, hour: 15), standing: :waiting(0) })
   force(edit db, Booking { ..booking("ann", :warden, hour: 15), standing: :waiting(1) })
+  force(edit db, left(booking("gus", :recorder, hour: 6), hour: 6))
   db
 }
 
@@ -125,6 +132,41 @@ test "a shift that has ended isn't changed" {
   expect broken_by("di", db => force(edit db, booking("di", :recorder, hour: 3))).contains("ended")
 }
 
+test "whoever leaves during a shift stays on its record, with the time" {
+  (eds, guss) = (booking("ed", :recorder, hour: 6, point: 1), booking("gus", :recorder, hour: 6))
+  expect broken_by("ed", db => force(edit db, left(eds))) == ""
+  for held in [copy eds, copy guss] {
+    expect broken_by(held.member_id, db => db.bookings.remove(held.key())).contains("leaves")
+  }
+
+  wrong = each(
+    Booking { ..eds, standing: :waiting(0) },
+    left(eds, hour: 6),
+    left(eds, hour: 8),
+    copy guss,
+    left(guss),
+    left(booking("bo", :recorder)),
+    left(booking("di", :recorder, hour: 6)),
+  )
+  expect broken_by(wrong.member_id, db => force(edit db, wrong)).contains("leaves")
+}
+
+test "someone who is made to leave was stood down, or else taken off by the coordinator" {
+  user_id = each("ann", "cora")
+  accepted = News.all.filter(
+    news => broken_by(user_id, db => {
+      force(edit db, left(booking("ed", :recorder, hour: 6, point: 1)))
+      db.notices.insert(("ed", "2"), notice_of(news, hour: 6))
+    }) == ""
+  )
+
+  expect if user_id == "cora" {
+    accepted == [:stood_down, :cancelled]
+  } else {
+    accepted == [:stood_down]
+  }
+}
+
 test "you're told when someone else changes your place, and only you dismiss that" {
   expect broken_by("cora", db => db.bookings.remove(booking("bo", :recorder).key()))
     .contains("told")
@@ -152,10 +194,8 @@ test "a notice only counts if it's new, unread and yours, and has the right shif
 test "each of your places that changes needs a notice of its own" {
   told_hours: List<Int> = each([6], [15], [6, 6], [6, 15])
   broken = broken_by("cora", db => {
-    for hour in [6, 15] {
-      db.bookings.remove(booking("ed", :recorder, hour, point: 1).key())
-    }
-
+    force(edit db, left(booking("ed", :recorder, hour: 6, point: 1)))
+    db.bookings.remove(booking("ed", :recorder, hour: 15, point: 1).key())
     for i, hour in told_hours {
       db.notices.insert(("ed", "{i}"), notice_of(:cancelled, hour))
     }

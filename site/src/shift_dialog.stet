@@ -5,7 +5,7 @@ import widgets/toasts
 import ../../share/duty { Duty }
 import ../../share/shift { Shift }
 import ../../share/wording
-import ../../src/shifts { Choice, Entry, Sheet }
+import ../../src/shifts { Choice, Entry, Leaver, Sheet }
 import ./labels { DutyMark }
 import ./withdrawing { RemoveButton, WithdrawButton }
 
@@ -38,6 +38,7 @@ pub view ShiftDialog(shift: Shift, on.close) {
           sheet={sheet}
           entries={sheet.entries.filter(it => it.is_confirmed)}
         />
+        <Leavers leavers={sheet.leavers}/>
         <Names
           title="Waiting list"
           sheet={sheet}
@@ -75,6 +76,26 @@ view Names(title: Str, sheet: Sheet, entries: [Entry]) {
             if sheet.may_remove_others and sheet.options != :withdraw(entry) {
               <RemoveButton entry={entry}/>
             }
+          </li>
+        }
+      </ul>
+    </div>
+  }
+}
+
+view Leavers(leavers: [Leaver]) {
+  if not leavers.is_empty() {
+    <div>
+      <h3>"Left during the shift"</h3>
+      <ul class="list">
+        for leaver in leavers {
+          <li>
+            <DutyMark duty={leaver.duty}/>
+            <p>
+              {leaver.name} <span class="muted">
+                ", {leaver.duty.name}, left at {wording.clock(leaver.at)}"
+              </span>
+            </p>
           </li>
         }
       </ul>

@@ -3,7 +3,7 @@ import ../../share/duty { Duty }
 import ../../share/shift { Shift }
 import ../../share/slots
 import ../../share/wording
-import ../../src/roster { Cell, Status, Week }
+import ../../src/roster { Cell, Week }
 import ./labels { DutyMark }
 import ./shift_dialog { ShiftDialog }
 
@@ -44,9 +44,11 @@ view ShiftCell(cell: Cell, ...button) {
       for entry in cell.confirmed {
         <span class="name"><DutyMark duty={entry.duty}/><span>{entry.name}</span></span>
       }
-      <small class="verdict" class.room={cell.status is :open(_)}>
-        {describe(cell.status, is_empty: cell.confirmed.is_empty())}
-      </small>
+      for leaver in cell.leavers {
+        <span class="name"><DutyMark duty={leaver.duty}/><span>{leaver.name}</span></span>
+        <small class="left-at">"left at {wording.clock(leaver.at)}"</small>
+      }
+      <small class="verdict" class.room={cell.status is :open(_)}>{describe(cell)}</small>
       if cell.own?.is_confirmed == false {
         <small class="queue"><strong>"You're waiting"</strong></small>
       } else if not cell.waiting.is_empty() {
@@ -65,10 +67,11 @@ fn describe_queue(duties: [Duty]) -> Text {
   }
 }
 
-fn describe(status: Status, is_empty: Bool) -> Text {
-  match status {
+fn describe(cell: Cell) -> Text {
+  is_empty = cell.confirmed.is_empty()
+  match cell.status {
     :unwatched => "Out of season"
-    :ended => if is_empty { "Nobody" } else { "" }
+    :ended => if is_empty and cell.leavers.is_empty() { "Nobody" } else { "" }
     :under_way => if is_empty { "Nobody on watch" } else { "On watch now" }
     :closed => "Closed"
     :full => "Full"
