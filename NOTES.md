@@ -3,6 +3,7 @@
 ## Open questions
 The brief is silent on these, so each has an answer that the owner may want to change.
 
+- **Does a shift that someone left count among their "Shifts done",** on the Members screen? Only if they kept all three of its hours, and so left in the closing handover.
 - **Should a shift that has begun be refilled?** It isn't, so a watcher who drops out leaves the nest unguarded until the next shift. A cap that's lowered during a handover may also keep someone who has minutes left, and stand down their relief. Taking the change back doesn't restore that place. The alternative is to let people join late, and to stand the outgoing shift down first.
 
 ## Rules that always hold
@@ -29,6 +30,7 @@ The roster:
 - Nobody is stood down by a change to a nest unless the coordinator saw their name before she confirmed it.
 - Whenever someone else's action changes your place, you're told. Each place gets its own notice, which names the shift and says what happened.
 - Anyone who gives up or loses a confirmed place once its shift has begun, for whatever cause, stays on its record as having left at that time. That record is never changed, short of removing its nest.
+- An hour that has passed guarded never becomes unguarded because someone withdraws or is stood down.
 - A shift that has ended is never changed, short of removing its nest.
 
 ## Other rules
@@ -60,7 +62,8 @@ Nests:
 
 - Laying, hatching and fledging are recorded in that order, each with a date that isn't in the future. The latest can be taken back.
 - A season lasts at most a year. The chart draws all of it with the watch hours as they are now.
-- A recorder alone guards a nest. The chart marks shifts without a warden separately.
+- Unguarded hours are whole hours of the clock. An hour is guarded if some one person, even a recorder alone, held a confirmed place at that nest for all of it.
+- The chart draws a shift as partly guarded if one or two of its hours were, and as having a warden only if one was there for all three. A warden who loses approval during a shift counts as a recorder for all of it.
 - A nest can be removed, with its history, once no shift there that hasn't ended has a name on it, even on a waiting list that has lapsed. Those who have left don't count.
 - The nest's screen has three lists of who has had its directions: those who can read them now, those who kept a shift, and those who withdrew or were stood down. Someone is on each list that applies to them, once. A sample member whose invitation was withdrawn never signed in, and has no address.
 - A note can be written or taken back until the end of the day after the shift, even by someone who left it early.

@@ -36,6 +36,17 @@ pub fn Booking.has_lapsed(self, now: Minute) -> Bool {
   @has_left() or (not @is_confirmed() and slots.has_begun(@shift.slot, now))
 }
 
+// Nobody joins late, so these are the first whole hours of its shift.
+pub fn Booking.hours_held(self) -> Int {
+  match @standing {
+    :confirmed => slots.hours_per_slot
+    :waiting(_) => 0
+    :left(at) => (at - slots.start(@shift.slot)) / 60
+  }
+}
+
+pub fn Booking.is_whole_watch(self) -> Bool { @hours_held() == slots.hours_per_slot }
+
 pub fn Booking.place(self) -> Place {
   Place { member_id: @member_id, slot: @shift.slot, duty: @duty, ticket: @ticket }
 }

@@ -47,8 +47,8 @@ export query list(staff: Staff, now: Now) -> List<Person> {
 }
 
 fn describe(db: State, staff: Staff, member: members.Member, now: Minute) -> Person {
-  confirmed = bookings.of_member(db, member.id, 0).filter(it => it.is_confirmed())
-  past_shifts = confirmed.count(it => slots.has_ended(it.shift.slot, now))
+  watches = bookings.of_member(db, member.id, 0).filter(it => it.is_whole_watch())
+  past_shifts = watches.count(it => it.has_left() or slots.has_ended(it.shift.slot, now))
   Person {
     id: member.id,
     name: account.name_of(db, member.id),
@@ -59,7 +59,7 @@ fn describe(db: State, staff: Staff, member: members.Member, now: Minute) -> Per
     is_disabled: member.disabled,
     may_change: member.id != staff.id,
     past_shifts,
-    coming_shifts: confirmed.size - past_shifts,
+    coming_shifts: watches.size - past_shifts,
   }
 }
 

@@ -5,7 +5,7 @@ import ./main { play }
 import ./people
 import ./reset
 import ./roles { Role }
-import ./shifts { book, new_club }
+import ./shifts { book, leave, new_club, wait_until }
 
 // Returns someone whom the admin has invited, and their account's id.
 pub fn invited(name: Str, role: Role = :member) -> (TestClient, Text) {
@@ -78,5 +78,17 @@ test "only the coordinator approves a warden, and she sees each member's confirm
     expect tab.texts(css("td[data-label]"))[..6]
       == ["ann", "ann@example.com", "Approved warden", "Active", "1", "2"]
     expect ann.send(Server.shifts.ask(club.shift(5, 6), :warden, false))
+  })
+}
+
+test "a shift that someone left counts as done if they kept all three of its hours" with scenarios {
+  play(() => {
+    (club, (ann, id)) = (new_club(), invited("ann"))
+    book(ann, club.shift(1, 12))
+    (time, done) = each((14h + 59m, 0), (15h + 5m, 1))
+    wait_until(1, time)
+    leave(ann, club.shift(1, 12))
+    listed = club.coordinator.send(Server.people.list()).filter(it => it.id == id)
+    expect listed.map(it => (it.past_shifts, it.coming_shifts)) == [(done, 0)]
   })
 }

@@ -121,12 +121,16 @@ fn impact(db: State, proposal: Proposal, now: Minute) -> Impact {
     caps.push(NewCap { point_name: point.name, before: saved.cap(i), after: nest.cap(i) })
   }
 
+  // The hours that someone has guarded still count, whether they've left already or would now.
+  this_slot = slots.current(now)
+  gone = bookings.between(db, proposal.nest_id, this_slot, this_slot).filter(it => it.has_left())
+  going = planning.departures(moves, now)
   Impact {
     caps,
     affected: moves.map(move => affected_by(db, nest, move)),
     fingerprint: fingerprint(moves),
-    unguarded_before: unguarded_from(now, saved, current),
-    unguarded_after: unguarded_from(now, nest, planned),
+    unguarded_before: unguarded_from(now, saved, current + gone),
+    unguarded_after: unguarded_from(now, nest, planned + gone + going),
   }
 }
 

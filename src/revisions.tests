@@ -6,7 +6,7 @@ import ./account { UserName }
 import ./main { play }
 import ./nests { alder, hide, march }
 import ./notices
-import ./shifts { Club, book, leave, member, new_club }
+import ./shifts { Club, book, leave, member, new_club, wait_until }
 
 fn proposing(club: Club, revision: Revision) -> Proposal {
   version = club.coordinator.send(Server.nests.one(club.nest_id)).version
@@ -69,6 +69,21 @@ test "a lower cap reaches a shift that's under way, but not one that has ended" 
     expect revise(club, :next_stage(march(1))) == ["cy stood_down"]
     expect club.names(club.shift(1, 12)) == "ann bo cy"
       and club.names(club.shift(1, 15)) == "ann bo [cy left 16:00]"
+  })
+}
+
+test "a preview counts the hours that were kept by those who have left, or would leave"
+    with scenarios {
+  play(() => {
+    (club, ann) = (new_club(), member("ann"))
+    _ = revise(club, :details(Details { ..alder, last_day: march(1), until_hour: 15 }))
+    book(ann, club.shift(1, 12))
+    wait_until(1, 14h + 10m)
+    has_left = each(false, true)
+    if has_left { leave(ann, club.shift(1, 12)) }
+    closed = WatchPoint { ..hide, caps: Caps { ..hide.caps, courtship: 0 } }
+    shown = previewed(club, proposing(club, :point(0, closed)))
+    expect (shown.unguarded_before, shown.unguarded_after) == (if has_left { 1 } else { 0 }, 1)
   })
 }
 

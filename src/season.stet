@@ -17,8 +17,8 @@ pub data NestChart { nest: ShownNest, periods: List<Period>, unguarded: Unguarde
 
 pub type Reason = under_way | needs_watcher | crowded_out | closed
 
-// A run of unguarded slots that have the same reason.
-pub data Gap { nest_id: Text, nest_name: Text, first: Slot, last: Slot, reason: Reason }
+// A run of unguarded hours that have the same reason.
+pub data Gap { nest_id: Text, nest_name: Text, start: Minute, hours: Int, reason: Reason }
 
 pub data Season { today: Date, charts: List<NestChart>, gaps: List<Gap> }
 
@@ -41,19 +41,20 @@ export query overview(_: Staff, db: State, now: Now) -> Season {
     season.gaps.extend(gaps_in(db, id, nest, soon, minute))
   }
 
-  season.gaps.sort_by(gap => gap.first)
+  season.gaps.sort_by(gap => gap.start)
   season
 }
 
 fn gaps_in(db: State, nest_id: Str, nest: Nest, periods: [Period], now: Minute) -> List<Gap> {
   var gaps = List<Gap>()
-  for Period { slot, cover } in periods {
-    if cover != :unguarded { continue }
+  for Period { slot, unguarded_hours: hours, .. } in periods {
+    if hours == 0 { continue }
+    start = slots.start(slot + 1) - hours * 60
     reason = reason_for(db, nest_id, nest, slot, now)
-    if gaps.last() is some(gap) and gap.last + 1 == slot and gap.reason == reason {
-      gaps[gaps.size - 1].last = slot
+    if gaps.last() is some(gap) and gap.start + gap.hours * 60 == start and gap.reason == reason {
+      gaps[gaps.size - 1].hours += hours
     } else {
-      gaps.push(Gap { nest_id, nest_name: nest.details.name, first: slot, last: slot, reason })
+      gaps.push(Gap { nest_id, nest_name: nest.details.name, start, hours, reason })
     }
   }
 

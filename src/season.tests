@@ -5,6 +5,7 @@ import ../share/nest { Caps, Details, WatchPoint }
 import ./main { play }
 import ./nests { alder, hide, march }
 import ./notes { leave_note }
+import ./notices
 import ./people { invited }
 import ./revisions { revise }
 import ./shifts { Club, book, leave, member, new_club, own_entry, wait_until }
@@ -49,7 +50,7 @@ test "a gap that a full shift beside it causes is told apart" with scenarios {
     _ = revise(club, :details(Details { ..alder, first_day: march(2), last_day: march(2) }))
     for name in ["ann", "bo", "cy"] { book(member(name), club.shift(2, 9)) }
     gaps = club.coordinator.send(Server.season.overview()).gaps
-    expect gaps.map(it => (slots.hour_of(it.first), it.reason))
+    expect gaps.map(it => (it.start / 60 % 24, it.reason))
       == [(6, :crowded_out), (12, :crowded_out), (15, :needs_watcher)]
   })
 }
@@ -68,6 +69,11 @@ test "a member is neither offered the season chart nor given it" with scenarios,
 pub fn hours_unguarded(club: Club) -> Int {
   hours = club.coordinator.send(Server.season.overview()).charts[0].unguarded
   hours.so_far + hours.next_week + hours.later
+}
+
+fn period_of(club: Club, shift: Shift) -> Period {
+  periods = club.coordinator.send(Server.season.overview()).charts[0].periods
+  periods.first_where(it => it.slot == shift.slot) else panic("not on the chart")
 }
 
 test "a watch that was kept still counts when its watcher leaves in the handover" with scenarios {
@@ -112,5 +118,98 @@ test "however and whenever a place is lost, each hour that it has guarded stays 
 
     wait(4h)
     expect hours_unguarded(club) == 372 - minute / 60
+  })
+}
+
+test "only whole hours count, on the chart, in its totals and in the gaps"
+    with scenarios, test_tabs {
+  set_time_limit(3m)
+  play(() => {
+    (club, ann) = (new_club(), member("ann"))
+    _ = revise(club, :details(Details {
+      ..alder,
+      last_day: march(1),
+      from_hour: 12,
+      until_hour: 15,
+    }))
+
+    shift = club.shift(1, 12)
+    book(ann, shift)
+    (time, listed, hours, cover, gap): (Duration, Str, Int, Str, Str) = each(
+      (15h + 5m, "[ann left 15:05]", 0, "no_warden", ""),
+      (
+        14h + 10m,
+        "[ann left 14:10]",
+        1,
+        "partly",
+        "Mon 1 Mar at 14:00, Alder, Nobody is there now, 1",
+      ),
+      (14h, "[ann left 14:00]", 1, "partly", "Mon 1 Mar at 14:00, Alder, Nobody is there now, 1"),
+      (
+        13h + 59m,
+        "[ann left 13:59]",
+        2,
+        "partly",
+        "Mon 1 Mar at 13:00, Alder, Nobody is there now, 2",
+      ),
+      (
+        12h + 20m,
+        "[ann left 12:20]",
+        3,
+        "unguarded",
+        "Mon 1 Mar at 12:00, Alder, Nobody is there now, 3",
+      ),
+      (11h + 59m, "", 3, "unguarded", "Mon 1 Mar at 12:00, Alder, Needs a watcher, 3"),
+    )
+
+    wait_until(1, time)
+    leave(ann, shift)
+    expect club.names(shift) == listed
+    if listed.is_empty() {
+      expect leave_note(ann, shift, "Not there") fails e and e.kind is :forbidden
+    } else {
+      leave_note(ann, shift, "All quiet")
+    }
+
+    tab = club.coordinator.open_tab("/season")
+    expect tab.texts(css(".figures dd")) == ["0 h", "{hours} h", "0 h"]
+    expect tab.count(css(".period.cover-{cover}, .key .cover-{cover}")) == 2
+    expect tab.is_visible("Mon 1 Mar: {hours.with_noun("hour", "hours")} unguarded")
+    expect tab.texts(css("td[data-label]")).join(", ") == gap
+  })
+}
+
+test "a shift is drawn as having a warden only if one was there for all three hours"
+    with scenarios {
+  play(() => {
+    club = new_club()
+    (wen, shift) = (club.warden("wen"), club.shift(1, 12))
+    book(wen, shift, :warden)
+    book(member("rae"), shift)
+    has_stayed = each(false, true)
+    wait_until(1, if has_stayed { 15h } else { 14h + 59m })
+    leave(wen, shift)
+    expect period_of(club, shift).cover == if has_stayed { :warden } else { :no_warden }
+  })
+}
+
+test "a warden who leaves takes their learner with them, and makes room at the handover"
+    with scenarios {
+  play(() => {
+    club = new_club()
+    (wen, lea, noon, next) =
+      (club.warden("wen"), member("lea"), club.shift(1, 12), club.shift(1, 15))
+    book(wen, noon, :warden)
+    book(member("rae"), noon)
+    book(lea, noon, :learner)
+    book(member("bo"), next)
+    wait_until(1, 13h + 30m)
+    expect club.names(next) == "(bo)"
+
+    leave(wen, noon)
+    expect club.names(noon) == "rae [wen left 13:30] [lea left 13:30]" and club.names(next) == "bo"
+    expect lea.send(Server.notices.mine()).map(it => it.news) == [:lost_warden]
+    expect period_of(club, noon)
+      == Period { slot: noon.slot, cover: :no_warden, unguarded_hours: 0 }
   })
 }

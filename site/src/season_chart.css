@@ -28,7 +28,12 @@
   .minor, .day:not(.today):nth-last-child(-n + 15) small { display: none }
 }
 
-.period, .swatch { print-color-adjust: exact }
+.period, .swatch {
+  --guarded: light-dark(#6fa784, #4c8a67);
+  --unguarded: light-dark(#f7cf8f, #dfae62);
+  print-color-adjust: exact;
+}
 .cover-warden { background: light-dark(#24543c, #25573f) }
-.cover-no_warden { background: light-dark(#6fa784, #4c8a67) }
-.cover-unguarded { background: light-dark(#f7cf8f, #dfae62) }
+.cover-no_warden { background: var(--guarded) }
+.cover-partly { background: repeating-linear-gradient(135deg, var(--guarded) 0 3px, var(--unguarded) 3px 6px) }
+.cover-unguarded { background: var(--unguarded) }

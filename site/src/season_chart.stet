@@ -44,9 +44,9 @@ view StageBand(nest: ShownNest, days: [Date]) {
 
 // A season has too many days to tab through. The table of gaps has links for the keyboard.
 view DayColumn(nest_id: Str, day: Date, today: Date, periods: [Period]) {
-  live hours = periods.count(it => it.cover == :unguarded) * slots.hours_per_slot
+  live hours = periods.sum(it => it.unguarded_hours)
   live distance = time.days_between(today, day).abs()
-  live summary: Text = "{wording.day(day)}: {@hours} hours unguarded"
+  live summary: Text = "{wording.day(day)}: {@hours.with_noun("hour", "hours")} unguarded"
 
   <a
     class="day"
@@ -67,8 +67,9 @@ view DayColumn(nest_id: Str, day: Date, today: Date, periods: [Period]) {
 
 pub view ChartKey() {
   <ul class="key">
-    <li><span class="swatch cover-warden"></span>"Warden on watch"</li>
-    <li><span class="swatch cover-no_warden"></span>"Recorders only"</li>
+    <li><span class="swatch cover-warden"></span>"Warden on watch throughout"</li>
+    <li><span class="swatch cover-no_warden"></span>"Guarded without a warden"</li>
+    <li><span class="swatch cover-partly"></span>"Partly guarded (1 or 2 of 3 hours)"</li>
     <li><span class="swatch cover-unguarded"></span>"Unguarded"</li>
   </ul>
 }

@@ -2,7 +2,7 @@
 import fields
 import extra/data_table { DataTable }
 import widgets/tooltips
-import ../../share/slots { Slot }
+import ../../share/slots { Minute }
 import ../../share/wording
 import ../../src/season { Gap, NestChart, Reason }
 import ./layout { Office }
@@ -16,7 +16,7 @@ view SeasonScreen() at "/season" in Office {
   <header>
     <hgroup>
       <h1>"Season"</h1>
-      <p>"An hour is unguarded when nobody is confirmed at any of the nest's watch points."</p>
+      <p>"An hour is guarded if one person holds a confirmed place at the nest for all of it."</p>
     </hgroup>
     <ChartKey/>
   </header>
@@ -56,14 +56,14 @@ view ChartHeading(chart: NestChart) {
   </header>
 }
 
-data Line { first: Slot, hours: Int, nest_id: Text, nest: Text, why: Text }
+data Line { start: Minute, hours: Int, nest_id: Text, nest: Text, why: Text }
 
 Line is fields.Fields
 
 view GapTable(gaps: [Gap]) {
   live lines = gaps.map(gap => Line {
-    first: gap.first,
-    hours: (gap.last - gap.first + 1) * slots.hours_per_slot,
+    start: gap.start,
+    hours: gap.hours,
     nest_id: gap.nest_id,
     nest: gap.nest_name,
     why: explain(gap.reason),
@@ -75,13 +75,13 @@ view GapTable(gaps: [Gap]) {
     data_table.column("why", "Why", filter: true),
     data_table.column("hours", "Hours"),
   ]
-  live table = data_table.table(@lines, it => "{it.nest_id} {it.first}", @columns)
+  live table = data_table.table(@lines, it => "{it.nest_id} {it.start}", @columns)
 
   <DataTable table={@table} label="Gaps" empty="Every hour of the next seven days is guarded.">
     view cell(line, field) {
       if field == "from" {
-        <a href={roster_screen.address(line.nest_id, 0, slots.day_of(line.first))}>
-          {wording.minute(slots.start(line.first))}
+        <a href={roster_screen.address(line.nest_id, 0, slots.today(line.start))}>
+          {wording.minute(line.start)}
         </a>
       } else {
         "{@table.cell_text(line, field)}"
