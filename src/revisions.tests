@@ -1,11 +1,12 @@
 import tasks
 import test_tabs { css }
-import server/scenarios { becomes_true, wait }
+import server/scenarios { TestClient, becomes_true, wait }
 import ../share/nest { Caps }
 import ./account { UserName }
 import ./main { play }
 import ./nests { alder, hide, march }
 import ./notices
+import ./season { hours_unguarded }
 import ./shifts { Club, book, leave, member, new_club, wait_until }
 
 fn proposing(club: Club, revision: Revision) -> Proposal {
@@ -69,6 +70,45 @@ test "a lower cap reaches a shift that's under way, but not one that has ended" 
     expect revise(club, :next_stage(march(1))) == ["cy stood_down"]
     expect club.names(club.shift(1, 12)) == "ann bo cy"
       and club.names(club.shift(1, 15)) == "ann bo [cy left 16:00]"
+  })
+}
+
+// Wen has Monday's 12:00 shift, and Wil and Rae have the 15:00. Returns the club, Wen and Rae.
+fn club_with_a_handover() -> (Club, TestClient, TestClient) {
+  club = new_club()
+  (wen, rae) = (club.warden("wen"), member("rae"))
+  book(wen, club.shift(1, 12), :warden)
+  book(club.warden("wil"), club.shift(1, 15), :warden)
+  book(rae, club.shift(1, 15))
+  (club, wen, rae)
+}
+
+test "a cap that falls during a handover sends home whoever is leaving, and keeps the relief"
+    with scenarios {
+  play(() => {
+    (club, wen, rae) = club_with_a_handover()
+    stays_on = each(false, true)
+    if stays_on { book(rae, club.shift(1, 12)) }
+    wait_until(1, 15h + 5m)
+    expect hours_unguarded(club) == 366
+
+    expect revise(club, :next_stage(march(1))) == ["wen stood_down"]
+    expect wen.send(Server.notices.mine()).map(it => it.news) == [:stood_down]
+    expect club.names(club.shift(1, 12))
+      == if stays_on { "rae [wen left 15:05]" } else { "[wen left 15:05]" }
+    expect club.names(club.shift(1, 15)) == "wil rae" and hours_unguarded(club) == 366
+  })
+}
+
+test "a cap that falls just before a handover stands people down in the usual order"
+    with scenarios {
+  play(() => {
+    (club, _, _) = club_with_a_handover()
+    book(member("bo"), club.shift(1, 15))
+    wait_until(1, 14h + 55m)
+    expect revise(club, :next_stage(march(1))) == ["rae stood_down"]
+    expect club.names(club.shift(1, 12)) == "wen"
+      and club.names(club.shift(1, 15)) == "wil (rae) (bo)"
   })
 }
 
