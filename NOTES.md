@@ -4,7 +4,6 @@
 The brief is silent on these, so each has an answer that the owner may want to change.
 
 - **Does a shift that someone left count among their "Shifts done",** on the Members screen? Only if they kept all three of its hours, and so left in the closing handover.
-- **Should a shift that has begun be refilled?** It isn't, so a watcher who drops out leaves the nest unguarded until the next shift. A cap that's lowered during a handover may also keep someone who has minutes left, and stand down their relief. Taking the change back doesn't restore that place. The alternative is to let people join late, and to stand the outgoing shift down first.
 
 ## Rules that always hold
 Who may see and do what:
@@ -24,6 +23,7 @@ The roster:
 - A watch point never has more people than its cap, counting both shifts at a handover, even when two people claim a place together.
 - A learner is only confirmed alongside an approved warden. If that warden withdraws, the learner goes to the head of the waiting list, or leaves too if the shift has begun.
 - Nobody waiting displaces someone confirmed who still fits, or is confirmed while someone ahead of them could be.
+- During a handover, nobody loses a place on a later shift so that one on the shift that's ending can be kept.
 - Only an approved warden holds a warden's place.
 - Nobody is down for two places at once.
 - A disabled member's name is never put down, even by the sample season.
@@ -41,7 +41,7 @@ Shifts:
 - A place needs no approval, so any member can take tomorrow's shift and read the directions.
 - Shifts start every three hours from midnight, within a nest's watch hours. Each lasts 15 minutes into the next, which is the handover.
 - Someone who stays on for the next shift at the same watch point counts once. Back-to-back shifts at different watch points overlap, so they're refused, even on a waiting list.
-- Once a shift has begun, nobody joins it or comes off its waiting list, which lapses. You can withdraw until it ends. Someone who loses their place during it is told that it's for the rest of the shift.
+- Once a shift has begun, nobody joins it or comes off its waiting list, which lapses. So a place that's lost during a shift isn't refilled, or restored if the change is taken back. You can withdraw until it ends. Someone who loses their place during it is told that it's for the rest of the shift.
 - A place that has been left takes no room, accompanies no learner, clashes with no other, and opens neither directions nor other people's notes.
 - If the place that you asked for has just gone, you're told, and aren't put on the waiting list unless you ask.
 - Caps don't look ahead. Every coming shift has the cap of the stage that was last recorded, and so does one that's under way.
@@ -52,6 +52,7 @@ Waiting and standing down:
 
 - A free place goes at once to the first person waiting who can use it. Neighbouring shifts compete for room at their handover, so a watch point has one queue, and each shift shows its part of that.
 - Learners are stood down first, then recorders, then wardens, and within each, whoever asked last. But the most senior person on each shift goes after all of those, so with a cap of 2 or more it stays guarded.
+- During a handover, places on the shift that's ending are given up before any others, in that order among themselves. Someone who stays on keeps both places, since they only count once.
 - People who are stood down go to the head of the waiting list, unless their shift has begun.
 - A learner whose warden withdraws stays confirmed beside another confirmed warden. If the other warden is only waiting, the learner goes to the head of the list, and keeps their place only if there's still room once that warden is confirmed. With a cap of 2, a recorder who waits ahead of the warden gets the other place.
 - Shifts that fall outside a shortened season or shortened hours are cancelled. That's also how to end the watch on a nest that has failed.

@@ -73,8 +73,10 @@ fn PlainClub.fits(self, line: Line, confirmed: [Line]) -> Bool {
 fn PlainClub.settled(self, lines: [Line]) -> List<Line> {
   holders = lines.filter(it => it.is_confirmed).sorted_by(rank)
   leaders = holders.filter(line => holders.first_where(it => it.shift == line.shift) == line)
+  usual_order = leaders + holders.filter(it => not leaders.has(it))
+  ending = usual_order.filter(it => ends(it.shift) - @now <= 15)
   var confirmed = List<Line>(), queue = List<Line>()
-  for line in leaders + holders.filter(it => not leaders.has(it)) {
+  for line in usual_order.filter(it => not ending.has(it)) + ending {
     if @fits(line, confirmed) {
       confirmed.push(line)
     } else {

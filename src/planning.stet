@@ -57,7 +57,7 @@ fn plan_point(
   in_time = queue.filter(it => not slots.has_begun(it.slot, now))
   prove is_permutation(in_time + too_late, queue)
 
-  settled = rota.settle(nest.cap(point), confirmed, in_time)
+  settled = rota.settle(nest.cap(point), confirmed, in_time, slots.current(now))
   planned = bookings_for(nest_id, point, settled, too_late)
   prove is_permutation(planned.map(it => it.place()), here.map(it => it.place()))
   proof same_places_are_same_people(planned, here, wanted, nest_id, point)

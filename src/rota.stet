@@ -87,8 +87,9 @@ fn crowding(confirmed: [Place], cap: Cap, place: Place) -> Obstacle? {
 }
 
 // Keeps those who were confirmed for as long as they fit, puts the others at the head of the
-// waiting list, and then fills whatever room is left from that list.
-pub fn settle(cap: Cap, confirmed: [Place], waiting: [Place]) -> Rota {
+// waiting list, and then fills whatever room is left from that list. A place before `current_slot`
+// is in its closing handover.
+pub fn settle(cap: Cap, confirmed: [Place], waiting: [Place], current_slot: Slot) -> Rota {
   claim result.cap == cap
 
   // Nobody is lost, added or listed twice.
@@ -103,7 +104,7 @@ pub fn settle(cap: Cap, confirmed: [Place], waiting: [Place]) -> Rota {
   // Nobody is confirmed while someone ahead of them could have been.
   claim were_called_in_turn(result.confirmed, result.waiting, cap, confirmed, waiting)
 
-  in_order = confirmed.sorted_by(place => order_of_keeping(confirmed, place))
+  in_order = confirmed.sorted_by(place => order_of_keeping(confirmed, place, current_slot))
   var rota = Rota { cap }
   for done, place in in_order {
     invariant is_permutation(rota.confirmed + rota.waiting, in_order[..done])
@@ -199,12 +200,18 @@ spec fn Rota.are_truly_blocked(self, is_blocked: [Bool]) -> Bool {
   }
 }
 
-// People are stood down in the reverse of this order. The most senior person on each shift comes
-// before anyone else, so that a lower cap thins every shift before it empties one.
-fn order_of_keeping(confirmed: [Place], place: Place) -> (Bool, (Int, Text)) {
+// People are stood down in the reverse of this order. A shift that's ending comes last, since it
+// has only minutes left. Otherwise the most senior person on each shift comes before anyone else,
+// so that a lower cap thins every shift before it empties one.
+fn order_of_keeping(
+  confirmed: [Place],
+  place: Place,
+  current_slot: Slot,
+) -> (Bool, Bool, (Int, Text)) {
+  is_ending = place.slot < current_slot
   has_senior =
     confirmed.any(other => other.slot == place.slot and seniority(other) < seniority(place))
-  (has_senior, seniority(place))
+  (is_ending, has_senior, seniority(place))
 }
 
 fn seniority(place: Place) -> (Int, Text) { (Int(place.duty), place.ticket) }

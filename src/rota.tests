@@ -9,8 +9,8 @@ fn recorder(name: Str, slot: Slot = 1) -> Place { Place { ..warden(name, slot), 
 fn learner(name: Str, slot: Slot = 1) -> Place { Place { ..warden(name, slot), duty: :learner } }
 
 // Lists who is confirmed, by name, and then the waiting list in its order.
-fn outcome(cap: Cap, confirmed: [Place], waiting: [Place]) -> Text {
-  rota = settle(cap, confirmed, waiting)
+fn outcome(cap: Cap, confirmed: [Place], waiting: [Place], current_slot: Slot = 0) -> Text {
+  rota = settle(cap, confirmed, waiting, current_slot)
   names = rota.confirmed.map(it => it.member_id).sorted()
   "{names.join(" ")} | {rota.waiting.map(it => it.member_id).join(" ")}".trim()
 }
@@ -53,6 +53,13 @@ test "a shift's only recorder is kept before the next shift's second warden" {
   expect outcome(2, [warden("ann"), warden("bo"), recorder("cy", 0)], []) == "ann cy | bo"
 }
 
+test "a shift that's ending is stood down first, in the usual order" {
+  both = [recorder("ann", 0), warden("bo", 0), learner("cy", 0), warden("di"), learner("ed")]
+  expect outcome(4, both, [], current_slot: 1) == "ann bo di ed | cy"
+  expect outcome(3, both, [], current_slot: 1) == "bo di ed | ann cy"
+  expect outcome(2, both, [], current_slot: 1) == "di ed | bo ann cy"
+}
+
 type Few = Int where 0 <= it <= 4
 
 // Counts heads by the clock, without the rota's idea of a handover.
@@ -77,8 +84,8 @@ test "a new cap is kept, and stands down no more people than it has to" (
     asked.push(Place { member_id: "{member}", slot, duty, ticket: i.zero_pad(4) })
   }
 
-  before = settle(old_cap, [], asked)
-  after = settle(new_cap, before.confirmed, before.waiting)
+  before = settle(old_cap, [], asked, current_slot: 0)
+  after = settle(new_cap, before.confirmed, before.waiting, current_slot: 0)
   expect most_at_once(before.confirmed) <= old_cap and most_at_once(after.confirmed) <= new_cap
   for place in after.waiting.filter(it => it.duty != :learner) {
     expect most_at_once(after.confirmed + [place]) > new_cap
@@ -102,7 +109,7 @@ fn all_year(crew: [Place]) -> List<Place> {
 fn confirmed_in_time(cap: Cap, confirmed: [Place], waiting: [Place]) -> Int {
   tasks.isolated(
     limits: tasks.Limits { cpu: :total(10s) },
-    () => settle(cap, confirmed, waiting).confirmed.size,
+    () => settle(cap, confirmed, waiting, current_slot: 0).confirmed.size,
   )
 }
 
@@ -120,11 +127,12 @@ test "any change of cap to a year's roster is settled within a call's time" (
 ) {
   set_time_limit(10m)
   crew = List.filled_by(4, i => Place { ..warden("{i}"), duty: duties[i] })
-  one_shift = settle(old_cap, [], crew)
+  one_shift = settle(old_cap, [], crew, current_slot: 0)
   var waiting = all_year(one_shift.waiting)
   if is_by_shift { waiting.sort_by(it => it.slot) }
   for new_cap in 0..=4 {
     expect confirmed_in_time(new_cap, all_year(one_shift.confirmed), waiting)
-      == 366 * 8 * settle(new_cap, one_shift.confirmed, one_shift.waiting).confirmed.size
+      == 366 * 8
+        * settle(new_cap, one_shift.confirmed, one_shift.waiting, current_slot: 0).confirmed.size
   }
 }

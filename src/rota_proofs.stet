@@ -11,13 +11,14 @@ pub proof fn learner_returns_to_the_head(
   cap: Cap,
   confirmed: [Place],
   waiting: [Place],
+  current_slot: Slot,
   learner: Place,
 ) {
   require are_listed_once(confirmed + waiting)
   require confirmed.has(learner)
     and learner.duty == :learner
     and not has_warden(confirmed, learner.slot)
-  claim if settle(cap, confirmed, waiting) returns rota {
+  claim if settle(cap, confirmed, waiting, current_slot) returns rota {
     if rota.confirmed.has(learner) {
       any other in waiting {
         other.slot == learner.slot and other.duty == :warden and rota.confirmed.has(other)
@@ -33,17 +34,22 @@ pub proof fn learner_returns_to_the_head(
 
 // While the cap has room for all who are confirmed, nobody loses a place, whoever is waiting. The
 // one exception is a learner with no warden.
-pub proof fn nobody_is_displaced(cap: Cap, confirmed: [Place], waiting: [Place]) {
+pub proof fn nobody_is_displaced(
+  cap: Cap,
+  confirmed: [Place],
+  waiting: [Place],
+  current_slot: Slot,
+) {
   require are_listed_once(confirmed + waiting)
   require every slot: Int { people_at_handover(confirmed, slot) <= cap }
-  claim if settle(cap, confirmed, waiting) returns rota {
+  claim if settle(cap, confirmed, waiting, current_slot) returns rota {
     every place in confirmed {
       rota.confirmed.has(place)
         or (place.duty == :learner and not has_warden(confirmed, place.slot))
     }
   }
 
-  if settle(cap, confirmed, waiting) returns rota {
+  if settle(cap, confirmed, waiting, current_slot) returns rota {
     // Look at the moment before the first newcomer was called.
     first_new =
       rota.confirmed.find_where(place => not confirmed.has(place)) else rota.confirmed.size

@@ -59,7 +59,7 @@ view Decision(proposal: Proposal, impact: Impact, on.close, on.confirm) {
   } else {
     <AffectedTable affected={impact.affected}/>
     <small class="muted">
-      "Learners are stood down first, then recorders, then wardens, latest to ask first, but the most senior person on each shift goes after all of those. Those stood down go to the head of the waiting list, unless their shift has begun. Everyone here will be told."
+      "Learners are stood down first, then recorders, then wardens, latest to ask first, but the most senior person on each shift goes after all of those. During a handover, the shift that's ending goes before any other. Those stood down go to the head of the waiting list, unless their shift has begun. Everyone here will be told."
     </small>
   }
   <div class="row answers">
