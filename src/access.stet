@@ -112,16 +112,25 @@ pub fn directions_to_edit(db: State, user: User, nest_id: Str, now: Minute) -> D
 
 // ## Notes
 
-// A note is for its author, the coordinator, and those confirmed for a coming shift at its watch
-// point. Anyone else gets none.
+// Other people's notes are for the coordinator, and for those whose place at that very watch point
+// has opened the directions.
+pub fn are_notes_open(db: State, user: User, nest_id: Str, point: Int, now: Minute) -> Bool {
+  is_coordinator(user)
+    or own_bookings(db, user, slots.first_coming(now)).any(
+      it => it.shift.nest_id == nest_id and it.shift.point == point and opens_directions(it, now)
+    )
+}
+
+// Gives none unless the note is the user's own, or is open to them.
 pub fn note(db: State, user: User, key: bookings.Key, now: Minute) -> NoteText? {
   claim if result is not none { may_read_note(db, user, key, now) }
   claim result is none or result == db.notes.row(key)?.read(private_rows.read_as(key.3))?.text
 
+  // A note can give the way to the nest, so it never reaches someone who may not know that.
+  claim if result is not none and key.3 != user.id { may_read_directions(db, user, key.0, now) }
+
   (nest_id, _, point, author_id) = key
-  is_due_there = own_bookings(db, user, slots.first_coming(now))
-    .any(it => it.is_confirmed() and it.shift.nest_id == nest_id and it.shift.point == point)
-  if not (is_due_there or author_id == user.id or is_coordinator(user)) { return none }
+  if author_id != user.id and not are_notes_open(db, user, nest_id, point, now) { return none }
   stored = try db.notes.get(key)
   stored.read(private_rows.read_as(author_id))?.text
 }
@@ -131,9 +140,9 @@ pub spec fn may_read_note(db: State, user: User, note_key: bookings.Key, now: Mi
   user.id == author_id or user.role >= Role.coordinator.rank or any key: bookings.Key {
     db.bookings.row(key) is some(held)
       and held.member_id == user.id
-      and held.standing == :confirmed
+      and held.shift.nest_id == nest_id
       and held.shift.point == point
-      and safety.is_coming(held, nest_id, now)
+      and is_confirmed_by_tomorrow(held, now)
   }
 }
 

@@ -180,6 +180,29 @@ test "nothing that others can ask depends on a watcher's note" with scenarios {
   })
 }
 
+test "nor does anything for someone whose shift there is far off, or who has left today's"
+    with scenarios {
+  set_time_limit(15m)
+  two_worlds.run(play, worlds => {
+    (club, author, early, gone) = (club_with_one_shift(), joined("di"), joined("ann"), joined("bo"))
+    today = club.shift(1, 12)
+    book(author, today)
+    book(gone, today)
+    book(early, club.shift(3, 12))
+    wait(3h)
+    _ = worlds.secretly_either(
+      owner: author,
+      outsiders: [copy early, copy gone],
+      () => author.post_call(Server.notes.write(today, Edit.of("", "All quiet"))),
+      () => author.post_call(Server.notes.write(today, Edit.of("", "Moved to the larch"))),
+    )
+
+    // This also fills tomorrow's shift, which would open the note.
+    expect set_cap(club, 0, 1) == ["bo stood_down"]
+    for outsider in [early, gone] { _ = outsider.send(Server.shifts.sheet(today)) }
+  })
+}
+
 // This is called for each of two users, on one server. If the test can't make an export work, it
 // prints a line to add here, and a release waits for that.
 fn set_up_users(name: Str) -> Customer {

@@ -11,8 +11,14 @@ import ./state { State }
 
 pub type Way = open(directions: Text) | opens_on(Date)
 
-// `shift` is the member's next one there.
-pub data Briefing { shift: Shift, place_name: Text, way: Way, notes: List<ShownNote> }
+// `shift` is the member's next one there. Until `notes_open_on`, `notes` has none but their own.
+pub data Briefing {
+  shift: Shift,
+  place_name: Text,
+  way: Way,
+  notes: List<ShownNote>,
+  notes_open_on: Date?,
+}
 
 export query mine(user: User, db: State, now: Now) -> List<Briefing> {
   claim if succeeds and club_clock.at(now) returns minute {
@@ -29,16 +35,19 @@ export query mine(user: User, db: State, now: Now) -> List<Briefing> {
       continue
     }
 
+    eve = slots.eve_of(shift.slot)
     way: Way = match access.directions(db, user, shift.nest_id, minute) {
       some(text) => :open(text)
-      none => :opens_on(slots.eve_of(shift.slot))
+      none => :opens_on(eve)
     }
 
+    are_notes_open = access.are_notes_open(db, user, shift.nest_id, shift.point, minute)
     briefings.push(Briefing {
       shift,
       place_name: db.place_name(shift),
       way,
       notes: notes.latest(db, user, shift.nest_id, shift.point, minute),
+      notes_open_on: if are_notes_open { none } else { eve },
     })
   }
 

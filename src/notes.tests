@@ -1,8 +1,8 @@
 import test_tabs { css }
-import server/scenarios { TestClient, wait }
+import server/scenarios { TestClient, becomes_true, wait }
 import ./briefings
 import ./main { play }
-import ./nests { hide }
+import ./nests { hide, march }
 import ./revisions { revise }
 import ./shifts { book, leave, member, new_club, wait_until }
 
@@ -24,7 +24,7 @@ test "the next watcher reads the note from the last shift, even if an older one 
       (new_club(), member("ann"), member("bo"), member("cy"), member("lea"))
     book(ann, club.shift(1, 12))
     book(bo, club.shift(1, 15))
-    book(cy, club.shift(9, 6))
+    book(cy, club.shift(2, 15))
     book(lea, club.shift(2, 6), :learner)
     wait(7h)
 
@@ -42,6 +42,51 @@ test "the next watcher reads the note from the last shift, even if an older one 
     bos.click("Save note")
     cys.reload()
     expect cys.texts(css(".note p")) == ["All quiet"]
+  })
+}
+
+test "a note shows from the start of the day before a shift at its watch point until that ends"
+    with scenarios, test_tabs {
+  play(() => {
+    (club, cy) = (new_club(), member("cy"))
+    _ = revise(club, :point(1, hide))
+    watch_and_write(member("ann"), club.shift(1, 12), "Moved to the larch")
+    book(cy, club.shift(20, 12))
+    book(cy, club.shift(2, 12, point: 1))
+    at_hide = cy.send(Server.briefings.mine())[1]
+    expect at_hide.way is :open(_)
+      and at_hide.notes.is_empty()
+      and at_hide.notes_open_on == march(19)
+
+    wait_until(18, 23h + 59m)
+    before = cy.open_tab("/")
+    expect before.is_visible("Other watchers' notes open on Fri 19 Mar, the day before your shift.")
+    expect not cy.post_call(Server.briefings.mine()).contains("larch")
+    expect becomes_true(70s, () => before.is_visible("Moved to the larch"))
+    expect not before.screen().contains("notes open on")
+    before.close()
+
+    wait_until(20, 15h + 14m)
+    during = cy.open_tab("/")
+    expect during.is_visible("Moved to the larch")
+    expect becomes_true(70s, () => not during.screen().contains("larch"))
+  })
+}
+
+test "its author and the coordinator read a note however far off their next shift is"
+    with scenarios {
+  play(() => {
+    (club, ann, bo) = (new_club(), member("ann"), member("bo"))
+    book(bo, club.shift(1, 12))
+    watch_and_write(ann, club.shift(1, 12), "Ann's")
+    leave_note(bo, club.shift(1, 12), "Bo's")
+    for client in [copy ann, copy club.coordinator] { book(client, club.shift(20, 12)) }
+
+    wait_until(1, 15h + 15m)
+    anns = ann.send(Server.briefings.mine())[0]
+    expect anns.notes.map(it => it.text) == ["Ann's"] and anns.notes_open_on == march(19)
+    hers = club.coordinator.send(Server.briefings.mine())[0]
+    expect hers.notes.size == 2 and hers.notes_open_on is none
   })
 }
 
@@ -112,7 +157,7 @@ test "each watch point has its own last note" with scenarios {
     _ = revise(club, :point(1, hide))
     book(ann, club.shift(1, 12))
     book(bo, club.shift(1, 15, point: 1))
-    for point in 0..2 { book(cy, club.shift(8 + point, 6, point)) }
+    for point in 0..2 { book(cy, club.shift(2, 6 + 6 * point, point)) }
     wait(7h)
     leave_note(ann, club.shift(1, 12), "First hide")
     leave_note(bo, club.shift(1, 15, point: 1), "Second hide")
@@ -126,7 +171,7 @@ test "the coordinator can remove a quiet watch point's note, however busy anothe
   play(() => {
     (club, ann, bo, cy) = (new_club(), member("ann"), member("bo"), member("cy"))
     _ = revise(club, :point(1, hide))
-    book(cy, club.shift(31, 6, point: 1))
+    book(cy, club.shift(7, 6, point: 1))
     watch_and_write(ann, club.shift(1, 12, point: 1), "Park at the mill")
     for day in 2..=6 {
       for hour in 6..18 by 3 { watch_and_write(bo, club.shift(day, hour), "All quiet") }
@@ -144,7 +189,7 @@ type Point = Int where 0 <= it <= 2
 type ShiftCount = Int where 1 <= it <= 8
 
 // Each of three watch points has a crew of two, who write about their first few shifts. The `busy`
-// one's crew go on for all sixteen.
+// one's crew go on for all sixteen. Each also has a reader, who is due there every morning.
 test "every note that a watcher is shown is in the coordinator's log" (
   watched: [ShiftCount; 3],
   busy: Point,
@@ -162,7 +207,11 @@ test "every note that a watcher is shown is in the coordinator's log" (
       }
     }
 
-    for (client, point) in watchers { book(client, club.shift(31, 6, point)) }
+    readers = List.filled_by(3, point => member("reader{point}"))
+    for point, reader in readers {
+      for day in 3..=6 { book(reader, club.shift(day, 6, point)) }
+    }
+
     wait(12h)
     for _ in 2..=5 {
       wait(24h)
@@ -173,8 +222,8 @@ test "every note that a watcher is shown is in the coordinator's log" (
       }
 
       logged = club.coordinator.send(Server.notes.log(club.nest_id))
-      for (client, point) in watchers {
-        briefing = client.send(Server.briefings.mine())[0]
+      for reader in readers {
+        briefing = reader.send(Server.briefings.mine())[0]
         expect briefing.notes.size == 2 and briefing.notes.all(note => logged.has(note))
       }
     }

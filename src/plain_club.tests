@@ -198,6 +198,10 @@ pub fn PlainClub.has_directions(self, name: Str, nest_id: Str) -> Bool {
   @lines.any(it => it.name == name and it.shift.nest_id == nest_id and @opens_directions(it))
 }
 
+pub fn PlainClub.has_notes(self, name: Str, shift: Shift) -> Bool {
+  @lines.any(it => it.name == name and site(it.shift) == site(shift) and @opens_directions(it))
+}
+
 // Someone's next confirmed shift at each watch point, soonest first.
 pub fn PlainClub.next_shifts(self, name: Str) -> List<Shift> {
   own = @lines

@@ -301,8 +301,10 @@ fn compare_briefings(client: TestClient, name: Str, model: PlainClub) {
       expect briefing.way is :opens_on(_)
     }
 
+    has_notes = model.has_notes(name, briefing.shift)
+    expect (briefing.notes_open_on is none) == has_notes
     expect briefing.notes.map(it => (Text(it.text), it.shift)).sorted_by(it => copy it.0)
-      == model.last_notes(briefing.shift)
+      == model.last_notes(briefing.shift).filter(((author, _)) => has_notes or author == name)
   }
 }
 
