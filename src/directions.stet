@@ -2,6 +2,7 @@
 import calls { Edit }
 import server/backend { Now, User }
 import server/private_rows { Private }
+import ../share/slots
 import ./access
 import ./account
 import ./bookings
@@ -10,20 +11,28 @@ import ./state { database, State }
 
 pub type DirectionsText = state.DirectionsText
 
-// Members can take any name, so only the address shows who someone is.
+// Two members can have the same name, so only the address shows who someone is.
 pub data Reader { key id: Text, name: Text, email: Text }
 
-// `readers` can read the text at the moment, and `dropouts` could for a shift that they didn't
-// keep.
-pub data Current { text: DirectionsText, readers: List<Reader>, dropouts: List<Reader> }
+// `readers` can read the text at the moment. `past_watchers` could for a shift that they kept, and
+// `dropouts` for one that they didn't.
+pub data Current {
+  text: DirectionsText,
+  readers: List<Reader>,
+  past_watchers: List<Reader>,
+  dropouts: List<Reader>,
+}
 
 export query current(user: User, now: Now, nest_id: Text) -> Current {
   (db, minute) = (database.state(), club_clock.at(now))
   text = access.directions_to_edit(db, user, nest_id, minute)
   due = bookings.coming(db, nest_id, minute).filter(it => access.opens_directions(it, minute))
+  kept = bookings.at_nest(db, nest_id)
+    .filter(it => it.is_confirmed() and slots.has_ended(it.shift.slot, minute))
   Current {
     text,
     readers: identify(db, due.map(it => it.member_id)),
+    past_watchers: identify(db, kept.map(it => it.member_id)),
     dropouts: identify(db, db.dropouts.all().under(nest_id).map(row => row.key().1)),
   }
 }

@@ -108,6 +108,27 @@ test "the coordinator sees who withdrew after the directions had opened to them"
   })
 }
 
+test "the coordinator sees each person who kept a shift once, apart from those who withdrew"
+    with scenarios, test_tabs {
+  play(() => {
+    (club, bo) = (new_club(), member("bo"))
+    for day in [2, 3] { book(bo, club.shift(day, 6)) }
+    for (client, day) in [(member("ann"), 2), (member("cy"), 8)] {
+      book(client, club.shift(day, 12))
+      leave(client, club.shift(day, 12))
+    }
+
+    book(member("di"), club.shift(2, 6), :learner)
+    book(member("ed"), club.shift(20, 6))
+    book(member("flo"), new_club().shift(2, 6))
+    wait_until(9, 12h)
+    office = club.coordinator.open_tab("/nests/{club.nest_id}")
+    expect office.texts(css("#readers")) == ["Only the coordinator."]
+    expect office.texts(css("#past-watchers div > *")) == ["bo", "bo@example.com"]
+    expect office.texts(css("#dropouts div > *")) == ["ann", "ann@example.com"]
+  })
+}
+
 test "someone who reads the directions and withdraws can't hide behind another's name"
     with scenarios, test_tabs {
   play(() => {

@@ -198,6 +198,12 @@ pub fn PlainClub.has_directions(self, name: Str, nest_id: Str) -> Bool {
   @lines.any(it => it.name == name and it.shift.nest_id == nest_id and @opens_directions(it))
 }
 
+pub fn PlainClub.has_kept_a_shift(self, name: Str, nest_id: Str) -> Bool {
+  @lines.any(
+    it => it.name == name and it.shift.nest_id == nest_id and it.is_confirmed and not @is_coming(it)
+  )
+}
+
 pub fn PlainClub.has_notes(self, name: Str, shift: Shift) -> Bool {
   @lines.any(it => it.name == name and site(it.shift) == site(shift) and @opens_directions(it))
 }

@@ -276,6 +276,8 @@ fn History.compare(self) {
     shown = coordinator.send(Server.directions.current(nest_id))
     expect shown.readers.map(it => it.name)
       == names.filter(name => @model.has_directions(name, nest_id))
+    expect shown.past_watchers.map(it => it.name)
+      == names.filter(name => @model.has_kept_a_shift(name, nest_id))
     expect shown.dropouts.map(it => it.name)
       == names.filter(name => @model.dropouts.has((nest_id, name)))
   }

@@ -64,6 +64,18 @@ fn is_being_loaded(before: State, nest_id: Str, tx: Tx) -> Bool {
 
 fn is_coordinator(tx: Tx) -> Bool { tx.role >= Role.coordinator.rank }
 
+// The coordinator's lists have everyone who is or stayed confirmed, and `dropouts` has the rest.
+pub fn guard_dropouts(before: State, after: State, edit tx: Tx, now: Minute) {
+  is_recorded = after.bookings.all_changes(before.bookings, (key, old_row, new_row) => {
+    (nest_id, slot, _, member_id) = key
+    had_directions = old_row?.is_confirmed() == true and slots.eve_of(slot) <= slots.today(now)
+    is_listed = new_row?.is_confirmed() == true or after.dropouts.has((nest_id, member_id))
+    is_listed or not had_directions or not after.nests.has(nest_id)
+  })
+
+  tx.guard_rule("everyone who has had directions is on the coordinator's lists", is_recorded)
+}
+
 pub fn guard_notes(before: State, after: State, edit tx: Tx, now: Minute) {
   only_watchers = after.notes.all_changes(before.notes, (key, _, new_note) => {
     (nest_id, slot, _, author_id) = key

@@ -148,5 +148,6 @@ pub State is saved_state.Stored {
     roster_rules.guard_coming_shifts(before, after, edit tx, now)
     roster_rules.guard_notes(before, after, edit tx, now)
     roster_rules.guard_notices(before, after, edit tx, now)
+    roster_rules.guard_dropouts(before, after, edit tx, now)
   }
 }

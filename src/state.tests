@@ -26,6 +26,9 @@ fn left(held: Booking, hour: time.Hour = 7) -> Booking {
   Booking { ..held, standing: :left(slots.minute_at(march(2), hour)) }
 }
 
+// Hal has the first shift of tomorrow and of the day after, and has never dropped out.
+fn hals(day: Int) -> Booking { booking("hal", :recorder, hour: 24 * (day - 2)) }
+
 const cancellation = notice_of(:cancelled)
 
 // The cap is 3, and the 09:00 shift is full.
@@ -33,7 +36,7 @@ fn sample_state() -> State {
   var db = State {}
   db.nests.insert("alder", Nest { details: alder, points: [hide, hide] })
   db.notices.insert(("bo", "1"), cancellation)
-  db.dropouts.insert(("alder", "di"), Moment.epoch())
+  for id in ["ann", "bo", "cy", "di", "ed"] { db.dropouts.insert(("alder", id), Moment.epoch()) }
   db.wardens.insert("ann", Moment.epoch())
   db.notes.insert(booking("ed", :recorder, hour: 0).key(), Private("ed", Note { text: "A fox" }))
   for added in [booking("ann", :warden), booking("bo", :recorder), booking("cy", :learner)] {
@@ -44,6 +47,7 @@ fn sample_state() -> State {
   force(edit db, Booking { ..booking("flo", :recorder, hour: 15), standing: :waiting(0) })
   force(edit db, Booking { ..booking("ann", :warden, hour: 15), standing: :waiting(1) })
   force(edit db, left(booking("gus", :recorder, hour: 6), hour: 6))
+  for day in 3..=4 { force(edit db, hals(day)) }
   db
 }
 
@@ -260,4 +264,15 @@ test "only its author or the coordinator removes a note" {
 
 test "the record of who has had directions lasts as long as the nest" {
   expect broken_by(each("di", "cora"), db => db.dropouts.remove(("alder", "di"))).contains("record")
+}
+
+test "everyone who has had directions is on the coordinator's lists" {
+  expect broken_by("hal", db => db.bookings.remove(hals(4).key())) == ""
+  expect broken_by("hal", db => db.bookings.remove(hals(3).key())).contains("lists")
+  expect broken_by("hal", db => force(edit db, Booking { ..hals(3), standing: :waiting(0) }))
+    .contains("lists")
+  expect broken_by("hal", db => {
+    db.bookings.remove(hals(3).key())
+    db.dropouts.insert(("alder", "hal"), Moment.epoch())
+  }) == ""
 }

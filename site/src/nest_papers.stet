@@ -41,6 +41,10 @@ pub view DirectionsEditor(nest_id: Str, current: Current) {
     } else {
       <ReaderList id="readers" readers={current.readers}/>
     }
+    if not current.past_watchers.is_empty() {
+      <h3>"Who had them for a shift that they kept"</h3>
+      <ReaderList id="past-watchers" readers={current.past_watchers}/>
+    }
     if not current.dropouts.is_empty() {
       <h3>"Who had them, and then withdrew or was stood down"</h3>
       <ReaderList id="dropouts" readers={current.dropouts}/>
