@@ -1,5 +1,6 @@
 // Joining, signing in, and a user's own account.
 import calls { Edit }
+import unicode
 import server/backend { Password, Session, User }
 import ../share/joining { anyone_may_join }
 import ./access
@@ -14,9 +15,24 @@ export query my_name(user: User, db: State) -> UserName { name_of(db, user.id) }
 
 export mutation rename(user: User, edit db: State, change: Edit<UserName>) -> UserName {
   name = change.over(name_of(db, user.id))
+  if db.names.get(user.id) != name { check_new_name(db, user, name) }
   db.names.put(user.id, name)
   name
 }
+
+fn check_new_name(db: State, user: User, name: Str) {
+  wanted = name_key(name)
+  if wanted == name_key("Coordinator") and not access.is_coordinator(user) {
+    fail calls.invalid("Only a coordinator can be called Coordinator.")
+  }
+
+  if db.names.all().to_list().any(((id, other)) => id != user.id and name_key(other) == wanted) {
+    fail calls.invalid("Someone else already has that name.")
+  }
+}
+
+// Two names have the same key if they differ only in case and extra spaces.
+fn name_key(name: Str) -> Text { unicode.name_key(unicode.words(name).join(" ")) }
 
 export query is_coordinator(user: User) -> Bool { access.is_coordinator(user) }
 

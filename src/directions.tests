@@ -3,6 +3,7 @@ import server/scenarios { TestClient, anonymous, becomes_true, wait }
 import ./account { UserName }
 import ./briefings
 import ./main { play }
+import ./people { invited }
 import ./shifts { Club, book, leave, member, new_club, wait_until }
 
 pub fn write_directions(club: Club, text: DirectionsText) {
@@ -132,10 +133,11 @@ test "the coordinator sees each person who kept a shift once, apart from those w
 test "someone who reads the directions and withdraws can't hide behind another's name"
     with scenarios, test_tabs {
   play(() => {
-    (club, ann, _) = (new_club(), member("ann"), member("bo"))
+    (club, ann) = (new_club(), member("ann"))
     book(ann, club.shift(2, 6))
     leave(ann, club.shift(2, 6))
     _ = ann.send(Server.account.rename(Edit.of("ann", "bo")))
+    _ = member("bo")
     office = club.coordinator.open_tab("/nests/{club.nest_id}")
     expect office.texts(css("#dropouts"))[0].contains("ann@example.com")
   })
@@ -148,10 +150,9 @@ test "whatever they call themselves, those who have had directions are listed by
   play(() => {
     club = new_club()
     for name in ["ann", "bo", "cy", "di"] {
-      client = member(name)
+      (client, _) = invited(name, alias: alias)
       book(client, club.shift(2, 6))
       if name is "ann" | "bo" { leave(client, club.shift(2, 6)) }
-      _ = client.send(Server.account.rename(Edit.of(name, alias)))
     }
 
     office = club.coordinator.open_tab("/nests/{club.nest_id}")

@@ -7,10 +7,11 @@ import ./reset
 import ./roles { Role }
 import ./shifts { book, leave, new_club, wait_until }
 
-// Returns someone whom the admin has invited, and their account's id.
-pub fn invited(name: Str, role: Role = :member) -> (TestClient, Text) {
+// Returns someone whom the admin has invited, and their account's id. Their address is made from
+// `name`, which is also their name on the roster unless they have an `alias`.
+pub fn invited(name: Str, role: Role = :member, alias: UserName? = none) -> (TestClient, Text) {
   (admin, since) = (signed_in("admin"), checkpoint())
-  admin.send(Server.people.invite(name, "{name}@example.com", role))
+  admin.send(Server.people.invite(alias else name, "{name}@example.com", role))
   anonymous().send(Server.reset.set_password(mailed_code(name, since), "a-password"))
   (signed_in(name), id_of(admin, name))
 }

@@ -6,6 +6,7 @@ import ./account { UserName }
 import ./main { play }
 import ./nests { alder, hide, march }
 import ./notices
+import ./people { invited }
 import ./season { hours_unguarded }
 import ./shifts { Club, book, leave, member, new_club, wait_until }
 
@@ -164,11 +165,10 @@ type DayCount = Int where 1 <= it <= 30
 test "a confirmation is the same size, whoever it stands down" (name: UserName, days: DayCount)
     with scenarios {
   play(() => {
-    (club, ann) = (new_club(), member("ann"))
+    (club, (ann, _)) = (new_club(), invited("ann", alias: name))
     closing =
       proposing(club, :point(0, WatchPoint { ..hide, caps: Caps { ..hide.caps, courtship: 0 } }))
     for_nobody = confirming(club, closing)
-    _ = ann.send(Server.account.rename(calls.Edit.of("ann", name)))
     for day in 1..=days { book(ann, club.shift(day, 12)) }
     expect confirming(club, closing).body.size == for_nobody.body.size
   })
