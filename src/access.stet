@@ -115,6 +115,8 @@ pub fn directions_to_edit(db: State, user: User, nest_id: Str, now: Minute) -> D
 // Other people's notes are for the coordinator, and for those whose place at that very watch point
 // has opened the directions.
 pub fn are_notes_open(db: State, user: User, nest_id: Str, point: Int, now: Minute) -> Bool {
+  claim if result { may_read_notes_at(db, user, nest_id, point, now) }
+
   is_coordinator(user)
     or own_bookings(db, user, slots.first_coming(now)).any(
       it => it.shift.nest_id == nest_id and it.shift.point == point and opens_directions(it, now)
@@ -137,7 +139,17 @@ pub fn note(db: State, user: User, key: bookings.Key, now: Minute) -> NoteText? 
 
 pub spec fn may_read_note(db: State, user: User, note_key: bookings.Key, now: Minute) -> Bool {
   (nest_id, _, point, author_id) = note_key
-  user.id == author_id or user.role >= Role.coordinator.rank or any key: bookings.Key {
+  user.id == author_id or may_read_notes_at(db, user, nest_id, point, now)
+}
+
+pub spec fn may_read_notes_at(
+  db: State,
+  user: User,
+  nest_id: Str,
+  point: Int,
+  now: Minute,
+) -> Bool {
+  user.role >= Role.coordinator.rank or any key: bookings.Key {
     db.bookings.row(key) is some(held)
       and held.member_id == user.id
       and held.shift.nest_id == nest_id

@@ -14,6 +14,12 @@ pub fn name_of(db: State, user_id: Str) -> UserName { db.names.get(user_id) else
 export query my_name(user: User, db: State) -> UserName { name_of(db, user.id) }
 
 export mutation rename(user: User, edit db: State, change: Edit<UserName>) -> UserName {
+  claim if succeeds and (old db).names.row(user.id) != result {
+    every id: Text {
+      if id != user.id and db.names.row(id) is some(other) { name_key(other) != name_key(result) }
+    }
+  }
+
   name = change.over(name_of(db, user.id))
   if db.names.get(user.id) != name { check_new_name(db, user, name) }
   db.names.put(user.id, name)

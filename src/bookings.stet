@@ -122,5 +122,9 @@ pub fn confirmed_around(db: State, shift: Shift) -> List<Place> {
 
 // A member's bookings at every nest from the slot `first` on, in order of time.
 pub fn of_member(db: State, member_id: Str, first: Int) -> List<Booking> {
+  claim every it in result {
+    it.member_id == member_id and any key: Key { db.bookings.row(key) == it }
+  }
+
   db.bookings.all_by(it => it.member).under(member_id).from((member_id, first)).values()
 }

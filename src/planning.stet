@@ -9,6 +9,7 @@ import ../share/slots { Minute }
 import ./access
 import ./bookings { Booking, Bookings, Standing }
 import ./club_clock
+import ./coverage
 import ./notices
 import ./rota { Place, Rota }
 import ./safety
@@ -92,6 +93,7 @@ fn bookings_for(nest_id: Str, point: Int, settled: Rota, too_late: [Place]) -> L
   claim every i, it in result {
     it.shift.nest_id == nest_id
       and it.shift.point == point
+      and not it.has_left()
       and it.is_confirmed() == (i < settled.confirmed.size)
   }
 
@@ -126,6 +128,15 @@ pub fn moves(current: [Booking], planned: [Booking]) -> List<Move> {
   claim every booking in current {
     (any it in planned { it.key() == booking.key() })
       or result.has(Move { booking, news: :cancelled })
+  }
+
+  claim if are_listed_once(planned) {
+    every booking in current {
+      if booking.is_confirmed() {
+        (any it in planned { it.key() == booking.key() and it.is_confirmed() })
+          != any move in result { move.booking == booking and move.news is not :made_recorder }
+      }
+    }
   }
 
   by_key = Map.of(planned, it => (it.key(), copy it))
@@ -198,7 +209,28 @@ pub fn carry_out(
 
   claim if may_replace(old saved, nest_id, current, wanted, now)
       and plan(nest_id, nest, wanted, now) returns planned {
-    safety.are_all_coming(planned, saved, nest_id, now)
+    is_carried_out(planned, saved, nest_id, current, now)
+  }
+
+  // Whoever is on watch is either still confirmed, or is on record as having left now.
+  claim if may_replace(old saved, nest_id, current, wanted, now) {
+    every it in current {
+      if is_on_watch(it, now) {
+        saved.row(it.key()) is some(row)
+          and (row.standing == :confirmed or row.standing == :left(now))
+      }
+    }
+  }
+
+  // No hour that they have guarded is lost.
+  claim if may_replace(old saved, nest_id, current, wanted, now) {
+    every it in current {
+      every hour: Int {
+        if coverage.guards(it, hour) and (hour + 1) * 60 <= now {
+          saved.row(it.key()) is some(row) and coverage.guards(row, hour)
+        }
+      }
+    }
   }
 
   planned = plan(nest_id, nest, wanted, now)
@@ -212,8 +244,28 @@ pub fn carry_out(
     safety.saved_plan_is_safe(planned, saved, nest_id, nest, now)
   }
 
-  for record in departures(made, now) { saved.put(record.key(), record) }
+  spec as_planned = saved
+  records = departures(made, now)
+  put_all(edit saved, records)
+  prove if may_replace(old saved, nest_id, current, wanted, now) {
+    safety.is_nest_safe(saved, nest_id, nest, now)
+  } by {
+    safety.same_confirmed_are_safe(saved, as_planned, nest_id, nest, now)
+  }
+
   made
+}
+
+fn put_all(edit saved: Bookings, rows: [Booking]) {
+  claim every key: bookings.Key {
+    if any it in rows { it.key() == key } {
+      any it in rows { it.key() == key and saved.row(key) == it }
+    } else {
+      saved.row(key) == (old saved).row(key)
+    }
+  }
+
+  for booking in rows { saved.put(booking.key(), booking) }
 }
 
 fn save(edit saved: Bookings, made: [Move], planned: [Booking]) {

@@ -10,6 +10,7 @@ proof fn same_places_are_same_people(
 ) {
   require is_permutation(planned.map(it => it.place()), here.map(it => it.place()))
   require every it in planned { it.shift.nest_id == nest_id and it.shift.point == point }
+  require every it in planned { not it.has_left() }
   require every it in here { it.shift.point == point and wanted.has(it) }
   claim are_from(planned, wanted, nest_id)
   claim if are_listed_once(here) { are_listed_once(planned) }
@@ -27,7 +28,7 @@ spec fn are_listed_once(listed: [Booking]) -> Bool {
 
 spec fn are_from(planned: [Booking], wanted: [Booking], nest_id: Str) -> Bool {
   every it in planned {
-    it.shift.nest_id == nest_id and any source in wanted {
+    it.shift.nest_id == nest_id and not it.has_left() and any source in wanted {
       source.place() == it.place() and source.shift.point == it.shift.point
     }
   }
@@ -45,6 +46,27 @@ pub spec fn may_replace(
     and safety.are_all_coming(current, saved, nest_id, now)
     and wanted.all_distinct(it => it.key())
     and every it in wanted { safety.is_coming(it, nest_id, now) }
+}
+
+// Whether the nest's coming bookings are those `planned`, less any that lose a place while on
+// watch.
+pub spec fn is_carried_out(
+  planned: [Booking],
+  saved: Bookings,
+  nest_id: Str,
+  current: [Booking],
+  now: Minute,
+) -> Bool {
+  every it: Booking {
+    (safety.is_saved(saved, it) and safety.is_coming(it, nest_id, now))
+      == (planned.has(it)
+        and (it.is_confirmed()
+          or not any was in current { was.key() == it.key() and is_on_watch(was, now) }))
+  }
+}
+
+pub spec fn is_on_watch(booking: Booking, now: Minute) -> Bool {
+  booking.standing == :confirmed and booking.shift.slot * 180 <= now
 }
 
 // ## The waiting list

@@ -104,13 +104,11 @@ pub fn settle(cap: Cap, confirmed: [Place], waiting: [Place], current_slot: Slot
   // Nobody is confirmed while someone ahead of them could have been.
   claim were_called_in_turn(result.confirmed, result.waiting, cap, confirmed, waiting)
 
-  in_order = confirmed.sorted_by(place => order_of_keeping(confirmed, place, current_slot))
-  var rota = Rota { cap }
-  for done, place in in_order {
-    invariant is_permutation(rota.confirmed + rota.waiting, in_order[..done])
+  // No warden or recorder loses a later place so that one which is ending can be kept.
+  claim yield_only_to_later(confirmed, result.confirmed, cap, current_slot)
 
-    rota.add(place)
-  }
+  var rota = keep_those_who_fit(cap, confirmed, current_slot)
+  spec kept = rota.confirmed
 
   // This starts again from the head each time, since a warden makes way for a learner ahead of
   // them.
@@ -118,13 +116,75 @@ pub fn settle(cap: Cap, confirmed: [Place], waiting: [Place], current_slot: Slot
   var is_blocked = List.filled(rota.waiting.size, false)
   while rota.confirm_next(edit is_blocked) {
     invariant rota.are_truly_blocked(is_blocked)
+    invariant kept.size <= rota.confirmed.size and rota.confirmed[..kept.size] == kept
 
     // Taking the first who fits from a list that's in order passes over nobody who has priority.
     invariant is_in_turn(rota.waiting, confirmed, waiting)
       and were_called_in_turn(rota.confirmed, rota.waiting, cap, confirmed, waiting)
   }
 
+  proof adding_places_shuts_nobody_out(confirmed, kept, rota.confirmed, cap, current_slot)
   rota
+}
+
+fn keep_those_who_fit(cap: Cap, confirmed: [Place], current_slot: Slot) -> Rota {
+  claim result.cap == cap and is_permutation(result.confirmed + result.waiting, confirmed)
+  claim yield_only_to_later(confirmed, result.confirmed, cap, current_slot)
+
+  in_order = confirmed.sorted_by(place => order_of_keeping(confirmed, place, current_slot))
+  prove every j, later in in_order {
+    if later.slot >= current_slot {
+      every it in in_order[..j] { it.slot >= current_slot }
+    }
+  }
+
+  var rota = Rota { cap }
+  for done, place in in_order {
+    invariant is_permutation(rota.confirmed + rota.waiting, in_order[..done])
+    invariant yield_only_to_later(in_order[..done], rota.confirmed, cap, current_slot)
+
+    spec before = rota.confirmed
+    prove every it in before { in_order[..done].has(it) }
+    rota.add(place)
+    proof adding_places_shuts_nobody_out(
+      in_order[..done],
+      before,
+      rota.confirmed,
+      cap,
+      current_slot,
+    )
+    prove place.slot < current_slot
+      or place.duty == :learner
+      or rota.confirmed.has(place)
+      or is_shut_out_by_later(place, rota.confirmed, before.size, cap, current_slot)
+  }
+
+  rota
+}
+
+// Whether each warden and recorder whose shift isn't ending is kept, or else has no room beside
+// others whose shifts aren't.
+spec fn yield_only_to_later(holders: [Place], kept: [Place], cap: Cap, current_slot: Slot) -> Bool {
+  every place in holders {
+    place.slot < current_slot
+      or place.duty == :learner
+      or kept.has(place)
+      or any count: Int { is_shut_out_by_later(place, kept, count, cap, current_slot) }
+  }
+}
+
+spec fn is_shut_out_by_later(
+  place: Place,
+  kept: [Place],
+  count: Int,
+  cap: Cap,
+  current_slot: Slot,
+) -> Bool {
+  opaque
+
+  0 <= count <= kept.size
+    and not can_join(kept[..count], cap, place)
+    and every it in kept[..count] { it.slot >= current_slot }
 }
 
 // Whether `first` may go before `second`, as they were already confirmed or had waited longer.

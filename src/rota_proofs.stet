@@ -135,3 +135,24 @@ proof fn distant_handover_is_unaffected(confirmed: [Place], added: Place, place:
   claim people_at_handover(confirmed + [added] + [place], slot)
     == people_at_handover(confirmed + [place], slot)
 }
+
+proof fn adding_places_shuts_nobody_out(
+  holders: [Place],
+  kept: [Place],
+  more: [Place],
+  cap: Cap,
+  current_slot: Slot,
+) {
+  require yield_only_to_later(holders, kept, cap, current_slot)
+  require kept.size <= more.size and more[..kept.size] == kept
+  claim yield_only_to_later(holders, more, cap, current_slot)
+
+  prove every place: Place {
+    every count: Int {
+      if is_shut_out_by_later(place, kept, count, cap, current_slot) {
+        more[..count] == kept[..count]
+          and is_shut_out_by_later(place, more, count, cap, current_slot)
+      }
+    }
+  }
+}

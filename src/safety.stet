@@ -147,6 +147,21 @@ pub proof fn saved_plan_is_safe(
   claim is_nest_safe(saved, nest_id, nest, now)
 }
 
+pub proof fn same_confirmed_are_safe(
+  saved: Bookings,
+  before: Bookings,
+  nest_id: Text,
+  nest: Nest,
+  now: Minute,
+) {
+  require is_nest_safe(before, nest_id, nest, now)
+  require every it: Booking {
+    if it.standing == :confirmed { is_saved(saved, it) == is_saved(before, it) }
+  }
+
+  claim is_nest_safe(saved, nest_id, nest, now)
+}
+
 pub proof fn emptied_nest_is_safe(saved: Bookings, before: Bookings, nest_id: Text, now: Minute) {
   require differ_only_at_nest(saved, before, nest_id)
   require every key: Key { key.0 != nest_id or saved.row(key) is none }
