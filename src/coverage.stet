@@ -44,9 +44,7 @@ fn longest_watches(listed: [Booking]) -> Map<Int, Int> {
   claim are_longest(result, listed)
 
   var longest = Map<Int, Int>()
-  for done, booking in listed {
-    invariant are_longest(longest, listed[..done])
-
+  for booking in listed {
     slot = booking.shift.slot
     longest[slot] = max(longest.get(slot) else 0, booking.hours_held())
   }

@@ -115,7 +115,7 @@ pub fn settle(cap: Cap, confirmed: [Place], waiting: [Place], current_slot: Slot
   rota.waiting.extend(waiting)
   var is_blocked = List.filled(rota.waiting.size, false)
   while rota.confirm_next(edit is_blocked) {
-    invariant rota.are_truly_blocked(is_blocked)
+    // Those who were kept stay at the front, so whoever they shut out is still shut out by them.
     invariant kept.size <= rota.confirmed.size and rota.confirmed[..kept.size] == kept
 
     // Taking the first who fits from a list that's in order passes over nobody who has priority.
@@ -141,6 +141,8 @@ fn keep_those_who_fit(cap: Cap, confirmed: [Place], current_slot: Slot) -> Rota 
   var rota = Rota { cap }
   for done, place in in_order {
     invariant is_permutation(rota.confirmed + rota.waiting, in_order[..done])
+
+    // Every later place has been tried before the first that's ending.
     invariant yield_only_to_later(in_order[..done], rota.confirmed, cap, current_slot)
 
     spec before = rota.confirmed

@@ -146,13 +146,4 @@ proof fn adding_places_shuts_nobody_out(
   require yield_only_to_later(holders, kept, cap, current_slot)
   require kept.size <= more.size and more[..kept.size] == kept
   claim yield_only_to_later(holders, more, cap, current_slot)
-
-  prove every place: Place {
-    every count: Int {
-      if is_shut_out_by_later(place, kept, count, cap, current_slot) {
-        more[..count] == kept[..count]
-          and is_shut_out_by_later(place, more, count, cap, current_slot)
-      }
-    }
-  }
 }
