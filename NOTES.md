@@ -1,9 +1,11 @@
 # Notes
 
 ## Open questions
-The brief is silent on these, so each has an answer that the owner may want to change.
+The owner hasn't settled these, so each has an answer that may need to change.
 
 - **Does a shift that someone left count among their "Shifts done",** on the Members screen? Only if they kept all three of its hours, and so left in the closing handover.
+- **May someone be on more than one list of who has had the directions?** Yes, once on each that applies. Someone who kept one shift and withdrew from another is shown as both.
+- **May someone who shares a name change its case or spacing?** Not while the other person has it, though they can save it again as it is.
 
 ## Rules that always hold
 Who may see and do what:
@@ -42,7 +44,7 @@ Shifts:
 - Shifts start every three hours from midnight, within a nest's watch hours. Each lasts 15 minutes into the next, which is the handover.
 - Someone who stays on for the next shift at the same watch point counts once. Back-to-back shifts at different watch points overlap, so they're refused, even on a waiting list.
 - Once a shift has begun, nobody joins it or comes off its waiting list, which lapses. So a place that's lost during a shift isn't refilled, or restored if the change is taken back. You can withdraw until it ends. Someone who loses their place during it is told that it's for the rest of the shift.
-- A place that has been left takes no room, accompanies no learner, clashes with no other, and opens neither directions nor other people's notes.
+- A place that has been left takes no room, accompanies no learner, clashes with no other, and opens neither directions nor other people's notes. The headcounts on a shift's sheet leave it out.
 - If the place that you asked for has just gone, you're told, and aren't put on the waiting list unless you ask.
 - Caps don't look ahead. Every coming shift has the cap of the stage that was last recorded, and so does one that's under way.
 - A cap of 0 closes a watch point for that stage.
@@ -52,7 +54,7 @@ Waiting and standing down:
 
 - A free place goes at once to the first person waiting who can use it. Neighbouring shifts compete for room at their handover, so a watch point has one queue, and each shift shows its part of that.
 - Learners are stood down first, then recorders, then wardens, and within each, whoever asked last. But the most senior person on each shift goes after all of those, so with a cap of 2 or more it stays guarded.
-- During a handover, places on the shift that's ending are given up before any others, in that order among themselves. Someone who stays on keeps both places, since they only count once.
+- During a handover, places on the shift that's ending are given up before any others, in that order among themselves. Someone who stays on takes no extra room, so the cap doesn't cost them the earlier place while they keep the later.
 - People who are stood down go to the head of the waiting list, unless their shift has begun.
 - A learner whose warden withdraws stays confirmed beside another confirmed warden. If the other warden is only waiting, the learner goes to the head of the list, and keeps their place only if there's still room once that warden is confirmed. With a cap of 2, a recorder who waits ahead of the warden gets the other place.
 - Shifts that fall outside a shortened season or shortened hours are cancelled. That's also how to end the watch on a nest that has failed.
@@ -66,7 +68,7 @@ Nests:
 - Unguarded hours are whole hours of the clock. An hour is guarded if some one person, even a recorder alone, held a confirmed place at that nest for all of it.
 - The chart draws a shift as partly guarded if one or two of its hours were, and as having a warden only if one was there for all three. A warden who loses approval during a shift counts as a recorder for all of it.
 - A nest can be removed, with its history, once no shift there that hasn't ended has a name on it, even on a waiting list that has lapsed. Those who have left don't count.
-- The nest's screen has three lists of who has had its directions: those who can read them now, those who kept a shift, and those who withdrew or were stood down. Someone is on each list that applies to them, once. A sample member whose invitation was withdrawn never signed in, and has no address.
+- The nest's screen has three lists of who has had its directions: those who can read them now, those who kept a shift, and those who withdrew or were stood down. Anyone who left during a shift is on the last. A sample member whose invitation was withdrawn never signed in, and has no address.
 - A note can be written or taken back until the end of the day after the shift, even by someone who left it early.
 - Until a watch point's note opens to you, you're told the day on which it will, whether or not there is one.
 - The nest's screen shows its latest 20 notes, and any older one that watchers are still being shown.
@@ -75,4 +77,4 @@ Names:
 
 - You can't change your name to one that someone else has, ignoring case and extra spaces. That includes members who are disabled or only invited.
 - Only a coordinator may change their name to "Coordinator", and only if nobody else has it.
-- Invitations, the sample and names that are already saved aren't checked, so two people can share a name. Either can save it again as it is, but can't respell it while the other has it.
+- Invitations, the sample and names that are already saved aren't checked, so two people can share a name.

@@ -1,8 +1,12 @@
 # Nest Watch Roster
 
-A bird club's roster for guarding rare nests. Members take shifts as warden, recorder or learner, or join a waiting list. Each watch point's cap follows the breeding stage, and counts both shifts at a handover. The coordinator sees who would be stood down before she records a stage, and her season chart shows the unguarded hours. Directions reach only her and confirmed watchers, from the day before their shift.
+A bird club's roster for guarding rare nests. Members take shifts as warden, recorder or learner, or join a waiting list. Each watch point's cap follows the breeding stage, and counts both shifts at a handover. The coordinator sees who would be stood down before she records a stage, and her season chart shows the unguarded hours. Directions and other watchers' notes reach only her and confirmed watchers, from the day before their shift, and she can see everyone who has had the directions.
 
-[NOTES.md](NOTES.md) has the rules in full, and the questions that the brief left open.
+The roster can't know who really turned up. An hour counts as guarded if one person held a confirmed place for all of it, and someone "left" at the time when they gave up or lost that place.
+
+A member can't change their name to someone else's, ignoring case and extra spaces. Lookalike letters, such as a Cyrillic "о" for an "o", aren't caught, and nor are invisible characters. An invitation can also repeat a name, so go by the address when it matters who someone is.
+
+[NOTES.md](NOTES.md) has the rules in full, and the questions that are still open.
 
 ## Starting it
 
@@ -28,20 +32,27 @@ The first two are true of an empty roster, and neither a change nor the passing 
 - A learner who has no confirmed warden goes ahead of everyone who was waiting, unless they're confirmed again beside a warden from the list. Anyone else who loses a place goes ahead of those too, and the rest keep their order.
 - Nobody is confirmed from the list while someone ahead of them could have been.
 - While those who are confirmed fit the cap, none of them loses a place, apart from a learner with no warden.
+- No warden or recorder loses a later place so that one on a shift that's ending can be kept. That's only tested for learners, and so is which shift counts as ending.
 - Nobody is lost, and someone is left waiting only if there's no room, or they're a learner with no warden.
 
 The order of waiting is also proved of the turns that one replanning of a nest saves, for shifts that haven't begun. That the rest reaches the saved roster, that each call replans as it should, and the order on the screen, are only tested.
 
+**Proved of the watch that was kept:**
+- When a nest is replanned, everyone who is on watch there is saved as still confirmed or as having left at that time, and no hour that they have already guarded is lost.
+- Given a nest's bookings, a shift's hour is counted as guarded just if one of them was held for all of it. That the chart and the preview pass the right bookings, their totals, and how a shift is drawn are only tested.
+
+**Proved of names:** a change of name never gives someone a name that matches another member's. Which names match, who may be "Coordinator", and that a free name is accepted are only tested.
+
 **Proved of who reads what:**
 - Directions are given to a coordinator, and to someone confirmed at that nest from the day before their shift until it ends, and to nobody else. Only a member's briefings and the coordinator's editor can ask for saved directions, so no other call can look them up, even for a refusal. Saving them and keeping no copy are only tested.
-- A note is given only to its author, a coordinator, or someone confirmed for a coming shift at its watch point. That those people do get it is only tested, and so is that calls other than the briefings ask with the right time.
+- A note is given only to its author, a coordinator, or someone confirmed at its watch point, from the day before their shift there until it ends. Nobody is given another's note who may not read that nest's directions at the time. That those people do get it is only tested, and so is that calls other than the briefings ask with the right time.
 - A member's briefings apply both rules to that member, at the time of the call, and each has only its own nest's directions. That a member gets a briefing at all is only tested. No other code can open a saved note or directions.
 
-**Checked on every change,** which is refused if it breaks one: wardens' approval, nobody in two places, no new place for a disabled member, who may add or remove a name or a note, and that ended shifts stay as they were. So is that each place which someone else changes gets a new notice of its own, naming the shift and what happened. A test breaks each of these on purpose.
+**Checked on every change,** which is refused if it breaks one: wardens' approval, nobody in two places, no new place for a disabled member, who may add or remove a name or a note, that ended shifts stay as they were, that the record of leaving a shift is made and never altered, and that whoever loses a place after its directions opened is recorded. So is that each place which someone else changes gets a new notice of its own, naming the shift and what happened. A test breaks each of these on purpose.
 
 **Only tested:**
-- Random histories of requests, withdrawals, approvals, disabled members, stages, caps, hours and passing time, at two nests, are compared with a plain model after each step. That covers the order of standing down, who is told what, who has directions and notes, and that a preview names the people who are then affected.
-- No reply to an outsider depends on the text of directions or of a note, even if they withdrew, were stood down or have finished their shift. These tests try every call that a member may make, but not every input, and don't compare timing or mail.
+- Random histories of requests, withdrawals, approvals, disabled members, stages, caps, hours and passing time, at two nests, are compared with a plain model after each step. That covers the order of standing down, who is told what, who left and when, the unguarded hours, who has directions and notes, the coordinator's lists of who has had directions, and that a preview names the people who are then affected.
+- No reply to an outsider depends on the text of directions or of a note, even if they withdrew, were stood down or have finished their shift, or theirs is still far off. These tests try every call that a member may make, but not every input, and don't compare timing or mail.
 - A year's roster with four names on each shift is settled within a call's CPU time, and the size of a confirmation doesn't grow with the roster.
 - The coordinator's log has every note that a watcher is shown.
 - People acting at the same moment, the cause that a notice gives, mail, the chart's figures, and every screen.
@@ -60,6 +71,6 @@ Stet's pages are experimental, and `stet doc KNOWN.pages` lists their known bugs
 For a hosting service, run `stet release --verify --target x86_64-linux-gnu` and then `stet deploy docker`, which adds a Dockerfile and out/backup. Ship everything in out/, and give it these settings. `stet doc DEPLOY BACKUPS` has the rest.
 - HOST=0.0.0.0 serves other machines, and PORT is 8080 by default. HOSTS lists the names that people call it by, separated by commas, such as notes.example.com or a router's nas.lan or nas.fritz.box. The server refuses any other, apart from an address or a local name such as localhost.
 - STET_BEHIND_PROXY=https says that a proxy in front of it handles TLS. With no proxy, as on a local network, set it to `none`. Passwords and cookies then travel unencrypted.
-- DATA is the folder that it saves in, which has to be on a disk that lasts. After the first start, set DATA_THERE=1, so that it won't start empty if that disk is missing. Back it up with `out/backup --from FOLDER --to NEW_FOLDER`, and never with cp.
+- DATA is the folder that it saves in, which has to be on a disk that lasts. After the first start, set DATA_THERE=1, so that it won't start empty if that disk is missing. Back it up with `out/backup --from FOLDER --to NEW_FOLDER`, and never with cp. Once someone has left a shift that had begun, a release from before that was recorded can't open the data.
 - ADMIN_EMAIL and ADMIN_PASSWORD add a coordinator. Use an address that's yours, since its mail can reset the password. If no coordinator can sign in, a new address adds another.
 - SMTP is the mail relay's HOST:PORT, and SMTP_LOGIN is user:password@HOST if it needs a login. MAIL_FROM is the sender's address, and SITE_URL is where a mail's links lead.
