@@ -16,7 +16,9 @@ Open http://127.0.0.1:8080 and sign in with those, as the coordinator. Under **N
 
 The server also starts with no settings, but nobody can sign in until those two have added a coordinator. Coordinators can demote or disable each other. Times are the UK's, which src/club_clock.stet sets.
 
-To check a change, run `stet prove --thorough` and `stet test --thorough --scripts`. The tests need Node 22.15 or later, and Chromium.
+To check a change, run `stet prove --thorough` and `stet test --thorough --scripts`. The tests need Node 22.15 or later, and Chromium. Those leave out one script, which books the longest season on the built server and takes about two minutes:
+
+    stet build && PROGRAM=tmp/main PORT=8099 URL=http://127.0.0.1:8099 DATA=$(mktemp -d) node slow/longest_season.mjs
 
 ## What's proved, and what isn't
 The proofs take the store and sign-in on trust. They also trust the club's clock: that it shows UK time is only tested, and they don't cover a server whose clock is set back into a shift that had ended.
