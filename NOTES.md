@@ -3,9 +3,9 @@
 ## Open questions
 The owner hasn't settled these, so each has an answer that may need to change.
 
-- **Does a shift that someone left count among their "Shifts done",** on the Members screen? Only if they kept all three of its hours, and so left in the closing handover.
-- **May someone be on more than one list of who has had the directions?** Yes, once on each that applies. Someone who kept one shift and withdrew from another is shown as both.
-- **May someone who shares a name change its case or spacing?** Not while the other person has it, though they can save it again as it is.
+- **If the roster changes between an appeal's preview and its sending, is it stopped?** No. It goes to whoever can help at that moment, and she's told how many that was.
+- **Is a gap new if it went out of the watch hours and came back, without being filled?** No, so nobody is asked about it again.
+- **What is someone told if the coordinator takes their name off a waiting list that has lapsed?** That they've been taken off for the rest of the shift, like anyone else. They held no place, though, so they may still step in.
 
 ## Rules that always hold
 Who may see and do what:
@@ -13,12 +13,13 @@ Who may see and do what:
 - A visitor sees nothing, and can't join without the coordinator's invitation.
 - A member sees the roster, with the names on it, and their own shifts and changes. They never see an email address or someone else's changes.
 - Only you can put your name down, and only you or the coordinator can take it off. The sample season's invented members are the one exception.
-- Only the coordinator changes a nest, records its stage, writes its directions, approves wardens or sees the season chart.
+- Only the coordinator changes a nest, records its stage, writes its directions, approves wardens, sees the season chart, or previews or sends an appeal.
+- Only you turn your appeals off or on.
 - Directions to a nest reach only the coordinator and people who are confirmed there, from the start of the day before their shift until it ends. They're never mailed.
 - Everyone to whom a shift has opened a nest's directions is on the coordinator's lists, with their address, for as long as the nest exists. Only she sees those.
 - A watcher's note reaches only its author, the coordinator and people who are confirmed at that watch point, from the start of the day before their shift there until it ends.
 - Nobody reads another watcher's note at a time when they couldn't read that nest's directions.
-- Only someone who was confirmed on a shift as it began can leave a note about it.
+- Only someone who has held a confirmed place on a shift since it began can leave a note about it.
 
 The roster:
 
@@ -30,10 +31,17 @@ The roster:
 - Nobody is down for two places at once.
 - A disabled member's name is never put down, even by the sample season.
 - Nobody is stood down by a change to a nest unless the coordinator saw their name before she confirmed it.
-- Whenever someone else's action changes your place, you're told. Each place gets its own notice, which names the shift and says what happened.
+- Whenever someone else's action changes your place, you're told. Each place gets its own notice, which names the shift and says what happened. Someone who is stood down is never told that they were taken off, or the other way round.
 - Anyone who gives up or loses a confirmed place once its shift has begun, for whatever cause, stays on its record as having left at that time. That record is never changed, short of removing its nest.
 - An hour that has passed guarded never becomes unguarded because someone withdraws or is stood down.
 - A shift that has ended is never changed, short of removing its nest.
+
+Gaps. A gap is a nest's shift, within its watch hours, whose three hours aren't over, and on which nobody holds a confirmed place at any watch point:
+
+- Nobody joins a shift that has begun, except by stepping in to a gap. Its record then shows from when they were there, and that is never changed.
+- Stepping in never breaks a cap or costs anyone a place, and just one of those who try together gets the gap.
+- Stepping in never turns an hour that began earlier into a guarded one.
+- An appeal never asks anyone about a gap that they couldn't have taken when it was sent, or about the same gap twice. A gap that's filled and opens again is a new one.
 
 ## Other rules
 Shifts:
@@ -43,12 +51,29 @@ Shifts:
 - A place needs no approval, so any member can take tomorrow's shift and read the directions.
 - Shifts start every three hours from midnight, within a nest's watch hours. Each lasts 15 minutes into the next, which is the handover.
 - Someone who stays on for the next shift at the same watch point counts once. Back-to-back shifts at different watch points overlap, so they're refused, even on a waiting list.
-- Once a shift has begun, nobody joins it or comes off its waiting list, which lapses. So a place that's lost during a shift isn't refilled, or restored if the change is taken back. You can withdraw until it ends. Someone who loses their place during it is told that it's for the rest of the shift.
+- Once a shift has begun, nobody comes off its waiting list, which lapses. So a place that's lost during a shift isn't refilled from the list, or restored if the change is taken back. You can withdraw until it ends. Someone who is stood down or taken off during it is told that it's for the rest of the shift.
 - A place that has been left takes no room, accompanies no learner, clashes with no other, and opens neither directions nor other people's notes. The headcounts on a shift's sheet leave it out.
 - If the place that you asked for has just gone, you're told, and aren't put on the waiting list unless you ask.
 - Caps don't look ahead. Every coming shift has the cap of the stage that was last recorded, and so does one that's under way.
 - A cap of 0 closes a watch point for that stage.
 - A shift at its cap leaves no room for a handover, so only someone who stays on can take the shift before or after. The season screen points out those gaps, and the coordinator can take someone off.
+- "Shifts done", on the Members screen, counts a shift only if the person held their place for all three of its hours, whether or not they stepped in or left. "To come" counts every confirmed place that hasn't ended.
+
+Stepping in:
+
+- Anyone may take a gap that has begun, as a recorder or an approved warden. They're confirmed at once or refused, and never wait.
+- They must fit the cap from then on, handovers included. A shift that has ended takes no room and clashes with nothing, and a sheet's headcount for a handover leaves out anyone who stepped in after it.
+- A lapsed place on a waiting list neither bars them nor gives priority. Someone who left that shift, for whatever cause, can't return to it at that watch point, but can at another.
+- Times are kept to the minute, so someone who steps in while the clock shows 14:00 guards the hour from 14:00.
+- Otherwise it's an ordinary confirmed place, with directions, notes and a note of their own.
+
+Asking for cover:
+
+- Watchers wanted lists the gaps in the season screen's next seven days for which you'd be confirmed at once as a recorder, with the watch points that are open to you. The soonest is first, and then they go by nest name, ignoring case.
+- An appeal is for one nest or all. It sends each member but its sender one mail, which names the gaps there that are on their list, apart from any that they've been asked about or that their own withdrawal opened. Someone with none gets no mail. Other coordinators count as members.
+- Appeals start on, and turning them off affects no other mail. Disabled members and those who are only invited get none.
+- An appeal is refused if the site can't send mail, so that nobody is counted as asked who wasn't.
+- When someone's own withdrawal opens a gap on a shift that's under way, or begins today or tomorrow, every other coordinator who can sign in is mailed the nest, the shift and who withdrew. Nothing is sent if the waiting list fills it at once.
 
 Waiting and standing down:
 
@@ -66,9 +91,10 @@ Nests:
 - Laying, hatching and fledging are recorded in that order, each with a date that isn't in the future. The latest can be taken back.
 - A season lasts at most a year. The chart draws all of it with the watch hours as they are now.
 - Unguarded hours are whole hours of the clock. An hour is guarded if some one person, even a recorder alone, held a confirmed place at that nest for all of it.
+- The season screen lists the unguarded hours of the shift that's under way, even once someone has stepped in.
 - The chart draws a shift as partly guarded if one or two of its hours were, and as having a warden only if one was there for all three. A warden who loses approval during a shift counts as a recorder for all of it.
 - A nest can be removed, with its history, once no shift there that hasn't ended has a name on it, even on a waiting list that has lapsed. Those who have left don't count.
-- The nest's screen has three lists of who has had its directions: those who can read them now, those who kept a shift, and those who withdrew or were stood down. Anyone who left during a shift is on the last. A sample member whose invitation was withdrawn never signed in, and has no address.
+- The nest's screen has three lists of who has had its directions: those who can read them now, those who kept a shift, and those who withdrew or were stood down. Anyone who left during a shift is on the last, and someone is once on each list that applies. A sample member whose invitation was withdrawn never signed in, and has no address.
 - A note can be written or taken back until the end of the day after the shift, even by someone who left it early.
 - Until a watch point's note opens to you, you're told the day on which it will, whether or not there is one.
 - The nest's screen shows its latest 20 notes, and any older one that watchers are still being shown.
@@ -76,5 +102,6 @@ Nests:
 Names:
 
 - You can't change your name to one that someone else has, ignoring case and extra spaces. That includes members who are disabled or only invited.
+- Someone who shares a name can save it again as it is, but can't change its case or spacing while the other person has it.
 - Only a coordinator may change their name to "Coordinator", and only if nobody else has it.
 - Invitations, the sample and names that are already saved aren't checked, so two people can share a name.
