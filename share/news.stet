@@ -13,7 +13,8 @@ pub table headline(news: News, had_begun: Bool) -> Str {
   :stood_down    | true  => "You've been stood down for the rest of the shift"
   :lost_warden   | false => "You're back on the waiting list until the shift has a warden"
   :lost_warden   | true  => "You've been stood down for the rest of the shift, as it has no warden"
-  :cancelled     | _     => "Your name has been taken off the shift"
+  :cancelled     | false => "Your name has been taken off the shift"
+  :cancelled     | true  => "You've been taken off for the rest of the shift"
   :made_recorder | _     => "You're now down as a recorder"
   :confirmed     | _     => "You now have a confirmed place"
 }

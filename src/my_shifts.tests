@@ -1,10 +1,11 @@
+import calls { Seen }
 import test_tabs { css }
 import server/scenarios { becomes_true, checkpoint, last_as_reply, wait }
 import ./main { play }
 import ./nests { march }
 import ./notices
 import ./revisions { revise }
-import ./shifts { book, leave, member, new_club }
+import ./shifts { book, leave, member, new_club, own_entry, wait_until }
 
 test "a member sees their own shifts in order, with who else is there, until each ends"
     with scenarios, test_tabs {
@@ -104,5 +105,25 @@ test "a notice and its mail speak of the waiting list just when its reader is on
     mail = last_as_reply(since.outgoing_calls("MAIL lea@example.com")).body
     expect mail.contains("waiting list") == is_waiting
     expect lea.open_tab("/").texts(css("#new-changes"))[0].contains("waiting list") == is_waiting
+  })
+}
+
+test "someone who is taken off during a shift is told that it's for the rest of it"
+    with scenarios, test_tabs {
+  play(() => {
+    (club, ann) = (new_club(), member("ann"))
+    shift = club.shift(1, 12)
+    book(ann, shift)
+    (time, told): (Duration, Str) = each(
+      (11h + 59m, "Your name has been taken off the shift"),
+      (13h + 30m, "You've been taken off for the rest of the shift"),
+    )
+
+    wait_until(1, time)
+    since = checkpoint()
+    club.coordinator.send(Server.shifts.withdraw(Seen.of(own_entry(ann, shift))))
+    wait(2m)
+    expect last_as_reply(since.outgoing_calls("MAIL ann@example.com")).body.contains(told)
+    expect ann.open_tab("/").texts(css("#new-changes strong")) == [told]
   })
 }

@@ -5,6 +5,7 @@ import ../share/news { News }
 import ../share/slots { Minute }
 import ./bookings { Booking }
 import ./roles { Role }
+import ./rota { Place }
 import ./state { State }
 
 // Who may add or remove a booking, and when.
@@ -109,13 +110,14 @@ pub fn guard_notices(before: State, after: State, edit tx: Tx, now: Minute) {
       before.place_name(shift)
     }
 
-    // During a shift, being taken off by the coordinator leaves the same row as being stood down.
-    was_taken_off = new_row?.has_left() == true
-      and is_coordinator(tx)
-      and told.has((member_id, shift.slot, place_name, :cancelled))
-    was_taken_off
-      or news_owed(after, was, new_row)
-        .all(news => told.has((member_id, shift.slot, place_name, news)))
+    if new_row?.has_left() == true {
+      reasons_for_leaving(before, after, was, now).any(
+        news => told.has((member_id, shift.slot, place_name, news))
+          and (news != :cancelled or is_coordinator(tx))
+      )
+    } else {
+      news_owed(after, was, new_row).all(news => told.has((member_id, shift.slot, place_name, news)))
+    }
   })
 
   tx.guard_rule("you're told when someone else changes your place", is_told)
@@ -131,6 +133,33 @@ fn news_owed(after: State, was: Booking, new_row: Booking?) -> List<News> {
   }
 
   owed
+}
+
+// During a shift, being taken off leaves the same row as being stood down. So this goes by the
+// roster: someone who could have stayed was taken off.
+fn reasons_for_leaving(before: State, after: State, was: Booking, now: Minute) -> List<News> {
+  shift = was.shift
+  if after.nests.get(shift.nest_id)?.details.is_watched(shift.slot) != true { return [:cancelled] }
+  if not is_accompanied(after, was) { return [:lost_warden] }
+
+  // Anyone who has just come off a waiting list only got the room that this person left.
+  earlier = bookings.confirmed_around(before, shift).filter(it => not slots.has_ended(it.slot, now))
+  staying = earlier.filter(
+    it => after.bookings.get((shift.nest_id, it.slot, shift.point, it.member_id))?.is_confirmed() == true
+  )
+  if has_room(after, was, staying) { return [:cancelled] }
+
+  // It can be either if they were over the cap already, as after the server's clock was set back.
+  if has_room(before, was, earlier) { [:stood_down] } else { [:stood_down, :cancelled] }
+}
+
+fn has_room(db: State, booking: Booking, nearby: [Place]) -> Bool {
+  Booking { shift, member_id, .. } = booking
+  cap = db.nests.get(shift.nest_id)?.cap(shift.point) else 0
+  [shift.slot, shift.slot + 1].all(slot => {
+    others = nearby.filter(it => slot - 1 <= it.slot <= slot and it.member_id != member_id)
+    Set.of(others.map(it => it.member_id)).size < cap
+  })
 }
 
 // What has to be true of every coming shift. A club has few enough of those to look at them all

@@ -2,6 +2,7 @@
 // would notice if a rule were weakened or removed.
 import time
 import ../share/duty { Duty }
+import ../share/nest { Caps, Details }
 import ./nests { alder, hide, march }
 
 fn booking(member_id: Str, duty: Duty, hour: Int = 9, point: Int = 0) -> Booking {
@@ -53,8 +54,7 @@ fn sample_state() -> State {
 
 // Returns the rule that `user_id` would break by this edit on the morning of 2 March, or "" if
 // there's none. Cora is the coordinator.
-fn broken_by(user_id: Str, make_edit: fn(edit State)) -> Text {
-  before = sample_state()
+fn broken_by(user_id: Str, make_edit: fn(edit State), before: State = sample_state()) -> Text {
   role = if user_id == "cora" { Role.coordinator } else { Role.member }
   var after = copy before
   var tx = saved_state.fake_tx(user_id, march(2).start_of_day() + 7h, role.rank)
@@ -155,20 +155,74 @@ test "whoever leaves during a shift stays on its record, with the time" {
   expect broken_by(wrong.member_id, db => force(edit db, wrong)).contains("leaves")
 }
 
-test "someone who is made to leave was stood down, or else taken off by the coordinator" {
-  user_id = each("ann", "cora")
-  accepted = News.all.filter(
-    news => broken_by(user_id, db => {
-      force(edit db, left(booking("ed", :recorder, hour: 6, point: 1)))
+// The news that Ed may be given, if this edit also makes him leave the shift that's under way.
+fn news_for_ed(
+  user_id: Str,
+  make_edit: fn(edit State),
+  before: State = sample_state(),
+) -> List<News> {
+  eds = before.bookings.get(booking("ed", :recorder, hour: 6, point: 1).key()) else never
+  News.all.filter(
+    news => broken_by(user_id, before: before, db => {
+      make_edit(edit db)
+      force(edit db, left(eds))
       db.notices.insert(("ed", "2"), notice_of(news, hour: 6))
     }) == ""
   )
+}
 
-  expect if user_id == "cora" {
-    accepted == [:stood_down, :cancelled]
-  } else {
-    accepted == [:stood_down]
-  }
+// Sets the cap at the second watch point, and drops Ed's later place there, with its notice.
+fn set_eds_cap(edit db: State, cap: Cap) {
+  capped = WatchPoint { ..hide, caps: Caps { ..hide.caps, courtship: cap } }
+  db.nests.put("alder", Nest { details: alder, points: [hide, capped] })
+  db.bookings.remove(booking("ed", :recorder, hour: 15, point: 1).key())
+  db.notices.put(("ed", "1"), notice_of(:cancelled, hour: 15))
+}
+
+test "someone who is made to leave a shift that has room for them was taken off by the coordinator" {
+  expect news_for_ed("cora", _ => {}) == [:cancelled]
+  expect news_for_ed("cora", db => set_eds_cap(edit db, 1)) == [:cancelled]
+  expect news_for_ed("ann", _ => {}).is_empty()
+
+  later_hours = Nest { details: Details { ..alder, from_hour: 9 }, points: [hide, hide] }
+  expect news_for_ed("cora", db => db.nests.put("alder", later_hours)) == [:cancelled]
+}
+
+test "someone who is stood down during a shift can't be told that they were taken off" {
+  expect news_for_ed("cora", db => set_eds_cap(edit db, 0)) == [:stood_down]
+
+  var with_relief = sample_state()
+  force(edit with_relief, booking("di", :recorder, point: 1))
+  expect news_for_ed("cora", db => set_eds_cap(edit db, 1), before: with_relief) == [:stood_down]
+}
+
+test "nor can a learner whose warden has gone" {
+  var before = sample_state()
+  warden = booking("cora", :warden, hour: 6, point: 1)
+  force(edit before, warden)
+  force(edit before, booking("ed", :learner, hour: 6, point: 1))
+  before.dropouts.insert(("alder", "cora"), Moment.epoch())
+  expect news_for_ed("cora", db => force(edit db, left(warden)), before: before) == [:lost_warden]
+}
+
+test "someone was taken off even if the waiting list then fills their room at the handover" {
+  var before = sample_state()
+  relief = booking("di", :recorder, point: 1)
+  set_eds_cap(edit before, 1)
+  force(edit before, Booking { ..relief, standing: :waiting(0) })
+  accepted = news_for_ed("cora", before: before, db => {
+    force(edit db, relief)
+    db.notices.insert(("di", "1"), notice_of(:confirmed))
+  })
+
+  expect accepted == [:cancelled]
+}
+
+test "the coordinator can take someone off a shift that a clock set back has left over its cap" {
+  var before = sample_state()
+  set_eds_cap(edit before, 0)
+  expect news_for_ed("cora", _ => {}, before: before) == [:stood_down, :cancelled]
+  expect news_for_ed("ann", _ => {}, before: before) == [:stood_down]
 }
 
 test "you're told when someone else changes your place, and only you dismiss that" {
