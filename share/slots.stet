@@ -14,6 +14,9 @@ pub type Slot = Int where 0 <= it <= 20_000_000
 // What the club's clock shows, as minutes from the start of 1970.
 pub type Minute = Int
 
+// An hour of that clock, which is counted in the same way.
+pub type Hour = Int
+
 pub fn minute_at(day: Date, hour: time.Hour, minute: time.MinuteOrSecond = 0) -> Minute {
   (day.day_number() * 24 + hour) * 60 + minute
 }
@@ -32,6 +35,11 @@ pub fn hour_of(slot: Slot) -> Int { slot % slots_per_day * hours_per_slot }
 
 pub fn start(slot: Slot) -> Minute { slot * hours_per_slot * 60 }
 pub fn end(slot: Slot) -> Minute { start(slot) + hours_per_slot * 60 + handover_minutes }
+
+pub fn hours_in(slot: Slot) -> [Hour; 3] {
+  first = slot * hours_per_slot
+  [first, first + 1, first + 2]
+}
 
 pub fn has_begun(slot: Slot, now: Minute) -> Bool { now >= start(slot) }
 pub fn has_ended(slot: Slot, now: Minute) -> Bool { now >= end(slot) }

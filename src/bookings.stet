@@ -2,7 +2,7 @@
 import server/store
 import ../share/duty { Duty }
 import ../share/shift { Shift }
-import ../share/slots { Minute, Slot }
+import ../share/slots { Hour, Minute, Slot }
 import ./rota { Place }
 import ./safety
 import ./state { State }
@@ -14,7 +14,14 @@ pub type Standing = confirmed | waiting(turn: Int) | left(at: Minute)
 
 pub const last_in_line = Standing.waiting(Int.max_value())
 
-pub data Booking { shift: Shift, member_id: Text, duty: Duty, ticket: Text, standing: Standing }
+pub data Booking {
+  shift: Shift,
+  member_id: Text,
+  duty: Duty,
+  ticket: Text,
+  standing: Standing,
+  stepped_in_at: Minute? = none,  // if they took the place once its shift had begun
+}
 
 // The nest, the slot, the watch point and the member, so a nest's bookings are in order of time.
 pub type Key = (Text, Int, Int, Text)
@@ -36,19 +43,22 @@ pub fn Booking.has_lapsed(self, now: Minute) -> Bool {
   @has_left() or (not @is_confirmed() and slots.has_begun(@shift.slot, now))
 }
 
-// Nobody joins late, so these are the first whole hours of its shift.
-pub fn Booking.hours_held(self) -> Int {
+// Whether the place is held for all of this one of its shift's hours.
+pub fn Booking.is_held_for(self, hour: Hour) -> Bool {
+  if @stepped_in_at is some(at) and at > hour * 60 { return false }
   match @standing {
-    :confirmed => slots.hours_per_slot
-    :waiting(_) => 0
-    :left(at) => (at - slots.start(@shift.slot)) / 60
+    :confirmed => true
+    :waiting(_) => false
+    :left(at) => (hour + 1) * 60 <= at
   }
 }
 
-pub fn Booking.is_whole_watch(self) -> Bool { @hours_held() == slots.hours_per_slot }
+pub fn Booking.is_whole_watch(self) -> Bool {
+  slots.hours_in(@shift.slot).all(hour => @is_held_for(hour))
+}
 
 pub fn Booking.place(self) -> Place {
-  Place { member_id: @member_id, slot: @shift.slot, duty: @duty, ticket: @ticket }
+  Place { member_id: @member_id, slot: @shift.slot, duty: @duty, ticket: @ticket, stepped_in_at: @stepped_in_at }
 }
 
 pub type Bookings = store.Table<Key, Booking, store.InMemory, Indexes>

@@ -115,8 +115,8 @@ fn bookings_for(nest_id: Str, point: Int, settled: Rota, too_late: [Place]) -> L
 }
 
 fn booking_for(nest_id: Str, point: Int, place: Place, standing: Standing) -> Booking {
-  Place { member_id, slot, duty, ticket } = place
-  Booking { shift: Shift { nest_id, point, slot }, member_id, duty, ticket, standing }
+  Place { member_id, slot, duty, ticket, stepped_in_at } = place
+  Booking { shift: Shift { nest_id, point, slot }, member_id, duty, ticket, standing, stepped_in_at }
 }
 
 // What a plan does to a booking that was already there.

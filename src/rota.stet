@@ -4,10 +4,16 @@ part rota_proofs
 
 import ../share/duty { Duty }
 import ../share/nest { Cap }
-import ../share/slots { Slot }
+import ../share/slots { Minute, Slot }
 
 // Someone's place on a shift. A `ticket` sorts after those of all earlier requests.
-pub data Place { member_id: Text, slot: Slot, duty: Duty, ticket: Text }
+pub data Place {
+  member_id: Text,
+  slot: Slot,
+  duty: Duty,
+  ticket: Text,
+  stepped_in_at: Minute? = none,  // This is only carried along, and decides nothing here.
+}
 
 pub type Rota {
   pub readonly cap: Cap,

@@ -47,14 +47,16 @@ export query overview(_: Staff, db: State, now: Now) -> Season {
 
 fn gaps_in(db: State, nest_id: Str, nest: Nest, periods: [Period], now: Minute) -> List<Gap> {
   var gaps = List<Gap>()
-  for Period { slot, unguarded_hours: hours, .. } in periods {
-    if hours == 0 { continue }
-    start = slots.start(slot + 1) - hours * 60
+  for Period { slot, unguarded_hours, .. } in periods {
+    if unguarded_hours.is_empty() { continue }
     reason = reason_for(db, nest_id, nest, slot, now)
-    if gaps.last() is some(gap) and gap.start + gap.hours * 60 == start and gap.reason == reason {
-      gaps[gaps.size - 1].hours += hours
-    } else {
-      gaps.push(Gap { nest_id, nest_name: nest.details.name, start, hours, reason })
+    for hour in unguarded_hours {
+      start = hour * 60
+      if gaps.last() is some(gap) and gap.start + gap.hours * 60 == start and gap.reason == reason {
+        gaps[gaps.size - 1].hours += 1
+      } else {
+        gaps.push(Gap { nest_id, nest_name: nest.details.name, start, hours: 1, reason })
+      }
     }
   }
 

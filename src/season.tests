@@ -210,6 +210,6 @@ test "a warden who leaves takes their learner with them, and makes room at the h
     expect club.names(noon) == "rae [wen left 13:30] [lea left 13:30]" and club.names(next) == "bo"
     expect lea.send(Server.notices.mine()).map(it => it.news) == [:lost_warden]
     expect period_of(club, noon)
-      == Period { slot: noon.slot, cover: :no_warden, unguarded_hours: 0 }
+      == Period { slot: noon.slot, cover: :no_warden, unguarded_hours: [] }
   })
 }

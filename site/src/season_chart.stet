@@ -44,7 +44,7 @@ view StageBand(nest: ShownNest, days: [Date]) {
 
 // A season has too many days to tab through. The table of gaps has links for the keyboard.
 view DayColumn(nest_id: Str, day: Date, today: Date, periods: [Period]) {
-  live hours = periods.sum(it => it.unguarded_hours)
+  live hours = periods.sum(it => it.unguarded_hours.size)
   live distance = time.days_between(today, day).abs()
   live summary: Text = "{wording.day(day)}: {@hours.with_noun("hour", "hours")} unguarded"
 
