@@ -130,6 +130,12 @@ pub fn confirmed_around(db: State, shift: Shift) -> List<Place> {
   nearby.filter(it => it.shift.point == shift.point and it.is_confirmed()).map(it => it.place())
 }
 
+// A member's bookings at every nest in a slot, and in the one before or after it.
+pub fn of_member_around(db: State, member_id: Str, slot: Slot) -> List<Booking> {
+  nearby = db.bookings.all_by(it => it.member).from((member_id, slot - 1))
+  nearby.through((member_id, slot + 1)).values()
+}
+
 // A member's bookings at every nest from the slot `first` on, in order of time.
 pub fn of_member(db: State, member_id: Str, first: Int) -> List<Booking> {
   claim every it in result {

@@ -7,6 +7,7 @@ import ../share/slots { Minute }
 import ../share/wording
 import ./access
 import ./bookings
+import ./gaps
 import ./rota { Obstacle, Place }
 import ./state { Nest, State }
 
@@ -18,8 +19,15 @@ pub fn offer(db: State, user: User, nest: Nest, shift: Shift, duty: Duty, now: M
     return :refused("The coordinator hasn't approved you as a warden.")
   }
 
+  has_begun = slots.has_begun(shift.slot, now)
+  if has_begun and duty is :learner {
+    return :refused("A learner can't step in once a shift has begun.")
+  }
+
+  nearby = bookings.confirmed_around(db, shift).filter(it => not slots.has_ended(it.slot, now))
   wanted = Place { member_id: user.id, slot: shift.slot, duty, ticket: "" }
-  match rota.obstacle(bookings.confirmed_around(db, shift), nest.cap(shift.point), wanted) {
+  match rota.obstacle(nearby, nest.cap(shift.point), wanted) {
+    some(obstacle) if has_begun => :refused(explain(obstacle))
     some(obstacle) => :waiting_list(explain(obstacle))
     none => :place
   }
@@ -28,17 +36,26 @@ pub fn offer(db: State, user: User, nest: Nest, shift: Shift, duty: Duty, now: M
 // Says why the member can't put their name down for any duty, or gives none if they can.
 pub fn refusal(db: State, user: User, nest: Nest, shift: Shift, now: Minute) -> Text? {
   if slots.has_ended(shift.slot, now) { return "This shift has ended." }
-  if slots.has_begun(shift.slot, now) { return "This shift has already begun." }
+  if slots.has_begun(shift.slot, now) and not gaps.is_gap(db, shift.nest_id, nest, shift.slot, now) {
+    return if gaps.is_covered(db, shift.nest_id, shift.slot) {
+      "This shift has already begun, and is now covered."
+    } else {
+      "This shift has already begun."
+    }
+  }
+
   if not nest.details.is_watched(shift.slot) { return "The nest isn't watched at that time." }
   if nest.cap(shift.point) == 0 {
     return "This watch point is closed at the nest's present stage."
   }
 
-  if db.bookings.has(bookings.key_of(shift, user.id)) {
-    return "Your name is already down for this shift."
+  if db.bookings.get(bookings.key_of(shift, user.id)) is some(own) {
+    if own.has_left() { return "You've left this shift, so you can't return to it at this watch point." }
+    if not own.has_lapsed(now) { return "Your name is already down for this shift." }
   }
 
-  others = access.own_bookings(db, user, shift.slot - 1).filter(it => not it.has_lapsed(now))
+  others = bookings.of_member_around(db, user.id, shift.slot)
+    .filter(it => not it.has_lapsed(now) and not slots.has_ended(it.shift.slot, now))
   clash = (try others.first_where(it => it.shift.clashes_with(shift))).shift
   "This overlaps your {wording.hours(clash.slot)} shift at {db.place_name(clash)}."
 }

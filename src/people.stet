@@ -47,8 +47,8 @@ export query list(staff: Staff, now: Now) -> List<Person> {
 }
 
 fn describe(db: State, staff: Staff, member: members.Member, now: Minute) -> Person {
-  watches = bookings.of_member(db, member.id, 0).filter(it => it.is_whole_watch())
-  past_shifts = watches.count(it => it.has_left() or slots.has_ended(it.shift.slot, now))
+  own = bookings.of_member(db, member.id, 0)
+  past = own.filter(it => it.has_left() or slots.has_ended(it.shift.slot, now))
   Person {
     id: member.id,
     name: account.name_of(db, member.id),
@@ -58,8 +58,8 @@ fn describe(db: State, staff: Staff, member: members.Member, now: Minute) -> Per
     is_invited: member.invited,
     is_disabled: member.disabled,
     may_change: member.id != staff.id,
-    past_shifts,
-    coming_shifts: watches.size - past_shifts,
+    past_shifts: past.count(it => it.is_whole_watch()),
+    coming_shifts: own.count(it => it.is_confirmed() and not slots.has_ended(it.shift.slot, now)),
   }
 }
 

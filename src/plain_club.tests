@@ -5,7 +5,14 @@ import ../share/news { News }
 import ../share/shift { Shift }
 
 // Someone's name on a shift. `asked` counts the requests before theirs.
-pub data Line { name: Text, shift: Shift, duty: Duty, asked: Int, is_confirmed: Bool = false }
+pub data Line {
+  name: Text,
+  shift: Shift,
+  duty: Duty,
+  asked: Int,
+  is_confirmed: Bool = false,
+  stepped_in_at: Int? = none,
+}
 
 // `caps` has a row for each watch point, and a column for each stage. Days count from 1970.
 pub data PlainNest {
@@ -31,6 +38,7 @@ pub data PlainClub {
 
 fn begins(shift: Shift) -> Int { shift.slot * 180 }
 fn ends(shift: Shift) -> Int { begins(shift) + 195 }
+fn arrives(line: Line) -> Int { line.stepped_in_at else begins(line.shift) }
 fn day(minute: Int) -> Int { minute / 1440 }
 fn site(shift: Shift) -> (Text, Int) { (shift.nest_id, shift.point) }
 
@@ -50,6 +58,14 @@ fn PlainClub.is_watched(self, shift: Shift) -> Bool {
 }
 
 fn PlainClub.is_coming(self, line: Line) -> Bool { @now < ends(line.shift) }
+
+pub fn PlainClub.is_gap(self, shift: Shift) -> Bool {
+  @is_watched(shift)
+    and @now < begins(shift) + 180
+    and not @lines.any(
+      it => it.is_confirmed and it.shift.nest_id == shift.nest_id and it.shift.slot == shift.slot
+    )
+}
 
 fn lacks_warden(line: Line, lines: [Line]) -> Bool {
   line.duty == :learner
@@ -126,24 +142,40 @@ pub fn PlainClub.change(edit self, actor: Str, make_change: fn(edit List<Line>))
   @lines = @lines.filter(it => not @is_coming(it)) + staying
 }
 
-// Gives whether the place is confirmed, or none if the request is refused.
-pub fn PlainClub.ask(edit self, name: Str, shift: Shift, duty: Duty, may_wait: Bool) -> Bool? {
-  own = @lines.filter(it => it.name == name and (it.is_confirmed or @now < begins(it.shift)))
+// Gives whether the place would be confirmed, or none if the request would be refused.
+pub fn PlainClub.answer(self, name: Str, shift: Shift, duty: Duty, may_wait: Bool) -> Bool? {
+  coming = @lines.filter(it => @is_coming(it))
+  own = coming.filter(it => it.name == name and (it.is_confirmed or @now < begins(it.shift)))
   is_busy = own.any(
     it => it.shift == shift
       or (site(it.shift) != site(shift)
         and begins(it.shift) < ends(shift)
         and begins(shift) < ends(it.shift))
   )
-  is_open = @now < begins(shift) and @is_watched(shift) and @cap(shift) > 0
+  is_open = @is_watched(shift) and @cap(shift) > 0
   if is_busy or not is_open or (duty == :warden and not @wardens.has(name)) { return none }
 
+  has_begun = @now >= begins(shift)
+  has_left = @departures.any(((line, _)) => line.name == name and line.shift == shift)
+  if has_begun and (has_left or duty == :learner or not @is_gap(shift)) { return none }
+
+  has_room = @fits(Line { name, shift, duty, asked: 0 }, coming.filter(it => it.is_confirmed))
+  if has_room or (may_wait and not has_begun) { has_room } else { none }
+}
+
+pub fn PlainClub.ask(edit self, name: Str, shift: Shift, duty: Duty, may_wait: Bool) -> Bool? {
+  is_confirmed = try @answer(name, shift, duty, may_wait)
   line = Line { name, shift, duty, asked: @requests }
-  has_room = @fits(line, @lines.filter(it => it.is_confirmed))
-  if not has_room and not may_wait { return none }
   @requests += 1
-  @change(name, lines => lines.push(line))
-  has_room
+  if @now < begins(shift) {
+    @change(name, lines => lines.push(line))
+  } else {
+    // Stepping in changes nobody else's place, and nobody is told of it.
+    @lines.retain(it => it.name != name or it.shift != shift)
+    @lines.push(Line { ..line, is_confirmed: true, stepped_in_at: @now })
+  }
+
+  is_confirmed
 }
 
 pub fn PlainClub.may_withdraw(self, name: Str, shift: Shift) -> Bool {
@@ -183,7 +215,7 @@ pub fn PlainClub.unguarded_hours(self, nest_id: Str) -> Int {
   var total = 0
   for hour in nest.first_day * 24..(nest.last_day + 1) * 24 {
     is_guarded =
-      watches.any(((line, until)) => begins(line.shift) <= hour * 60 and hour * 60 + 60 <= until)
+      watches.any(((line, until)) => arrives(line) <= hour * 60 and hour * 60 + 60 <= until)
     if nest.from_hour <= hour % 24 < nest.until_hour and not is_guarded { total += 1 }
   }
 

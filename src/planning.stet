@@ -116,7 +116,14 @@ fn bookings_for(nest_id: Str, point: Int, settled: Rota, too_late: [Place]) -> L
 
 fn booking_for(nest_id: Str, point: Int, place: Place, standing: Standing) -> Booking {
   Place { member_id, slot, duty, ticket, stepped_in_at } = place
-  Booking { shift: Shift { nest_id, point, slot }, member_id, duty, ticket, standing, stepped_in_at }
+  Booking {
+    shift: Shift { nest_id, point, slot },
+    member_id,
+    duty,
+    ticket,
+    standing,
+    stepped_in_at,
+  }
 }
 
 // What a plan does to a booking that was already there.
@@ -292,12 +299,14 @@ fn save(edit saved: Bookings, made: [Move], planned: [Booking]) {
   }
 }
 
-// Someone who takes their own name off needn't be told so.
+// Someone who takes their own name off needn't be told so, and nor need someone who steps in where
+// their wait had lapsed.
 fn tell_members(edit db: State, edit tx: Tx, made: [Move], cause: Str) {
   var by_member = Map<Text, List<Notice>>()
   for Move { booking, news } in made {
     Booking { shift, member_id, .. } = booking
-    if news is :cancelled and member_id == tx.user_id { continue }
+    has_stepped_in = news is :confirmed and booking.has_lapsed(club_clock.at(tx.now))
+    if member_id == tx.user_id and (news is :cancelled or has_stepped_in) { continue }
     notice = Notice { at: tx.now, slot: shift.slot, place_name: db.place_name(shift), news, cause }
     by_member.get_or_insert(member_id, []).push(notice)
   }

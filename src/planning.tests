@@ -50,6 +50,7 @@ table Watch       | from_hour: Int | until_hour: Int | last_day: Int {
 type Step =
   | ask(Who, Which, Duty, may_wait: Bool)
   | ask_as_crowd(Which, Duty)
+  | step_in(Who, Duty)
   | withdraw(Which, position: Who, is_by_coordinator: Bool)
   | leave_notes(Who)
   | approve(Who, Bool)
@@ -106,6 +107,7 @@ fn History.take_step(edit self, step: Step) {
   match step {
     :ask(who, which, duty, may_wait) => @ask(who, which, duty, may_wait)
     :ask_as_crowd(which, duty) => for who in 2..5 { @ask(who, which, duty, true) }
+    :step_in(who, duty) => for which in @under_way() { @ask(who, which, duty, true) }
     :withdraw(which, position, is_by_coordinator) => @withdraw(which, position, is_by_coordinator)
     :leave_notes(who) => @leave_notes(who)
     :approve(who, is_approved) => @approve(who, is_approved)
@@ -127,6 +129,10 @@ fn History.take_step(edit self, step: Step) {
 
 fn History.coordinator(self) -> TestClient { @clubs[0].coordinator }
 fn History.shift(self, which: Int) -> Shift { @shifts[which % @shifts.size] }
+
+fn History.under_way(self) -> List<Int> {
+  List.filled_by(@shifts.size, which => which).filter(it => @shifts[it].slot == @model.now / 180)
+}
 
 // The club's clock shows UTC until the end of March.
 fn History.wait_until(edit self, minute: Minute) {

@@ -2,6 +2,7 @@
 // doesn't ask rota.stet, so that one slip can't get past both.
 import server/saved_state { Tx }
 import ../share/news { News }
+import ../share/shift { Shift }
 import ../share/slots { Minute }
 import ./bookings { Booking }
 import ./roles { Role }
@@ -56,6 +57,40 @@ fn keeps_the_watch(old_row: Booking?, new_row: Booking?, now: Minute) -> Bool {
   } else {
     old_row?.has_left() != true and new_row?.has_left() != true
   }
+}
+
+// The cap and clashes are left to `guard_coming_shifts`, as for any other place.
+pub fn guard_stepping_in(before: State, after: State, edit tx: Tx, now: Minute) {
+  var arrivals = List<Booking>(), is_place_lost = false
+  is_timed = after.bookings.all_changes(before.bookings, (_, old_row, new_row) => {
+    if old_row?.is_confirmed() == true and new_row?.is_confirmed() != true { is_place_lost = true }
+    booking = new_row else return true
+    if not is_late_arrival(old_row, booking, now) or is_being_loaded(before, booking.shift.nest_id, tx) {
+      return booking.stepped_in_at == old_row?.stepped_in_at
+    }
+
+    arrivals.push(booking)
+    booking.stepped_in_at == now
+  })
+
+  only_gaps = arrivals.all(it => it.member_id == tx.user_id and fills_gap(before, after, it, now))
+  tx.guard_rule("nobody joins a shift that has begun, but the one who steps in to a gap", only_gaps)
+  tx.guard_rule("a shift's record shows just when someone stepped in", is_timed)
+  tx.guard_rule("stepping in costs nobody a place", arrivals.is_empty() or not is_place_lost)
+}
+
+// Whether a shift that has begun gains a name or a confirmed place.
+fn is_late_arrival(old_row: Booking?, booking: Booking, now: Minute) -> Bool {
+  booking.shift.slot <= slots.current(now)
+    and (old_row is none or (booking.is_confirmed() and old_row?.is_confirmed() == false))
+}
+
+fn fills_gap(before: State, after: State, booking: Booking, now: Minute) -> Bool {
+  Shift { nest_id, slot, .. } = booking.shift
+  slot == slots.current(now)
+    and after.nests.get(nest_id)?.details.is_watched(slot) == true
+    and not bookings.between(before, nest_id, slot, slot).any(it => it.is_confirmed())
+    and bookings.between(after, nest_id, slot, slot).filter(it => it.is_confirmed()) == [booking]
 }
 
 // A nest that the coordinator adds may bring bookings and notes with it, as a sample does.
@@ -172,15 +207,15 @@ pub fn guard_coming_shifts(before: State, after: State, edit tx: Tx, now: Minute
 
   for nest_id in Set.of(before.nests.all().keys() + after.nests.all().keys()) {
     for booking in bookings.coming(after, nest_id, now) {
-      if not booking.has_lapsed(now) { guard_booking(after, booking, edit tx) }
+      if not booking.has_lapsed(now) { guard_booking(after, booking, edit tx, now) }
     }
   }
 }
 
-fn guard_booking(db: State, booking: Booking, edit tx: Tx) {
+fn guard_booking(db: State, booking: Booking, edit tx: Tx, now: Minute) {
   is_approved = booking.duty != :warden or db.wardens.has(booking.member_id)
   tx.guard_rule("only an approved warden holds a warden's place", is_approved)
-  tx.guard_rule("nobody is down for two places at once", not has_clash(db, booking))
+  tx.guard_rule("nobody is down for two places at once", not has_clash(db, booking, now))
   if not booking.is_confirmed() { return }
 
   tx.guard_rule("a watch point never has more people than its cap", is_within_cap(db, booking))
@@ -200,11 +235,11 @@ fn is_within_cap(db: State, booking: Booking) -> Bool {
   Set.of(there.map(it => it.member_id)).size <= nest.cap(shift.point)
 }
 
-fn has_clash(db: State, booking: Booking) -> Bool {
+fn has_clash(db: State, booking: Booking, now: Minute) -> Bool {
   Booking { member_id, shift, .. } = booking
   nearby = db.bookings
     .all_by(it => it.member)
     .from((member_id, shift.slot))
     .through((member_id, shift.slot + 1))
-  nearby.values().any(it => it.shift.clashes_with(shift))
+  nearby.values().any(it => it.shift.clashes_with(shift) and not it.has_lapsed(now))
 }

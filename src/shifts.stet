@@ -1,4 +1,4 @@
-// Taking a shift, joining its waiting list, and withdrawing.
+// Taking a shift, stepping in to one, joining its waiting list, and withdrawing.
 import calls { Seen }
 import server/backend { Now, Tx, User }
 import ../share/duty { Duty }
@@ -8,6 +8,7 @@ import ./access
 import ./account
 import ./bookings { Booking }
 import ./club_clock
+import ./gaps
 import ./offers { Offer }
 import ./planning
 import ./rota
@@ -66,8 +67,13 @@ pub data Sheet {
 export query sheet(user: User, db: State, now: Now, shift: Shift) -> Sheet {
   (nest, minute) = (access.nest_of(db, shift), club_clock.at(now))
   is_coming = not slots.has_ended(shift.slot, minute)
+  is_gap = gaps.is_gap(db, shift.nest_id, nest, shift.slot, minute)
+
+  // Someone whose wait has lapsed may step in to a gap like anyone else.
   options: Options = if is_coming
-      and db.bookings.get(bookings.key_of(shift, user.id)) is some(own) {
+      and db.bookings.get(bookings.key_of(shift, user.id)) is some(own)
+      and not own.has_left()
+      and not (is_gap and own.has_lapsed(minute)) {
     :withdraw(entry(db, own))
   } else if offers.refusal(db, user, nest, shift, minute) is some(reason) {
     :nothing(reason)
@@ -91,7 +97,8 @@ export query sheet(user: User, db: State, now: Now, shift: Shift) -> Sheet {
   }
 }
 
-// Returns whether the place is confirmed. Without `may_wait`, it's either confirmed or refused.
+// Returns whether the place is confirmed. Without `may_wait`, or once the shift has begun, it's
+// either confirmed or refused.
 export mutation ask(
   user: User,
   edit db: State,
@@ -100,24 +107,31 @@ export mutation ask(
   duty: Duty,
   may_wait: Bool,
 ) -> Bool {
-  nest = access.nest_of(db, shift)
-  match offers.offer(db, user, nest, shift, duty, club_clock.at(tx.now)) {
+  (nest, now) = (access.nest_of(db, shift), club_clock.at(tx.now))
+  match offers.offer(db, user, nest, shift, duty, now) {
     :refused(reason) => fail calls.invalid(reason)
     :waiting_list(reason) if not may_wait =>
       fail calls.invalid("{reason} You can join the waiting list instead.")
     else => {}
   }
 
+  // The waiting list is closed once a shift has begun, so whoever steps in goes straight on.
+  is_stepping_in = slots.has_begun(shift.slot, now)
   request = Booking {
     shift,
     member_id: user.id,
     duty,
     ticket: tx.new_id(),
-    standing: bookings.last_in_line,
+    standing: if is_stepping_in { :confirmed } else { bookings.last_in_line },
+    stepped_in_at: if is_stepping_in { now } else { none },
   }
 
   cause: Text = "{account.name_of(db, user.id)} joined as {duty.name}."
-  planning.replan(edit db, edit tx, shift.nest_id, cause, coming => coming.push(request))
+  planning.replan(edit db, edit tx, shift.nest_id, cause, coming => {
+    coming.retain(it => it.key() != request.key())  // a wait that has lapsed
+    coming.push(request)
+  })
+
   db.bookings.get(request.key())?.is_confirmed() == true
 }
 

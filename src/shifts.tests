@@ -53,7 +53,7 @@ pub fn Club.names(self, shift: Shift) -> Text {
 }
 
 // The message that a request for a confirmed place is refused with.
-fn refusal(client: TestClient, shift: Shift, duty: Duty = :recorder) -> Text {
+pub fn refusal(client: TestClient, shift: Shift, duty: Duty = :recorder) -> Text {
   _ = client.send(Server.shifts.ask(shift, duty, false)) catch e { return e.message }
   "accepted"
 }
@@ -157,7 +157,8 @@ test "each request that can't be met is told why" with scenarios {
   play(() => {
     (club, ann) = (new_club(), member("ann"))
     expect refusal(ann, club.shift(1, 3)) == "This shift has ended."
-    expect refusal(ann, club.shift(1, 9)) == "This shift has already begun."
+    expect refusal(ann, club.shift(1, 6)) == "This shift has already begun."
+    expect refusal(ann, club.shift(1, 9), :learner).starts_with("A learner can't step in")
     for unwatched in [club.shift(2, 3), club.shift(2, 18), club.shift(31, 24 + 6)] {
       expect refusal(ann, unwatched) == "The nest isn't watched at that time."
     }
@@ -266,7 +267,7 @@ test "a place that was left clashes with no other, and its record can't be chang
     leave(wen, shift)
     expect wen.send(Server.my_shifts.list()).is_empty()
     expect refusal(wen, next_elsewhere) == "accepted"
-    expect refusal(wen, shift) == "This shift has already begun."
+    expect refusal(wen, shift).starts_with("You've left this shift")
 
     wait(10m)
     for entry in [Entry { ..held, is_confirmed: false }, copy held] {

@@ -295,6 +295,70 @@ test "a learner is told that it's their warden who has gone" {
   expect accepted == [:lost_warden]
 }
 
+// ## Stepping in
+
+// Someone who steps in to the 06:00 shift at this hour.
+fn stepping_in(member_id: Str, hour: time.Hour = 7, point: Int = 0) -> Booking {
+  Booking {
+    ..booking(member_id, :recorder, hour: 6, point),
+    stepped_in_at: slots.minute_at(march(2), hour),
+  }
+}
+
+// Nobody is on the 06:00 shift, and the 09:00 shift has room for one more.
+fn with_gap() -> State {
+  var db = sample_state()
+  db.bookings.remove(booking("ed", :recorder, hour: 6, point: 1).key())
+  db.bookings.remove(booking("cy", :learner).key())
+  db
+}
+
+test "nobody joins a shift that has begun, but the one who steps in to a gap" {
+  dis = stepping_in("di")
+  expect broken_by("di", db => force(edit db, dis), before: with_gap()) == ""
+  expect broken_by("di", db => force(edit db, stepping_in("di", point: 1))).contains("a gap")
+
+  waiting = Booking { ..dis, standing: :waiting(0) }
+  expect broken_by("di", db => force(edit db, waiting), before: with_gap()).contains("a gap")
+
+  var before = with_gap()
+  force(edit before, Booking { ..waiting, stepped_in_at: none })
+  expect broken_by("di", db => force(edit db, dis), before: before) == ""
+  expect broken_by("cora", db => force(edit db, dis), before: before).contains("a gap")
+
+  before.nests.put("alder", Nest {
+    details: Details { ..alder, from_hour: 9 },
+    points: [hide, hide],
+  })
+
+  expect broken_by("di", db => force(edit db, dis), before: before).contains("a gap")
+}
+
+test "a shift's record shows just when someone stepped in" {
+  wrong = each(
+    stepping_in("di", hour: 6),
+    stepping_in("di", hour: 8),
+    booking("di", :recorder, hour: 6),
+    Booking { ..stepping_in("di"), shift: booking("di", :recorder, hour: 15).shift },
+  )
+  expect broken_by("di", db => force(edit db, wrong), before: with_gap()).contains("just when")
+
+  var before = with_gap()
+  force(edit before, stepping_in("di"))
+  expect broken_by("di", db => force(edit db, booking("di", :recorder, hour: 6)), before: before)
+    .contains("just when")
+}
+
+test "stepping in costs nobody a place" {
+  expect broken_by("di", before: with_gap(), db => {
+    force(edit db, stepping_in("di"))
+    force(edit db, Booking { ..booking("bo", :recorder), standing: :waiting(0) })
+    db.notices.insert(("bo", "2"), notice_of(:stood_down))
+  }).contains("costs nobody")
+}
+
+// ## Directions and notes
+
 test "only the coordinator writes directions" {
   written = Private("alder", Directions { text: "Past the mill" })
   expect broken_by("cora", db => db.directions.put("alder", written)) == ""

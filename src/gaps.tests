@@ -1,0 +1,196 @@
+// Stepping in. The tests of Watchers wanted, appeals and late gaps use the same small club.
+import tasks
+import server/scenarios { TestClient, kill, start }
+import ../share/nest { Caps, Details, WatchPoint }
+import ./account { signed_in }
+import ./briefings
+import ./directions { write_directions }
+import ./main { play }
+import ./nests { march }
+import ./notes { leave_note }
+import ./notices
+import ./people
+import ./revisions { revise }
+import ./shifts { Club, book, leave, member, refusal, wait_until }
+
+pub const hide_for_two = WatchPoint {
+  name: "Hide",
+  caps: Caps { courtship: 2, eggs: 2, chicks: 2, fledged: 2 },
+}
+
+pub fn watched(name: Str, days: (Int, Int), hours: (Int, Int)) -> Details {
+  Details {
+    name,
+    species: "Osprey",
+    first_day: march(days.0),
+    last_day: march(days.1),
+    from_hour: hours.0,
+    until_hour: hours.1,
+  }
+}
+
+pub fn club_at(details: Details) -> Club {
+  coordinator = signed_in("admin")
+  Club { nest_id: coordinator.send(Server.nests.add(details, hide_for_two)), coordinator }
+}
+
+pub data SmallClub {
+  alder: Club,
+  birch: Club,
+  wen: TestClient,
+  ann: TestClient,
+  bo: TestClient,
+  cy: TestClient,
+}
+
+// Monday is the 1st. Wen is the only warden.
+pub fn small_club() -> SmallClub {
+  birch = club_at(watched("Birch", days: (2, 2), hours: (12, 15)))
+  alder = club_at(watched("Alder", days: (1, 2), hours: (12, 18)))
+  SmallClub {
+    wen: alder.warden("wen"),
+    ann: member("ann"),
+    bo: member("bo"),
+    cy: member("cy"),
+    alder,
+    birch,
+  }
+}
+
+pub fn add_gate(club: Club) {
+  _ = revise(club, :point(1, WatchPoint { ..hide_for_two, name: "Gate" }))
+}
+
+// Someone's "Shifts done" and "To come".
+fn tally(club: Club, name: Str) -> (Int, Int) {
+  person = club.coordinator.send(Server.people.list()).first_where(it => it.name == name) else never
+  (person.past_shifts, person.coming_shifts)
+}
+
+test "one person steps in where another withdrew, and has an ordinary place" with scenarios {
+  play(() => {
+    SmallClub { alder, ann, bo, cy, .. } = small_club()
+    noon = alder.shift(1, 12)
+    write_directions(alder, "Past the mill")
+    book(ann, noon)
+    wait_until(1, 13h + 30m)
+    leave_note(ann, noon, "Both birds here")
+    leave(ann, noon)
+    expect refusal(ann, noon).starts_with("You've left this shift")
+    expect ann.send(Server.shifts.sheet(noon)).options is :nothing(_)
+
+    wait_until(1, 13h + 40m)
+    expect refusal(bo, noon) == "accepted"
+    expect refusal(cy, noon) == "This shift has already begun, and is now covered."
+    kill()
+    start([])
+    expect alder.names(noon) == "bo [ann left 13:30]"
+
+    briefing = bo.send(Server.briefings.mine())[0]
+    expect briefing.way == :open("Past the mill") and briefing.notes[0].text == "Both birds here"
+    readers = alder.coordinator.send(Server.directions.current(alder.nest_id)).readers
+    expect readers.map(it => it.name) == ["bo"]
+    leave_note(bo, noon, "All quiet")
+  })
+}
+
+test "it's too late to step in once a shift's three hours are over" with scenarios {
+  play(() => {
+    SmallClub { alder, bo, .. } = small_club()
+    (time, answer): (Duration, Str) =
+      each((14h + 59m, "accepted"), (15h, "This shift has already begun."))
+    wait_until(1, time)
+    expect refusal(bo, alder.shift(1, 12)) == answer
+  })
+}
+
+test "someone whose wait has lapsed steps in once the full handover is over" with scenarios {
+  play(() => {
+    SmallClub { alder, ann, bo, cy, .. } = small_club()
+    three = alder.shift(1, 15)
+    for client in [ann, bo] { book(client, alder.shift(1, 12)) }
+    book(cy, three)
+    wait_until(1, 15h + 5m)
+    expect refusal(cy, three) == "There's no room at the handover from the shift before."
+
+    wait_until(1, 15h + 15m)
+    expect alder.names(three) == "(cy)"
+    expect refusal(cy, three) == "accepted" and alder.names(three) == "cy"
+    expect cy.send(Server.notices.mine()).is_empty()
+  })
+}
+
+test "nobody steps in at the cost of the next shift, or as a learner, or to wait" with scenarios {
+  play(() => {
+    SmallClub { alder, wen, ann, bo, .. } = small_club()
+    (noon, three) = (alder.shift(1, 12), alder.shift(1, 15))
+    for client in [copy ann, bo] { book(client, three) }
+    wait_until(1, 13h)
+    expect wen.send(Server.shifts.ask(noon, each(:warden, :recorder), each(false, true))) fails e
+      and e.message == "There's no room at the handover to the next shift."
+    expect book(ann, noon, :learner) fails e and e.message.starts_with("A learner can't step in")
+    expect refusal(ann, noon, :warden).contains("hasn't approved you")
+    expect alder.names(noon) == ""
+
+    expect refusal(ann, noon) == "accepted"
+    expect alder.names(noon) == "ann" and alder.names(three) == "ann bo"
+    expect tally(alder, "ann") == (0, 2)
+    wait_until(1, 15h + 15m)
+    expect tally(alder, "ann") == (0, 1)
+  })
+}
+
+test "a shift counts as done for someone who stepped in as it began" with scenarios {
+  play(() => {
+    SmallClub { alder, wen, .. } = small_club()
+    (time, done) = each((12h, 1), (12h + 1m, 0))
+    wait_until(1, time)
+    expect refusal(wen, alder.shift(1, 12), :warden) == "accepted"
+    wait_until(1, 16h)
+    expect tally(alder, "wen") == (done, 0)
+  })
+}
+
+test "of those who step in together, at either watch point, just one gets the gap" with scenarios {
+  play(() => {
+    SmallClub { alder, ann, bo, cy, .. } = small_club()
+    add_gate(alder)
+    rivals = [ann, bo, cy]
+    wait_until(1, 12h + 30m)
+    simulate(only: [], () => {
+      replies = tasks.map_index(3, i => {
+        rivals[i].post_call(Server.shifts.ask(alder.shift(1, 12, point: i % 2), :recorder, true))
+      })
+
+      expect replies.count(it => it.status() == 200) == 1
+      expect replies.count(it => it.contains("is now covered")) == 2
+    })
+
+    names = [0, 1].map(point => alder.names(alder.shift(1, 12, point))).join("")
+    expect ["ann", "bo", "cy"].has(names)
+  })
+}
+
+test "a place that was left, or a wait that has lapsed, doesn't bar another watch point"
+    with scenarios {
+  play(() => {
+    SmallClub { alder, ann, .. } = small_club()
+    add_gate(alder)
+    has_place = each(true, false)
+    book(ann, alder.shift(1, 12), if has_place { :recorder } else { :learner })
+    wait_until(1, 13h)
+    if has_place { leave(ann, alder.shift(1, 12)) }
+    expect refusal(ann, alder.shift(1, 12, point: 1)) == "accepted"
+  })
+}
+
+test "a shift elsewhere clashes with stepping in only until it has ended" with scenarios {
+  play(() => {
+    SmallClub { alder, birch, cy, .. } = small_club()
+    book(cy, birch.shift(2, 12))
+    wait_until(2, 15h + 14m)
+    expect refusal(cy, alder.shift(2, 15)).starts_with("This overlaps your 12:00–15:15 shift")
+    wait_until(2, 15h + 15m)
+    expect refusal(cy, alder.shift(2, 15)) == "accepted"
+  })
+}
