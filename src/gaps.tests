@@ -1,6 +1,7 @@
 // Stepping in. The tests of Watchers wanted, appeals and late gaps use the same small club.
 import tasks
-import server/scenarios { TestClient, kill, start }
+import test_tabs { css }
+import server/scenarios { TestClient, kill, start, wait }
 import ../share/nest { Caps, Details, WatchPoint }
 import ./account { signed_in }
 import ./briefings
@@ -11,6 +12,7 @@ import ./notes { leave_note }
 import ./notices
 import ./people
 import ./revisions { revise }
+import ./season
 import ./shifts { Club, book, leave, member, refusal, wait_until }
 
 pub const hide_for_two = WatchPoint {
@@ -117,6 +119,12 @@ test "someone whose wait has lapsed steps in once the full handover is over" wit
     expect alder.names(three) == "(cy)"
     expect refusal(cy, three) == "accepted" and alder.names(three) == "cy"
     expect cy.send(Server.notices.mine()).is_empty()
+
+    // He missed both the handover and the first hour.
+    expect cy.send(Server.shifts.sheet(three)).at_start == 2
+    expect cy.send(Server.shifts.sheet(alder.shift(1, 12))).at_end == 2
+    first = alder.coordinator.send(Server.season.overview()).gaps[0]
+    expect (first.start, first.hours) == (slots.start(three.slot), 1)
   })
 }
 
@@ -192,5 +200,81 @@ test "a shift elsewhere clashes with stepping in only until it has ended" with s
     expect refusal(cy, alder.shift(2, 15)).starts_with("This overlaps your 12:00–15:15 shift")
     wait_until(2, 15h + 15m)
     expect refusal(cy, alder.shift(2, 15)) == "accepted"
+  })
+}
+
+// ## Through the page
+
+const monday_noon = "Mon 1 Mar, 12:00–15:15"
+
+test "someone steps in from the roster, which shows from when, also after a restart"
+    with scenarios, test_tabs {
+  play(() => {
+    SmallClub { alder, ann, bo, .. } = small_club()
+    noon = alder.shift(1, 12)
+    book(ann, noon)
+    wait_until(1, 13h + 30m)
+    leave(ann, noon)
+    wait_until(1, 13h + 40m)
+    tab = bo.open_tab("/roster?nest={alder.nest_id}")
+    tab.click(monday_noon)
+    expect tab.is_visible("Step in") and not tab.is_visible("Join waiting list as learner")
+    tab.click("Take shift as recorder")
+    expect tab.is_visible("You're confirmed as recorder on {monday_noon}.")
+
+    kill()
+    start([])
+    tab.reload()
+    expect tab.texts(css(".name, .from, .left-at")) == ["bo", "from 13:40", "ann", "left at 13:30"]
+    tab.click(monday_noon)
+    expect tab.texts(css("dialog li p"))
+      == ["bo, recorder, from 13:40", "ann, recorder, left at 13:30"]
+
+    wait_until(1, 14h + 10m)
+    leave(bo, noon)
+    wait(5s)
+    expect tab.texts(css("dialog li p"))[1] == "bo, recorder, from 13:40, left at 14:10"
+  })
+}
+
+test "the season screen has just the hours that were missed before someone stepped in"
+    with scenarios, test_tabs {
+  set_time_limit(3m)
+  play(() => {
+    SmallClub { alder, ann, bo, .. } = small_club()
+    noon = alder.shift(1, 12)
+    book(ann, noon)
+    wait_until(1, 13h + 30m)
+    leave(ann, noon)
+    (time, hours) = each((13h + 40m, 1), (14h, 1), (14h + 1m, 2))
+    wait_until(1, time)
+    book(bo, noon)
+
+    tab = alder.coordinator.open_tab("/season")
+    expect tab.count(css(".period.cover-partly")) == 1
+    expect tab.texts(css("td[data-label]"))[..8].chunks(4).map(row => row.join(", ")) == [
+      "Mon 1 Mar at 13:00, Alder, Someone has since stepped in, {hours}",
+      "Mon 1 Mar at 15:00, Alder, Needs a watcher, 3",
+    ]
+  })
+}
+
+test "someone who moves to another watch point during a shift has a note for each"
+    with scenarios, test_tabs {
+  play(() => {
+    SmallClub { alder, ann, .. } = small_club()
+    add_gate(alder)
+    (at_hide, at_gate) = (alder.shift(1, 12), alder.shift(1, 12, point: 1))
+    book(ann, at_hide)
+    wait_until(1, 13h)
+    leave(ann, at_hide)
+    book(ann, at_gate)
+    leave_note(ann, at_hide, "Flooded")
+    leave_note(ann, at_gate, "Dry")
+
+    expect ann.open_tab("/").texts(css("form hgroup p"))
+      == ["{monday_noon} at Alder, Hide", "{monday_noon} at Alder, Gate"]
+    expect alder.coordinator.open_tab("/nests/{alder.nest_id}").texts(css(".note p"))
+      == ["Dry", "Flooded"]
   })
 }

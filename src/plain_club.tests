@@ -195,17 +195,17 @@ pub fn PlainClub.may_write_note(self, name: Str, shift: Shift) -> Bool {
 
 // ## What people should see
 
-pub fn PlainClub.sheet(self, shift: Shift) -> List<(Text, Duty, Bool)> {
+pub fn PlainClub.sheet(self, shift: Shift) -> List<(Text, Duty, Bool, Int?)> {
   lines = @lines.filter(it => it.shift == shift)
   in_order =
     lines.filter(it => it.is_confirmed).sorted_by(rank) + lines.filter(it => not it.is_confirmed)
-  in_order.map(it => (it.name, it.duty, it.is_confirmed))
+  in_order.map(it => (it.name, it.duty, it.is_confirmed, it.stepped_in_at))
 }
 
 pub fn PlainClub.leavers(self, shift: Shift) -> List<Text> {
   @departures
     .filter(it => it.0.shift == shift)
-    .map(((line, at)) => "{line.name} {line.duty.name} {at}")
+    .map(((line, at)) => "{line.name} {line.duty.name} {line.stepped_in_at else 0} {at}")
     .sorted()
 }
 

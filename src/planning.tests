@@ -268,8 +268,11 @@ fn History.confirm(edit self, nest_id: Str, revision: Revision) {
 fn History.compare(self) {
   for shift in @shifts {
     sheet = @coordinator().send(Server.shifts.sheet(shift))
-    expect sheet.entries.map(it => (it.name, it.duty, it.is_confirmed)) == @model.sheet(shift)
-    expect sheet.leavers.map(it => "{it.name} {it.duty.name} {it.at}").sorted()
+    expect sheet.entries.map(it => (it.name, it.duty, it.is_confirmed, it.stepped_in_at))
+      == @model.sheet(shift)
+    expect sheet.leavers
+        .map(it => "{it.name} {it.duty.name} {it.stepped_in_at else 0} {it.at}")
+        .sorted()
       == @model.leavers(shift)
   }
 

@@ -6,6 +6,7 @@ import ../share/slots { Minute, Slot }
 import ./bookings
 import ./club_clock
 import ./coverage { Period }
+import ./gaps
 import ./nests { ShownNest }
 import ./roster
 import ./state { Nest, State }
@@ -15,7 +16,7 @@ pub data Unguarded { so_far: Int, next_week: Int, later: Int }
 
 pub data NestChart { nest: ShownNest, periods: List<Period>, unguarded: Unguarded }
 
-pub type Reason = under_way | needs_watcher | crowded_out | closed
+pub type Reason = under_way | stepped_in | needs_watcher | crowded_out | closed
 
 // A run of unguarded hours that have the same reason.
 pub data Gap { nest_id: Text, nest_name: Text, start: Minute, hours: Int, reason: Reason }
@@ -46,24 +47,25 @@ export query overview(_: Staff, db: State, now: Now) -> Season {
 }
 
 fn gaps_in(db: State, nest_id: Str, nest: Nest, periods: [Period], now: Minute) -> List<Gap> {
-  var gaps = List<Gap>()
+  var runs = List<Gap>()
   for Period { slot, unguarded_hours, .. } in periods {
     if unguarded_hours.is_empty() { continue }
     reason = reason_for(db, nest_id, nest, slot, now)
     for hour in unguarded_hours {
       start = hour * 60
-      if gaps.last() is some(gap) and gap.start + gap.hours * 60 == start and gap.reason == reason {
-        gaps[gaps.size - 1].hours += 1
+      if runs.last() is some(gap) and gap.start + gap.hours * 60 == start and gap.reason == reason {
+        runs[runs.size - 1].hours += 1
       } else {
-        gaps.push(Gap { nest_id, nest_name: nest.details.name, start, hours: 1, reason })
+        runs.push(Gap { nest_id, nest_name: nest.details.name, start, hours: 1, reason })
       }
     }
   }
 
-  gaps
+  runs
 }
 
 fn reason_for(db: State, nest_id: Str, nest: Nest, slot: Slot, now: Minute) -> Reason {
+  if gaps.is_covered(db, nest_id, slot) { return :stepped_in }
   statuses = List.filled_by(
     nest.points.size,
     point => roster.status(db, nest, Shift { nest_id, point, slot }, now),

@@ -11,21 +11,29 @@ import ./club_clock
 import ./gaps
 import ./offers { Offer }
 import ./planning
-import ./rota
+import ./rota { Place }
 import ./state { State }
 
 // A name on the roster. A withdrawal passes this back, so that someone who means to leave a waiting
 // list doesn't give up a place that they've just been given.
-pub data Entry { shift: Shift, key member_id: Text, name: Text, duty: Duty, is_confirmed: Bool }
+pub data Entry {
+  shift: Shift,
+  key member_id: Text,
+  name: Text,
+  duty: Duty,
+  is_confirmed: Bool,
+  stepped_in_at: Minute?,
+}
 
 pub fn entry(db: State, booking: Booking) -> Entry {
-  Booking { shift, member_id, duty, .. } = booking
+  Booking { shift, member_id, duty, stepped_in_at, .. } = booking
   Entry {
     shift,
     member_id,
     name: account.name_of(db, member_id),
     duty,
     is_confirmed: booking.is_confirmed(),
+    stepped_in_at,
   }
 }
 
@@ -34,14 +42,20 @@ pub fn entries(db: State, shift: Shift) -> List<Entry> {
 }
 
 // Someone who left a shift after it had begun.
-pub data Leaver { key member_id: Text, name: Text, duty: Duty, at: Minute }
+pub data Leaver { key member_id: Text, name: Text, duty: Duty, stepped_in_at: Minute?, at: Minute }
 
 // They're in the order in which they left.
 pub fn leavers(db: State, shift: Shift) -> List<Leaver> {
   var found = List<Leaver>()
-  for Booking { member_id, duty, standing, .. } in bookings.record_of(db, shift) {
+  for Booking { member_id, duty, standing, stepped_in_at, .. } in bookings.record_of(db, shift) {
     if standing is :left(at) {
-      found.push(Leaver { member_id, name: account.name_of(db, member_id), duty, at })
+      found.push(Leaver {
+        member_id,
+        name: account.name_of(db, member_id),
+        duty,
+        stepped_in_at,
+        at,
+      })
     }
   }
 
@@ -61,6 +75,7 @@ pub data Sheet {
   entries: List<Entry>,
   leavers: List<Leaver>,
   options: Options,
+  has_begun: Bool,
   may_remove_others: Bool,
 }
 
@@ -88,13 +103,20 @@ export query sheet(user: User, db: State, now: Now, shift: Shift) -> Sheet {
   Sheet {
     place_name: db.place_name(shift),
     cap: if is_coming { nest.cap(shift.point) } else { none },
-    at_start: rota.at_handover(nearby, shift.slot),
-    at_end: rota.at_handover(nearby, shift.slot + 1),
+    at_start: at_handover(nearby, shift.slot),
+    at_end: at_handover(nearby, shift.slot + 1),
     entries: entries(db, shift),
     leavers: leavers(db, shift),
     options,
+    has_begun: slots.has_begun(shift.slot, minute),
     may_remove_others: is_coming and access.is_coordinator(user),
   }
+}
+
+// Someone who stepped in once the handover was over wasn't there for it.
+fn at_handover(nearby: [Place], slot: Int) -> Int {
+  is_over_at = slots.start(slot) + slots.handover_minutes
+  rota.at_handover(nearby.filter(it => (it.stepped_in_at else 0) < is_over_at), slot)
 }
 
 // Returns whether the place is confirmed. Without `may_wait`, or once the shift has begun, it's

@@ -65,7 +65,7 @@ pub view NoteLog(nest: ShownNest, log: [ShownNote]) {
     <h2>"Latest notes"</h2>
     if log.is_empty() { <p class="empty">"No watcher has left a note yet."</p> }
     <ul class="list">
-      for note in log key (note.shift.slot, note.author_id) {
+      for note in log key (note.shift.slot, note.shift.point, note.author_id) {
         <LoggedNote note={note} point_name={nest.points.get(note.shift.point)?.name else ""}/>
       }
     </ul>

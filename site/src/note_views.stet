@@ -17,7 +17,7 @@ pub view NoteForm(own: OwnNote) {
   <form
     class="card"
     edits={edit @draft}
-    key={own.shift.slot}
+    key="{own.shift.nest_id} {own.shift.slot} {own.shift.point}"
     on.submit={
       await Server.notes.write(own.shift, form)
       toasts.show("Your note is saved.", kind: :success)

@@ -92,6 +92,7 @@ view GapTable(gaps: [Gap]) {
 
 table explain(reason: Reason) -> Str {
   :under_way     => "Nobody is there now"
+  :stepped_in    => "Someone has since stepped in"
   :needs_watcher => "Needs a watcher"
   :crowded_out   => "No room at the handover"
   :closed        => "Every watch point is closed"

@@ -4,6 +4,7 @@ import widgets/dialog
 import widgets/toasts
 import ../../share/duty { Duty }
 import ../../share/shift { Shift }
+import ../../share/slots { Minute }
 import ../../share/wording
 import ../../src/shifts { Choice, Entry, Leaver, Sheet }
 import ./labels { DutyMark }
@@ -45,7 +46,7 @@ pub view ShiftDialog(shift: Shift, on.close) {
           entries={sheet.entries.filter(it => not it.is_confirmed)}
         />
         match sheet.options {
-          :choose(choices) => <Choices shift={shift} choices={choices} on.done={on.close()}/>
+          :choose(choices) => <Choices shift={shift} choices={choices} has_begun={sheet.has_begun} on.done={on.close()}/>
           :withdraw(own) => <div><WithdrawButton entry={own}/></div>
           :nothing(reason) => <p class="alert">{reason}</p>
         }
@@ -72,7 +73,7 @@ view Names(title: Str, sheet: Sheet, entries: [Entry]) {
           <li>
             if not entry.is_confirmed { <span class="muted">"{i + 1}."</span> }
             <DutyMark duty={entry.duty}/>
-            <p>{entry.name} <span class="muted">", {entry.duty.name}"</span></p>
+            <p>{entry.name} <span class="muted">", {entry.duty.name}{arrival(entry.stepped_in_at)}"</span></p>
             if sheet.may_remove_others and sheet.options != :withdraw(entry) {
               <RemoveButton entry={entry}/>
             }
@@ -93,7 +94,7 @@ view Leavers(leavers: [Leaver]) {
             <DutyMark duty={leaver.duty}/>
             <p>
               {leaver.name} <span class="muted">
-                ", {leaver.duty.name}, left at {wording.clock(leaver.at)}"
+                ", {leaver.duty.name}{arrival(leaver.stepped_in_at)}, left at {wording.clock(leaver.at)}"
               </span>
             </p>
           </li>
@@ -103,7 +104,11 @@ view Leavers(leavers: [Leaver]) {
   }
 }
 
-view Choices(shift: Shift, choices: [Choice], on.done) {
+fn arrival(stepped_in_at: Minute?) -> Text {
+  if stepped_in_at is some(at) { ", from {wording.clock(at)}" } else { "" }
+}
+
+view Choices(shift: Shift, choices: [Choice], has_begun: Bool, on.done) {
   fn ask(duty: Duty, may_wait: Bool) {
     if await Server.shifts.ask(shift, duty, may_wait) {
       toasts.show("You're confirmed as {duty.name} on {wording.shift(shift.slot)}.", kind: :success)
@@ -115,7 +120,12 @@ view Choices(shift: Shift, choices: [Choice], on.done) {
   }
 
   <div>
-    <h3>"Put your name down"</h3>
+    if has_begun {
+      <h3>"Step in"</h3>
+      <p class="muted">"This shift has begun, and nobody is at the nest. Your place would count from now."</p>
+    } else {
+      <h3>"Put your name down"</h3>
+    }
     <ul class="list">
       for choice in choices {
         duty = choice.duty

@@ -38,7 +38,7 @@
 .names { display: flex; flex: 1; flex-direction: column; gap: .2rem; min-width: 0 }
 .name { display: flex; align-items: center; gap: .35rem }
 .name span { overflow: hidden; text-overflow: ellipsis; white-space: nowrap }
-.left-at { margin: -.2rem 0 0 1.45rem }
+.from, .left-at { margin: -.2rem 0 0 1.45rem }
 .verdict { margin-top: auto }
 .names small { font-size: .75rem; color: var(--muted-foreground) }
 .names .room { color: var(--primary-text); font-weight: 600 }

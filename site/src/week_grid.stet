@@ -1,7 +1,7 @@
 // A week of shifts, with a column for each day. On a phone the days come one below another.
 import ../../share/duty { Duty }
 import ../../share/shift { Shift }
-import ../../share/slots
+import ../../share/slots { Minute }
 import ../../share/wording
 import ../../src/roster { Cell, Week }
 import ./labels { DutyMark }
@@ -43,9 +43,11 @@ view ShiftCell(cell: Cell, ...button) {
     <span class="names" id="slot-{cell.shift.slot}">
       for entry in cell.confirmed {
         <span class="name"><DutyMark duty={entry.duty}/><span>{entry.name}</span></span>
+        <SteppedIn at={entry.stepped_in_at}/>
       }
       for leaver in cell.leavers {
         <span class="name"><DutyMark duty={leaver.duty}/><span>{leaver.name}</span></span>
+        <SteppedIn at={leaver.stepped_in_at}/>
         <small class="left-at">"left at {wording.clock(leaver.at)}"</small>
       }
       <small class="verdict" class.room={cell.status is :open(_)}>{describe(cell)}</small>
@@ -56,6 +58,10 @@ view ShiftCell(cell: Cell, ...button) {
       }
     </span>
   </button>
+}
+
+view SteppedIn(at: Minute?) {
+  if at is some(minute) { <small class="from">"from {wording.clock(minute)}"</small> }
 }
 
 // Naming learners explains why people can be waiting for a shift that has places free.
