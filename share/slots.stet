@@ -4,6 +4,7 @@ import time { Date }
 
 pub const hours_per_slot = 3
 pub const slots_per_day = 8
+pub const slots_per_week = 7 * slots_per_day
 
 // Each shift stays on this long into the next.
 pub const handover_minutes = 15

@@ -18,8 +18,8 @@ pub fn check_coordinator(user: User) {
   if not is_coordinator(user) { fail calls.forbidden("Only the coordinator can do that.") }
 }
 
-pub fn may_serve_as(db: State, user: User, duty: Duty) -> Bool {
-  duty != :warden or db.wardens.has(user.id)
+pub fn may_serve_as(db: State, member_id: Str, duty: Duty) -> Bool {
+  duty != :warden or db.wardens.has(member_id)
 }
 
 // Every member may read every nest, since that leaves out where it is.

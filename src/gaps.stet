@@ -1,8 +1,11 @@
 // A gap is a nest's shift that needs a watcher. It's within the watch hours, its three hours aren't
 // over, and nobody holds a confirmed place on it at any watch point.
+import unicode
 import ../share/slots { Minute, Slot }
 import ./bookings
 import ./state { Nest, State }
+
+pub data Gap { nest_id: Text, nest: Nest, slot: Slot }
 
 pub fn is_gap(db: State, nest_id: Str, nest: Nest, slot: Slot, now: Minute) -> Bool {
   nest.details.is_watched(slot) and slot >= slots.current(now) and not is_covered(db, nest_id, slot)
@@ -10,4 +13,17 @@ pub fn is_gap(db: State, nest_id: Str, nest: Nest, slot: Slot, now: Minute) -> B
 
 pub fn is_covered(db: State, nest_id: Str, slot: Int) -> Bool {
   bookings.between(db, nest_id, slot, slot).any(it => it.is_confirmed())
+}
+
+// These are the season screen's seven days. The soonest is first, and then they go by nest name.
+pub fn in_next_week(db: State, now: Minute) -> List<Gap> {
+  this_slot = slots.current(now)
+  var found = List<Gap>()
+  for (nest_id, nest) in db.nests.all().to_list() {
+    for slot in this_slot..this_slot + slots.slots_per_week {
+      if is_gap(db, nest_id, nest, slot, now) { found.push(Gap { nest_id, nest, slot }) }
+    }
+  }
+
+  found.sorted_by(gap => (gap.slot, unicode.lower(gap.nest.details.name)))
 }

@@ -1,6 +1,5 @@
 // What would come of a request for a shift. The page is told this beforehand, and the request
 // itself asks again, so the page only offers what the server would accept.
-import server/backend { User }
 import ../share/duty { Duty }
 import ../share/shift { Shift }
 import ../share/slots { Minute }
@@ -13,9 +12,9 @@ import ./state { Nest, State }
 
 pub type Offer = place | waiting_list(reason: Text) | refused(reason: Text)
 
-pub fn offer(db: State, user: User, nest: Nest, shift: Shift, duty: Duty, now: Minute) -> Offer {
-  if refusal(db, user, nest, shift, now) is some(reason) { return :refused(reason) }
-  if not access.may_serve_as(db, user, duty) {
+pub fn offer(db: State, member_id: Str, nest: Nest, shift: Shift, duty: Duty, now: Minute) -> Offer {
+  if refusal(db, member_id, nest, shift, now) is some(reason) { return :refused(reason) }
+  if not access.may_serve_as(db, member_id, duty) {
     return :refused("The coordinator hasn't approved you as a warden.")
   }
 
@@ -25,7 +24,7 @@ pub fn offer(db: State, user: User, nest: Nest, shift: Shift, duty: Duty, now: M
   }
 
   nearby = bookings.confirmed_around(db, shift).filter(it => not slots.has_ended(it.slot, now))
-  wanted = Place { member_id: user.id, slot: shift.slot, duty, ticket: "" }
+  wanted = Place { member_id, slot: shift.slot, duty, ticket: "" }
   match rota.obstacle(nearby, nest.cap(shift.point), wanted) {
     some(obstacle) if has_begun => :refused(explain(obstacle))
     some(obstacle) => :waiting_list(explain(obstacle))
@@ -34,7 +33,7 @@ pub fn offer(db: State, user: User, nest: Nest, shift: Shift, duty: Duty, now: M
 }
 
 // Says why the member can't put their name down for any duty, or gives none if they can.
-pub fn refusal(db: State, user: User, nest: Nest, shift: Shift, now: Minute) -> Text? {
+pub fn refusal(db: State, member_id: Str, nest: Nest, shift: Shift, now: Minute) -> Text? {
   if slots.has_ended(shift.slot, now) { return "This shift has ended." }
   if slots.has_begun(shift.slot, now) and not gaps.is_gap(db, shift.nest_id, nest, shift.slot, now) {
     return if gaps.is_covered(db, shift.nest_id, shift.slot) {
@@ -49,12 +48,12 @@ pub fn refusal(db: State, user: User, nest: Nest, shift: Shift, now: Minute) -> 
     return "This watch point is closed at the nest's present stage."
   }
 
-  if db.bookings.get(bookings.key_of(shift, user.id)) is some(own) {
+  if db.bookings.get(bookings.key_of(shift, member_id)) is some(own) {
     if own.has_left() { return "You've left this shift, so you can't return to it at this watch point." }
     if not own.has_lapsed(now) { return "Your name is already down for this shift." }
   }
 
-  others = bookings.of_member_around(db, user.id, shift.slot)
+  others = bookings.of_member_around(db, member_id, shift.slot)
     .filter(it => not it.has_lapsed(now) and not slots.has_ended(it.shift.slot, now))
   clash = (try others.first_where(it => it.shift.clashes_with(shift))).shift
   "This overlaps your {wording.hours(clash.slot)} shift at {db.place_name(clash)}."

@@ -209,6 +209,21 @@ pub fn PlainClub.leavers(self, shift: Shift) -> List<Text> {
     .sorted()
 }
 
+// The gaps of the next seven days that someone could take, as a shift for each open watch point.
+pub fn PlainClub.wanted(self, name: Str) -> List<Shift> {
+  var found = List<Shift>()
+  for slot in @now / 180..@now / 180 + 7 * 8 {
+    for nest_id in @nests.keys().sorted() {
+      for point in 0..@nests[nest_id].caps.size {
+        shift = Shift { nest_id, point, slot }
+        if @is_gap(shift) and @answer(name, shift, :recorder, false) == true { found.push(shift) }
+      }
+    }
+  }
+
+  found
+}
+
 pub fn PlainClub.unguarded_hours(self, nest_id: Str) -> Int {
   nest = @nests[nest_id]
   watches = @watches().filter(it => it.0.shift.nest_id == nest_id)

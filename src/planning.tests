@@ -1,7 +1,7 @@
 // Plays random histories against the real server, and compares it with a plain model after each
 // step: who is confirmed, who waits in what order, who is told what, who can read directions and
-// notes, and how many hours are unguarded. `State.rules` turns any broken rule into a 500, which
-// fails a history too.
+// notes, which gaps each member is offered, and how many hours are unguarded. `State.rules` turns
+// any broken rule into a 500, which fails a history too.
 import calls { Edit, Seen }
 import server/scenarios { TestClient, wait }
 import ../share/duty { Duty }
@@ -17,6 +17,7 @@ import ./plain_club { PlainClub, PlainNest }
 import ./revisions { Revision, revise }
 import ./season
 import ./shifts { Club, new_club }
+import ./wanted
 
 const names: List<Text> = ["ann", "bo", "cy", "di", "ed"]
 
@@ -297,6 +298,7 @@ fn History.compare(self) {
     } else {
       compare_briefings(member.client, names[who], @model)
       compare_notices(member.client, names[who], @model)
+      compare_wanted(member.client, names[who], @model)
     }
   }
 }
@@ -325,6 +327,16 @@ fn compare_notices(client: TestClient, name: Str, model: PlainClub) {
     .filter(it => it.0 == name)
     .map(((_, shift, news)) => "{shift.nest_id}, {shift.point} {shift.slot} {news.name}")
   expect shown.sorted() == owed.sorted()
+}
+
+fn compare_wanted(client: TestClient, name: Str, model: PlainClub) {
+  shown = client.send(Server.wanted.list()).flat_map(gap => gap.points.map(it => Shift {
+    nest_id: gap.nest_id,
+    point: it.point,
+    slot: gap.slot,
+  }))
+
+  expect shown == model.wanted(name)
 }
 
 // The `requests` fill the roster first, so that the steps have something to disturb.

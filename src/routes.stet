@@ -18,6 +18,7 @@ import ./sample
 import ./season
 import ./shifts
 import ./state { database }
+import ./wanted
 
 // To keep one user from filling the server, add `calls_per_tenant` (`stet doc OVERLOAD`).
 pub fn config() -> http.Config {
@@ -42,6 +43,7 @@ pub fn add(edit router: backend.Router) {
   sample.add_routes(edit router)
   season.add_routes(edit router)
   shifts.add_routes(edit router)
+  wanted.add_routes(edit router)
   backend.add_sign_out(edit router, database)
   router.background(() => account_mail.send_codes(database))
   router.background(() => account_mail.send_links(database))

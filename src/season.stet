@@ -2,7 +2,7 @@
 import time { Date }
 import server/backend { Now, Staff }
 import ../share/shift { Shift }
-import ../share/slots { Minute, Slot }
+import ../share/slots { Minute, Slot, slots_per_week }
 import ./bookings
 import ./club_clock
 import ./coverage { Period }
@@ -22,8 +22,6 @@ pub type Reason = under_way | stepped_in | needs_watcher | crowded_out | closed
 pub data Gap { nest_id: Text, nest_name: Text, start: Minute, hours: Int, reason: Reason }
 
 pub data Season { today: Date, charts: List<NestChart>, gaps: List<Gap> }
-
-const slots_per_week = 7 * slots.slots_per_day
 
 export query overview(_: Staff, db: State, now: Now) -> Season {
   minute = club_clock.at(now)

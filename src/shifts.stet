@@ -90,12 +90,12 @@ export query sheet(user: User, db: State, now: Now, shift: Shift) -> Sheet {
       and not own.has_left()
       and not (is_gap and own.has_lapsed(minute)) {
     :withdraw(entry(db, own))
-  } else if offers.refusal(db, user, nest, shift, minute) is some(reason) {
+  } else if offers.refusal(db, user.id, nest, shift, minute) is some(reason) {
     :nothing(reason)
   } else {
     :choose(Duty.all.map(duty => Choice {
       duty,
-      offer: offers.offer(db, user, nest, shift, duty, minute),
+      offer: offers.offer(db, user.id, nest, shift, duty, minute),
     }))
   }
 
@@ -130,7 +130,7 @@ export mutation ask(
   may_wait: Bool,
 ) -> Bool {
   (nest, now) = (access.nest_of(db, shift), club_clock.at(tx.now))
-  match offers.offer(db, user, nest, shift, duty, now) {
+  match offers.offer(db, user.id, nest, shift, duty, now) {
     :refused(reason) => fail calls.invalid(reason)
     :waiting_list(reason) if not may_wait =>
       fail calls.invalid("{reason} You can join the waiting list instead.")

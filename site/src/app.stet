@@ -12,6 +12,7 @@ import ./reset_screens
 import ./roster_screen
 import ./season_screen
 import ./sign_in { SignInForm }
+import ./wanted_screen
 
 // The page's settings, which an ordinary app leaves as they are.
 const config = site.Config {}

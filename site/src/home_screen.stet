@@ -24,7 +24,10 @@ view HomeScreen() at "/" in Shell {
   <title>"My shifts"</title>
   <header>
     <h1>"My shifts"</h1>
-    <a class="button primary" href="/roster">"Find a shift"</a>
+    <div class="row">
+      <a class="button" href="/wanted">"Watchers wanted"</a>
+      <a class="button primary" href="/roster">"Find a shift"</a>
+    </div>
   </header>
   <NewChanges unread={@changes.filter(it => not it.is_read)}/>
   if not @to_write.is_empty() {

@@ -122,7 +122,7 @@ view Choices(shift: Shift, choices: [Choice], has_begun: Bool, on.done) {
   <div>
     if has_begun {
       <h3>"Step in"</h3>
-      <p class="muted">"This shift has begun, and nobody is at the nest. Your place would count from now."</p>
+      <p class="muted">"This shift has begun, and nobody is on it. Your place would count from now."</p>
     } else {
       <h3>"Put your name down"</h3>
     }

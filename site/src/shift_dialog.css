@@ -1,0 +1,2 @@
+/* A reason has to be read in full, even on a phone. */
+.list small { white-space: normal }
