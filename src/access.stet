@@ -2,6 +2,7 @@
 // test the user themselves. The coordinator's own exports take `Staff`, which refuses anyone else.
 import calls
 import server/backend { User }
+import server/members { Member }
 import server/private_rows
 import ../share/duty { Duty }
 import ../share/shift { Shift }
@@ -52,6 +53,14 @@ pub fn booking_to_remove(db: State, user: User, shift: Shift, member_id: Str) ->
 // The user's notices with their ids, oldest first.
 pub fn own_notices(db: State, user: User) -> List<(Text, Notice)> {
   db.notices.all().under(user.id).map(row => (row.key().1, row.value()))
+}
+
+// ## Mail about gaps
+
+pub fn can_sign_in(member: Member) -> Bool { not member.disabled and not member.invited }
+
+pub fn hears_of_late_gaps(member: Member) -> Bool {
+  can_sign_in(member) and roles.with_rank(member.role) is :coordinator
 }
 
 // ## Directions

@@ -1,18 +1,16 @@
 // Mails each member the changes to their places, since someone who has been stood down may not look
 // at the roster before setting out. A mail is made only from notices, so it never has directions.
-import error
 import json { Json }
 import printf
-import smtp
 import server/backend { Tx }
 import server/jobs
-import server/mail
 import ../share/news { headline }
 import ../share/slots
 import ../share/wording
 import ./account_mail
 import ./club_clock
 import ./mail_settings { Mailer }
+import ./member_mail
 import ./state { database, Notice }
 
 data Letter { member_id: Text, text: Text }
@@ -56,16 +54,6 @@ fn send(mailer: Mailer, site_url: Href, job: jobs.Job<Letter>) {
   // Only the sample's members have shifts without having accepted an invitation.
   if member.invited { return }
 
-  address =
-    smtp.Address.parse_international(member.name) else fail jobs.give_up(error.other("bad address"))
-  message = smtp.Mail {
-    sender: smtp.Mailbox { name: "Nest Watch Roster", address: mailer.sender },
-    to: [smtp.Mailbox { name: "", address }],
-    subject: "A change to your nest watch shifts",
-    text: "{job.value.text}\n\nYour shifts as they stand now: {site_url}\n",
-  }
-
-  with mail.Transport = mailer.relay {
-    jobs.require_sent(mail.try_send(job.idempotency_key, message))
-  }
+  text: Text = "{job.value.text}\n\nYour shifts as they stand now: {site_url}\n"
+  member_mail.send(mailer, job.idempotency_key, member, "A change to your nest watch shifts", text)
 }

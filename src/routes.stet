@@ -6,6 +6,7 @@ import ./account_mail
 import ./briefings
 import ./change_mail
 import ./directions
+import ./gap_mail
 import ./my_shifts
 import ./nests
 import ./notes
@@ -48,6 +49,7 @@ pub fn add(edit router: backend.Router) {
   router.background(() => account_mail.send_codes(database))
   router.background(() => account_mail.send_links(database))
   router.background(() => change_mail.send_all())
+  router.background(() => gap_mail.send_all())
 }
 
 // Says who sent each request.

@@ -8,7 +8,8 @@ import ./access
 import ./account
 import ./bookings { Booking }
 import ./club_clock
-import ./gaps
+import ./gap_mail
+import ./gaps { Gap }
 import ./offers { Offer }
 import ./planning
 import ./rota { Place }
@@ -182,4 +183,22 @@ export mutation withdraw(user: User, edit db: State, edit tx: Tx, seen: Seen<Ent
     cause,
     coming => coming.retain(it => it != booking),
   )
+
+  if booking.member_id == user.id and booking.is_confirmed() { report_gap(db, edit tx, booking) }
+}
+
+// Follows up someone's own withdrawal from a confirmed place, if it has opened a gap.
+fn report_gap(db: State, edit tx: Tx, given_up: Booking) {
+  Shift { nest_id, slot, .. } = given_up.shift
+  (nest, now) = (access.nest(db, nest_id), club_clock.at(tx.now))
+  if not gaps.is_gap(db, nest_id, nest, slot, now) { return }
+
+  is_late = slots.eve_of(slot) <= slots.today(now)
+  if not is_late { return }
+  (gap, name) = (Gap { nest_id, nest, slot }, account.name_of(db, given_up.member_id))
+  for member in tx.members.list().items {
+    if member.id != given_up.member_id and access.hears_of_late_gaps(member) {
+      gap_mail.queue_late_gap(edit tx, member.id, gap, name)
+    }
+  }
 }

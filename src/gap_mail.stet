@@ -1,0 +1,60 @@
+// The mail about gaps. It's made only from names and times, so it never has directions.
+import json { Json }
+import printf
+import server/backend { Tx }
+import server/jobs
+import ../share/wording
+import ./access
+import ./account_mail
+import ./club_clock
+import ./gaps { Gap }
+import ./mail_settings { Mailer }
+import ./member_mail
+import ./state { database }
+
+type Kind = late_gap
+
+Kind is Json
+
+data Letter { member_id: Text, kind: Kind, text: Text }
+
+Letter is Json { is_saved = true }
+
+data Mails {}
+
+Mails is jobs.Queue {
+  name = "gap_mails"
+  Value = Letter
+}
+
+pub fn queue_late_gap(edit tx: Tx, coordinator_id: Str, gap: Gap, who_withdrew: Str) {
+  when = wording.minute(club_clock.at(tx.now))
+  lines: List<Text> = [
+    "{who_withdrew} withdrew on {when}, which leaves nobody on this shift:",
+    line(gap),
+  ]
+  text = lines.map(printf.replace_control_chars).join("\n\n")
+  Mails {}.add(edit tx, coordinator_id, Letter { member_id: coordinator_id, kind: :late_gap, text })
+}
+
+fn line(gap: Gap) -> Text { "{wording.shift(gap.slot)} at {gap.nest.details.name}" }
+
+// Sends them until the server stops. account_mail.stet logs what's wrong with the settings.
+pub fn send_all() {
+  (mailer, site_url) = account_mail.read_settings() catch _ { return }
+  Mails {}.run_calls(database, :one_peer, job => send(mailer, site_url, job))
+}
+
+// A mail may have waited for the relay, so this asks again whether its reader should have it.
+fn send(mailer: Mailer, site_url: Href, job: jobs.Job<Letter>) {
+  Letter { member_id, kind, text } = job.value
+  member = database.members().get(member_id) else return
+  match kind {
+    :late_gap => {
+      if not access.hears_of_late_gaps(member) { return }
+      season: Href = "{site_url}/season"
+      body: Text = "{text}\n\nThe gaps as they stand now: {season}\n"
+      member_mail.send(mailer, job.idempotency_key, member, "A nest has lost its watcher", body)
+    }
+  }
+}
