@@ -225,6 +225,7 @@ fn set_up_users(name: Str) -> Customer {
     staff: [copy admin],  // They may see every user's data.
     staff_only: [
       "/_calls/people/* /_calls/sample/* /_calls/directions/* /_calls/revisions/* /_calls/season/*",
+      "/_calls/appeals/*",
       "/_calls/notes/* except /_calls/notes/write /_calls/notes/to_write",
       "/_calls/nests/* except /_calls/nests/list /_calls/nests/one",
     ],

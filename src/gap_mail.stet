@@ -12,7 +12,7 @@ import ./mail_settings { Mailer }
 import ./member_mail
 import ./state { database }
 
-type Kind = late_gap
+type Kind = appeal | late_gap
 
 Kind is Json
 
@@ -27,17 +27,25 @@ Mails is jobs.Queue {
   Value = Letter
 }
 
+// `lines` has one for each gap. All appeals have one owner, so they hold up no news of a late gap.
+pub fn queue_appeal(edit tx: Tx, member_id: Str, lines: [Text]) {
+  when = wording.minute(club_clock.at(tx.now))
+  heading: Text =
+    "Can you help? On {when} nobody was confirmed for these, and there was room for you:"
+  text: Text = "{heading}\n\n{lines.join("\n")}"
+  Mails {}.add(edit tx, "appeals", Letter { member_id, kind: :appeal, text })
+}
+
 pub fn queue_late_gap(edit tx: Tx, coordinator_id: Str, gap: Gap, who_withdrew: Str) {
   when = wording.minute(club_clock.at(tx.now))
-  lines: List<Text> = [
-    "{who_withdrew} withdrew on {when}, which leaves nobody on this shift:",
-    line(gap),
-  ]
-  text = lines.map(printf.replace_control_chars).join("\n\n")
+  name = printf.replace_control_chars(who_withdrew)
+  text: Text = "{name} withdrew on {when}, which leaves nobody on this shift:\n\n{line(gap)}"
   Mails {}.add(edit tx, coordinator_id, Letter { member_id: coordinator_id, kind: :late_gap, text })
 }
 
-fn line(gap: Gap) -> Text { "{wording.shift(gap.slot)} at {gap.nest.details.name}" }
+pub fn line(gap: Gap) -> Text {
+  "{wording.shift(gap.slot)} at {printf.replace_control_chars(gap.nest.details.name)}"
+}
 
 // Sends them until the server stops. account_mail.stet logs what's wrong with the settings.
 pub fn send_all() {
@@ -50,6 +58,12 @@ fn send(mailer: Mailer, site_url: Href, job: jobs.Job<Letter>) {
   Letter { member_id, kind, text } = job.value
   member = database.members().get(member_id) else return
   match kind {
+    :appeal => {
+      if not access.gets_appeals(member) { return }
+      wanted: Href = "{site_url}/wanted"
+      body: Text = "{text}\n\nTo take one, open your list as it stands now: {wanted}\n"
+      member_mail.send(mailer, job.idempotency_key, member, "Watchers wanted", body)
+    }
     :late_gap => {
       if not access.hears_of_late_gaps(member) { return }
       season: Href = "{site_url}/season"

@@ -27,3 +27,10 @@ pub fn in_next_week(db: State, now: Minute) -> List<Gap> {
 
   found.sorted_by(gap => (gap.slot, unicode.lower(gap.nest.details.name)))
 }
+
+// If a gap that has been filled opens again, it's a new one, which anyone may be asked about.
+pub fn forget_filled(edit db: State, nest_id: Str, now: Minute) {
+  for key in db.gap_records.all().under(nest_id).from((nest_id, slots.first_coming(now))).keys() {
+    if is_covered(db, nest_id, key.1) { db.gap_records.remove(key) }
+  }
+}

@@ -56,6 +56,7 @@ export mutation remove(_: Staff, edit db: State, now: Now, seen: Seen<ShownNest>
 
   _ = db.notes.remove_range(:under(id))
   _ = db.dropouts.remove_range(:under(id))
+  _ = db.gap_records.remove_range(:under(id))
   db.directions.remove(id)
   db.nests.remove(id)
 }

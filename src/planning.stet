@@ -10,6 +10,7 @@ import ./access
 import ./bookings { Booking, Bookings, Standing }
 import ./club_clock
 import ./coverage
+import ./gaps
 import ./notices
 import ./rota { Place, Rota }
 import ./safety
@@ -191,6 +192,7 @@ pub fn replan(
   change(edit wanted)
 
   made = carry_out(edit db.bookings, nest_id, nest, current, wanted, now)
+  gaps.forget_filled(edit db, nest_id, now)
   tell_members(edit db, edit tx, made, cause)
   for Move { booking, news } in made {
     if news is not :made_recorder and access.opens_directions(booking, now) {

@@ -89,8 +89,8 @@ fn fills_gap(before: State, after: State, booking: Booking, now: Minute) -> Bool
   Shift { nest_id, slot, .. } = booking.shift
   slot == slots.current(now)
     and after.nests.get(nest_id)?.details.is_watched(slot) == true
-    and not bookings.between(before, nest_id, slot, slot).any(it => it.is_confirmed())
-    and bookings.between(after, nest_id, slot, slot).filter(it => it.is_confirmed()) == [booking]
+    and confirmed_at(before, nest_id, slot).is_empty()
+    and confirmed_at(after, nest_id, slot) == [booking]
 }
 
 // A nest that the coordinator adds may bring bookings and notes with it, as a sample does.
@@ -110,6 +110,27 @@ pub fn guard_dropouts(before: State, after: State, edit tx: Tx, now: Minute) {
   })
 
   tx.guard_rule("everyone who has had directions is on the coordinator's lists", is_recorded)
+}
+
+// An appeal goes by these records, so one that was lost would have people asked twice.
+pub fn guard_gap_records(before: State, after: State, edit tx: Tx) {
+  are_kept = after.gap_records.all_changes(before.gap_records, (key, old_row, new_row) => {
+    (nest_id, slot) = key
+    is_gone = not after.nests.has(nest_id) or not confirmed_at(after, nest_id, slot).is_empty()
+    record = new_row else return is_gone
+    was = old_row else return not is_gone
+    record.opened_by == was.opened_by and was.asked.all(id => record.asked.has(id))
+  })
+
+  are_ended = after.bookings.all_changes(before.bookings, ((nest_id, slot, _, _), _, new_row) => {
+    new_row?.is_confirmed() != true or not after.gap_records.has((nest_id, slot))
+  })
+
+  tx.guard_rule("a gap's record lasts just until it's filled", are_kept and are_ended)
+}
+
+fn confirmed_at(db: State, nest_id: Str, slot: Int) -> List<Booking> {
+  bookings.between(db, nest_id, slot, slot).filter(it => it.is_confirmed())
 }
 
 pub fn guard_notes(before: State, after: State, edit tx: Tx, now: Minute) {

@@ -3,6 +3,7 @@ import server/backend
 import server/http
 import ./account
 import ./account_mail
+import ./appeals
 import ./briefings
 import ./change_mail
 import ./directions
@@ -31,6 +32,7 @@ pub fn config() -> http.Config {
 // A file's add_routes serves its queries and mutations.
 pub fn add(edit router: backend.Router) {
   account.add_routes(edit router)
+  appeals.add_routes(edit router)
   briefings.add_routes(edit router)
   directions.add_routes(edit router)
   my_shifts.add_routes(edit router)

@@ -13,7 +13,7 @@ import ./gaps { Gap }
 import ./offers { Offer }
 import ./planning
 import ./rota { Place }
-import ./state { State }
+import ./state { GapRecord, State }
 
 // A name on the roster. A withdrawal passes this back, so that someone who means to leave a waiting
 // list doesn't give up a place that they've just been given.
@@ -184,14 +184,15 @@ export mutation withdraw(user: User, edit db: State, edit tx: Tx, seen: Seen<Ent
     coming => coming.retain(it => it != booking),
   )
 
-  if booking.member_id == user.id and booking.is_confirmed() { report_gap(db, edit tx, booking) }
+  if booking.member_id == user.id and booking.is_confirmed() { report_gap(edit db, edit tx, booking) }
 }
 
 // Follows up someone's own withdrawal from a confirmed place, if it has opened a gap.
-fn report_gap(db: State, edit tx: Tx, given_up: Booking) {
+fn report_gap(edit db: State, edit tx: Tx, given_up: Booking) {
   Shift { nest_id, slot, .. } = given_up.shift
   (nest, now) = (access.nest(db, nest_id), club_clock.at(tx.now))
   if not gaps.is_gap(db, nest_id, nest, slot, now) { return }
+  db.gap_records.put((nest_id, slot), GapRecord { opened_by: given_up.member_id })
 
   is_late = slots.eve_of(slot) <= slots.today(now)
   if not is_late { return }

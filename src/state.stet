@@ -59,6 +59,9 @@ pub data Notice {
   is_read: Bool = false,
 }
 
+// Whom an appeal has to leave out for one gap, until that is filled.
+pub data GapRecord { opened_by: Text? = none, asked: Set<Text> = Set() }
+
 pub type State {
   // By member id. These are what other members see, and not email addresses.
   pub names: store.Table<Text, UserName> = store.Table(),
@@ -77,6 +80,8 @@ pub type State {
 
   // A note has the key of its author's booking. Only `access.note` can look inside one.
   pub notes: store.Table<bookings.Key, Private<Note>> = store.Table(),
+
+  pub gap_records: store.Table<(Text, Int), GapRecord> = store.Table(),  // by nest and slot
 }
 
 pub State is store.Tables
@@ -106,7 +111,18 @@ pub State is saved_state.Stored {
   // This runs after every change, whichever mutation or job made it. If a rule is broken, nothing
   // is saved. A rule with `proved require` is also proved never to be broken.
   fn rules(before: State, after: State, edit tx: saved_state.Tx) {
-    State { names, nests, wardens, bookings: _, notices, directions, dropouts, notes: _ } = after
+    State {
+      names,
+      nests,
+      wardens,
+      bookings: _,
+      notices,
+      directions,
+      dropouts,
+      notes: _,
+      gap_records: _,
+    } = after
+
     by_coordinator = tx.role >= Role.coordinator.rank
 
     only_own_name = names.all_changes(before.names, (member_id, _, _) => member_id == tx.user_id)
@@ -150,5 +166,6 @@ pub State is saved_state.Stored {
     roster_rules.guard_notes(before, after, edit tx, now)
     roster_rules.guard_notices(before, after, edit tx, now)
     roster_rules.guard_dropouts(before, after, edit tx, now)
+    roster_rules.guard_gap_records(before, after, edit tx)
   }
 }

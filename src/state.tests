@@ -357,6 +357,33 @@ test "stepping in costs nobody a place" {
   }).contains("costs nobody")
 }
 
+// ## Appeals
+
+test "a gap's record lasts just until it's filled" {
+  filling = booking("di", :recorder, hour: 15, point: 1)
+  key = (Text("alder"), filling.shift.slot)
+  record = GapRecord { opened_by: "ann", asked: Set.of([Text("bo")]) }
+  expect broken_by("cora", db => db.gap_records.put(key, record)).contains("gap's record")
+
+  var before = sample_state()
+  before.bookings.remove(booking("ed", :recorder, hour: 15, point: 1).key())
+  expect broken_by("cora", db => db.gap_records.put(key, record), before: before) == ""
+
+  before.gap_records.put(key, record)
+  for emptier in [GapRecord { ..record, opened_by: none }, GapRecord { ..record, asked: Set() }] {
+    expect broken_by("cora", db => db.gap_records.put(key, emptier), before: before)
+      .contains("gap's record")
+  }
+
+  expect broken_by("cora", db => db.gap_records.remove(key), before: before)
+    .contains("gap's record")
+  expect broken_by("di", db => force(edit db, filling), before: before).contains("gap's record")
+  expect broken_by("di", before: before, db => {
+    force(edit db, filling)
+    db.gap_records.remove(key)
+  }) == ""
+}
+
 // ## Directions and notes
 
 test "only the coordinator writes directions" {

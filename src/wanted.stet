@@ -37,6 +37,15 @@ export query list(user: User, db: State, now: Now) -> List<Wanted> {
   found
 }
 
+// Whether a gap of the next seven days is on this member's list.
+pub fn is_listed_for(db: State, member_id: Str, gap: Gap, now: Minute) -> Bool {
+  for point in 0..gap.nest.points.size {
+    if is_open_to(db, member_id, gap, point, now) { return true }
+  }
+
+  false
+}
+
 // Whether the member would be confirmed at once as a recorder at that watch point.
 fn is_open_to(db: State, member_id: Str, gap: Gap, point: Int, now: Minute) -> Bool {
   shift = Shift { nest_id: gap.nest_id, point, slot: gap.slot }

@@ -1,0 +1,87 @@
+// The coordinator asks members for cover, at one nest or, if `nest_id` is none, at all of them.
+import server/backend { After, Now, Staff, Tx }
+import server/members { Member }
+import ../share/slots { Minute }
+import ./access
+import ./account
+import ./account_mail
+import ./club_clock
+import ./gap_mail
+import ./gaps { Gap }
+import ./state { database, GapRecord, State }
+import ./wanted
+
+// Two members can have the same name, so only the address shows who someone is.
+pub data Recipient { key id: Text, name: Text, email: Text, gap_count: Int }
+
+export query preview(staff: Staff, now: Now, nest_id: Text?) -> List<Recipient> {
+  (db, minute) = (database.state(), club_clock.at(now))
+  others = audience(database.members().list().items, staff)
+  var counts = Map<Text, Int>()
+  for gap in gaps_at(db, nest_id, minute) {
+    for id in people_to_ask(db, gap, others, minute) { counts.get_or_insert(id, 0) += 1 }
+  }
+
+  others.filter_map(member => Recipient {
+    id: member.id,
+    name: account.name_of(db, member.id),
+    email: member.name,
+    gap_count: try counts.get(member.id),
+  })
+}
+
+// Returns how many people were mailed. Nobody is asked twice, so this is refused if the mail
+// couldn't go out.
+export mutation send(_: Staff, nest_id: Text?) -> After<Appeal, Int> {
+  account_mail.check_can_send()
+  After(Appeal { nest_id })
+}
+
+data Appeal { nest_id: Text? }
+
+Appeal is backend.Change {
+  fn save(self, staff: Staff, edit db: State, edit tx: Tx) -> Int {
+    now = club_clock.at(tx.now)
+    others = audience(tx.members.list().items, staff)
+    var letters = Map<Text, List<Text>>()
+    for gap in gaps_at(db, @nest_id, now) {
+      line = gap_mail.line(gap)
+      for id in ask_about(edit db, gap, others, now) {
+        letters.get_or_insert(id, []).push(copy line)
+      }
+    }
+
+    for id, lines in letters { gap_mail.queue_appeal(edit tx, id, lines) }
+    letters.size
+  }
+}
+
+fn audience(everyone: [Member], sender: Staff) -> List<Member> {
+  everyone.filter(member => member.id != sender.id and access.gets_appeals(member))
+}
+
+fn gaps_at(db: State, nest_id: Text?, now: Minute) -> List<Gap> {
+  if nest_id is some(id) { _ = access.nest(db, id) }
+  gaps.in_next_week(db, now).filter(gap => nest_id is none or nest_id == gap.nest_id)
+}
+
+// Gives the ids of those to ask about a gap, and records that they have been.
+fn ask_about(edit db: State, gap: Gap, others: [Member], now: Minute) -> List<Text> {
+  ids = people_to_ask(db, gap, others, now)
+  if ids.is_empty() { return ids }
+  var record = record_of(db, gap)
+  for id in ids { _ = record.asked.add(id) }
+  db.gap_records.put((gap.nest_id, gap.slot), record)
+  ids
+}
+
+fn people_to_ask(db: State, gap: Gap, others: [Member], now: Minute) -> List<Text> {
+  GapRecord { opened_by, asked } = record_of(db, gap)
+  others
+    .map(member => copy member.id)
+    .filter(id => opened_by != id and not asked.has(id) and wanted.is_listed_for(db, id, gap, now))
+}
+
+fn record_of(db: State, gap: Gap) -> GapRecord {
+  db.gap_records.get((gap.nest_id, gap.slot)) else GapRecord {}
+}

@@ -1,0 +1,134 @@
+import calls { Seen }
+import tasks
+import server/scenarios { checkpoint, kill, start, wait }
+import ./gap_mail { last_mail, mail_counts }
+import ./gaps { SmallClub, add_gate, small_club, watched }
+import ./main { play }
+import ./nests
+import ./people { invited }
+import ./revisions { revise }
+import ./shifts { Club, book, leave, wait_until }
+import ./wanted { partly_covered_club, wanted_of }
+
+const everyone: [Str; 7] = ["admin", "ann", "bo", "cy", "di", "ed", "wen"]
+
+// Di is disabled, and Ed is only invited.
+fn club_to_ask() -> SmallClub {
+  club = partly_covered_club()
+  coordinator = club.alder.coordinator
+  coordinator.send(Server.people.set_disabled(invited("di").1, true))
+  coordinator.send(Server.people.invite("ed", "ed@example.com", :member))
+  wait(1m)
+  club
+}
+
+// Who would be mailed, and about how many gaps, as in "ann 3".
+fn previewed(club: Club, nest_id: Text? = none) -> List<Text> {
+  shown = club.coordinator.send(Server.appeals.preview(nest_id))
+  shown.map(it => "{it.name} {it.gap_count}").sorted()
+}
+
+fn appeal(club: Club, nest_id: Text? = none) -> Int {
+  club.coordinator.send(Server.appeals.send(nest_id))
+}
+
+pub fn gaps_named(mail: [Text]) -> List<Text> { mail.filter(it => it.contains("–")) }
+
+test "an appeal mails each member once, even if it's sent twice at the same moment" with scenarios {
+  play(() => {
+    alder = club_to_ask().alder
+    expect previewed(alder) == ["ann 3", "bo 3", "wen 2"]
+    since = checkpoint()
+    simulate(only: [], () => {
+      expect tasks.map_index(2, _ => appeal(alder)).sorted() == [0, 3]
+    })
+
+    expect mail_counts(since, everyone) == [0, 1, 1, 0, 0, 0, 1]
+    expect last_mail(since, "ann") == [
+      "Can you help? On Mon 1 Mar at 09:01 nobody was confirmed for these, and there was room for you:",
+      "",
+      "Mon 1 Mar, 15:00–18:15 at Alder",
+      "Tue 2 Mar, 12:00–15:15 at Alder",
+      "Tue 2 Mar, 15:00–18:15 at Alder",
+      "",
+      "To take one, open your list as it stands now: https://app.example/wanted",
+    ]
+
+    kill()
+    start([])
+    expect previewed(alder).is_empty() and appeal(alder) == 0
+    expect mail_counts(since, everyone) == [0, 1, 1, 0, 0, 0, 1]
+  })
+}
+
+test "the next appeal has only what's new to each, apart from a gap that they opened"
+    with scenarios {
+  play(() => {
+    SmallClub { alder, birch, cy, .. } = club_to_ask()
+    _ = appeal(alder)
+    leave(cy, birch.shift(2, 12))
+    expect previewed(alder, birch.nest_id) == ["ann 1", "bo 1", "wen 1"]
+    wait(1m)
+
+    since = checkpoint()
+    expect appeal(alder) == 4 and mail_counts(since, everyone) == [0, 1, 1, 1, 0, 0, 1]
+    for name in ["ann", "wen"] {
+      expect gaps_named(last_mail(since, name)) == ["Tue 2 Mar, 12:00–15:15 at Birch"]
+    }
+
+    expect gaps_named(last_mail(since, "cy"))
+      == ["Tue 2 Mar, 12:00–15:15 at Alder", "Tue 2 Mar, 15:00–18:15 at Alder"]
+  })
+}
+
+test "a gap that's filled and opens again is a new one" with scenarios {
+  play(() => {
+    SmallClub { alder, wen, .. } = club_to_ask()
+    _ = appeal(alder)
+    book(wen, alder.shift(2, 12))
+    leave(wen, alder.shift(2, 12))
+    wait(1m)
+
+    since = checkpoint()
+    expect appeal(alder) == 2 and mail_counts(since, everyone) == [0, 1, 1, 0, 0, 0, 0]
+    expect gaps_named(last_mail(since, "ann")) == ["Tue 2 Mar, 12:00–15:15 at Alder"]
+    expect wanted_of(wen).has("2 12:00 Alder")
+  })
+}
+
+test "an appeal for one nest leaves the others to ask about, and reaches other coordinators"
+    with scenarios {
+  play(() => {
+    SmallClub { alder, birch, .. } = small_club()
+    add_gate(birch)
+    _ = invited("cora", :coordinator)
+    expect appeal(alder, birch.nest_id) == 5 and previewed(alder, birch.nest_id).is_empty()
+    expect previewed(alder) == ["ann 4", "bo 4", "cora 4", "cy 4", "wen 4"]
+  })
+}
+
+test "a gap that only went out of the watch hours and came back isn't new" with scenarios {
+  play(() => {
+    alder = small_club().alder
+    _ = appeal(alder)
+    for until_hour in [15, 18] {
+      _ = revise(alder, :details(watched("Alder", days: (1, 2), hours: (12, until_hour))))
+    }
+
+    expect appeal(alder) == 0
+  })
+}
+
+test "a member can neither preview nor send an appeal, and nor can it name a nest that has gone"
+    with scenarios {
+  play(() => {
+    SmallClub { birch, ann, .. } = small_club()
+    expect ann.send(Server.appeals.preview(none)) fails e and e.kind is :forbidden
+    expect ann.send(Server.appeals.send(none)) fails e and e.kind is :forbidden
+
+    expect appeal(birch) == 4
+    shown = birch.coordinator.send(Server.nests.one(birch.nest_id))
+    birch.coordinator.send(Server.nests.remove(Seen.of(shown)))
+    expect appeal(birch, birch.nest_id) fails e and e.kind is :not_found
+  })
+}
