@@ -59,7 +59,9 @@ pub fn own_notices(db: State, user: User) -> List<(Text, Notice)> {
 
 fn can_sign_in(member: Member) -> Bool { not member.disabled and not member.invited }
 
-pub fn gets_appeals(member: Member) -> Bool { can_sign_in(member) }
+pub fn gets_appeals(db: State, member: Member) -> Bool {
+  can_sign_in(member) and not db.appeals_off.has(member.id)
+}
 
 pub fn hears_of_late_gaps(member: Member) -> Bool {
   can_sign_in(member) and roles.with_rank(member.role) is :coordinator

@@ -1,7 +1,7 @@
 // Joining, signing in, and a user's own account.
 import calls { Edit }
 import unicode
-import server/backend { Password, Session, User }
+import server/backend { Now, Password, Session, User }
 import ../share/joining { anyone_may_join }
 import ./access
 import ./account_mail
@@ -39,6 +39,12 @@ fn check_new_name(db: State, user: User, name: Str) {
 
 // Two names have the same key if they differ only in case and extra spaces.
 fn name_key(name: Str) -> Text { unicode.name_key(unicode.words(name).join(" ")) }
+
+export query wants_appeals(user: User, db: State) -> Bool { not db.appeals_off.has(user.id) }
+
+export mutation set_appeals(user: User, edit db: State, now: Now, are_wanted: Bool) {
+  if are_wanted { db.appeals_off.remove(user.id) } else { db.appeals_off.put(user.id, now) }
+}
 
 export query is_coordinator(user: User) -> Bool { access.is_coordinator(user) }
 

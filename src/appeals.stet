@@ -16,7 +16,7 @@ pub data Recipient { key id: Text, name: Text, email: Text, gap_count: Int }
 
 export query preview(staff: Staff, now: Now, nest_id: Text?) -> List<Recipient> {
   (db, minute) = (database.state(), club_clock.at(now))
-  others = audience(database.members().list().items, staff)
+  others = audience(db, database.members().list().items, staff)
   var counts = Map<Text, Int>()
   for gap in gaps_at(db, nest_id, minute) {
     for id in people_to_ask(db, gap, others, minute) { counts.get_or_insert(id, 0) += 1 }
@@ -42,7 +42,7 @@ data Appeal { nest_id: Text? }
 Appeal is backend.Change {
   fn save(self, staff: Staff, edit db: State, edit tx: Tx) -> Int {
     now = club_clock.at(tx.now)
-    others = audience(tx.members.list().items, staff)
+    others = audience(db, tx.members.list().items, staff)
     var letters = Map<Text, List<Text>>()
     for gap in gaps_at(db, @nest_id, now) {
       line = gap_mail.line(gap)
@@ -56,8 +56,8 @@ Appeal is backend.Change {
   }
 }
 
-fn audience(everyone: [Member], sender: Staff) -> List<Member> {
-  everyone.filter(member => member.id != sender.id and access.gets_appeals(member))
+fn audience(db: State, everyone: [Member], sender: Staff) -> List<Member> {
+  everyone.filter(member => member.id != sender.id and access.gets_appeals(db, member))
 }
 
 fn gaps_at(db: State, nest_id: Text?, now: Minute) -> List<Gap> {

@@ -1,21 +1,24 @@
 import calls { Seen }
 import tasks
+import test_tabs
 import server/scenarios { checkpoint, kill, start, wait }
+import ./account
 import ./gap_mail { last_mail, mail_counts }
 import ./gaps { SmallClub, add_gate, small_club, watched }
 import ./main { play }
 import ./nests
 import ./people { invited }
 import ./revisions { revise }
-import ./shifts { Club, book, leave, wait_until }
+import ./shifts { Club, book, leave, own_entry }
 import ./wanted { partly_covered_club, wanted_of }
 
 const everyone: [Str; 7] = ["admin", "ann", "bo", "cy", "di", "ed", "wen"]
 
-// Di is disabled, and Ed is only invited.
+// Bo has turned appeals off, Di is disabled, and Ed is only invited.
 fn club_to_ask() -> SmallClub {
   club = partly_covered_club()
   coordinator = club.alder.coordinator
+  club.bo.send(Server.account.set_appeals(false))
   coordinator.send(Server.people.set_disabled(invited("di").1, true))
   coordinator.send(Server.people.invite("ed", "ed@example.com", :member))
   wait(1m)
@@ -37,13 +40,13 @@ pub fn gaps_named(mail: [Text]) -> List<Text> { mail.filter(it => it.contains("�
 test "an appeal mails each member once, even if it's sent twice at the same moment" with scenarios {
   play(() => {
     alder = club_to_ask().alder
-    expect previewed(alder) == ["ann 3", "bo 3", "wen 2"]
+    expect previewed(alder) == ["ann 3", "wen 2"]
     since = checkpoint()
     simulate(only: [], () => {
-      expect tasks.map_index(2, _ => appeal(alder)).sorted() == [0, 3]
+      expect tasks.map_index(2, _ => appeal(alder)).sorted() == [0, 2]
     })
 
-    expect mail_counts(since, everyone) == [0, 1, 1, 0, 0, 0, 1]
+    expect mail_counts(since, everyone) == [0, 1, 0, 0, 0, 0, 1]
     expect last_mail(since, "ann") == [
       "Can you help? On Mon 1 Mar at 09:01 nobody was confirmed for these, and there was room for you:",
       "",
@@ -52,12 +55,14 @@ test "an appeal mails each member once, even if it's sent twice at the same mome
       "Tue 2 Mar, 15:00–18:15 at Alder",
       "",
       "To take one, open your list as it stands now: https://app.example/wanted",
+      "",
+      "To stop these appeals, turn them off in your account: https://app.example/account",
     ]
 
     kill()
     start([])
     expect previewed(alder).is_empty() and appeal(alder) == 0
-    expect mail_counts(since, everyone) == [0, 1, 1, 0, 0, 0, 1]
+    expect mail_counts(since, everyone) == [0, 1, 0, 0, 0, 0, 1]
   })
 }
 
@@ -67,11 +72,11 @@ test "the next appeal has only what's new to each, apart from a gap that they op
     SmallClub { alder, birch, cy, .. } = club_to_ask()
     _ = appeal(alder)
     leave(cy, birch.shift(2, 12))
-    expect previewed(alder, birch.nest_id) == ["ann 1", "bo 1", "wen 1"]
+    expect previewed(alder, birch.nest_id) == ["ann 1", "wen 1"]
     wait(1m)
 
     since = checkpoint()
-    expect appeal(alder) == 4 and mail_counts(since, everyone) == [0, 1, 1, 1, 0, 0, 1]
+    expect appeal(alder) == 3 and mail_counts(since, everyone) == [0, 1, 0, 1, 0, 0, 1]
     for name in ["ann", "wen"] {
       expect gaps_named(last_mail(since, name)) == ["Tue 2 Mar, 12:00–15:15 at Birch"]
     }
@@ -90,7 +95,7 @@ test "a gap that's filled and opens again is a new one" with scenarios {
     wait(1m)
 
     since = checkpoint()
-    expect appeal(alder) == 2 and mail_counts(since, everyone) == [0, 1, 1, 0, 0, 0, 0]
+    expect appeal(alder) == 1 and mail_counts(since, everyone) == [0, 1, 0, 0, 0, 0, 0]
     expect gaps_named(last_mail(since, "ann")) == ["Tue 2 Mar, 12:00–15:15 at Alder"]
     expect wanted_of(wen).has("2 12:00 Alder")
   })
@@ -130,5 +135,29 @@ test "a member can neither preview nor send an appeal, and nor can it name a nes
     shown = birch.coordinator.send(Server.nests.one(birch.nest_id))
     birch.coordinator.send(Server.nests.remove(Seen.of(shown)))
     expect appeal(birch, birch.nest_id) fails e and e.kind is :not_found
+  })
+}
+
+test "a member turns appeals off and on in their account, and still gets other mail"
+    with scenarios, test_tabs {
+  play(() => {
+    SmallClub { alder, ann, .. } = small_club()
+    (tab, choice) = (ann.open_tab("/account"), "Mail me appeals for cover")
+    expect tab.is_checked(choice)
+    tab.click(choice)
+    kill()
+    start([])
+    tab.reload()
+    expect not tab.is_checked(choice)
+
+    book(ann, alder.shift(1, 12))
+    since = checkpoint()
+    expect appeal(alder) == 3 and mail_counts(since, ["ann"]) == [0]
+    alder.coordinator.send(Server.shifts.withdraw(Seen.of(own_entry(ann, alder.shift(1, 12)))))
+    expect mail_counts(since, ["ann"]) == [1]
+
+    // She wasn't asked while they were off, so every gap is new to her.
+    tab.click(choice)
+    expect previewed(alder).has("ann 5")
   })
 }

@@ -59,9 +59,17 @@ fn send(mailer: Mailer, site_url: Href, job: jobs.Job<Letter>) {
   member = database.members().get(member_id) else return
   match kind {
     :appeal => {
-      if not access.gets_appeals(member) { return }
+      if not access.gets_appeals(database.state(), member) { return }
       wanted: Href = "{site_url}/wanted"
-      body: Text = "{text}\n\nTo take one, open your list as it stands now: {wanted}\n"
+      account: Href = "{site_url}/account"
+      body: Text = """
+        {text}
+
+        To take one, open your list as it stands now: {wanted}
+
+        To stop these appeals, turn them off in your account: {account}
+
+        """
       member_mail.send(mailer, job.idempotency_key, member, "Watchers wanted", body)
     }
     :late_gap => {

@@ -82,6 +82,7 @@ pub type State {
   pub notes: store.Table<bookings.Key, Private<Note>> = store.Table(),
 
   pub gap_records: store.Table<(Text, Int), GapRecord> = store.Table(),  // by nest and slot
+  pub appeals_off: store.Table<Text, Moment> = store.Table(),            // since when, by member id
 }
 
 pub State is store.Tables
@@ -121,12 +122,16 @@ pub State is saved_state.Stored {
       dropouts,
       notes: _,
       gap_records: _,
+      appeals_off,
     } = after
 
     by_coordinator = tx.role >= Role.coordinator.rank
 
     only_own_name = names.all_changes(before.names, (member_id, _, _) => member_id == tx.user_id)
     tx.guard_rule("only the coordinator sets someone else's name", only_own_name or by_coordinator)
+
+    only_own_choice = appeals_off.all_changes(before.appeals_off, (id, _, _) => id == tx.user_id)
+    tx.guard_rule("only you turn your appeals off or on", only_own_choice)
 
     same_nests = nests.all_changes(before.nests, (_, _, _) => false)
     kept_nests = tx.keeps_rule("only the coordinator changes a nest", by_coordinator or same_nests)

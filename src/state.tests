@@ -359,6 +359,12 @@ test "stepping in costs nobody a place" {
 
 // ## Appeals
 
+test "only you turn your appeals off or on" {
+  expect broken_by("ann", db => db.appeals_off.put("ann", Moment.epoch())) == ""
+  expect broken_by(each("bo", "cora"), db => db.appeals_off.put("ann", Moment.epoch()))
+    .contains("your appeals")
+}
+
 test "a gap's record lasts just until it's filled" {
   filling = booking("di", :recorder, hour: 15, point: 1)
   key = (Text("alder"), filling.shift.slot)

@@ -1,1 +1,2 @@
-form { max-width: 30rem }
+form, .appeals { max-width: 30rem }
+.appeals { display: grid; gap: .35rem }

@@ -6,6 +6,8 @@ import ./layout { Field, Shell }
 
 view AccountScreen() at "/account" in Shell {
   live name = await Server.account.my_name()
+  live wants_appeals = await Server.account.wants_appeals()
+  live is_appeals_on = Server.account.set_appeals.pending.last()?.args.are_wanted else @wants_appeals
   var draft = Draft.of(@name)
   var is_changed = false
 
@@ -23,6 +25,18 @@ view AccountScreen() at "/account" in Shell {
     <Field label="Your name on the roster" value={edit @draft} required autocomplete="name"/>
     <button>"Save name"</button>
   </form>
+  <div class="card appeals">
+    <label>
+      <input
+        type="checkbox"
+        role="switch"
+        checked={@is_appeals_on}
+        on.change={Server.account.set_appeals(checked)}
+      />
+      "Mail me appeals for cover"
+    </label>
+    <small class="muted">"Changes to your own shifts are mailed either way."</small>
+  </div>
   <form
     class="card"
     on.submit={
