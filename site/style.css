@@ -51,6 +51,8 @@ fieldset[name=code] { display: contents }
 
 dialog.review { width: min(54rem, 100vw - 1.5rem); max-width: none }
 dialog.roomy { width: min(40rem, 100vw - 1.5rem); max-width: none }
+/* The buttons stay in view while a long list scrolls behind them. */
+.answers { position: sticky; bottom: -1.5rem; z-index: 5; margin: 0 -1rem -1.5rem; padding: 1rem; border-top: 1px solid var(--border); background: var(--popover) }
 
 .figures { display: grid; grid-auto-flow: column; grid-auto-columns: 1fr; gap: 1.25rem; padding: .75rem 1rem; border-radius: var(--radius); background: var(--muted) }
 .figures > div { display: grid; align-content: space-between }

@@ -1,7 +1,7 @@
 import calls { Seen }
 import tasks
-import test_tabs
-import server/scenarios { checkpoint, kill, start, wait }
+import test_tabs { css }
+import server/scenarios { becomes_true, checkpoint, kill, start, wait }
 import ./account
 import ./gap_mail { last_mail, mail_counts }
 import ./gaps { SmallClub, add_gate, small_club, watched }
@@ -159,5 +159,26 @@ test "a member turns appeals off and on in their account, and still gets other m
     // She wasn't asked while they were off, so every gap is new to her.
     tab.click(choice)
     expect previewed(alder).has("ann 5")
+  })
+}
+
+test "the coordinator sees who would be mailed, sends the appeal, and is told how many were"
+    with scenarios, test_tabs {
+  set_time_limit(3m)
+  play(() => {
+    SmallClub { alder, birch, .. } = club_to_ask()
+    (tab, since) = (alder.coordinator.open_tab("/season"), checkpoint())
+    tab.click("Ask for cover…")
+    expect tab.texts(css("dialog td[data-label]"))
+      == ["ann", "ann@example.com", "3", "wen", "wen@example.com", "2"]
+    tab.type("Cover for", birch.nest_id)
+    expect tab.screen().contains("Nobody would be mailed") and tab.is_disabled("Send appeal")
+    expect mail_counts(since, ["ann", "wen"]) == [0, 0]
+
+    tab.type("Cover for", "All nests")
+    tab.set_network(each(:ok, :lost_reply(1)))
+    tab.click("Send appeal")
+    expect becomes_true(45s, () => tab.is_visible("The appeal was mailed to 2 people."))
+    expect mail_counts(since, ["ann", "wen"]) == [1, 1] and tab.count(css("dialog")) == 0
   })
 }

@@ -5,12 +5,14 @@ import widgets/tooltips
 import ../../share/slots { Minute }
 import ../../share/wording
 import ../../src/season { Gap, NestChart, Reason }
+import ./appeal_dialog { AppealDialog }
 import ./layout { Office }
 import ./roster_screen
 import ./season_chart { ChartKey, SeasonChart }
 
 view SeasonScreen() at "/season" in Office {
   live overview = await Server.season.overview()
+  var is_appealing = false
 
   <title>"Season"</title>
   <header>
@@ -31,9 +33,15 @@ view SeasonScreen() at "/season" in Office {
     </div>
   }
   <section>
-    <h2>"Gaps in the next seven days"</h2>
+    <header class="row">
+      <h2>"Gaps in the next seven days"</h2>
+      <button class="primary end" on.click={@is_appealing = true}>"Ask for cover…"</button>
+    </header>
     <GapTable gaps={@overview.gaps}/>
   </section>
+  if @is_appealing {
+    <AppealDialog all_nests={@overview.charts.map(it => it.nest)} on.close={@is_appealing = false}/>
+  }
   <tooltips.Tooltips/>
 }
 
