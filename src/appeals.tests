@@ -1,7 +1,7 @@
 import calls { Seen }
 import tasks
 import test_tabs { css }
-import server/scenarios { becomes_true, checkpoint, kill, start, wait }
+import server/scenarios { Checkpoint, becomes_true, checkpoint, kill, last_as_reply, start, wait }
 import ./account
 import ./gap_mail { last_mail, mail_counts }
 import ./gaps { SmallClub, add_gate, small_club, watched }
@@ -35,7 +35,13 @@ fn appeal(club: Club, nest_id: Text? = none) -> Int {
   club.coordinator.send(Server.appeals.send(nest_id))
 }
 
-pub fn gaps_named(mail: [Text]) -> List<Text> { mail.filter(it => it.contains("–")) }
+// The gaps that are named in each appeal that someone has been mailed.
+pub fn appeals_to(since: Checkpoint, name: Str) -> List<List<Text>> {
+  mails = since.outgoing_calls("MAIL {name}@example.com").map(call => last_as_reply([call]).body)
+  mails
+    .filter(body => body.starts_with("Can you help?"))
+    .map(body => body.lines().filter(line => line.contains("–")).map(line => Text(line)))
+}
 
 test "an appeal mails each member once, even if it's sent twice at the same moment" with scenarios {
   play(() => {
@@ -78,11 +84,11 @@ test "the next appeal has only what's new to each, apart from a gap that they op
     since = checkpoint()
     expect appeal(alder) == 3 and mail_counts(since, everyone) == [0, 1, 0, 1, 0, 0, 1]
     for name in ["ann", "wen"] {
-      expect gaps_named(last_mail(since, name)) == ["Tue 2 Mar, 12:00–15:15 at Birch"]
+      expect appeals_to(since, name) == [["Tue 2 Mar, 12:00–15:15 at Birch"]]
     }
 
-    expect gaps_named(last_mail(since, "cy"))
-      == ["Tue 2 Mar, 12:00–15:15 at Alder", "Tue 2 Mar, 15:00–18:15 at Alder"]
+    expect appeals_to(since, "cy")
+      == [["Tue 2 Mar, 12:00–15:15 at Alder", "Tue 2 Mar, 15:00–18:15 at Alder"]]
   })
 }
 
@@ -96,7 +102,7 @@ test "a gap that's filled and opens again is a new one" with scenarios {
 
     since = checkpoint()
     expect appeal(alder) == 1 and mail_counts(since, everyone) == [0, 1, 0, 0, 0, 0, 0]
-    expect gaps_named(last_mail(since, "ann")) == ["Tue 2 Mar, 12:00–15:15 at Alder"]
+    expect appeals_to(since, "ann") == [["Tue 2 Mar, 12:00–15:15 at Alder"]]
     expect wanted_of(wen).has("2 12:00 Alder")
   })
 }

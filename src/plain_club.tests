@@ -34,6 +34,9 @@ pub data PlainClub {
   notices: List<(Text, Shift, News)> = [],
   notes: List<(Text, Shift)> = [],
   dropouts: Set<(Text, Text)> = Set(),  // by nest and name
+  appeals_off: Set<Text> = Set(),
+  spared: List<(Text, Shift)> = [],  // who isn't to be asked about a gap, at any watch point
+  late_gaps: Int = 0,                // how many the coordinator has been mailed about
 }
 
 fn begins(shift: Shift) -> Int { shift.slot * 180 }
@@ -59,12 +62,16 @@ fn PlainClub.is_watched(self, shift: Shift) -> Bool {
 
 fn PlainClub.is_coming(self, line: Line) -> Bool { @now < ends(line.shift) }
 
-pub fn PlainClub.is_gap(self, shift: Shift) -> Bool {
-  @is_watched(shift)
-    and @now < begins(shift) + 180
-    and not @lines.any(
-      it => it.is_confirmed and it.shift.nest_id == shift.nest_id and it.shift.slot == shift.slot
-    )
+fn is_at_same_time_and_nest(one: Shift, other: Shift) -> Bool {
+  one.nest_id == other.nest_id and one.slot == other.slot
+}
+
+fn PlainClub.is_filled(self, shift: Shift) -> Bool {
+  @lines.any(it => it.is_confirmed and is_at_same_time_and_nest(it.shift, shift))
+}
+
+fn PlainClub.is_gap(self, shift: Shift) -> Bool {
+  @is_watched(shift) and @now < begins(shift) + 180 and not @is_filled(shift)
 }
 
 fn lacks_warden(line: Line, lines: [Line]) -> Bool {
@@ -140,6 +147,7 @@ pub fn PlainClub.change(edit self, actor: Str, make_change: fn(edit List<Line>))
 
   staying = after.filter(line => not @departures.any(it => it.0.asked == line.asked))
   @lines = @lines.filter(it => not @is_coming(it)) + staying
+  @forget_filled_gaps()
 }
 
 // Gives whether the place would be confirmed, or none if the request would be refused.
@@ -173,9 +181,36 @@ pub fn PlainClub.ask(edit self, name: Str, shift: Shift, duty: Duty, may_wait: B
     // Stepping in changes nobody else's place, and nobody is told of it.
     @lines.retain(it => it.name != name or it.shift != shift)
     @lines.push(Line { ..line, is_confirmed: true, stepped_in_at: @now })
+    @forget_filled_gaps()
   }
 
   is_confirmed
+}
+
+fn PlainClub.forget_filled_gaps(edit self) {
+  @spared = @spared.filter(((_, shift)) => not @is_filled(shift))
+}
+
+pub fn PlainClub.withdraw(edit self, actor: Str, name: Str, shift: Shift) {
+  was_gap = @is_gap(shift)
+  @change(actor, lines => lines.retain(it => it.name != name or it.shift != shift))
+  if actor != name or was_gap or not @is_gap(shift) { return }
+  @spared.push((name, shift))
+  if day(begins(shift)) <= day(@now) + 1 { @late_gaps += 1 }
+}
+
+// Gives the gaps that an appeal asks someone about, each as the shift at one of its watch points.
+pub fn PlainClub.appeal_to(edit self, name: Str, nest_id: Text?) -> List<Shift> {
+  if @appeals_off.has(name) { return [] }
+  var asked = List<Shift>()
+  for shift in @wanted(name) {
+    is_spared = @spared.any(((who, gap)) => who == name and is_at_same_time_and_nest(gap, shift))
+    if is_spared or (nest_id is not none and nest_id != shift.nest_id) { continue }
+    @spared.push((name, shift))
+    asked.push(copy shift)
+  }
+
+  asked
 }
 
 pub fn PlainClub.may_withdraw(self, name: Str, shift: Shift) -> Bool {

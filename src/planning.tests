@@ -1,14 +1,17 @@
 // Plays random histories against the real server, and compares it with a plain model after each
 // step: who is confirmed, who waits in what order, who is told what, who can read directions and
-// notes, which gaps each member is offered, and how many hours are unguarded. `State.rules` turns
-// any broken rule into a 500, which fails a history too.
+// notes, which gaps each member is offered and mailed about, and how many hours are unguarded.
+// `State.rules` turns any broken rule into a 500, which fails a history too.
 import calls { Edit, Seen }
-import server/scenarios { TestClient, wait }
+import server/scenarios { TestClient, checkpoint, wait }
 import ../share/duty { Duty }
 import ../share/nest { Caps, Details, WatchPoint }
+import ../share/wording
 import ./account { signed_in }
+import ./appeals { appeals_to }
 import ./briefings
 import ./directions { write_directions }
+import ./gap_mail { mail_counts }
 import ./main { play }
 import ./nests { alder, march }
 import ./notes
@@ -54,6 +57,8 @@ type Step =
   | step_in(Who, Duty)
   | withdraw(Which, position: Who, is_by_coordinator: Bool)
   | leave_notes(Who)
+  | appeal(WhichNest?)
+  | set_appeals(Who, Bool)
   | approve(Who, Bool)
   | disable(Who, Bool)
   | next_stage(WhichNest)
@@ -111,6 +116,8 @@ fn History.take_step(edit self, step: Step) {
     :step_in(who, duty) => for which in @under_way() { @ask(who, which, duty, true) }
     :withdraw(which, position, is_by_coordinator) => @withdraw(which, position, is_by_coordinator)
     :leave_notes(who) => @leave_notes(who)
+    :appeal(which) => @appeal(which)
+    :set_appeals(who, are_wanted) => @set_appeals(who, are_wanted)
     :approve(who, is_approved) => @approve(who, is_approved)
     :disable(who, is_disabled) => @disable(who, is_disabled)
     :next_stage(which) => @move_stage(which, :next_stage(march(1)), 1)
@@ -177,10 +184,38 @@ fn History.withdraw(edit self, which: Int, position: Int, is_by_coordinator: Boo
   }
 
   client.send(withdrawing)
-  @model.change(
-    actor,
-    lines => lines.retain(it => it.name != entry.name or it.shift != entry.shift),
-  )
+  @model.withdraw(actor, entry.name, entry.shift)
+}
+
+// Sends an appeal, and expects both its preview and its mail to be as the model says.
+fn History.appeal(edit self, which: Int?) {
+  nest_id = which.map(it => copy @clubs[it].nest_id)
+  owed = List.filled_by(names.size, who => if @members[who].is_disabled {
+    []
+  } else {
+    @model.appeal_to(names[who], nest_id)
+  })
+
+  preview = @coordinator().send(Server.appeals.preview(nest_id))
+  since = checkpoint()
+  expect @coordinator().send(Server.appeals.send(nest_id)) == owed.count(it => not it.is_empty())
+  @wait_until(@model.now + 1)
+  for who, name in names {
+    lines: List<Text> = owed[who].map(it => "{wording.shift(it.slot)} at {it.nest_id}")
+    expect preview.filter(it => it.name == name).map(it => it.gap_count)
+      == if lines.is_empty() { [] } else { [lines.size] }
+    expect appeals_to(since, name) == if lines.is_empty() { [] } else { [lines] }
+  }
+}
+
+fn History.set_appeals(edit self, who: Int, are_wanted: Bool) {
+  if @members[who].is_disabled { return }
+  @members[who].client.send(Server.account.set_appeals(are_wanted))
+  if are_wanted {
+    _ = @model.appeals_off.swap_remove(names[who])
+  } else {
+    _ = @model.appeals_off.add(names[who])
+  }
 }
 
 fn History.leave_notes(edit self, who: Int) {
@@ -343,6 +378,7 @@ fn compare_wanted(client: TestClient, name: Str, model: PlainClub) {
 fn play_history(shift_count: Int, requests: [(Who, Which, Duty)], steps: [Step]) {
   play(() => {
     var history = begin_history()
+    since = checkpoint()
     history.shifts.truncate(shift_count)
     for (who, which, duty) in requests { history.ask(who, which, duty, true) }
     history.compare()
@@ -350,6 +386,8 @@ fn play_history(shift_count: Int, requests: [(Who, Which, Duty)], steps: [Step])
       history.take_step(step)
       history.compare()
     }
+
+    expect mail_counts(since, ["admin"]) == [history.model.late_gaps]
   })
 }
 
@@ -367,6 +405,26 @@ test "nor does any history across nests and watch points" (
 ) with scenarios {
   set_time_limit(10m)
   play_history(timetable.size, requests, steps)
+}
+
+type Event = asks | steps_in | withdraws | is_taken_off | appeal | time_passes | cap_changes
+
+// With so few names and nothing else going on, gaps keep opening and being filled.
+test "nor does any history of gaps, stepping in and appeals" (
+  events: [(Event, Who, Which, Minutes); 30],
+) with scenarios {
+  set_time_limit(10m)
+  steps = events.map(((event, who, which, minutes)) => match event {
+    :asks => Step.ask(who, which, Duty.all[minutes % 3], may_wait: true)
+    :steps_in => :step_in(who, Duty.all[minutes % 2])
+    :withdraws => :withdraw(which, position: who, is_by_coordinator: false)
+    :is_taken_off => :withdraw(which, position: who, is_by_coordinator: true)
+    :appeal => :appeal(WhichNest.of(who))
+    :time_passes => :time_passes(minutes / 2 + 1)
+    :cap_changes => :set_cap(which, who)
+  })
+
+  play_history(4, [], [Step.next_shift_begins] + steps)
 }
 
 // ## Handovers
