@@ -67,6 +67,25 @@ fn gaps_at(db: State, nest_id: Text?, now: Minute) -> List<Gap> {
 
 // Gives the ids of those to ask about a gap, and records that they have been.
 fn ask_about(edit db: State, gap: Gap, others: [Member], now: Minute) -> List<Text> {
+  spec key = (gap.nest_id, gap.slot)
+  spec was = (old db).gap_records.row(key) else GapRecord {}
+
+  // It asks just those who could take the gap, and who neither opened it nor have been asked.
+  claim every id: Text {
+    result.has(id)
+      == ((any it in others { it.id == id })
+        and wanted.could_take(old db, id, gap, now)
+        and was.opened_by != id
+        and not was.asked.has(id))
+  }
+
+  // Whoever has now been asked, by this appeal or an earlier one, is on record.
+  claim every id: Text {
+    if result.has(id) or was.asked.has(id) {
+      db.gap_records.row(key) is some(record) and record.asked.has(id)
+    }
+  }
+
   ids = people_to_ask(db, gap, others, now)
   if ids.is_empty() { return ids }
   var record = record_of(db, gap)

@@ -58,7 +58,13 @@ pub fn Booking.is_whole_watch(self) -> Bool {
 }
 
 pub fn Booking.place(self) -> Place {
-  Place { member_id: @member_id, slot: @shift.slot, duty: @duty, ticket: @ticket, stepped_in_at: @stepped_in_at }
+  Place {
+    member_id: @member_id,
+    slot: @shift.slot,
+    duty: @duty,
+    ticket: @ticket,
+    stepped_in_at: @stepped_in_at,
+  }
 }
 
 pub type Bookings = store.Table<Key, Booking, store.InMemory, Indexes>

@@ -12,7 +12,15 @@ pub fn is_gap(db: State, nest_id: Str, nest: Nest, slot: Slot, now: Minute) -> B
 }
 
 pub fn is_covered(db: State, nest_id: Str, slot: Int) -> Bool {
-  bookings.between(db, nest_id, slot, slot).any(it => it.is_confirmed())
+  claim result != has_nobody(db, nest_id, slot)
+
+  db.bookings.all().under((nest_id, slot)).values().any(it => it.is_confirmed())
+}
+
+pub spec fn has_nobody(db: State, nest_id: Str, slot: Int) -> Bool {
+  every key: bookings.Key {
+    if key.0 == nest_id and key.1 == slot { db.bookings.row(key)?.standing != :confirmed }
+  }
 }
 
 // These are the season screen's seven days. The soonest is first, and then they go by nest name.

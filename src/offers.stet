@@ -12,7 +12,23 @@ import ./state { Nest, State }
 
 pub type Offer = place | waiting_list(reason: Text) | refused(reason: Text)
 
-pub fn offer(db: State, member_id: Str, nest: Nest, shift: Shift, duty: Duty, now: Minute) -> Offer {
+pub fn offer(
+  db: State,
+  member_id: Str,
+  nest: Nest,
+  shift: Shift,
+  duty: Duty,
+  now: Minute,
+) -> Offer {
+  // Once a shift has begun, nobody waits for it, and only a gap can be taken, though not to learn.
+  claim if shift.slot * 180 <= now {
+    result is :refused(_)
+      or (result is :place
+        and duty != :learner
+        and now < shift.slot * 180 + 180
+        and gaps.has_nobody(db, shift.nest_id, shift.slot))
+  }
+
   if refusal(db, member_id, nest, shift, now) is some(reason) { return :refused(reason) }
   if not access.may_serve_as(db, member_id, duty) {
     return :refused("The coordinator hasn't approved you as a warden.")
@@ -35,7 +51,8 @@ pub fn offer(db: State, member_id: Str, nest: Nest, shift: Shift, duty: Duty, no
 // Says why the member can't put their name down for any duty, or gives none if they can.
 pub fn refusal(db: State, member_id: Str, nest: Nest, shift: Shift, now: Minute) -> Text? {
   if slots.has_ended(shift.slot, now) { return "This shift has ended." }
-  if slots.has_begun(shift.slot, now) and not gaps.is_gap(db, shift.nest_id, nest, shift.slot, now) {
+  if slots.has_begun(shift.slot, now)
+      and not gaps.is_gap(db, shift.nest_id, nest, shift.slot, now) {
     return if gaps.is_covered(db, shift.nest_id, shift.slot) {
       "This shift has already begun, and is now covered."
     } else {
@@ -49,7 +66,10 @@ pub fn refusal(db: State, member_id: Str, nest: Nest, shift: Shift, now: Minute)
   }
 
   if db.bookings.get(bookings.key_of(shift, member_id)) is some(own) {
-    if own.has_left() { return "You've left this shift, so you can't return to it at this watch point." }
+    if own.has_left() {
+      return "You've left this shift, so you can't return to it at this watch point."
+    }
+
     if not own.has_lapsed(now) { return "Your name is already down for this shift." }
   }
 

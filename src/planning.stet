@@ -28,6 +28,9 @@ pub fn plan(nest_id: Str, nest: Nest, wanted: [Booking], now: Minute) -> List<Bo
   // Those who lose a place go to the head of the waiting list, and the others keep their order.
   claim if are_listed_once(wanted) { keeps_turns(result, wanted, now) }
 
+  // Nobody comes off the waiting list of a shift that has begun.
+  claim calls_nobody_late(result, wanted, now)
+
   var planned = List<Booking>()
   for point in 0..nest.points.size {
     invariant every it in planned { it.shift.point < point }
@@ -50,6 +53,7 @@ fn plan_point(
   claim are_from(result, wanted, nest_id)
   claim if are_listed_once(wanted) { are_listed_once(result) }
   claim if are_listed_once(wanted) { keeps_turns(result, wanted, now) }
+  claim calls_nobody_late(result, wanted, now)
 
   here = wanted.filter(it => it.shift.point == point and nest.details.is_watched(it.shift.slot))
   (confirmed, queue) = confirmed_and_queue(here)
@@ -237,6 +241,17 @@ pub fn carry_out(
       every hour: Int {
         if coverage.guards(it, hour) and (hour + 1) * 60 <= now {
           saved.row(it.key()) is some(row) and coverage.guards(row, hour)
+        }
+      }
+    }
+  }
+
+  // No hour that has already begun becomes guarded, even if someone steps in.
+  claim if may_replace(old saved, nest_id, current, wanted, now) {
+    every key: bookings.Key {
+      every hour: Int {
+        if hour * 60 < now and saved.row(key) is some(row) and coverage.guards(row, hour) {
+          (old saved).row(key) is some(was) and coverage.guards(was, hour)
         }
       }
     }

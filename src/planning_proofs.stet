@@ -45,7 +45,34 @@ pub spec fn may_replace(
   safety.are_filed(saved)
     and safety.are_all_coming(current, saved, nest_id, now)
     and wanted.all_distinct(it => it.key())
-    and every it in wanted { safety.is_coming(it, nest_id, now) }
+    and (every it in wanted { safety.is_coming(it, nest_id, now) })
+    and keeps_arrivals(current, wanted, now)
+}
+
+// Whoever holds a place keeps their time of stepping in. Anyone else who is put straight on a shift
+// is stepping in now.
+pub spec fn keeps_arrivals(current: [Booking], wanted: [Booking], now: Minute) -> Bool {
+  every it in wanted {
+    (every was in current {
+      if was.is_confirmed() and it.key() == was.key() { it.stepped_in_at == was.stepped_in_at }
+    })
+      and (not it.is_confirmed()
+        or it.stepped_in_at == now
+        or any was in current { was.is_confirmed() and it.key() == was.key() })
+  }
+}
+
+// Whether each place on a shift that has begun is only confirmed if it already was.
+spec fn calls_nobody_late(planned: [Booking], wanted: [Booking], now: Minute) -> Bool {
+  every it in planned {
+    if is_on_watch(it, now) {
+      any source in wanted {
+        source.is_confirmed()
+          and source.place() == it.place()
+          and source.shift.point == it.shift.point
+      }
+    }
+  }
 }
 
 // Whether the nest's coming bookings are those `planned`, less any that lose a place while on

@@ -65,7 +65,8 @@ pub fn guard_stepping_in(before: State, after: State, edit tx: Tx, now: Minute) 
   is_timed = after.bookings.all_changes(before.bookings, (_, old_row, new_row) => {
     if old_row?.is_confirmed() == true and new_row?.is_confirmed() != true { is_place_lost = true }
     booking = new_row else return true
-    if not is_late_arrival(old_row, booking, now) or is_being_loaded(before, booking.shift.nest_id, tx) {
+    if not is_late_arrival(old_row, booking, now)
+        or is_being_loaded(before, booking.shift.nest_id, tx) {
       return booking.stepped_in_at == old_row?.stepped_in_at
     }
 
@@ -172,7 +173,8 @@ pub fn guard_notices(before: State, after: State, edit tx: Tx, now: Minute) {
           and (news != :cancelled or is_coordinator(tx))
       )
     } else {
-      news_owed(after, was, new_row).all(news => told.has((member_id, shift.slot, place_name, news)))
+      news_owed(after, was, new_row)
+        .all(news => told.has((member_id, shift.slot, place_name, news)))
     }
   })
 
@@ -201,7 +203,8 @@ fn reasons_for_leaving(before: State, after: State, was: Booking, now: Minute) -
   // Anyone who has just come off a waiting list only got the room that this person left.
   earlier = bookings.confirmed_around(before, shift).filter(it => not slots.has_ended(it.slot, now))
   staying = earlier.filter(
-    it => after.bookings.get((shift.nest_id, it.slot, shift.point, it.member_id))?.is_confirmed() == true
+    it => after.bookings.get((shift.nest_id, it.slot, shift.point, it.member_id))?.is_confirmed()
+      == true
   )
   if has_room(after, was, staying) { return [:cancelled] }
 

@@ -184,7 +184,9 @@ export mutation withdraw(user: User, edit db: State, edit tx: Tx, seen: Seen<Ent
     coming => coming.retain(it => it != booking),
   )
 
-  if booking.member_id == user.id and booking.is_confirmed() { report_gap(edit db, edit tx, booking) }
+  if booking.member_id == user.id and booking.is_confirmed() {
+    report_gap(edit db, edit tx, booking)
+  }
 }
 
 // Follows up someone's own withdrawal from a confirmed place, if it has opened a gap.

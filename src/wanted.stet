@@ -39,11 +39,27 @@ export query list(user: User, db: State, now: Now) -> List<Wanted> {
 
 // Whether a gap of the next seven days is on this member's list.
 pub fn is_listed_for(db: State, member_id: Str, gap: Gap, now: Minute) -> Bool {
+  claim result == could_take(db, member_id, gap, now)
+
   for point in 0..gap.nest.points.size {
     if is_open_to(db, member_id, gap, point, now) { return true }
   }
 
   false
+}
+
+// `shifts.ask` goes by the same offer.
+pub spec fn could_take(db: State, member_id: Str, gap: Gap, now: Minute) -> Bool {
+  any point in 0..gap.nest.points.size {
+    offers.offer(
+      db,
+      member_id,
+      gap.nest,
+      Shift { nest_id: gap.nest_id, point, slot: gap.slot },
+      :recorder,
+      now,
+    ) is :place
+  }
 }
 
 // Whether the member would be confirmed at once as a recorder at that watch point.

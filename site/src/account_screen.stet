@@ -7,7 +7,8 @@ import ./layout { Field, Shell }
 view AccountScreen() at "/account" in Shell {
   live name = await Server.account.my_name()
   live wants_appeals = await Server.account.wants_appeals()
-  live is_appeals_on = Server.account.set_appeals.pending.last()?.args.are_wanted else @wants_appeals
+  live is_appeals_on =
+    Server.account.set_appeals.pending.last()?.args.are_wanted else @wants_appeals
   var draft = Draft.of(@name)
   var is_changed = false
 

@@ -59,13 +59,15 @@ data Line { id: Text, name: Text, email: Text, gaps: Int }
 Line is fields.Fields
 
 view RecipientTable(recipients: [Recipient]) {
-  live lines = recipients.map(it => Line { id: it.id, name: it.name, email: it.email, gaps: it.gap_count })
+  live lines =
+    recipients.map(it => Line { id: it.id, name: it.name, email: it.email, gaps: it.gap_count })
   live columns = [
     data_table.column("name", "Member"),
     data_table.column("email", "Email"),
     data_table.column("gaps", "Gaps", width: 80),
   ]
-  live table = data_table.table(@lines, it => it.id, @columns, default_sort: "name", is_paged: false)
+  live table =
+    data_table.table(@lines, it => it.id, @columns, default_sort: "name", is_paged: false)
 
   <data_table.Table table={@table} label="Who would be mailed"/>
 }

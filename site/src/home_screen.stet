@@ -32,7 +32,9 @@ view HomeScreen() at "/" in Shell {
   <NewChanges unread={@changes.filter(it => not it.is_read)}/>
   if not @to_write.is_empty() {
     <div class="columns">
-      for own in @to_write key (own.shift.nest_id, own.shift.slot, own.shift.point) { <NoteForm own={own}/> }
+      for own in @to_write key (own.shift.nest_id, own.shift.slot, own.shift.point) {
+        <NoteForm own={own}/>
+      }
     </div>
   }
   <div class="columns home">

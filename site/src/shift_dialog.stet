@@ -46,7 +46,12 @@ pub view ShiftDialog(shift: Shift, on.close) {
           entries={sheet.entries.filter(it => not it.is_confirmed)}
         />
         match sheet.options {
-          :choose(choices) => <Choices shift={shift} choices={choices} has_begun={sheet.has_begun} on.done={on.close()}/>
+          :choose(choices) => <Choices
+            shift={shift}
+            choices={choices}
+            has_begun={sheet.has_begun}
+            on.done={on.close()}
+          />
           :withdraw(own) => <div><WithdrawButton entry={own}/></div>
           :nothing(reason) => <p class="alert">{reason}</p>
         }
@@ -73,7 +78,11 @@ view Names(title: Str, sheet: Sheet, entries: [Entry]) {
           <li>
             if not entry.is_confirmed { <span class="muted">"{i + 1}."</span> }
             <DutyMark duty={entry.duty}/>
-            <p>{entry.name} <span class="muted">", {entry.duty.name}{arrival(entry.stepped_in_at)}"</span></p>
+            <p>
+              {entry.name} <span class="muted">
+                ", {entry.duty.name}{arrival(entry.stepped_in_at)}"
+              </span>
+            </p>
             if sheet.may_remove_others and sheet.options != :withdraw(entry) {
               <RemoveButton entry={entry}/>
             }
@@ -122,7 +131,9 @@ view Choices(shift: Shift, choices: [Choice], has_begun: Bool, on.done) {
   <div>
     if has_begun {
       <h3>"Step in"</h3>
-      <p class="muted">"This shift has begun, and nobody is on it. Your place would count from now."</p>
+      <p class="muted">
+        "This shift has begun, and nobody is on it. Your place would count from now."
+      </p>
     } else {
       <h3>"Put your name down"</h3>
     }
