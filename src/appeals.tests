@@ -144,6 +144,27 @@ test "a member can neither preview nor send an appeal, and nor can it name a nes
   })
 }
 
+test "an appeal that couldn't be mailed is refused, and counts nobody as asked" with scenarios {
+  play(() => {
+    alder = club_to_ask().alder
+    start(["MAIL_FROM=nobody"])
+    expect appeal(alder) fails e and e.message == "This site can't send email yet."
+    start(["MAIL_FROM=app@example.com"])
+    expect appeal(alder) == 2
+  })
+}
+
+test "an appeal that's sent again after a crash is saved once, and still goes out" with scenarios {
+  play(() => {
+    alder = club_to_ask().alder
+    same_call = alder.coordinator.with_header("idempotency-key", "first")
+    since = checkpoint()
+    _ = simulate(() => same_call.post_call(Server.appeals.send(none)))
+    expect same_call.send(Server.appeals.send(none)) == 2 and previewed(alder).is_empty()
+    expect becomes_true(30m, () => ["ann", "wen"].all(it => not appeals_to(since, it).is_empty()))
+  })
+}
+
 test "a member turns appeals off and on in their account, and still gets other mail"
     with scenarios, test_tabs {
   play(() => {

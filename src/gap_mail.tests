@@ -1,5 +1,5 @@
 import calls { Edit, Seen }
-import server/scenarios { Checkpoint, checkpoint, last_as_reply, wait }
+import server/scenarios { Checkpoint, checkpoint, last_as_reply, start, wait }
 import ./account
 import ./directions { write_directions }
 import ./gaps { SmallClub, add_gate, small_club, watched }
@@ -98,6 +98,20 @@ test "every other coordinator who can sign in is mailed" with scenarios {
     since = checkpoint()
     leave(cora, alder.shift(1, 12))
     expect mail_counts(since, ["admin", "cora", "dee", "eve", "fay"]) == [1, 0, 1, 0, 0]
+  })
+}
+
+test "a mail that had to wait doesn't go to someone who is no longer a coordinator" with scenarios {
+  play(() => {
+    SmallClub { alder, ann, .. } = small_club()
+    (_, cora_id) = invited("cora", :coordinator)
+    book(ann, alder.shift(1, 12))
+    start(["MAIL_FROM=nobody"])
+    since = checkpoint()
+    leave(ann, alder.shift(1, 12))
+    alder.coordinator.send(Server.people.set_role(cora_id, :member))
+    start(["MAIL_FROM=app@example.com"])
+    expect mail_counts(since, ["admin", "cora"]) == [1, 0]
   })
 }
 
