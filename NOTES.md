@@ -19,7 +19,7 @@ Who may see and do what:
 - Everyone to whom a shift has opened a nest's directions is on the coordinator's lists, with their address, for as long as the nest exists. Only she sees those.
 - A watcher's note reaches only its author, the coordinator and people who are confirmed at that watch point, from the start of the day before their shift there until it ends.
 - Nobody reads another watcher's note at a time when they couldn't read that nest's directions.
-- Only someone who has held a confirmed place on a shift since it began can leave a note about it.
+- Only someone who was confirmed on a shift as it began, or who stepped in to it, can leave a note about it.
 
 The roster:
 
@@ -72,7 +72,8 @@ Asking for cover:
 - Watchers wanted lists the gaps in the season screen's next seven days for which you'd be confirmed at once as a recorder, with the watch points that are open to you. The soonest is first, and then they go by nest name, ignoring case.
 - An appeal is for one nest or all. It sends each member but its sender one mail, which names the gaps there that are on their list, apart from any that they've been asked about or that their own withdrawal opened. Someone with none gets no mail. Other coordinators count as members.
 - Appeals start on, and turning them off affects no other mail. Disabled members and those who are only invited get none.
-- An appeal is refused if the site can't send mail, so that nobody is counted as asked who wasn't.
+- An appeal is refused if the site isn't set up to send mail, so that nobody is counted as asked who wasn't.
+- A mail about gaps that has had to wait is dropped if its reader should no longer get it, as when they've since been disabled or turned appeals off. They still count as asked.
 - When someone's own withdrawal opens a gap on a shift that's under way, or begins today or tomorrow, every other coordinator who can sign in is mailed the nest, the shift and who withdrew. Nothing is sent if the waiting list fills it at once.
 
 Waiting and standing down:

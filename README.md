@@ -2,7 +2,9 @@
 
 A bird club's roster for guarding rare nests. Members take shifts as warden, recorder or learner, or join a waiting list. Each watch point's cap follows the breeding stage, and counts both shifts at a handover. The coordinator sees who would be stood down before she records a stage, and her season chart shows the unguarded hours. Directions and other watchers' notes reach only her and confirmed watchers, from the day before their shift, and she can see everyone who has had the directions.
 
-The roster can't know who really turned up. An hour counts as guarded if one person held a confirmed place for all of it, and someone "left" at the time when they gave up or lost that place.
+A shift with nobody confirmed at its nest is a gap. **Watchers wanted**, a button away from My shifts, lists the gaps of the next seven days that a member could fill, and they can step in to one that has begun. From the season screen the coordinator can mail an appeal for cover, which members can turn off in their account. She's mailed when a late withdrawal opens a gap.
+
+The roster can't know who really turned up. An hour counts as guarded if one person held a confirmed place for all of it. Someone was there "from" the minute in which they stepped in, and "left" at the time when they gave up or lost their place.
 
 A member can't change their name to someone else's, ignoring case and extra spaces. Lookalike letters, such as a Cyrillic "о" for an "o", aren't caught, and nor are invisible characters. An invitation can also repeat a name, so go by the address when it matters who someone is.
 
@@ -41,7 +43,12 @@ The order of waiting is also proved of the turns that one replanning of a nest s
 
 **Proved of the watch that was kept:**
 - When a nest is replanned, everyone who is on watch there is saved as still confirmed or as having left at that time, and no hour that they have already guarded is lost.
+- Nor does a replanning make an hour guarded that had already begun, even when someone steps in. Hours and minutes are the club clock's, so on the night that it goes back, the hour from 01:00 begins twice.
 - Given a nest's bookings, a shift's hour is counted as guarded just if one of them was held for all of it. That the chart and the preview pass the right bookings, their totals, and how a shift is drawn are only tested.
+
+**Proved of stepping in and appeals:**
+- On a shift that has begun, a member is never offered the waiting list, and is only offered a place if its three hours aren't over, nobody is confirmed on it at that nest, and it isn't as a learner. That a fair request is accepted is only tested.
+- Given a gap and the members to consider, an appeal picks just those who would be offered a recorder's place on it at that moment, apart from any whom its record shows as asked already or as having opened it. It adds them to that record, and drops nobody who was asked. Finding the gaps and the members, recording who opened a gap, and that the mail goes to those who were picked are only tested.
 
 **Proved of names:** a change of name never gives someone a name that matches another member's. Which names match, who may be "Coordinator", and that a free name is accepted are only tested.
 
@@ -50,22 +57,24 @@ The order of waiting is also proved of the turns that one replanning of a nest s
 - A note is given only to its author, a coordinator, or someone confirmed at its watch point, from the day before their shift there until it ends. Nobody is given another's note who may not read that nest's directions at the time. That those people do get it is only tested, and so is that calls other than the briefings ask with the right time.
 - A member's briefings apply both rules to that member, at the time of the call, and each has only its own nest's directions. That a member gets a briefing at all is only tested. No other code can open a saved note or directions.
 
-**Checked on every change,** which is refused if it breaks one: wardens' approval, nobody in two places, no new place for a disabled member, who may add or remove a name or a note, that ended shifts stay as they were, that the record of leaving a shift is made and never altered, and that whoever loses a place after its directions opened is recorded. So is that each place which someone else changes gets a new notice of its own, naming the shift and what happened. A test breaks each of these on purpose.
+**Checked on every change,** which is refused if it breaks one: wardens' approval, nobody in two places, no new place for a disabled member, who may add or remove a name or a note, that ended shifts stay as they were, that the record of leaving a shift is made and never altered, and that whoever loses a place after its directions opened is recorded. So is that each place which someone else changes gets a new notice of its own, naming the shift and what happened, which tells being stood down from being taken off. Either is accepted for someone whom a clock set back had already left over the cap. So are these: nobody joins a shift that has begun except one person who steps in to a gap, the time of that is recorded and never altered, it costs nobody a place, a gap's record of who was asked lasts just until it's filled, and only you turn your appeals off or on. A test breaks each of these on purpose.
 
 **Only tested:**
-- Random histories of requests, withdrawals, approvals, disabled members, stages, caps, hours and passing time, at two nests, are compared with a plain model after each step. That covers the order of standing down, who is told what, who left and when, the unguarded hours, who has directions and notes, the coordinator's lists of who has had directions, and that a preview names the people who are then affected.
+- Random histories of requests, stepping in, withdrawals, appeals, approvals, disabled members, stages, caps, hours and passing time, at two nests, are compared with a plain model after each step. That covers the order of standing down, who is told what, who stepped in or left and when, the unguarded hours, each member's list of gaps, whom an appeal mails about which, how many late gaps are reported, who has directions and notes, the coordinator's lists of who has had directions, and that a preview names the people who are then affected.
 - No reply to an outsider depends on the text of directions or of a note, even if they withdrew, were stood down or have finished their shift, or theirs is still far off. These tests try every call that a member may make, but not every input, and don't compare timing or mail.
 - A year's roster with four names on each shift is settled within a call's CPU time, and the size of a confirmation doesn't grow with the roster.
+- An appeal to 100 members about 560 gaps each is sent by the built server. By hand, 800 took under a second. With 1,000 it's too large for one change and is refused, with nobody mailed or counted as asked, so such a club has to ask a nest at a time.
 - The coordinator's log has every note that a watcher is shown.
 - People acting at the same moment, the cause that a notice gives, mail, the chart's figures, and every screen.
 
 ## The code
 - src/rota.stet decides who is confirmed, and src/planning.stet applies that to a nest. Start there.
 - src/state.stet and src/roster_rules.stet have the saved data and its rules, and src/access.stet says who may see what. Most other files in src/ export what the page calls.
+- src/offers.stet says what would come of a request. src/gaps.stet finds the gaps, and src/wanted.stet and src/appeals.stet go by those two.
 - src/safety.stet states the cap and the learner's rule as they're proved, and the two files that end in _proofs have lemmas. src/plain_club.tests is the model that src/planning.tests compares the server with.
 - site/src/ is the page, which starts in app.stet. share/ has the types and wording that both sides use.
 
-The page uses Stet's look, data tables, dialogs, toasts, tabs, menus and tooltips. The week's roster and the season chart don't use the data table, since they're calendars with nothing to sort or filter, and the roster has to fold by day on a phone. The lists of who has had directions are plain lists of names, as on a shift's sheet. The short lists of hours and roles are plain selects, and not the combobox, which is for lists too long to scroll.
+The page uses Stet's look, data tables, dialogs, toasts, tabs, menus and tooltips. The week's roster and the season chart don't use the data table, since they're calendars with nothing to sort or filter, and the roster has to fold by day on a phone. The lists of who has had directions are plain lists of names, as on a shift's sheet. Watchers wanted is a plain list too, like My shifts, since its order is fixed and each row is there for its buttons. The short lists of hours, roles and nests are plain selects, and not the combobox, which is for lists too long to scroll.
 
 ## Putting it online
 Stet's pages are experimental, and `stet doc KNOWN.pages` lists their known bugs.
@@ -73,6 +82,6 @@ Stet's pages are experimental, and `stet doc KNOWN.pages` lists their known bugs
 For a hosting service, run `stet release --verify --target x86_64-linux-gnu` and then `stet deploy docker`, which adds a Dockerfile and out/backup. Ship everything in out/, and give it these settings. `stet doc DEPLOY BACKUPS` has the rest.
 - HOST=0.0.0.0 serves other machines, and PORT is 8080 by default. HOSTS lists the names that people call it by, separated by commas, such as notes.example.com or a router's nas.lan or nas.fritz.box. The server refuses any other, apart from an address or a local name such as localhost.
 - STET_BEHIND_PROXY=https says that a proxy in front of it handles TLS. With no proxy, as on a local network, set it to `none`. Passwords and cookies then travel unencrypted.
-- DATA is the folder that it saves in, which has to be on a disk that lasts. After the first start, set DATA_THERE=1, so that it won't start empty if that disk is missing. Back it up with `out/backup --from FOLDER --to NEW_FOLDER`, and never with cp. Once someone has left a shift that had begun, a release from before that was recorded can't open the data.
+- DATA is the folder that it saves in, which has to be on a disk that lasts. After the first start, set DATA_THERE=1, so that it won't start empty if that disk is missing. Back it up with `out/backup --from FOLDER --to NEW_FOLDER`, and never with cp. A release from before stepping in and appeals may refuse data that this one has saved, so back up before you upgrade. It didn't record whose withdrawal opened a gap, so someone may be asked once about a gap that they opened before the upgrade.
 - ADMIN_EMAIL and ADMIN_PASSWORD add a coordinator. Use an address that's yours, since its mail can reset the password. If no coordinator can sign in, a new address adds another.
-- SMTP is the mail relay's HOST:PORT, and SMTP_LOGIN is user:password@HOST if it needs a login. MAIL_FROM is the sender's address, and SITE_URL is where a mail's links lead.
+- SMTP is the mail relay's HOST:PORT, and SMTP_LOGIN is user:password@HOST if it needs a login. MAIL_FROM is the sender's address, and SITE_URL is where a mail's links lead. A mail can arrive twice if the server stops just as the relay takes it.
