@@ -26,6 +26,7 @@ test "each route keeps users apart" with scenarios {
     :shared("/_calls/shifts/sheet"),
     :shared("/_calls/shifts/ask"),
     :shared("/_calls/roster/week"),
+    :shared("/_calls/wanted/list"),
   ])
 }
 
@@ -208,7 +209,11 @@ test "nor does anything for someone whose shift there is far off, or who has lef
 fn set_up_users(name: Str) -> Customer {
   (user, signed_out, admin) = (joined(name), joined("old-{name}"), signed_in("admin"))
   expect signed_out.post("/_calls/sign_out", "").status() == 204
-  (leaver, leaver_id) = invited("left-{name}", :coordinator)
+
+  // A coordinator is mailed about either user's late withdrawal, so her address has neither's name.
+  is_first = name == access_test.names[0]
+  (leaver, leaver_id) =
+    invited(if is_first { "cora" } else { "dee" }, :coordinator, alias: "left-{name}")
   club = new_club()
   write_directions(club, "Past the mill")
   _ = revise(club, :point(1, hide))
@@ -216,7 +221,7 @@ fn set_up_users(name: Str) -> Customer {
   leave(user, club.shift(2, 6))
   book(club.warden("warden-{name}"), club.shift(2, 12), :warden)
   book(leaver, club.shift(2, 12))
-  begun = club.shift(1, if name == access_test.names[0] { 12 } else { 15 })
+  begun = club.shift(1, if is_first { 12 } else { 15 })
   book(user, begun)
   wait(3h)
   leave_note(user, begun, "Seen by {name}")
