@@ -124,6 +124,7 @@ test "someone who is taken off during a shift is told that it's for the rest of 
     club.coordinator.send(Server.shifts.withdraw(Seen.of(own_entry(ann, shift))))
     wait(2m)
     expect last_as_reply(since.outgoing_calls("MAIL ann@example.com")).body.contains(told)
+    expect since.outgoing_calls("MAIL admin@example.com").is_empty()
     expect ann.open_tab("/").texts(css("#new-changes strong")) == [told]
   })
 }
