@@ -3,9 +3,8 @@
 ## Open questions
 The owner hasn't settled these, so each has an answer that may need to change.
 
-- **If the roster changes between an appeal's preview and its sending, is it stopped?** No. It goes to whoever can help at that moment, and she's told how many that was.
-- **Is a gap new if it went out of the watch hours and came back, without being filled?** No, so nobody is asked about it again.
-- **What is someone told if the coordinator takes their name off a waiting list that has lapsed?** That they've been taken off for the rest of the shift, like anyone else. They held no place, though, so they may still step in.
+- **May a shift's only confirmed warden change role while a learner is confirmed beside them?** Yes, after a warning. The warden keeps their place, and the learner goes to the head of the waiting list and is told, as when a warden withdraws or loses approval. Changing back only restores the learner if there's still room. The other answer is to refuse, which would leave the warden to withdraw, at the same cost to the learner.
+- **May someone who is waiting become a learner on a shift that has no warden?** Yes. They keep their number, but like any learner they're passed over until it has one.
 
 ## Rules that always hold
 Who may see and do what:
@@ -15,6 +14,7 @@ Who may see and do what:
 - Only you can put your name down, and only you or the coordinator can take it off. The sample season's invented members are the one exception.
 - Only the coordinator changes a nest, records its stage, writes its directions, approves wardens, sees the season chart, or previews or sends an appeal.
 - Only you turn your appeals off or on.
+- Only you change your role, except that a warden who loses approval becomes a recorder.
 - Directions to a nest reach only the coordinator and people who are confirmed there, from the start of the day before their shift until it ends. They're never mailed.
 - Everyone to whom a shift has opened a nest's directions is on the coordinator's lists, with their address, for as long as the nest exists. Only she sees those.
 - A watcher's note reaches only its author, the coordinator and people who are confirmed at that watch point, from the start of the day before their shift there until it ends.
@@ -24,10 +24,12 @@ Who may see and do what:
 The roster:
 
 - A watch point never has more people than its cap, counting both shifts at a handover, even when two people claim a place together.
-- A learner is only confirmed alongside an approved warden. If that warden withdraws, the learner goes to the head of the waiting list, or leaves too if the shift has begun.
+- A learner is only confirmed alongside an approved warden. If that warden withdraws or changes role, the learner goes to the head of the waiting list, or leaves too if the shift has begun.
 - Nobody waiting displaces someone confirmed who still fits, or is confirmed while someone ahead of them could be.
 - During a handover, nobody loses a place on a later shift so that one on the shift that's ending can be kept.
 - Only an approved warden holds a warden's place.
+- Changing your role never costs you your place or your turn.
+- Nobody changes their role on a shift that has begun.
 - Nobody is down for two places at once.
 - A disabled member's name is never put down, even by the sample season.
 - Nobody is stood down by a change to a nest unless the coordinator saw their name before she confirmed it.
@@ -51,7 +53,7 @@ Shifts:
 - A place needs no approval, so any member can take tomorrow's shift and read the directions.
 - Shifts start every three hours from midnight, within a nest's watch hours. Each lasts 15 minutes into the next, which is the handover.
 - Someone who stays on for the next shift at the same watch point counts once. Back-to-back shifts at different watch points overlap, so they're refused, even on a waiting list.
-- Once a shift has begun, nobody comes off its waiting list, which lapses. So a place that's lost during a shift isn't refilled from the list, or restored if the change is taken back. You can withdraw until it ends. Someone who is stood down or taken off during it is told that it's for the rest of the shift.
+- Once a shift has begun, nobody comes off its waiting list, which lapses. So a place that's lost during a shift isn't refilled from the list, or restored if the change is taken back. You can withdraw until it ends. Someone who is stood down or taken off during it is told that it's for the rest of the shift, even if they were only on its lapsed waiting list. They held no place then, so they may still step in.
 - A place that has been left takes no room, accompanies no learner, clashes with no other, and opens neither directions nor other people's notes. The headcounts on a shift's sheet leave it out.
 - If the place that you asked for has just gone, you're told, and aren't put on the waiting list unless you ask.
 - Caps don't look ahead. Every coming shift has the cap of the stage that was last recorded, and so does one that's under way.
@@ -71,10 +73,21 @@ Asking for cover:
 
 - Watchers wanted lists the gaps in the season screen's next seven days for which you'd be confirmed at once as a recorder, with the watch points that are open to you. The soonest is first, and then they go by nest name, ignoring case.
 - An appeal is for one nest or all. It sends each member but its sender one mail, which names the gaps there that are on their list, apart from any that they've been asked about or that their own withdrawal opened. Someone with none gets no mail. Other coordinators count as members.
+- If the roster changes between an appeal's preview and its sending, it goes to whoever can help at that moment, and she's told how many that was.
+- A gap that goes out of the watch hours and comes back without being filled isn't new, so nobody is asked about it again.
 - Appeals start on, and turning them off affects no other mail. Disabled members and those who are only invited get none.
 - An appeal is refused if the site isn't set up to send mail, so that nobody is counted as asked who wasn't.
 - A mail about gaps that has had to wait is dropped if its reader should no longer get it, as when they've since been disabled or turned appeals off. They still count as asked.
 - When someone's own withdrawal opens a gap on a shift that's under way, or begins today or tomorrow, every other coordinator who can sign in is mailed the nest, the shift and who withdrew. Nothing is sent if the waiting list fills it at once.
+
+Changing role:
+
+- You can change the role of one place at a time, confirmed or waiting, until its shift begins. Choosing the role that you have changes nothing.
+- It's refused, with the reason, if you'd be a warden without approval, or a confirmed learner with no other warden confirmed on that shift. A warden who is only waiting doesn't count.
+- You're stood down by your new role, as having asked when you first did.
+- It isn't a withdrawal, so it opens no gap and doesn't list you among those who withdrew.
+- The waiting list is then worked as usual. So a learner who was only waiting for a warden is confirmed at once on becoming a recorder or a warden, and a new warden brings in learners if there's room.
+- You get no notice or mail about the place that you changed, even if that confirms it. Any other place that's confirmed or lost as a result gets its usual notice.
 
 Waiting and standing down:
 
@@ -82,7 +95,7 @@ Waiting and standing down:
 - Learners are stood down first, then recorders, then wardens, and within each, whoever asked last. But the most senior person on each shift goes after all of those, so with a cap of 2 or more it stays guarded.
 - During a handover, places on the shift that's ending are given up before any others, in that order among themselves. Someone who stays on takes no extra room, so the cap doesn't cost them the earlier place while they keep the later.
 - People who are stood down go to the head of the waiting list, unless their shift has begun.
-- A learner whose warden withdraws stays confirmed beside another confirmed warden. If the other warden is only waiting, the learner goes to the head of the list, and keeps their place only if there's still room once that warden is confirmed. With a cap of 2, a recorder who waits ahead of the warden gets the other place.
+- A learner whose warden withdraws or changes role stays confirmed beside another confirmed warden. If the other warden is only waiting, the learner goes to the head of the list, and keeps their place only if there's still room once that warden is confirmed. With a cap of 2, a recorder who waits ahead of the warden gets the other place.
 - Shifts that fall outside a shortened season or shortened hours are cancelled. That's also how to end the watch on a nest that has failed.
 - A warden who loses approval keeps their coming places as a recorder. A member who is disabled loses theirs.
 - Each change to your place is also mailed to you, in one mail for each cause. There's no limit on changes or their mail, and notices are kept for good.
