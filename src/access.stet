@@ -41,6 +41,12 @@ pub fn own_bookings(db: State, user: User, first_slot: Int) -> List<Booking> {
   bookings.of_member(db, user.id, first_slot)
 }
 
+// A place that the user holds or waits for. Not even the coordinator gets someone else's.
+pub fn own_booking(db: State, user: User, shift: Shift) -> Booking {
+  db.bookings.get(bookings.key_of(shift, user.id))
+    else fail calls.not_found("Your name isn't down for this shift.")
+}
+
 pub fn booking_to_remove(db: State, user: User, shift: Shift, member_id: Str) -> Booking {
   if member_id != user.id and not is_coordinator(user) {
     fail calls.forbidden("Only the coordinator can take someone else off a shift.")

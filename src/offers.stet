@@ -5,12 +5,14 @@ import ../share/shift { Shift }
 import ../share/slots { Minute }
 import ../share/wording
 import ./access
-import ./bookings
+import ./bookings { Booking }
 import ./gaps
 import ./rota { Obstacle, Place }
 import ./state { Nest, State }
 
 pub type Offer = place | waiting_list(reason: Text) | refused(reason: Text)
+
+const not_approved = "The coordinator hasn't approved you as a warden."
 
 pub fn offer(
   db: State,
@@ -30,9 +32,7 @@ pub fn offer(
   }
 
   if refusal(db, member_id, nest, shift, now) is some(reason) { return :refused(reason) }
-  if not access.may_serve_as(db, member_id, duty) {
-    return :refused("The coordinator hasn't approved you as a warden.")
-  }
+  if not access.may_serve_as(db, member_id, duty) { return :refused(not_approved) }
 
   has_begun = slots.has_begun(shift.slot, now)
   if has_begun and duty is :learner {
@@ -77,6 +77,19 @@ pub fn refusal(db: State, member_id: Str, nest: Nest, shift: Shift, now: Minute)
     .filter(it => not it.has_lapsed(now) and not slots.has_ended(it.shift.slot, now))
   clash = (try others.first_where(it => it.shift.clashes_with(shift))).shift
   "This overlaps your {wording.hours(clash.slot)} shift at {db.place_name(clash)}."
+}
+
+// Says why the holder of a booking can't change it to this duty, or gives none if they can.
+pub fn change_refusal(db: State, own: Booking, duty: Duty, now: Minute) -> Text? {
+  if own.has_left() or slots.has_begun(own.shift.slot, now) {
+    return "This shift has already begun, so your role can't be changed."
+  }
+
+  if not access.may_serve_as(db, own.member_id, duty) { return not_approved }
+  if duty is not :learner or not own.is_confirmed() { return none }
+  others = bookings.record_of(db, own.shift).filter(it => it.member_id != own.member_id)
+  if others.any(it => it.is_confirmed() and it.duty == :warden) { return none }
+  "You'd lose your place, as a learner needs someone else confirmed as warden on this shift."
 }
 
 table explain(obstacle: Obstacle) -> Str {

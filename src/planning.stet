@@ -134,7 +134,8 @@ fn booking_for(nest_id: Str, point: Int, place: Place, standing: Standing) -> Bo
 // What a plan does to a booking that was already there.
 pub data Move { booking: Booking, news: News }
 
-// Moving up or down a waiting list isn't news, so it's left out.
+// Moving up or down a waiting list isn't news, so it's left out. Any change of duty counts as
+// `:made_recorder`, since that's the only one which a member is ever told of.
 pub fn moves(current: [Booking], planned: [Booking]) -> List<Move> {
   claim every move in result { current.has(move.booking) }
   claim every booking in current {
@@ -181,13 +182,14 @@ pub fn departures(made: [Move], now: Minute) -> List<Booking> {
 }
 
 // Lets `change` edit the nest's coming bookings, and saves them with all that follows from that.
-// `cause` is a sentence for those who are affected.
+// `cause` is a sentence for those who are affected. Nobody is told about the booking `untold`.
 pub fn replan(
   edit db: State,
   edit tx: Tx,
   nest_id: Str,
   cause: Str,
   change: fn(edit List<Booking>),
+  untold: Booking? = none,
 ) {
   now = club_clock.at(tx.now)
   nest = db.nests.get(nest_id) else panic("the caller has found this nest")
@@ -197,7 +199,7 @@ pub fn replan(
 
   made = carry_out(edit db.bookings, nest_id, nest, current, wanted, now)
   gaps.forget_filled(edit db, nest_id, now)
-  tell_members(edit db, edit tx, made, cause)
+  tell_members(edit db, edit tx, made.filter(it => it.booking != untold), cause)
   for Move { booking, news } in made {
     if news is not :made_recorder and access.opens_directions(booking, now) {
       db.dropouts.put((nest_id, booking.member_id), tx.now)

@@ -27,6 +27,11 @@ fn confirming(club: Club, proposal: Proposal) -> calls.ExportCall<()> {
   Server.revisions.confirm(proposal, Seen.of(previewed(club, proposal).fingerprint))
 }
 
+// Returns what the preview of a revision lists, and changes nothing.
+pub fn preview_of(club: Club, revision: Revision) -> List<Text> {
+  previewed(club, proposing(club, revision)).affected.map(it => "{it.name} {it.news.name}")
+}
+
 // Previews a revision and confirms it. Returns what the preview listed.
 pub fn revise(club: Club, revision: Revision) -> List<Text> {
   proposal = proposing(club, revision)

@@ -71,7 +71,7 @@ pub fn hours_unguarded(club: Club) -> Int {
   hours.so_far + hours.next_week + hours.later
 }
 
-fn period_of(club: Club, shift: Shift) -> Period {
+pub fn period_of(club: Club, shift: Shift) -> Period {
   periods = club.coordinator.send(Server.season.overview()).charts[0].periods
   periods.first_where(it => it.slot == shift.slot) else panic("not on the chart")
 }

@@ -1,4 +1,4 @@
-// Taking a shift, stepping in to one, joining its waiting list, and withdrawing.
+// Taking a shift, stepping in to one, joining its waiting list, changing role, and withdrawing.
 import calls { Seen }
 import server/backend { Now, Tx, User }
 import ../share/duty { Duty }
@@ -156,6 +156,32 @@ export mutation ask(
   })
 
   db.bookings.get(request.key())?.is_confirmed() == true
+}
+
+// Changes the duty of the user's own place, which keeps its ticket and its turn. Returns whether
+// the place is confirmed, as it may now be if they were only waiting for a warden.
+export mutation change_role(
+  user: User,
+  edit db: State,
+  edit tx: Tx,
+  shift: Shift,
+  duty: Duty,
+) -> Bool {
+  _ = access.nest_of(db, shift)
+  own = access.own_booking(db, user, shift)
+  if offers.change_refusal(db, own, duty, club_clock.at(tx.now)) is some(reason) {
+    fail calls.invalid(reason)
+  }
+
+  if duty == own.duty { return own.is_confirmed() }
+  cause: Text = "{account.name_of(db, user.id)} changed role to {duty.name}."
+  planning.replan(edit db, edit tx, shift.nest_id, cause, untold: own, coming => {
+    for edit booking in coming {
+      if booking == own { booking.duty = duty }
+    }
+  })
+
+  db.bookings.get(own.key())?.is_confirmed() == true
 }
 
 export mutation withdraw(user: User, edit db: State, edit tx: Tx, seen: Seen<Entry>) {
