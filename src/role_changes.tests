@@ -1,6 +1,6 @@
 // Changing the role of a place, without giving it up.
 import calls { Seen }
-import server/scenarios { TestClient, checkpoint, kill, start }
+import server/scenarios { TestClient, checkpoint, kill, move_clock, start }
 import ../share/duty { Duty }
 import ../share/nest { Caps, WatchPoint }
 import ../share/shift { Shift }
@@ -13,7 +13,7 @@ import ./main { play }
 import ./my_shifts
 import ./nests { march }
 import ./notices
-import ./revisions { preview_of }
+import ./revisions { preview_of, revise }
 import ./season { hours_unguarded, period_of }
 import ./shifts { Club, book, leave, member, own_entry, wait_until }
 import ./wanted { wanted_of }
@@ -206,6 +206,21 @@ test "only an approved warden can change to warden, even on the waiting list" wi
     for client in [copy wen, copy ann, copy bo] { book(client, shift) }
     expect [ann, bo].all(it => change(it, shift, :warden).contains("hasn't approved you"))
     expect roles(club, shift) == "wen recorder, ann recorder, (bo recorder)"
+  })
+}
+
+test "a change is refused if it would cost the place, where a clock set back has broken the cap"
+    with scenarios {
+  play(() => {
+    Scene { club, wen, wil, .. } = set_scene()
+    (first, second) = (club.shift(1, 12), club.shift(1, 15))
+    _ = revise(club, :next_stage(march(1)))
+    book(wen, first, :warden)
+    wait_until(1, 15h + 20m)
+    book(wil, second, :warden)
+    move_clock(-1h)
+    expect change(wil, second, :recorder).contains("without costing you your place")
+    expect roles(club, first) == "wen warden" and roles(club, second) == "wil warden"
   })
 }
 

@@ -94,6 +94,57 @@ fn fills_gap(before: State, after: State, booking: Booking, now: Minute) -> Bool
     and confirmed_at(after, nest_id, slot) == [booking]
 }
 
+// Approval and the learner's warden are left to `guard_coming_shifts`, as for any other place.
+pub fn guard_roles(before: State, after: State, edit tx: Tx, now: Minute) {
+  var changes = List<(Booking, Booking)>()
+  _ = after.bookings.all_changes(before.bookings, (_, old_row, new_row) => {
+    if old_row is some(was) and new_row is some(booking) and is_new_role(after, was, booking, now) {
+      changes.push((was, booking))
+    }
+
+    true
+  })
+
+  for (was, booking) in changes {
+    tx.guard_rule("only you change your role", was.member_id == tx.user_id)
+    tx.guard_rule("no role changes on a shift that has begun", was.shift.slot > slots.current(now))
+
+    // A request can only break this if a clock set back has left the watch point over its cap.
+    tx.guard_rule(
+      "changing your role never costs you your place or your turn",
+      keeps_place_and_turn(before, after, was, booking, now),
+      message: "Your role can't be changed just now without costing you your place or your turn.",
+    )
+  }
+}
+
+// Losing approval isn't a change of role, and nor is stepping in where a wait had lapsed.
+fn is_new_role(after: State, was: Booking, booking: Booking, now: Minute) -> Bool {
+  has_lost_approval =
+    was.duty == :warden and booking.duty == :recorder and not after.wardens.has(was.member_id)
+  booking.duty != was.duty and not has_lost_approval and not is_late_arrival(was, booking, now)
+}
+
+fn keeps_place_and_turn(
+  before: State,
+  after: State,
+  was: Booking,
+  booking: Booking,
+  now: Minute,
+) -> Bool {
+  if booking.ticket != was.ticket { return false }
+  if booking.is_confirmed() { return true }
+  were_ahead = Set.of(waiting_ahead(before, was, now))
+  not was.is_confirmed() and waiting_ahead(after, booking, now).all(key => were_ahead.has(key))
+}
+
+// Those who are ahead in the watch point's queue, or level.
+fn waiting_ahead(db: State, booking: Booking, now: Minute) -> List<bookings.Key> {
+  queue = bookings.coming(db, booking.shift.nest_id, now)
+    .filter(it => it.shift.is_at_same_point(booking.shift) and not it.is_confirmed())
+  queue.filter(it => it.turn() <= booking.turn()).map(it => it.key())
+}
+
 // A nest that the coordinator adds may bring bookings and notes with it, as a sample does.
 fn is_being_loaded(before: State, nest_id: Str, tx: Tx) -> Bool {
   is_coordinator(tx) and not before.nests.has(nest_id)

@@ -168,6 +168,7 @@ pub State is saved_state.Stored {
     roster_rules.guard_changes(before, after, edit tx, now)
     roster_rules.guard_coming_shifts(before, after, edit tx, now)
     roster_rules.guard_stepping_in(before, after, edit tx, now)
+    roster_rules.guard_roles(before, after, edit tx, now)
     roster_rules.guard_notes(before, after, edit tx, now)
     roster_rules.guard_notices(before, after, edit tx, now)
     roster_rules.guard_dropouts(before, after, edit tx, now)

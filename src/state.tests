@@ -3,6 +3,7 @@
 import time
 import ../share/duty { Duty }
 import ../share/nest { Caps, Details }
+import ./bookings { Standing }
 import ./nests { alder, hide, march }
 
 fn booking(member_id: Str, duty: Duty, hour: Int = 9, point: Int = 0) -> Booking {
@@ -262,16 +263,25 @@ test "each of your places that changes needs a notice of its own" {
   expect if told_hours == [6, 15] { broken == "" } else { broken.contains("told") }
 }
 
+// Wil is an approved warden, who waits for the 15:00 shift behind Flo and Ann.
+fn with_wil() -> State {
+  var db = sample_state()
+  db.wardens.insert("wil", Moment.epoch())
+  force(edit db, Booking { ..booking("wil", :warden, hour: 15), standing: :waiting(2) })
+  db
+}
+
 test "each kind of change has its own news" {
   (changed, owed): (Booking, News) = each(
     (Booking { ..booking("bo", :recorder), standing: :waiting(0) }, :stood_down),
     (Booking { ..booking("cy", :learner), standing: :waiting(0) }, :stood_down),
     (booking("flo", :recorder, hour: 15), :confirmed),
-    (Booking { ..booking("ann", :recorder, hour: 15), standing: :waiting(1) }, :made_recorder),
+    (Booking { ..booking("wil", :recorder, hour: 15), standing: :waiting(2) }, :made_recorder),
   )
 
   accepted = News.all.filter(
-    news => broken_by("cora", db => {
+    news => broken_by("cora", before: with_wil(), db => {
+      if owed is :made_recorder { db.wardens.remove("wil") }
       force(edit db, changed)
       db.notices.insert(
         (changed.member_id, "2"),
@@ -355,6 +365,53 @@ test "stepping in costs nobody a place" {
     force(edit db, Booking { ..booking("bo", :recorder), standing: :waiting(0) })
     db.notices.insert(("bo", "2"), notice_of(:stood_down))
   }).contains("costs nobody")
+}
+
+// ## Changing role
+
+test "only you change your role" {
+  (changed, other) = (booking("cy", :recorder), each("ann", "cora"))
+  expect broken_by("cy", db => force(edit db, changed)) == ""
+  expect broken_by(other, db => force(edit db, changed)).contains("your role")
+
+  // Nor can the coordinator make a recorder of a warden who is still approved.
+  expect broken_by("cora", before: with_wil(), db => {
+    force(edit db, Booking { ..booking("wil", :recorder, hour: 15), standing: :waiting(2) })
+    db.notices.insert(("wil", "2"), notice_of(:made_recorder, hour: 15))
+  }).contains("your role")
+}
+
+test "no role changes on a shift that has begun, unless a warden loses approval" {
+  standing = each(Standing.confirmed, :waiting(0))
+  held = Booking { ..booking("cora", :warden, hour: 6, point: 1), standing }
+  var before = sample_state()
+  before.wardens.insert("cora", Moment.epoch())
+  force(edit before, held)
+  changed = Booking { ..held, duty: :recorder }
+  expect broken_by("cora", db => force(edit db, changed), before: before).contains("has begun")
+  expect broken_by("cora", before: before, db => {
+    force(edit db, changed)
+    db.wardens.remove("cora")
+  }) == ""
+}
+
+test "someone may step in as a recorder where they had waited as a learner" {
+  var before = with_gap()
+  force(edit before, Booking { ..booking("di", :learner, hour: 6), standing: :waiting(0) })
+  expect broken_by("di", db => force(edit db, stepping_in("di")), before: before) == ""
+}
+
+test "changing your role never costs you your place or your turn" {
+  (cys, flos) = (booking("cy", :recorder), booking("flo", :learner, hour: 15))
+  expect broken_by("flo", db => force(edit db, Booking { ..flos, standing: :waiting(0) })) == ""
+  wrong = each(
+    Booking { ..cys, standing: :waiting(0) },
+    Booking { ..cys, ticket: "later" },
+    Booking { ..flos, standing: :waiting(1) },
+    Booking { ..flos, standing: :waiting(2) },
+    Booking { ..flos, standing: :waiting(0), ticket: "later" },
+  )
+  expect broken_by(wrong.member_id, db => force(edit db, wrong)).contains("costing you your place")
 }
 
 // ## Appeals
