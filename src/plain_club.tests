@@ -187,6 +187,22 @@ pub fn PlainClub.ask(edit self, name: Str, shift: Shift, duty: Duty, may_wait: B
   is_confirmed
 }
 
+// Gives whether the place is then confirmed, or none if the change is refused.
+pub fn PlainClub.change_role(edit self, name: Str, shift: Shift, duty: Duty) -> Bool? {
+  position = try @lines.find_where(it => it.name == name and it.shift == shift)
+  if @now >= begins(shift) or (duty == :warden and not @wardens.has(name)) { return none }
+  var changed = copy @lines
+  changed[position].duty = duty
+  if changed[position].is_confirmed and lacks_warden(changed[position], changed) { return none }
+
+  told_before = @notices.size
+  @lines = changed
+  @change(name, _ => {})
+  @notices = @notices[..told_before]
+    + @notices[told_before..].filter(((who, about, _)) => who != name or about != shift)
+  @lines.any(it => it.name == name and it.shift == shift and it.is_confirmed)
+}
+
 fn PlainClub.forget_filled_gaps(edit self) {
   @spared = @spared.filter(((_, shift)) => not @is_filled(shift))
 }

@@ -13,6 +13,7 @@ import ./briefings
 import ./directions { write_directions }
 import ./gap_mail { mail_counts }
 import ./main { play }
+import ./my_shifts
 import ./nests { alder, march }
 import ./notes
 import ./people { invited }
@@ -55,6 +56,7 @@ type Step =
   | ask(Who, Which, Duty, may_wait: Bool)
   | ask_as_crowd(Which, Duty)
   | step_in(Who, Duty)
+  | change_role(Which, position: Who, Duty)
   | withdraw(Which, position: Who, is_by_coordinator: Bool)
   | leave_notes(Who)
   | appeal(WhichNest?)
@@ -114,6 +116,7 @@ fn History.take_step(edit self, step: Step) {
     :ask(who, which, duty, may_wait) => @ask(who, which, duty, may_wait)
     :ask_as_crowd(which, duty) => for who in 2..5 { @ask(who, which, duty, true) }
     :step_in(who, duty) => for which in @under_way() { @ask(who, which, duty, true) }
+    :change_role(which, position, duty) => @change_role(which, position, duty)
     :withdraw(which, position, is_by_coordinator) => @withdraw(which, position, is_by_coordinator)
     :leave_notes(who) => @leave_notes(who)
     :appeal(which) => @appeal(which)
@@ -163,6 +166,32 @@ fn History.ask(edit self, who: Int, which: Int, duty: Duty, may_wait: Bool) {
     :place => expect client.send(asking) and expected == true
     :waiting_list(_) if may_wait => expect not client.send(asking) and expected == false
     else => expect client.send(asking) fails e and e.kind is :invalid and expected is none
+  }
+}
+
+// Expects what the model gives and, whatever that says, that the member is no worse off.
+fn History.change_role(edit self, which: Int, position: Int, duty: Duty) {
+  shift = copy @shift(which)
+  entries = @coordinator().send(Server.shifts.sheet(shift)).entries
+  if entries.is_empty() { return }
+  name = entries[position % entries.size].name
+  Member { client, is_disabled, .. } = copy @members[names.find(name) else never]
+  if is_disabled { return }
+
+  before = client.send(Server.my_shifts.list())
+  changing = Server.shifts.change_role(shift, duty)
+  match @model.change_role(name, shift, duty) {
+    some(is_confirmed) => expect client.send(changing) == is_confirmed
+    none => expect client.send(changing) fails e and e.kind is :invalid
+  }
+
+  after = client.send(Server.my_shifts.list())
+  expect after.map(it => it.entry.shift) == before.map(it => it.entry.shift)
+  for i, was in before {
+    expect after[i].entry.is_confirmed
+      or (not was.entry.is_confirmed and after[i].waiting_ahead <= was.waiting_ahead)
+    expect after[i].entry.duty == was.entry.duty
+      or (was.entry.shift == shift and not was.is_under_way)
   }
 }
 
@@ -425,6 +454,24 @@ test "nor does any history of gaps, stepping in and appeals" (
   })
 
   play_history(4, [], [Step.next_shift_begins] + steps)
+}
+
+// Nearly every step is a change of role, on shifts that compete for room at their handovers.
+test "nor does any history of changing role" (
+  requests: [(Who, Which, Duty); 12],
+  changes: [[(Which, Who, Duty); 5]; 4],
+  others: [Step; 4],
+) with scenarios {
+  set_time_limit(10m)
+  var steps = List<Step>()
+  for i, other in others {
+    steps.extend(
+      changes[i].map(((which, position, duty)) => Step.change_role(which, position, duty))
+    )
+    steps.push(other)
+  }
+
+  play_history(3, requests, steps)
 }
 
 // ## Handovers

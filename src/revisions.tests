@@ -164,6 +164,18 @@ test "nor is someone who has taken the place of the person in the preview" with 
   })
 }
 
+test "nor is someone whom a change of role has put last since the preview" with scenarios {
+  play(() => {
+    club = new_club()
+    (wen, shift) = (club.warden("wen"), club.shift(2, 6))
+    for client in [member("ann"), member("bo"), copy wen] { book(client, shift) }
+    stale = confirming(club, proposing(club, :next_stage(march(1))))
+    _ = wen.send(Server.shifts.change_role(shift, :warden))
+    expect club.coordinator.send(stale) fails e and e.message.contains("since this preview")
+    expect club.names(shift) == "wen ann bo"
+  })
+}
+
 type DayCount = Int where 1 <= it <= 30
 
 // The server refuses a large request, so members mustn't be able to add to this one.

@@ -1,5 +1,6 @@
 // Changing the role of a place, without giving it up.
 import calls { Seen }
+import tasks
 import server/scenarios { TestClient, checkpoint, kill, move_clock, start }
 import ../share/duty { Duty }
 import ../share/nest { Caps, WatchPoint }
@@ -13,6 +14,7 @@ import ./main { play }
 import ./my_shifts
 import ./nests { march }
 import ./notices
+import ./people
 import ./revisions { preview_of, revise }
 import ./season { hours_unguarded, period_of }
 import ./shifts { Club, book, leave, member, own_entry, wait_until }
@@ -291,5 +293,70 @@ test "someone waiting who becomes a learner keeps their number, and waits for a 
     expect roles(club, shift) == "wen recorder, wil recorder, (ann learner), (bo recorder)"
     leave(wil, shift)
     expect roles(club, shift) == "wen recorder, bo recorder, (ann learner)"
+  })
+}
+
+test "a coordinator is still told when she ends her own approval" with scenarios {
+  play(() => {
+    Scene { club, shift, .. } = set_scene()
+    cora = club.coordinator
+    id = (cora.send(Server.people.list()).first_where(it => not it.may_change) else never).id
+    cora.send(Server.people.set_warden(id, true))
+    book(cora, shift, :warden)
+    cora.send(Server.people.set_warden(id, false))
+    expect news_for(cora) == ["made_recorder: Coordinator is no longer a warden."]
+  })
+}
+
+// ## At the same moment
+
+test "of two wardens who become learners together, just one does" with scenarios {
+  play(() => {
+    Scene { club, shift, wen, wil, .. } = set_scene()
+    wardens = [wen, wil]
+    for client in wardens { book(client, shift, :warden) }
+    simulate(only: [], () => {
+      answers = tasks.map_index(2, i => change(wardens[i], shift, :learner))
+      if answers[0] == "confirmed" {
+        expect answers[1] == no_warden and roles(club, shift) == "wil warden, wen learner"
+      } else {
+        expect answers == [no_warden, "confirmed"]
+        expect roles(club, shift) == "wen warden, wil learner"
+      }
+    })
+  })
+}
+
+test "a change that arrives as the coordinator takes the name off never puts it back"
+    with scenarios {
+  play(() => {
+    Scene { club, shift, wen, .. } = set_scene()
+    book(wen, shift)
+    taking_off = Server.shifts.withdraw(Seen.of(own_entry(wen, shift)))
+    simulate(only: [], () => {
+      replies = tasks.map_index(2, i => if i == 0 {
+        wen.post_call(Server.shifts.change_role(shift, :warden))
+      } else {
+        club.coordinator.post_call(taking_off)
+      })
+
+      if replies[0].status() == 200 {
+        expect replies[1].contains("changed_elsewhere") and roles(club, shift) == "wen warden"
+      } else {
+        expect replies[0].contains(not_down) and replies[1].status() == 200
+        expect roles(club, shift) == ""
+      }
+    })
+  })
+}
+
+test "a change that's sent again after a crash tells the learner once" with scenarios {
+  play(() => {
+    Scene { club, shift, wen, ann, .. } = set_scene()
+    book(wen, shift, :warden)
+    book(ann, shift, :learner)
+    _ = simulate(() => wen.post_call(Server.shifts.change_role(shift, :recorder)))
+    expect change(wen, shift, :recorder) == "confirmed"
+    expect roles(club, shift) == "wen recorder, (ann learner)" and news_for(ann).size == 1
   })
 }
