@@ -1,7 +1,8 @@
 // Changing the role of a place, without giving it up.
 import calls { Seen }
 import tasks
-import server/scenarios { TestClient, checkpoint, kill, move_clock, start }
+import test_tabs { BrowserTab, css }
+import server/scenarios { TestClient, becomes_true, checkpoint, kill, move_clock, start, wait }
 import ../share/duty { Duty }
 import ../share/nest { Caps, WatchPoint }
 import ../share/shift { Shift }
@@ -358,5 +359,108 @@ test "a change that's sent again after a crash tells the learner once" with scen
     _ = simulate(() => wen.post_call(Server.shifts.change_role(shift, :recorder)))
     expect change(wen, shift, :recorder) == "confirmed"
     expect roles(club, shift) == "wen recorder, (ann learner)" and news_for(ann).size == 1
+  })
+}
+
+// ## On the page
+
+const monday_noon = "Mon 1 Mar, 12:00–15:15"
+const tuesday_noon = "Tue 2 Mar, 12:00–15:15"
+
+fn open_roles(client: TestClient) -> BrowserTab {
+  tab = client.open_tab("/")
+  tab.click("Change role on {tuesday_noon}")
+  tab
+}
+
+test "a member changes role from My shifts, and their companion sees it" with scenarios, test_tabs {
+  play(() => {
+    Scene { shift, wen, ann, bo, .. } = set_scene()
+    for client in [copy wen, copy ann, copy bo] { book(client, shift) }
+    (anns, wens) = (ann.open_tab("/"), open_roles(wen))
+    expect wens.is_visible("You keep your place.") and wens.is_visible(no_warden)
+    expect wens.count(css("#roles button")) == 1
+    wens.click("Change to warden")
+    expect wens.is_visible("You're confirmed as warden on {tuesday_noon}.")
+    expect wens.count(css("dialog")) == 0
+    expect wens.texts(css("#confirmed small")) == ["Warden, with ann (recorder)"]
+    expect becomes_true(
+      5s,
+      () => anns.texts(css("#confirmed small")) == ["Recorder, with wen (warden)"],
+    )
+  })
+}
+
+test "a member changes role from the roster" with scenarios, test_tabs {
+  play(() => {
+    Scene { shift, wen, .. } = set_scene()
+    book(wen, shift, :warden)
+    tab = wen.open_tab("/roster")
+    tab.click(tuesday_noon)
+    tab.click("Change to recorder")
+    expect tab.count(css(".mine .duty-recorder")) == 1 and tab.count(css(".mine .duty")) == 1
+  })
+}
+
+test "someone waiting is told what a learner waits for, and keeps their number"
+    with scenarios, test_tabs {
+  play(() => {
+    Scene { shift, wen, wil, ann, bo, .. } = set_scene()
+    for client in [copy wen, copy wil, copy ann, copy bo] { book(client, shift) }
+    tab = open_roles(ann)
+    expect tab.is_visible("You keep your turn.")
+    expect tab.is_visible("The coordinator hasn't approved you as a warden.")
+    expect tab.is_visible("You'd be passed over until this shift has a warden.")
+    tab.click("Change to learner")
+    expect tab.is_visible("You're waiting as learner on {tuesday_noon}.")
+    expect tab.texts(css("#waiting small")) == ["Learner, number 1 on the list"]
+  })
+}
+
+test "the only warden is asked before he leaves a learner without one" with scenarios, test_tabs {
+  play(() => {
+    Scene { club, shift, wen, ann, .. } = set_scene()
+    book(wen, shift, :warden)
+    book(ann, shift, :learner)
+    tab = open_roles(wen)
+    tab.click("Change to recorder")
+    tab.click("Stay as warden")
+    expect roles(club, shift) == "wen warden, ann learner"
+    wait(1s)
+    tab.click("Change to recorder")
+    tab.click("Go ahead")
+    expect roles(club, shift) == "wen recorder, (ann learner)"
+  })
+}
+
+test "a change is no longer offered once the shift begins" with scenarios, test_tabs {
+  play(() => {
+    Scene { club, wen, .. } = set_scene()
+    for hour in [12, 15] { book(wen, club.shift(1, hour)) }
+    wait_until(1, 11h + 59m)
+    expect wen.open_tab("/").is_visible("Change role on {monday_noon}")
+    wait_until(1, 12h)
+    tab = wen.open_tab("/")
+    expect not tab.is_visible("Change role on {monday_noon}")
+    expect tab.is_visible("Change role on Mon 1 Mar, 15:00–18:15")
+    tab.visit("/roster")
+    tab.click(monday_noon)
+    expect tab.is_visible("Withdraw") and tab.count(css("#roles")) == 0
+  })
+}
+
+test "someone whose change arrives just after they're taken off is told why it failed"
+    with scenarios, test_tabs {
+  play(() => {
+    Scene { club, shift, wen, .. } = set_scene()
+    book(wen, shift)
+    tab = open_roles(wen)
+    tab.set_network(:late_request(5s))
+    tab.click("Change to warden")
+    tab.set_network(:ok)
+    club.coordinator.send(Server.shifts.withdraw(Seen.of(own_entry(wen, shift))))
+    expect becomes_true(15s, () => tab.is_visible(not_down))
+    wait(30s)  // Every late copy of the request has arrived by then.
+    expect roles(club, shift) == "" and tab.count(css("#confirmed li")) == 0
   })
 }

@@ -65,6 +65,8 @@ pub fn leavers(db: State, shift: Shift) -> List<Leaver> {
 
 pub data Choice { key duty: Duty, offer: Offer }
 
+pub data RoleChoice { key duty: Duty, refusal: Text? }
+
 // What the user can do about their own place on a shift.
 pub type Options = choose(List<Choice>) | withdraw(Entry) | nothing(reason: Text)
 
@@ -76,6 +78,7 @@ pub data Sheet {
   entries: List<Entry>,
   leavers: List<Leaver>,
   options: Options,
+  role_choices: List<RoleChoice>,  // empty unless the user has a place whose role can be changed
   has_begun: Bool,
   may_remove_others: Bool,
 }
@@ -109,9 +112,16 @@ export query sheet(user: User, db: State, now: Now, shift: Shift) -> Sheet {
     entries: entries(db, shift),
     leavers: leavers(db, shift),
     options,
+    role_choices: role_choices(db, user, shift, minute),
     has_begun: slots.has_begun(shift.slot, minute),
     may_remove_others: is_coming and access.is_coordinator(user),
   }
+}
+
+fn role_choices(db: State, user: User, shift: Shift, now: Minute) -> List<RoleChoice> {
+  if slots.has_begun(shift.slot, now) { return [] }
+  own = db.bookings.get(bookings.key_of(shift, user.id)) else return []
+  Duty.all.map(duty => RoleChoice { duty, refusal: offers.change_refusal(db, own, duty, now) })
 }
 
 // Someone who stepped in once the handover was over wasn't there for it.

@@ -1,4 +1,5 @@
 // A member's first screen has their shifts, and any changes to them.
+import ../../share/shift { Shift }
 import ../../share/slots
 import ../../share/wording
 import ../../src/briefings
@@ -10,6 +11,7 @@ import ./labels { DutyMark }
 import ./layout { Shell }
 import ./note_views { NoteForm }
 import ./roster_screen
+import ./shift_dialog { ShiftDialog }
 import ./withdrawing { WithdrawButton }
 import ../../src/notices
 
@@ -20,6 +22,7 @@ view HomeScreen() at "/" in Shell {
   live to_write = await Server.notes.to_write()
   live confirmed = @mine.filter(it => it.entry.is_confirmed)
   live waiting = @mine.filter(it => not it.entry.is_confirmed)
+  var chosen: Shift? = none
 
   <title>"My shifts"</title>
   <header>
@@ -29,6 +32,7 @@ view HomeScreen() at "/" in Shell {
       <a class="button primary" href="/roster">"Find a shift"</a>
     </div>
   </header>
+  if @chosen is some(shift) { <ShiftDialog shift={shift} on.close={@chosen = none}/> }
   <NewChanges unread={@changes.filter(it => not it.is_read)}/>
   if not @to_write.is_empty() {
     <div class="columns">
@@ -43,10 +47,10 @@ view HomeScreen() at "/" in Shell {
       if @confirmed.is_empty() {
         <p class="empty">"You have no shifts coming up. The roster shows where there's room."</p>
       }
-      <ShiftList id="confirmed" shifts={@confirmed}/>
+      <ShiftList id="confirmed" shifts={@confirmed} on.choose={@chosen = value}/>
       if not @waiting.is_empty() {
         <h2>"On a waiting list"</h2>
-        <ShiftList id="waiting" shifts={@waiting}/>
+        <ShiftList id="waiting" shifts={@waiting} on.choose={@chosen = value}/>
       }
     </section>
     if not @to_read.is_empty() {
@@ -61,13 +65,13 @@ view HomeScreen() at "/" in Shell {
   <EarlierChanges earlier={@changes.filter(it => it.is_read)}/>
 }
 
-view ShiftList(shifts: [MyShift], ...ul) {
+view ShiftList(shifts: [MyShift], on.choose: Shift, ...ul) {
   <ul class="list" ...>
-    for mine in shifts key mine.entry.shift.slot { <ShiftRow mine={mine}/> }
+    for mine in shifts key mine.entry.shift.slot { <ShiftRow mine={mine} on.choose={on.choose(mine.entry.shift)}/> }
   </ul>
 }
 
-view ShiftRow(mine: MyShift) {
+view ShiftRow(mine: MyShift, on.choose) {
   live shift = mine.entry.shift
 
   <li>
@@ -79,8 +83,20 @@ view ShiftRow(mine: MyShift) {
       <p>{mine.place_name}</p>
       <small>"{mine.entry.duty.label}, {company(mine)}"</small>
     </div>
-    if mine.is_under_way { <span class="badge success">"Now"</span> }
-    <WithdrawButton entry={mine.entry}/>
+    <span class="row">
+      if mine.is_under_way {
+        <span class="badge success">"Now"</span>
+      } else {
+        <button
+          class="small"
+          aria-label="Change role on {wording.shift(@shift.slot)}"
+          on.click={on.choose()}
+        >
+          "Change role"
+        </button>
+      }
+      <WithdrawButton entry={mine.entry}/>
+    </span>
   </li>
 }
 

@@ -1,4 +1,4 @@
-// One shift, where a member sees who is on it and puts their name down.
+// One shift, where a member sees who is on it and puts their name down or changes their role.
 import icons { Icon }
 import widgets/dialog
 import widgets/toasts
@@ -8,6 +8,7 @@ import ../../share/slots { Minute }
 import ../../share/wording
 import ../../src/shifts { Choice, Entry, Leaver, Sheet }
 import ./labels { DutyMark }
+import ./role_choices { RoleChoices }
 import ./withdrawing { RemoveButton, WithdrawButton }
 
 pub view ShiftDialog(shift: Shift, on.close) {
@@ -52,7 +53,12 @@ pub view ShiftDialog(shift: Shift, on.close) {
             has_begun={sheet.has_begun}
             on.done={on.close()}
           />
-          :withdraw(own) => <div><WithdrawButton entry={own}/></div>
+          :withdraw(own) => {
+            if not sheet.role_choices.is_empty() {
+              <RoleChoices sheet={sheet} own={own} on.done={on.close()}/>
+            }
+            <div><WithdrawButton entry={own}/></div>
+          }
           :nothing(reason) => <p class="alert">{reason}</p>
         }
       }
