@@ -81,6 +81,12 @@ pub fn refusal(db: State, member_id: Str, nest: Nest, shift: Shift, now: Minute)
 
 // Says why the holder of a booking can't change it to this duty, or gives none if they can.
 pub fn change_refusal(db: State, own: Booking, duty: Duty, now: Minute) -> Text? {
+  claim (result is none)
+    == (now < own.shift.slot * 180
+      and own.standing is not :left(_)
+      and (duty != :warden or db.wardens.row(own.member_id) is not none)
+      and (duty != :learner or own.standing != :confirmed or has_other_warden(db, own)))
+
   if own.has_left() or slots.has_begun(own.shift.slot, now) {
     return "This shift has already begun, so your role can't be changed."
   }
@@ -90,6 +96,16 @@ pub fn change_refusal(db: State, own: Booking, duty: Duty, now: Minute) -> Text?
   others = bookings.record_of(db, own.shift).filter(it => it.member_id != own.member_id)
   if others.any(it => it.is_confirmed() and it.duty == :warden) { return none }
   "You'd lose your place, as a learner needs someone else confirmed as warden on this shift."
+}
+
+spec fn has_other_warden(db: State, own: Booking) -> Bool {
+  any key: bookings.Key {
+    (key.0, key.1, key.2) == (own.shift.nest_id, own.shift.slot, own.shift.point)
+      and db.bookings.row(key) is some(it)
+      and it.member_id != own.member_id
+      and it.standing == :confirmed
+      and it.duty == :warden
+  }
 }
 
 table explain(obstacle: Obstacle) -> Str {

@@ -259,6 +259,15 @@ pub fn carry_out(
     }
   }
 
+  // Nobody is given a duty but the one that they had, or the one that's wanted for them.
+  claim if may_replace(old saved, nest_id, current, wanted, now) {
+    every key: bookings.Key {
+      if saved.row(key) is some(row) and (old saved).row(key)?.duty != row.duty {
+        any it in wanted { it.key() == key and it.duty == row.duty }
+      }
+    }
+  }
+
   planned = plan(nest_id, nest, wanted, now)
   made = moves(current, planned)
   save(edit saved, made, planned)

@@ -65,6 +65,41 @@ pub proof fn nobody_is_displaced(
   }
 }
 
+// Someone confirmed who changes role stays confirmed, whoever is waiting, unless they become a
+// learner with no other warden.
+pub proof fn new_role_keeps_the_place(
+  before: Rota,
+  confirmed: [Place],
+  waiting: [Place],
+  current_slot: Slot,
+  position: Int,
+  duty: Duty,
+) {
+  require 0 <= position < confirmed.size and confirmed.size == before.confirmed.size
+  require every i, place in before.confirmed {
+    confirmed[i] == if i == position { Place { ..place, duty } } else { place }
+  }
+
+  require are_listed_once(confirmed + waiting)
+  require duty != :learner or any i, other in before.confirmed {
+    i != position and other.slot == confirmed[position].slot and other.duty == :warden
+  }
+
+  claim if settle(before.cap, confirmed, waiting, current_slot) returns rota {
+    rota.confirmed.has(confirmed[position])
+  }
+
+  prove every slot: Int { people_at_handover(confirmed, slot) <= before.cap } by {
+    pigeonhole(
+      names_at_handover(confirmed, slot),
+      name => name,
+      names_at_handover(before.confirmed, slot),
+    )
+  }
+
+  nobody_is_displaced(before.cap, confirmed, waiting, current_slot)
+}
+
 // Those who are there as `slot` begins.
 spec fn names_at_handover(places: [Place], slot: Int) -> [Text] {
   claim result.size == people_at_handover(places, slot)

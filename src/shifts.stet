@@ -13,6 +13,7 @@ import ./gaps { Gap }
 import ./offers { Offer }
 import ./planning
 import ./rota { Place }
+import ./safety
 import ./state { GapRecord, State }
 
 // A name on the roster. A withdrawal passes this back, so that someone who means to leave a waiting
@@ -177,6 +178,17 @@ export mutation change_role(
   shift: Shift,
   duty: Duty,
 ) -> Bool {
+  // No role changes but the user's own on this shift, and that only if it hasn't begun.
+  claim if safety.are_filed((old db).bookings) {
+    every key: bookings.Key {
+      if db.bookings.row(key) is some(row) and (old db).bookings.row(key)?.duty != row.duty {
+        key == (shift.nest_id, shift.slot, shift.point, user.id)
+          and row.duty == duty
+          and club_clock.at(old tx.now) < shift.slot * 180
+      }
+    }
+  }
+
   _ = access.nest_of(db, shift)
   own = access.own_booking(db, user, shift)
   if offers.change_refusal(db, own, duty, club_clock.at(tx.now)) is some(reason) {

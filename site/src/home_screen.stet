@@ -67,7 +67,9 @@ view HomeScreen() at "/" in Shell {
 
 view ShiftList(shifts: [MyShift], on.choose: Shift, ...ul) {
   <ul class="list" ...>
-    for mine in shifts key mine.entry.shift.slot { <ShiftRow mine={mine} on.choose={on.choose(mine.entry.shift)}/> }
+    for mine in shifts key mine.entry.shift.slot {
+      <ShiftRow mine={mine} on.choose={on.choose(mine.entry.shift)}/>
+    }
   </ul>
 }
 
