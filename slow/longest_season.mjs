@@ -1,6 +1,7 @@
 #!/usr/bin/env node
 // Books every shift of the longest season on the built server, under the name that takes the most
 // bytes to send. The coordinator has to be able to stand all of those down, and call them up again.
+// The last of them has to be able to change role, both while it waits and once it's confirmed.
 import assert from "node:assert/strict";
 import { spawn } from "node:child_process";
 import { setTimeout as sleep } from "node:timers/promises";
@@ -68,11 +69,19 @@ try {
     await call("shifts/ask", { shift, duty: "recorder", may_wait: false });
   }
 
+  const [{ id }] = await call("people/list", {});
+  await call("people/set_warden", { id, is_approved: true });
+  const last = { nest_id, point: 0, slot: firstDay * 8 + shiftCount - 1 };
+
   for (const [version, isConfirmed] of [[1, false], [2, true]]) {
     const proposal = { nest_id, version, revision: { next_stage: date(today) } };
     const impact = (await call("revisions/preview", { proposal })).possible;
     assert.equal(impact.affected.length, shiftCount);
     await call("revisions/confirm", { proposal, seen: impact.fingerprint });
+    for (const duty of ["warden", "recorder"]) {
+      assert.equal(await call("shifts/change_role", { shift: last, duty }), isConfirmed);
+    }
+
     const mine = await call("my_shifts/list", {});
     assert.equal(mine.filter(it => it.entry.is_confirmed === isConfirmed).length, shiftCount);
   }
