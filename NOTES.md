@@ -83,7 +83,7 @@ Asking for cover:
 Changing role:
 
 - You can change the role of one place at a time, confirmed or waiting, until its shift begins. Choosing the role that you have changes nothing.
-- It's refused, with the reason, if you'd be a warden without approval, or a confirmed learner with no other warden confirmed on that shift. A warden who is only waiting doesn't count.
+- It's refused, with the reason, if you'd be a warden without approval, or a confirmed learner with no other warden confirmed on that shift. A warden who is only waiting doesn't count. It's also refused if a clock set back has left the watch point over its cap, and settling that would cost you this place or turn.
 - You're stood down by your new role, as having asked when you first did.
 - It isn't a withdrawal, so it opens no gap and doesn't list you among those who withdrew.
 - The waiting list is then worked as usual. So a learner who was only waiting for a warden is confirmed at once on becoming a recorder or a warden, and a new warden brings in learners if there's room.

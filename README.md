@@ -2,6 +2,8 @@
 
 A bird club's roster for guarding rare nests. Members take shifts as warden, recorder or learner, or join a waiting list. Each watch point's cap follows the breeding stage, and counts both shifts at a handover. The coordinator sees who would be stood down before she records a stage, and her season chart shows the unguarded hours. Directions and other watchers' notes reach only her and confirmed watchers, from the day before their shift, and she can see everyone who has had the directions.
 
+Until a shift begins, a member can change their role on it, from My shifts or the roster, and keep their place or their turn. A learner still needs a warden. So someone confirmed can only become a learner beside another warden, and a learner whose only warden changes role goes to the head of the waiting list.
+
 A shift with nobody confirmed at its nest is a gap. **Watchers wanted**, a button away from My shifts, lists the gaps of the next seven days that a member could fill, and they can step in to one that has begun. From the season screen the coordinator can mail an appeal for cover, which members can turn off in their account. She's mailed when a late withdrawal opens a gap.
 
 The roster can't know who really turned up. An hour counts as guarded if one person held a confirmed place for all of it. Someone was there "from" the minute in which they stepped in, and "left" at the time when they gave up or lost their place.
@@ -50,6 +52,11 @@ The order of waiting is also proved of the turns that one replanning of a nest s
 - On a shift that has begun, a member is never offered the waiting list, and is only offered a place if its three hours aren't over, nobody is confirmed on it at that nest, and it isn't as a learner. That a fair request is accepted is only tested.
 - Given a gap and the members to consider, an appeal picks just those who would be offered a recorder's place on it at that moment, apart from any whom its record shows as asked already or as having opened it. It adds them to that record, and drops nobody who was asked. Finding the gaps and the members, recording who opened a gap, and that the mail goes to those who were picked are only tested.
 
+**Proved of changing role:**
+- The call changes no role but the caller's own on that shift, and only to the one that they chose, and never once the shift has begun.
+- The test that it makes first passes a place just if its shift hasn't begun, a new warden is approved, and someone confirmed who becomes a learner has another confirmed warden. That the change is then made is only tested.
+- Given people who fit the cap, the code that decides who is confirmed keeps one whose role has changed, unless they're now a learner with no warden. That the saved roster keeps their place or their turn is checked on every change.
+
 **Proved of names:** a change of name never gives someone a name that matches another member's. Which names match, who may be "Coordinator", and that a free name is accepted are only tested.
 
 **Proved of who reads what:**
@@ -57,10 +64,10 @@ The order of waiting is also proved of the turns that one replanning of a nest s
 - A note is given only to its author, a coordinator, or someone confirmed at its watch point, from the day before their shift there until it ends. Nobody is given another's note who may not read that nest's directions at the time. That those people do get it is only tested, and so is that calls other than the briefings ask with the right time.
 - A member's briefings apply both rules to that member, at the time of the call, and each has only its own nest's directions. That a member gets a briefing at all is only tested. No other code can open a saved note or directions.
 
-**Checked on every change,** which is refused if it breaks one: wardens' approval, nobody in two places, no new place for a disabled member, who may add or remove a name or a note, that ended shifts stay as they were, that the record of leaving a shift is made and never altered, and that whoever loses a place after its directions opened is recorded. So is that each place which someone else changes gets a new notice of its own, naming the shift and what happened, which tells being stood down from being taken off. Either is accepted for someone whom a clock set back had already left over the cap. So are these: nobody joins a shift that has begun except one person who steps in to a gap, the time of that is recorded and never altered, it costs nobody a place, a gap's record of who was asked lasts just until it's filled, and only you turn your appeals off or on. A test breaks each of these on purpose.
+**Checked on every change,** which is refused if it breaks one: wardens' approval, nobody in two places, no new place for a disabled member, who may add or remove a name or a note, that ended shifts stay as they were, that the record of leaving a shift is made and never altered, and that whoever loses a place after its directions opened is recorded. So is that each place which someone else changes gets a new notice of its own, naming the shift and what happened, which tells being stood down from being taken off. Either is accepted for someone whom a clock set back had already left over the cap. So are these: nobody joins a shift that has begun except one person who steps in to a gap, the time of that is recorded and never altered, it costs nobody a place, a gap's record of who was asked lasts just until it's filled, and only you turn your appeals off or on. And so are these: only you change your role, unless you lose approval as a warden, you can't once the shift has begun, and it costs you neither your place, your turn nor the time when you first asked. A test breaks each of these on purpose.
 
 **Only tested:**
-- Random histories of requests, stepping in, withdrawals, appeals, approvals, disabled members, stages, caps, hours and passing time, at two nests, are compared with a plain model after each step. That covers the order of standing down, who is told what, who stepped in or left and when, the unguarded hours, each member's list of gaps, whom an appeal mails about which, how many late gaps are reported, who has directions and notes, the coordinator's lists of who has had directions, and that a preview names the people who are then affected.
+- Random histories of requests, changes of role, stepping in, withdrawals, appeals, approvals, disabled members, stages, caps, hours and passing time, at two nests, are compared with a plain model after each step. That covers the order of standing down, who is told what, who stepped in or left and when, the unguarded hours, each member's list of gaps, whom an appeal mails about which, how many late gaps are reported, who has directions and notes, the coordinator's lists of who has had directions, and that a preview names the people who are then affected.
 - No reply to an outsider depends on the text of directions or of a note, even if they withdrew, were stood down or have finished their shift, or theirs is still far off. These tests try every call that a member may make, but not every input, and don't compare timing or mail.
 - A year's roster with four names on each shift is settled within a call's CPU time, and the size of a confirmation doesn't grow with the roster.
 - An appeal to 100 members about 560 gaps each is sent by the built server. By hand, 800 took under a second. With 1,000 it's too large for one change and is refused, with nobody mailed or counted as asked, so such a club has to ask a nest at a time.
@@ -70,11 +77,11 @@ The order of waiting is also proved of the turns that one replanning of a nest s
 ## The code
 - src/rota.stet decides who is confirmed, and src/planning.stet applies that to a nest. Start there.
 - src/state.stet and src/roster_rules.stet have the saved data and its rules, and src/access.stet says who may see what. Most other files in src/ export what the page calls.
-- src/offers.stet says what would come of a request. src/gaps.stet finds the gaps, and src/wanted.stet and src/appeals.stet go by those two.
+- src/offers.stet says what would come of a request, or of a change of role. src/gaps.stet finds the gaps, and src/wanted.stet and src/appeals.stet go by those two.
 - src/safety.stet states the cap and the learner's rule as they're proved, and the two files that end in _proofs have lemmas. src/plain_club.tests is the model that src/planning.tests compares the server with.
 - site/src/ is the page, which starts in app.stet. share/ has the types and wording that both sides use.
 
-The page uses Stet's look, data tables, dialogs, toasts, tabs, menus and tooltips. The week's roster and the season chart don't use the data table, since they're calendars with nothing to sort or filter, and the roster has to fold by day on a phone. The lists of who has had directions are plain lists of names, as on a shift's sheet. Watchers wanted is a plain list too, like My shifts, since its order is fixed and each row is there for its buttons. The short lists of hours, roles and nests are plain selects, and not the combobox, which is for lists too long to scroll.
+The page uses Stet's look, data tables, dialogs, toasts, tabs, menus and tooltips. The week's roster and the season chart don't use the data table, since they're calendars with nothing to sort or filter, and the roster has to fold by day on a phone. The lists of who has had directions are plain lists of names, as on a shift's sheet. Watchers wanted is a plain list too, like My shifts, since its order is fixed and each row is there for its buttons. The roles on a shift's sheet are a plain list, and not a menu, so that each can say why it isn't open to you. The short lists of hours, roles and nests are plain selects, and not the combobox, which is for lists too long to scroll.
 
 ## Putting it online
 Stet's pages are experimental, and `stet doc KNOWN.pages` lists their known bugs.
