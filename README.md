@@ -25,46 +25,57 @@ To check a change, run `stet prove --thorough` and `stet test --thorough --scrip
     stet build && PROGRAM=tmp/main PORT=8099 URL=http://127.0.0.1:8099 DATA=$(mktemp -d) node slow/longest_season.mjs
 
 ## What's proved, and what isn't
-The proofs take the store and sign-in on trust. They also trust the club's clock: that it shows UK time is only tested, and they don't cover a server whose clock is set back into a shift that had ended.
+The proofs take the store and sign-in on trust. That the club's clock shows UK time is only tested, and they don't cover a server whose clock is set back into a shift that had ended. They mostly say what can't happen, so that a fair request is accepted is only tested.
 
 **Proved of the saved roster,** for every change, including the sample's and any that's added later:
 - On shifts that haven't ended, a watch point never has more people confirmed than the cap for its nest's stage, counting both shifts at a handover.
-- A learner who is confirmed for such a shift has a confirmed warden on it. That the warden is approved is checked on every change.
-- No call lets anyone but a coordinator change a nest, write its directions or approve a warden.
+- A learner who is confirmed for such a shift has a confirmed warden on it.
+- Only a coordinator can change a nest, write its directions or approve a warden. Who can make someone a coordinator is only tested.
 
-The first two are true of an empty roster, and neither a change nor the passing of time makes them false. Rows that another release saved aren't covered, so both are still checked on every change too. A server that refused everyone would keep them, and that a fair request is accepted is only tested.
+The first two are true of an empty roster, and neither a change nor the passing of time makes them false. Data that another release saved isn't covered, so both are still checked on every change too.
 
-**Proved of the code that decides who is confirmed** at a watch point, which isn't given the waiting lists of shifts that have begun:
-- A learner who has no confirmed warden goes ahead of everyone who was waiting, unless they're confirmed again beside a warden from the list. Anyone else who loses a place goes ahead of those too, and the rest keep their order.
-- Nobody is confirmed from the list while someone ahead of them could have been.
+**Proved of the code that decides who is confirmed** at a watch point:
 - While those who are confirmed fit the cap, none of them loses a place, apart from a learner with no warden.
+- Whoever loses a place goes ahead of everyone who was waiting, and the rest keep their order. A learner who loses their warden may instead be confirmed again beside a warden from the list.
+- Nobody is confirmed from the list while someone ahead of them could have been.
+- Nobody's name is lost, and someone is left waiting only if there's no room, or they're a learner with no warden.
 - No warden or recorder loses a later place so that one on a shift that's ending can be kept. That's only tested for learners, and so is which shift counts as ending.
-- Nobody is lost, and someone is left waiting only if there's no room, or they're a learner with no warden.
 
-The order of waiting is also proved of the turns that one replanning of a nest saves, for shifts that haven't begun. That the rest reaches the saved roster, that each call replans as it should, and the order on the screen, are only tested.
+That code isn't given the waiting list of a shift that has begun. The order of waiting is also proved of what's saved when a nest's shifts are worked out again. It's only tested that the other rules reach the saved roster, that each action gives this code the right people in the right order, and that the screen shows that order.
 
 **Proved of the watch that was kept:**
-- When a nest is replanned, everyone who is on watch there is saved as still confirmed or as having left at that time, and no hour that they have already guarded is lost.
-- Nor does a replanning make an hour guarded that had already begun, even when someone steps in. Hours and minutes are the club clock's, so on the night that it goes back, the hour from 01:00 begins twice.
-- Given a nest's bookings, a shift's hour is counted as guarded just if one of them was held for all of it. That the chart and the preview pass the right bookings, their totals, and how a shift is drawn are only tested.
+- When a nest's shifts are worked out again, everyone on watch there stays confirmed or is recorded as having left at that time. No hour that they have already guarded is lost.
+- Nor does that make an hour guarded that had already begun, even when someone steps in. Hours go by the club's clock, so on the night that it goes back, the hour from 01:00 begins twice.
+- An hour counts as guarded if, and only if, someone held a confirmed place for all of it. Which shifts and bookings the chart and the preview count, their totals, and how a shift is drawn are only tested.
 
 **Proved of stepping in and appeals:**
-- On a shift that has begun, a member is never offered the waiting list, and is only offered a place if its three hours aren't over, nobody is confirmed on it at that nest, and it isn't as a learner. That a fair request is accepted is only tested.
-- Given a gap and the members to consider, an appeal picks just those who would be offered a recorder's place on it at that moment, apart from any whom its record shows as asked already or as having opened it. It adds them to that record, and drops nobody who was asked. Finding the gaps and the members, recording who opened a gap, and that the mail goes to those who were picked are only tested.
+- Once a shift has begun, nobody is offered its waiting list or a learner's place. Another place is offered only if its three hours aren't over and nobody is confirmed on it at that nest. That a request can't go round this is checked on every change.
+- For each gap, an appeal picks exactly those members who would be offered a recorder's place on it, leaving out any who are on record as having been asked or having opened it. It records them as asked, and forgets nobody who was asked before. Finding the gaps, leaving out members who are disabled or have turned appeals off, recording who opened a gap, and sending the mail are only tested.
 
 **Proved of changing role:**
-- The call changes no role but the caller's own on that shift, and only to the one that they chose, and never once the shift has begun.
-- The test that it makes first passes a place just if its shift hasn't begun, a new warden is approved, and someone confirmed who becomes a learner has another confirmed warden. That the change is then made is only tested.
-- Given people who fit the cap, the code that decides who is confirmed keeps one whose role has changed, unless they're now a learner with no warden. That the saved roster keeps their place or their turn is checked on every change.
+- It changes only your own role on that one shift, only to the role that you chose, and never once the shift has begun.
+- The rule for refusing a change gives just three grounds: the shift has begun, you'd be a warden without approval, or you'd be a confirmed learner with no other confirmed warden. That a request is refused by that rule, and otherwise carried out, is only tested.
+- While those who are confirmed fit the cap, the code that decides who is confirmed keeps your place in your new role, unless you're now a learner with no warden. That the saved roster keeps your place or your turn is checked on every change.
 
-**Proved of names:** a change of name never gives someone a name that matches another member's. Which names match, who may be "Coordinator", and that a free name is accepted are only tested.
+**Proved of names:** when you change your name, one that matches another member's is never accepted. Which names match, who may be "Coordinator", and that the accepted name is the one that's saved are only tested.
 
 **Proved of who reads what:**
-- Directions are given to a coordinator, and to someone confirmed at that nest from the day before their shift until it ends, and to nobody else. Only a member's briefings and the coordinator's editor can ask for saved directions, so no other call can look them up, even for a refusal. Saving them and keeping no copy are only tested.
-- A note is given only to its author, a coordinator, or someone confirmed at its watch point, from the day before their shift there until it ends. Nobody is given another's note who may not read that nest's directions at the time. That those people do get it is only tested, and so is that calls other than the briefings ask with the right time.
-- A member's briefings apply both rules to that member, at the time of the call, and each has only its own nest's directions. That a member gets a briefing at all is only tested. No other code can open a saved note or directions.
+- Saved directions and notes can only be looked up by way of the next two rules.
+- Directions are given to a coordinator, and to someone confirmed at that nest from the day before their shift until it ends, and to nobody else.
+- A note is given only to its author, a coordinator, or someone confirmed at its watch point, from the day before their shift there until it ends. So nobody gets another's note who may not read that nest's directions.
+- "Before you set out", on My shifts, applies both rules to the member who asks, at the time when they ask. Each watch point there has only its own nest's directions.
 
-**Checked on every change,** which is refused if it breaks one: wardens' approval, nobody in two places, no new place for a disabled member, who may add or remove a name or a note, that ended shifts stay as they were, that the record of leaving a shift is made and never altered, and that whoever loses a place after its directions opened is recorded. So is that each place which someone else changes gets a new notice of its own, naming the shift and what happened, which tells being stood down from being taken off. Either is accepted for someone whom a clock set back had already left over the cap. So are these: nobody joins a shift that has begun except one person who steps in to a gap, the time of that is recorded and never altered, it costs nobody a place, a gap's record of who was asked lasts just until it's filled, and only you turn your appeals off or on. And so are these: only you change your role, unless you lose approval as a warden, you can't once the shift has begun, and it costs you neither your place, your turn nor the time when you first asked. A test breaks each of these on purpose.
+It's only tested that no other call gets round those rules by giving the wrong time, that directions are saved as written and never copied elsewhere, and that a watcher does get "Before you set out" and its notes.
+
+**Checked on every change,** which is refused if it breaks one of these. A test breaks each on purpose.
+- Only an approved warden holds a warden's place, nobody is in two places at once, and a disabled member gets no new place.
+- Names and notes are added and removed only by those who may, and only you turn your appeals off or on.
+- A shift that has ended stays as it was. Whoever leaves during a shift, or steps in to one, is recorded with the time, and that's never altered.
+- Whoever loses a place after its directions opened is recorded.
+- Each place that someone else changes gets its own notice, which names the shift and says what happened. It tells being stood down from being taken off, unless a clock set back had already left the shift over its cap.
+- Nobody joins a shift that has begun, except one person who steps in to a gap, and that costs nobody a place.
+- A gap's record of who was asked lasts until it's filled, and no longer.
+- Only you change your role, unless you lose approval as a warden. You can't once the shift has begun, and you keep your place, your turn and the time when you first asked.
 
 **Only tested:**
 - Random histories of requests, changes of role, stepping in, withdrawals, appeals, approvals, disabled members, stages, caps, hours and passing time, at two nests, are compared with a plain model after each step. That covers the order of standing down, who is told what, who stepped in or left and when, the unguarded hours, each member's list of gaps, whom an appeal mails about which, how many late gaps are reported, who has directions and notes, the coordinator's lists of who has had directions, and that a preview names the people who are then affected.
