@@ -1,10 +1,7 @@
 # Notes
 
 ## Open questions
-The owner hasn't settled these, so each has an answer that may need to change.
-
-- **May a shift's only confirmed warden change role while a learner is confirmed beside them?** Yes, after a warning. The warden keeps their place, and the learner goes to the head of the waiting list and is told, as when a warden withdraws or loses approval. Changing back only restores the learner if there's still room. The other answer is to refuse, which would leave the warden to withdraw, at the same cost to the learner.
-- **May someone who is waiting become a learner on a shift that has no warden?** Yes. They keep their number, but like any learner they're passed over until it has one.
+There are none.
 
 ## Rules that always hold
 Who may see and do what:
@@ -84,6 +81,8 @@ Changing role:
 
 - You can change the role of one place at a time, confirmed or waiting, until its shift begins. Choosing the role that you have changes nothing.
 - It's refused, with the reason, if you'd be a warden without approval, or a confirmed learner with no other warden confirmed on that shift. A warden who is only waiting doesn't count. It's also refused if a clock set back has left the watch point over its cap, and settling that would cost you this place or turn.
+- A shift's only confirmed warden may change role beside a confirmed learner, after a warning. Changing back only restores the learner if there's still room.
+- Someone who is waiting may become a learner on a shift that has no warden. They keep their number, but are passed over until it has one.
 - You're stood down by your new role, as having asked when you first did.
 - It isn't a withdrawal, so it opens no gap and doesn't list you among those who withdrew.
 - The waiting list is then worked as usual. So a learner who was only waiting for a warden is confirmed at once on becoming a recorder or a warden, and a new warden brings in learners if there's room.
@@ -98,7 +97,7 @@ Waiting and standing down:
 - A learner whose warden withdraws or changes role stays confirmed beside another confirmed warden. If the other warden is only waiting, the learner goes to the head of the list, and keeps their place only if there's still room once that warden is confirmed. With a cap of 2, a recorder who waits ahead of the warden gets the other place.
 - Shifts that fall outside a shortened season or shortened hours are cancelled. That's also how to end the watch on a nest that has failed.
 - A warden who loses approval keeps their coming places as a recorder. A member who is disabled loses theirs.
-- Each change to your place is also mailed to you, in one mail for each cause. There's no limit on changes or their mail, and notices are kept for good.
+- Each change to your place is also mailed to you, in one mail for each cause and nest. There's no limit on changes or their mail, and notices are kept for good.
 
 Nests:
 
