@@ -2,7 +2,10 @@
 import test_tabs { css }
 import server/scenarios { TestClient }
 import ./account { joined }
-import ./shifts { new_club }
+import ./gaps { club_at, watched }
+import ./people { invited }
+import ./roles { Role }
+import ./shifts { book, new_club }
 
 // Starts the server and runs a scene. Put any settings that the server needs here, as in "LIMIT=5".
 pub fn play(scene: fn()) {
@@ -34,6 +37,40 @@ test "My shifts opens from the navigation, on a wide screen and on a phone"
       tab.visit(address)
       tab.click(css("nav a", text: "My shifts"))
       expect tab.address() == "/" and tab.texts(css("h1")) == ["My shifts"]
+      expect tab.texts(css("nav [aria-current]")) == ["My shifts"]
     }
+  })
+}
+
+// This finds the screens by their links, so it also tries those that are added later.
+test "every link on every screen has an address, and a click opens a screen there"
+    with scenarios, test_tabs {
+  set_time_limit(5m)
+  play(() => {
+    (role, screen_count) = each((Role.member, 4), (Role.coordinator, 8))
+    club = club_at(watched("Alder", days: (1, 1), hours: (12, 18)))
+    ann = invited("ann", role).0
+    book(ann, club.shift(1, 12))
+
+    tab = ann.open_tab("/")
+    var paths: List<Text> = ["/"], followed = Set<Text>(), done = 0
+    while done < paths.size {
+      path = copy paths[done]
+      tab.visit(path)
+      expect tab.count(css("a:not([href])")) == 0
+      for label in tab.texts(css("a")) {
+        address = tab.attribute(css("a", text: label), "href") else never
+        if not followed.add(address) { continue }
+        tab.click(css("a", text: label))
+        expect tab.address() == address and not tab.is_visible("Back to your shifts")
+        found = Text(address.cut('?').0)
+        if not paths.has(found) { paths.push(found) }
+        if address != path { tab.back() }
+      }
+
+      done += 1
+    }
+
+    expect paths.size == screen_count
   })
 }
