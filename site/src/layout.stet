@@ -36,18 +36,18 @@ pub view Shell(children: view()) in Layout {
     <header>
       <a class="brand" href="/"><Icon name={icons.bird}/>"Nest Watch"</a>
       <nav>
-        <NavLink section="">
+        <NavLink href="/">
           <Icon name={icons.binoculars}/>
           "My shifts"
           if @unread > 0 {
             <span class="badge warning" title="Unread changes">{@unread}</span>
           }
         </NavLink>
-        <NavLink section="roster"><Icon name={icons.calendar_days}/>"Roster"</NavLink>
+        <NavLink href="/roster"><Icon name={icons.calendar_days}/>"Roster"</NavLink>
         if @is_coordinator {
-          <NavLink section="season"><Icon name={icons.chart_gantt}/>"Season"</NavLink>
-          <NavLink section="nests"><Icon name={icons.egg}/>"Nests"</NavLink>
-          <NavLink section="people"><Icon name={icons.users}/>"Members"</NavLink>
+          <NavLink href="/season"><Icon name={icons.chart_gantt}/>"Season"</NavLink>
+          <NavLink href="/nests"><Icon name={icons.egg}/>"Nests"</NavLink>
+          <NavLink href="/people"><Icon name={icons.users}/>"Members"</NavLink>
         }
       </nav>
       <div class="row">
@@ -71,10 +71,10 @@ pub view Office(children: view()) in Shell {
   if @is_coordinator { children() } else { <h1>"This screen is for the coordinator."</h1> }
 }
 
-view NavLink(section: Str, children: view()) {
-  live is_current = (router.segments().first() else "") == section
+view NavLink(href: Href, children: view()) {
+  live is_current = "/{router.segments().first() else ""}" == "{href}"
 
-  <a href="/{section}" aria-current={if @is_current { "page" }}>
+  <a href={href} aria-current={if @is_current { "page" }}>
     children()
   </a>
 }
