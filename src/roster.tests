@@ -1,10 +1,13 @@
 import test_tabs { BrowserTab, css }
-import server/scenarios { becomes_true, kill, start, wait }
+import server/scenarios { TestClient, becomes_true, checkpoint, kill, start, wait }
 import ../share/nest { Caps, Details, WatchPoint }
+import ./gaps { club_at, watched }
+import ./gap_mail { mail_counts }
 import ./main { play }
+import ./notices
 import ./nests { alder, hide, march }
 import ./revisions { revise }
-import ./shifts { book, leave, member, new_club, wait_until }
+import ./shifts { Club, book, leave, member, new_club, wait_until }
 
 // The line under each of a day's shifts, where Monday is 1.
 fn summaries(tab: BrowserTab, weekday: Int) -> List<Text> {
@@ -185,5 +188,53 @@ test "a shift shows who left it and when, also after a restart" with scenarios, 
     expect tab.texts(css("dialog h3, dialog li p"))
       == ["Left during the shift", "ann, recorder, left at 15:05"]
     expect not tab.is_visible("Remove ann")
+  })
+}
+
+// ## A waiting list that has lapsed
+
+const monday_late = "Mon 1 Mar, 15:00–18:15"
+const promise = "The place goes to whoever is waiting."
+const warning = "This shift has begun, so nobody from the waiting list will take over."
+
+fn club_for_two() -> Club { club_at(watched("Alder", days: (1, 2), hours: (12, 18))) }
+
+fn open_sheet(client: TestClient) -> BrowserTab {
+  tab = client.open_tab("/roster")
+  tab.click(monday_late)
+  tab
+}
+
+// Presses a button that takes a name off, reads the question, and keeps the name.
+fn expect_question(tab: BrowserTab, button: Str, detail: Str) {
+  tab.click(button)
+  expect tab.is_visible(detail)
+  tab.click("Keep it")
+}
+
+test "once a shift has begun, its list is shown as lapsed, and nobody is promised a relief"
+    with scenarios, test_tabs {
+  play(() => {
+    (club, ann, bo) = (club_for_two(), member("ann"), member("bo"))
+    shift = club.shift(1, 15)
+    for client in [copy ann, member("cy"), copy bo] { book(client, shift) }
+    wait_until(1, 14h + 55m)
+    (sheet, home, office) = (open_sheet(ann), ann.open_tab("/"), open_sheet(club.coordinator))
+    expect sheet.texts(css("dialog h3"))[..2] == ["Confirmed", "Waiting list"]
+    expect sheet.texts(css("dialog li > .muted"))[0] == "1."
+    expect_question(sheet, "Withdraw", promise)
+
+    wait_until(1, 15h + 1m)
+    expect sheet.texts(css("dialog h3")) == ["Confirmed", "Waiting list (lapsed)"]
+    expect sheet.texts(css("dialog li")) == ["ann, recorder", "cy, recorder", "bo, recorder"]
+    expect_question(sheet, "Withdraw", warning)
+    expect_question(home, "Withdraw", warning)
+    for name in ["ann", "bo"] { expect_question(office, "Remove {name}", warning) }
+
+    (since, tab) = (checkpoint(), each(sheet, home))
+    tab.click("Withdraw")
+    tab.click("Take name off")
+    expect club.names(shift) == "cy (bo) [ann left 15:01]"
+    expect bo.send(Server.notices.mine()).is_empty() and mail_counts(since, ["bo"]) == [0]
   })
 }
