@@ -238,3 +238,56 @@ test "once a shift has begun, its list is shown as lapsed, and nobody is promise
     expect bo.send(Server.notices.mine()).is_empty() and mail_counts(since, ["bo"]) == [0]
   })
 }
+
+type Route = own_sheet | my_shifts | coordinator
+
+// When the question is opened and answered, counted from 15:00, and how long the answer travels.
+table Timing        | opened: Duration | answered: Duration | delay: Duration {
+  before            | -30s             | -20s               | 0s
+  open_as_it_begins | -10s             | 10s                | 0s
+  sent_as_it_begins | -10s             | -2s                | 5s
+  during            | 10s              | 20s                | 0s
+  in_the_handover   | 185m             | 186m               | 0s
+}
+
+test "whoever takes a name off is told that the place will be filled just when it is"
+    with scenarios, test_tabs {
+  set_time_limit(5m)
+  play(() => {
+    (route, duty) =
+      each((Route.own_sheet, Duty.warden), (:my_shifts, :recorder), (:coordinator, :recorder))
+    timing = each(Timing.all)
+    club = club_for_two()
+    (ann, shift) = (club.warden("ann"), club.shift(1, 15))
+    book(ann, shift, duty)
+    for name in ["cy", "bo"] { book(member(name), shift) }
+
+    wait_until(1, 15h + timing.opened)
+    (tab, button): (BrowserTab, Str) = match route {
+      :own_sheet => (open_sheet(ann), "Withdraw")
+      :my_shifts => (ann.open_tab("/"), "Withdraw")
+      :coordinator => (open_sheet(club.coordinator), "Remove ann")
+    }
+
+    tab.click(button)
+    wait_until(1, 15h + timing.answered)
+    expect timing.answered < 0s or not tab.screen().contains(promise)
+
+    // A question that was overtaken may have to be asked again, but just once.
+    var told = ""
+    for attempt in 1..=2 {
+      if not tab.is_visible("Take name off") { tab.click(button) }
+      told = tab.screen()
+      if attempt == 1 and timing.delay > 0s { tab.set_network(:late_request(timing.delay)) }
+      tab.click("Take name off")
+      wait(30s)
+      tab.set_network(:ok)
+      if not club.names(shift).starts_with("ann") { break }
+      expect attempt == 1 and timing.delay > 0s
+    }
+
+    is_filled = club.names(shift) == "cy bo"
+    expect is_filled or club.names(shift).starts_with("cy (bo) [ann left")
+    expect told.contains(promise) == is_filled and told.contains(warning) != is_filled
+  })
+}
