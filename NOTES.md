@@ -33,6 +33,7 @@ The roster:
 - Whenever someone else's action changes your place, you're told. Each place gets its own notice, which names the shift and says what happened. Someone who is stood down is never told that they were taken off, or the other way round.
 - Anyone who gives up or loses a confirmed place once its shift has begun, for whatever cause, stays on its record as having left at that time. That record is never changed, short of removing its nest.
 - An hour that has passed guarded never becomes unguarded because someone withdraws or is stood down.
+- Once a shift has begun, nobody is told that its waiting list will fill a place.
 - A shift that has ended is never changed, short of removing its nest.
 
 Gaps. A gap is a nest's shift, within its watch hours, whose three hours aren't over, and on which nobody holds a confirmed place at any watch point:
@@ -51,6 +52,7 @@ Shifts:
 - Shifts start every three hours from midnight, within a nest's watch hours. Each lasts 15 minutes into the next, which is the handover.
 - Someone who stays on for the next shift at the same watch point counts once. Back-to-back shifts at different watch points overlap, so they're refused, even on a waiting list.
 - Once a shift has begun, nobody comes off its waiting list, which lapses. So a place that's lost during a shift isn't refilled from the list, or restored if the change is taken back. You can withdraw until it ends. Someone who is stood down or taken off during it is told that it's for the rest of the shift, even if they were only on its lapsed waiting list. They held no place then, so they may still step in.
+- A sheet shows a lapsed list as lapsed, without numbers, and Withdraw and Remove say that nobody from it will take over. If the shift begins while that question is open, or its answer is on the way, nothing is changed, and you have to decide again.
 - A place that has been left takes no room, accompanies no learner, clashes with no other, and opens neither directions nor other people's notes. The headcounts on a shift's sheet leave it out.
 - If the place that you asked for has just gone, you're told, and aren't put on the waiting list unless you ask.
 - Caps don't look ahead. Every coming shift has the cap of the stage that was last recorded, and so does one that's under way.

@@ -25,10 +25,10 @@ export query list(user: User, db: State, now: Now) -> List<MyShift> {
 fn describe(db: State, own: Booking, now: Minute) -> MyShift {
   others = bookings.on_shift(db, own.shift).filter(it => it != own)
   MyShift {
-    entry: shifts.entry(db, own),
+    entry: shifts.entry(db, own, now),
     place_name: db.place_name(own.shift),
     is_under_way: slots.has_begun(own.shift.slot, now),
-    companions: others.filter(it => it.is_confirmed()).map(it => shifts.entry(db, it)),
+    companions: others.filter(it => it.is_confirmed()).map(it => shifts.entry(db, it, now)),
     waiting_ahead: others.count(it => not it.is_confirmed() and it.turn() < own.turn()),
   }
 }

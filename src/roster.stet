@@ -88,7 +88,7 @@ fn default_nest(db: State, today: Date) -> Text? {
 }
 
 fn cell(db: State, user: User, nest: Nest, shift: Shift, now: Minute) -> Cell {
-  listed = shifts.entries(db, shift)
+  listed = shifts.entries(db, shift, now)
   is_waiting_over = slots.has_begun(shift.slot, now)
   Cell {
     shift,

@@ -17,17 +17,19 @@ import ./safety
 import ./state { GapRecord, State }
 
 // A name on the roster. A withdrawal passes this back, so that someone who means to leave a waiting
-// list doesn't give up a place that they've just been given.
+// list doesn't give up a place that they've just been given, and nobody counts on a waiting list
+// that has just lapsed.
 pub data Entry {
   shift: Shift,
   key member_id: Text,
   name: Text,
   duty: Duty,
   is_confirmed: Bool,
+  has_begun: Bool,
   stepped_in_at: Minute?,
 }
 
-pub fn entry(db: State, booking: Booking) -> Entry {
+pub fn entry(db: State, booking: Booking, now: Minute) -> Entry {
   Booking { shift, member_id, duty, stepped_in_at, .. } = booking
   Entry {
     shift,
@@ -35,12 +37,13 @@ pub fn entry(db: State, booking: Booking) -> Entry {
     name: account.name_of(db, member_id),
     duty,
     is_confirmed: booking.is_confirmed(),
+    has_begun: slots.has_begun(shift.slot, now),
     stepped_in_at,
   }
 }
 
-pub fn entries(db: State, shift: Shift) -> List<Entry> {
-  bookings.on_shift(db, shift).map(it => entry(db, it))
+pub fn entries(db: State, shift: Shift, now: Minute) -> List<Entry> {
+  bookings.on_shift(db, shift).map(it => entry(db, it, now))
 }
 
 // Someone who left a shift after it had begun.
@@ -94,7 +97,7 @@ export query sheet(user: User, db: State, now: Now, shift: Shift) -> Sheet {
       and db.bookings.get(bookings.key_of(shift, user.id)) is some(own)
       and not own.has_left()
       and not (is_gap and own.has_lapsed(minute)) {
-    :withdraw(entry(db, own))
+    :withdraw(entry(db, own, minute))
   } else if offers.refusal(db, user.id, nest, shift, minute) is some(reason) {
     :nothing(reason)
   } else {
@@ -110,7 +113,7 @@ export query sheet(user: User, db: State, now: Now, shift: Shift) -> Sheet {
     cap: if is_coming { nest.cap(shift.point) } else { none },
     at_start: at_handover(nearby, shift.slot),
     at_end: at_handover(nearby, shift.slot + 1),
-    entries: entries(db, shift),
+    entries: entries(db, shift, minute),
     leavers: leavers(db, shift),
     options,
     role_choices: role_choices(db, user, shift, minute),
@@ -208,7 +211,8 @@ export mutation change_role(
 
 export mutation withdraw(user: User, edit db: State, edit tx: Tx, seen: Seen<Entry>) {
   booking = access.booking_to_remove(db, user, seen.value.shift, seen.value.member_id)
-  if slots.has_ended(booking.shift.slot, club_clock.at(tx.now)) {
+  now = club_clock.at(tx.now)
+  if slots.has_ended(booking.shift.slot, now) {
     fail calls.invalid("This shift has ended, so it stays on the record.")
   }
 
@@ -216,7 +220,14 @@ export mutation withdraw(user: User, edit db: State, edit tx: Tx, seen: Seen<Ent
     fail calls.not_found("That watcher has already left this shift, and stays on its record.")
   }
 
-  seen.check_unchanged(entry(db, booking))
+  current = entry(db, booking, now)
+  if current.has_begun and not seen.value.has_begun {
+    fail calls.invalid(
+      "This shift has just begun, and its waiting list has lapsed. Please decide again."
+    )
+  }
+
+  seen.check_unchanged(current)
   name = account.name_of(db, booking.member_id)
   cause: Text = if booking.member_id == user.id {
     "{name} withdrew."

@@ -42,7 +42,7 @@ pub view ShiftDialog(shift: Shift, on.close) {
         />
         <Leavers leavers={sheet.leavers}/>
         <Names
-          title="Waiting list"
+          title={if sheet.has_begun { "Waiting list (lapsed)" } else { "Waiting list" }}
           sheet={sheet}
           entries={sheet.entries.filter(it => not it.is_confirmed)}
         />
@@ -82,7 +82,7 @@ view Names(title: Str, sheet: Sheet, entries: [Entry]) {
       <ul class="list">
         for i, entry in entries {
           <li>
-            if not entry.is_confirmed { <span class="muted">"{i + 1}."</span> }
+            if not entry.is_confirmed and not sheet.has_begun { <span class="muted">"{i + 1}."</span> }
             <DutyMark duty={entry.duty}/>
             <p>
               {entry.name} <span class="muted">

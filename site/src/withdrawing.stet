@@ -1,43 +1,52 @@
-// The buttons that take a name off a shift. Each asks first, since the place goes to someone else
-// at once.
+// The buttons that take a name off a shift. Each asks first, since that can't be undone.
+//
+// What the question says depends on whether the shift has begun. So that is each button's key, and a
+// question that's still open when the shift begins is dropped.
 import calls
 import widgets/dialog
 import ../../share/wording
 import ../../src/shifts { Entry }
 
 pub view WithdrawButton(entry: Entry) {
-  live decision = calls.deciding_on(entry)
-
-  <button
+  <TakeOffButton
+    key={entry.has_begun}
     class="small"
-    on.click={
-      if await is_sure("Take your name off {wording.shift(entry.shift.slot)}?", entry) {
-        await Server.shifts.withdraw(@decision.seen)
-      }
-    }
+    entry={entry}
+    question="Take your name off {wording.shift(entry.shift.slot)}?"
   >
     if entry.is_confirmed { "Withdraw" } else { "Leave waiting list" }
-  </button>
+  </TakeOffButton>
 }
 
 pub view RemoveButton(entry: Entry) {
+  <TakeOffButton
+    key={entry.has_begun}
+    class="small ghost"
+    aria-label="Remove {entry.name}"
+    entry={entry}
+    question="Take {entry.name} off this shift?"
+  >
+    "Remove"
+  </TakeOffButton>
+}
+
+view TakeOffButton(entry: Entry, question: Str, children: view(), ...button) {
   live decision = calls.deciding_on(entry)
 
   <button
-    class="small ghost"
-    aria-label="Remove {entry.name}"
-    on.click={
-      if await is_sure("Take {entry.name} off this shift?", entry) {
-        await Server.shifts.withdraw(@decision.seen)
-      }
-    }
+    on.click={if await is_sure(question, entry) { await Server.shifts.withdraw(@decision.seen) }}
+    ...
   >
-    "Remove"
+    children()
   </button>
 }
 
 fn is_sure(question: Str, entry: Entry) -> Bool {
-  detail = consequence(entry.is_confirmed, is_warden: entry.duty == :warden)
+  var detail = Text(consequence(entry.has_begun, entry.is_confirmed))
+  if entry.is_confirmed and entry.duty == :warden {
+    detail.add(" A learner left without a warden loses their place.")
+  }
+
   await dialog.confirm(
     question,
     detail: detail,
@@ -47,8 +56,8 @@ fn is_sure(question: Str, entry: Entry) -> Bool {
   )
 }
 
-table consequence(is_confirmed: Bool, is_warden: Bool) -> Str {
-  false | _     => "Anyone who joins again starts at the back of the list."
-  true  | false => "The place goes to whoever is waiting."
-  true  | true  => "The place goes to whoever is waiting. A learner left without a warden loses theirs."
+table consequence(has_begun: Bool, is_confirmed: Bool) -> Str {
+  true  | _     => "This shift has begun, so nobody from the waiting list will take over."
+  false | true  => "The place goes to whoever is waiting."
+  false | false => "Anyone who joins again starts at the back of the list."
 }
