@@ -1,6 +1,7 @@
 import test_tabs { css }
 import server/scenarios { TestClient, becomes_true, wait }
 import ./briefings
+import ./gaps { club_at, watched }
 import ./main { play }
 import ./nests { hide, march }
 import ./revisions { revise }
@@ -42,6 +43,49 @@ test "the next watcher reads the note from the last shift, even if an older one 
     bos.click("Save note")
     cys.reload()
     expect cys.texts(css(".note p")) == ["All quiet"]
+  })
+}
+
+fn notes_shown(client: TestClient) -> List<Text> {
+  tab = client.open_tab("/")
+  shown = tab.texts(css(".note > *"))
+  tab.close()
+  shown
+}
+
+test "watchers read the notes of the two latest shifts that have any, the later first"
+    with scenarios, test_tabs {
+  play(() => {
+    club = club_at(watched("Alder", days: (1, 2), hours: (12, 18)))
+    (ann, bo, cy, di) = (member("ann"), member("bo"), member("cy"), member("di"))
+    for (client, day, hour) in [
+      (copy ann, 1, 12),
+      (copy bo, 1, 15),
+      (copy di, 2, 12),
+      (copy cy, 2, 15),
+    ] {
+      book(client, club.shift(day, hour))
+    }
+
+    wait_until(1, 15h + 1m)
+    leave_note(bo, club.shift(1, 15), "Arrived")
+    wait_until(1, 15h + 10m)
+    leave_note(ann, club.shift(1, 12), "Man with a ladder")
+    for reader in [copy bo, copy cy, copy di] {
+      expect notes_shown(reader) == [
+        "Arrived",
+        "bo, Mon 1 Mar, 15:00–18:15",
+        "Man with a ladder",
+        "ann, Mon 1 Mar, 12:00–15:15",
+      ]
+    }
+
+    wait_until(2, 12h + 30m)
+    leave_note(di, club.shift(2, 12), "All quiet")
+    expect notes_shown(cy)
+      == ["All quiet", "di, Tue 2 Mar, 12:00–15:15", "Arrived", "bo, Mon 1 Mar, 15:00–18:15"]
+    expect club.coordinator.send(Server.notes.log(club.nest_id)).map(it => it.text)
+      == ["All quiet", "Arrived", "Man with a ladder"]
   })
 }
 
@@ -191,7 +235,7 @@ type ShiftCount = Int where 1 <= it <= 8
 // Each of three watch points has a crew of two, who write about their first few shifts. The `busy`
 // one's crew go on for all sixteen. Each also has a reader, who is due there every morning.
 test "every note that a watcher is shown is in the coordinator's log" (
-  watched: [ShiftCount; 3],
+  counts: [ShiftCount; 3],
   busy: Point,
 ) with scenarios {
   set_time_limit(5m)
@@ -201,7 +245,7 @@ test "every note that a watcher is shown is in the coordinator's log" (
     watchers = List.filled_by(6, i => (member("watcher{i}"), i / 2))
     for n in 0..16 {
       for (client, point) in watchers {
-        if point == busy or n < watched[point] {
+        if point == busy or n < counts[point] {
           book(client, club.shift(2 + n / 4, 6 + n % 4 * 3, point))
         }
       }
