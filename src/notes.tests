@@ -89,6 +89,31 @@ test "watchers read the notes of the two latest shifts that have any, the later 
   })
 }
 
+type ShiftOfDay = Int where 0 <= it <= 3
+
+// Ann has the first two of Tuesday's four shifts, and Bo has the others.
+test "in whatever order notes are written or taken back, the last two shifts' are on the page" (
+  order: [ShiftOfDay; 6],
+) with scenarios, test_tabs {
+  set_time_limit(5m)
+  play(() => {
+    (club, authors) = (new_club(), [member("ann"), member("bo")])
+    for n in 0..4 { book(authors[n / 2], club.shift(2, 6 + 3 * n)) }
+    wait_until(2, 15h + 5m)
+    tab = authors[1].open_tab("/")
+    var texts = List.filled(4, Text(""))
+    for n in order {
+      text: Text = if texts[n].is_empty() { "Note {n}" } else { "" }
+      writing = Server.notes.write(club.shift(2, 6 + 3 * n), Edit.of(texts[n], text))
+      texts[n] = authors[n / 2].send(writing)
+      var owed = texts.reversed().filter(it => not it.is_empty())
+      owed.truncate(2)
+      wait(3s)
+      expect tab.texts(css(".note p")) == owed
+    }
+  })
+}
+
 test "a note shows from the start of the day before a shift at its watch point until that ends"
     with scenarios, test_tabs {
   play(() => {

@@ -316,8 +316,11 @@ pub fn PlainClub.next_shifts(self, name: Str) -> List<Shift> {
     .sorted_by(begins)
 }
 
-// The notes from the latest shift at this one's watch point that has any, by their authors' names.
+// The notes of the two latest shifts at this one's watch point that have any, the later first, and
+// then by their authors' names.
 pub fn PlainClub.last_notes(self, shift: Shift) -> List<(Text, Shift)> {
   there = @notes.filter(it => site(it.1) == site(shift))
-  there.filter(note => there.all(it => it.1.slot <= note.1.slot)).sorted_by(it => copy it.0)
+  there
+    .filter(note => Set.of(there.map(it => it.1.slot).filter(slot => slot > note.1.slot)).size < 2)
+    .sorted_by(it => (-it.1.slot, copy it.0))
 }

@@ -380,7 +380,7 @@ fn compare_briefings(client: TestClient, name: Str, model: PlainClub) {
 
     has_notes = model.has_notes(name, briefing.shift)
     expect (briefing.notes_open_on is none) == has_notes
-    expect briefing.notes.map(it => (Text(it.text), it.shift)).sorted_by(it => copy it.0)
+    expect briefing.notes.map(it => (Text(it.text), it.shift)).sorted_by(it => (-it.1.slot, copy it.0))
       == model.last_notes(briefing.shift).filter(((author, _)) => has_notes or author == name)
   }
 }
