@@ -111,6 +111,7 @@ Nests:
 - A nest can be removed, with its history, once no shift there that hasn't ended has a name on it, even on a waiting list that has lapsed. Those who have left don't count.
 - The nest's screen has three lists of who has had its directions: those who can read them now, those who kept a shift, and those who withdrew or were stood down. Anyone who left during a shift is on the last, and someone is once on each list that applies. A sample member whose invitation was withdrawn never signed in, and has no address.
 - A note can be written or taken back until the end of the day after the shift, even by someone who left it early.
+- Watchers are shown the notes of the two latest shifts at their watch point that have any, the later shift first.
 - Until a watch point's note opens to you, you're told the day on which it will, whether or not there is one.
 - The nest's screen shows its latest 20 notes, and any older one that watchers are still being shown.
 

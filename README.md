@@ -2,6 +2,8 @@
 
 A bird club's roster for guarding rare nests. Members take shifts as warden, recorder or learner, or join a waiting list. Each watch point's cap follows the breeding stage, and counts both shifts at a handover. The coordinator sees who would be stood down before she records a stage, and her season chart shows the unguarded hours. Directions and other watchers' notes reach only her and confirmed watchers, from the day before their shift, and she can see everyone who has had the directions.
 
+A watcher is shown the notes of the two latest shifts at their watch point that have any, the later shift first. An older shift's note isn't shown, however lately it was written, though the coordinator's log has it while it's among the nest's latest 20.
+
 Until a shift begins, a member can change their role on it, from My shifts or the roster, and keep their place or their turn. A learner still needs a warden. So someone confirmed can only become a learner beside another warden, and a learner whose only warden changes role goes to the head of the waiting list.
 
 A shift with nobody confirmed at its nest is a gap. **Watchers wanted**, a button away from My shifts, lists the gaps of the next seven days that a member could fill, and they can step in to one that has begun. From the season screen the coordinator can mail an appeal for cover, which members can turn off in their account. She's mailed when a late withdrawal opens a gap.

@@ -25,7 +25,8 @@ fn shown(db: State, user: User, key: bookings.Key, now: Minute) -> ShownNote? {
   }
 }
 
-// Gives the notes from the latest shift at a watch point that has any.
+// Gives the notes of the two latest shifts at a watch point that have any, the later first. It
+// takes two, since the next watcher may write before the one they relieve does.
 pub fn latest(db: State, user: User, nest_id: Str, point: Int, now: Minute) -> List<ShownNote> {
   latest_keys(db, nest_id, point).filter_map(key => shown(db, user, key, now))
 }
@@ -33,7 +34,8 @@ pub fn latest(db: State, user: User, nest_id: Str, point: Int, now: Minute) -> L
 fn latest_keys(db: State, nest_id: Str, point: Int) -> List<bookings.Key> {
   keys = db.notes.all().under(nest_id).keys().filter(((_, _, at_point, _)) => at_point == point)
   (_, last_slot, _, _) = keys.last() else return []
-  keys.filter(((_, slot, _, _)) => slot == last_slot)
+  slot_before = keys.last_where(((_, slot, _, _)) => slot < last_slot)?.1 else last_slot
+  keys.filter(((_, slot, _, _)) => slot >= slot_before).sorted_by(((_, slot, _, _)) => -slot)
 }
 
 // A shift that the user can write about, with what they've written so far.

@@ -18,7 +18,7 @@ fn watch_and_write(client: TestClient, shift: Shift, text: NoteText) {
   leave_note(client, shift, text)
 }
 
-test "the next watcher reads the note from the last shift, even if an older one was written later"
+test "the next watcher reads the last shift's note first, even if an older one was written later"
     with scenarios, test_tabs {
   play(() => {
     (club, ann, bo, cy, lea) =
@@ -34,8 +34,9 @@ test "the next watcher reads the note from the last shift, even if an older one 
     bos.click("Save note")
     leave_note(ann, club.shift(1, 12), "All quiet")
     cys = cy.open_tab("/")
-    expect cys.texts(css(".note p")) == ["Two fish brought in"]
-    expect cys.texts(css(".note small")) == ["bo, Mon 1 Mar, 15:00–18:15"]
+    expect cys.texts(css(".note p")) == ["Two fish brought in", "All quiet"]
+    expect cys.texts(css(".note small"))
+      == ["bo, Mon 1 Mar, 15:00–18:15", "ann, Mon 1 Mar, 12:00–15:15"]
     expect not cys.is_visible("Save note")
     expect lea.send(Server.briefings.mine()).is_empty()
 
@@ -291,9 +292,10 @@ test "every note that a watcher is shown is in the coordinator's log" (
       }
 
       logged = club.coordinator.send(Server.notes.log(club.nest_id))
-      for reader in readers {
+      for point, reader in readers {
         briefing = reader.send(Server.briefings.mine())[0]
-        expect briefing.notes.size == 2 and briefing.notes.all(note => logged.has(note))
+        expect briefing.notes.size == if point != busy and counts[point] == 1 { 2 } else { 4 }
+        expect briefing.notes.all(note => logged.has(note))
       }
     }
   })

@@ -32,7 +32,7 @@ pub view BriefingCard(briefing: Briefing) {
       }
     </div>
     <div>
-      <h4><Icon name={icons.notebook_pen}/>"The last watcher's note"</h4>
+      <h4><Icon name={icons.notebook_pen}/>"The last watchers' notes"</h4>
       if briefing.notes_open_on is some(day) {
         <p class="muted">
           "Other watchers' notes open on {wording.day(day)}, the day before your shift."
@@ -40,7 +40,7 @@ pub view BriefingCard(briefing: Briefing) {
       } else if briefing.notes.is_empty() {
         <p class="muted">"Nobody has left one yet."</p>
       }
-      for note in briefing.notes key note.author_id { <Quote note={note}/> }
+      for note in briefing.notes key (note.shift.slot, note.author_id) { <Quote note={note}/> }
     </div>
   </article>
 }
