@@ -1,6 +1,7 @@
 import test_tabs { css }
-import server/scenarios { TestClient, anonymous, checkpoint, wait }
+import server/scenarios { TestClient, anonymous, checkpoint, kill, start, wait }
 import ./account { mailed_code, signed_in }
+import ./gap_mail { mail_counts }
 import ./main { play }
 import ./people
 import ./reset
@@ -91,5 +92,72 @@ test "a shift that someone left counts as done if they kept all three of its hou
     leave(ann, club.shift(1, 12))
     listed = club.coordinator.send(Server.people.list()).filter(it => it.id == id)
     expect listed.map(it => (it.past_shifts, it.coming_shifts)) == [(done, 0)]
+  })
+}
+
+// ## Invitations from someone who is no longer a coordinator
+
+// Returns the code in their link.
+fn send_invitation(sender: TestClient, name: Str, role: Role = :member) -> Text {
+  since = checkpoint()
+  sender.send(Server.people.invite(name, "{name}@example.com", role))
+  mailed_code(name, since)
+}
+
+fn is_accepted(code: Str) -> Bool {
+  anonymous().send(Server.reset.set_password(code, "a-password")) catch e {
+    expect e.kind is :invalid
+    return false
+  }
+
+  true
+}
+
+fn everyone(staff: TestClient) -> List<Text> {
+  staff.send(Server.people.list()).map(it => copy it.name).sorted()
+}
+
+test "a coordinator's open invitations are withdrawn when she's disabled or demoted"
+    with scenarios, test_tabs {
+  set_time_limit(3m)
+  play(() => {
+    (first, (ann, ann_id)) = (signed_in("admin"), invited("ann"))
+    first.send(Server.people.set_role(ann_id, :coordinator))
+    ended = [send_invitation(ann, "eve", :coordinator), send_invitation(ann, "fay")]
+    expect is_accepted(send_invitation(ann, "gus"))
+    _ = send_invitation(ann, "hal")
+    hals = send_invitation(first, "hal")
+    (is_disabled, has_restarted) = each((true, false), (false, false), (true, true))
+    if has_restarted {
+      kill()
+      start([])
+    }
+
+    office = first.open_tab("/people")
+    office.click("Change ann")
+    office.click(if is_disabled { "Disable account" } else { "Make ordinary member" })
+    if is_disabled { office.click("Go ahead") }
+    expect everyone(first) == ["Coordinator", "ann", "gus", "hal"]
+    expect office.is_visible("2 invitations that ann sent were withdrawn.")
+    expect not office.is_visible("eve") and not office.is_visible("fay")
+
+    office.click("Change ann")
+    office.click(if is_disabled { "Enable account" } else { "Make coordinator" })
+    if not is_disabled { office.click("Go ahead") }
+    office.close()
+    expect everyone(signed_in("ann")) == ["Coordinator", "ann", "gus", "hal"]
+    expect not ended.any(code => is_accepted(code))
+
+    wait(11m)  // A new link can be asked for every ten minutes.
+    since = checkpoint()
+    for name in ["eve", "fay"] {
+      anonymous().send(Server.reset.send_link("{name}@example.com"))
+    }
+
+    expect mail_counts(since, ["eve", "fay"]) == [0, 0]
+    expect is_accepted(hals)
+    for name in ["gus", "hal"] {
+      expect signed_in(name).send(Server.account.my_name()) == name
+    }
   })
 }
