@@ -61,17 +61,19 @@ pub fn own_notices(db: State, user: User) -> List<(Text, Notice)> {
   db.notices.all().under(user.id).map(row => (row.key().1, row.value()))
 }
 
-// ## Mail about gaps
-
 fn can_sign_in(member: Member) -> Bool { not member.disabled and not member.invited }
+
+pub fn is_serving_coordinator(member: Member) -> Bool {
+  can_sign_in(member) and roles.with_rank(member.role) is :coordinator
+}
+
+// ## Mail about gaps
 
 pub fn gets_appeals(db: State, member: Member) -> Bool {
   can_sign_in(member) and not db.appeals_off.has(member.id)
 }
 
-pub fn hears_of_late_gaps(member: Member) -> Bool {
-  can_sign_in(member) and roles.with_rank(member.role) is :coordinator
-}
+pub fn hears_of_late_gaps(member: Member) -> Bool { is_serving_coordinator(member) }
 
 // ## Directions
 

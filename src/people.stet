@@ -78,6 +78,7 @@ Invitation is backend.Change {
     member = password_reset.invite(edit tx, @email, members.as_staff(staff), database)
     members.set_role(edit tx, member.id, @role.rank, members.as_staff(staff), database)
     db.names.put(member.id, @name)
+    db.invitations.put(member.id, staff.id)
   }
 }
 
@@ -87,6 +88,7 @@ export mutation withdraw(staff: Staff, edit db: State, edit tx: Tx, id: Text) {
   release_places(edit db, edit tx, id)
   db.wardens.remove(id)
   db.names.remove(id)
+  db.invitations.remove(id)
 }
 
 export mutation set_role(staff: Staff, edit _db: State, edit tx: Tx, id: Text, role: Role) {

@@ -161,3 +161,49 @@ test "a coordinator's open invitations are withdrawn when she's disabled or demo
     }
   })
 }
+
+type Sender = Int where 0 <= it <= 1
+type Guest = Int where 0 <= it <= 2
+type Event = invites | accepts | is_withdrawn | is_disabled | is_demoted
+
+// Ann and Bo are coordinators, and each is restored as soon as she has been disabled or demoted.
+test "whatever has happened, a link works just if its last sender has served ever since" (
+  events: [(Event, Sender, Guest, Role); 12],
+) with scenarios {
+  set_time_limit(5m)
+  play(() => {
+    (first, names) = (signed_in("admin"), ["ann", "bo"])
+    ids = names.map(name => invited(name, :coordinator).1)
+    var open = Map<Text, Int>(), codes = Map<Text, Text>(), joined = Set<Text>()
+    for (event, sender, guest, role) in events {
+      name: Text = "guest{guest}"
+      match event {
+        :invites if not joined.has(name) => {
+          codes[name] = send_invitation(signed_in(names[sender]), name, role)
+          open[name] = sender
+        }
+        :accepts if codes.has(name) => {
+          expect is_accepted(codes[name]) == open.has(name)
+          if open.swap_remove(name) is not none { _ = joined.add(name) }
+        }
+        :is_withdrawn if open.has(name) => {
+          first.send(Server.people.withdraw(id_of(first, name)))
+          _ = open.swap_remove(name)
+        }
+        :is_disabled => for is_disabled in [true, false] {
+          first.send(Server.people.set_disabled(ids[sender], is_disabled))
+        }
+        :is_demoted => for new_role in [Role.member, :coordinator] {
+          first.send(Server.people.set_role(ids[sender], new_role))
+        }
+        else => {}
+      }
+
+      if event is :is_disabled | :is_demoted { open.retain((_, its_sender) => its_sender != sender) }
+      expect everyone(first).filter(it => it.starts_with("guest"))
+        == (open.keys() + joined.keys()).sorted()
+    }
+
+    for name, code in codes { expect is_accepted(code) == open.has(name) }
+  })
+}

@@ -8,6 +8,7 @@ import ../share/nest { Breeding, Cap, Details, WatchPoint }
 import ../share/news { News }
 import ../share/shift { Shift }
 import ../share/slots { Slot }
+import ./access
 import ./bookings { Booking }
 import ./club_clock
 import ./roles { Role }
@@ -83,6 +84,10 @@ pub type State {
 
   pub gap_records: store.Table<(Text, Int), GapRecord> = store.Table(),  // by nest and slot
   pub appeals_off: store.Table<Text, Moment> = store.Table(),            // since when, by member id
+
+  // Who last sent each invitation that hasn't been accepted, by the id of whoever is invited. One
+  // that was sent before these were kept has no row.
+  pub invitations: store.Table<Text, Text> = store.Table(),
 }
 
 pub State is store.Tables
@@ -123,6 +128,7 @@ pub State is saved_state.Stored {
       notes: _,
       gap_records: _,
       appeals_off,
+      invitations,
     } = after
 
     by_coordinator = tx.role >= Role.coordinator.rank
@@ -132,6 +138,18 @@ pub State is saved_state.Stored {
 
     only_own_choice = appeals_off.all_changes(before.appeals_off, (id, _, _) => id == tx.user_id)
     tx.guard_rule("only you turn your appeals off or on", only_own_choice)
+
+    // This looks at every row, since it's broken by a change to the sender's account.
+    are_vouched_for = invitations.all()
+      .values()
+      .all(id => tx.members.get(id) is some(sender) and access.is_serving_coordinator(sender))
+    tx.guard_rule("an open invitation's sender is a coordinator who can sign in", are_vouched_for)
+
+    senders_stay = invitations.all_changes(before.invitations, (id, _, sender_id) => {
+      sender_id == if tx.members.get(id)?.invited == true { some(tx.user_id) } else { none }
+    })
+
+    tx.guard_rule("an invitation's sender is on record for as long as it's open", senders_stay)
 
     same_nests = nests.all_changes(before.nests, (_, _, _) => false)
     kept_nests = tx.keeps_rule("only the coordinator changes a nest", by_coordinator or same_nests)

@@ -1,5 +1,6 @@
 // These tests break each rule in `State.rules` on purpose. The mutations never do, so nothing else
 // would notice if a rule were weakened or removed.
+import system
 import time
 import ../share/duty { Duty }
 import ../share/nest { Caps, Details }
@@ -412,6 +413,41 @@ test "changing your role never costs you your place or your turn" {
     Booking { ..flos, standing: :waiting(0), ticket: "later" },
   )
   expect broken_by(wrong.member_id, db => force(edit db, wrong)).contains("costing you your place")
+}
+
+// ## Invitations
+
+// Returns the rule that Cora would break by this edit, which is given Ann's id and Eve's. Ann is
+// another coordinator, who has invited Eve.
+fn broken_after_inviting(make_edit: fn(edit State, edit saved_state.Tx, Str, Str)) -> Text {
+  var tx = saved_state.fake_tx("cora", march(2).start_of_day(), Role.coordinator.rank)
+  password = with Fs, Disk, FileInfo, FileControl = system.FakeDisk.new() {
+    with saved_state.Store = database.open_in("data") {
+      members.hash_password("a-password", database)
+    }
+  }
+
+  ann = members.add_account(edit tx, "ann@example.com", password, database).id
+  members.set_role(edit tx, ann, Role.coordinator.rank, members.allowed_by_app(), database)
+  eve = members.add_account(edit tx, "eve@example.com", members.no_password(), database).id
+
+  var before = State {}
+  before.invitations.insert(eve, ann)
+  var after = copy before
+  make_edit(edit after, edit tx, ann, eve)
+  saved_state.run_rules(before, after, edit tx)
+  if tx.broken_rule is some(rule) { "{rule.text()}" } else { "" }
+}
+
+test "an open invitation's sender is on record, and is a coordinator who can sign in" {
+  allowed = members.allowed_by_app()
+  expect broken_after_inviting((_, _, _, _) => {}) == ""
+  expect broken_after_inviting((_, tx, ann, _) => members.disable(edit tx, ann, allowed, database))
+    .contains("can sign in")
+  expect broken_after_inviting(
+    (_, tx, ann, _) => members.set_role(edit tx, ann, 0, allowed, database)
+  ).contains("can sign in")
+  expect broken_after_inviting((db, _, _, eve) => db.invitations.remove(eve)).contains("on record")
 }
 
 // ## Appeals
