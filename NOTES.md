@@ -7,6 +7,7 @@ There are none.
 Who may see and do what:
 
 - A visitor sees nothing, and can't join without the coordinator's invitation.
+- Nobody joins by an invitation whose recorded sender is no longer a coordinator who can sign in.
 - A member sees the roster, with the names on it, and their own shifts and changes. They never see an email address or someone else's changes.
 - Only you can put your name down, and only you or the coordinator can take it off. The sample season's invented members are the one exception.
 - Only the coordinator changes a nest, records its stage, writes its directions, approves wardens, sees the season chart, or previews or sends an appeal.
@@ -114,6 +115,11 @@ Nests:
 - Watchers are shown the notes of the two latest shifts at their watch point that have any, the later shift first.
 - Until a watch point's note opens to you, you're told the day on which it will, whether or not there is one.
 - The nest's screen shows its latest 20 notes, and any older one that watchers are still being shown.
+
+Invitations:
+
+- When a coordinator is disabled or made an ordinary member, every open invitation that she was the last to send is withdrawn as if by hand, even one that has expired. Whoever does it is told how many. Restoring her doesn't restore them.
+- A sample member counts as invited by her only if she sent them a new invitation. They then lose their coming places too, and a notice that follows from that names all who went together.
 
 Names:
 

@@ -20,7 +20,7 @@ A member can't change their name to someone else's, ignoring case and extra spac
 
 Open http://127.0.0.1:8080 and sign in with those, as the coordinator. Under **Nests**, add a nest or load the sample season. Members join by invitation, under **Members**, and `stet run` prints the mail with their link. To try it as one of the sample's members, choose "Send a new invitation" beside their name.
 
-The server also starts with no settings, but nobody can sign in until those two have added a coordinator. Coordinators can demote or disable each other. Times are the UK's, which src/club_clock.stet sets.
+The server also starts with no settings, but nobody can sign in until those two have added a coordinator. Coordinators can demote or disable each other, which withdraws the invitations that the other was the last to send and that haven't been accepted. An invitation from a release that didn't record senders stays, so look under **Members** for those, and withdraw them or send them again. Times are the UK's, which src/club_clock.stet sets.
 
 To check a change, run `stet prove --thorough` and `stet test --thorough --scripts`. The tests need Node 22.15 or later, and Chromium. Those leave out one script, which books the longest season on the built server and takes about two minutes:
 

@@ -19,7 +19,7 @@ fn club_to_ask() -> SmallClub {
   club = partly_covered_club()
   coordinator = club.alder.coordinator
   club.bo.send(Server.account.set_appeals(false))
-  coordinator.send(Server.people.set_disabled(invited("di").1, true))
+  _ = coordinator.send(Server.people.set_disabled(invited("di").1, true))
   coordinator.send(Server.people.invite("ed", "ed@example.com", :member))
   wait(1m)
   club

@@ -91,7 +91,7 @@ test "every other coordinator who can sign in is mailed" with scenarios {
     alder = small_club().alder
     (cora, _) = invited("cora", :coordinator)
     _ = invited("dee", :coordinator)
-    alder.coordinator.send(Server.people.set_disabled(invited("eve", :coordinator).1, true))
+    _ = alder.coordinator.send(Server.people.set_disabled(invited("eve", :coordinator).1, true))
     alder.coordinator.send(Server.people.invite("fay", "fay@example.com", :coordinator))
     book(cora, alder.shift(1, 12))
     wait(1m)
@@ -109,7 +109,7 @@ test "a mail that had to wait doesn't go to someone who is no longer a coordinat
     start(["MAIL_FROM=nobody"])
     since = checkpoint()
     leave(ann, alder.shift(1, 12))
-    alder.coordinator.send(Server.people.set_role(cora_id, :member))
+    _ = alder.coordinator.send(Server.people.set_role(cora_id, :member))
     start(["MAIL_FROM=app@example.com"])
     expect mail_counts(since, ["admin", "cora"]) == [1, 0]
   })

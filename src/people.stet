@@ -84,15 +84,39 @@ Invitation is backend.Change {
 
 // Removes someone who hasn't accepted, which ends their link and frees their address.
 export mutation withdraw(staff: Staff, edit db: State, edit tx: Tx, id: Text) {
+  release_places(edit db, edit tx, [id])
+  remove_invitee(staff, edit db, edit tx, id)
+}
+
+fn remove_invitee(staff: Staff, edit db: State, edit tx: Tx, id: Str) {
   members.withdraw_invitation(edit tx, id, members.as_staff(staff), database)
-  release_places(edit db, edit tx, id)
   db.wardens.remove(id)
   db.names.remove(id)
   db.invitations.remove(id)
 }
 
-export mutation set_role(staff: Staff, edit _db: State, edit tx: Tx, id: Text, role: Role) {
+// Withdraws the open invitations that someone was the last to send, and returns how many. The
+// sample's members can have places, which are released along with those of `leavers`.
+fn withdraw_invitations(
+  staff: Staff,
+  edit db: State,
+  edit tx: Tx,
+  sender_id: Str,
+  leavers: [Text],
+) -> Int {
+  invitees = db.invitations.all().to_list().filter(it => it.1 == sender_id).map(it => copy it.0)
+  first_slot = slots.first_coming(club_clock.at(tx.now))
+  with_places = invitees.filter(id => not bookings.of_member(db, id, first_slot).is_empty())
+  release_places(edit db, edit tx, leavers + with_places)
+  for id in invitees { remove_invitee(staff, edit db, edit tx, id) }
+  invitees.size
+}
+
+// Returns how many of their invitations that withdraws.
+export mutation set_role(staff: Staff, edit db: State, edit tx: Tx, id: Text, role: Role) -> Int {
   members.set_role(edit tx, id, role.rank, members.as_staff(staff), database)
+  if role is :coordinator { return 0 }
+  withdraw_invitations(staff, edit db, edit tx, id, leavers: [])
 }
 
 export mutation set_warden(_: Staff, edit db: State, edit tx: Tx, id: Text, is_approved: Bool) {
@@ -112,30 +136,34 @@ export mutation set_warden(_: Staff, edit db: State, edit tx: Tx, id: Text, is_a
 }
 
 // For someone who has left. They're signed out and can't sign in, and their past shifts stay.
+// Returns how many of their invitations that withdraws.
 export mutation set_disabled(
   staff: Staff,
   edit db: State,
   edit tx: Tx,
   id: Text,
   is_disabled: Bool,
-) {
-  if is_disabled {
-    members.disable(edit tx, id, members.as_staff(staff), database)
-    release_places(edit db, edit tx, id)
-  } else {
+) -> Int {
+  if not is_disabled {
     members.enable(edit tx, id, members.as_staff(staff), database)
+    return 0
   }
+
+  members.disable(edit tx, id, members.as_staff(staff), database)
+  withdraw_invitations(staff, edit db, edit tx, id, leavers: [id])
 }
 
-fn release_places(edit db: State, edit tx: Tx, id: Str) {
-  cause: Text = "{account.name_of(db, id)} has left the roster."
+// They go all at once, so that nobody is told of a place that the next one's going would take away.
+fn release_places(edit db: State, edit tx: Tx, ids: [Text]) {
+  if ids.is_empty() { return }
+  cause = ids.map(id => "{account.name_of(db, id)} has left the roster.").join(" ")
   for nest_id in db.nests.all().keys() {
     planning.replan(
       edit db,
       edit tx,
       nest_id,
       cause,
-      coming => coming.retain(it => it.member_id != id),
+      coming => coming.retain(it => not ids.has(it.member_id)),
     )
   }
 }

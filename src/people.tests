@@ -1,11 +1,15 @@
+import tasks
 import test_tabs { css }
 import server/scenarios { TestClient, anonymous, checkpoint, kill, start, wait }
 import ./account { mailed_code, signed_in }
 import ./gap_mail { mail_counts }
 import ./main { play }
+import ./nests { march }
 import ./people
 import ./reset
 import ./roles { Role }
+import ./roster
+import ./sample
 import ./shifts { book, leave, new_club, wait_until }
 
 // Returns someone whom the admin has invited, and their account's id. Their address is made from
@@ -59,7 +63,7 @@ test "a member can't invite or disable anyone" with scenarios {
 test "a coordinator can disable another, even the first, but not themselves" with scenarios {
   play(() => {
     ((ann, ann_id), first) = (invited("ann", :coordinator), signed_in("admin"))
-    ann.send(Server.people.set_disabled(id_of(ann, "admin"), true))
+    _ = ann.send(Server.people.set_disabled(id_of(ann, "admin"), true))
     expect first.send(Server.people.list()) fails e and e.kind is :signed_out
     expect ann.send(Server.people.set_disabled(ann_id, true)) fails e and e.kind is :forbidden
   })
@@ -122,7 +126,7 @@ test "a coordinator's open invitations are withdrawn when she's disabled or demo
   set_time_limit(3m)
   play(() => {
     (first, (ann, ann_id)) = (signed_in("admin"), invited("ann"))
-    first.send(Server.people.set_role(ann_id, :coordinator))
+    _ = first.send(Server.people.set_role(ann_id, :coordinator))
     ended = [send_invitation(ann, "eve", :coordinator), send_invitation(ann, "fay")]
     expect is_accepted(send_invitation(ann, "gus"))
     _ = send_invitation(ann, "hal")
@@ -191,19 +195,66 @@ test "whatever has happened, a link works just if its last sender has served eve
           _ = open.swap_remove(name)
         }
         :is_disabled => for is_disabled in [true, false] {
-          first.send(Server.people.set_disabled(ids[sender], is_disabled))
+          _ = first.send(Server.people.set_disabled(ids[sender], is_disabled))
         }
         :is_demoted => for new_role in [Role.member, :coordinator] {
-          first.send(Server.people.set_role(ids[sender], new_role))
+          _ = first.send(Server.people.set_role(ids[sender], new_role))
         }
         else => {}
       }
 
-      if event is :is_disabled | :is_demoted { open.retain((_, its_sender) => its_sender != sender) }
+      if event is :is_disabled | :is_demoted {
+        open.retain((_, its_sender) => its_sender != sender)
+      }
+
       expect everyone(first).filter(it => it.starts_with("guest"))
         == (open.keys() + joined.keys()).sorted()
     }
 
     for name, code in codes { expect is_accepted(code) == open.has(name) }
+  })
+}
+
+test "the sample's members stay, unless she sent them an invitation, and then their places go"
+    with scenarios {
+  set_time_limit(5m)
+  play(() => {
+    (first, (ann, ann_id)) = (signed_in("admin"), invited("ann", :coordinator))
+    ann.send(Server.sample.load())
+    invented = first.send(Server.people.list()).filter(it => it.is_invited)
+    mailed = invented[..each(0, 12)]
+    for person in mailed {
+      ann.send(Server.people.invite(person.name, person.email, :member))
+    }
+
+    ending = each(Server.people.set_disabled(ann_id, true), Server.people.set_role(ann_id, :member))
+    expect first.send(ending) == mailed.size
+    expect first.send(Server.people.list()).filter(it => it.is_invited).map(it => it.id)
+      == invented[mailed.size..].map(it => it.id)
+    week = first.send(Server.roster.week(none, 0, march(8))) else never
+    names =
+      week.days.flat_map(day => day.cells.flat_map(cell => cell.confirmed.map(it => copy it.name)))
+    expect not names.is_empty() and not names.has("A former member")
+  })
+}
+
+test "an invitation that's sent or accepted just as its sender is disabled doesn't outlast her"
+    with scenarios {
+  play(() => {
+    (first, (ann, ann_id)) = (signed_in("admin"), invited("ann", :coordinator))
+    code = send_invitation(ann, "eve", :coordinator)
+    simulate(only: [], () => {
+      replies = tasks.map_index(3, i => match i {
+        0 => anonymous().post_call(Server.reset.set_password(code, "a-password"))
+        1 => ann.post_call(Server.people.invite("fay", "fay@example.com", :member))
+        else => first.post_call(Server.people.set_disabled(ann_id, true))
+      })
+
+      (has_joined, was_sent) = (replies[0].status() == 200, replies[1].status() == 200)
+      expect replies.all(it => it.status() < 500)
+      expect replies[2].body == "{[not has_joined, was_sent].count(it => it)}"
+      expect everyone(first)
+        == if has_joined { ["Coordinator", "ann", "eve"] } else { ["Coordinator", "ann"] }
+    })
   })
 }

@@ -277,7 +277,7 @@ fn History.approve(edit self, who: Int, is_approved: Bool) {
 }
 
 fn History.disable(edit self, who: Int, is_disabled: Bool) {
-  @coordinator().send(Server.people.set_disabled(@members[who].id, is_disabled))
+  _ = @coordinator().send(Server.people.set_disabled(@members[who].id, is_disabled))
   if is_disabled {
     @model.change("", lines => lines.retain(it => it.name != names[who]))
   } else if @members[who].is_disabled {
@@ -380,7 +380,9 @@ fn compare_briefings(client: TestClient, name: Str, model: PlainClub) {
 
     has_notes = model.has_notes(name, briefing.shift)
     expect (briefing.notes_open_on is none) == has_notes
-    expect briefing.notes.map(it => (Text(it.text), it.shift)).sorted_by(it => (-it.1.slot, copy it.0))
+    expect briefing.notes
+        .map(it => (Text(it.text), it.shift))
+        .sorted_by(it => (-it.1.slot, copy it.0))
       == model.last_notes(briefing.shift).filter(((author, _)) => has_notes or author == name)
   }
 }

@@ -56,7 +56,7 @@ test "loading the sample again gives no shifts to its members who were disabled"
     invented = coordinator.send(Server.people.list()).filter(it => it.is_invited)
     disabled = invented[..each(1, 22)]
     for person in disabled {
-      coordinator.send(Server.people.set_disabled(person.id, true))
+      _ = coordinator.send(Server.people.set_disabled(person.id, true))
     }
 
     coordinator.send(Server.sample.load())

@@ -107,7 +107,7 @@ test "however and whenever a place is lost, each hour that it has guarded stays 
     match cause {
       :withdraws => leave(ann, shift)
       :is_taken_off => coordinator.send(Server.shifts.withdraw(Seen.of(own_entry(ann, shift))))
-      :is_disabled => coordinator.send(Server.people.set_disabled(id, true))
+      :is_disabled => _ = coordinator.send(Server.people.set_disabled(id, true))
       :cap_falls =>
         _ = revise(club, :point(0, WatchPoint { ..hide, caps: Caps { ..hide.caps, courtship: 0 } }))
       :hours_shorten => {

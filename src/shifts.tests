@@ -223,7 +223,7 @@ test "a learner loses their place when their warden loses approval or is disable
       club.coordinator.send(Server.people.set_warden(id, false))
       expect club.names(shift) == "wen (lea)" and own_entry(wen, shift).duty == :recorder
     } else {
-      club.coordinator.send(Server.people.set_disabled(id, true))
+      _ = club.coordinator.send(Server.people.set_disabled(id, true))
       expect club.names(shift) == "(lea)"
     }
   })
@@ -276,7 +276,7 @@ test "a place that was left clashes with no other, and its record can't be chang
     }
 
     club.coordinator.send(Server.people.set_warden(id, false))
-    club.coordinator.send(Server.people.set_disabled(id, true))
+    _ = club.coordinator.send(Server.people.set_disabled(id, true))
     expect club.names(shift) == "[wen left 13:30]"
     expect club.coordinator.send(Server.shifts.sheet(shift)).leavers[0].duty == :warden
   })

@@ -46,9 +46,9 @@ action toggle_role(person: Person) {
 
   detail = "They'll see all directions, and can demote or disable you."
   if person.role is :coordinator {
-    await Server.people.set_role(person.id, :member)
+    report_withdrawn(person, await Server.people.set_role(person.id, :member))
   } else if await is_sure("Make {person.name} a coordinator?", detail) {
-    await Server.people.set_role(person.id, :coordinator)
+    _ = await Server.people.set_role(person.id, :coordinator)
   }
 }
 
@@ -56,7 +56,17 @@ action toggle_disabled(person: Person) {
   queue if running
 
   if not person.is_disabled and not await is_sure("Disable {person.name}?", loses_places) { return }
-  await Server.people.set_disabled(person.id, not person.is_disabled)
+  count = await Server.people.set_disabled(person.id, not person.is_disabled)
+  if count > 0 or (person.role is :coordinator and not person.is_disabled) {
+    report_withdrawn(person, count)
+  }
+}
+
+fn report_withdrawn(sender: Person, count: Int) {
+  verb = if count == 1 { "was" } else { "were" }
+  toasts.show(
+    "{count.with_noun("invitation", "invitations")} that {sender.name} sent {verb} withdrawn."
+  )
 }
 
 action invite_again(person: Person) {

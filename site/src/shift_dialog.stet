@@ -82,7 +82,9 @@ view Names(title: Str, sheet: Sheet, entries: [Entry]) {
       <ul class="list">
         for i, entry in entries {
           <li>
-            if not entry.is_confirmed and not sheet.has_begun { <span class="muted">"{i + 1}."</span> }
+            if not entry.is_confirmed and not sheet.has_begun {
+              <span class="muted">"{i + 1}."</span>
+            }
             <DutyMark duty={entry.duty}/>
             <p>
               {entry.name} <span class="muted">

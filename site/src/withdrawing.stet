@@ -1,7 +1,7 @@
 // The buttons that take a name off a shift. Each asks first, since that can't be undone.
 //
-// What the question says depends on whether the shift has begun. So that is each button's key, and a
-// question that's still open when the shift begins is dropped.
+// What the question says depends on whether the shift has begun. So that is each button's key, and
+// a question that's still open when the shift begins is dropped.
 import calls
 import widgets/dialog
 import ../../share/wording
