@@ -1,14 +1,16 @@
 import calls { Seen }
-import test_tabs { css }
-import server/scenarios { wait }
+import test_tabs { BrowserTab, css }
+import server/scenarios { kill, start, wait }
 import ../share/nest { Caps, Details, WatchPoint }
+import ./gaps { club_at, watched }
+import ./coverage { Cover }
 import ./main { play }
 import ./nests { alder, hide, march }
 import ./notes { leave_note }
 import ./notices
 import ./people { invited }
 import ./revisions { revise }
-import ./shifts { Club, book, leave, member, new_club, own_entry, wait_until }
+import ./shifts { Club, book, leave, member, new_club, own_entry, refusal, wait_until }
 
 test "the chart, its totals and the gaps agree with the roster" with scenarios, test_tabs {
   play(() => {
@@ -211,5 +213,80 @@ test "a warden who leaves takes their learner with them, and makes room at the h
     expect lea.send(Server.notices.mine()).map(it => it.news) == [:lost_warden]
     expect period_of(club, noon)
       == Period { slot: noon.slot, cover: :no_warden, unguarded_hours: [] }
+  })
+}
+
+// ## Changing the watch hours
+
+fn set_hours(club: Club, hours: (Int, Int)) -> List<Text> {
+  revise(club, :details(watched("Alder", days: (1, 2), hours)))
+}
+
+// Alder is watched from 12:00 to 18:00. It's Tuesday at 10:00, and Ann kept Monday's 15:00 shift.
+fn second_morning() -> Club {
+  club = club_at(watched("Alder", days: (1, 2), hours: (12, 18)))
+  book(member("ann"), club.shift(1, 15))
+  wait_until(2, 10h)
+  expect totals(club) == (3, 6)
+  club
+}
+
+// The hours that are unguarded so far, and in the next seven days.
+fn totals(club: Club) -> (Int, Int) {
+  hours = club.coordinator.send(Server.season.overview()).charts[0].unguarded
+  (hours.so_far, hours.next_week)
+}
+
+// How each of a day's rows is drawn on the chart, with "-" for a blank.
+fn column(tab: BrowserTab, day: Int) -> Text {
+  rows = List.filled_by(
+    tab.count(css(".day:nth-child({day}) > span")),
+    row => Cover.all.first_where(
+      it => tab.count(css(".day:nth-child({day}) > :nth-child({row + 1}).cover-{it.name}")) == 1
+    )?.name else "-",
+  )
+  rows.join(" ")
+}
+
+test "longer watch hours add nothing to the season so far" with scenarios, test_tabs {
+  set_time_limit(3m)
+  play(() => {
+    club = second_morning()
+    _ = set_hours(club, (0, 24))
+    expect totals(club) == (3, 15)
+    kill()
+    start([])
+
+    tab = club.coordinator.open_tab("/season")
+    expect tab.texts(css(".figures dd")) == ["3 h", "15 h", "0 h"]
+    expect tab.texts(css(".hours span")) == ["09:00", "12:00", "15:00", "18:00", "21:00"]
+    expect column(tab, 1) == "- unguarded no_warden - -"
+    expect column(tab, 2) == "unguarded unguarded unguarded unguarded unguarded"
+    tab.close()
+
+    wait_until(3, 9h)
+    expect totals(club) == (18, 0)
+  })
+}
+
+test "shorter watch hours don't hide a shift that was kept" with scenarios, test_tabs {
+  set_time_limit(3m)
+  play(() => {
+    club = second_morning()
+    _ = set_hours(club, (12, 15))
+    tab = club.coordinator.open_tab("/roster")
+    expect tab.texts(css("[aria-label='Mon 1 Mar, 15:00–18:15'] .name")) == ["ann"]
+    expect tab.texts(css(".times span"))[1..] == ["12:00", "15:00"]
+    expect tab.texts(css(".day:nth-child(3) .verdict")) == ["2 places free", "Not watched"]
+    expect refusal(member("bo"), club.shift(2, 15)) == "The nest isn't watched at that time."
+
+    tab.click("Season")
+    expect tab.texts(css(".figures dd")) == ["3 h", "3 h", "0 h"]
+    expect column(tab, 1) == "unguarded no_warden" and column(tab, 2) == "unguarded -"
+    tab.close()
+
+    wait_until(2, 11h)
+    _ = set_hours(club, (12, 18))
+    expect totals(club) == (3, 6)
   })
 }
