@@ -22,6 +22,11 @@ pub data PlainNest {
   until_hour: Int,
   first_day: Int,
   last_day: Int,
+  settled: Map<Int, Bool> = Map(),  // whether each past slot was within the hours
+}
+
+fn PlainNest.is_within_hours(self, slot: Int) -> Bool {
+  @settled.get(slot) else (@from_hour <= slot * 3 % 24 < @until_hour)
 }
 
 pub data PlainClub {
@@ -56,8 +61,15 @@ fn PlainClub.cap(self, shift: Shift) -> Int {
 
 fn PlainClub.is_watched(self, shift: Shift) -> Bool {
   nest = @nests[shift.nest_id]
-  nest.from_hour <= begins(shift) / 60 % 24 < nest.until_hour
-    and day(begins(shift)) <= nest.last_day
+  nest.is_within_hours(shift.slot) and day(begins(shift)) <= nest.last_day
+}
+
+// A shift is settled for good once its three hours are over.
+pub fn PlainClub.set_time(edit self, now: Int) {
+  @now = now
+  for _, edit nest in @nests {
+    for slot in nest.first_day * 8..now / 180 { nest.settled[slot] = nest.is_within_hours(slot) }
+  }
 }
 
 fn PlainClub.is_coming(self, line: Line) -> Bool { @now < ends(line.shift) }
@@ -282,7 +294,7 @@ pub fn PlainClub.unguarded_hours(self, nest_id: Str) -> Int {
   for hour in nest.first_day * 24..(nest.last_day + 1) * 24 {
     is_guarded =
       watches.any(((line, until)) => arrives(line) <= hour * 60 and hour * 60 + 60 <= until)
-    if nest.from_hour <= hour % 24 < nest.until_hour and not is_guarded { total += 1 }
+    if nest.is_within_hours(hour / 3) and not is_guarded { total += 1 }
   }
 
   total

@@ -92,17 +92,19 @@ fn begin_history() -> History {
     clubs: copy clubs,
   }
 
+  for club in clubs {
+    history.model.nests[club.nest_id] = PlainNest {
+      caps: [[3, 2, 4, 0], [2, 1, 3, 2]],
+      from_hour: alder.from_hour,
+      until_hour: alder.until_hour,
+      first_day: alder.first_day.day_number(),
+      last_day: alder.last_day.day_number(),
+    }
+  }
+
   history.wait_until(slots.minute_at(march(2), 16))
   for which, club in clubs {
     write_directions(club, "The way to {club.nest_id}")
-    history.model.nests[club.nest_id] = PlainNest {
-      caps: [[3, 2, 4, 0], [2, 1, 3, 2]],
-      from_hour: 0,
-      until_hour: 0,
-      first_day: march(1).day_number(),
-      last_day: 0,
-    }
-
     history.set_watch(which, :always)
     for point in 0..2 { history.send_caps(club.nest_id, point) }
   }
@@ -148,7 +150,7 @@ fn History.under_way(self) -> List<Int> {
 // The club's clock shows UTC until the end of March.
 fn History.wait_until(edit self, minute: Minute) {
   wait(Moment.epoch() + 1m * minute - Clock.now())
-  @model.now = minute
+  @model.set_time(minute)
 }
 
 // Asks for a place, and expects just what the shift's sheet had offered, and what the model gives.

@@ -59,6 +59,19 @@ fn keeps_the_watch(old_row: Booking?, new_row: Booking?, now: Minute) -> Bool {
   }
 }
 
+pub fn guard_past_hours(before: State, after: State, edit tx: Tx, now: Minute) {
+  are_settled = after.nests.all_changes(before.nests, (_, old_row, new_row) => {
+    (some(was), some(nest)) = (old_row, new_row) else return true
+    for slot in slots.at(was.details.first_day, 0)..slots.at(was.details.last_day, 24) {
+      if slot < slots.current(now) and nest.is_in_hours(slot) != was.is_in_hours(slot) { return false }
+    }
+
+    true
+  })
+
+  tx.guard_rule("new watch hours don't apply to a shift whose three hours are over", are_settled)
+}
+
 // The cap and clashes are left to `guard_coming_shifts`, as for any other place.
 pub fn guard_stepping_in(before: State, after: State, edit tx: Tx, now: Minute) {
   var arrivals = List<Booking>(), is_place_lost = false

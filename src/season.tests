@@ -10,6 +10,7 @@ import ./notes { leave_note }
 import ./notices
 import ./people { invited }
 import ./revisions { revise }
+import ./roster
 import ./shifts { Club, book, leave, member, new_club, own_entry, refusal, wait_until }
 
 test "the chart, its totals and the gaps agree with the roster" with scenarios, test_tabs {
@@ -288,5 +289,44 @@ test "shorter watch hours don't hide a shift that was kept" with scenarios, test
     wait_until(2, 11h)
     _ = set_hours(club, (12, 18))
     expect totals(club) == (3, 6)
+  })
+}
+
+type SlotOfDay = Int where 0 <= it <= 7
+type Pause = Int where 1 <= it <= 400
+
+// The chart's shifts whose three hours are over, and the total for them.
+fn so_far(club: Club, now: Minute) -> (List<Period>, Int) {
+  chart = club.coordinator.send(Server.season.overview()).charts[0]
+  (chart.periods.filter(it => it.slot * 180 + 180 <= now), chart.unguarded.so_far)
+}
+
+// The shifts that have begun, and that the roster shows someone as being or having been on.
+fn served(club: Club, now: Minute) -> List<Int> {
+  week = club.coordinator.send(Server.roster.week(club.nest_id, 0, march(1))) else never
+  week.days
+    .flat_map(day => day.cells.filter(it => it.confirmed.size + it.leavers.size > 0))
+    .map(it => it.shift.slot)
+    .filter(slot => slot * 180 <= now)
+}
+
+test "no change of watch hours, at any time, alters the season so far or hides who was there" (
+  changes: [(Pause, SlotOfDay, SlotOfDay); 6],
+) with scenarios {
+  set_time_limit(5m)
+  play(() => {
+    (club, ann) = (club_at(watched("Alder", days: (1, 2), hours: (6, 18))), member("ann"))
+    var now = slots.minute_at(march(1), 9)
+    for (pause, one, other) in changes {
+      for slot in now / 180..now / 180 + 2 {
+        _ = refusal(ann, Shift { nest_id: club.nest_id, point: 0, slot })
+      }
+
+      now += pause
+      wait(Moment.epoch() + 1m * now - Clock.now())
+      (charted, listed) = (so_far(club, now), served(club, now))
+      _ = set_hours(club, (3 * min(one, other), 3 * max(one, other) + 3))
+      expect so_far(club, now) == charted and served(club, now) == listed
+    }
   })
 }

@@ -41,6 +41,11 @@ pub fn Nest.cap(self, point: Int) -> Cap {
   @points.get(point)?.caps.during(@breeding.stage()) else 0
 }
 
+// Whether a slot is within the watch hours, even if its day is out of season.
+pub fn Nest.is_in_hours(self, slot: Slot) -> Bool {
+  @details.from_hour <= slots.hour_of(slot) < @details.until_hour
+}
+
 pub type DirectionsText = Text
   where it.char_count() <= 4_000, "Keep the directions to 4,000 characters."
 
@@ -184,6 +189,7 @@ pub State is saved_state.Stored {
     }
 
     roster_rules.guard_changes(before, after, edit tx, now)
+    roster_rules.guard_past_hours(before, after, edit tx, now)
     roster_rules.guard_coming_shifts(before, after, edit tx, now)
     roster_rules.guard_stepping_in(before, after, edit tx, now)
     roster_rules.guard_roles(before, after, edit tx, now)

@@ -138,6 +138,17 @@ test "a shift that has ended isn't changed" {
   expect broken_by("di", db => force(edit db, booking("di", :recorder, hour: 3))).contains("ended")
 }
 
+test "new watch hours don't apply to a shift whose three hours are over" {
+  details = each(Details { ..alder, from_hour: 3 }, Details { ..alder, until_hour: 15 })
+  var before = State {}
+  before.nests.insert("alder", Nest { details: alder, points: [hide] })
+  expect broken_by(
+    "cora",
+    db => db.nests.put("alder", Nest { details, points: [hide] }),
+    before: before,
+  ).contains("three hours are over")
+}
+
 test "whoever leaves during a shift stays on its record, with the time" {
   (eds, guss) = (booking("ed", :recorder, hour: 6, point: 1), booking("gus", :recorder, hour: 6))
   expect broken_by("ed", db => force(edit db, left(eds))) == ""
