@@ -34,6 +34,7 @@ The roster:
 - Whenever someone else's action changes your place, you're told. Each place gets its own notice, which names the shift and says what happened. Someone who is stood down is never told that they were taken off, or the other way round.
 - Anyone who gives up or loses a confirmed place once its shift has begun, for whatever cause, stays on its record as having left at that time. That record is never changed, short of removing its nest.
 - An hour that has passed guarded never becomes unguarded because someone withdraws or is stood down.
+- Changing the watch hours never changes the unguarded hours so far, or hides a shift that was kept.
 - Once a shift has begun, nobody is told that its waiting list will fill a place.
 - A shift that has ended is never changed, short of removing its nest.
 
@@ -105,7 +106,10 @@ Waiting and standing down:
 Nests:
 
 - Laying, hatching and fledging are recorded in that order, each with a date that isn't in the future. The latest can be taken back.
-- A season lasts at most a year. The chart draws all of it with the watch hours as they are now.
+- A season lasts at most a year. Its first and last days apply to all of it, however lately they were changed.
+- Once a shift's three hours are over, whether it was within the watch hours is settled for good, on the chart, in its totals and on the roster. Other shifts follow the hours as they are now. A nest that an earlier release saved counts as having always had the hours that it had at the upgrade.
+- Where the hours differ from day to day, the chart leaves the other shifts blank, and the roster calls them "Not watched". A shift that shorter hours cancelled while it was under way isn't charted, but the roster still shows who left it.
+- If the server's clock is set back, shifts that had been settled keep their hours until the nest's details are next saved.
 - Unguarded hours are whole hours of the clock. An hour is guarded if some one person, even a recorder alone, held a confirmed place at that nest for all of it.
 - The season screen lists the unguarded hours of the shift that's under way, even once someone has stepped in.
 - The chart draws a shift as partly guarded if one or two of its hours were, and as having a warden only if one was there for all three. A warden who loses approval during a shift counts as a recorder for all of it.

@@ -1,6 +1,5 @@
 // What every member may know about a nest. Its directions are kept apart from all of this.
 import time { Date }
-import ./slots { Slot }
 
 // `event` is what the coordinator records to begin the stage.
 pub table Stage | label: Str  | event: Str {
@@ -31,7 +30,8 @@ pub data WatchPoint { name: Name, caps: Caps }
 pub type SeasonDay = Date where 2000 <= it.year <= 2999, "Enter a date from 2000 to 2999."
 pub type ShiftHour = Int where 0 <= it <= 24 and it % 3 == 0, "Shifts change every three hours."
 
-// A nest is watched between two hours of each day of its season.
+// A nest is watched between two hours of each day of its season. These are its hours from now on,
+// so ask the server's `Nest` whether a shift is watched.
 pub data Details {
   name: Name,
   species: Name,
@@ -43,20 +43,6 @@ pub data Details {
   where first_day <= last_day, "The season can't end before it begins.",
     time.days_between(first_day, last_day) <= 365, "A season lasts at most a year.",
     from_hour < until_hour, "The day's watch has to end after it begins."
-
-pub fn Details.is_watched(self, slot: Slot) -> Bool {
-  @first_day <= slots.day_of(slot) <= @last_day and @from_hour <= slots.hour_of(slot) < @until_hour
-}
-
-pub fn Details.slots_on(self, day: Date) -> List<Slot> {
-  var found = List<Slot>()
-  for slot in slots.at(day, @from_hour)..slots.at(day, @until_hour) { found.push(slot) }
-  found
-}
-
-pub fn Details.all_slots(self) -> List<Slot> {
-  @first_day.through(@last_day).flat_map(day => @slots_on(day))
-}
 
 // The days of laying, hatching and fledging, as far as those have been recorded.
 pub data Breeding { days: List<SeasonDay> = [] } where days.size <= 3

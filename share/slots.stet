@@ -25,6 +25,10 @@ pub fn minute_at(day: Date, hour: time.Hour, minute: time.MinuteOrSecond = 0) ->
 // The slot that has this hour in it.
 pub fn at(day: Date, hour: Int) -> Slot { day.day_number() * slots_per_day + hour / hours_per_slot }
 
+pub fn on(day: Date) -> List<Slot> {
+  List.filled_by(slots_per_day, i => at(day, i * hours_per_slot))
+}
+
 pub fn current(now: Minute) -> Slot { now / (hours_per_slot * 60) }
 pub fn today(now: Minute) -> Date { day_of(current(now)) }
 

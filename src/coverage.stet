@@ -1,7 +1,7 @@
 // How well a nest is guarded, across all of its watch points.
-import ../share/nest { Details }
 import ../share/slots { Hour, Slot }
 import ./bookings { Booking }
+import ./state { Nest }
 
 pub type Cover = unguarded | partly | no_warden | warden
 
@@ -19,7 +19,7 @@ pub spec fn guards(booking: Booking, hour: Int) -> Bool {
 }
 
 // Gives every slot in which the nest should be watched, in order.
-pub fn periods(details: Details, listed: [Booking]) -> List<Period> {
+pub fn periods(nest: Nest, listed: [Booking]) -> List<Period> {
   claim every period in result {
     every hour: Int {
       period.unguarded_hours.has(hour)
@@ -31,7 +31,7 @@ pub fn periods(details: Details, listed: [Booking]) -> List<Period> {
   guarded = guarded_hours(listed)
   wardens = listed.filter(it => it.duty == :warden and it.is_whole_watch())
   with_warden = Set.of(wardens.map(it => it.shift.slot))
-  details.all_slots().map(slot => {
+  nest.watched_slots().map(slot => {
     unguarded_hours = slots.hours_in(slot).filter(hour => not guarded.has(hour))
     Period { slot, cover: cover(unguarded_hours.size, with_warden.has(slot)), unguarded_hours }
   })

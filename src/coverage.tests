@@ -18,7 +18,8 @@ fn watch(from: Int?, until: Int?, duty: Duty = :recorder) -> Booking {
 
 // How that shift is drawn, and when its unguarded hours begin.
 fn at_noon(listed: [Booking]) -> (Cover, List<Int>) {
-  period = periods(alder, listed).first_where(it => it.slot == noon) else never
+  period = periods(Nest { details: alder, points: [] }, listed).first_where(it => it.slot == noon)
+    else never
   (period.cover, period.unguarded_hours.map(hour => hour % 24))
 }
 

@@ -8,7 +8,7 @@ import ./state { Nest, State }
 pub data Gap { nest_id: Text, nest: Nest, slot: Slot }
 
 pub fn is_gap(db: State, nest_id: Str, nest: Nest, slot: Slot, now: Minute) -> Bool {
-  nest.details.is_watched(slot) and slot >= slots.current(now) and not is_covered(db, nest_id, slot)
+  nest.is_watched(slot) and slot >= slots.current(now) and not is_covered(db, nest_id, slot)
 }
 
 pub fn is_covered(db: State, nest_id: Str, slot: Int) -> Bool {

@@ -19,7 +19,7 @@ pub data ShownNest {
 }
 
 pub fn shown(id: Str, saved: Nest) -> ShownNest {
-  Nest { version, details, points, breeding } = saved
+  Nest { version, details, points, breeding, .. } = saved
   ShownNest { id, version, details, points, breeding }
 }
 

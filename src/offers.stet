@@ -60,7 +60,7 @@ pub fn refusal(db: State, member_id: Str, nest: Nest, shift: Shift, now: Minute)
     }
   }
 
-  if not nest.details.is_watched(shift.slot) { return "The nest isn't watched at that time." }
+  if not nest.is_watched(shift.slot) { return "The nest isn't watched at that time." }
   if nest.cap(shift.point) == 0 {
     return "This watch point is closed at the nest's present stage."
   }

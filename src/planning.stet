@@ -55,7 +55,7 @@ fn plan_point(
   claim if are_listed_once(wanted) { keeps_turns(result, wanted, now) }
   claim calls_nobody_late(result, wanted, now)
 
-  here = wanted.filter(it => it.shift.point == point and nest.details.is_watched(it.shift.slot))
+  here = wanted.filter(it => it.shift.point == point and nest.is_watched(it.shift.slot))
   (confirmed, queue) = confirmed_and_queue(here)
 
   // It's too late to call anyone to a shift that has begun.

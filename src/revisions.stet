@@ -63,21 +63,21 @@ export mutation confirm(
   )
 
   saved = access.nest(db, proposal.nest_id)
-  db.nests.put(proposal.nest_id, revised(saved, proposal, slots.today(now)))
+  db.nests.put(proposal.nest_id, revised(saved, proposal, now))
   planning.replan(edit db, edit tx, proposal.nest_id, cause(saved, proposal.revision), _ => {})
 }
 
-fn revised(saved: Nest, proposal: Proposal, today: Date) -> Nest {
+fn revised(saved: Nest, proposal: Proposal, now: Minute) -> Nest {
   if proposal.version != saved.version {
     fail calls.invalid("This nest has changed since you began. Please look at it and start again.")
   }
 
   var nest = Nest { ..saved, version: saved.version + 1 }
   match proposal.revision {
-    :next_stage(day) => nest.breeding = advanced(saved.breeding, day, today)
+    :next_stage(day) => nest.breeding = advanced(saved.breeding, day, slots.today(now))
     :previous_stage =>
       _ = nest.breeding.days.pop() else fail calls.invalid("Nothing has been recorded yet.")
-    :details(details) => nest.details = details
+    :details(details) => nest.set_details(details, now)
     :point(i, point) if i == saved.points.size => nest.points.push(point)
     :point(i, point) if 0 <= i < saved.points.size => nest.points[i] = point
     :point(_, _) => fail calls.not_found("That watch point isn't on the roster.")
@@ -111,7 +111,7 @@ fn cause(saved: Nest, revision: Revision) -> Text {
 
 fn impact(db: State, proposal: Proposal, now: Minute) -> Impact {
   saved = access.nest(db, proposal.nest_id)
-  nest = revised(saved, proposal, slots.today(now))
+  nest = revised(saved, proposal, now)
   current = bookings.coming(db, proposal.nest_id, now)
   planned = planning.plan(proposal.nest_id, nest, current, now)
   moves = planning.moves(current, planned)
@@ -148,6 +148,6 @@ fn affected_by(db: State, nest: Nest, move: Move) -> Affected {
 
 fn unguarded_from(now: Minute, nest: Nest, listed: [Booking]) -> Int {
   coverage.unguarded_hours(
-    coverage.periods(nest.details, listed).filter(it => it.slot >= slots.current(now))
+    coverage.periods(nest, listed).filter(it => it.slot >= slots.current(now))
   )
 }

@@ -13,7 +13,8 @@ import ./shifts { Entry, Leaver }
 import ./state { Nest, State }
 
 pub type Status =
-  | unwatched
+  | off_hours
+  | out_of_season
   | ended
   | under_way
   | closed
@@ -61,11 +62,18 @@ export query week(
   monday = min(max(day else today, details.first_day), details.last_day).monday()
   sunday = slots.days_after(monday, 6)
 
-  days = monday.through(sunday).map(date => Day {
+  var days = monday.through(sunday).map(date => Day {
     date,
-    cells: details.slots_on(date)
+    cells: slots.on(date)
       .map(slot => cell(db, user, nest, Shift { nest_id: id, point, slot }, minute)),
   })
+
+  // The hours may have changed during the week, but its days all have the same rows.
+  hours =
+    Set.of(days.flat_map(it => it.cells.filter(needs_row)).map(it => slots.hour_of(it.shift.slot)))
+  for edit shown in days {
+    shown.cells.retain(it => hours.has(slots.hour_of(it.shift.slot)))
+  }
 
   Week {
     nest: nests.shown(id, nest),
@@ -75,6 +83,15 @@ export query week(
     days,
     earlier: if monday > details.first_day { slots.days_after(monday, -7) } else { none },
     later: if sunday < details.last_day { slots.days_after(monday, 7) } else { none },
+  }
+}
+
+// Shorter hours take people off a shift that's under way, and their record has to stay in view.
+fn needs_row(shown: Cell) -> Bool {
+  not shown.leavers.is_empty() or match shown.status {
+    :off_hours => false
+    :out_of_season => not shown.confirmed.is_empty()
+    else => true
   }
 }
 
@@ -108,7 +125,8 @@ fn cell(db: State, user: User, nest: Nest, shift: Shift, now: Minute) -> Cell {
 
 // The places are those for a newcomer. Someone who stays on may fit where they wouldn't.
 pub fn status(db: State, nest: Nest, shift: Shift, now: Minute) -> Status {
-  if not nest.details.is_watched(shift.slot) { return :unwatched }
+  if not nest.is_in_hours(shift.slot) { return :off_hours }
+  if not nest.is_watched(shift.slot) { return :out_of_season }
   if slots.has_ended(shift.slot, now) { return :ended }
   if slots.has_begun(shift.slot, now) { return :under_way }
 

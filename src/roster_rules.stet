@@ -63,7 +63,9 @@ pub fn guard_past_hours(before: State, after: State, edit tx: Tx, now: Minute) {
   are_settled = after.nests.all_changes(before.nests, (_, old_row, new_row) => {
     (some(was), some(nest)) = (old_row, new_row) else return true
     for slot in slots.at(was.details.first_day, 0)..slots.at(was.details.last_day, 24) {
-      if slot < slots.current(now) and nest.is_in_hours(slot) != was.is_in_hours(slot) { return false }
+      if slot < slots.current(now) and nest.is_in_hours(slot) != was.is_in_hours(slot) {
+        return false
+      }
     }
 
     true
@@ -102,7 +104,7 @@ fn is_late_arrival(old_row: Booking?, booking: Booking, now: Minute) -> Bool {
 fn fills_gap(before: State, after: State, booking: Booking, now: Minute) -> Bool {
   Shift { nest_id, slot, .. } = booking.shift
   slot == slots.current(now)
-    and after.nests.get(nest_id)?.details.is_watched(slot) == true
+    and after.nests.get(nest_id)?.is_watched(slot) == true
     and confirmed_at(before, nest_id, slot).is_empty()
     and confirmed_at(after, nest_id, slot) == [booking]
 }
@@ -261,7 +263,7 @@ fn news_owed(after: State, was: Booking, new_row: Booking?) -> List<News> {
 // roster: someone who could have stayed was taken off.
 fn reasons_for_leaving(before: State, after: State, was: Booking, now: Minute) -> List<News> {
   shift = was.shift
-  if after.nests.get(shift.nest_id)?.details.is_watched(shift.slot) != true { return [:cancelled] }
+  if after.nests.get(shift.nest_id)?.is_watched(shift.slot) != true { return [:cancelled] }
   if not is_accompanied(after, was) { return [:lost_warden] }
 
   // Anyone who has just come off a waiting list only got the room that this person left.

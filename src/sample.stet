@@ -104,7 +104,7 @@ fn requests(
 
   if volunteers.is_empty() { return [] }
   var rng = random.new(popularity), made = List<Booking>()
-  for slot in nest.details.all_slots() {
+  for slot in nest.watched_slots() {
     for point in 0..nest.points.size {
       // Fewer people have put their names down for later days, and for a second watch point.
       days_ahead = max(0, slot - slots.current(now)) / slots.slots_per_day

@@ -128,14 +128,7 @@ test "only whole hours count, on the chart, in its totals and in the gaps"
     with scenarios, test_tabs {
   set_time_limit(3m)
   play(() => {
-    (club, ann) = (new_club(), member("ann"))
-    _ = revise(club, :details(Details {
-      ..alder,
-      last_day: march(1),
-      from_hour: 12,
-      until_hour: 15,
-    }))
-
+    (club, ann) = (club_at(watched("Alder", days: (1, 1), hours: (12, 15))), member("ann"))
     shift = club.shift(1, 12)
     book(ann, shift)
     (time, listed, hours, cover, gap): (Duration, Str, Int, Str, Str) = each(
@@ -289,6 +282,31 @@ test "shorter watch hours don't hide a shift that was kept" with scenarios, test
     wait_until(2, 11h)
     _ = set_hours(club, (12, 18))
     expect totals(club) == (3, 6)
+  })
+}
+
+test "a season's first and last days apply to all of it, with the hours that each day had"
+    with scenarios {
+  play(() => {
+    club = second_morning()
+    _ = revise(club, :details(watched("Alder", days: (2, 2), hours: (12, 15))))
+    expect totals(club) == (0, 3) and served(club, slots.minute_at(march(2), 10)).size == 1
+    _ = revise(club, :details(watched("Alder", days: (1, 3), hours: (15, 18))))
+    expect totals(club) == (3, 6)
+  })
+}
+
+test "shorter hours take someone off a shift until its three hours are over, but not in its handover"
+    with scenarios {
+  play(() => {
+    (club, ann) = (club_at(watched("Alder", days: (1, 2), hours: (12, 18))), member("ann"))
+    book(ann, club.shift(1, 12))
+    (time, names, is_charted) = each((14h + 59m, "[ann left 14:59]", false), (15h, "ann", true))
+    wait_until(1, time)
+    _ = set_hours(club, (15, 18))
+    expect club.names(club.shift(1, 12)) == names
+    wait(1h)
+    expect so_far(club, slots.minute_at(march(1), 15)).0.is_empty() != is_charted
   })
 }
 

@@ -197,7 +197,8 @@ test "someone who is made to leave a shift that has room for them was taken off 
   expect news_for_ed("cora", db => set_eds_cap(edit db, 1)) == [:cancelled]
   expect news_for_ed("ann", _ => {}).is_empty()
 
-  later_hours = Nest { details: Details { ..alder, from_hour: 9 }, points: [hide, hide] }
+  var later_hours = Nest { details: alder, points: [hide, hide] }
+  later_hours.set_details(Details { ..alder, from_hour: 9 }, slots.minute_at(march(2), 7))
   expect news_for_ed("cora", db => db.nests.put("alder", later_hours)) == [:cancelled]
 }
 

@@ -9,21 +9,24 @@ import ./roster_screen
 
 pub view SeasonChart(nest: ShownNest, periods: [Period], today: Date) {
   live days = nest.details.first_day.through(nest.details.last_day)
-  live rows = nest.details.slots_on(nest.details.first_day)
+  live by_slot = Map.of(periods, it => (it.slot, copy it))
+
+  // There's a row for each hour at which a shift was ever watched.
+  live rows = Set.of(periods.map(it => slots.hour_of(it.slot))).keys().sorted()
 
   <div class="chart">
     <div class="hours" aria-hidden="true">
-      for slot in @rows { <span>{wording.hour(slots.hour_of(slot))}</span> }
+      for hour in @rows { <span>{wording.hour(hour)}</span> }
     </div>
     <div class="plot">
       <StageBand nest={nest} days={@days}/>
       <div class="days" class.long={@days.size > 140}>
-        for i, day in @days key day {
+        for day in @days key day {
           <DayColumn
             nest_id={nest.id}
             day={day}
             today={today}
-            periods={periods[i * @rows.size..(i + 1) * @rows.size]}
+            periods={@rows.map(hour => @by_slot.get(slots.at(day, hour)).map(it => copy it))}
           />
         }
       </div>
@@ -43,8 +46,8 @@ view StageBand(nest: ShownNest, days: [Date]) {
 }
 
 // A season has too many days to tab through. The table of gaps has links for the keyboard.
-view DayColumn(nest_id: Str, day: Date, today: Date, periods: [Period]) {
-  live hours = periods.sum(it => it.unguarded_hours.size)
+view DayColumn(nest_id: Str, day: Date, today: Date, periods: [Period?]) {
+  live hours = periods.sum(it => it?.unguarded_hours.size else 0)
   live distance = time.days_between(today, day).abs()
   live summary: Text = "{wording.day(day)}: {@hours.with_noun("hour", "hours")} unguarded"
 
@@ -56,7 +59,13 @@ view DayColumn(nest_id: Str, day: Date, today: Date, periods: [Period]) {
     aria-label={@summary}
     data-tip={@summary}
   >
-    for period in periods { <span class="period cover-{period.cover.name}"></span> }
+    for row, period in periods key row {
+      if period is some(it) {
+        <span class="period cover-{it.cover.name}"></span>
+      } else {
+        <span></span>
+      }
+    }
     if day == today {
       <small>"Today"</small>
     } else if day.weekday() == 1 and @distance > 5 {
@@ -71,5 +80,6 @@ pub view ChartKey() {
     <li><span class="swatch cover-no_warden"></span>"Guarded without a warden"</li>
     <li><span class="swatch cover-partly"></span>"Partly guarded (1 or 2 of 3 hours)"</li>
     <li><span class="swatch cover-unguarded"></span>"Unguarded"</li>
+    <li><span class="swatch"></span>"Not watched"</li>
   </ul>
 }

@@ -51,6 +51,9 @@
   .time { display: block }
   .cell { width: 100%; min-height: 2.75rem; align-items: baseline }
 
+  /* These only keep the days' rows in line. */
+  .blank { display: none }
+
   /* This week starts at today, to save scrolling past shifts that are over. */
   .day:has(~ .today) { display: none }
 }

@@ -32,7 +32,10 @@ pub view WeekGrid(week: Week) {
 view ShiftCell(cell: Cell, ...button) {
   <button
     class="plain cell"
-    class.over={cell.status is :ended | :unwatched | :closed}
+    class.over={cell.status is :ended | :off_hours | :out_of_season | :closed}
+    class.blank={
+      cell.status is :off_hours and cell.confirmed.is_empty() and cell.leavers.is_empty()
+    }
     class.vacant={cell.status is :open(_) | :full_at_handover and cell.confirmed.is_empty()}
     class.mine={cell.own?.is_confirmed == true}
     aria-label={wording.shift(cell.shift.slot)}
@@ -76,7 +79,8 @@ fn describe_queue(duties: [Duty]) -> Text {
 fn describe(cell: Cell) -> Text {
   is_empty = cell.confirmed.is_empty()
   match cell.status {
-    :unwatched => "Out of season"
+    :off_hours => "Not watched"
+    :out_of_season => "Out of season"
     :ended => if is_empty and cell.leavers.is_empty() { "Nobody" } else { "" }
     :under_way => if is_empty { "Nobody on watch" } else { "On watch now" }
     :closed => "Closed"
