@@ -281,3 +281,15 @@ test "a place that was left clashes with no other, and its record can't be chang
     expect club.coordinator.send(Server.shifts.sheet(shift)).leavers[0].duty == :warden
   })
 }
+
+test "the first and last shifts have a sheet, and any beyond those is refused" with scenarios {
+  play(() => {
+    (club, ann) = (new_club(), member("ann"))
+    for (slot, status) in [
+      (-1, 400), (0, 200), (19_999_999, 200), (20_000_000, 200), (20_000_001, 400),
+    ] {
+      shift = `{"nest_id": "` + club.nest_id + `", "point": 0, "slot": ` + "{slot}" + `}`
+      expect ann.post("/_calls/shifts/sheet", `{"shift": ` + shift + `}`).status() == status
+    }
+  })
+}
