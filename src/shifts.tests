@@ -1,13 +1,16 @@
+import calls { Edit }
 import tasks
 import server/scenarios { TestClient, kill, start, wait }
 import ../share/wording
 import ./account { signed_in }
 import ./main { play }
 import ./nests { add_nest, march }
+import ./notes { ShownNote }
 import ./notices
 import ./people { invited }
 import ./revisions { revise }
 import ./my_shifts
+import ./roster
 
 // A club with one nest, whose hide has room for 3 now, 2 on eggs and 4 with chicks.
 pub data Club { coordinator: TestClient, nest_id: Text }
@@ -290,6 +293,42 @@ test "the first and last shifts have a sheet, and any beyond those is refused" w
     ] {
       shift = `{"nest_id": "` + club.nest_id + `", "point": 0, "slot": ` + "{slot}" + `}`
       expect ann.post("/_calls/shifts/sheet", `{"shift": ` + shift + `}`).status() == status
+    }
+  })
+}
+
+test "every call about any shift gets an answer or a refusal" (drawn: slots.Slot, any_point: Int)
+    with scenarios {
+  set_time_limit(5m)
+  play(() => {
+    club = new_club()
+    for slot in [0, 1, drawn, 19_999_999, 20_000_000] {
+      for point in [0, any_point] {
+        shift = Shift { nest_id: club.nest_id, point, slot }
+        (name, duty, client) = (Text("ann"), Duty.recorder, club.coordinator)
+        listed = Entry {
+          shift,
+          member_id: name,
+          name,
+          duty,
+          is_confirmed: true,
+          has_begun: true,
+          stepped_in_at: none,
+        }
+
+        note = ShownNote { shift, author_id: name, author: name, text: "All quiet" }
+        replies = [
+          client.post_call(Server.shifts.sheet(shift)),
+          client.post_call(Server.shifts.ask(shift, duty, true)),
+          client.post_call(Server.shifts.change_role(shift, duty)),
+          client.post_call(Server.shifts.withdraw(Seen.of(listed))),
+          client.post_call(Server.notes.write(shift, Edit.of("", note.text))),
+          client.post_call(Server.notes.remove(Seen.of(note))),
+          client.post_call(Server.roster.week(club.nest_id, point, slots.day_of(slot))),
+        ]
+
+        expect replies.all(it => it.status() < 500)
+      }
     }
   })
 }
