@@ -111,8 +111,8 @@ export query sheet(user: User, db: State, now: Now, shift: Shift) -> Sheet {
   Sheet {
     place_name: db.place_name(shift),
     cap: if is_coming { nest.cap(shift.point) } else { none },
-    at_start: at_handover(nearby, shift.slot),
-    at_end: at_handover(nearby, shift.slot + 1),
+    at_start: at_handover(nearby, shift.slot, slots.start(shift.slot) + slots.handover_minutes),
+    at_end: at_handover(nearby, shift.slot + 1, slots.end(shift.slot)),
     entries: entries(db, shift, minute),
     leavers: leavers(db, shift),
     options,
@@ -129,8 +129,7 @@ fn role_choices(db: State, user: User, shift: Shift, now: Minute) -> List<RoleCh
 }
 
 // Someone who stepped in once the handover was over wasn't there for it.
-fn at_handover(nearby: [Place], slot: Int) -> Int {
-  is_over_at = slots.start(slot) + slots.handover_minutes
+fn at_handover(nearby: [Place], slot: Int, is_over_at: Minute) -> Int {
   rota.at_handover(nearby.filter(it => (it.stepped_in_at else 0) < is_over_at), slot)
 }
 
