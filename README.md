@@ -10,9 +10,11 @@ A shift with nobody confirmed at its nest is a gap. **Watchers wanted**, a butto
 
 The roster can't know who really turned up. An hour counts as guarded if one person held a confirmed place for all of it. Someone was there "from" the minute in which they stepped in, and "left" at the time when they gave up or lost their place.
 
+New watch hours apply from the shift that's under way. Once a shift's three hours are over, the chart and the roster keep it as it was, within the hours or not.
+
 A member can't change their name to someone else's, ignoring case and extra spaces. Lookalike letters, such as a Cyrillic "о" for an "o", aren't caught, and nor are invisible characters. An invitation can also repeat a name, so go by the address when it matters who someone is.
 
-[NOTES.md](NOTES.md) has the rules in full, and the questions that are still open.
+[NOTES.md](NOTES.md) has the rules in full.
 
 ## Starting it
 
@@ -48,6 +50,7 @@ That code isn't given the waiting list of a shift that has begun. The order of w
 **Proved of the watch that was kept:**
 - When a nest's shifts are worked out again, everyone on watch there stays confirmed or is recorded as having left at that time. No hour that they have already guarded is lost.
 - Nor does that make an hour guarded that had already begun, even when someone steps in. Hours go by the club's clock, so on the night that it goes back, the hour from 01:00 begins twice.
+- Giving a nest new details leaves each shift whose three hours are over within the watch hours, or outside them, as it was. Every other shift follows the new hours. That the chart and the roster go by this is only tested.
 - An hour counts as guarded if, and only if, someone held a confirmed place for all of it. Which shifts and bookings the chart and the preview count, their totals, and how a shift is drawn are only tested.
 
 **Proved of stepping in and appeals:**
@@ -73,6 +76,8 @@ It's only tested that no other call gets round those rules by giving the wrong t
 - Only an approved warden holds a warden's place, nobody is in two places at once, and a disabled member gets no new place.
 - Names and notes are added and removed only by those who may, and only you turn your appeals off or on.
 - A shift that has ended stays as it was. Whoever leaves during a shift, or steps in to one, is recorded with the time, and that's never altered.
+- New watch hours don't apply to a shift of the season whose three hours are over.
+- An open invitation's recorded sender is a coordinator who can sign in, and that record lasts until it's accepted or withdrawn.
 - Whoever loses a place after its directions opened is recorded.
 - Each place that someone else changes gets its own notice, which names the shift and says what happened. It tells being stood down from being taken off, unless a clock set back had already left the shift over its cap.
 - Nobody joins a shift that has begun, except one person who steps in to a gap, and that costs nobody a place.
@@ -84,7 +89,10 @@ It's only tested that no other call gets round those rules by giving the wrong t
 - No reply to an outsider depends on the text of directions or of a note, even if they withdrew, were stood down or have finished their shift, or theirs is still far off. These tests try every call that a member may make, but not every input, and don't compare timing or mail.
 - A year's roster with four names on each shift is settled within a call's CPU time, and the size of a confirmation doesn't grow with the roster.
 - An appeal to 100 members about 560 gaps each is sent by the built server. By hand, 800 took under a second. With 1,000 it's too large for one change and is refused, with nobody mailed or counted as asked, so such a club has to ask a nest at a time.
-- The coordinator's log has every note that a watcher is shown.
+- Watchers are shown the notes of the two latest shifts, in whatever order those were written, and the coordinator's log has every note that a watcher is shown.
+- Each invitation's sender is recorded, and its link works only if she has been a coordinator who can sign in ever since. By hand, withdrawing 3,000 at once took under a second.
+- Withdraw and Remove promise that the place will be filled only before its shift begins, even if it begins while they're asking.
+- Every link on every screen opens a screen, and no call about a shift fails at the first slot, the last or others drawn at random.
 - People acting at the same moment, the cause that a notice gives, mail, the chart's figures, and every screen.
 
 ## The code
@@ -102,6 +110,6 @@ Stet's pages are experimental, and `stet doc KNOWN.pages` lists their known bugs
 For a hosting service, run `stet release --verify --target x86_64-linux-gnu` and then `stet deploy docker`, which adds a Dockerfile and out/backup. Ship everything in out/, and give it these settings. `stet doc DEPLOY BACKUPS` has the rest.
 - HOST=0.0.0.0 serves other machines, and PORT is 8080 by default. HOSTS lists the names that people call it by, separated by commas, such as notes.example.com or a router's nas.lan or nas.fritz.box. The server refuses any other, apart from an address or a local name such as localhost.
 - STET_BEHIND_PROXY=https says that a proxy in front of it handles TLS. With no proxy, as on a local network, set it to `none`. Passwords and cookies then travel unencrypted.
-- DATA is the folder that it saves in, which has to be on a disk that lasts. After the first start, set DATA_THERE=1, so that it won't start empty if that disk is missing. Back it up with `out/backup --from FOLDER --to NEW_FOLDER`, and never with cp. A release from before stepping in and appeals may refuse data that this one has saved, so back up before you upgrade. It didn't record whose withdrawal opened a gap, so someone may be asked once about a gap that they opened before the upgrade.
+- DATA is the folder that it saves in, which has to be on a disk that lasts. After the first start, set DATA_THERE=1, so that it won't start empty if that disk is missing. Back it up with `out/backup --from FOLDER --to NEW_FOLDER`, and never with cp. An earlier release may refuse data that this one has saved, so back up before you upgrade. One from before stepping in and appeals didn't record whose withdrawal opened a gap, so someone may be asked once about a gap that they opened before the upgrade. A nest whose past watch hours weren't recorded counts as having always had the hours that it has at the upgrade.
 - ADMIN_EMAIL and ADMIN_PASSWORD add a coordinator. Use an address that's yours, since its mail can reset the password. If no coordinator can sign in, a new address adds another.
 - SMTP is the mail relay's HOST:PORT, and SMTP_LOGIN is user:password@HOST if it needs a login. MAIL_FROM is the sender's address, and SITE_URL is where a mail's links lead. A mail can arrive twice if the server stops just as the relay takes it.
