@@ -2,18 +2,6 @@
 
 A bird club's roster for guarding rare nests. Members take shifts as warden, recorder or learner, or join a waiting list. Each watch point's cap follows the breeding stage, and counts both shifts at a handover. The coordinator sees who would be stood down before she records a stage, and her season chart shows the unguarded hours. Directions and other watchers' notes reach only her and confirmed watchers, from the day before their shift, and she can see everyone who has had the directions.
 
-A watcher is shown the notes of the two latest shifts at their watch point that have any, the later shift first. An older shift's note isn't shown, however lately it was written, though the coordinator's log has it while it's among the nest's latest 20.
-
-Until a shift begins, a member can change their role on it, from My shifts or the roster, and keep their place or their turn. A learner still needs a warden. So someone confirmed can only become a learner beside another warden, and a learner whose only warden changes role goes to the head of the waiting list.
-
-A shift with nobody confirmed at its nest is a gap. **Watchers wanted**, a button away from My shifts, lists the gaps of the next seven days that a member could fill, and they can step in to one that has begun. From the season screen the coordinator can mail an appeal for cover, which members can turn off in their account. She's mailed when a late withdrawal opens a gap.
-
-The roster can't know who really turned up. An hour counts as guarded if one person held a confirmed place for all of it. Someone was there "from" the minute in which they stepped in, and "left" at the time when they gave up or lost their place.
-
-New watch hours apply from the shift that's under way. Once a shift's three hours are over, the chart and the roster keep it as it was, within the hours or not.
-
-A member can't change their name to someone else's, ignoring case and extra spaces. Lookalike letters, such as a Cyrillic "о" for an "o", aren't caught, and nor are invisible characters. An invitation can also repeat a name, so go by the address when it matters who someone is.
-
 [NOTES.md](NOTES.md) has the rules in full.
 
 ## Starting it
@@ -27,6 +15,14 @@ The server also starts with no settings, but nobody can sign in until those two 
 To check a change, run `stet prove --thorough` and `stet test --thorough --scripts`. The tests need Node 22.15 or later, and Chromium. Those leave out one script, which books the longest season on the built server and takes about two minutes:
 
     stet build && PROGRAM=tmp/main PORT=8099 URL=http://127.0.0.1:8099 DATA=$(mktemp -d) node slow/longest_season.mjs
+
+## Limits
+- The roster knows who held a place, but not who really turned up.
+- A place needs no approval, so any member can take tomorrow's shift and read the directions. Someone who is taken off a coming shift can take it again. Only disabling them keeps the directions from them.
+- A mail whose recipient the relay refuses is lost, and if it was an appeal they still count as asked.
+- A phone's roster starts at today, so it doesn't show this week's earlier days.
+- Promoting someone who is only invited doesn't make you their invitation's sender. Their link still works if you're later disabled, and they join as a coordinator.
+- Two people can share a name, since invitations and the sample aren't checked for that. When a member changes theirs, lookalike letters, such as a Cyrillic "о" for an "o", aren't caught, and nor are invisible characters. So go by the address when it matters who someone is.
 
 ## What's proved, and what isn't
 The proofs take the store and sign-in on trust. That the club's clock shows UK time is only tested, and they don't cover a server whose clock is set back into a shift that had ended. They mostly say what can't happen, so that a fair request is accepted is only tested.
