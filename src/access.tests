@@ -5,14 +5,15 @@ import server/two_worlds
 import ../share/duty { Duty }
 import ../share/nest { Cap, Caps, Details, WatchPoint }
 import ../share/shift { Shift }
-import ./account { joined, signed_in }
-import ./directions { write_directions }
+import ./directions
+import ./helpers {
+  Club, alder, book, hide, invited, leave, leave_note, march, member, new_club, revise, signed_in,
+  write_directions,
+}
 import ./main { play }
-import ./nests { alder, hide, march }
-import ./notes { leave_note }
-import ./people { invited }
-import ./revisions { revise }
-import ./shifts { Club, book, leave, new_club }
+import ./notes
+import ./people
+import ./shifts
 
 // This fails if a member can see or change what's another's, or use what's only for the
 // coordinator. It finds each export by itself.
@@ -99,7 +100,7 @@ test "nothing that others can ask depends on a nest's directions" with scenarios
   set_time_limit(15m)
   two_worlds.run(play, worlds => {
     (club, early, waiting, elsewhere) =
-      (club_with_one_shift(), joined("ann"), joined("bo"), joined("cy"))
+      (club_with_one_shift(), member("ann"), member("bo"), member("cy"))
     _ = (set_cap(club, 0, 1), set_cap(club, 1, 0))
     book(early, club.shift(3, 12))
     book(waiting, club.shift(2, 12), :learner)
@@ -115,7 +116,7 @@ test "nor does anything for someone who has withdrawn, been stood down or finish
   set_time_limit(15m)
   two_worlds.run(play, worlds => {
     (club, withdrawn, stood_down, finished) =
-      (club_with_one_shift(), joined("ann"), joined("bo"), joined("cy"))
+      (club_with_one_shift(), member("ann"), member("bo"), member("cy"))
     book(withdrawn, club.shift(2, 12))
     book(stood_down, club.shift(2, 12), :learner)
     book(finished, club.shift(1, 12))
@@ -136,8 +137,8 @@ test "nothing that others can ask depends on a watcher's note" with scenarios {
   set_time_limit(15m)
   had_places_there = each(false, true)
   two_worlds.run(play, worlds => {
-    (club, author) = (club_with_one_shift(), joined("di"))
-    (ann, bo, cy) = (joined("ann"), joined("bo"), joined("cy"))
+    (club, author) = (club_with_one_shift(), member("di"))
+    (ann, bo, cy) = (member("ann"), member("bo"), member("cy"))
     _ = revise(club, :details(Details {
       ..alder,
       from_hour: 12,
@@ -185,7 +186,7 @@ test "nor does anything for someone whose shift there is far off, or who has lef
     with scenarios {
   set_time_limit(15m)
   two_worlds.run(play, worlds => {
-    (club, author, early, gone) = (club_with_one_shift(), joined("di"), joined("ann"), joined("bo"))
+    (club, author, early, gone) = (club_with_one_shift(), member("di"), member("ann"), member("bo"))
     today = club.shift(1, 12)
     book(author, today)
     book(gone, today)
@@ -207,7 +208,7 @@ test "nor does anything for someone whose shift there is far off, or who has lef
 // This is called for each of two users, on one server. If the test can't make an export work, it
 // prints a line to add here, and a release waits for that.
 fn set_up_users(name: Str) -> Customer {
-  (user, signed_out, admin) = (joined(name), joined("old-{name}"), signed_in("admin"))
+  (user, signed_out, admin) = (member(name), member("old-{name}"), signed_in("admin"))
   expect signed_out.post("/_calls/sign_out", "").status() == 204
 
   // A coordinator is mailed about either user's late withdrawal, so her address has neither's name.

@@ -3,14 +3,14 @@ import tasks
 import test_tabs { css }
 import server/scenarios { Checkpoint, becomes_true, checkpoint, kill, last_as_reply, start, wait }
 import ./account
-import ./gap_mail { last_mail, mail_counts }
-import ./gaps { SmallClub, add_gate, small_club, watched }
+import ./helpers {
+  Club, SmallClub, add_gate, appeals_to, book, invited, last_mail, leave, mail_counts, own_entry,
+  partly_covered_club, revise, small_club, wanted_of, watched,
+}
 import ./main { play }
 import ./nests
-import ./people { invited }
-import ./revisions { revise }
-import ./shifts { Club, book, leave, own_entry }
-import ./wanted { partly_covered_club, wanted_of }
+import ./people
+import ./shifts
 
 const everyone: [Str; 7] = ["admin", "ann", "bo", "cy", "di", "ed", "wen"]
 
@@ -33,14 +33,6 @@ fn previewed(club: Club, nest_id: Text? = none) -> List<Text> {
 
 fn appeal(club: Club, nest_id: Text? = none) -> Int {
   club.coordinator.send(Server.appeals.send(nest_id))
-}
-
-// The gaps that are named in each appeal that someone has been mailed.
-pub fn appeals_to(since: Checkpoint, name: Str) -> List<List<Text>> {
-  mails = since.outgoing_calls("MAIL {name}@example.com").map(call => last_as_reply([call]).body)
-  mails
-    .filter(body => body.starts_with("Can you help?"))
-    .map(body => body.lines().filter(line => line.contains("–")).map(line => Text(line)))
 }
 
 test "an appeal mails each member once, even if it's sent twice at the same moment" with scenarios {

@@ -1,11 +1,8 @@
 import calls { Edit }
 import server/scenarios { checkpoint, last_as_reply, wait }
-import ./directions { write_directions }
-import ./main { play }
-import ./nests { march }
-import ./revisions { revise }
-import ./shifts { book, leave, member, new_club }
 import ./account
+import ./helpers { book, leave, march, member, new_club, revise, write_directions }
+import ./main { play }
 
 test "someone stood down twice by one change gets one mail, without the directions" with scenarios {
   play(() => {

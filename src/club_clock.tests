@@ -1,4 +1,4 @@
-import ./nests { march }
+import ./helpers { march }
 
 test "the club's clock goes forward for the summer" {
   expect at(march(27).start_of_day() + 9h) == slots.minute_at(march(27), 9)

@@ -1,6 +1,6 @@
 import ../share/duty { Duty }
 import ../share/shift { Shift }
-import ./nests { alder, march }
+import ./helpers { alder, march }
 
 const noon = slots.at(march(1), 12)
 

@@ -2,13 +2,8 @@ import test_tabs { css }
 import server/scenarios { TestClient, anonymous, becomes_true, wait }
 import ./account { UserName }
 import ./briefings
+import ./helpers { book, invited, leave, member, new_club, wait_until, write_directions }
 import ./main { play }
-import ./people { invited }
-import ./shifts { Club, book, leave, member, new_club, wait_until }
-
-pub fn write_directions(club: Club, text: DirectionsText) {
-  _ = club.coordinator.send(Server.directions.write(club.nest_id, Edit.of("", text)))
-}
 
 fn readable(client: TestClient) -> List<Text> {
   client.send(Server.briefings.mine())

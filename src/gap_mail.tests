@@ -1,22 +1,13 @@
 import calls { Edit, Seen }
 import server/scenarios { Checkpoint, checkpoint, last_as_reply, start, wait }
 import ./account
-import ./directions { write_directions }
-import ./gaps { SmallClub, add_gate, small_club, watched }
+import ./helpers {
+  SmallClub, add_gate, book, invited, last_mail, leave, mail_counts, own_entry, revise, small_club,
+  wait_until, watched, write_directions,
+}
 import ./main { play }
-import ./people { invited }
-import ./revisions { revise }
-import ./shifts { book, leave, own_entry, wait_until }
-
-// Waits for the mail to go out, and gives how many each of these people got.
-pub fn mail_counts(since: Checkpoint, names: [Str]) -> List<Int> {
-  wait(1m)
-  names.map(name => since.outgoing_calls("MAIL {name}@example.com").size)
-}
-
-pub fn last_mail(since: Checkpoint, name: Str) -> List<Text> {
-  last_as_reply(since.outgoing_calls("MAIL {name}@example.com")).body.lines().map(it => Text(it))
-}
+import ./people
+import ./shifts
 
 test "the coordinator is mailed when a warden withdraws from tomorrow, and his learner goes too"
     with scenarios {

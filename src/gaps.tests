@@ -1,67 +1,18 @@
-// Stepping in. The tests of Watchers wanted, appeals and late gaps use the same small club.
+// Stepping in to a gap.
 import tasks
 import test_tabs { css }
 import server/scenarios { TestClient, kill, start, wait }
-import ../share/nest { Caps, Details, WatchPoint }
-import ./account { signed_in }
 import ./briefings
-import ./directions { write_directions }
+import ./directions
+import ./helpers {
+  Club, SmallClub, add_gate, book, leave, leave_note, refusal, small_club, wait_until,
+  write_directions,
+}
 import ./main { play }
-import ./nests { march }
-import ./notes { leave_note }
 import ./notices
 import ./people
-import ./revisions { revise }
 import ./season
-import ./shifts { Club, book, leave, member, refusal, wait_until }
-
-pub const hide_for_two = WatchPoint {
-  name: "Hide",
-  caps: Caps { courtship: 2, eggs: 2, chicks: 2, fledged: 2 },
-}
-
-pub fn watched(name: Str, days: (Int, Int), hours: (Int, Int)) -> Details {
-  Details {
-    name,
-    species: "Osprey",
-    first_day: march(days.0),
-    last_day: march(days.1),
-    from_hour: hours.0,
-    until_hour: hours.1,
-  }
-}
-
-pub fn club_at(details: Details) -> Club {
-  coordinator = signed_in("admin")
-  Club { nest_id: coordinator.send(Server.nests.add(details, hide_for_two)), coordinator }
-}
-
-pub data SmallClub {
-  alder: Club,
-  birch: Club,
-  wen: TestClient,
-  ann: TestClient,
-  bo: TestClient,
-  cy: TestClient,
-}
-
-// Monday is the 1st. Wen is the only warden.
-pub fn small_club() -> SmallClub {
-  birch = club_at(watched("Birch", days: (2, 2), hours: (12, 15)))
-  alder = club_at(watched("Alder", days: (1, 2), hours: (12, 18)))
-  SmallClub {
-    wen: alder.warden("wen"),
-    ann: member("ann"),
-    bo: member("bo"),
-    cy: member("cy"),
-    alder,
-    birch,
-  }
-}
-
-pub fn add_gate(club: Club) {
-  _ = revise(club, :point(1, WatchPoint { ..hide_for_two, name: "Gate" }))
-}
+import ./shifts
 
 // Someone's "Shifts done" and "To come".
 fn tally(club: Club, name: Str) -> (Int, Int) {

@@ -1,11 +1,8 @@
-// Scenes run the real main on a simulated network, disk and clock. items.tests has examples.
+// Scenes run the real main on a simulated network, disk and clock. helpers.tests sets up clubs.
 import test_tabs { css }
 import server/scenarios { TestClient }
-import ./account { joined }
-import ./gaps { club_at, watched }
-import ./people { invited }
+import ./helpers { book, club_at, invited, member, new_club, watched }
 import ./roles { Role }
-import ./shifts { book, new_club }
 
 // Starts the server and runs a scene. Put any settings that the server needs here, as in "LIMIT=5".
 pub fn play(scene: fn()) {
@@ -26,7 +23,7 @@ test "My shifts opens from the navigation, on a wide screen and on a phone"
   play(() => {
     (club, width) = (new_club(), each(1280, 390))
     (client, addresses): (TestClient, List<Text>) = if each(true, false) {
-      (joined("ann"), ["/roster", "/wanted", "/account"])
+      (member("ann"), ["/roster", "/wanted", "/account"])
     } else {
       (club.coordinator, ["/season", "/nests", "/people"])
     }

@@ -1,11 +1,10 @@
 import calls { Seen }
 import test_tabs { css }
 import server/scenarios { becomes_true, checkpoint, last_as_reply, wait }
+import ./helpers { book, leave, march, member, new_club, own_entry, revise, wait_until }
 import ./main { play }
-import ./nests { march }
 import ./notices
-import ./revisions { revise }
-import ./shifts { book, leave, member, new_club, own_entry, wait_until }
+import ./shifts
 
 test "a member sees their own shifts in order, with who else is there, until each ends"
     with scenarios, test_tabs {

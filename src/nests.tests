@@ -1,33 +1,12 @@
 import test_tabs { css }
 import server/scenarios { TestClient, anonymous, wait }
-import ../share/nest { Caps }
-import ./account { joined, signed_in }
+import ./helpers { add_nest, alder, book, hide, leave, member, new_club, signed_in }
 import ./main { play }
-import ./shifts { book, leave, new_club }
 import ./notes
-
-// Scenes start on Monday 1 March 2027, just after 09:00.
-pub fn march(day: Int) -> Date { Date.of(2027, 3, day) else panic("March has 31 days") }
-
-pub const alder = Details {
-  name: "Alder",
-  species: "Osprey",
-  first_day: march(1),
-  last_day: march(31),
-  from_hour: 6,
-  until_hour: 18,
-}
-
-pub const hide = WatchPoint {
-  name: "Hide",
-  caps: Caps { courtship: 3, eggs: 2, chicks: 4, fledged: 0 },
-}
-
-pub fn add_nest(coordinator: TestClient) -> Text { coordinator.send(Server.nests.add(alder, hide)) }
 
 test "only the coordinator adds a nest, and only members see it" with scenarios {
   play(() => {
-    (ann, id) = (joined("ann"), add_nest(signed_in("admin")))
+    (ann, id) = (member("ann"), add_nest(signed_in("admin")))
     expect ann.send(Server.nests.add(alder, hide)) fails e and e.kind is :forbidden
     expect ann.send(Server.nests.list()).map(it => it.id) == [id]
     expect anonymous().send(Server.nests.list()) fails e and e.kind is :signed_out
@@ -81,7 +60,7 @@ test "an edit that began before another was saved doesn't undo it" with scenario
 
 test "a nest is only removed once nobody has a coming shift there" with scenarios, test_tabs {
   play(() => {
-    (club, ann) = (new_club(), joined("ann"))
+    (club, ann) = (new_club(), member("ann"))
     book(ann, club.shift(1, 12))
     removing = Server.nests.remove(Seen.of(ann.send(Server.nests.one(club.nest_id))))
     expect ann.send(removing) fails e and e.kind is :forbidden
@@ -99,7 +78,7 @@ test "a nest is only removed once nobody has a coming shift there" with scenario
 test "someone who has left a shift that's under way doesn't keep its nest from being removed"
     with scenarios {
   play(() => {
-    (club, ann) = (new_club(), joined("ann"))
+    (club, ann) = (new_club(), member("ann"))
     book(ann, club.shift(1, 12))
     wait(4h)
     leave(ann, club.shift(1, 12))

@@ -1,15 +1,10 @@
 import test_tabs { css }
 import server/scenarios { TestClient, becomes_true, wait }
 import ./briefings
-import ./gaps { club_at, watched }
-import ./main { play }
-import ./nests { hide, march }
-import ./revisions { revise }
-import ./shifts { book, leave, member, new_club, wait_until }
-
-pub fn leave_note(client: TestClient, shift: Shift, text: NoteText) {
-  _ = client.send(Server.notes.write(shift, Edit.of("", text)))
+import ./helpers {
+  book, club_at, hide, leave, leave_note, march, member, new_club, revise, wait_until, watched,
 }
+import ./main { play }
 
 // Takes a shift, and leaves a note as it begins. The club's clock shows UTC until 28 March.
 fn watch_and_write(client: TestClient, shift: Shift, text: NoteText) {

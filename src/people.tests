@@ -1,30 +1,17 @@
 import tasks
 import test_tabs { css }
 import server/scenarios { TestClient, anonymous, checkpoint, kill, start, wait }
-import ./account { mailed_code, signed_in }
-import ./gap_mail { mail_counts }
+import ./account
+import ./helpers {
+  book, id_of, invited, leave, mail_counts, mailed_code, march, new_club, signed_in, wait_until,
+}
 import ./main { play }
-import ./nests { march }
 import ./people
 import ./reset
 import ./roles { Role }
 import ./roster
 import ./sample
-import ./shifts { book, leave, new_club, wait_until }
-
-// Returns someone whom the admin has invited, and their account's id. Their address is made from
-// `name`, which is also their name on the roster unless they have an `alias`.
-pub fn invited(name: Str, role: Role = :member, alias: UserName? = none) -> (TestClient, Text) {
-  (admin, since) = (signed_in("admin"), checkpoint())
-  admin.send(Server.people.invite(alias else name, "{name}@example.com", role))
-  anonymous().send(Server.reset.set_password(mailed_code(name, since), "a-password"))
-  (signed_in(name), id_of(admin, name))
-}
-
-fn id_of(staff: TestClient, name: Str) -> Text {
-  everyone = staff.send(Server.people.list())
-  copy (everyone.first_where(it => it.email == "{name}@example.com") else panic("not listed")).id
-}
+import ./shifts
 
 test "a coordinator invites another, demotes them, and disables them" with scenarios, test_tabs {
   play(() => {

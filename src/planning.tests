@@ -7,20 +7,22 @@ import server/scenarios { TestClient, checkpoint, wait }
 import ../share/duty { Duty }
 import ../share/nest { Caps, Details, WatchPoint }
 import ../share/wording
-import ./account { signed_in }
-import ./appeals { appeals_to }
+import ./account
+import ./appeals
 import ./briefings
-import ./directions { write_directions }
-import ./gap_mail { mail_counts }
+import ./directions
+import ./helpers {
+  Club, alder, appeals_to, invited, mail_counts, march, new_club, revise, signed_in,
+  write_directions,
+}
 import ./main { play }
 import ./my_shifts
-import ./nests { alder, march }
 import ./notes
-import ./people { invited }
+import ./people
 import ./plain_club { PlainClub, PlainNest }
-import ./revisions { Revision, revise }
+import ./revisions { Revision }
 import ./season
-import ./shifts { Club, new_club }
+import ./shifts
 import ./wanted
 
 const names: List<Text> = ["ann", "bo", "cy", "di", "ed"]

@@ -3,41 +3,17 @@ import test_tabs { css }
 import server/scenarios { TestClient, becomes_true, wait }
 import ../share/nest { Caps }
 import ./account { UserName }
+import ./helpers {
+  Club, alder, book, hide, hours_unguarded, invited, leave, march, member, new_club, previewed,
+  proposing, revise, wait_until,
+}
 import ./main { play }
-import ./nests { alder, hide, march }
 import ./notices
-import ./people { invited }
-import ./season { hours_unguarded }
-import ./shifts { Club, book, leave, member, new_club, wait_until }
-
-fn proposing(club: Club, revision: Revision) -> Proposal {
-  version = club.coordinator.send(Server.nests.one(club.nest_id)).version
-  Proposal { nest_id: club.nest_id, version, revision }
-}
-
-fn previewed(club: Club, proposal: Proposal) -> Impact {
-  match club.coordinator.send(Server.revisions.preview(proposal)) {
-    :possible(found) => found
-    :refused(reason) => fail calls.invalid(reason)
-  }
-}
+import ./shifts
 
 // The call that confirms a proposal, as its preview now stands.
 fn confirming(club: Club, proposal: Proposal) -> calls.ExportCall<()> {
   Server.revisions.confirm(proposal, Seen.of(previewed(club, proposal).fingerprint))
-}
-
-// Returns what the preview of a revision lists, and changes nothing.
-pub fn preview_of(club: Club, revision: Revision) -> List<Text> {
-  previewed(club, proposing(club, revision)).affected.map(it => "{it.name} {it.news.name}")
-}
-
-// Previews a revision and confirms it. Returns what the preview listed.
-pub fn revise(club: Club, revision: Revision) -> List<Text> {
-  proposal = proposing(club, revision)
-  shown = previewed(club, proposal)
-  club.coordinator.send(Server.revisions.confirm(proposal, Seen.of(shown.fingerprint)))
-  shown.affected.map(it => "{it.name} {it.news.name}")
 }
 
 test "each stage does to the coming shifts just what its preview said" with scenarios {

@@ -6,20 +6,18 @@ import server/scenarios { TestClient, becomes_true, checkpoint, kill, move_clock
 import ../share/duty { Duty }
 import ../share/nest { Caps, WatchPoint }
 import ../share/shift { Shift }
-import ./account { signed_in }
 import ./briefings
-import ./directions { write_directions }
-import ./gap_mail { last_mail, mail_counts }
-import ./gaps { watched }
+import ./directions
+import ./helpers {
+  Club, book, hours_unguarded, leave, mail_counts, march, member, own_entry, period_of, preview_of,
+  revise, signed_in, wait_until, wanted_of, watched, write_directions,
+}
 import ./main { play }
 import ./my_shifts
-import ./nests { march }
+import ./nests
 import ./notices
 import ./people
-import ./revisions { preview_of, revise }
-import ./season { hours_unguarded, period_of }
-import ./shifts { Club, book, leave, member, own_entry, wait_until }
-import ./wanted { wanted_of }
+import ./shifts
 
 // Wen and Wil are approved wardens. The shift is Tuesday's at noon, and Monday is the 1st.
 data Scene {

@@ -1,13 +1,12 @@
 import test_tabs { BrowserTab, css }
 import server/scenarios { TestClient, becomes_true, checkpoint, kill, start, wait }
 import ../share/nest { Caps, Details, WatchPoint }
-import ./gaps { club_at, watched }
-import ./gap_mail { mail_counts }
+import ./helpers {
+  Club, alder, book, club_at, hide, leave, mail_counts, march, member, new_club, revise, wait_until,
+  watched,
+}
 import ./main { play }
 import ./notices
-import ./nests { alder, hide, march }
-import ./revisions { revise }
-import ./shifts { Club, book, leave, member, new_club, wait_until }
 
 // The line under each of a day's shifts, where Monday is 1.
 fn summaries(tab: BrowserTab, weekday: Int) -> List<Text> {

@@ -1,12 +1,11 @@
 import calls { Seen }
 import test_tabs { css }
 import server/scenarios { TestClient, anonymous, wait }
-import ./account { signed_in }
+import ./account
+import ./helpers { Club, revise, signed_in }
 import ./main { play }
 import ./nests
 import ./people
-import ./revisions { revise }
-import ./shifts { Club }
 
 test "the coordinator loads the sample once, at any time of day" with scenarios, test_tabs {
   set_time_limit(2m)

@@ -2,16 +2,16 @@ import calls { Seen }
 import test_tabs { BrowserTab, css }
 import server/scenarios { kill, start, wait }
 import ../share/nest { Caps, Details, WatchPoint }
-import ./gaps { club_at, watched }
 import ./coverage { Cover }
+import ./helpers {
+  Club, alder, book, club_at, hide, hours_unguarded, invited, leave, leave_note, march, member,
+  new_club, own_entry, period_of, refusal, revise, wait_until, watched,
+}
 import ./main { play }
-import ./nests { alder, hide, march }
-import ./notes { leave_note }
 import ./notices
-import ./people { invited }
-import ./revisions { revise }
+import ./people
 import ./roster
-import ./shifts { Club, book, leave, member, new_club, own_entry, refusal, wait_until }
+import ./shifts
 
 test "the chart, its totals and the gaps agree with the roster" with scenarios, test_tabs {
   play(() => {
@@ -68,16 +68,6 @@ test "a member is neither offered the season chart nor given it" with scenarios,
 }
 
 // ## Leaving during a shift
-
-pub fn hours_unguarded(club: Club) -> Int {
-  hours = club.coordinator.send(Server.season.overview()).charts[0].unguarded
-  hours.so_far + hours.next_week + hours.later
-}
-
-pub fn period_of(club: Club, shift: Shift) -> Period {
-  periods = club.coordinator.send(Server.season.overview()).charts[0].periods
-  periods.first_where(it => it.slot == shift.slot) else panic("not on the chart")
-}
 
 test "a watch that was kept still counts when its watcher leaves in the handover" with scenarios {
   play(() => {

@@ -1,65 +1,15 @@
 import calls { Edit }
 import tasks
 import server/scenarios { TestClient, kill, start, wait }
-import ../share/wording
-import ./account { signed_in }
+import ./helpers {
+  book, invited, leave, march, member, new_club, own_entry, refusal, revise, wait_until,
+}
 import ./main { play }
-import ./nests { add_nest, march }
+import ./my_shifts
 import ./notes { ShownNote }
 import ./notices
-import ./people { invited }
-import ./revisions { revise }
-import ./my_shifts
+import ./people
 import ./roster
-
-// A club with one nest, whose hide has room for 3 now, 2 on eggs and 4 with chicks.
-pub data Club { coordinator: TestClient, nest_id: Text }
-
-pub fn new_club() -> Club {
-  coordinator = signed_in("admin")
-  Club { nest_id: add_nest(coordinator), coordinator }
-}
-
-pub fn member(name: Str) -> TestClient { invited(name).0 }
-
-pub fn Club.warden(self, name: Str) -> TestClient {
-  (client, id) = invited(name)
-  @coordinator.send(Server.people.set_warden(id, true))
-  client
-}
-
-pub fn Club.shift(self, day: Int, hour: Int, point: Int = 0) -> Shift {
-  Shift { nest_id: @nest_id, point, slot: slots.at(march(day), hour) }
-}
-
-// Waits until this long after midnight in UTC, which the club's clock shows until 28 March.
-pub fn wait_until(day: Int, time: Duration) { wait(march(day).start_of_day() + time - Clock.now()) }
-
-pub fn book(client: TestClient, shift: Shift, duty: Duty = :recorder) {
-  _ = client.send(Server.shifts.ask(shift, duty, true))
-}
-
-pub fn own_entry(client: TestClient, shift: Shift) -> Entry {
-  :withdraw(own) = client.send(Server.shifts.sheet(shift)).options else panic("not on that shift")
-  own
-}
-
-pub fn leave(client: TestClient, shift: Shift) {
-  client.send(Server.shifts.withdraw(Seen.of(own_entry(client, shift))))
-}
-
-// The names on a shift, with those who are waiting in brackets, and then those who have left.
-pub fn Club.names(self, shift: Shift) -> Text {
-  sheet = @coordinator.send(Server.shifts.sheet(shift))
-  listed = sheet.entries.map(it => if it.is_confirmed { it.name } else { "({it.name})" })
-  (listed + sheet.leavers.map(it => "[{it.name} left {wording.clock(it.at)}]")).join(" ")
-}
-
-// The message that a request for a confirmed place is refused with.
-pub fn refusal(client: TestClient, shift: Shift, duty: Duty = :recorder) -> Text {
-  _ = client.send(Server.shifts.ask(shift, duty, false)) catch e { return e.message }
-  "accepted"
-}
 
 test "five people claim both sides of a handover at once, and three get a place" with scenarios {
   play(() => {

@@ -5,7 +5,7 @@ import time
 import ../share/duty { Duty }
 import ../share/nest { Caps, Details }
 import ./bookings { Standing }
-import ./nests { alder, hide, march }
+import ./helpers { alder, hide, march }
 
 fn booking(member_id: Str, duty: Duty, hour: Int = 9, point: Int = 0) -> Booking {
   shift = Shift { nest_id: "alder", point, slot: slots.at(march(2), hour) }

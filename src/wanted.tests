@@ -1,24 +1,11 @@
 import test_tabs { css }
 import server/scenarios { TestClient, becomes_true, wait }
-import ../share/wording
-import ./gaps { SmallClub, add_gate, club_at, small_club, watched }
+import ./helpers {
+  SmallClub, add_gate, book, club_at, leave, partly_covered_club, small_club, wait_until, wanted_of,
+  watched,
+}
 import ./main { play }
-import ./shifts { book, leave, wait_until }
-
-// Ann and Bo have Alder's first shift, and Cy has Birch's only one.
-pub fn partly_covered_club() -> SmallClub {
-  club = small_club()
-  book(club.ann, club.alder.shift(1, 12))
-  book(club.bo, club.alder.shift(1, 12))
-  book(club.cy, club.birch.shift(2, 12))
-  club
-}
-
-// Each gap on someone's list, as in "1 15:00 Alder", which begins with the day in March.
-pub fn wanted_of(client: TestClient) -> List<Text> {
-  client.send(Server.wanted.list())
-    .map(it => "{slots.day_of(it.slot).day} {wording.hour(slots.hour_of(it.slot))} {it.nest_name}")
-}
+import ./shifts
 
 test "each member is offered just the gaps in which they'd be confirmed at once"
     with scenarios, test_tabs {
