@@ -1,8 +1,6 @@
 import tasks
-import test_tabs { BrowserTab, open_tab }
-import server/scenarios {
-  Checkpoint, Reply, TestClient, anonymous, as_user, becomes_true, checkpoint, last_as_reply,
-}
+import test_tabs { open_tab }
+import server/scenarios { Reply, TestClient, anonymous, checkpoint }
 import ./helpers { invited, mailed_code, member, sign_in_by_form, signed_in }
 import ./main { play }
 import ./people

@@ -1,16 +1,15 @@
 import calls { Seen }
 import tasks
 import test_tabs { css }
-import server/scenarios { Checkpoint, becomes_true, checkpoint, kill, last_as_reply, start, wait }
+import server/scenarios { becomes_true, checkpoint, kill, start, wait }
 import ./account
 import ./helpers {
-  Club, SmallClub, add_gate, appeals_to, book, invited, last_mail, leave, mail_counts, own_entry,
+  Club, SmallClub, add_gate, appeals_to, book, invited, last_mail, leave, mail_counts,
   partly_covered_club, revise, small_club, wanted_of, watched,
 }
 import ./main { play }
 import ./nests
 import ./people
-import ./shifts
 
 const everyone: [Str; 7] = ["admin", "ann", "bo", "cy", "di", "ed", "wen"]
 
@@ -45,7 +44,7 @@ test "an appeal mails each member once, even if it's sent twice at the same mome
     })
 
     expect mail_counts(since, everyone) == [0, 1, 0, 0, 0, 0, 1]
-    expect last_mail(since, "ann") == [
+    expect last_mail(since, "ann").lines() == [
       "Can you help? On Mon 1 Mar at 09:01 nobody was confirmed for these, and there was room for you:",
       "",
       "Mon 1 Mar, 15:00–18:15 at Alder",
@@ -172,7 +171,7 @@ test "a member turns appeals off and on in their account, and still gets other m
     book(ann, alder.shift(1, 12))
     since = checkpoint()
     expect appeal(alder) == 3 and mail_counts(since, ["ann"]) == [0]
-    alder.coordinator.send(Server.shifts.withdraw(Seen.of(own_entry(ann, alder.shift(1, 12)))))
+    alder.take_off(ann, alder.shift(1, 12))
     expect mail_counts(since, ["ann"]) == [1]
 
     // She wasn't asked while they were off, so every gap is new to her.

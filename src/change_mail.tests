@@ -1,7 +1,9 @@
 import calls { Edit }
-import server/scenarios { checkpoint, last_as_reply, wait }
+import server/scenarios { checkpoint, wait }
 import ./account
-import ./helpers { book, leave, march, member, new_club, revise, write_directions }
+import ./helpers {
+  book, last_mail, leave, mail_counts, march, member, new_club, revise, write_directions,
+}
 import ./main { play }
 
 test "someone stood down twice by one change gets one mail, without the directions" with scenarios {
@@ -14,10 +16,8 @@ test "someone stood down twice by one change gets one mail, without the directio
 
     since = checkpoint()
     _ = revise(club, :next_stage(march(1)))
-    wait(1m)
-    mails = since.outgoing_calls("MAIL cy@example.com")
-    expect mails.size == 1 and since.outgoing_calls("MAIL bo@example.com").is_empty()
-    text = last_as_reply(mails).body
+    expect mail_counts(since, ["cy", "bo"]) == [1, 0]
+    text = last_mail(since, "cy")
     expect ["Tue 2 Mar", "Tue 9 Mar", "stood down", "recorded laying"].all(it => text.contains(it))
     expect not text.contains("mill")
   })
@@ -36,7 +36,7 @@ test "a member's name can't add a change to someone else's mail" with scenarios 
     since = checkpoint()
     leave(wen, shift)
     wait(1m)
-    lines = last_as_reply(since.outgoing_calls("MAIL lea@example.com")).body.lines()
-    expect lines.map(it => it.cut(' ').0) == ["The", "", "Tue", "You're", "", "Your"]
+    expect last_mail(since, "lea").lines().map(it => it.cut(' ').0)
+      == ["The", "", "Tue", "You're", "", "Your"]
   })
 }

@@ -1,5 +1,5 @@
 import calls { Edit, Seen }
-import server/scenarios { Checkpoint, checkpoint, last_as_reply, start, wait }
+import server/scenarios { checkpoint, start, wait }
 import ./account
 import ./helpers {
   SmallClub, add_gate, book, invited, last_mail, leave, mail_counts, own_entry, revise, small_club,
@@ -21,7 +21,7 @@ test "the coordinator is mailed when a warden withdraws from tomorrow, and his l
     since = checkpoint()
     leave(wen, shift)
     expect mail_counts(since, ["admin", "ann", "wen"]) == [1, 0, 0]
-    expect last_mail(since, "admin") == [
+    expect last_mail(since, "admin").lines() == [
       "wen withdrew on Mon 1 Mar at 10:00, which leaves nobody on this shift:",
       "",
       "Tue 2 Mar, 12:00–15:15 at Alder",
@@ -114,6 +114,6 @@ test "a member's name can't add a shift to the coordinator's mail" with scenario
     since = checkpoint()
     leave(ann, alder.shift(1, 12))
     wait(1m)
-    expect last_mail(since, "admin").size == 5
+    expect last_mail(since, "admin").lines().size == 5
   })
 }

@@ -1,7 +1,7 @@
 // Stepping in to a gap.
 import tasks
 import test_tabs { css }
-import server/scenarios { TestClient, kill, start, wait }
+import server/scenarios { kill, start, wait }
 import ./briefings
 import ./directions
 import ./helpers {

@@ -11,7 +11,7 @@ import server/scenarios {
 import ../share/duty { Duty }
 import ../share/nest { Caps, Details, WatchPoint }
 import ../share/shift { Shift }
-import ../share/slots
+import ../share/slots { Minute }
 import ../share/wording
 import ./account { UserName }
 import ./coverage { Period }
@@ -33,6 +33,9 @@ pub fn march(day: Int) -> Date { Date.of(2027, 3, day) else panic("March has 31 
 
 // Waits until this long after midnight in UTC, which the club's clock shows until 28 March.
 pub fn wait_until(day: Int, time: Duration) { wait(march(day).start_of_day() + time - Clock.now()) }
+
+// The same, for a minute that's counted from 1970.
+pub fn wait_until_minute(minute: Minute) { wait(Moment.epoch() + 1m * minute - Clock.now()) }
 
 // ## People
 
@@ -72,7 +75,7 @@ pub fn sign_in_by_form(tab: BrowserTab, name: Str, password: Str) {
 
 // ## Clubs
 
-// A club with one nest, whose hide has room for 3 now, 2 on eggs and 4 with chicks.
+// A nest, and the coordinator who added it.
 pub data Club { coordinator: TestClient, nest_id: Text }
 
 pub const alder = Details {
@@ -89,12 +92,8 @@ pub const hide = WatchPoint {
   caps: Caps { courtship: 3, eggs: 2, chicks: 4, fledged: 0 },
 }
 
-pub fn add_nest(coordinator: TestClient) -> Text { coordinator.send(Server.nests.add(alder, hide)) }
-
-pub fn new_club() -> Club {
-  coordinator = signed_in("admin")
-  Club { nest_id: add_nest(coordinator), coordinator }
-}
+// Alder is watched all March, and its hide has room for 3 now, 2 on eggs and 4 with chicks.
+pub fn new_club() -> Club { club_at(alder, hide) }
 
 pub const hide_for_two = WatchPoint {
   name: "Hide",
@@ -112,9 +111,14 @@ pub fn watched(name: Str, days: (Int, Int), hours: (Int, Int)) -> Details {
   }
 }
 
-pub fn club_at(details: Details) -> Club {
+pub fn club_at(details: Details, point: WatchPoint = hide_for_two) -> Club {
   coordinator = signed_in("admin")
-  Club { nest_id: coordinator.send(Server.nests.add(details, hide_for_two)), coordinator }
+  Club { nest_id: coordinator.send(Server.nests.add(details, point)), coordinator }
+}
+
+// Alder is watched from 12:00 to 18:00 on Monday the 1st and Tuesday the 2nd.
+pub fn two_day_club(point: WatchPoint = hide_for_two) -> Club {
+  club_at(watched("Alder", days: (1, 2), hours: (12, 18)), point)
 }
 
 pub data SmallClub {
@@ -126,10 +130,10 @@ pub data SmallClub {
   cy: TestClient,
 }
 
-// Monday is the 1st. Wen is the only warden.
+// The two-day Alder, and Birch with one shift on Tuesday. Wen is the only warden.
 pub fn small_club() -> SmallClub {
   birch = club_at(watched("Birch", days: (2, 2), hours: (12, 15)))
-  club = club_at(watched("Alder", days: (1, 2), hours: (12, 18)))
+  club = two_day_club()
   SmallClub {
     wen: club.warden("wen"),
     ann: member("ann"),
@@ -176,6 +180,11 @@ pub fn leave(client: TestClient, shift: Shift) {
 
 pub fn leave_note(client: TestClient, shift: Shift, text: NoteText) {
   _ = client.send(Server.notes.write(shift, Edit.of("", text)))
+}
+
+// The coordinator takes someone's name off.
+pub fn Club.take_off(self, client: TestClient, shift: Shift) {
+  @coordinator.send(Server.shifts.withdraw(Seen.of(own_entry(client, shift))))
 }
 
 // The names on a shift, with those who are waiting in brackets, and then those who have left.
@@ -238,29 +247,31 @@ pub fn period_of(club: Club, shift: Shift) -> Period {
 
 // ## Mail
 
+// The text of each mail that has gone to someone so far, oldest first.
+pub fn mails_to(since: Checkpoint, name: Str) -> List<Text> {
+  sent = since.outgoing_calls("MAIL {name.lower_ascii()}@example.com")
+  sent.map(call => last_as_reply([call]).body)
+}
+
 // Waits for the mail to go out, and gives how many each of these people got.
 pub fn mail_counts(since: Checkpoint, names: [Str]) -> List<Int> {
   wait(1m)
-  names.map(name => since.outgoing_calls("MAIL {name}@example.com").size)
+  names.map(name => mails_to(since, name).size)
 }
 
-pub fn last_mail(since: Checkpoint, name: Str) -> List<Text> {
-  last_as_reply(since.outgoing_calls("MAIL {name}@example.com")).body.lines().map(it => Text(it))
+pub fn last_mail(since: Checkpoint, name: Str) -> Text {
+  mails_to(since, name).last() else panic("they haven't been mailed")
 }
 
 // The gaps that are named in each appeal that someone has been mailed.
 pub fn appeals_to(since: Checkpoint, name: Str) -> List<List<Text>> {
-  mails = since.outgoing_calls("MAIL {name}@example.com").map(call => last_as_reply([call]).body)
-  mails
+  mails_to(since, name)
     .filter(body => body.starts_with("Can you help?"))
     .map(body => body.lines().filter(line => line.contains("–")).map(line => Text(line)))
 }
 
-// Returns the code in the newest mail to them, which starts with that or with a link that ends in
-// it.
+// Waits for a mail that starts with a link to choose a password, and returns the link's code.
 pub fn mailed_code(name: Str, since: Checkpoint) -> Text {
-  to_them: Text = "MAIL {name.lower_ascii()}@example.com"
-  expect becomes_true(20s, () => not since.outgoing_calls(to_them).is_empty())
-  line = copy last_as_reply(since.outgoing_calls(to_them)).body.lines()[0]
-  Text(line.cut('#').1 else line)
+  expect becomes_true(20s, () => not mails_to(since, name).is_empty())
+  Text(last_mail(since, name).lines()[0].cut('#').1 else panic("the link has no code"))
 }

@@ -1,10 +1,8 @@
-import calls { Seen }
 import test_tabs { css }
-import server/scenarios { becomes_true, checkpoint, last_as_reply, wait }
-import ./helpers { book, leave, march, member, new_club, own_entry, revise, wait_until }
+import server/scenarios { becomes_true, checkpoint, wait }
+import ./helpers { book, last_mail, leave, mails_to, march, member, new_club, revise, wait_until }
 import ./main { play }
 import ./notices
-import ./shifts
 
 test "a member sees their own shifts in order, with who else is there, until each ends"
     with scenarios, test_tabs {
@@ -93,7 +91,7 @@ test "a notice and its mail speak of the waiting list just when its reader is on
     book(wen, shift, :warden)
     book(lea, shift, :learner)
     book(member("ann"), shift)
-    wait(march(1).start_of_day() + 12h + 1m * each(-1, 0, 190) - Clock.now())
+    wait_until(1, 12h + 1m * each(-1, 0, 190))
 
     since = checkpoint()
     if each(true, false) { leave(wen, shift) } else { _ = revise(club, :next_stage(march(1))) }
@@ -101,8 +99,7 @@ test "a notice and its mail speak of the waiting list just when its reader is on
 
     // By now the shift has begun, which mustn't change what they were told.
     wait(2m)
-    mail = last_as_reply(since.outgoing_calls("MAIL lea@example.com")).body
-    expect mail.contains("waiting list") == is_waiting
+    expect last_mail(since, "lea").contains("waiting list") == is_waiting
     expect lea.open_tab("/").texts(css("#new-changes"))[0].contains("waiting list") == is_waiting
   })
 }
@@ -120,10 +117,10 @@ test "someone who is taken off during a shift is told that it's for the rest of 
 
     wait_until(1, time)
     since = checkpoint()
-    club.coordinator.send(Server.shifts.withdraw(Seen.of(own_entry(ann, shift))))
+    club.take_off(ann, shift)
     wait(2m)
-    expect last_as_reply(since.outgoing_calls("MAIL ann@example.com")).body.contains(told)
-    expect since.outgoing_calls("MAIL admin@example.com").is_empty()
+    expect last_mail(since, "ann").contains(told)
+    expect mails_to(since, "admin").is_empty()
     expect ann.open_tab("/").texts(css("#new-changes strong")) == [told]
   })
 }

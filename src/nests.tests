@@ -1,12 +1,12 @@
 import test_tabs { css }
-import server/scenarios { TestClient, anonymous, wait }
-import ./helpers { add_nest, alder, book, hide, leave, member, new_club, signed_in }
+import server/scenarios { anonymous, wait }
+import ./helpers { Club, alder, book, hide, leave, member, new_club, signed_in }
 import ./main { play }
 import ./notes
 
 test "only the coordinator adds a nest, and only members see it" with scenarios {
   play(() => {
-    (ann, id) = (member("ann"), add_nest(signed_in("admin")))
+    (ann, id) = (member("ann"), new_club().nest_id)
     expect ann.send(Server.nests.add(alder, hide)) fails e and e.kind is :forbidden
     expect ann.send(Server.nests.list()).map(it => it.id) == [id]
     expect anonymous().send(Server.nests.list()) fails e and e.kind is :signed_out
@@ -42,8 +42,8 @@ test "the coordinator adds a nest, after being told of a season that runs backwa
 
 test "an edit that began before another was saved doesn't undo it" with scenarios, test_tabs {
   play(() => {
-    coordinator = signed_in("admin")
-    address = "/nests/{add_nest(coordinator)}"
+    Club { coordinator, nest_id } = new_club()
+    address = "/nests/{nest_id}"
     (laptop, phone) =
       (coordinator.open_tab(address), coordinator.open_tab(address, browser: "phone"))
     phone.click("Edit details")

@@ -2,14 +2,15 @@ import test_tabs { css }
 import server/scenarios { TestClient, becomes_true, wait }
 import ./briefings
 import ./helpers {
-  book, club_at, hide, leave, leave_note, march, member, new_club, revise, wait_until, watched,
+  book, hide, leave, leave_note, march, member, new_club, revise, two_day_club, wait_until,
+  wait_until_minute,
 }
 import ./main { play }
 
-// Takes a shift, and leaves a note as it begins. The club's clock shows UTC until 28 March.
+// Takes a shift, and leaves a note as it begins.
 fn watch_and_write(client: TestClient, shift: Shift, text: NoteText) {
   book(client, shift)
-  wait(Moment.epoch() + 1m * slots.start(shift.slot) - Clock.now())
+  wait_until_minute(slots.start(shift.slot))
   leave_note(client, shift, text)
 }
 
@@ -52,7 +53,7 @@ fn notes_shown(client: TestClient) -> List<Text> {
 test "watchers read the notes of the two latest shifts that have any, the later first"
     with scenarios, test_tabs {
   play(() => {
-    club = club_at(watched("Alder", days: (1, 2), hours: (12, 18)))
+    club = two_day_club()
     (ann, bo, cy, di) = (member("ann"), member("bo"), member("cy"), member("di"))
     for (client, day, hour) in [
       (copy ann, 1, 12),

@@ -3,7 +3,7 @@
 // notes, which gaps each member is offered and mailed about, and how many hours are unguarded.
 // `State.rules` turns any broken rule into a 500, which fails a history too.
 import calls { Edit, Seen }
-import server/scenarios { TestClient, checkpoint, wait }
+import server/scenarios { TestClient, checkpoint }
 import ../share/duty { Duty }
 import ../share/nest { Caps, Details, WatchPoint }
 import ../share/wording
@@ -12,8 +12,8 @@ import ./appeals
 import ./briefings
 import ./directions
 import ./helpers {
-  Club, alder, appeals_to, invited, mail_counts, march, new_club, revise, signed_in,
-  write_directions,
+  Club, alder, appeals_to, invited, mail_counts, march, new_club, revise, signed_in, wait_until,
+  wait_until_minute, write_directions,
 }
 import ./main { play }
 import ./my_shifts
@@ -149,9 +149,8 @@ fn History.under_way(self) -> List<Int> {
   List.filled_by(@shifts.size, which => which).filter(it => @shifts[it].slot == @model.now / 180)
 }
 
-// The club's clock shows UTC until the end of March.
 fn History.wait_until(edit self, minute: Minute) {
-  wait(Moment.epoch() + 1m * minute - Clock.now())
+  wait_until_minute(minute)
   @model.set_time(minute)
 }
 

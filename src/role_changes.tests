@@ -10,11 +10,10 @@ import ./briefings
 import ./directions
 import ./helpers {
   Club, book, hours_unguarded, leave, mail_counts, march, member, own_entry, period_of, preview_of,
-  revise, signed_in, wait_until, wanted_of, watched, write_directions,
+  revise, two_day_club, wait_until, wanted_of, write_directions,
 }
 import ./main { play }
 import ./my_shifts
-import ./nests
 import ./notices
 import ./people
 import ./shifts
@@ -31,10 +30,8 @@ data Scene {
 
 // The cap is 2 now, and 1 on eggs.
 fn set_scene() -> Scene {
-  coordinator = signed_in("admin")
-  hide = WatchPoint { name: "Hide", caps: Caps { courtship: 2, eggs: 1, chicks: 3, fledged: 0 } }
-  alder = watched("Alder", days: (1, 2), hours: (12, 18))
-  club = Club { nest_id: coordinator.send(Server.nests.add(alder, hide)), coordinator }
+  caps = Caps { courtship: 2, eggs: 1, chicks: 3, fledged: 0 }
+  club = two_day_club(WatchPoint { name: "Hide", caps })
   Scene {
     shift: club.shift(2, 12),
     wen: club.warden("wen"),
@@ -196,7 +193,7 @@ test "nobody changes someone else's role, or gets back a place that they were ta
     book(wen, shift)
     expect [bo, club.coordinator].all(it => change(it, shift, :warden) == not_down)
     expect roles(club, shift) == "wen recorder"
-    club.coordinator.send(Server.shifts.withdraw(Seen.of(own_entry(wen, shift))))
+    club.take_off(wen, shift)
     expect change(wen, shift, :warden) == not_down and roles(club, shift) == ""
   })
 }
@@ -456,7 +453,7 @@ test "someone whose change arrives just after they're taken off is told why it f
     tab.set_network(:late_request(5s))
     tab.click("Change to warden")
     tab.set_network(:ok)
-    club.coordinator.send(Server.shifts.withdraw(Seen.of(own_entry(wen, shift))))
+    club.take_off(wen, shift)
     expect becomes_true(15s, () => tab.is_visible(not_down))
     wait(30s)  // Every late copy of the request has arrived by then.
     expect roles(club, shift) == "" and tab.count(css("#confirmed li")) == 0

@@ -2,8 +2,7 @@ import test_tabs { BrowserTab, css }
 import server/scenarios { TestClient, becomes_true, checkpoint, kill, start, wait }
 import ../share/nest { Caps, Details, WatchPoint }
 import ./helpers {
-  Club, alder, book, club_at, hide, leave, mail_counts, march, member, new_club, revise, wait_until,
-  watched,
+  alder, book, hide, leave, mail_counts, march, member, new_club, revise, two_day_club, wait_until,
 }
 import ./main { play }
 import ./notices
@@ -196,8 +195,6 @@ const monday_late = "Mon 1 Mar, 15:00–18:15"
 const promise = "The place goes to whoever is waiting."
 const warning = "This shift has begun, so nobody from the waiting list will take over."
 
-fn club_for_two() -> Club { club_at(watched("Alder", days: (1, 2), hours: (12, 18))) }
-
 fn open_sheet(client: TestClient) -> BrowserTab {
   tab = client.open_tab("/roster")
   tab.click(monday_late)
@@ -214,7 +211,7 @@ fn expect_question(tab: BrowserTab, button: Str, detail: Str) {
 test "once a shift has begun, its list is shown as lapsed, and nobody is promised a relief"
     with scenarios, test_tabs {
   play(() => {
-    (club, ann, bo) = (club_for_two(), member("ann"), member("bo"))
+    (club, ann, bo) = (two_day_club(), member("ann"), member("bo"))
     shift = club.shift(1, 15)
     for client in [copy ann, member("cy"), copy bo] { book(client, shift) }
     wait_until(1, 14h + 55m)
@@ -256,7 +253,7 @@ test "whoever takes a name off is told that the place will be filled just when i
     (route, duty) =
       each((Route.own_sheet, Duty.warden), (:my_shifts, :recorder), (:coordinator, :recorder))
     timing = each(Timing.all)
-    club = club_for_two()
+    club = two_day_club()
     (ann, shift) = (club.warden("ann"), club.shift(1, 15))
     book(ann, shift, duty)
     for name in ["cy", "bo"] { book(member(name), shift) }

@@ -1,17 +1,15 @@
-import calls { Seen }
 import test_tabs { BrowserTab, css }
 import server/scenarios { kill, start, wait }
 import ../share/nest { Caps, Details, WatchPoint }
 import ./coverage { Cover }
 import ./helpers {
   Club, alder, book, club_at, hide, hours_unguarded, invited, leave, leave_note, march, member,
-  new_club, own_entry, period_of, refusal, revise, wait_until, watched,
+  new_club, period_of, refusal, revise, two_day_club, wait_until, wait_until_minute, watched,
 }
 import ./main { play }
 import ./notices
 import ./people
 import ./roster
-import ./shifts
 
 test "the chart, its totals and the gaps agree with the roster" with scenarios, test_tabs {
   play(() => {
@@ -99,7 +97,7 @@ test "however and whenever a place is lost, each hour that it has guarded stays 
     wait_until(1, 12h + 1m * minute)
     match cause {
       :withdraws => leave(ann, shift)
-      :is_taken_off => coordinator.send(Server.shifts.withdraw(Seen.of(own_entry(ann, shift))))
+      :is_taken_off => club.take_off(ann, shift)
       :is_disabled => _ = coordinator.send(Server.people.set_disabled(id, true))
       :cap_falls =>
         _ = revise(club, :point(0, WatchPoint { ..hide, caps: Caps { ..hide.caps, courtship: 0 } }))
@@ -206,9 +204,9 @@ fn set_hours(club: Club, hours: (Int, Int)) -> List<Text> {
   revise(club, :details(watched("Alder", days: (1, 2), hours)))
 }
 
-// Alder is watched from 12:00 to 18:00. It's Tuesday at 10:00, and Ann kept Monday's 15:00 shift.
+// It's Tuesday at 10:00, and Ann kept Monday's 15:00 shift.
 fn second_morning() -> Club {
-  club = club_at(watched("Alder", days: (1, 2), hours: (12, 18)))
+  club = two_day_club()
   book(member("ann"), club.shift(1, 15))
   wait_until(2, 10h)
   expect totals(club) == (3, 6)
@@ -289,7 +287,7 @@ test "a season's first and last days apply to all of it, with the hours that eac
 test "shorter hours take someone off a shift until its three hours are over, but not in its handover"
     with scenarios {
   play(() => {
-    (club, ann) = (club_at(watched("Alder", days: (1, 2), hours: (12, 18))), member("ann"))
+    (club, ann) = (two_day_club(), member("ann"))
     book(ann, club.shift(1, 12))
     (time, names, is_charted) = each((14h + 59m, "[ann left 14:59]", false), (15h, "ann", true))
     wait_until(1, time)
@@ -331,7 +329,7 @@ test "no change of watch hours, at any time, alters the season so far or hides w
       }
 
       now += pause
-      wait(Moment.epoch() + 1m * now - Clock.now())
+      wait_until_minute(now)
       (charted, listed) = (so_far(club, now), served(club, now))
       _ = set_hours(club, (3 * min(one, other), 3 * max(one, other) + 3))
       expect so_far(club, now) == charted and served(club, now) == listed

@@ -1,6 +1,6 @@
 import calls { Edit }
 import tasks
-import server/scenarios { TestClient, kill, start, wait }
+import server/scenarios { kill, start, wait }
 import ./helpers {
   book, invited, leave, march, member, new_club, own_entry, refusal, revise, wait_until,
 }

@@ -1,5 +1,5 @@
 import test_tabs { css }
-import server/scenarios { TestClient, becomes_true, wait }
+import server/scenarios { becomes_true, wait }
 import ./helpers {
   SmallClub, add_gate, book, club_at, leave, partly_covered_club, small_club, wait_until, wanted_of,
   watched,
