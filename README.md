@@ -95,7 +95,7 @@ It's only tested that no other call gets round those rules by giving the wrong t
 - src/rota.stet decides who is confirmed, and src/planning.stet applies that to a nest. Start there.
 - src/state.stet and src/roster_rules.stet have the saved data and its rules, and src/access.stet says who may see what. Most other files in src/ export what the page calls.
 - src/offers.stet says what would come of a request, or of a change of role. src/gaps.stet finds the gaps, and src/wanted.stet and src/appeals.stet go by those two.
-- src/safety.stet states the cap and the learner's rule as they're proved, and the two files that end in _proofs have lemmas. src/plain_club.tests is the model that src/planning.tests compares the server with.
+- src/safety.stet states the cap and the learner's rule as they're proved, and the two files that end in _proofs have lemmas. src/plain_club.tests is the model that src/histories.tests compares the server with.
 - site/src/ is the page, which starts in app.stet. share/ has the types and wording that both sides use.
 
 The page uses Stet's look, data tables, dialogs, toasts, tabs, menus and tooltips. The week's roster and the season chart don't use the data table, since they're calendars with nothing to sort or filter, and the roster has to fold by day on a phone. The lists of who has had directions are plain lists of names, as on a shift's sheet. Watchers wanted is a plain list too, like My shifts, since its order is fixed and each row is there for its buttons. The roles on a shift's sheet are a plain list, and not a menu, so that each can say why it isn't open to you. The short lists of hours, roles and nests are plain selects, and not the combobox, which is for lists too long to scroll.

@@ -1,4 +1,4 @@
-// A slow, plain model of the club, written from SPEC.md and NOTES.md. planning.tests compares the
+// A slow, plain model of the club, written from SPEC.md and NOTES.md. histories.tests compares the
 // server with it. It counts by the clock and calls none of the server's code, so keep it that way.
 import ../share/duty { Duty }
 import ../share/news { News }
