@@ -2,7 +2,10 @@ import test_tabs { css }
 import server/scenarios { TestClient, anonymous, becomes_true, wait }
 import ./account { UserName }
 import ./briefings
-import ./helpers { book, invited, leave, member, new_club, wait_until, write_directions }
+import ./helpers {
+  SmallClub, book, invited, leave, member, new_club, news_for, refusal, small_club, wait_until,
+  write_directions,
+}
 import ./main { play }
 
 fn readable(client: TestClient) -> List<Text> {
@@ -101,6 +104,24 @@ test "the coordinator sees who withdrew after the directions had opened to them"
 
     office = club.coordinator.open_tab("/nests/{club.nest_id}")
     expect office.texts(css("#readers, #dropouts span")) == ["Only the coordinator.", "ann"]
+  })
+}
+
+test "someone who is taken off can ask again, and is then on two of the coordinator's lists"
+    with scenarios, test_tabs {
+  play(() => {
+    SmallClub { alder, ann, .. } = small_club()
+    shift = alder.shift(2, 12)
+    write_directions(alder, "Past the mill")
+    book(ann, shift)
+    alder.take_off(ann, shift)
+    expect news_for(ann) == ["cancelled: The coordinator took ann off."]
+    expect readable(ann).is_empty()
+
+    expect refusal(ann, shift) == "accepted" and readable(ann) == ["Past the mill"]
+    office = alder.coordinator.open_tab("/nests/{alder.nest_id}")
+    expect office.texts(css("#readers span")) == ["ann"]
+    expect office.texts(css("#dropouts span")) == ["ann"]
   })
 }
 

@@ -18,6 +18,7 @@ import ./coverage { Period }
 import ./directions { DirectionsText }
 import ./nests
 import ./notes { NoteText }
+import ./notices
 import ./people
 import ./reset
 import ./revisions { Impact, Proposal, Revision }
@@ -192,6 +193,11 @@ pub fn Club.names(self, shift: Shift) -> Text {
   sheet = @coordinator.send(Server.shifts.sheet(shift))
   listed = sheet.entries.map(it => if it.is_confirmed { it.name } else { "({it.name})" })
   (listed + sheet.leavers.map(it => "[{it.name} left {wording.clock(it.at)}]")).join(" ")
+}
+
+// Someone's notices, newest first.
+pub fn news_for(client: TestClient) -> List<Text> {
+  client.send(Server.notices.mine()).map(it => "{it.news.name}: {it.cause}")
 }
 
 // Each gap on someone's list, as in "1 15:00 Alder", which begins with the day in March.

@@ -153,6 +153,18 @@ test "a coordinator's open invitations are withdrawn when she's disabled or demo
   })
 }
 
+test "promoting someone who is only invited doesn't make you their invitation's sender"
+    with scenarios {
+  play(() => {
+    (first, (ann, ann_id)) = (signed_in("admin"), invited("ann"))
+    _ = first.send(Server.people.set_role(ann_id, :coordinator))
+    code = send_invitation(first, "fay")
+    _ = ann.send(Server.people.set_role(id_of(ann, "fay"), :coordinator))
+    expect first.send(Server.people.set_disabled(ann_id, true)) == 0
+    expect is_accepted(code) and signed_in("fay").send(Server.account.is_coordinator())
+  })
+}
+
 type Sender = Int where 0 <= it <= 1
 type Guest = Int where 0 <= it <= 2
 type Event = invites | accepts | is_withdrawn | is_disabled | is_demoted

@@ -8,10 +8,7 @@ import ../share/nest { Caps, WatchPoint }
 import ../share/shift { Shift }
 import ./briefings
 import ./directions
-import ./helpers {
-  Club, book, hours_unguarded, leave, mail_counts, march, member, own_entry, period_of, preview_of,
-  revise, two_day_club, wait_until, wanted_of, write_directions,
-}
+import ./helpers { Club, book, hours_unguarded, leave, mail_counts, march, member, news_for, own_entry, period_of, preview_of, revise, two_day_club, wait_until, wanted_of, write_directions }
 import ./main { play }
 import ./my_shifts
 import ./notices
@@ -57,10 +54,6 @@ fn roles(club: Club, shift: Shift) -> Text {
       "({it.name} {it.duty.name})"
     })
     .join(", ")
-}
-
-fn news_for(client: TestClient) -> List<Text> {
-  client.send(Server.notices.mine()).map(it => "{it.news.name}: {it.cause}")
 }
 
 fn dropouts(club: Club) -> List<Text> {

@@ -2,7 +2,8 @@ import test_tabs { BrowserTab, css }
 import server/scenarios { TestClient, becomes_true, checkpoint, kill, start, wait }
 import ../share/nest { Caps, Details, WatchPoint }
 import ./helpers {
-  alder, book, hide, leave, mail_counts, march, member, new_club, revise, two_day_club, wait_until,
+  SmallClub, alder, book, hide, leave, mail_counts, march, member, new_club, revise, small_club,
+  two_day_club, wait_until,
 }
 import ./main { play }
 import ./notices
@@ -51,6 +52,20 @@ test "the weeks run from the start of the season to its end" with scenarios, tes
     tab.visit("/roster?day=9999-12-31")
     expect tab.is_visible("29 Mar – 4 Apr") and tab.is_disabled("Later week")
     expect summaries(tab, 3)[3] == "3 places free" and summaries(tab, 4)[0] == "Out of season"
+  })
+}
+
+test "a phone's week starts at today, and a wide screen's on Monday" with scenarios, test_tabs {
+  play(() => {
+    SmallClub { alder: club, bo, .. } = small_club()
+    wait_until(2, 9h)
+    tab = bo.open_tab("/roster?nest={club.nest_id}")
+    week = [
+      "Mon 1 Mar", "Tue 2 Mar", "Wed 3 Mar", "Thu 4 Mar", "Fri 5 Mar", "Sat 6 Mar", "Sun 7 Mar",
+    ]
+    expect week.all(day => tab.is_visible(day))
+    tab.resize(390, 800)
+    expect week.filter(day => not tab.is_visible(day)) == ["Mon 1 Mar"]
   })
 }
 
@@ -232,6 +247,26 @@ test "once a shift has begun, its list is shown as lapsed, and nobody is promise
     tab.click("Take name off")
     expect club.names(shift) == "cy (bo) [ann left 15:01]"
     expect bo.send(Server.notices.mine()).is_empty() and mail_counts(since, ["bo"]) == [0]
+  })
+}
+
+test "someone who has left and someone whose wait has lapsed are told apart on each screen"
+    with scenarios, test_tabs {
+  play(() => {
+    SmallClub { alder: club, ann, bo, cy, .. } = small_club()
+    for client in [copy ann, copy bo, copy cy] { book(client, club.shift(1, 12)) }
+    wait_until(1, 12h + 30m)
+    leave(ann, club.shift(1, 12))
+
+    roster = cy.open_tab("/roster?nest={club.nest_id}")
+    expect roster.texts(css(".name, .left-at")) == ["bo", "ann", "left at 12:30"]
+    expect summaries(roster, 1)[0] == "On watch now" and roster.count(css(".queue")) == 0
+
+    (anns, bos, cys) = (ann.open_tab("/"), bo.open_tab("/"), cy.open_tab("/"))
+    expect bos.texts(css("#confirmed strong, #confirmed .badge, #confirmed button"))
+      == ["Mon 1 Mar, 12:00–15:15", "Now", "Withdraw"]
+    expect [anns, cys].all(it => it.count(css("#confirmed li, #waiting li")) == 0)
+    expect [anns, bos, cys].map(it => it.is_visible("Save note")) == [true, true, false]
   })
 }
 
