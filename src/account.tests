@@ -1,13 +1,9 @@
 import tasks
 import test_tabs { open_tab }
-import server/scenarios { Reply, TestClient, anonymous, checkpoint }
-import ./helpers { invited, mailed_code, member, sign_in_by_form, signed_in }
+import server/scenarios { TestClient, anonymous, checkpoint }
+import ./helpers { invited, mail_counts, member, sign_in_by_form, signed_in }
 import ./main { play }
 import ./people
-
-fn post_join(name: Str, code: Text?) -> Reply {
-  anonymous().post_call(Server.account.join(name, "{name}@example.com", "a-password", code))
-}
 
 test "signing in takes the right password, which its owner can change" with scenarios, test_tabs {
   play(() => {
@@ -23,14 +19,15 @@ test "signing in takes the right password, which its owner can change" with scen
   })
 }
 
-test "nobody joins without the code that was mailed to their address" with scenarios {
+test "a call to join is refused, with or without a code, and mails nobody" with scenarios {
   play(() => {
-    since = checkpoint()
-    _ = post_join("ann", none)
-    code = if anyone_may_join { mailed_code("ann", since) } else { "" }
-    refusal = if anyone_may_join { "That code is wrong" } else { "You need an invitation" }
-    expect post_join("bo", code).contains(refusal)
-    expect anonymous().send(Server.account.sign_in("bo@example.com", "a-password")) fails _
+    (since, code) = (checkpoint(), each(none, some(Text("")), some(Text("123456"))))
+    joining = Server.account.join("ann", "ann@example.com", "a-password", code)
+    expect anonymous().send(joining) fails e
+      and e.kind is :forbidden
+      and e.message == "You need an invitation to join."
+    expect mail_counts(since, ["ann"]) == [0]
+    expect anonymous().send(Server.account.sign_in("ann@example.com", "a-password")) fails _
   })
 }
 

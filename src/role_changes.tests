@@ -8,10 +8,12 @@ import ../share/nest { Caps, WatchPoint }
 import ../share/shift { Shift }
 import ./briefings
 import ./directions
-import ./helpers { Club, book, hours_unguarded, leave, mail_counts, march, member, news_for, own_entry, period_of, preview_of, revise, two_day_club, wait_until, wanted_of, write_directions }
+import ./helpers {
+  Club, book, hours_unguarded, leave, mail_counts, march, member, news_for, own_entry, period_of,
+  preview_of, revise, two_day_club, wait_until, wanted_of, write_directions,
+}
 import ./main { play }
 import ./my_shifts
-import ./notices
 import ./people
 import ./shifts
 

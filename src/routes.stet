@@ -48,7 +48,6 @@ pub fn add(edit router: backend.Router) {
   shifts.add_routes(edit router)
   wanted.add_routes(edit router)
   backend.add_sign_out(edit router, database)
-  router.background(() => account_mail.send_codes(database))
   router.background(() => account_mail.send_links(database))
   router.background(() => change_mail.send_all())
   router.background(() => gap_mail.send_all())
