@@ -74,7 +74,7 @@ test "someone whose wait has lapsed steps in once the full handover is over" wit
     // He missed both the handover and the first hour.
     expect cy.send(Server.shifts.sheet(three)).at_start == 2
     expect cy.send(Server.shifts.sheet(alder.shift(1, 12))).at_end == 2
-    first = alder.coordinator.send(Server.season.overview()).gaps[0]
+    first = alder.coordinator.send(Server.season.overview()).runs[0]
     expect (first.start, first.hours) == (slots.start(three.slot), 1)
   })
 }

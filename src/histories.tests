@@ -197,7 +197,7 @@ fn History.change_role(edit self, which: Int, position: Int, duty: Duty) {
     expect after[i].entry.is_confirmed
       or (not was.entry.is_confirmed and after[i].waiting_ahead <= was.waiting_ahead)
     expect after[i].entry.duty == was.entry.duty
-      or (was.entry.shift == shift and not was.is_under_way)
+      or (was.entry.shift == shift and not was.entry.has_begun)
   }
 }
 

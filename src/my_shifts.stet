@@ -7,13 +7,7 @@ import ./club_clock
 import ./shifts { Entry }
 import ./state { State }
 
-pub data MyShift {
-  entry: Entry,
-  place_name: Text,
-  is_under_way: Bool,
-  companions: List<Entry>,
-  waiting_ahead: Int,
-}
+pub data MyShift { entry: Entry, place_name: Text, companions: List<Entry>, waiting_ahead: Int }
 
 export query list(user: User, db: State, now: Now) -> List<MyShift> {
   minute = club_clock.at(now)
@@ -27,7 +21,6 @@ fn describe(db: State, own: Booking, now: Minute) -> MyShift {
   MyShift {
     entry: shifts.entry(db, own, now),
     place_name: db.place_name(own.shift),
-    is_under_way: slots.has_begun(own.shift.slot, now),
     companions: others.filter(it => it.is_confirmed()).map(it => shifts.entry(db, it, now)),
     waiting_ahead: others.count(it => not it.is_confirmed() and it.turn() < own.turn()),
   }

@@ -25,7 +25,7 @@ test "a member sees their own shifts in order, with who else is there, until eac
     tab.close()
 
     wait(6h)
-    expect ann.send(Server.my_shifts.list()).map(it => it.is_under_way) == [true, false]
+    expect ann.send(Server.my_shifts.list()).map(it => it.entry.has_begun) == [true, false]
     wait(15m)
     expect ann.send(Server.my_shifts.list()).size == 1
   })

@@ -1,4 +1,5 @@
-// The coordinator's view of the whole season, and of the gaps that she has to fill soon.
+// The coordinator's view of the whole season, and of the hours that will soon be unguarded.
+import json { Json }
 import time { Date }
 import server/backend { Now, Staff }
 import ../share/shift { Shift }
@@ -18,15 +19,19 @@ pub data NestChart { nest: ShownNest, periods: List<Period>, unguarded: Unguarde
 
 pub type Reason = under_way | stepped_in | needs_watcher | crowded_out | closed
 
-// A run of unguarded hours that have the same reason.
-pub data Gap { nest_id: Text, nest_name: Text, start: Minute, hours: Int, reason: Reason }
+// Unguarded hours in a row that have the same reason. Unlike a `gaps.Gap`, a run can span several
+// shifts, or be the start of one that someone has since stepped in to.
+pub data UnguardedRun { nest_id: Text, nest_name: Text, start: Minute, hours: Int, reason: Reason }
 
-pub data Season { today: Date, charts: List<NestChart>, gaps: List<Gap> }
+pub data Season { today: Date, charts: List<NestChart>, runs: List<UnguardedRun> }
+
+// Callers already know the runs by this name.
+Season is Json { runs as "gaps" }
 
 export query overview(_: Staff, db: State, now: Now) -> Season {
   minute = club_clock.at(now)
   this_slot = slots.current(minute)
-  var season = Season { today: slots.today(minute), charts: [], gaps: [] }
+  var season = Season { today: slots.today(minute), charts: [], runs: [] }
   for (id, nest) in db.nests.all().to_list() {
     periods = coverage.periods(nest, bookings.at_nest(db, id))
     soon = periods.filter(it => this_slot <= it.slot < this_slot + slots_per_week)
@@ -37,24 +42,30 @@ export query overview(_: Staff, db: State, now: Now) -> Season {
     }
 
     season.charts.push(NestChart { nest: nests.shown(id, nest), periods, unguarded })
-    season.gaps.extend(gaps_in(db, id, nest, soon, minute))
+    season.runs.extend(runs_in(db, id, nest, soon, minute))
   }
 
-  season.gaps.sort_by(gap => gap.start)
+  season.runs.sort_by(run => run.start)
   season
 }
 
-fn gaps_in(db: State, nest_id: Str, nest: Nest, periods: [Period], now: Minute) -> List<Gap> {
-  var runs = List<Gap>()
+fn runs_in(
+  db: State,
+  nest_id: Str,
+  nest: Nest,
+  periods: [Period],
+  now: Minute,
+) -> List<UnguardedRun> {
+  var runs = List<UnguardedRun>()
   for Period { slot, unguarded_hours, .. } in periods {
     if unguarded_hours.is_empty() { continue }
     reason = reason_for(db, nest_id, nest, slot, now)
     for hour in unguarded_hours {
       start = hour * 60
-      if runs.last() is some(gap) and gap.start + gap.hours * 60 == start and gap.reason == reason {
+      if runs.last() is some(run) and run.start + run.hours * 60 == start and run.reason == reason {
         runs[runs.size - 1].hours += 1
       } else {
-        runs.push(Gap { nest_id, nest_name: nest.details.name, start, hours: 1, reason })
+        runs.push(UnguardedRun { nest_id, nest_name: nest.details.name, start, hours: 1, reason })
       }
     }
   }

@@ -50,9 +50,10 @@ test "a gap that a full shift beside it causes is told apart" with scenarios {
     club = new_club()
     _ = revise(club, :details(Details { ..alder, first_day: march(2), last_day: march(2) }))
     for name in ["ann", "bo", "cy"] { book(member(name), club.shift(2, 9)) }
-    gaps = club.coordinator.send(Server.season.overview()).gaps
-    expect gaps.map(it => (it.start / 60 % 24, it.reason))
+    runs = club.coordinator.send(Server.season.overview()).runs
+    expect runs.map(it => (it.start / 60 % 24, it.reason))
       == [(6, :crowded_out), (12, :crowded_out), (15, :needs_watcher)]
+    expect club.coordinator.post_call(Server.season.overview()).contains(`"gaps":[{`)
   })
 }
 

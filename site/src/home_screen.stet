@@ -86,7 +86,7 @@ view ShiftRow(mine: MyShift, on.choose) {
       <small>"{mine.entry.duty.label}, {company(mine)}"</small>
     </div>
     <span class="row">
-      if mine.is_under_way {
+      if mine.entry.has_begun {
         <span class="badge success">"Now"</span>
       } else {
         <button

@@ -1,10 +1,10 @@
-// The coordinator's season chart, and the gaps in the coming week.
+// The coordinator's season chart, and the unguarded hours of the coming week.
 import fields
 import extra/data_table { DataTable }
 import widgets/tooltips
 import ../../share/slots { Minute }
 import ../../share/wording
-import ../../src/season { Gap, NestChart, Reason }
+import ../../src/season { NestChart, Reason, UnguardedRun }
 import ./appeal_dialog { AppealDialog }
 import ./layout { Office }
 import ./roster_screen
@@ -37,7 +37,7 @@ view SeasonScreen() at "/season" in Office {
       <h2>"Gaps in the next seven days"</h2>
       <button class="primary end" on.click={@is_appealing = true}>"Ask for cover…"</button>
     </header>
-    <GapTable gaps={@overview.gaps}/>
+    <RunTable runs={@overview.runs}/>
   </section>
   if @is_appealing {
     <AppealDialog all_nests={@overview.charts.map(it => it.nest)} on.close={@is_appealing = false}/>
@@ -68,13 +68,13 @@ data Line { start: Minute, hours: Int, nest_id: Text, nest: Text, why: Text }
 
 Line is fields.Fields
 
-view GapTable(gaps: [Gap]) {
-  live lines = gaps.map(gap => Line {
-    start: gap.start,
-    hours: gap.hours,
-    nest_id: gap.nest_id,
-    nest: gap.nest_name,
-    why: explain(gap.reason),
+view RunTable(runs: [UnguardedRun]) {
+  live lines = runs.map(run => Line {
+    start: run.start,
+    hours: run.hours,
+    nest_id: run.nest_id,
+    nest: run.nest_name,
+    why: explain(run.reason),
   })
 
   live columns = [
