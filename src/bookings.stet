@@ -38,10 +38,13 @@ pub fn Booking.turn(self) -> Int {
   if @standing is :waiting(turn) { turn } else { -1 }
 }
 
-// Nobody is called to a shift that has begun, whether they've left it or are on its waiting list.
-pub fn Booking.has_lapsed(self, now: Minute) -> Bool {
-  @has_left() or (not @is_confirmed() and slots.has_begun(@shift.slot, now))
+// A wait lapses when its shift begins, since nobody is called from the list after that.
+pub fn Booking.is_lapsed_wait(self, now: Minute) -> Bool {
+  @standing is :waiting(_) and slots.has_begun(@shift.slot, now)
 }
+
+// Whether it's a confirmed place, or a wait that could still lead to one.
+pub fn Booking.is_active(self, now: Minute) -> Bool { not @has_left() and not @is_lapsed_wait(now) }
 
 // Whether the place is held for all of this one of its shift's hours.
 pub fn Booking.is_held_for(self, hour: Hour) -> Bool {

@@ -12,7 +12,7 @@ pub data MyShift { entry: Entry, place_name: Text, companions: List<Entry>, wait
 export query list(user: User, db: State, now: Now) -> List<MyShift> {
   minute = club_clock.at(now)
   access.own_bookings(db, user, slots.first_coming(minute))
-    .filter(it => not it.has_lapsed(minute))
+    .filter(it => it.is_active(minute))
     .map(it => describe(db, it, minute))
 }
 

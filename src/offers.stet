@@ -70,11 +70,11 @@ pub fn refusal(db: State, member_id: Str, nest: Nest, shift: Shift, now: Minute)
       return "You've left this shift, so you can't return to it at this watch point."
     }
 
-    if not own.has_lapsed(now) { return "Your name is already down for this shift." }
+    if not own.is_lapsed_wait(now) { return "Your name is already down for this shift." }
   }
 
   others = bookings.of_member_around(db, member_id, shift.slot)
-    .filter(it => not it.has_lapsed(now) and not slots.has_ended(it.shift.slot, now))
+    .filter(it => it.is_active(now) and not slots.has_ended(it.shift.slot, now))
   clash = (try others.first_where(it => it.shift.clashes_with(shift))).shift
   "This overlaps your {wording.hours(clash.slot)} shift at {db.place_name(clash)}."
 }

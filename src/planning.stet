@@ -333,7 +333,7 @@ fn tell_members(edit db: State, edit tx: Tx, made: [Move], cause: Str) {
   var by_member = Map<Text, List<Notice>>()
   for Move { booking, news } in made {
     Booking { shift, member_id, .. } = booking
-    has_stepped_in = news is :confirmed and booking.has_lapsed(club_clock.at(tx.now))
+    has_stepped_in = news is :confirmed and booking.is_lapsed_wait(club_clock.at(tx.now))
     if member_id == tx.user_id and (news is :cancelled or has_stepped_in) { continue }
     notice = Notice { at: tx.now, slot: shift.slot, place_name: db.place_name(shift), news, cause }
     by_member.get_or_insert(member_id, []).push(notice)

@@ -105,21 +105,15 @@ fn default_nest(db: State, today: Date) -> Text? {
 }
 
 fn cell(db: State, user: User, nest: Nest, shift: Shift, now: Minute) -> Cell {
-  listed = shifts.entries(db, shift, now)
-  is_waiting_over = slots.has_begun(shift.slot, now)
+  active = bookings.on_shift(db, shift).filter(it => it.is_active(now))
+  listed = active.map(it => shifts.entry(db, it, now))
   Cell {
     shift,
     status: status(db, nest, shift, now),
     confirmed: listed.filter(it => it.is_confirmed),
     leavers: shifts.leavers(db, shift),
-    waiting: if is_waiting_over {
-      []
-    } else {
-      listed.filter(it => not it.is_confirmed).map(it => it.duty)
-    },
-    own: listed.first_where(
-      it => it.member_id == user.id and (it.is_confirmed or not is_waiting_over)
-    ),
+    waiting: listed.filter(it => not it.is_confirmed).map(it => it.duty),
+    own: listed.first_where(it => it.member_id == user.id),
   }
 }
 

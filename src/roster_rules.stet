@@ -297,7 +297,7 @@ pub fn guard_coming_shifts(before: State, after: State, edit tx: Tx, now: Minute
 
   for nest_id in Set.of(before.nests.all().keys() + after.nests.all().keys()) {
     for booking in bookings.coming(after, nest_id, now) {
-      if not booking.has_lapsed(now) { guard_booking(after, booking, edit tx, now) }
+      if booking.is_active(now) { guard_booking(after, booking, edit tx, now) }
     }
   }
 }
@@ -331,5 +331,5 @@ fn has_clash(db: State, booking: Booking, now: Minute) -> Bool {
     .all_by(it => it.member)
     .from((member_id, shift.slot))
     .through((member_id, shift.slot + 1))
-  nearby.values().any(it => it.shift.clashes_with(shift) and not it.has_lapsed(now))
+  nearby.values().any(it => it.shift.clashes_with(shift) and it.is_active(now))
 }

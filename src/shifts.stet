@@ -96,7 +96,7 @@ export query sheet(user: User, db: State, now: Now, shift: Shift) -> Sheet {
   options: Options = if is_coming
       and db.bookings.get(bookings.key_of(shift, user.id)) is some(own)
       and not own.has_left()
-      and not (is_gap and own.has_lapsed(minute)) {
+      and not (is_gap and own.is_lapsed_wait(minute)) {
     :withdraw(entry(db, own, minute))
   } else if offers.refusal(db, user.id, nest, shift, minute) is some(reason) {
     :nothing(reason)
