@@ -37,8 +37,8 @@ pub fn nest_of(db: State, shift: Shift) -> Nest {
   found
 }
 
-pub fn own_bookings(db: State, user: User, first_slot: Int) -> List<Booking> {
-  bookings.of_member(db, user.id, first_slot)
+pub fn all_own_bookings(db: State, user: User, first_slot: Int) -> List<Booking> {
+  bookings.all_of_member(db, user.id, first_slot)
 }
 
 // A place that the user holds or waits for. Not even the coordinator gets someone else's.
@@ -106,7 +106,7 @@ pub fn directions(db: State, user: User, nest_id: Str, now: Minute) -> Direction
     result is not none
   }
 
-  is_due = bookings.coming(db, nest_id, now).any(
+  is_due = bookings.coming_except_leavers(db, nest_id, now).any(
     it => it.member_id == user.id and it.shift.nest_id == nest_id and opens_directions(it, now)
   )
   if not is_due and not is_coordinator(user) { return none }
@@ -139,7 +139,7 @@ pub fn are_notes_open(db: State, user: User, nest_id: Str, point: Int, now: Minu
   claim if result { may_read_notes_at(db, user, nest_id, point, now) }
 
   is_coordinator(user)
-    or own_bookings(db, user, slots.first_coming(now)).any(
+    or all_own_bookings(db, user, slots.first_coming(now)).any(
       it => it.shift.nest_id == nest_id and it.shift.point == point and opens_directions(it, now)
     )
 }

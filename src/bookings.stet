@@ -80,17 +80,20 @@ pub Indexes is store.Indexes<Key, Booking> {
   }
 }
 
-pub fn at_nest(db: State, nest_id: Str) -> List<Booking> {
+// ## Reading them
+// A leaver is someone whose booking `has_left`. The readers that begin with `all_` include them.
+
+pub fn all_at_nest(db: State, nest_id: Str) -> List<Booking> {
   db.bookings.all().under(nest_id).values()
 }
 
 // A nest's bookings in the slots from `first` through `last`.
-pub fn between(db: State, nest_id: Str, first: Int, last: Int) -> List<Booking> {
+pub fn all_between(db: State, nest_id: Str, first: Int, last: Int) -> List<Booking> {
   db.bookings.all().from((nest_id, first)).through((nest_id, last)).values()
 }
 
 // Those who are confirmed or waiting at a nest, for the shifts that haven't ended.
-pub fn coming(db: State, nest_id: Str, now: Minute) -> List<Booking> {
+pub fn coming_except_leavers(db: State, nest_id: Str, now: Minute) -> List<Booking> {
   claim if safety.are_filed(db.bookings) {
     safety.are_all_coming(result, db.bookings, nest_id, now) and result.all_distinct(it => it.key())
   }
@@ -123,30 +126,30 @@ proof fn keys_go_by_slot(nest_id: Str, slot: Int, key: Key) {
   claim if key.0 == nest_id { first_key(nest_id, slot).follows(key) == (key.1 < slot) }
 }
 
-pub fn record_of(db: State, shift: Shift) -> List<Booking> {
+pub fn all_on_shift(db: State, shift: Shift) -> List<Booking> {
   db.bookings.all().under((shift.nest_id, shift.slot, shift.point)).values()
 }
 
 // Everyone who is still on a shift, with the most senior first and then its waiting list in order.
-pub fn on_shift(db: State, shift: Shift) -> List<Booking> {
-  found = record_of(db, shift).filter(it => not it.has_left())
+pub fn on_shift_except_leavers(db: State, shift: Shift) -> List<Booking> {
+  found = all_on_shift(db, shift).filter(it => not it.has_left())
   found.sorted_by(it => (it.turn(), Int(it.duty), copy it.ticket))
 }
 
 // Those who are confirmed on a shift, or on the one before or after it.
 pub fn confirmed_around(db: State, shift: Shift) -> List<Place> {
-  nearby = between(db, shift.nest_id, shift.slot - 1, shift.slot + 1)
+  nearby = all_between(db, shift.nest_id, shift.slot - 1, shift.slot + 1)
   nearby.filter(it => it.shift.point == shift.point and it.is_confirmed()).map(it => it.place())
 }
 
 // A member's bookings at every nest in a slot, and in the one before or after it.
-pub fn of_member_around(db: State, member_id: Str, slot: Slot) -> List<Booking> {
+pub fn all_of_member_around(db: State, member_id: Str, slot: Slot) -> List<Booking> {
   nearby = db.bookings.all_by(it => it.member).from((member_id, slot - 1))
   nearby.through((member_id, slot + 1)).values()
 }
 
 // A member's bookings at every nest from the slot `first` on, in order of time.
-pub fn of_member(db: State, member_id: Str, first: Int) -> List<Booking> {
+pub fn all_of_member(db: State, member_id: Str, first: Int) -> List<Booking> {
   claim every it in result {
     it.member_id == member_id and any key: Key { db.bookings.row(key) == it }
   }

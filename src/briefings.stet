@@ -29,7 +29,7 @@ export query mine(user: User, db: State, now: Now) -> List<Briefing> {
 
   minute = club_clock.at(now)
   var briefings = List<Briefing>()
-  for booking in access.own_bookings(db, user, slots.first_coming(minute)) {
+  for booking in access.all_own_bookings(db, user, slots.first_coming(minute)) {
     shift = booking.shift
     if not booking.is_confirmed() or briefings.any(it => it.shift.is_at_same_point(shift)) {
       continue

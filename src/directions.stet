@@ -26,8 +26,9 @@ pub data Current {
 export query current(user: User, now: Now, nest_id: Text) -> Current {
   (db, minute) = (database.state(), club_clock.at(now))
   text = access.directions_to_edit(db, user, nest_id, minute)
-  due = bookings.coming(db, nest_id, minute).filter(it => access.opens_directions(it, minute))
-  kept = bookings.at_nest(db, nest_id)
+  due = bookings.coming_except_leavers(db, nest_id, minute)
+    .filter(it => access.opens_directions(it, minute))
+  kept = bookings.all_at_nest(db, nest_id)
     .filter(it => it.is_confirmed() and slots.has_ended(it.shift.slot, minute))
   Current {
     text,

@@ -11,13 +11,13 @@ pub data MyShift { entry: Entry, place_name: Text, companions: List<Entry>, wait
 
 export query list(user: User, db: State, now: Now) -> List<MyShift> {
   minute = club_clock.at(now)
-  access.own_bookings(db, user, slots.first_coming(minute))
+  access.all_own_bookings(db, user, slots.first_coming(minute))
     .filter(it => it.is_active(minute))
     .map(it => describe(db, it, minute))
 }
 
 fn describe(db: State, own: Booking, now: Minute) -> MyShift {
-  others = bookings.on_shift(db, own.shift).filter(it => it != own)
+  others = bookings.on_shift_except_leavers(db, own.shift).filter(it => it != own)
   MyShift {
     entry: shifts.entry(db, own, now),
     place_name: db.place_name(own.shift),

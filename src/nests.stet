@@ -47,7 +47,7 @@ export mutation add(
 export mutation remove(_: Staff, edit db: State, now: Now, seen: Seen<ShownNest>) {
   (id, minute) = (seen.value.id, club_clock.at(now))
   seen.check_unchanged(shown(id, access.nest(db, id)))
-  if not bookings.coming(db, id, minute).is_empty() {
+  if not bookings.coming_except_leavers(db, id, minute).is_empty() {
     fail calls.invalid("People still have shifts here. End its season first, so that they're told.")
   }
 

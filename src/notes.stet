@@ -43,7 +43,7 @@ pub data OwnNote { shift: Shift, place_name: Text, text: NoteText }
 
 export query to_write(user: User, db: State, now: Now) -> List<OwnNote> {
   minute = club_clock.at(now)
-  recent = access.own_bookings(db, user, slots.current(minute) - 2 * slots.slots_per_day)
+  recent = access.all_own_bookings(db, user, slots.current(minute) - 2 * slots.slots_per_day)
   recent.filter(it => access.may_write_note(it, minute)).map(it => OwnNote {
     shift: it.shift,
     place_name: db.place_name(it.shift),

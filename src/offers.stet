@@ -73,7 +73,7 @@ pub fn refusal(db: State, member_id: Str, nest: Nest, shift: Shift, now: Minute)
     if not own.is_lapsed_wait(now) { return "Your name is already down for this shift." }
   }
 
-  others = bookings.of_member_around(db, member_id, shift.slot)
+  others = bookings.all_of_member_around(db, member_id, shift.slot)
     .filter(it => it.is_active(now) and not slots.has_ended(it.shift.slot, now))
   clash = (try others.first_where(it => it.shift.clashes_with(shift))).shift
   "This overlaps your {wording.hours(clash.slot)} shift at {db.place_name(clash)}."
@@ -93,7 +93,7 @@ pub fn change_refusal(db: State, own: Booking, duty: Duty, now: Minute) -> Text?
 
   if not access.may_serve_as(db, own.member_id, duty) { return not_approved }
   if duty is not :learner or not own.is_confirmed() { return none }
-  others = bookings.record_of(db, own.shift).filter(it => it.member_id != own.member_id)
+  others = bookings.all_on_shift(db, own.shift).filter(it => it.member_id != own.member_id)
   if others.any(it => it.is_confirmed() and it.duty == :warden) { return none }
   "You'd lose your place, as a learner needs someone else confirmed as warden on this shift."
 }

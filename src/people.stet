@@ -47,7 +47,7 @@ export query list(staff: Staff, now: Now) -> List<Person> {
 }
 
 fn describe(db: State, staff: Staff, member: members.Member, now: Minute) -> Person {
-  own = bookings.of_member(db, member.id, 0)
+  own = bookings.all_of_member(db, member.id, 0)
   past = own.filter(it => it.has_left() or slots.has_ended(it.shift.slot, now))
   Person {
     id: member.id,
@@ -106,7 +106,7 @@ fn withdraw_invitations(
 ) -> Int {
   invitees = db.invitations.all().to_list().filter(it => it.1 == sender_id).map(it => copy it.0)
   first_slot = slots.first_coming(club_clock.at(tx.now))
-  with_places = invitees.filter(id => not bookings.of_member(db, id, first_slot).is_empty())
+  with_places = invitees.filter(id => not bookings.all_of_member(db, id, first_slot).is_empty())
   release_places(edit db, edit tx, leavers + with_places)
   for id in invitees { remove_invitee(staff, edit db, edit tx, id) }
   invitees.size

@@ -193,7 +193,7 @@ pub fn replan(
 ) {
   now = club_clock.at(tx.now)
   nest = db.nests.get(nest_id) else panic("the caller has found this nest")
-  current = bookings.coming(db, nest_id, now)
+  current = bookings.coming_except_leavers(db, nest_id, now)
   var wanted = copy current
   change(edit wanted)
 

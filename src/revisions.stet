@@ -112,7 +112,7 @@ fn cause(saved: Nest, revision: Revision) -> Text {
 fn impact(db: State, proposal: Proposal, now: Minute) -> Impact {
   saved = access.nest(db, proposal.nest_id)
   nest = revised(saved, proposal, now)
-  current = bookings.coming(db, proposal.nest_id, now)
+  current = bookings.coming_except_leavers(db, proposal.nest_id, now)
   planned = planning.plan(proposal.nest_id, nest, current, now)
   moves = planning.moves(current, planned)
 
@@ -123,7 +123,8 @@ fn impact(db: State, proposal: Proposal, now: Minute) -> Impact {
 
   // The hours that someone has guarded still count, whether they've left already or would now.
   this_slot = slots.current(now)
-  gone = bookings.between(db, proposal.nest_id, this_slot, this_slot).filter(it => it.has_left())
+  gone =
+    bookings.all_between(db, proposal.nest_id, this_slot, this_slot).filter(it => it.has_left())
   going = planning.departures(moves, now)
   Impact {
     caps,

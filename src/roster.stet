@@ -105,7 +105,7 @@ fn default_nest(db: State, today: Date) -> Text? {
 }
 
 fn cell(db: State, user: User, nest: Nest, shift: Shift, now: Minute) -> Cell {
-  active = bookings.on_shift(db, shift).filter(it => it.is_active(now))
+  active = bookings.on_shift_except_leavers(db, shift).filter(it => it.is_active(now))
   listed = active.map(it => shifts.entry(db, it, now))
   Cell {
     shift,

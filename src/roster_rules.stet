@@ -155,7 +155,7 @@ fn keeps_place_and_turn(
 
 // Those who are ahead in the watch point's queue, or level.
 fn waiting_ahead(db: State, booking: Booking, now: Minute) -> List<bookings.Key> {
-  queue = bookings.coming(db, booking.shift.nest_id, now)
+  queue = bookings.coming_except_leavers(db, booking.shift.nest_id, now)
     .filter(it => it.shift.is_at_same_point(booking.shift) and not it.is_confirmed())
   queue.filter(it => it.turn() <= booking.turn()).map(it => it.key())
 }
@@ -197,7 +197,7 @@ pub fn guard_gap_records(before: State, after: State, edit tx: Tx) {
 }
 
 fn confirmed_at(db: State, nest_id: Str, slot: Int) -> List<Booking> {
-  bookings.between(db, nest_id, slot, slot).filter(it => it.is_confirmed())
+  bookings.all_between(db, nest_id, slot, slot).filter(it => it.is_confirmed())
 }
 
 pub fn guard_notes(before: State, after: State, edit tx: Tx, now: Minute) {
@@ -296,7 +296,7 @@ pub fn guard_coming_shifts(before: State, after: State, edit tx: Tx, now: Minute
   if is_unchanged { return }
 
   for nest_id in Set.of(before.nests.all().keys() + after.nests.all().keys()) {
-    for booking in bookings.coming(after, nest_id, now) {
+    for booking in bookings.coming_except_leavers(after, nest_id, now) {
       if booking.is_active(now) { guard_booking(after, booking, edit tx, now) }
     }
   }
@@ -314,7 +314,8 @@ fn guard_booking(db: State, booking: Booking, edit tx: Tx, now: Minute) {
 
 fn is_accompanied(db: State, booking: Booking) -> Bool {
   booking.duty != :learner
-    or bookings.on_shift(db, booking.shift).any(it => it.is_confirmed() and it.duty == :warden)
+    or bookings.on_shift_except_leavers(db, booking.shift)
+      .any(it => it.is_confirmed() and it.duty == :warden)
 }
 
 // This and `has_clash` look only forward, since the shift before has its own turn.

@@ -43,7 +43,7 @@ fn add_nest(edit db: State, edit tx: Tx, sample: SampleNest, volunteers: [Volunt
   }
 
   // Nobody is told of this first plan, since it changes no place that they knew of.
-  asked = bookings.coming(db, id, now)
+  asked = bookings.coming_except_leavers(db, id, now)
   _ = planning.carry_out(edit db.bookings, id, nest, asked, asked, now)
   add_notes(edit db, id, now)
 }
@@ -51,7 +51,7 @@ fn add_nest(edit db: State, edit tx: Tx, sample: SampleNest, volunteers: [Volunt
 // Every second watcher of the last day has left a note.
 fn add_notes(edit db: State, nest_id: Str, now: Minute) {
   last_slot = slots.first_coming(now) - 1
-  recent = bookings.between(db, nest_id, last_slot - slots.slots_per_day, last_slot)
+  recent = bookings.all_between(db, nest_id, last_slot - slots.slots_per_day, last_slot)
   for i, booking in recent.filter(it => it.is_confirmed()) {
     text = sample_data.notes[i % sample_data.notes.size]
     if i % 2 == 0 {
@@ -131,7 +131,7 @@ fn requests(
 // shift in the next four days.
 fn add_request(edit db: State, nest: Nest, request: Booking, now: Minute) {
   shift = request.shift
-  others = bookings.of_member(db, request.member_id, shift.slot - 1)
+  others = bookings.all_of_member(db, request.member_id, shift.slot - 1)
   if others.any(it => it.shift == shift or it.shift.clashes_with(shift)) { return }
 
   cap = nest.points[shift.point].caps.during(nest.breeding.stage_on(slots.day_of(shift.slot)))

@@ -33,7 +33,7 @@ export query overview(_: Staff, db: State, now: Now) -> Season {
   this_slot = slots.current(minute)
   var season = Season { today: slots.today(minute), charts: [], runs: [] }
   for (id, nest) in db.nests.all().to_list() {
-    periods = coverage.periods(nest, bookings.at_nest(db, id))
+    periods = coverage.periods(nest, bookings.all_at_nest(db, id))
     soon = periods.filter(it => this_slot <= it.slot < this_slot + slots_per_week)
     unguarded = Unguarded {
       so_far: coverage.unguarded_hours(periods.filter(it => it.slot < this_slot)),

@@ -43,7 +43,7 @@ pub fn entry(db: State, booking: Booking, now: Minute) -> Entry {
 }
 
 pub fn entries(db: State, shift: Shift, now: Minute) -> List<Entry> {
-  bookings.on_shift(db, shift).map(it => entry(db, it, now))
+  bookings.on_shift_except_leavers(db, shift).map(it => entry(db, it, now))
 }
 
 // Someone who left a shift after it had begun.
@@ -52,7 +52,7 @@ pub data Leaver { key member_id: Text, name: Text, duty: Duty, stepped_in_at: Mi
 // They're in the order in which they left.
 pub fn leavers(db: State, shift: Shift) -> List<Leaver> {
   var found = List<Leaver>()
-  for Booking { member_id, duty, standing, stepped_in_at, .. } in bookings.record_of(db, shift) {
+  for Booking { member_id, duty, standing, stepped_in_at, .. } in bookings.all_on_shift(db, shift) {
     if standing is :left(at) {
       found.push(Leaver {
         member_id,
