@@ -23,8 +23,9 @@ import ./people
 import ./reset
 import ./revisions { Impact, Proposal, Revision }
 import ./roles { Role }
+import ./roster_names { Entry }
 import ./season
-import ./shifts { Entry }
+import ./shifts
 import ./wanted
 
 // ## Time

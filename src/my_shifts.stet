@@ -4,7 +4,7 @@ import ../share/slots { Minute }
 import ./access
 import ./bookings { Booking }
 import ./club_clock
-import ./shifts { Entry }
+import ./roster_names { Entry }
 import ./state { State }
 
 pub data MyShift { entry: Entry, place_name: Text, companions: List<Entry>, waiting_ahead: Int }
@@ -19,9 +19,9 @@ export query list(user: User, db: State, now: Now) -> List<MyShift> {
 fn describe(db: State, own: Booking, now: Minute) -> MyShift {
   others = bookings.on_shift_except_leavers(db, own.shift).filter(it => it != own)
   MyShift {
-    entry: shifts.entry(db, own, now),
+    entry: roster_names.entry(db, own, now),
     place_name: db.place_name(own.shift),
-    companions: others.filter(it => it.is_confirmed()).map(it => shifts.entry(db, it, now)),
+    companions: others.filter(it => it.is_confirmed()).map(it => roster_names.entry(db, it, now)),
     waiting_ahead: others.count(it => not it.is_confirmed() and it.turn() < own.turn()),
   }
 }

@@ -8,8 +8,8 @@ import ./access
 import ./bookings
 import ./club_clock
 import ./nests { ShownNest }
+import ./roster_names { Entry, Leaver }
 import ./rota
-import ./shifts { Entry, Leaver }
 import ./state { Nest, State }
 
 pub type Status =
@@ -106,12 +106,12 @@ fn default_nest(db: State, today: Date) -> Text? {
 
 fn cell(db: State, user: User, nest: Nest, shift: Shift, now: Minute) -> Cell {
   active = bookings.on_shift_except_leavers(db, shift).filter(it => it.is_active(now))
-  listed = active.map(it => shifts.entry(db, it, now))
+  listed = active.map(it => roster_names.entry(db, it, now))
   Cell {
     shift,
     status: status(db, nest, shift, now),
     confirmed: listed.filter(it => it.is_confirmed),
-    leavers: shifts.leavers(db, shift),
+    leavers: roster_names.leavers(db, shift),
     waiting: listed.filter(it => not it.is_confirmed).map(it => it.duty),
     own: listed.first_where(it => it.member_id == user.id),
   }

@@ -1,136 +1,24 @@
-// Taking a shift, stepping in to one, joining its waiting list, changing role, and withdrawing.
+// The calls about one shift: reading its sheet, asking for a place, changing role and withdrawing.
 import calls { Seen }
 import server/backend { Now, Tx, User }
 import ../share/duty { Duty }
 import ../share/shift { Shift }
-import ../share/slots { Minute }
+import ../share/slots
 import ./access
 import ./account
 import ./bookings { Booking }
 import ./club_clock
 import ./gap_mail
 import ./gaps { Gap }
-import ./offers { Offer }
+import ./offers
 import ./planning
-import ./rota { Place }
+import ./roster_names { Entry }
 import ./safety
+import ./shift_sheet { Sheet }
 import ./state { GapRecord, State }
 
-// A name on the roster. A withdrawal passes this back, so that someone who means to leave a waiting
-// list doesn't give up a place that they've just been given, and nobody counts on a waiting list
-// that has just lapsed.
-pub data Entry {
-  shift: Shift,
-  key member_id: Text,
-  name: Text,
-  duty: Duty,
-  is_confirmed: Bool,
-  has_begun: Bool,
-  stepped_in_at: Minute?,
-}
-
-pub fn entry(db: State, booking: Booking, now: Minute) -> Entry {
-  Booking { shift, member_id, duty, stepped_in_at, .. } = booking
-  Entry {
-    shift,
-    member_id,
-    name: account.name_of(db, member_id),
-    duty,
-    is_confirmed: booking.is_confirmed(),
-    has_begun: slots.has_begun(shift.slot, now),
-    stepped_in_at,
-  }
-}
-
-pub fn entries(db: State, shift: Shift, now: Minute) -> List<Entry> {
-  bookings.on_shift_except_leavers(db, shift).map(it => entry(db, it, now))
-}
-
-// Someone who left a shift after it had begun.
-pub data Leaver { key member_id: Text, name: Text, duty: Duty, stepped_in_at: Minute?, at: Minute }
-
-// They're in the order in which they left.
-pub fn leavers(db: State, shift: Shift) -> List<Leaver> {
-  var found = List<Leaver>()
-  for Booking { member_id, duty, standing, stepped_in_at, .. } in bookings.all_on_shift(db, shift) {
-    if standing is :left(at) {
-      found.push(Leaver {
-        member_id,
-        name: account.name_of(db, member_id),
-        duty,
-        stepped_in_at,
-        at,
-      })
-    }
-  }
-
-  found.sorted_by(it => it.at)
-}
-
-pub data Choice { key duty: Duty, offer: Offer }
-
-pub data RoleChoice { key duty: Duty, refusal: Text? }
-
-// What the user can do about their own place on a shift.
-pub type Options = choose(List<Choice>) | withdraw(Entry) | nothing(reason: Text)
-
-pub data Sheet {
-  place_name: Text,
-  cap: Int?,      // none once the shift has ended, since the cap may have changed since
-  at_start: Int,  // how many people are there at the handover
-  at_end: Int,
-  entries: List<Entry>,
-  leavers: List<Leaver>,
-  options: Options,
-  role_choices: List<RoleChoice>,  // empty unless the user has a place whose role can be changed
-  has_begun: Bool,
-  may_remove_others: Bool,
-}
-
 export query sheet(user: User, db: State, now: Now, shift: Shift) -> Sheet {
-  (nest, minute) = (access.nest_of(db, shift), club_clock.at(now))
-  is_coming = not slots.has_ended(shift.slot, minute)
-  is_gap = gaps.is_gap(db, shift.nest_id, nest, shift.slot, minute)
-
-  // Someone whose wait has lapsed may step in to a gap like anyone else.
-  options: Options = if is_coming
-      and db.bookings.get(bookings.key_of(shift, user.id)) is some(own)
-      and not own.has_left()
-      and not (is_gap and own.is_lapsed_wait(minute)) {
-    :withdraw(entry(db, own, minute))
-  } else if offers.refusal(db, user.id, nest, shift, minute) is some(reason) {
-    :nothing(reason)
-  } else {
-    :choose(Duty.all.map(duty => Choice {
-      duty,
-      offer: offers.offer(db, user.id, nest, shift, duty, minute),
-    }))
-  }
-
-  nearby = bookings.confirmed_around(db, shift)
-  Sheet {
-    place_name: db.place_name(shift),
-    cap: if is_coming { nest.cap(shift.point) } else { none },
-    at_start: at_handover(nearby, shift.slot, slots.start(shift.slot) + slots.handover_minutes),
-    at_end: at_handover(nearby, shift.slot + 1, slots.end(shift.slot)),
-    entries: entries(db, shift, minute),
-    leavers: leavers(db, shift),
-    options,
-    role_choices: role_choices(db, user, shift, minute),
-    has_begun: slots.has_begun(shift.slot, minute),
-    may_remove_others: is_coming and access.is_coordinator(user),
-  }
-}
-
-fn role_choices(db: State, user: User, shift: Shift, now: Minute) -> List<RoleChoice> {
-  if slots.has_begun(shift.slot, now) { return [] }
-  own = db.bookings.get(bookings.key_of(shift, user.id)) else return []
-  Duty.all.map(duty => RoleChoice { duty, refusal: offers.change_refusal(db, own, duty, now) })
-}
-
-// Someone who stepped in once the handover was over wasn't there for it.
-fn at_handover(nearby: [Place], slot: Int, is_over_at: Minute) -> Int {
-  rota.at_handover(nearby.filter(it => (it.stepped_in_at else 0) < is_over_at), slot)
+  shift_sheet.for_user(db, user, shift, club_clock.at(now))
 }
 
 // Returns whether the place is confirmed. Without `may_wait`, or once the shift has begun, it's
@@ -219,7 +107,7 @@ export mutation withdraw(user: User, edit db: State, edit tx: Tx, seen: Seen<Ent
     fail calls.not_found("That watcher has already left this shift, and stays on its record.")
   }
 
-  current = entry(db, booking, now)
+  current = roster_names.entry(db, booking, now)
   if current.has_begun and not seen.value.has_begun {
     fail calls.invalid(
       "This shift has just begun, and its waiting list has lapsed. Please decide again."

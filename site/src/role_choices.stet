@@ -4,7 +4,9 @@ import widgets/toasts
 import ../../share/duty { Duty }
 import ../../share/shift { Shift }
 import ../../share/wording
-import ../../src/shifts { Entry, Sheet }
+import ../../src/roster_names { Entry }
+import ../../src/shift_sheet { Sheet }
+import ../../src/shifts
 import ./labels { DutyMark }
 
 pub view RoleChoices(sheet: Sheet, own: Entry, on.done) {

@@ -6,7 +6,9 @@ import ../../share/duty { Duty }
 import ../../share/shift { Shift }
 import ../../share/slots { Minute }
 import ../../share/wording
-import ../../src/shifts { Choice, Entry, Leaver, Sheet }
+import ../../src/roster_names { Entry, Leaver }
+import ../../src/shift_sheet { Choice, Sheet }
+import ../../src/shifts
 import ./labels { DutyMark }
 import ./role_choices { RoleChoices }
 import ./withdrawing { RemoveButton, WithdrawButton }

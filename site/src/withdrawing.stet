@@ -5,7 +5,8 @@
 import calls
 import widgets/dialog
 import ../../share/wording
-import ../../src/shifts { Entry }
+import ../../src/roster_names { Entry }
+import ../../src/shifts
 
 pub view WithdrawButton(entry: Entry) {
   <TakeOffButton
