@@ -7,9 +7,9 @@ import ./account
 import ./account_mail
 import ./club_clock
 import ./gap_mail
+import ./gap_records
 import ./gaps { Gap }
-import ./state { database, GapRecord, State }
-import ./wanted
+import ./state { database, State }
 
 // Two members can have the same name, so only the address shows who someone is.
 pub data Recipient { key id: Text, name: Text, email: Text, gap_count: Int }
@@ -19,7 +19,9 @@ export query preview(staff: Staff, now: Now, nest_id: Text?) -> List<Recipient> 
   others = audience(db, database.members().list().items, staff)
   var counts = Map<Text, Int>()
   for gap in gaps_at(db, nest_id, minute) {
-    for id in people_to_ask(db, gap, others, minute) { counts.get_or_insert(id, 0) += 1 }
+    for id in gap_records.people_to_ask(db, gap, others, minute) {
+      counts.get_or_insert(id, 0) += 1
+    }
   }
 
   others.filter_map(member => Recipient {
@@ -46,7 +48,7 @@ Appeal is backend.Change {
     var letters = Map<Text, List<Text>>()
     for gap in gaps_at(db, @nest_id, now) {
       line = gap_mail.line(gap)
-      for id in ask_about(edit db, gap, others, now) {
+      for id in gap_records.ask_about(edit db, gap, others, now) {
         letters.get_or_insert(id, []).push(copy line)
       }
     }
@@ -63,44 +65,4 @@ fn audience(db: State, everyone: [Member], sender: Staff) -> List<Member> {
 fn gaps_at(db: State, nest_id: Text?, now: Minute) -> List<Gap> {
   if nest_id is some(id) { _ = access.nest(db, id) }
   gaps.in_next_week(db, now).filter(gap => nest_id is none or nest_id == gap.nest_id)
-}
-
-// Gives the ids of those to ask about a gap, and records that they have been.
-fn ask_about(edit db: State, gap: Gap, others: [Member], now: Minute) -> List<Text> {
-  spec key = (gap.nest_id, gap.slot)
-  spec was = (old db).gap_records.row(key) else GapRecord {}
-
-  // It asks just those who could take the gap, and who neither opened it nor have been asked.
-  claim every id: Text {
-    result.has(id)
-      == ((any it in others { it.id == id })
-        and wanted.could_take(old db, id, gap, now)
-        and was.opened_by != id
-        and not was.asked.has(id))
-  }
-
-  // Whoever has now been asked, by this appeal or an earlier one, is on record.
-  claim every id: Text {
-    if result.has(id) or was.asked.has(id) {
-      db.gap_records.row(key) is some(record) and record.asked.has(id)
-    }
-  }
-
-  ids = people_to_ask(db, gap, others, now)
-  if ids.is_empty() { return ids }
-  var record = record_of(db, gap)
-  for id in ids { _ = record.asked.add(id) }
-  db.gap_records.put((gap.nest_id, gap.slot), record)
-  ids
-}
-
-fn people_to_ask(db: State, gap: Gap, others: [Member], now: Minute) -> List<Text> {
-  GapRecord { opened_by, asked } = record_of(db, gap)
-  others
-    .map(member => copy member.id)
-    .filter(id => opened_by != id and not asked.has(id) and wanted.is_listed_for(db, id, gap, now))
-}
-
-fn record_of(db: State, gap: Gap) -> GapRecord {
-  db.gap_records.get((gap.nest_id, gap.slot)) else GapRecord {}
 }

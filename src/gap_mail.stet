@@ -3,6 +3,7 @@ import json { Json }
 import printf
 import server/backend { Tx }
 import server/jobs
+import ../share/slots
 import ../share/wording
 import ./access
 import ./account_mail
@@ -36,11 +37,18 @@ pub fn queue_appeal(edit tx: Tx, member_id: Str, lines: [Text]) {
   Mails {}.add(edit tx, "appeals", Letter { member_id, kind: :appeal, text })
 }
 
-pub fn queue_late_gap(edit tx: Tx, coordinator_id: Str, gap: Gap, who_withdrew: Str) {
-  when = wording.minute(club_clock.at(tx.now))
-  name = printf.replace_control_chars(who_withdrew)
+// Tells the other coordinators of a gap that the user has just opened, if it's no later than
+// tomorrow.
+pub fn report_if_late(edit tx: Tx, gap: Gap, user_name: Str) {
+  now = club_clock.at(tx.now)
+  if slots.today(now) < slots.eve_of(gap.slot) { return }
+  (name, when) = (printf.replace_control_chars(user_name), wording.minute(now))
   text: Text = "{name} withdrew on {when}, which leaves nobody on this shift:\n\n{line(gap)}"
-  Mails {}.add(edit tx, coordinator_id, Letter { member_id: coordinator_id, kind: :late_gap, text })
+  for member in tx.members.list().items {
+    if member.id != tx.user_id and access.hears_of_late_gaps(member) {
+      Mails {}.add(edit tx, member.id, Letter { member_id: member.id, kind: :late_gap, text })
+    }
+  }
 }
 
 pub fn line(gap: Gap) -> Text {

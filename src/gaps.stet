@@ -1,6 +1,7 @@
 // A gap is a nest's shift that needs a watcher. It's within the watch hours, its three hours aren't
 // over, and nobody holds a confirmed place on it at any watch point.
 import unicode
+import ../share/shift { Shift }
 import ../share/slots { Minute, Slot }
 import ./bookings
 import ./state { Nest, State }
@@ -9,6 +10,13 @@ pub data Gap { nest_id: Text, nest: Nest, slot: Slot }
 
 pub fn is_gap(db: State, nest_id: Str, nest: Nest, slot: Slot, now: Minute) -> Bool {
   nest.is_watched(slot) and slot >= slots.current(now) and not is_covered(db, nest_id, slot)
+}
+
+// The gap that a shift is part of, if there is one.
+pub fn at(db: State, shift: Shift, now: Minute) -> Gap? {
+  Shift { nest_id, slot, .. } = shift
+  nest = try db.nests.get(nest_id)
+  if is_gap(db, nest_id, nest, slot, now) { Gap { nest_id, nest, slot } } else { none }
 }
 
 pub fn is_covered(db: State, nest_id: Str, slot: Int) -> Bool {
@@ -34,11 +42,4 @@ pub fn in_next_week(db: State, now: Minute) -> List<Gap> {
   }
 
   found.sorted_by(gap => (gap.slot, unicode.lower(gap.nest.details.name)))
-}
-
-// If a gap that has been filled opens again, it's a new one, which anyone may be asked about.
-pub fn forget_filled(edit db: State, nest_id: Str, now: Minute) {
-  for key in db.gap_records.all().under(nest_id).from((nest_id, slots.first_coming(now))).keys() {
-    if is_covered(db, nest_id, key.1) { db.gap_records.remove(key) }
-  }
 }

@@ -7,6 +7,7 @@ import ../share/slots
 import ./access
 import ./bookings
 import ./club_clock
+import ./gap_records
 import ./safety
 import ./state { Nest, State }
 
@@ -56,7 +57,7 @@ export mutation remove(_: Staff, edit db: State, now: Now, seen: Seen<ShownNest>
 
   _ = db.notes.remove_range(:under(id))
   _ = db.dropouts.remove_range(:under(id))
-  _ = db.gap_records.remove_range(:under(id))
+  gap_records.forget_nest(edit db, id)
   db.directions.remove(id)
   db.nests.remove(id)
 }

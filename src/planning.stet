@@ -10,7 +10,7 @@ import ./access
 import ./bookings { Booking, Bookings, Standing }
 import ./club_clock
 import ./coverage
-import ./gaps
+import ./gap_records
 import ./notices
 import ./rota { Place, Rota }
 import ./safety
@@ -198,7 +198,7 @@ pub fn replan(
   change(edit wanted)
 
   made = carry_out(edit db.bookings, nest_id, nest, current, wanted, now)
-  gaps.forget_filled(edit db, nest_id, now)
+  gap_records.forget_filled(edit db, nest_id, now)
   tell_members(edit db, edit tx, made.filter(it => it.booking != untold), cause)
   for Move { booking, news } in made {
     if news is not :made_recorder and access.opens_directions(booking, now) {

@@ -9,13 +9,14 @@ import ./account
 import ./bookings { Booking }
 import ./club_clock
 import ./gap_mail
-import ./gaps { Gap }
+import ./gap_records
+import ./gaps
 import ./offers
 import ./planning
 import ./roster_names { Entry }
 import ./safety
 import ./shift_sheet { Sheet }
-import ./state { GapRecord, State }
+import ./state { State }
 
 export query sheet(user: User, db: State, now: Now, shift: Shift) -> Sheet {
   shift_sheet.for_user(db, user, shift, club_clock.at(now))
@@ -130,24 +131,9 @@ export mutation withdraw(user: User, edit db: State, edit tx: Tx, seen: Seen<Ent
     coming => coming.retain(it => it != booking),
   )
 
-  if booking.member_id == user.id and booking.is_confirmed() {
-    report_gap(edit db, edit tx, booking)
-  }
-}
-
-// Follows up someone's own withdrawal from a confirmed place, if it has opened a gap.
-fn report_gap(edit db: State, edit tx: Tx, given_up: Booking) {
-  Shift { nest_id, slot, .. } = given_up.shift
-  (nest, now) = (access.nest(db, nest_id), club_clock.at(tx.now))
-  if not gaps.is_gap(db, nest_id, nest, slot, now) { return }
-  db.gap_records.put((nest_id, slot), GapRecord { opened_by: given_up.member_id })
-
-  is_late = slots.eve_of(slot) <= slots.today(now)
-  if not is_late { return }
-  (gap, name) = (Gap { nest_id, nest, slot }, account.name_of(db, given_up.member_id))
-  for member in tx.members.list().items {
-    if member.id != given_up.member_id and access.hears_of_late_gaps(member) {
-      gap_mail.queue_late_gap(edit tx, member.id, gap, name)
-    }
+  gave_up_a_place = booking.member_id == user.id and booking.is_confirmed()
+  if gave_up_a_place and gaps.at(db, booking.shift, now) is some(gap) {
+    gap_records.note_opened(edit db, gap, user.id)
+    gap_mail.report_if_late(edit tx, gap, name)
   }
 }
