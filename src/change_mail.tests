@@ -92,6 +92,18 @@ test "the coordinator is told when she stands herself down, but not when she can
   })
 }
 
+test "the coordinator is told when she gets the place of someone whom she takes off"
+    with scenarios {
+  play(() => {
+    SmallClub { alder, ann, bo, .. } = small_club()
+    (cora, shift) = (alder.coordinator, alder.shift(2, 12))
+    for client in [copy ann, bo, copy cora] { book(client, shift) }
+    alder.take_off(ann, shift)
+    expect news_for(ann) == ["cancelled: The coordinator took ann off."]
+    expect news_for(cora) == ["confirmed: The coordinator took ann off."]
+  })
+}
+
 test "mail of each kind waits while the settings are wrong, and goes once they're mended"
     with scenarios {
   play(() => {

@@ -12,6 +12,7 @@ import ./account { UserName }
 import ./account_mail
 import ./bookings
 import ./club_clock
+import ./notices { Cause }
 import ./planning
 import ./roles { Role }
 import ./state { database, State }
@@ -125,7 +126,7 @@ export mutation set_warden(_: Staff, edit db: State, edit tx: Tx, id: Text, is_a
   if is_approved { return db.wardens.insert(id, tx.now) }
 
   db.wardens.remove(id)
-  cause: Text = "{account.name_of(db, id)} is no longer a warden."
+  cause = Cause { sentence: "{account.name_of(db, id)} is no longer a warden." }
   for nest_id in db.nests.all().keys() {
     planning.replan(edit db, edit tx, nest_id, cause, coming => {
       for edit booking in coming {
@@ -156,7 +157,8 @@ export mutation set_disabled(
 // They go all at once, so that nobody is told of a place that the next one's going would take away.
 fn release_places(edit db: State, edit tx: Tx, ids: [Text]) {
   if ids.is_empty() { return }
-  cause = ids.map(id => "{account.name_of(db, id)} has left the roster.").join(" ")
+  sentences = ids.map(id => "{account.name_of(db, id)} has left the roster.")
+  cause = Cause { sentence: sentences.join(" ") }
   for nest_id in db.nests.all().keys() {
     planning.replan(
       edit db,

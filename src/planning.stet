@@ -11,10 +11,10 @@ import ./bookings { Booking, Bookings, Standing }
 import ./club_clock
 import ./coverage
 import ./gap_records
-import ./notices
+import ./notices { Cause }
 import ./rota { Place, Rota }
 import ./safety
-import ./state { Nest, Notice, State }
+import ./state { Nest, State }
 
 // Returns all of the nest's coming bookings as they should now be.
 pub fn plan(nest_id: Str, nest: Nest, wanted: [Booking], now: Minute) -> List<Booking> {
@@ -182,14 +182,12 @@ pub fn departures(made: [Move], now: Minute) -> List<Booking> {
 }
 
 // Lets `change` edit the nest's coming bookings, and saves them with all that follows from that.
-// `cause` is a sentence for those who are affected. Nobody is told about the booking `untold`.
 pub fn replan(
   edit db: State,
   edit tx: Tx,
   nest_id: Str,
-  cause: Str,
+  cause: Cause,
   change: fn(edit List<Booking>),
-  untold: Booking? = none,
 ) {
   now = club_clock.at(tx.now)
   nest = db.nests.get(nest_id) else panic("the caller has found this nest")
@@ -199,7 +197,7 @@ pub fn replan(
 
   made = carry_out(edit db.bookings, nest_id, nest, current, wanted, now)
   gap_records.forget_filled(edit db, nest_id, now)
-  tell_members(edit db, edit tx, made.filter(it => it.booking != untold), cause)
+  notices.tell(edit db, edit tx, made, cause)
   for Move { booking, news } in made {
     if news is not :made_recorder and access.opens_directions(booking, now) {
       db.dropouts.put((nest_id, booking.member_id), tx.now)
@@ -325,19 +323,4 @@ fn save(edit saved: Bookings, made: [Move], planned: [Booking]) {
   for booking in planned {
     if saved.get(booking.key()) != booking { saved.put(booking.key(), booking) }
   }
-}
-
-// Someone who takes their own name off needn't be told so, and nor need someone who steps in where
-// their wait had lapsed.
-fn tell_members(edit db: State, edit tx: Tx, made: [Move], cause: Str) {
-  var by_member = Map<Text, List<Notice>>()
-  for Move { booking, news } in made {
-    Booking { shift, member_id, .. } = booking
-    has_stepped_in = news is :confirmed and booking.is_lapsed_wait(club_clock.at(tx.now))
-    if member_id == tx.user_id and (news is :cancelled or has_stepped_in) { continue }
-    notice = Notice { at: tx.now, slot: shift.slot, place_name: db.place_name(shift), news, cause }
-    by_member.get_or_insert(member_id, []).push(notice)
-  }
-
-  for member_id, theirs in by_member { notices.deliver(edit db, edit tx, member_id, theirs) }
 }

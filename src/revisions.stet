@@ -15,6 +15,7 @@ import ./account
 import ./bookings { Booking }
 import ./club_clock
 import ./coverage
+import ./notices { Cause }
 import ./planning { Move }
 import ./state { Nest, State }
 
@@ -64,7 +65,8 @@ export mutation confirm(
 
   saved = access.nest(db, proposal.nest_id)
   db.nests.put(proposal.nest_id, revised(saved, proposal, now))
-  planning.replan(edit db, edit tx, proposal.nest_id, cause(saved, proposal.revision), _ => {})
+  cause = Cause { sentence: explain(saved, proposal.revision) }
+  planning.replan(edit db, edit tx, proposal.nest_id, cause, _ => {})
 }
 
 fn revised(saved: Nest, proposal: Proposal, now: Minute) -> Nest {
@@ -99,7 +101,7 @@ fn advanced(breeding: Breeding, day: SeasonDay, today: Date) -> Breeding {
   Breeding { days: breeding.days + [day] }
 }
 
-fn cause(saved: Nest, revision: Revision) -> Text {
+fn explain(saved: Nest, revision: Revision) -> Text {
   match (revision, saved.breeding.next_stage()) {
     (:next_stage(_), some(next)) => "The coordinator recorded {next.event}, so the cap has changed."
     (:previous_stage, _) =>

@@ -8,7 +8,6 @@ import ./helpers {
   proposing, revise, wait_until,
 }
 import ./main { play }
-import ./notices
 import ./shifts
 
 // The call that confirms a proposal, as its preview now stands.

@@ -11,6 +11,7 @@ import ./club_clock
 import ./gap_mail
 import ./gap_records
 import ./gaps
+import ./notices { Cause }
 import ./offers
 import ./planning
 import ./roster_names { Entry }
@@ -51,7 +52,8 @@ export mutation ask(
     stepped_in_at: if is_stepping_in { now } else { none },
   }
 
-  cause: Text = "{account.name_of(db, user.id)} joined as {duty.name}."
+  name = account.name_of(db, user.id)
+  cause = Cause { sentence: "{name} joined as {duty.name}.", place: request.key() }
   planning.replan(edit db, edit tx, shift.nest_id, cause, coming => {
     coming.retain(it => it.key() != request.key())  // a wait that has lapsed
     coming.push(request)
@@ -87,8 +89,9 @@ export mutation change_role(
   }
 
   if duty == own.duty { return own.is_confirmed() }
-  cause: Text = "{account.name_of(db, user.id)} changed role to {duty.name}."
-  planning.replan(edit db, edit tx, shift.nest_id, cause, untold: own, coming => {
+  name = account.name_of(db, user.id)
+  cause = Cause { sentence: "{name} changed role to {duty.name}.", place: own.key() }
+  planning.replan(edit db, edit tx, shift.nest_id, cause, coming => {
     for edit booking in coming {
       if booking == own { booking.duty = duty }
     }
@@ -117,7 +120,7 @@ export mutation withdraw(user: User, edit db: State, edit tx: Tx, seen: Seen<Ent
 
   seen.check_unchanged(current)
   name = account.name_of(db, booking.member_id)
-  cause: Text = if booking.member_id == user.id {
+  sentence: Text = if booking.member_id == user.id {
     "{name} withdrew."
   } else {
     "The coordinator took {name} off."
@@ -127,7 +130,7 @@ export mutation withdraw(user: User, edit db: State, edit tx: Tx, seen: Seen<Ent
     edit db,
     edit tx,
     booking.shift.nest_id,
-    cause,
+    Cause { sentence, place: booking.key() },
     coming => coming.retain(it => it != booking),
   )
 

@@ -7,7 +7,6 @@ import ./helpers {
 import ./main { play }
 import ./my_shifts
 import ./notes { ShownNote }
-import ./notices
 import ./people
 import ./roster
 
