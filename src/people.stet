@@ -86,38 +86,38 @@ Invitation is backend.Change {
 // Removes someone who hasn't accepted, which ends their link and frees their address.
 export mutation withdraw(staff: Staff, edit db: State, edit tx: Tx, id: Text) {
   release_places(edit db, edit tx, [id])
-  remove_invitee(staff, edit db, edit tx, id)
+  remove_invitees(staff, edit db, edit tx, [id])
 }
 
-fn remove_invitee(staff: Staff, edit db: State, edit tx: Tx, id: Str) {
-  members.withdraw_invitation(edit tx, id, members.as_staff(staff), database)
-  db.wardens.remove(id)
-  db.names.remove(id)
-  db.invitations.remove(id)
+fn remove_invitees(staff: Staff, edit db: State, edit tx: Tx, ids: [Text]) {
+  for id in ids {
+    members.withdraw_invitation(edit tx, id, members.as_staff(staff), database)
+    db.wardens.remove(id)
+    db.names.remove(id)
+    db.invitations.remove(id)
+  }
 }
 
-// Withdraws the open invitations that someone was the last to send, and returns how many. The
-// sample's members can have places, which are released along with those of `leavers`.
-fn withdraw_invitations(
-  staff: Staff,
-  edit db: State,
-  edit tx: Tx,
-  sender_id: Str,
-  leavers: [Text],
-) -> Int {
-  invitees = db.invitations.all().to_list().filter(it => it.1 == sender_id).map(it => copy it.0)
-  first_slot = slots.first_coming(club_clock.at(tx.now))
-  with_places = invitees.filter(id => not bookings.all_of_member(db, id, first_slot).is_empty())
-  release_places(edit db, edit tx, leavers + with_places)
-  for id in invitees { remove_invitee(staff, edit db, edit tx, id) }
-  invitees.size
+// Those whose open invitations this person was the last to send.
+fn invited_by(db: State, sender_id: Str) -> List<Text> {
+  db.invitations.all().to_list().filter(it => it.1 == sender_id).map(it => copy it.0)
+}
+
+// Of those who are only invited, just the sample's members can have places.
+fn with_places(db: State, invitees: [Text], now: Moment) -> List<Text> {
+  first_slot = slots.first_coming(club_clock.at(now))
+  invitees.filter(id => not bookings.all_of_member(db, id, first_slot).is_empty())
 }
 
 // Returns how many of their invitations that withdraws.
 export mutation set_role(staff: Staff, edit db: State, edit tx: Tx, id: Text, role: Role) -> Int {
   members.set_role(edit tx, id, role.rank, members.as_staff(staff), database)
   if role is :coordinator { return 0 }
-  withdraw_invitations(staff, edit db, edit tx, id, leavers: [])
+
+  invitees = invited_by(db, id)
+  release_places(edit db, edit tx, with_places(db, invitees, tx.now))
+  remove_invitees(staff, edit db, edit tx, invitees)
+  invitees.size
 }
 
 export mutation set_warden(_: Staff, edit db: State, edit tx: Tx, id: Text, is_approved: Bool) {
@@ -136,8 +136,8 @@ export mutation set_warden(_: Staff, edit db: State, edit tx: Tx, id: Text, is_a
   }
 }
 
-// For someone who has left. They're signed out and can't sign in, and their past shifts stay.
-// Returns how many of their invitations that withdraws.
+// For someone who has left. They're signed out and can't sign in, and lose their coming places, but
+// their past shifts stay. Returns how many of their invitations that withdraws.
 export mutation set_disabled(
   staff: Staff,
   edit db: State,
@@ -151,7 +151,10 @@ export mutation set_disabled(
   }
 
   members.disable(edit tx, id, members.as_staff(staff), database)
-  withdraw_invitations(staff, edit db, edit tx, id, leavers: [id])
+  invitees = invited_by(db, id)
+  release_places(edit db, edit tx, [id] + with_places(db, invitees, tx.now))
+  remove_invitees(staff, edit db, edit tx, invitees)
+  invitees.size
 }
 
 // They go all at once, so that nobody is told of a place that the next one's going would take away.
