@@ -1,5 +1,5 @@
-// The roster's part of `State.rules`, which runs after every change. It does its own counting, and
-// doesn't ask rota.stet, so that one slip can't get past both.
+// The rules about the roster that `State.rules` checks after every change. They do their own
+// counting, and don't ask rota.stet, so that one slip can't get past both.
 import server/saved_state { Tx }
 import ../share/news { News }
 import ../share/shift { Shift }
@@ -9,8 +9,20 @@ import ./roles { Role }
 import ./rota { Place }
 import ./state { State }
 
+pub fn guard_all(before: State, after: State, edit tx: Tx, now: Minute) {
+  guard_changes(before, after, edit tx, now)
+  guard_past_hours(before, after, edit tx, now)
+  guard_coming_shifts(before, after, edit tx, now)
+  guard_stepping_in(before, after, edit tx, now)
+  guard_roles(before, after, edit tx, now)
+  guard_notes(before, after, edit tx, now)
+  guard_notices(before, after, edit tx, now)
+  guard_dropouts(before, after, edit tx, now)
+  guard_gap_records(before, after, edit tx)
+}
+
 // Who may add or remove a booking, and when.
-pub fn guard_changes(before: State, after: State, edit tx: Tx, now: Minute) {
+fn guard_changes(before: State, after: State, edit tx: Tx, now: Minute) {
   is_filed =
     after.bookings.all_changes(before.bookings, (key, _, row) => row is none or row?.key() == key)
   tx.guard_rule("a booking is saved under its own shift and member", is_filed)
@@ -59,7 +71,7 @@ fn keeps_the_watch(old_row: Booking?, new_row: Booking?, now: Minute) -> Bool {
   }
 }
 
-pub fn guard_past_hours(before: State, after: State, edit tx: Tx, now: Minute) {
+fn guard_past_hours(before: State, after: State, edit tx: Tx, now: Minute) {
   are_settled = after.nests.all_changes(before.nests, (_, old_row, new_row) => {
     (some(was), some(nest)) = (old_row, new_row) else return true
     for slot in slots.at(was.details.first_day, 0)..slots.at(was.details.last_day, 24) {
@@ -75,7 +87,7 @@ pub fn guard_past_hours(before: State, after: State, edit tx: Tx, now: Minute) {
 }
 
 // The cap and clashes are left to `guard_coming_shifts`, as for any other place.
-pub fn guard_stepping_in(before: State, after: State, edit tx: Tx, now: Minute) {
+fn guard_stepping_in(before: State, after: State, edit tx: Tx, now: Minute) {
   var arrivals = List<Booking>(), is_place_lost = false
   is_timed = after.bookings.all_changes(before.bookings, (_, old_row, new_row) => {
     if old_row?.is_confirmed() == true and new_row?.is_confirmed() != true { is_place_lost = true }
@@ -110,7 +122,7 @@ fn fills_gap(before: State, after: State, booking: Booking, now: Minute) -> Bool
 }
 
 // Approval and the learner's warden are left to `guard_coming_shifts`, as for any other place.
-pub fn guard_roles(before: State, after: State, edit tx: Tx, now: Minute) {
+fn guard_roles(before: State, after: State, edit tx: Tx, now: Minute) {
   var changes = List<(Booking, Booking)>()
   _ = after.bookings.all_changes(before.bookings, (_, old_row, new_row) => {
     if old_row is some(was) and new_row is some(booking) and is_new_role(after, was, booking, now) {
@@ -168,7 +180,13 @@ fn is_being_loaded(before: State, nest_id: Str, tx: Tx) -> Bool {
 fn is_coordinator(tx: Tx) -> Bool { tx.role >= Role.coordinator.rank }
 
 // The coordinator's lists have everyone who is or stayed confirmed, and `dropouts` has the rest.
-pub fn guard_dropouts(before: State, after: State, edit tx: Tx, now: Minute) {
+fn guard_dropouts(before: State, after: State, edit tx: Tx, now: Minute) {
+  dropouts_stay = after.dropouts.all_changes(
+    before.dropouts,
+    ((nest_id, _), _, new_row) => new_row is not none or not after.nests.has(nest_id),
+  )
+  tx.guard_rule("the record of who has had directions lasts as long as the nest", dropouts_stay)
+
   is_recorded = after.bookings.all_changes(before.bookings, (key, old_row, new_row) => {
     (nest_id, slot, _, member_id) = key
     had_directions = old_row?.is_confirmed() == true and slots.eve_of(slot) <= slots.today(now)
@@ -180,7 +198,7 @@ pub fn guard_dropouts(before: State, after: State, edit tx: Tx, now: Minute) {
 }
 
 // An appeal goes by these records, so one that was lost would have people asked twice.
-pub fn guard_gap_records(before: State, after: State, edit tx: Tx) {
+fn guard_gap_records(before: State, after: State, edit tx: Tx) {
   are_kept = after.gap_records.all_changes(before.gap_records, (key, old_row, new_row) => {
     (nest_id, slot) = key
     is_gone = not after.nests.has(nest_id) or not confirmed_at(after, nest_id, slot).is_empty()
@@ -200,7 +218,7 @@ fn confirmed_at(db: State, nest_id: Str, slot: Int) -> List<Booking> {
   bookings.all_between(db, nest_id, slot, slot).filter(it => it.is_confirmed())
 }
 
-pub fn guard_notes(before: State, after: State, edit tx: Tx, now: Minute) {
+fn guard_notes(before: State, after: State, edit tx: Tx, now: Minute) {
   only_watchers = after.notes.all_changes(before.notes, (key, _, new_note) => {
     (nest_id, slot, _, author_id) = key
     if new_note is none { return author_id == tx.user_id or is_coordinator(tx) }
@@ -212,8 +230,14 @@ pub fn guard_notes(before: State, after: State, edit tx: Tx, now: Minute) {
   tx.guard_rule("only someone who was on a shift leaves a note about it", only_watchers)
 }
 
-// Each change to a place needs its own new notice, which names that shift and says what happened.
-pub fn guard_notices(before: State, after: State, edit tx: Tx, now: Minute) {
+fn guard_notices(before: State, after: State, edit tx: Tx, now: Minute) {
+  only_own_notices = after.notices.all_changes(
+    before.notices,
+    ((member_id, _), old_notice, _) => old_notice is none or member_id == tx.user_id,
+  )
+  tx.guard_rule("only you dismiss your notices", only_own_notices)
+
+  // Each change to a place needs its own new notice, which names that shift and says what happened.
   var told = Set<(Text, Int, Text, News)>()
   _ = after.notices.all_changes(before.notices, ((member_id, _), old_notice, new_notice) => {
     if old_notice is none and new_notice is some(notice) and not notice.is_read {
@@ -289,7 +313,7 @@ fn has_room(db: State, booking: Booking, nearby: [Place]) -> Bool {
 
 // What has to be true of every coming shift. A club has few enough of those to look at them all
 // whenever a booking, a nest or an approval changes.
-pub fn guard_coming_shifts(before: State, after: State, edit tx: Tx, now: Minute) {
+fn guard_coming_shifts(before: State, after: State, edit tx: Tx, now: Minute) {
   is_unchanged = after.bookings.all_changes(before.bookings, (_, _, _) => false)
     and after.nests.all_changes(before.nests, (_, _, _) => false)
     and after.wardens.all_changes(before.wardens, (_, _, _) => false)

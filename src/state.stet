@@ -10,7 +10,7 @@ import ../share/nest { Breeding, Cap, Details, ShiftHour, WatchPoint }
 import ../share/news { News }
 import ../share/shift { Shift }
 import ../share/slots { Minute, Slot }
-import ./access
+import ./account_rules
 import ./bookings { Booking }
 import ./club_clock
 import ./roles { Role }
@@ -121,41 +121,24 @@ pub State is saved_state.Stored {
   staff_role = Role.coordinator.rank
 
   // This runs after every change, whichever mutation or job made it. If a rule is broken, nothing
-  // is saved. A rule with `proved require` is also proved never to be broken.
+  // is saved. A rule is written here only if it's proved never to be broken. The other checks are
+  // in account_rules.stet and roster_rules.stet.
   fn rules(before: State, after: State, edit tx: saved_state.Tx) {
     State {
-      names,
+      names: _,
       nests,
       wardens,
       bookings: _,
-      notices,
+      notices: _,
       directions,
-      dropouts,
+      dropouts: _,
       notes: _,
       gap_records: _,
-      appeals_off,
-      invitations,
+      appeals_off: _,
+      invitations: _,
     } = after
 
     by_coordinator = tx.role >= Role.coordinator.rank
-
-    only_own_name = names.all_changes(before.names, (member_id, _, _) => member_id == tx.user_id)
-    tx.guard_rule("only the coordinator sets someone else's name", only_own_name or by_coordinator)
-
-    only_own_choice = appeals_off.all_changes(before.appeals_off, (id, _, _) => id == tx.user_id)
-    tx.guard_rule("only you turn your appeals off or on", only_own_choice)
-
-    // This looks at every row, since it's broken by a change to the sender's account.
-    are_vouched_for = invitations.all()
-      .values()
-      .all(id => tx.members.get(id) is some(sender) and access.is_serving_coordinator(sender))
-    tx.guard_rule("an open invitation's sender is a coordinator who can sign in", are_vouched_for)
-
-    senders_stay = invitations.all_changes(before.invitations, (id, _, sender_id) => {
-      sender_id == if tx.members.get(id)?.invited == true { some(tx.user_id) } else { none }
-    })
-
-    tx.guard_rule("an invitation's sender is on record for as long as it's open", senders_stay)
 
     same_nests = nests.all_changes(before.nests, (_, _, _) => false)
     kept_nests = tx.keeps_rule("only the coordinator changes a nest", by_coordinator or same_nests)
@@ -171,32 +154,13 @@ pub State is saved_state.Stored {
       tx.keeps_rule("only the coordinator writes directions", by_coordinator or same_directions)
     proved require kept_directions
 
-    dropouts_stay = dropouts.all_changes(
-      before.dropouts,
-      ((nest_id, _), _, new_row) => new_row is not none or not nests.has(nest_id),
-    )
-    tx.guard_rule("the record of who has had directions lasts as long as the nest", dropouts_stay)
-
-    only_own_notices = notices.all_changes(
-      before.notices,
-      ((member_id, _), old_notice, _) => old_notice is none or member_id == tx.user_id,
-    )
-    tx.guard_rule("only you dismiss your notices", only_own_notices)
-
     // No change can break the cap, or leave a learner without a warden. Only tests skip this proof.
     now = club_clock.at(tx.now)
     if not tx.skips_proof {
       proved require if safety.is_safe(before, now) { safety.is_safe(after, now) }
     }
 
-    roster_rules.guard_changes(before, after, edit tx, now)
-    roster_rules.guard_past_hours(before, after, edit tx, now)
-    roster_rules.guard_coming_shifts(before, after, edit tx, now)
-    roster_rules.guard_stepping_in(before, after, edit tx, now)
-    roster_rules.guard_roles(before, after, edit tx, now)
-    roster_rules.guard_notes(before, after, edit tx, now)
-    roster_rules.guard_notices(before, after, edit tx, now)
-    roster_rules.guard_dropouts(before, after, edit tx, now)
-    roster_rules.guard_gap_records(before, after, edit tx)
+    account_rules.guard_all(before, after, edit tx)
+    roster_rules.guard_all(before, after, edit tx, now)
   }
 }

@@ -1,5 +1,5 @@
-// These tests break each rule in `State.rules` on purpose. The mutations never do, so nothing else
-// would notice if a rule were weakened or removed.
+// These tests break each rule that `State.rules` runs on purpose. The mutations never do, so
+// nothing else would notice if a rule were weakened or removed.
 import system
 import time
 import ../share/duty { Duty }
