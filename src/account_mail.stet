@@ -1,32 +1,19 @@
 // The mail with a link to choose a password, for someone who is invited or has forgotten theirs.
-import calls
-import logging
 import server/mail
-import server/members
 import server/password_reset
-import ./mail_settings { Mailer }
-
-// Keeps someone from waiting for a mail that can't come.
-pub fn check_can_send() {
-  _ = read_settings() catch _ { fail calls.forbidden("This site can't send email yet.") }
-}
-
-pub fn read_settings() -> (Mailer, Href) { (mail_settings.mailer(), mail_settings.site_url()) }
+import ./mail_settings
+import ./state { database }
 
 // Sends the links to choose a password until the server stops.
-pub fn send_links<D: members.Database>(database: D) {
-  (mailer, site_url) = read_settings() catch e {
-    logging.warn("invitations, password resets and changes to shifts can't be mailed: {e}")
-    return
-  }
-
+pub fn send_links() {
+  mailer = mail_settings.mailer() catch _ { return }
   with mail.Transport = mailer.relay {
     password_reset.mail_codes(
       mailer.sender.as_str(),
       database,
-      code => link_text(site_url, code, "an hour"),
+      code => link_text(mailer.site_url, code, "an hour"),
       subject: "Reset your password",
-      invitation_text: code => link_text(site_url, code, "a week of being invited"),
+      invitation_text: code => link_text(mailer.site_url, code, "a week of being invited"),
       invitation_subject: "You're invited to the Nest Watch Roster",
     )
   }

@@ -4,11 +4,11 @@ import server/members { Member }
 import ../share/slots { Minute }
 import ./access
 import ./account
-import ./account_mail
 import ./club_clock
 import ./gap_mail
 import ./gap_records
 import ./gaps { Gap }
+import ./mail_settings
 import ./state { database, State }
 
 // Two members can have the same name, so only the address shows who someone is.
@@ -35,7 +35,7 @@ export query preview(staff: Staff, now: Now, nest_id: Text?) -> List<Recipient> 
 // Returns how many people were mailed. Nobody is asked twice, so this is refused if the mail
 // couldn't go out.
 export mutation send(_: Staff, nest_id: Text?) -> After<Appeal, Int> {
-  account_mail.check_can_send()
+  mail_settings.check_can_send()
   After(Appeal { nest_id })
 }
 

@@ -7,7 +7,6 @@ import server/jobs
 import ../share/news { headline }
 import ../share/slots
 import ../share/wording
-import ./account_mail
 import ./club_clock
 import ./mail_settings { Mailer }
 import ./member_mail
@@ -42,18 +41,18 @@ fn paragraph(notice: Notice) -> Text {
   lines.map(printf.replace_control_chars).join("\n")
 }
 
-// Sends them until the server stops. account_mail.stet logs what's wrong with the settings.
+// Sends them until the server stops.
 pub fn send_all() {
-  (mailer, site_url) = account_mail.read_settings() catch _ { return }
-  Mails {}.run_calls(database, :one_peer, job => send(mailer, site_url, job))
+  mailer = mail_settings.mailer() catch _ { return }
+  Mails {}.run_calls(database, :one_peer, job => send(mailer, job))
 }
 
-fn send(mailer: Mailer, site_url: Href, job: jobs.Job<Letter>) {
+fn send(mailer: Mailer, job: jobs.Job<Letter>) {
   member = database.members().get(job.value.member_id) else return
 
   // Only the sample's members have shifts without having accepted an invitation.
   if member.invited { return }
 
-  text: Text = "{job.value.text}\n\nYour shifts as they stand now: {site_url}\n"
+  text: Text = "{job.value.text}\n\nYour shifts as they stand now: {mailer.site_url}\n"
   member_mail.send(mailer, job.idempotency_key, member, "A change to your nest watch shifts", text)
 }

@@ -110,11 +110,12 @@ test "mail of each kind waits while the settings are wrong, and goes once they'r
     SmallClub { alder, ann, bo, .. } = small_club()
     book(ann, alder.shift(2, 12))
     book(bo, alder.shift(1, 12))
-    start(["MAIL_FROM=nobody"])
     since = checkpoint()
+    start(["MAIL_FROM=nobody"])
     alder.take_off(ann, alder.shift(2, 12))
     leave(bo, alder.shift(1, 12))
     expect mail_counts(since, ["ann", "admin", "bo"]) == [0, 0, 0]
+    expect since.log_lines().count(it => it.contains("can't be mailed: mail: set MAIL_FROM")) == 1
 
     start(["MAIL_FROM=app@example.com"])
     expect mail_counts(since, ["ann", "admin", "bo"]) == [1, 1, 0]

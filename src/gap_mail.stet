@@ -6,7 +6,6 @@ import server/jobs
 import ../share/slots
 import ../share/wording
 import ./access
-import ./account_mail
 import ./club_clock
 import ./gaps { Gap }
 import ./mail_settings { Mailer }
@@ -55,21 +54,21 @@ pub fn line(gap: Gap) -> Text {
   "{wording.shift(gap.slot)} at {printf.replace_control_chars(gap.nest.details.name)}"
 }
 
-// Sends them until the server stops. account_mail.stet logs what's wrong with the settings.
+// Sends them until the server stops.
 pub fn send_all() {
-  (mailer, site_url) = account_mail.read_settings() catch _ { return }
-  Mails {}.run_calls(database, :one_peer, job => send(mailer, site_url, job))
+  mailer = mail_settings.mailer() catch _ { return }
+  Mails {}.run_calls(database, :one_peer, job => send(mailer, job))
 }
 
 // A mail may have waited for the relay, so this asks again whether its reader should have it.
-fn send(mailer: Mailer, site_url: Href, job: jobs.Job<Letter>) {
+fn send(mailer: Mailer, job: jobs.Job<Letter>) {
   Letter { member_id, kind, text } = job.value
   member = database.members().get(member_id) else return
   match kind {
     :appeal => {
       if not access.gets_appeals(database.state(), member) { return }
-      wanted: Href = "{site_url}/wanted"
-      account: Href = "{site_url}/account"
+      wanted: Href = "{mailer.site_url}/wanted"
+      account: Href = "{mailer.site_url}/account"
       body: Text = """
         {text}
 
@@ -82,7 +81,7 @@ fn send(mailer: Mailer, site_url: Href, job: jobs.Job<Letter>) {
     }
     :late_gap => {
       if not access.hears_of_late_gaps(member) { return }
-      season: Href = "{site_url}/season"
+      season: Href = "{mailer.site_url}/season"
       body: Text = "{text}\n\nThe gaps as they stand now: {season}\n"
       member_mail.send(mailer, job.idempotency_key, member, "A nest has lost its watcher", body)
     }

@@ -9,9 +9,9 @@ import server/members
 import server/password_reset
 import ../share/slots { Minute }
 import ./account { UserName }
-import ./account_mail
 import ./bookings
 import ./club_clock
+import ./mail_settings
 import ./notices { Cause }
 import ./planning
 import ./roles { Role }
@@ -68,7 +68,7 @@ fn describe(db: State, staff: Staff, member: members.Member, now: Minute) -> Per
 // Checking the mail settings needs a port, which a transaction can't use. So this returns `After`,
 // and Invitation's `save` is the transaction.
 export mutation invite(_: Staff, name: UserName, email: Text, role: Role) -> After<Invitation, ()> {
-  account_mail.check_can_send()
+  mail_settings.check_can_send()
   After(Invitation { name, email, role })
 }
 

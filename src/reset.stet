@@ -1,12 +1,12 @@
 // Choosing a password by a mailed link, for someone who has forgotten theirs or has been invited.
 import server/backend { Password, Session }
 import server/backend_password_reset
-import ./account_mail
+import ./mail_settings
 import ./state { database }
 
 // This succeeds whether or not the address has an account, so it can't be used to look for members.
 export mutation send_link(edit session: Session, email: Text) by anyone {
-  account_mail.check_can_send()
+  mail_settings.check_can_send()
   backend_password_reset.request(session, email, database)
 }
 

@@ -8,6 +8,7 @@ import ./briefings
 import ./change_mail
 import ./directions
 import ./gap_mail
+import ./mail_settings
 import ./my_shifts
 import ./nests
 import ./notes
@@ -48,7 +49,8 @@ pub fn add(edit router: backend.Router) {
   shifts.add_routes(edit router)
   wanted.add_routes(edit router)
   backend.add_sign_out(edit router, database)
-  router.background(() => account_mail.send_links(database))
+  router.background(() => mail_settings.warn_if_wrong())
+  router.background(() => account_mail.send_links())
   router.background(() => change_mail.send_all())
   router.background(() => gap_mail.send_all())
 }
