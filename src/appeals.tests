@@ -5,7 +5,7 @@ import server/scenarios { becomes_true, checkpoint, kill, start, wait }
 import ./account
 import ./helpers {
   Club, SmallClub, add_gate, appeals_to, book, invited, last_mail, leave, mail_counts,
-  partly_covered_club, revise, small_club, wanted_of, watched,
+  partly_covered_club, revise, small_club, subjects_to, wanted_of, watched,
 }
 import ./main { play }
 import ./nests
@@ -44,6 +44,7 @@ test "an appeal mails each member once, even if it's sent twice at the same mome
     })
 
     expect mail_counts(since, everyone) == [0, 1, 0, 0, 0, 0, 1]
+    expect subjects_to(since, "ann") == ["Watchers wanted"]
     expect last_mail(since, "ann").lines() == [
       "Can you help? On Mon 1 Mar at 09:01 nobody was confirmed for these, and there was room for you:",
       "",

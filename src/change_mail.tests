@@ -5,7 +5,7 @@ import ../share/nest { Caps, WatchPoint }
 import ./account
 import ./helpers {
   SmallClub, book, hide_for_two, id_of, last_mail, leave, mail_counts, mails_to, march, member,
-  new_club, news_for, revise, small_club, watched, write_directions,
+  new_club, news_for, revise, small_club, subjects_to, watched, write_directions,
 }
 import ./main { play }
 import ./my_shifts
@@ -129,5 +129,7 @@ test "mail of each kind waits while the settings are wrong, and goes once they'r
     ]
 
     expect last_mail(since, "admin").starts_with("bo withdrew on Mon 1 Mar")
+    expect subjects_to(since, "ann") == ["A change to your nest watch shifts"]
+    expect subjects_to(since, "admin") == ["A nest has lost its watcher"]
   })
 }

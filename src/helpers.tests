@@ -6,7 +6,7 @@ import calls { Edit, Seen }
 import test_tabs { BrowserTab }
 import time { Date }
 import server/scenarios {
-  Checkpoint, TestClient, anonymous, as_user, becomes_true, checkpoint, last_as_reply, wait,
+  Checkpoint, OutgoingCall, TestClient, anonymous, as_user, becomes_true, checkpoint, last_as_reply, wait,
 }
 import ../share/duty { Duty }
 import ../share/nest { Caps, Details, WatchPoint }
@@ -254,10 +254,17 @@ pub fn period_of(club: Club, shift: Shift) -> Period {
 
 // ## Mail
 
-// The text of each mail that has gone to someone so far, oldest first.
+// The mail that has gone to someone so far, oldest first.
+fn mailbox(since: Checkpoint, name: Str) -> List<OutgoingCall> {
+  since.outgoing_calls("MAIL {name.lower_ascii()}@example.com")
+}
+
 pub fn mails_to(since: Checkpoint, name: Str) -> List<Text> {
-  sent = since.outgoing_calls("MAIL {name.lower_ascii()}@example.com")
-  sent.map(call => last_as_reply([call]).body)
+  mailbox(since, name).map(call => last_as_reply([call]).body)
+}
+
+pub fn subjects_to(since: Checkpoint, name: Str) -> List<Text> {
+  mailbox(since, name).map(call => call.header("subject"))
 }
 
 // Waits for the mail to go out, and gives how many each of these people got.
