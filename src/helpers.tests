@@ -6,7 +6,8 @@ import calls { Edit, Seen }
 import test_tabs { BrowserTab }
 import time { Date }
 import server/scenarios {
-  Checkpoint, OutgoingCall, TestClient, anonymous, as_user, becomes_true, checkpoint, last_as_reply, wait,
+  Checkpoint, OutgoingCall, TestClient, anonymous, as_user, becomes_true, checkpoint, last_as_reply,
+  wait,
 }
 import ../share/duty { Duty }
 import ../share/nest { Caps, Details, WatchPoint }

@@ -5,10 +5,9 @@ import ./account
 import ./account_mail
 import ./appeals
 import ./briefings
-import ./change_mail
 import ./directions
-import ./gap_mail
 import ./mail_settings
+import ./member_mail
 import ./my_shifts
 import ./nests
 import ./notes
@@ -51,8 +50,7 @@ pub fn add(edit router: backend.Router) {
   backend.add_sign_out(edit router, database)
   router.background(() => mail_settings.warn_if_wrong())
   router.background(() => account_mail.send_links())
-  router.background(() => change_mail.send_all())
-  router.background(() => gap_mail.send_all())
+  member_mail.add_senders(edit router)
 }
 
 // Says who sent each request.
