@@ -82,6 +82,11 @@ export mutation change_role(
     }
   }
 
+  // `State.rules` asks this of every change, and it's too slow to prove there for this one.
+  claim if club_clock.at(old tx.now) returns now and safety.is_safe(old db, now) {
+    safety.is_safe(db, now)
+  }
+
   _ = access.nest_of(db, shift)
   own = access.own_booking(db, user, shift)
   if offers.change_refusal(db, own, duty, club_clock.at(tx.now)) is some(reason) {
