@@ -1,7 +1,9 @@
 // Scenes run the real main on a simulated network, disk and clock. helpers.tests sets up clubs.
-import test_tabs { css }
-import server/scenarios { TestClient }
-import ./helpers { book, club_at, invited, member, new_club, watched }
+import test_tabs { BrowserTab, css, open_tab }
+import server/scenarios { TestClient, becomes_true, checkpoint }
+import ./helpers {
+  book, club_at, invited, last_mail, mailed_code, member, new_club, sign_in_by_form, watched,
+}
 import ./roles { Role }
 
 // Starts the server and runs a scene. Put any settings that the server needs here, as in "LIMIT=5".
@@ -69,5 +71,56 @@ test "every link on every screen has an address, and a click opens a screen ther
     }
 
     expect paths.size == screen_count
+  })
+}
+
+fn take_tomorrows_noon(tab: BrowserTab) {
+  tab.click("Roster")
+  tab.click("Tue 2 Mar, 12:00–15:15")
+  tab.click("Take shift as recorder")
+}
+
+test "the example in README.md goes as it says" with scenarios, test_tabs {
+  set_time_limit(3m)
+  play(() => {
+    (office, since) = (open_tab("/"), checkpoint())
+    sign_in_by_form(office, "admin", "a-password")
+    office.click("Nests")
+    office.click("Add a nest")
+    office.type("Site name", "Alder")
+    office.type("Species", "Osprey")
+    office.type("First day", "2027-03-01")
+    office.type("Last day", "2027-03-08")
+    office.type("Watch point's name", "Hide")
+    office.type("On eggs cap", "1")
+    office.click("Add nest")
+    take_tomorrows_noon(office)
+
+    office.click("Members")
+    office.click("Invite someone")
+    office.type("Their name", "Ann")
+    office.type("Their email", "ann@example.com")
+    office.click("Invite")
+
+    ann = open_tab("/reset#{mailed_code("ann", since)}", browser: "private")
+    ann.type("Password", "anns-own-password")
+    ann.click("Set password")
+    ann.click("Sign in with it")
+    sign_in_by_form(ann, "ann", "anns-own-password")
+    take_tomorrows_noon(ann)
+    ann.click(css("nav a", text: "My shifts"))
+    expect ann.is_visible("Recorder, with Coordinator (recorder)")
+
+    office.click("Nests")
+    office.click("Alder")
+    office.click("Record laying…")
+    expect office.is_visible("Hide: cap 3 → 1")
+    expect office.texts(css("dialog td[data-label]"))
+      == ["Ann", "Recorder", "Tue 2 Mar, 12:00–15:15", "Hide", "Stood down"]
+    expect ann.count(css("#confirmed li")) == 1
+
+    office.click("Confirm")
+    told = "You've been stood down to the waiting list"
+    expect becomes_true(5s, () => ann.is_visible(told) and last_mail(since, "ann").contains(told))
   })
 }
