@@ -19,10 +19,13 @@ pub table Kind | subject: Str {
 
 Kind is Json
 
-// Earlier releases saved the letters about changes without a kind.
+// A letter about a change is saved without its kind, which is how earlier releases have it.
 data Letter { member_id: Text, kind: Kind = :change, text: Text }
 
-Letter is Json { is_saved = true }
+Letter is Json {
+  is_saved = true
+  omits_defaults = true
+}
 
 // Mail that's waiting is saved under its queue's name, so keep both of these.
 data ChangeMails {}
