@@ -11,7 +11,7 @@ You need Stet. Start the server from this folder:
 
     ADMIN_EMAIL=you@example.com ADMIN_PASSWORD=choose-a-password stet run
 
-Those two settings add the first coordinator, and nobody can sign in until there is one. Everyone else joins by her invitation. The server saves its data in the folder data/, and prints each mail in the terminal until you give it a relay. All times are the UK's, so a club elsewhere should change the zone in src/club_clock.stet.
+Those two settings add the first coordinator, and nobody can sign in until there is one. Everyone else joins by her invitation. The server saves its data in the folder data/, and prints each mail in the terminal until you give it a relay. All times are the UK's, which src/club_clock.stet sets.
 
 ### An example
 Here the coordinator and a member take the same shift, and then the birds lay.
@@ -129,6 +129,6 @@ For a hosting service, run `stet release --verify --target x86_64-linux-gnu` and
 - HOST=0.0.0.0 serves other machines, and PORT is 8080 by default. HOSTS lists the names that people call it by, separated by commas, such as notes.example.com or a router's nas.lan or nas.fritz.box. The server refuses any other, apart from an address or a local name such as localhost.
 - STET_BEHIND_PROXY=https says that a proxy in front of it handles TLS. With no proxy, as on a local network, set it to `none`. Passwords and cookies then travel unencrypted.
 - DATA is the folder that it saves in, which has to be on a disk that lasts. After the first start, set DATA_THERE=1, so that it won't start empty if that disk is missing. Back it up with `out/backup --from FOLDER --to NEW_FOLDER`, and never with cp.
-- Back up before you upgrade, since an earlier release may refuse data that this one has saved. A release from before stepping in and appeals didn't record whose withdrawal opened a gap, so someone may be asked once about a gap that they opened before the upgrade. A nest whose past watch hours weren't recorded counts as having always had the hours that it has at the upgrade. An invitation whose sender wasn't recorded isn't withdrawn when she's disabled or demoted, so look under **Members** for those, and withdraw them or send them again.
+- Back up before you upgrade, since an earlier release may refuse data that this one has saved. A release from before stepping in and appeals didn't record whose withdrawal opened a gap, so someone may be asked once about a gap that they opened before the upgrade. A nest whose past watch hours weren't recorded counts as having always had the hours that it has at the upgrade. An invitation whose sender wasn't recorded isn't withdrawn when that sender is disabled or demoted, so look under **Members** for those, and withdraw them or send them again.
 - ADMIN_EMAIL and ADMIN_PASSWORD add a coordinator. Use an address that's yours, since its mail can reset the password. Coordinators can demote or disable each other. If none can sign in, a new address adds another.
 - SMTP is the mail relay's HOST:PORT, and SMTP_LOGIN is user:password@HOST if it needs a login. MAIL_FROM is the sender's address, and SITE_URL is where a mail's links lead. A mail can arrive twice if the server stops just as the relay takes it.
